@@ -1,0 +1,86 @@
+// A text as tokens and paragraphs. The original is one of these, and so are the words of the
+// proofs.
+import unicode
+import ./span { Span }
+import ./tokens { Token }
+
+pub data Prose { tokens: List<Token> = [], paragraphs: List<Span> = [] }
+
+// Paragraphs are separated by blank lines. A text that has none has a paragraph on each line.
+pub fn Prose.parse(pasted: Str) -> Prose {
+  lines = unicode.trim(pasted).lines().map(line => tokens.tokenize(line))
+  has_blank_lines = lines.any(line => line.is_empty())
+
+  var prose = Prose {}
+  for index, line in lines {
+    prose.add(
+      line,
+      starts_paragraph: index == 0 or not has_blank_lines or lines[index - 1].is_empty(),
+    )
+  }
+
+  prose
+}
+
+pub fn Prose.add(edit self, more: [Token], starts_paragraph: Bool = false) {
+  if more.is_empty() { return }
+  start = @tokens.size
+  @tokens.extend(more)
+  from = if starts_paragraph { start } else { @paragraphs.pop()?.from else start }
+  @paragraphs.push(Span { from, to: @tokens.size })
+}
+
+pub fn Prose.whole(self) -> Span { Span { from: 0, to: @tokens.size } }
+
+pub fn Prose.quote(self, span: Span) -> Text { tokens.text_of(@tokens[span.from..span.to]) }
+
+// The number of the paragraph that has this token, counting from 0.
+pub fn Prose.paragraph_at(self, position: Size) -> Size {
+  @paragraphs.partition_point(paragraph => paragraph.to <= position)
+}
+
+pub fn Prose.paragraph_around(self, position: Size) -> Span { @paragraphs[@paragraph_at(position)] }
+
+// The tokens of the paragraphs from `first` up to, but not including, `end`.
+pub fn Prose.span_of_paragraphs(self, first: Size, end: Size) -> Span {
+  Span {
+    from: @paragraphs.get(first)?.from else @tokens.size,
+    to: @paragraphs.get(end)?.from else @tokens.size,
+  }
+}
+
+pub fn Prose.sentence_around(self, position: Size) -> Span {
+  paragraph = @paragraph_around(position)
+  var from = position, to = position + 1
+  while from > paragraph.from and not @starts_sentence(from) { from -= 1 }
+  while to < paragraph.to and not @starts_sentence(to) { to += 1 }
+  Span { from, to }
+}
+
+fn Prose.starts_sentence(self, position: Size) -> Bool {
+  token = @tokens[position]
+  is_lower_case = token.text.first_chars(1).char_list().any(unicode.is_lower)
+  token.follows_space and not is_lower_case and ends_sentence(@tokens[..position])
+}
+
+// Whether there's a full stop, or the like, after the last word.
+pub fn ends_sentence(text: [Token]) -> Bool {
+  last_word = text.find_last_where(token => token.is_word) else 0
+  text[last_word..].any(token => token.text is "." | "?" | "!" | "…" | "。")
+}
+
+// Where a word or a phrase appears as whole words, whatever its case.
+pub fn Prose.appearances(self, phrase: Str, within: Span) -> List<Span> {
+  wanted = tokens.tokenize(phrase).map(token => token.form)
+  first = wanted.first() else return []
+
+  var found = List<Span>()
+  for from in within.from..within.to - wanted.size + 1 {
+    if @tokens[from].form != first { continue }
+    span = Span { from, to: from + wanted.size }
+    is_match = @tokens[from..span.to].map(token => token.form) == wanted
+    if is_match and @paragraph_around(from).covers(span) { found.push(span) }
+  }
+
+  found
+}

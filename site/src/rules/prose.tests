@@ -1,0 +1,28 @@
+fn paragraphs_of(pasted: Str) -> List<Text> {
+  prose = Prose.parse(pasted)
+  prose.paragraphs.map(span => prose.quote(span))
+}
+
+test "blank lines separate paragraphs, and without any each line is one" {
+  expect paragraphs_of("\nUno\ndos.\r\n \r\n\r\nTres.\n") == ["Uno dos.", "Tres."]
+  expect paragraphs_of("Uno\ndos.\nTres.\n\n") == ["Uno", "dos.", "Tres."]
+  expect paragraphs_of(" \n").is_empty()
+}
+
+test "a word appears whatever its case, but not inside another or with another accent" {
+  prose = Prose.parse("Sí, si la ola. Sola, ¡OLA! l’ola")
+  expect prose.appearances("ola", prose.whole()).map(span => span.from) == [4, 9, 13]
+  expect prose.appearances("sí", prose.whole()) == [Span.at(0)]
+  expect prose.appearances(" ", prose.whole()).is_empty()
+}
+
+test "a phrase doesn't run from one paragraph into the next" {
+  prose = Prose.parse("la ola y la\n\nola")
+  expect prose.appearances("la ola", prose.whole()) == [Span { from: 0, to: 2 }]
+}
+
+test "a sentence keeps its quotation marks and its speaker" {
+  prose = Prose.parse("He sat. “Who is it?” he asked. Nobody.")
+  expect prose.quote(prose.sentence_around(5)) == "“Who is it?” he asked."
+  expect prose.quote(prose.sentence_around(0)) == "He sat."
+}

@@ -1,0 +1,58 @@
+// Cuts text into words and punctuation marks, which are the smallest things that can be corrected.
+import unicode
+
+// `form` is what's compared when looking for a word's other appearances. It ignores case and keeps
+// accents, since "si" and "sí" are different words.
+pub data Token { text: Text, form: Text, is_word: Bool, follows_space: Bool }
+
+// Chinese, Japanese, Thai and Lao don't put spaces between words, so each character is a token.
+fn stands_alone(c: Char) -> Bool {
+  c is '\u{e00}'..='\u{eff}' | '\u{3040}'..='\u{30ff}' | '\u{3400}'..='\u{9fff}'
+}
+
+fn continues_word(c: Char) -> Bool { unicode.is_word_char(c) and not stands_alone(c) }
+
+pub fn form_of(text: Str) -> Text { unicode.lower(unicode.nfc(text)).replace("’", "'") }
+
+pub fn tokenize(text: Str) -> List<Token> {
+  var found = List<Token>()
+  for chunk in unicode.words(text) {
+    var rest = chunk, follows_space = true
+    while not rest.is_empty() {
+      (piece, after) = cut_token(rest)
+      is_word = piece.char_list().all(unicode.is_word_char)
+      found.push(Token { text: piece, form: form_of(piece), is_word, follows_space })
+      (rest, follows_space) = (after, false)
+    }
+  }
+
+  found
+}
+
+fn cut_token(text: Str) -> (Str, Str) {
+  (word, after) = unicode.split_prefix_where(text, continues_word)
+  if not word.is_empty() { return (word, after) }
+  mark = unicode.first_graphemes(text, 1)
+  (mark, text[mark.size..])
+}
+
+pub fn text_of(tokens: [Token]) -> Text {
+  var text = ""
+  for index, token in tokens {
+    if index > 0 and token.follows_space { text.add(" ") }
+    text.add(token.text)
+  }
+
+  text
+}
+
+// The text with single spaces between its words, and none around them.
+pub fn tidy(text: Str) -> Text { unicode.words(text).join(" ") }
+
+expect tokenize("—¿Qué?  l’île").map(it => it.text) == ["—", "¿", "Qué", "?", "l", "’", "île"]
+expect tokenize("引き波 Ola").map(it => it.form) == ["引", "き", "波", "ola"]
+expect form_of("SI\u{301}") == "sí"
+
+test "tokens lose nothing but extra spaces" (text: Text) {
+  expect text_of(tokenize(text)) == tidy(text)
+}
