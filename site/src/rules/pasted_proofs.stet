@@ -1,0 +1,135 @@
+// Reads the paged translation as it's pasted: a marker such as [12] above each page, and then the
+// page's lines as they were typeset.
+import unicode
+import ./proofs { Line, Proofs }
+import ./prose { Prose, ends_sentence }
+import ./span { Span }
+import ./tokens { Token, tokenize }
+
+pub type Problem = no_text | text_before_first_page | page_out_of_order(page: Int, after: Int)
+
+pub fn Problem.explanation(self) -> Text {
+  match self {
+    :no_text => "Paste the translation, with a marker such as [12] above each page."
+    :text_before_first_page =>
+      "The proofs have to begin with a page marker, such as [12], on a line of its own."
+    :page_out_of_order(page, after) =>
+      "Page {page} comes after page {after}. The page numbers have to go up."
+  }
+}
+
+data PastedLine { page: Int, number: Int, indent: Int, follows_blank: Bool, tokens: List<Token> }
+
+pub fn parse(pasted: Str) -> Proofs {
+  rows = read_lines(pasted)
+  starts = paragraph_starts(rows)
+  vocabulary = vocabulary_of(rows)
+
+  var prose = Prose {}, lines = List<Line>()
+  for index, row in rows {
+    head = if starts[index] { none } else { hyphenated(prose.tokens[lines[index - 1].span.from..]) }
+    is_broken = head is some(half) and is_word_broken(half, row.tokens[0], vocabulary)
+    if is_broken {
+      mend_last_word(edit prose, row.tokens[0].text)
+      lines[index - 1].span.to = prose.tokens.size
+    }
+
+    from = prose.tokens.size
+    prose.add(row.tokens[if is_broken { 1 } else { 0 }..], starts_paragraph: starts[index])
+    if head is not none and not is_broken { prose.tokens[from].follows_space = false }
+    lines.push(Line {
+      page: row.page,
+      number: row.number,
+      span: Span { from, to: prose.tokens.size },
+      carried: if is_broken { row.tokens[0].text } else { "" },
+    })
+  }
+
+  Proofs.of(prose, lines) else fail Problem.no_text
+}
+
+// Lines are numbered from the top of each page, and blank ones aren't counted.
+fn read_lines(pasted: Str) -> List<PastedLine> {
+  var rows = List<PastedLine>(), page: Int? = none, number = 0, follows_blank = false
+  for text in pasted.lines() {
+    if page_marker(text) is some(next) {
+      if page is some(last) and next <= last { fail Problem.page_out_of_order(next, last) }
+      (page, number) = (some(next), 0)
+    } else if unicode.trim(text).is_empty() {
+      follows_blank = true
+    } else {
+      number += 1
+      rows.push(PastedLine {
+        page: page else fail Problem.text_before_first_page,
+        number,
+        indent: unicode.split_prefix_where(text, c => c.is_space()).0.char_count(),
+        // People put blank lines around a marker even in the middle of a paragraph.
+        follows_blank: follows_blank and number > 1,
+        tokens: tokenize(text),
+      })
+
+      follows_blank = false
+    }
+  }
+
+  rows
+}
+
+// Reads [12], [p. 12], Page 12 or --- 12 ---. A bare number isn't a marker, since it may be a
+// chapter's.
+fn page_marker(line: Str) -> Int? {
+  text = unicode.trim(line).lower_ascii()
+  inside = unicode.trim_where(text, c => c is '[' | ']' | '-' | '–' | '—' | '=' | ' ')
+  digits = inside.trim_prefix("page").trim_prefix("p.").trim()
+  if digits == text { none } else { digits.parse_digits(10) }
+}
+
+fn PastedLine.length(self) -> Int { tokens.text_of(@tokens).char_count() }
+
+// Text that's copied from a PDF often loses its indents, so a short line that ends a sentence
+// also ends a paragraph.
+fn paragraph_starts(rows: [PastedLine]) -> List<Bool> {
+  margin = rows.map(row => row.indent).min() else return []
+  full_length = rows.map(row => row.length()).sorted()[rows.size * 9 / 10]
+  List.filled_by(rows.size, index => {
+    if index == 0 or rows[index].follows_blank or rows[index].indent > margin { return true }
+    above = rows[index - 1]
+    ends_sentence(above.tokens) and above.length() * 4 < full_length * 3
+  })
+}
+
+// The half word before a hyphen at the end of a line.
+fn hyphenated(line: [Token]) -> Token? {
+  [.., head, hyphen] = line else return none
+  is_hyphen = hyphen.text is "-" | "\u{ad}" | "\u{2010}"
+  if head.is_word and is_hyphen and not hyphen.follows_space { head } else { none }
+}
+
+// Every word that's known to be whole, because it isn't beside a hyphen at the end of a line.
+fn vocabulary_of(rows: [PastedLine]) -> Set<Text> {
+  var known = Set<Text>(), from = 0
+  for row in rows {
+    is_hyphenated = hyphenated(row.tokens) is not none
+    to = if is_hyphenated { row.tokens.size - 2 } else { row.tokens.size }
+    for position in from..to { known.add(row.tokens[position].form) }
+    from = if is_hyphenated { 1 } else { 0 }
+  }
+
+  known
+}
+
+// A hyphen is taken to be the translator's own, as in "thirty-one", if both halves are words
+// elsewhere in the book and the two together aren't. Otherwise it's the typesetter's.
+fn is_word_broken(head: Token, tail: Token, known: Set<Text>) -> Bool {
+  if not tail.is_word or tail.text.char_list().any(unicode.is_upper) { return false }
+  known.has(head.form + tail.form) or not (known.has(head.form) and known.has(tail.form))
+}
+
+// Makes one word of the half word and the hyphen that end `prose`, and `tail`.
+fn mend_last_word(edit prose: Prose, tail: Str) {
+  prose.tokens.pop()
+  prose.paragraphs[prose.paragraphs.size - 1].to = prose.tokens.size
+  edit word = prose.tokens[prose.tokens.size - 1]
+  word.text.add(tail)
+  word.form = tokens.form_of(word.text)
+}

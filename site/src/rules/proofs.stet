@@ -1,0 +1,91 @@
+// The typeset translation. Nothing can change a Proofs once it's made, and corrections are kept
+// elsewhere, so a page and line reference can only ever describe the untouched proofs.
+import ./prose { Prose }
+import ./span { Span }
+
+// `span` has the tokens that begin on this line. If the line above broke a word with a hyphen,
+// `carried` is the rest of that word.
+pub data Line { page: Int, number: Int, span: Span, carried: Text = "" }
+
+pub type Proofs { pub readonly prose: Prose, pub readonly lines: List<Line> }
+  // The lines take up all of the text, in order.
+  claim are_contiguous(@lines, @prose.tokens.size)
+
+fn are_contiguous(lines: [Line], token_count: Size) -> Bool {
+  if lines.is_empty() or lines[0].span.from != 0 { return false }
+  for index in 1..lines.size {
+    if lines[index].span.from != lines[index - 1].span.to { return false }
+  }
+
+  lines[lines.size - 1].span.to == token_count
+}
+
+pub fn Proofs.of(take prose: Prose, take lines: List<Line>) -> Proofs? {
+  if not are_contiguous(lines, prose.tokens.size) { return none }
+  Proofs { prose, lines }
+}
+
+// The index of the line on which a token begins.
+pub fn Proofs.line_at(self, position: Size) -> Size {
+  require position < @prose.tokens.size
+  claim result < @lines.size and @lines[result].span.has(position)
+
+  @lines.partition_point(line => line.span.to <= position)
+}
+
+// The rest of the word that this line breaks at its end, or "" if it breaks none.
+pub fn Proofs.broken_off(self, index: Size) -> Text { @lines.get(index + 1)?.carried else "" }
+
+pub data Reference { page: Int, line: Int, last_page: Int, last_line: Int }
+
+pub fn Proofs.reference(self, span: Span) -> Reference {
+  require span.from < span.to <= @prose.tokens.size
+
+  // A reference begins with the page and line that have the phrase's first word.
+  claim any line in @lines {
+    line.page == result.page and line.number == result.line and line.span.has(span.from)
+  }
+
+  first = @lines[@line_at(span.from)]
+  end = @line_at(span.to - 1)
+  ends_broken = span.to == @lines[end].span.to and not @broken_off(end).is_empty()
+  last = @lines[if ends_broken { end + 1 } else { end }]
+  Reference { page: first.page, line: first.number, last_page: last.page, last_line: last.number }
+}
+
+// The line as the typesetter is given it, such as "7", "7–8" or "31–p. 13, 1".
+pub fn Reference.lines(self) -> Text {
+  if @last_page != @page { return "{@line}–p. {@last_page}, {@last_line}" }
+  if @last_line != @line { "{@line}–{@last_line}" } else { "{@line}" }
+}
+
+pub fn Reference.in_words(self) -> Text { "page {@page}, line {@line}" }
+
+pub fn Proofs.first_page(self) -> Int { @lines[0].page }
+
+pub fn Proofs.last_page(self) -> Int { @lines[@lines.size - 1].page }
+
+pub fn Proofs.page_at(self, position: Size) -> Int { @lines[@line_at(position)].page }
+
+// The indexes of a page's lines. There are none if the proofs have no such page.
+pub fn Proofs.lines_on(self, page: Int) -> Span {
+  Span {
+    from: @lines.partition_point(line => line.page < page),
+    to: @lines.partition_point(line => line.page <= page),
+  }
+}
+
+pub fn Proofs.tokens_on(self, page: Int) -> Span? {
+  lines = @lines_on(page)
+  if lines.is_empty() { return none }
+  @lines[lines.from].span.joined(@lines[lines.to - 1].span)
+}
+
+// Blank pages are passed over, and the first and last pages are their own neighbors.
+pub fn Proofs.page_after(self, page: Int) -> Int {
+  @lines.get(@lines_on(page).to)?.page else @last_page()
+}
+
+pub fn Proofs.page_before(self, page: Int) -> Int {
+  @lines.get(Int(@lines_on(page).from) - 1)?.page else @first_page()
+}
