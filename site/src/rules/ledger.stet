@@ -1,0 +1,139 @@
+// All that the translator has decided. The proofs themselves are never edited: a correction only
+// names a span of them, so no correction can move another, and any of them can be taken back alone.
+import json { Json }
+import ./span { Span }
+
+// A `keep` records that an echo was looked at and left to stand.
+pub type Kind = change | query | keep
+
+// The run that led to a mark, and where in the original the author's word appears.
+pub data Echo { run: Int, passage: Size }
+
+// `text` is what a change should read, or what a query asks.
+pub data Mark {
+  key id: Int,
+  span: Span,
+  kind: Kind,
+  text: Text,
+  echo: Echo? = none,
+  is_reworded: Bool = false,
+} where span.from < span.to
+
+// The one wording that stands for these overlapping changes. They stay in the ledger, so when one
+// of them goes, the others are still as they were typed.
+pub data Merge { parts: List<Int>, wording: Text }
+
+// A walk through the appearances of the author's word at `source`, whose translation `was` is
+// `now` something else.
+pub data Run { key id: Int, source: Span, forms: List<Text>, was: Text, now: Text }
+
+pub type Ledger {
+  pub readonly marks: List<Mark> = [],
+  pub readonly merges: List<Merge> = [],
+  pub readonly runs: List<Run> = [],
+  next_id: Int = 1,
+}
+  claim every mark in @marks { mark.id < @next_id }
+
+pub Ledger is Json
+
+pub fn Ledger.new() -> Ledger { Ledger {} }
+
+// An echo that she has since reworded on the form is her own correction, and no longer the run's.
+pub fn Mark.belongs_to(self, run: Int) -> Bool { @echo?.run == run and not @is_reworded }
+
+pub fn Ledger.mark(self, id: Int) -> Mark? { @marks.first_where(mark => mark.id == id) }
+
+pub fn Ledger.run(self, id: Int) -> Run? { @runs.first_where(run => run.id == id) }
+
+pub fn Ledger.add(
+  edit self,
+  span: Span,
+  kind: Kind,
+  text: Str,
+  echo: Echo? = none,
+) -> ignorable Int {
+  require not span.is_empty()
+  claim @marks == old @marks + [Mark { id: result, span, kind, text, echo }]
+  claim every mark in old @marks { mark.id != result }
+
+  @marks.push(Mark { id: @next_id, span, kind, text, echo })
+  @next_id += 1
+  @next_id - 1
+}
+
+// The mark gets a new id, so a merge that was worded for the old one no longer applies.
+pub fn Ledger.reword(edit self, id: Int, span: Span, kind: Kind, text: Str) -> ignorable Int {
+  require not span.is_empty()
+  claim every mark in old @marks { mark.id == id or @marks.has(mark) }
+
+  echo = @mark(id)?.echo
+  @remove(id)
+  @marks.push(Mark { id: @next_id, span, kind, text, echo, is_reworded: true })
+  @next_id += 1
+  @next_id - 1
+}
+
+pub fn Ledger.remove(edit self, id: Int) {
+  claim @marks == (old @marks).filter(mark => mark.id != id)
+
+  @marks.retain(mark => mark.id != id)
+}
+
+pub fn Ledger.merge(edit self, parts: [Int], wording: Str) {
+  claim @marks == old @marks
+
+  @unmerge(parts)
+  @merges.push(Merge { parts, wording })
+}
+
+pub fn Ledger.unmerge(edit self, parts: [Int]) {
+  claim @marks == old @marks
+
+  @merges.retain(merge => merge.parts != parts)
+}
+
+// Returns the run's id. Following the same change a second time goes back to the same run.
+pub fn Ledger.start_run(edit self, source: Span, form: Str, was: Str, now: Str) -> Int {
+  claim @marks == old @marks
+
+  same = @runs.first_where(run => run.source == source and run.was == was and run.now == now)
+  if same is some(run) { return run.id }
+  @runs.push(Run { id: @next_id, source, forms: [form], was, now })
+  @next_id += 1
+  @next_id - 1
+}
+
+pub fn Ledger.set_forms(edit self, id: Int, forms: [Text]) {
+  claim @marks == old @marks
+
+  for edit run in @runs {
+    if run.id == id { run.forms = forms }
+  }
+}
+
+// A second decision about a passage replaces the first, and nothing else.
+pub fn Ledger.decide(edit self, echo: Echo, span: Span, kind: Kind, text: Str) {
+  require not span.is_empty()
+  claim @marks.filter(mark => mark.echo != echo) == (old @marks).filter(mark => mark.echo != echo)
+  claim @marks.count(mark => mark.echo == echo) == 1
+
+  @marks.retain(mark => mark.echo != echo)
+  @add(span, kind, text, echo: echo)
+}
+
+pub fn Ledger.undo_run(edit self, id: Int) {
+  // All of the run's marks go, and every other stays as it was, in the same order.
+  claim @marks == (old @marks).filter(mark => not mark.belongs_to(id))
+
+  // She never loses what she typed on the form, what another run decided, or a merged wording.
+  claim every mark in old @marks {
+    if mark.echo is none or mark.is_reworded or mark.echo?.run != id { @marks.has(mark) }
+  }
+
+  claim every mark in @marks { mark.is_reworded or mark.echo?.run != id }
+  claim @merges == old @merges
+
+  @marks.retain(mark => not mark.belongs_to(id))
+  @runs.retain(run => run.id != id)
+}

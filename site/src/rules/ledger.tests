@@ -1,0 +1,34 @@
+fn texts(ledger: Ledger) -> List<Text> { ledger.marks.map(mark => mark.text) }
+
+test "undoing a run leaves what came before it, during it and after it" {
+  var ledger = Ledger()
+  ledger.add(Span.at(1), :change, "before")
+  tide = ledger.start_run(Span.at(1), "resaca", "tide", "undertow")
+  lamp = ledger.start_run(Span.at(2), "lámpara", "light", "lamp")
+  ledger.decide(Echo { run: tide, passage: 5 }, Span.at(5), :change, "undertow")
+  ledger.add(Span.at(5), :change, "during")
+  ledger.decide(Echo { run: lamp, passage: 5 }, Span.at(6), :change, "lamp")
+  ledger.decide(Echo { run: tide, passage: 9 }, Span.at(9), :query, "why?")
+  ledger.add(Span.at(20), :query, "after")
+
+  ledger.undo_run(tide)
+  expect texts(ledger) == ["before", "during", "lamp", "after"]
+  expect ledger.runs.map(run => run.id) == [lamp]
+}
+
+test "an echo that she has reworded outlasts its run" {
+  var ledger = Ledger()
+  run = ledger.start_run(Span.at(1), "resaca", "tide", "undertow")
+  ledger.decide(Echo { run, passage: 5 }, Span.at(5), :change, "undertow")
+  ledger.reword(ledger.marks[0].id, Span.at(5), :change, "backwash")
+  ledger.undo_run(run)
+  expect texts(ledger) == ["backwash"]
+}
+
+test "the same change has one run, and another wording has its own" {
+  var ledger = Ledger()
+  first = ledger.start_run(Span.at(1), "resaca", "tide", "undertow")
+  again = ledger.start_run(Span.at(1), "resaca", "tide", "undertow")
+  other = ledger.start_run(Span.at(1), "resaca", "tide", "backwash")
+  expect again == first and other != first
+}
