@@ -97,8 +97,10 @@ pub fn Ledger.unmerge(edit self, parts: [Int]) {
 pub fn Ledger.start_run(edit self, source: Span, form: Str, was: Str, now: Str) -> Int {
   claim @marks == old @marks
 
-  same = @runs.first_where(run => run.source == source and run.was == was and run.now == now)
-  if same is some(run) { return run.id }
+  for run in @runs {
+    if run.source == source and run.was == was and run.now == now { return run.id }
+  }
+
   @runs.push(Run { id: @next_id, source, forms: [form], was, now })
   @next_id += 1
   @next_id - 1

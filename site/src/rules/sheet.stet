@@ -1,0 +1,168 @@
+// Turns the ledger into what the typesetter is sent, in which no word is corrected twice.
+import ./ledger { Kind, Ledger, Mark }
+import ./span { Span }
+
+// One change, or several that overlap one another, and the span that they cover together.
+pub data Group { span: Span, parts: List<Mark> }
+
+pub data Instruction { span: Span, wording: Text }
+
+pub fn Group.ids(self) -> List<Int> { @parts.map(mark => mark.id) }
+
+pub fn marks_in_order(ledger: Ledger, kind: Kind) -> List<Mark> {
+  ledger.marks.filter(mark => mark.kind == kind).sorted_by(mark => mark.span.from)
+}
+
+spec fn are_apart(found: [Group]) -> Bool {
+  every later in 0..found.size {
+    every earlier in 0..later { found[earlier].span.to <= found[later].span.from }
+  }
+}
+
+spec fn fits_its_parts(group: Group) -> Bool {
+  is_covered = every mark in group.parts { group.span.covers(mark.span) }
+  is_covered and (group.parts.size > 1 or group.parts.first()?.span == group.span)
+}
+
+pub fn groups(ledger: Ledger) -> List<Group> {
+  claim are_apart(result)
+  claim every group in result { fits_its_parts(group) }
+  claim every mark in ledger.marks {
+    if mark.kind == :change {
+      any group in result { group.parts.has(mark) }
+    }
+  }
+
+  gather(marks_in_order(ledger, :change))
+}
+
+fn gather(changes: [Mark]) -> List<Group> {
+  proved require every index in 1..changes.size {
+    changes[index - 1].span.from <= changes[index].span.from
+  }
+
+  claim are_apart(result)
+  claim every group in result { fits_its_parts(group) }
+  claim every mark in changes {
+    any group in result { group.parts.has(mark) }
+  }
+
+  var found = List<Group>()
+  for index, mark in changes {
+    invariant are_apart(found)
+    invariant every group in found { fits_its_parts(group) }
+    invariant every earlier in changes[..index] {
+      any group in found { group.parts.has(earlier) }
+    }
+
+    invariant if found.size > 0 {
+      index > 0 and found[found.size - 1].span.from <= changes[index - 1].span.from
+    }
+
+    place(edit found, mark)
+  }
+
+  found
+}
+
+// Puts a change in the last group if it overlaps that, and otherwise in a new one.
+fn place(edit found: List<Group>, mark: Mark) {
+  proved require are_apart(found) and every group in found { fits_its_parts(group) }
+  proved require found.is_empty() or found[found.size - 1].span.from <= mark.span.from
+  claim are_apart(found)
+  claim every group in found { fits_its_parts(group) }
+  claim found.size >= max(1, old found.size)
+  claim found[found.size - 1].parts.has(mark) and found[found.size - 1].span.from <= mark.span.from
+  claim every index, group in old found {
+    every part in group.parts { found[index].parts.has(part) }
+  }
+
+  if edit found.last() is some(group) and mark.span.from < group.span.to {
+    group.span.to = max(group.span.to, mark.span.to)
+    group.parts.push(mark)
+  } else {
+    found.push(Group { span: mark.span, parts: [mark] })
+  }
+}
+
+// What a group should read, or none if it still has to be merged.
+pub fn Group.wording(self, ledger: Ledger) -> Text? {
+  claim if @parts.size == 1 { result == @parts[0].text }
+  claim if @parts.size > 1 and result is some(text) {
+    any merge in ledger.merges {
+      merge.wording == text and every mark in @parts { merge.parts.has(mark.id) }
+    }
+  }
+
+  if @parts is [only] { return only.text }
+  ids = @ids()
+  ledger.merges.first_where(merge => merge.parts == ids)?.wording
+}
+
+// The typesetter's instructions, or none while any overlapping changes haven't been merged.
+pub fn instructions(ledger: Ledger) -> List<Instruction>? {
+  spec changes = ledger.marks.filter(mark => mark.kind == :change)
+
+  // There's no sheet unless she has merged every two changes that overlap.
+  claim if result is not none {
+    every a in changes {
+      every b in changes { is_settled(a, b, ledger) }
+    }
+  }
+
+  // The typesetter works from front to back, and is never told two things about one word.
+  claim if result is some(sheet) {
+    every index in 1..sheet.size { sheet[index - 1].span.to <= sheet[index].span.from }
+  }
+
+  // No change is left off. It's there just as she typed it, or else in a wording that she merged.
+  claim if result is some(sheet) {
+    every mark in changes {
+      any instruction in sheet { carries_out(instruction, mark, ledger) }
+    }
+  }
+
+  found = groups(ledger)
+  if found.any(group => group.wording(ledger) is none) { return none }
+  sheet =
+    found.map(group => Instruction { span: group.span, wording: group.wording(ledger) else "" })
+  prove every index, group in found {
+    every mark in group.parts { carries_out(sheet[index], mark, ledger) }
+  }
+
+  prove every a in changes {
+    every b in changes { is_settled(a, b, ledger) }
+  } by {
+    overlaps_are_merged(a, b, found, ledger)
+  }
+
+  sheet
+}
+
+spec fn carries_out(instruction: Instruction, mark: Mark, ledger: Ledger) -> Bool {
+  is_as_typed = instruction.span == mark.span and instruction.wording == mark.text
+  is_merged = any merge in ledger.merges {
+    merge.parts.has(mark.id) and merge.wording == instruction.wording
+  }
+
+  is_as_typed or (is_merged and instruction.span.covers(mark.span))
+}
+
+spec fn is_settled(a: Mark, b: Mark, ledger: Ledger) -> Bool {
+  is_merged = any merge in ledger.merges { merge.parts.has(a.id) and merge.parts.has(b.id) }
+  a == b or not a.span.overlaps(b.span) or is_merged
+}
+
+// Groups are apart, so two changes that overlap are in the same one, whose wording is a merge's.
+proof fn overlaps_are_merged(a: Mark, b: Mark, found: [Group], ledger: Ledger) {
+  require are_apart(found)
+  require every group in found { fits_its_parts(group) and group.wording(ledger) is not none }
+  require found.any(group => group.parts.has(a)) and found.any(group => group.parts.has(b))
+  claim is_settled(a, b, ledger)
+
+  if a == b or not a.span.overlaps(b.span) { return }
+  of_a = found.find_where(group => group.parts.has(a)) else return
+  of_b = found.find_where(group => group.parts.has(b)) else return
+  prove found[of_a].span.covers(a.span) and found[of_b].span.covers(b.span)
+  prove of_a == of_b and found[of_a].parts.size > 1
+}
