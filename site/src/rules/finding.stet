@@ -1,0 +1,132 @@
+// Finds a phrase from a page number and a few letters, and moves its ends a word at a time.
+import text_search
+import unicode
+import ./prose { Prose }
+import ./span { Span }
+import ./tokens
+
+pub data Search { page: Int?, letters: Text }
+
+// Reads "12 lant". Digits are only a page number at the very start, so "12 1984" finds a year.
+pub fn Search.read(typed: Str) -> Search {
+  (digits, rest) = unicode.split_prefix_where(unicode.trim(typed), c => c.is_digit())
+  Search { page: digits.to_int(), letters: tokens.tidy(rest) }
+}
+
+// What a plain keyboard would type for this text.
+fn as_typed(text: Str) -> Text {
+  var plain = ""
+  for c in text_search.fold(text).chars {
+    plain.push_char(match c {
+      '‘' | '’' => '\''
+      '“' | '”' | '„' | '«' | '»' => '"'
+      '–' | '—' => '-'
+      else => c
+    })
+  }
+
+  plain
+}
+
+// The phrases that begin `within` a span and have these letters, widened to whole words. Those
+// where the letters begin a word come first.
+pub fn phrases(text: Prose, letters: Str, within: Span) -> List<Span> {
+  wanted = as_typed(letters)
+  if wanted.is_empty() { return [] }
+
+  var at_start = List<Span>(), inside = List<Span>()
+  for position in within.from..within.to {
+    (span, offset) = match_from(text, position, wanted) else continue
+    phrase = whole_words(text, span)
+    if at_start.has(phrase) or inside.has(phrase) { continue }
+    if offset == 0 and phrase.from == position {
+      at_start.push(phrase)
+    } else {
+      inside.push(phrase)
+    }
+  }
+
+  at_start + inside
+}
+
+// The tokens of a match that begins in the token at `from`, and how far into that token it begins.
+fn match_from(text: Prose, from: Size, wanted: Str) -> (Span, Int)? {
+  end = text.paragraph_around(from).to
+  first = as_typed(text.tokens[from].text)
+  var seen = first
+  for to in from + 1..=end {
+    if seen.find_bytes(wanted) is some(offset) {
+      return if offset < first.size { (Span { from, to }, offset) } else { none }
+    }
+
+    if to == end or seen.size >= first.size + wanted.size { break }
+    next = text.tokens[to]
+    seen = "{seen}{if next.follows_space { " " } else { "" }}{as_typed(next.text)}"
+  }
+
+  none
+}
+
+// Whether the gap before this token is inside a word such as "haven’t".
+fn is_inside_word(text: Prose, position: Size) -> Bool {
+  is_inner_apostrophe(text, position) or is_inner_apostrophe(text, Int(position) - 1)
+}
+
+fn is_inner_apostrophe(text: Prose, position: Int) -> Bool {
+  if position < 1 or position + 1 >= text.tokens.size { return false }
+  [before, mark, after] = text.tokens[position - 1..position + 2] else return false
+  is_closed_up = not mark.follows_space and not after.follows_space
+  mark.form == "'" and before.is_word and after.is_word and is_closed_up
+}
+
+pub fn whole_words(text: Prose, span: Span) -> Span {
+  var from = span.from, to = span.to
+  while is_inside_word(text, from) { from -= 1 }
+  while is_inside_word(text, to) { to += 1 }
+  Span { from, to }
+}
+
+pub type Stretch = take_next | drop_last | take_previous | drop_first
+
+// A phrase is never emptied, and never leaves its paragraph.
+pub fn stretched(text: Prose, span: Span, stretch: Stretch) -> Span {
+  position = match stretch {
+    :take_next => Int(span.to)
+    :drop_last => span.to - 1
+    :take_previous => Int(span.from) - 1
+    :drop_first => span.from
+  }
+
+  if not text.paragraph_around(span.from).has(position) { return span }
+
+  word = whole_words(text, Span.at(position))
+  match stretch {
+    :take_next | :take_previous => span.joined(word)
+    _ if word.covers(span) => span
+    :drop_last => Span { from: span.from, to: word.from }
+    :drop_first => Span { from: word.to, to: span.to }
+  }
+}
+
+// A phrase with a few words on each side, spaced so that the three parts can be run together.
+pub data Context { before: Text, phrase: Text, after: Text }
+
+pub fn context(text: Prose, span: Span, reach: Size = 4) -> Context {
+  paragraph = text.paragraph_around(span.from)
+  near = Span {
+    from: max(paragraph.from, Int(span.from) - reach),
+    to: min(paragraph.to, span.to + reach),
+  }
+
+  wide = whole_words(text, near.joined(span))
+  Context {
+    before: text.quote(Span { from: wide.from, to: span.from })
+      + space_inside(text, wide, span.from),
+    phrase: text.quote(span),
+    after: space_inside(text, wide, span.to) + text.quote(Span { from: span.to, to: wide.to }),
+  }
+}
+
+fn space_inside(text: Prose, span: Span, position: Size) -> Text {
+  if span.from < position < span.to and text.tokens[position].follows_space { " " } else { "" }
+}
