@@ -89,3 +89,12 @@ pub fn Proofs.page_after(self, page: Int) -> Int {
 pub fn Proofs.page_before(self, page: Int) -> Int {
   @lines.get(Int(@lines_on(page).from) - 1)?.page else @first_page()
 }
+
+pub fn Proofs.opens_paragraph(self, index: Size) -> Bool {
+  line = @lines[index]
+  line.carried.is_empty() and @prose.paragraph_around(line.span.from).from == line.span.from
+}
+
+pub fn Proofs.closes_paragraph(self, index: Size) -> Bool {
+  index + 1 == @lines.size or @opens_paragraph(index + 1)
+}

@@ -1,0 +1,50 @@
+// The two texts and their pairing, which together lead from a place in one to a place in the other.
+import ./pairing { Pairing, Side }
+import ./proofs { Proofs }
+import ./prose { Prose }
+import ./span { Span }
+
+pub data Book { original: Frozen<Prose>, proofs: Frozen<Proofs>, pairing: Pairing }
+
+// The tokens that a pair has in each text. One of the spans may be empty.
+pub data Passage { original: Span, proof: Span }
+
+pub fn Book.passage(self, index: Size) -> Passage {
+  pair = @pairing.pair(index)
+  Passage {
+    original: @original.span_of_paragraphs(pair.original.from, pair.original.to),
+    proof: @proofs.prose.span_of_paragraphs(pair.proof.from, pair.proof.to),
+  }
+}
+
+// The index of the pair that has a token of one of the texts.
+pub fn Book.pair_at(self, side: Side, position: Size) -> Size {
+  match side {
+    :original => @pairing.index_of(side, @original.paragraph_at(position))
+    :proof => @pairing.index_of(side, @proofs.prose.paragraph_at(position))
+  }
+}
+
+pub fn Book.passage_at(self, side: Side, position: Size) -> Passage {
+  @passage(@pair_at(side, position))
+}
+
+// The token that's as far through the other text's passage, or none if nothing is paired with it.
+pub fn Book.across_from(self, side: Side, position: Size) -> Size? {
+  passage = @passage_at(side, position)
+  if passage.original.is_empty() or passage.proof.is_empty() { return none }
+  match side {
+    :original => passage.original.project(position, passage.proof)
+    :proof => passage.proof.project(position, passage.original)
+  }
+}
+
+// The paragraphs of the original that a page of the proofs translates.
+pub fn Book.paragraphs_facing(self, page: Int) -> Span {
+  tokens = @proofs.tokens_on(page) else return Span { from: 0, to: 0 }
+
+  // A page that has only the end of a broken word goes with the word's beginning.
+  last = tokens.to - 1
+  top = @pairing.pair(@pair_at(:proof, min(tokens.from, last)))
+  top.original.joined(@pairing.pair(@pair_at(:proof, last)).original)
+}
