@@ -42,9 +42,6 @@ pub fn Book.across_from(self, side: Side, position: Size) -> Size? {
 // The paragraphs of the original that a page of the proofs translates.
 pub fn Book.paragraphs_facing(self, page: Int) -> Span {
   tokens = @proofs.tokens_on(page) else return Span { from: 0, to: 0 }
-
-  // A page that has only the end of a broken word goes with the word's beginning.
-  last = tokens.to - 1
-  top = @pairing.pair(@pair_at(:proof, min(tokens.from, last)))
-  top.original.joined(@pairing.pair(@pair_at(:proof, last)).original)
+  top = @pairing.pair(@pair_at(:proof, tokens.from))
+  top.original.joined(@pairing.pair(@pair_at(:proof, tokens.to - 1)).original)
 }

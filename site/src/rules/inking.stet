@@ -9,7 +9,11 @@ pub type Ink = plain | changed | overlapping | queried | kept | likely
 pub data Stroke { span: Span, ink: Ink }
 
 // A piece `is_lit` if it's part of the phrase that she's working on.
-pub data Piece { follows_space: Bool, text: Text, ink: Ink, is_lit: Bool }
+pub data Piece { from: Size, follows_space: Bool, text: Text, ink: Ink, is_lit: Bool }
+
+pub fn likely(sentence: Span?) -> List<Stroke> {
+  [Stroke { span: sentence else return [], ink: :likely }]
+}
 
 pub fn paragraph(text: Prose, span: Span, strokes: [Stroke], lit: Span?) -> List<Piece> {
   pieces(text.tokens[span.from..span.to], span.from, strokes, lit)
@@ -17,9 +21,8 @@ pub fn paragraph(text: Prose, span: Span, strokes: [Stroke], lit: Span?) -> List
 
 // A line as it was typeset, with its part of any word that's broken at either end.
 pub fn line(proofs: Proofs, index: Size, strokes: [Stroke], lit: Span?) -> List<Piece> {
-  (span, carried) = (proofs.lines[index].span, proofs.lines[index].carried)
-  from = if carried.is_empty() { span.from } else { span.from - 1 }
-  var shown: List<Token> = proofs.prose.tokens[from..span.to]
+  (span, carried) = (proofs.shown_on(Span.at(index)), proofs.lines[index].carried)
+  var shown: List<Token> = proofs.prose.tokens[span.from..span.to]
   if not carried.is_empty() { shown[0].text = carried }
 
   broken_off = proofs.broken_off(index)
@@ -27,7 +30,7 @@ pub fn line(proofs: Proofs, index: Size, strokes: [Stroke], lit: Span?) -> List<
     word.text = "{word.text.trim_suffix(broken_off)}-"
   }
 
-  pieces(shown, from, strokes, lit)
+  pieces(shown, span.from, strokes, lit)
 }
 
 // Where strokes overlap, the earlier one shows.
@@ -40,7 +43,7 @@ fn pieces(shown: [Token], start: Size, strokes: [Stroke], lit: Span?) -> List<Pi
     if edit found.last() is some(piece) and piece.ink == ink and piece.is_lit == is_lit {
       piece.text.add(if follows_space { " {token.text}" } else { token.text })
     } else {
-      found.push(Piece { follows_space, text: token.text, ink, is_lit })
+      found.push(Piece { from: start + offset, follows_space, text: token.text, ink, is_lit })
     }
   }
 

@@ -75,10 +75,16 @@ pub fn Proofs.lines_on(self, page: Int) -> Span {
   }
 }
 
+// The tokens that can be seen on these lines, with any word that the line above them broke.
+pub fn Proofs.shown_on(self, lines: Span) -> Span {
+  top = @lines[lines.from]
+  from = if top.carried.is_empty() { top.span.from } else { top.span.from - 1 }
+  Span { from, to: @lines[lines.to - 1].span.to }
+}
+
 pub fn Proofs.tokens_on(self, page: Int) -> Span? {
   lines = @lines_on(page)
-  if lines.is_empty() { return none }
-  @lines[lines.from].span.joined(@lines[lines.to - 1].span)
+  if lines.is_empty() { none } else { @shown_on(lines) }
 }
 
 // Blank pages are passed over, and the first and last pages are their own neighbors.

@@ -1,8 +1,90 @@
-// The line of the form that's being filled in.
+// The line of the form that's being filled in: first a search for a phrase, and then its draft.
+import widgets/combobox
+import ../rules/draft { Draft }
+import ../rules/finding { Search, Stretch }
+import ../rules/span { Span }
 import ./job
 
+pub var typed = ""
+pub var draft: Draft? = none
+pub var notice = ""
 var turned_to: Int? = none
 
-pub live page = @turned_to else job.proofs.first_page()
+pub live search = Search.read(@typed)
 
-pub fn turn_to(page: Int) { @turned_to = page }
+// A search that has no page number stays on the page that's open.
+pub live open_page = @turned_to else job.proofs.first_page()
+pub live sought_page = @search.page else @open_page
+pub live is_page_found = job.proofs.tokens_on(@sought_page) is not none
+
+pub live matches = match job.proofs.tokens_on(@sought_page) {
+  some(tokens) => finding.phrases(job.proofs.prose, @search.letters, tokens)
+  none => List<Span>()
+}
+
+pub live choices = combobox.choices(@matches, mode: :always_open, on.pick: pick(value))
+
+pub live phrase: Span? = if @draft is some(draft) {
+  draft.span
+} else {
+  @matches.get(@choices.active else 0)
+}
+
+pub fn set_search(typed: Str) {
+  @typed = typed
+  @notice = ""
+  @choices.start_over()
+}
+
+// Any letters that she has typed are looked for on the new page.
+pub fn turn_to(page: Int) {
+  @turned_to = page
+  set_search(copy @search.letters)
+}
+
+// Picking the very words of an earlier correction opens that, and doesn't begin a rival.
+fn pick(span: Span) {
+  match job.ledger.marks.last_where(mark => mark.kind == :change and mark.span == span) {
+    some(mark) => begin(Draft.of(mark, job.proofs.prose))
+    none => begin(Draft { span, wording: job.proofs.prose.quote(span) })
+  }
+}
+
+pub fn begin(draft: Draft) {
+  @draft = draft
+  @notice = ""
+}
+
+pub fn set_draft_text(typed: Str) {
+  if edit @draft is some(draft) { draft.set_typed(typed) }
+  @notice = ""
+}
+
+pub fn stretch(how: Stretch) {
+  if edit @draft is some(draft) { draft.stretch(job.proofs.prose, how) }
+}
+
+pub fn switch_kind() {
+  if edit @draft is some(draft) { draft.is_query = not draft.is_query }
+  @notice = ""
+}
+
+pub fn cancel_draft() {
+  @draft = none
+  @notice = ""
+}
+
+// Returns the mark's id, or none if the draft isn't ready.
+pub fn enter() -> ignorable Int? {
+  ready = try @draft
+  if ready.objection(job.proofs.prose) is some(objection) {
+    @notice = objection
+    return none
+  }
+
+  id = job.change(work => ready.enter_in(edit work.ledger))
+  reference = job.proofs.reference(ready.span)
+  (@draft, @typed, @turned_to) = (none, "", some(reference.page))
+  @notice = "Entered for {reference.in_words()}."
+  id
+}

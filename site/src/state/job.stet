@@ -1,8 +1,11 @@
 // The texts and the work on them, which are saved in the browser.
+import fnv
 import json { Json }
 import storage
 import ../rules/aligning { Lengths }
 import ../rules/book { Book }
+import ../rules/entries { entries_of }
+import ../rules/ledger { Ledger }
 import ../rules/pairing { Pairing }
 import ../rules/pasted_proofs
 import ../rules/prose { Prose }
@@ -11,9 +14,15 @@ import ../sample/story
 pub data Texts { title: Text, original: Text, proofs: Text }
 Texts is Json
 
+// The work is saved apart from the texts, which are too long to write again at each correction.
+// Its fingerprint says which texts it points into. `pairing` is none until she repairs one.
+pub data Work { fingerprint: u32 = 0, ledger: Ledger = Ledger(), pairing: Pairing? = none }
+Work is Json
+
 const sample = Texts { title: story.title, original: story.original, proofs: story.proofs }
 
 live saved_texts = storage.slot("texts", sample, area: :unsent)
+live saved_work = storage.slot("work", Work {}, area: :unsent)
 
 pub live texts = @saved_texts.value
 pub live original = Frozen.of(Prose.parse(@texts.original))
@@ -23,4 +32,23 @@ pub live proofs = Frozen.of(pasted_proofs.parse(@texts.proofs) catch _ {
 })
 
 pub live lengths = Lengths.of(@original.value, @proofs.prose)
-pub live book = Book { original: @original, proofs: @proofs, pairing: Pairing.guess(@lengths) }
+live fingerprint = fnv.hash_32(@texts.proofs, earlier: fnv.hash_32(@texts.original))
+live guessed_pairing = Pairing.guess(@lengths)
+
+live work = if @saved_work.value.fingerprint == @fingerprint {
+  @saved_work.value
+} else {
+  Work { fingerprint: @fingerprint }
+}
+
+pub live pairing = @work.pairing else @guessed_pairing
+pub live book = Book { original: @original, proofs: @proofs, pairing: @pairing }
+pub live ledger = @work.ledger
+pub live entries = entries_of(@ledger)
+
+pub fn change<R: Owned>(make_change: fn(edit Work) -> R) -> R {
+  var next = copy @work
+  outcome = make_change(edit next)
+  if next != @work { @saved_work.set(next) }
+  outcome
+}

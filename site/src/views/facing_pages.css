@@ -29,3 +29,13 @@ h2 span { font-weight: 400; letter-spacing: 0; text-transform: none; }
 
 .source { color: var(--muted-foreground); font: clamp(0.95rem, 4.2cqw, 1.15rem) / 1.5 var(--book-face); }
 .source p { margin: 0 0 0.7em; padding-left: 0.7em; border-left: 2px solid transparent; }
+.source .paired { border-color: var(--blue-pencil); color: var(--foreground); }
+
+.margin { overflow: hidden; padding-left: 0.7em; color: var(--red-pencil); font-style: italic; text-overflow: ellipsis; white-space: nowrap; }
+
+.ink-changed { text-decoration: line-through 1.5px var(--red-pencil); }
+.ink-overlapping { background: var(--destructive-soft); text-decoration: line-through double var(--red-pencil); }
+.ink-queried { text-decoration: underline wavy 1px var(--blue-pencil); text-underline-offset: 0.2em; }
+.ink-kept { text-decoration: underline dotted 2px var(--blue-pencil); text-underline-offset: 0.25em; }
+.ink-likely { background: var(--blue-wash); }
+.lit { border-radius: 2px; background: var(--highlighter); box-shadow: 0 0 0 2px var(--highlighter); }

@@ -1,51 +1,91 @@
-// A page of the proofs, and the original alongside it.
-import ../rules/inking { Piece }
-import ../state/form
+// A page of the proofs with her marks on it, and the original alongside.
+import ../rules/entries { Entry }
+import ../rules/inking { Piece, Stroke }
 import ../state/job
+import ../state/spotlight
 
 pub view ProofPage() {
-  live lines = job.proofs.lines_on(form.page)
+  live lines = job.proofs.lines_on(spotlight.page)
+  live strokes = entries.strokes_on(job.proofs.shown_on(@lines), job.entries, job.ledger)
 
-  <section class="leaf proof" aria-label="Proofs">
-    <h2>
-      "Proofs" <span>"page {form.page} of {job.proofs.first_page()}–{job.proofs.last_page()}"</span>
-    </h2>
+  task keep_in_view {
+    restart on spotlight.phrase
+
+    if spotlight.phrase is some(span) {
+      Window.scroll_into_view("line-{job.proofs.line_at(span.from)}")
+    }
+  }
+
+  <section class="leaf" aria-label="Proofs">
+    <h2>"Proofs " <span>"pages {job.proofs.first_page()}–{job.proofs.last_page()}"</span></h2>
     <div class="paper">
-      for index in @lines.from..@lines.to { <ProofLine index={index}/> }
-      <p class="folio">"{form.page}"</p>
+      for index in @lines.from..@lines.to { <ProofLine index={index} strokes={@strokes}/> }
+      <p class="folio">"{spotlight.page}"</p>
     </div>
   </section>
 }
 
-view ProofLine(index: Size) {
+view ProofLine(index: Size, strokes: [Stroke]) {
   line = job.proofs.lines.get(index) else return
 
   <div
+    id="line-{index}"
     class="line"
     class.opens={job.proofs.opens_paragraph(index)}
     class.closes={job.proofs.closes_paragraph(index)}
   >
     <span class="line-number">"{line.number}"</span>
-    <span class="type"><Inked pieces={inking.line(job.proofs.value, index, [], none)}/></span>
+    <span class="type">
+      <Inked pieces={inking.line(job.proofs.value, index, strokes, spotlight.phrase)}/>
+    </span>
+    <span class="margin">
+      {job.entries.filter(entry => line.span.has(entry.span.from)).map(margin_note).join(" / ")}
+    </span>
   </div>
 }
 
-pub view OriginalPage() {
-  live facing = job.book.paragraphs_facing(form.page)
+fn margin_note(entry: Entry) -> Text {
+  if entry.status == :queried { return "query" }
+  if entry.text.is_empty() { "delete" } else { entry.text }
+}
 
-  <section class="leaf original" aria-label="Original">
+pub view OriginalPage() {
+  live facing = job.book.paragraphs_facing(spotlight.page)
+  live strokes = inking.likely(spotlight.source_sentence)
+
+  task keep_in_view {
+    restart on spotlight.source_sentence
+
+    if spotlight.source_sentence is some(span) { Window.scroll_into_view("source-{span.from}") }
+  }
+
+  <section class="leaf" aria-label="Original">
     <h2>"Original"</h2>
     <div class="source" lang="" translate="no">
       for span in job.original.paragraphs[@facing.from..@facing.to] key span.from {
-        <p dir="auto"><Inked pieces={inking.paragraph(job.original.value, span, [], none)}/></p>
+        <p
+          dir="auto"
+          class.paired={spotlight.source_passage is some(passage) and passage.covers(span)}
+        >
+          <Inked
+            pieces={inking.paragraph(job.original.value, span, @strokes, none)}
+            has_ids={true}
+          />
+        </p>
       }
     </div>
   </section>
 }
 
-view Inked(pieces: [Piece]) {
-  for index, piece in pieces key index {
+view Inked(pieces: [Piece], has_ids: Bool = false) {
+  for piece in pieces key piece.from {
     if piece.follows_space { " " }
-    <span class="ink-{piece.ink.name}" class.lit={piece.is_lit}>{piece.text}</span>
+    <span
+      id={if has_ids { "source-{piece.from}" } else { none }}
+      class="ink-{piece.ink.name}"
+      class.lit={piece.is_lit}
+    >
+      {piece.text}
+    </span>
   }
 }

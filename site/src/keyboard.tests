@@ -1,0 +1,22 @@
+// What the page's tests share. They type only where the focus is, as someone with no mouse would.
+import test_tabs { BrowserTab, css }
+
+pub fn write(tab: BrowserTab, text: Str) { tab.type(css(":focus"), text) }
+
+// Presses each of the keys, which are separated by spaces.
+pub fn keys(tab: BrowserTab, names: Str) {
+  for name in names.words() { tab.press(name) }
+}
+
+pub fn pick(tab: BrowserTab, search: Str) {
+  write(tab, search)
+  tab.press("enter")
+}
+
+pub fn correct(tab: BrowserTab, search: Str, wording: Str) {
+  pick(tab, search)
+  write(tab, wording)
+  tab.press("enter")
+}
+
+pub fn notice(tab: BrowserTab) -> Text { tab.texts(css(".notice")).join("") }

@@ -1,0 +1,91 @@
+// A correction or a query while it's being typed.
+import ./finding { Stretch }
+import ./ledger { Kind, Ledger, Mark }
+import ./prose { Prose }
+import ./span { Span }
+import ./tokens
+
+// It keeps both texts, so that nothing is lost by switching between them. `replaces` is the mark
+// that's being reworded, if there is one.
+pub data Draft {
+  span: Span,
+  wording: Text,
+  question: Text = "",
+  is_query: Bool = false,
+  replaces: Mark? = none,
+}
+
+pub fn Draft.of(mark: Mark, text: Prose) -> Draft {
+  if mark.kind != :query {
+    return Draft { span: mark.span, wording: mark.text, replaces: mark }
+  }
+
+  Draft {
+    span: mark.span,
+    wording: text.quote(mark.span),
+    question: mark.text,
+    is_query: true,
+    replaces: mark,
+  }
+}
+
+pub fn Draft.kind(self) -> Kind {
+  if @is_query { :query } else { :change }
+}
+
+pub fn Draft.typed(self) -> Text {
+  if @is_query { @question } else { @wording }
+}
+
+pub fn Draft.text(self) -> Text { tokens.tidy(@typed()) }
+
+pub fn Draft.set_typed(edit self, typed: Str) {
+  if @is_query { @question = typed } else { @wording = typed }
+}
+
+// Why it can't be entered yet, if it can't.
+pub fn Draft.objection(self, text: Prose) -> Text? {
+  if @is_query and @text().is_empty() { return "Type your question first." }
+  if not @is_query and @text() == text.quote(@span) { return "That’s how it reads already." }
+  none
+}
+
+// Returns the mark's id. One that she only looked at is left as it is, in its merge or its run.
+pub fn Draft.enter_in(self, edit book: Ledger) -> Int {
+  mark = @replaces else return book.add(@span, @kind(), @text())
+  is_same = mark.span == @span and mark.kind == @kind() and mark.text == @text()
+  if is_same and book.marks.has(mark) {
+    mark.id
+  } else {
+    book.reword(mark.id, @span, @kind(), @text())
+  }
+}
+
+// Words that join or leave the phrase do the same in the wording, so that taking one in doesn't
+// quietly delete it. A word that she has retyped can't be given back, or it would be set twice.
+pub fn Draft.stretch(edit self, text: Prose, how: Stretch) {
+  span = finding.stretched(text, @span, how)
+  (before, after) = (text.quote(@span), text.quote(span))
+  @wording = match how {
+    :take_next => "{@wording}{after[before.size..]}"
+    :take_previous => "{after[..after.size - before.size]}{@wording}"
+    :drop_last => "{@wording.strip_suffix(before[after.size..]) else return}"
+    :drop_first => "{@wording.strip_prefix(before[..before.size - after.size]) else return}"
+  }
+
+  @span = span
+}
+
+test "stretching a phrase carries its wording along" {
+  text = Prose.parse("It was a tide, she said.")
+  var draft = Draft { span: Span.at(3), wording: "undertow" }
+  for how in [Stretch.take_previous, :take_next, :take_next, :drop_last] {
+    draft.stretch(text, how)
+  }
+
+  expect (text.quote(draft.span), draft.wording) == ("a tide,", "a undertow,")
+
+  draft.set_typed("an undertow,")
+  draft.stretch(text, :drop_first)
+  expect (text.quote(draft.span), draft.wording) == ("a tide,", "an undertow,")
+}

@@ -1,0 +1,31 @@
+// The form, the proofs and the original, side by side.
+import extra/panes { Pane, Panes }
+import ../state/form
+import ./entry_line { DraftLine, Finder }
+import ./facing_pages { OriginalPage, ProofPage }
+
+const layout = [
+  Pane { label: "Form", least: 300 },
+  Pane { label: "Proofs", least: 280 },
+  Pane { label: "Original", size: 300, least: 160 },
+]
+
+pub view Desk() {
+  <Panes panes={layout}>
+    view pane(index) {
+      match index {
+        0 => <Form/>
+        1 => <ProofPage/>
+        else => <OriginalPage/>
+      }
+    }
+  </Panes>
+}
+
+view Form() {
+  <section class="form" aria-label="Corrections form">
+    <div class="in-hand">
+      if form.draft is some(draft) { <DraftLine draft={draft}/> } else { <Finder/> }
+    </div>
+  </section>
+}
