@@ -56,6 +56,25 @@ mark { border-radius: 2px; background: var(--highlighter); color: inherit; paddi
 .penciled { color: var(--red-pencil); }
 .notice { min-height: 1.5em; margin: 0.5rem 0 0; color: var(--muted-foreground); }
 
-.offers { max-height: 16rem; overflow: auto; padding: 0; }
-.offers [role="option"] { display: flex; align-items: baseline; gap: 0.5rem; border-bottom: 1px solid var(--rule); border-radius: 0; font: 1.05rem / 1.4 var(--book-face); }
-.offers small { flex: none; min-width: 3rem; color: var(--muted-foreground); font: 0.75rem var(--font-sans); }
+.form [role="listbox"] { max-height: 16rem; overflow: auto; padding: 0; }
+.offer { display: flex; justify-content: start; padding: 0.35rem 0.45rem; background: none; text-align: start; white-space: normal; align-items: baseline; gap: 0.5rem; border-bottom: 1px solid var(--rule); border-radius: 0; font: 1.05rem / 1.4 var(--book-face); }
+.offer[aria-selected="true"] { background: var(--secondary); box-shadow: inset 3px 0 var(--red-pencil); }
+.offer small { flex: none; min-width: 3rem; color: var(--muted-foreground); font: 0.75rem var(--font-sans); }
+
+/* extra/data_table, ruled to match the form. */
+.tally { margin-bottom: -0.5rem; }
+.ruled-table { min-height: 7rem; margin: 0; border: 0; border-top: 2px solid var(--foreground); border-radius: 0; background: none; }
+.ruled-table table { width: 100%; table-layout: fixed; }
+.ruled-table :is(th, td) { height: auto; padding: 0.35rem 0.45rem; white-space: normal; overflow-wrap: anywhere; vertical-align: baseline; }
+.ruled-table :is(th + th, td + td) { border-left: 1px solid var(--rule); }
+.ruled-table th { border-bottom: 1px solid var(--foreground); background: var(--paper); color: var(--foreground); font-size: 0.7rem; font-weight: 600; letter-spacing: 0.08em; text-transform: uppercase; }
+.ruled-table th:nth-child(-n + 2) { width: 3.2rem; }
+.ruled-table th:last-child { width: 43%; }
+.ruled-table td { border-bottom: 1px solid var(--rule); font: 1.05rem / 1.35 var(--book-face); }
+.ruled-table .badge { font-family: var(--font-sans); }
+.ruled-table tr { --row-background: transparent; }
+.ruled-table [aria-current="true"] td:first-child { box-shadow: inset 3px 0 var(--red-pencil); }
+.ruled-table:focus { outline: 0; }
+.ruled-table:focus [aria-current="true"] { --row-background: color-mix(in srgb, var(--highlighter) 45%, transparent); }
+.query { color: var(--blue-pencil); font-style: italic; }
+.toasts { --toasts-inset: auto 1rem 3.5rem auto; }

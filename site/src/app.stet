@@ -1,5 +1,6 @@
 // A corrections form for a translator's proofs, which is worked entirely from the keyboard.
 import widgets/shortcuts
+import widgets/toasts
 import ./state/commands
 import ./state/job
 import ./views/desk { Desk }
@@ -20,5 +21,6 @@ view Page() {
     </header>
     <main><Desk/></main>
     <KeyBar/>
+    <toasts.ToastList/>
   </div>
 }

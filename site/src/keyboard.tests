@@ -20,3 +20,11 @@ pub fn correct(tab: BrowserTab, search: Str, wording: Str) {
 }
 
 pub fn notice(tab: BrowserTab) -> Text { tab.texts(css(".notice")).join("") }
+
+// A table's rows, each as its four cells with bars between them.
+pub fn rows(tab: BrowserTab, table: Str) -> List<Text> {
+  cells = tab.texts(css("{table} td:not([colspan])"))
+  List.filled_by(cells.size / 4, row => cells[row * 4..row * 4 + 4].join(" | "))
+}
+
+pub fn entered(tab: BrowserTab) -> List<Text> { rows(tab, "#entries") }

@@ -4,6 +4,7 @@ import ../rules/draft { Draft }
 import ../rules/finding { Search, Stretch }
 import ../rules/span { Span }
 import ./job
+import ./listing
 
 pub var typed = ""
 pub var draft: Draft? = none
@@ -28,6 +29,10 @@ pub live phrase: Span? = if @draft is some(draft) {
   draft.span
 } else {
   @matches.get(@choices.active else 0)
+}
+
+pub fn focus() {
+  Window.focus(if @draft is none { "finder" } else { "wording" })
 }
 
 pub fn set_search(typed: Str) {
@@ -83,6 +88,7 @@ pub fn enter() -> ignorable Int? {
   }
 
   id = job.change(work => ready.enter_in(edit work.ledger))
+  listing.select(id)
   reference = job.proofs.reference(ready.span)
   (@draft, @typed, @turned_to) = (none, "", some(reference.page))
   @notice = "Entered for {reference.in_words()}."

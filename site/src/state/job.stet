@@ -2,6 +2,7 @@
 import fnv
 import json { Json }
 import storage
+import extra/undo { History }
 import ../rules/aligning { Lengths }
 import ../rules/book { Book }
 import ../rules/entries { entries_of }
@@ -21,8 +22,10 @@ Work is Json
 
 const sample = Texts { title: story.title, original: story.original, proofs: story.proofs }
 
+var history = History<Work>.new(max_steps: 200)
+
 live saved_texts = storage.slot("texts", sample, area: :unsent)
-live saved_work = storage.slot("work", Work {}, area: :unsent)
+live saved_work = storage.slot("work", Work {}, area: :unsent, on.outside_change: @history.clear())
 
 pub live texts = @saved_texts.value
 pub live original = Frozen.of(Prose.parse(@texts.original))
@@ -49,6 +52,25 @@ pub live entries = entries_of(@ledger)
 pub fn change<R: Owned>(make_change: fn(edit Work) -> R) -> R {
   var next = copy @work
   outcome = make_change(edit next)
-  if next != @work { @saved_work.set(next) }
+  if next != @work {
+    @history.record(@work)
+    @saved_work.set(next)
+  }
+
   outcome
+}
+
+// These return false if there's no step to take.
+pub fn undo() -> Bool {
+  var next = copy @work
+  if not @history.undo(edit next) { return false }
+  @saved_work.set(next)
+  true
+}
+
+pub fn redo() -> Bool {
+  var next = copy @work
+  if not @history.redo(edit next) { return false }
+  @saved_work.set(next)
+  true
 }

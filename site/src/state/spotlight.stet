@@ -2,9 +2,10 @@
 import ../rules/span { Span }
 import ./form
 import ./job
+import ./listing
 
 // The phrase of the proofs that's in hand.
-pub live phrase: Span? = form.phrase
+pub live phrase: Span? = if listing.is_active { listing.selected?.span } else { form.phrase }
 
 pub live page = match @phrase {
   some(span) => job.proofs.page_at(span.from)

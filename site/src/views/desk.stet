@@ -2,6 +2,7 @@
 import extra/panes { Pane, Panes }
 import ../state/form
 import ./entry_line { DraftLine, Finder }
+import ./entry_list { EntryList }
 import ./facing_pages { OriginalPage, ProofPage }
 
 const layout = [
@@ -27,5 +28,6 @@ view Form() {
     <div class="in-hand">
       if form.draft is some(draft) { <DraftLine draft={draft}/> } else { <Finder/> }
     </div>
+    <EntryList/>
   </section>
 }

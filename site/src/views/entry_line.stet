@@ -31,7 +31,7 @@ pub view Finder() {
       }
     />
   </div>
-  <combobox.Listbox list={form.choices} popup_label="Phrases" popup_class="offers">
+  <combobox.Listbox list={form.choices} popup_label="Phrases" option_class="offer">
     view row(span) { <Offer span={span}/> }
   </combobox.Listbox>
   <p class="notice" role="status">

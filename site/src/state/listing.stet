@@ -1,0 +1,47 @@
+// The list of what's been entered, and the entry in it that the keys act on.
+import widgets/toasts
+import ../rules/draft { Draft }
+import ../rules/entries { Entry }
+import ./form
+import ./job
+
+var selected_mark: Int? = none
+var has_focus = false
+
+// A draft keeps the keys until it's entered or canceled, so that it can't be lost by accident.
+pub live is_active = @has_focus and form.draft is none
+
+live position = job.entries.find_where(entry => @selected_mark is some(id) and entry.has(id))
+pub live selected: Entry? = @position.map(index => copy job.entries[index])
+
+pub fn set_focus(has_focus: Bool) {
+  @has_focus = has_focus
+  if has_focus and @selected is none { select_at(0) }
+}
+
+pub fn select(mark: Int) { @selected_mark = mark }
+
+fn select_at(index: Int) {
+  if job.entries.is_empty() { return }
+  select(job.entries[index.clamp(0, job.entries.size - 1)].id())
+}
+
+pub fn move_by(rows: Int) {
+  index = (@position else 0) + rows
+  if index < 0 { form.focus() } else { select_at(index) }
+}
+
+pub fn reword() {
+  entry = @selected else return
+  form.begin(Draft.of(entry.marks[0], job.proofs.prose))
+}
+
+pub fn remove() {
+  (entry, index) = (@selected else return, @position else return)
+  job.change(work => {
+    for mark in entry.marks { work.ledger.remove(mark.id) }
+  })
+
+  toasts.show("Removed the entry for {job.proofs.reference(entry.span).in_words()}.")
+  if job.entries.is_empty() { form.focus() } else { select_at(index) }
+}

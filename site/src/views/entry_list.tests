@@ -1,0 +1,57 @@
+import test_tabs { BrowserTab, css, open_tab }
+import ../keyboard { correct, entered, keys, pick, write }
+
+with test_tabs
+
+fn three_entries() -> BrowserTab {
+  tab = open_tab("/")
+  correct(tab, "13 single", "")
+  correct(tab, "11 hat", "cap")
+  pick(tab, "12 harb")
+  keys(tab, "ctrl+i")
+  write(tab, "British spelling?")
+  keys(tab, "enter")
+  tab
+}
+
+const listed: List<Text> = [
+  "11 | 11 | hat | cap",
+  "12 | 5 | harbour | Query: British spelling?",
+  "13 | 6 | single | [delete]",
+]
+
+test "entries are listed in the book's order, and counted" {
+  tab = three_entries()
+  expect entered(tab) == listed
+  expect tab.texts(css(".tally")) == ["2 corrections, 1 query"]
+}
+
+test "an entry is reworded or removed from the list, and that can be undone and redone" {
+  tab = three_entries()
+  keys(tab, "down down")
+  expect tab.texts(css(".paper .lit")) == ["single"]
+  keys(tab, "delete")
+  expect entered(tab) == listed[..2]
+  keys(tab, "up enter")
+  write(tab, "beret")
+  keys(tab, "enter")
+  expect entered(tab)[0] == "11 | 11 | hat | beret"
+  keys(tab, "ctrl+z ctrl+z")
+  expect entered(tab) == listed
+  keys(tab, "ctrl+shift+z")
+  expect entered(tab) == listed[..2]
+}
+
+test "removing the last entry goes back to the search" {
+  tab = three_entries()
+  keys(tab, "down delete delete delete")
+  expect entered(tab).is_empty() and tab.is_focused(css("#finder"))
+}
+
+test "undo in one tab doesn't erase what was entered in another" {
+  (first, second) = (open_tab("/"), open_tab("/"))
+  correct(first, "11 hat", "cap")
+  correct(second, "12 patei", "patience")
+  keys(first, "ctrl+z")
+  expect entered(first) == ["11 | 11 | hat | cap", "12 | 3 | pateince | patience"]
+}
