@@ -54,7 +54,8 @@ mark { border-radius: 2px; background: var(--highlighter); color: inherit; paddi
 .ruled input, .ruled textarea { width: 100%; border: 0; border-radius: 0; outline: 0; background: none; box-shadow: none; color: inherit; resize: none; }
 .ruled :is(input, textarea):focus { background: color-mix(in srgb, var(--highlighter) 22%, transparent); box-shadow: inset 3px 0 var(--red-pencil); }
 .penciled { color: var(--red-pencil); }
-.notice { min-height: 1.5em; margin: 0.5rem 0 0; color: var(--muted-foreground); }
+.notice:empty { margin: 0; }
+.notice { margin: 0.5rem 0 0; color: var(--muted-foreground); }
 
 .form [role="listbox"] { max-height: 16rem; overflow: auto; padding: 0; }
 .offer { display: flex; justify-content: start; padding: 0.35rem 0.45rem; background: none; text-align: start; white-space: normal; align-items: baseline; gap: 0.5rem; border-bottom: 1px solid var(--rule); border-radius: 0; font: 1.05rem / 1.4 var(--book-face); }

@@ -1,7 +1,7 @@
 // The ledger as the translator sees it, with a line for each correction and query.
 import ./inking { Ink, Stroke }
 import ./ledger { Ledger, Mark }
-import ./sheet
+import ./sheet { Instruction }
 import ./span { Span }
 
 pub table Status | ink: Ink {
@@ -21,6 +21,10 @@ fn Entry.of(mark: Mark, status: Status) -> Entry {
 pub fn Entry.id(self) -> Int { @marks[0].id }
 
 pub fn Entry.has(self, id: Int) -> Bool { @marks.any(mark => mark.id == id) }
+
+pub fn Entry.change(self) -> Instruction? {
+  if @status == :queried { none } else { Instruction { span: @span, wording: @text } }
+}
 
 // They're in the book's order.
 pub fn entries_of(ledger: Ledger) -> List<Entry> {

@@ -36,6 +36,13 @@ pub fn Proofs.line_at(self, position: Size) -> Size {
 // The rest of the word that this line breaks at its end, or "" if it breaks none.
 pub fn Proofs.broken_off(self, index: Size) -> Text { @lines.get(index + 1)?.carried else "" }
 
+// The index of the line on which a phrase ends, which for a broken word is the lower one.
+pub fn Proofs.last_line_of(self, span: Span) -> Size {
+  end = @line_at(span.to - 1)
+  ends_broken = span.to == @lines[end].span.to and not @broken_off(end).is_empty()
+  if ends_broken { end + 1 } else { end }
+}
+
 pub data Reference { page: Int, line: Int, last_page: Int, last_line: Int }
 
 pub fn Proofs.reference(self, span: Span) -> Reference {
@@ -47,9 +54,7 @@ pub fn Proofs.reference(self, span: Span) -> Reference {
   }
 
   first = @lines[@line_at(span.from)]
-  end = @line_at(span.to - 1)
-  ends_broken = span.to == @lines[end].span.to and not @broken_off(end).is_empty()
-  last = @lines[if ends_broken { end + 1 } else { end }]
+  last = @lines[@last_line_of(span)]
   Reference { page: first.page, line: first.number, last_page: last.page, last_line: last.number }
 }
 

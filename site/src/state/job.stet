@@ -10,6 +10,7 @@ import ../rules/ledger { Ledger }
 import ../rules/pairing { Pairing }
 import ../rules/pasted_proofs
 import ../rules/prose { Prose }
+import ../rules/type_widths
 import ../sample/story
 
 pub data Texts { title: Text, original: Text, proofs: Text }
@@ -34,6 +35,7 @@ pub live proofs = Frozen.of(pasted_proofs.parse(@texts.proofs) catch _ {
   panic("only proofs that can be read are saved")
 })
 
+pub live measure = type_widths.measure(@proofs.value)
 pub live lengths = Lengths.of(@original.value, @proofs.prose)
 live fingerprint = fnv.hash_32(@texts.proofs, earlier: fnv.hash_32(@texts.original))
 live guessed_pairing = Pairing.guess(@lengths)
@@ -48,6 +50,7 @@ pub live pairing = @work.pairing else @guessed_pairing
 pub live book = Book { original: @original, proofs: @proofs, pairing: @pairing }
 pub live ledger = @work.ledger
 pub live entries = entries_of(@ledger)
+pub live changes = @entries.filter_map(entry => entry.change())
 
 pub fn change<R: Owned>(make_change: fn(edit Work) -> R) -> R {
   var next = copy @work

@@ -3,10 +3,12 @@ import browser
 import widgets/combobox
 import ../rules/draft { Draft }
 import ../rules/finding
+import ../rules/sheet { Instruction }
 import ../rules/span { Span }
 import ../state/commands
 import ../state/form
 import ../state/job
+import ./fit { FitPreview }
 
 pub view Finder() {
   <div class="ruled finder">
@@ -84,4 +86,7 @@ pub view DraftLine(draft: Draft) {
     ></textarea>
   </RuledLine>
   <p class="notice" role="status">{form.notice}</p>
+  if not draft.is_query {
+    <FitPreview change={Instruction { span: draft.span, wording: draft.text() }}/>
+  }
 }

@@ -4,6 +4,7 @@ import extra/data_table
 import ../rules/entries { Entry }
 import ../state/job
 import ../state/listing
+import ./fit { FitBadge }
 
 data Row { id: Int, page: Text, line: Text, reads: Text, text: Text }
 Row is fields.Fields
@@ -80,4 +81,5 @@ view ShouldRead(entry: Entry) {
   }
   if entry.status == :overlapping { " " <span class="badge danger">"overlaps"</span> }
   if entry.status == :merged { " " <span class="badge">"merged"</span> }
+  if entry.change() is some(change) { <FitBadge change={change}/> }
 }

@@ -11,21 +11,20 @@ h2 span { font-weight: 400; letter-spacing: 0; text-transform: none; }
 
 /* The type is scaled so that a full line, its number and the margin just fill the pane. */
 .paper {
-  --line-width: var(--measure, 23);
-  max-width: calc((var(--line-width) + 10) * 1em);
+  max-width: calc((var(--measure) + 10) * 1em);
   margin-inline: auto;
   padding: 2.6em 0.4em 1.4em;
   background: var(--paper);
   box-shadow: var(--paper-shadow);
-  font: min(21px, 100cqw / (var(--line-width) + 9.4)) / 1.75 var(--book-face);
+  font: min(21px, 100cqw / (var(--measure) + 9.4)) / 1.75 var(--book-face);
 }
 
-.line { display: grid; grid-template-columns: 2.2em calc(var(--line-width) * 1em + 0.2em) minmax(0, 1fr); align-items: baseline; }
+.line { display: grid; grid-template-columns: 2.2em calc(var(--measure) * 1em + 0.2em) minmax(0, 1fr); align-items: baseline; }
 .line-number { padding-right: 1.2em; color: var(--muted-foreground); font: 0.68em var(--font-sans); text-align: right; }
 .type { white-space: nowrap; text-align-last: justify; }
 .opens .type { padding-left: 1em; }
 .closes .type { text-align-last: start; }
-.folio { width: calc(var(--line-width) * 1em); margin: 1.4em 0 0 2.2em; text-align: center; }
+.folio { width: calc(var(--measure) * 1em); margin: 1.4em 0 0 2.2em; text-align: center; }
 
 .source { color: var(--muted-foreground); font: clamp(0.95rem, 4.2cqw, 1.15rem) / 1.5 var(--book-face); }
 .source p { margin: 0 0 0.7em; padding-left: 0.7em; border-left: 2px solid transparent; }

@@ -18,7 +18,7 @@ pub view ProofPage() {
 
   <section class="leaf" aria-label="Proofs">
     <h2>"Proofs " <span>"pages {job.proofs.first_page()}–{job.proofs.last_page()}"</span></h2>
-    <div class="paper">
+    <div class="paper" style.--measure={F64(job.measure) / 1000.0}>
       for index in @lines.from..@lines.to { <ProofLine index={index} strokes={@strokes}/> }
       <p class="folio">"{spotlight.page}"</p>
     </div>
