@@ -45,3 +45,8 @@ pub fn Book.paragraphs_facing(self, page: Int) -> Span {
   top = @pairing.pair(@pair_at(:proof, tokens.from))
   top.original.joined(@pairing.pair(@pair_at(:proof, tokens.to - 1)).original)
 }
+
+// How many tokens a phrase of the translation is from where a phrase of the original would fall.
+pub fn Passage.distance(self, source: Span, phrase: Span) -> Int {
+  (Int(@original.project(source.from, @proof)) - phrase.from).abs()
+}

@@ -1,4 +1,7 @@
 // What the rules' tests share.
+import ./aligning { Lengths }
+import ./book { Book }
+import ./pairing { Pairing }
 import ./pasted_proofs
 import ./proofs { Proofs }
 import ./prose { Prose }
@@ -22,4 +25,10 @@ pub fn small_proofs() -> Proofs { pasted_proofs.parse(short_proofs) }
 // Where a phrase first appears, or with `skip` one of its later appearances.
 pub fn span_of(prose: Prose, phrase: Str, skip: Int = 0) -> Span {
   prose.appearances(phrase, prose.whole())[skip]
+}
+
+pub fn book_of(original_text: Str, proofs_text: Str) -> Book {
+  (original, proofs) = (Prose.parse(original_text), pasted_proofs.parse(proofs_text))
+  pairing = Pairing.guess(Lengths.of(original, proofs.prose))
+  Book { original: Frozen.of(original), proofs: Frozen.of(proofs), pairing }
 }

@@ -1,0 +1,75 @@
+// The author's vocabulary, from which the page suggests the word behind a change, and its forms.
+import text_search { fold }
+import ./book { Book }
+import ./prose { Prose }
+import ./span { Span }
+import ./tokens
+
+// Where each word of the original appears.
+pub type Concordance { positions: Map<Text, List<Size>> }
+
+pub fn Concordance.of(original: Prose) -> Concordance {
+  var positions = Map<Text, List<Size>>()
+  for position, token in original.tokens {
+    if token.is_word { positions.get_or_insert(token.form, []).push(position) }
+  }
+
+  Concordance { positions }
+}
+
+pub fn Concordance.count(self, original: Prose, phrase: Str) -> Size {
+  @positions.get(tokens.form_of(phrase))?.size
+    else original.appearances(phrase, original.whole()).size
+}
+
+// The words of the original that `was` may translate at `phrase`, likeliest first. A likely word is
+// near the same place, isn't a short one such as "the", and is in the same passages as `was`.
+pub fn Concordance.words_behind(self, book: Book, phrase: Span, was: Str) -> List<Span> {
+  passage = book.passage_at(:proof, phrase.from)
+  uses = book.proofs.prose.appearances(was, book.proofs.prose.whole())
+  translated = Set.of(uses.map(span => book.pair_at(:proof, span.from)))
+
+  var affinities = Map<Text, Int>(), scored = List<(Int, Span)>()
+  for position in passage.original.from..passage.original.to {
+    form = book.original.tokens[position].form
+    places = @positions.get(form) else continue
+    if not affinities.has(form) {
+      affinities[form] =
+        percent_shared(Set.of(places.map(at => book.pair_at(:original, at))), translated)
+    }
+
+    shortness = max(0, 4 - form.char_count())
+    scored.push(
+      (
+        affinities[form] - 2 * passage.distance(Span.at(position), phrase) - 15 * shortness,
+        Span.at(position),
+      )
+    )
+  }
+
+  scored.sorted_by(((score, _)) => -score).map(((_, span)) => span)
+}
+
+fn percent_shared(a: Set<Size>, b: Set<Size>) -> Int {
+  200 * a.count(pair => b.has(pair)) / (a.size + b.size)
+}
+
+// Words that look like other forms of these, or like compounds of them, shortest first.
+pub fn Concordance.relatives(self, forms: [Text]) -> List<Text> {
+  stems = forms.map(form => "{fold(form).first_chars(max(3, form.char_count() - 2))}")
+  roots = forms.map(form => fold(form)).filter(root => root.char_count() > 3)
+  @words_but(
+    forms,
+    word => stems.any(stem => word.starts_with(stem)) or roots.any(root => word.contains(root)),
+  )
+}
+
+pub fn Concordance.containing(self, letters: Str, except: [Text]) -> List<Text> {
+  wanted = fold(letters.trim())
+  @words_but(except, word => word.contains(wanted))
+}
+
+fn Concordance.words_but(self, except: [Text], is_wanted: fn(Str) -> Bool) -> List<Text> {
+  found = @positions.keys().filter(word => is_wanted(fold(word)) and not except.has(word))
+  found.sorted_by(word => word.char_count())
+}

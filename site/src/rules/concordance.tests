@@ -1,0 +1,18 @@
+import ../sample/story
+import ./helpers { book_of, span_of }
+
+fn word_behind(was: Str) -> Text {
+  book = book_of(story.original, story.proofs)
+  words =
+    Concordance.of(book.original.value).words_behind(book, span_of(book.proofs.prose, was), was)
+  book.original.quote(words[0])
+}
+
+expect word_behind("tide") == "resaca"
+expect word_behind("key") == "llave"
+
+test "plurals, verbs and compounds are suggested as forms" {
+  words = Concordance.of(Prose.parse("Die Glut, die Abendglut. Gluten glühen gut."))
+  expect words.relatives(["glut"]) == ["gluten", "glühen", "abendglut"]
+  expect words.containing("GLUH", ["glut"]) == ["glühen"]
+}

@@ -1,0 +1,134 @@
+// Finds the other passages that use the author's word, and what the translation has in each.
+import unicode
+import ./book { Book }
+import ./finding
+import ./ledger { Echo, Ledger, Mark, Run }
+import ./prose { Prose }
+import ./sheet { Instruction }
+import ./span { Span }
+import ./tokens { text_of, tokenize }
+
+pub data Swap { was: Text, now: Text }
+
+// Just the words that a correction swaps. If it only adds or cuts, that's the whole phrase.
+pub fn Swap.between(reads: Str, should_read: Str) -> Swap {
+  (before, after) = (tokenize(reads), tokenize(should_read))
+  var was = before[..], now = after[..]
+  while min(was.size, now.size) > 0 and was[0].text == now[0].text {
+    (was, now) = (was[1..], now[1..])
+  }
+
+  while min(was.size, now.size) > 0 and was[was.size - 1].text == now[now.size - 1].text {
+    (was, now) = (was[..was.size - 1], now[..now.size - 1])
+  }
+
+  if was.is_empty() or now.is_empty() { (was, now) = (before[..], after[..]) }
+  Swap { was: text_of(was), now: text_of(now) }
+}
+
+// The new words, with a capital if `reads` has one. A capital that both the old and the new words
+// had is taken to be the sentence's, and isn't passed on.
+pub fn Swap.in_place_of(self, reads: Str) -> Text {
+  initial = @now.first_chars(1)
+  rest = @now[initial.size..]
+  if has_capital(reads) == has_capital(@was) { return @now }
+  if has_capital(reads) { unicode.upper(initial) + rest } else { unicode.lower(initial) + rest }
+}
+
+fn has_capital(text: Str) -> Bool { text.first_chars(1).char_list().any(unicode.is_upper) }
+
+// "a tide" for "an undertow" also suggests "tide" for "undertow", and "tides" for "undertows".
+fn Swap.variants(self) -> List<Swap> {
+  var swaps: List<Swap> = [self]
+  (was, now) = (unicode.words(@was), unicode.words(@now))
+  if was.size > 1 and was.size == now.size {
+    by_word = List.filled_by(was.size, index => Swap { was: was[index], now: now[index] })
+    if by_word.max_by(swap => swap.was.size) is some(longest) { swaps.push(longest) }
+  }
+
+  swaps + swaps.filter(swap => not swap.now.is_empty()).map(swap => swap.in_other_number())
+}
+
+fn Swap.in_other_number(self) -> Swap {
+  if @was.strip_suffix("s") is some(was) and @now.strip_suffix("s") is some(now) {
+    return Swap { was, now }
+  }
+
+  Swap { was: "{@was}s", now: "{@now}s" }
+}
+
+// An appearance of the author's word, and what she has decided about it.
+pub data Stop { source: Span, decision: Mark? }
+
+// Every appearance of any of the run's forms but the one that she marked, in order. They're found
+// in the original alone, so how a passage was translated, or paired, can't hide it.
+pub fn stops_of(run: Run, original: Prose, ledger: Ledger) -> List<Stop> {
+  appearances = run.forms.flat_map(form => original.appearances(form, original.whole()))
+  var stops = List<Stop>()
+  for source in appearances.sorted_by(span => span.from) {
+    is_repeat = stops.last() is some(last) and last.source.overlaps(source)
+    if is_repeat or source.overlaps(run.source) { continue }
+    echo = Echo { run: run.id, passage: source.from }
+    stops.push(Stop { source, decision: ledger.marks.first_where(mark => mark.echo == echo) })
+  }
+
+  stops
+}
+
+// The word that's as far through the translated passage as the author's word is through hers.
+pub fn likeliest_word(book: Book, source: Span) -> Span? {
+  text = book.proofs.prose
+  position = try book.across_from(:original, source.from)
+  sentence = text.sentence_around(position)
+  words = List
+    .filled_by(sentence.size(), offset => sentence.from + offset)
+    .filter(at => text.tokens[at].is_word)
+  finding.whole_words(text, Span.at(words.min_by(at => (Int(at) - position).abs()) else position))
+}
+
+// The change to offer at a stop, or none if it was translated in a way that the run hasn't met.
+pub fn proposal(book: Book, run: Run, stops: [Stop], source: Span) -> Instruction? {
+  passage = book.passage_at(:original, source.from)
+  if passage.proof.is_empty() { return none }
+  sources = (stops.map(stop => stop.source) + [run.source])
+    .filter(span => passage.original.has(span.from))
+    .sorted_by(span => span.from)
+  offers = offers_in(book.proofs.prose, passage.proof, known_swaps(book.proofs.prose, run, stops))
+
+  // If the two texts use their words equally often, they're taken to do so in the same order.
+  // Otherwise each word of the translation goes with the nearest of the author's.
+  own = if offers.size == sources.size {
+    List.filled(1, offers[try sources.find(source)])
+  } else {
+    offers.filter(offer => sources.min_by(span => passage.distance(span, offer.span)) == source)
+  }
+
+  // One that's far away most likely translates some other word.
+  near =
+    own.filter(offer => passage.distance(source, offer.span) <= max(12, passage.proof.size() / 4))
+  near.min_by(offer => passage.distance(source, offer.span))
+}
+
+// The run learns from each change that she makes along the way.
+fn known_swaps(text: Prose, run: Run, stops: [Stop]) -> List<Swap> {
+  var swaps: List<Swap> = [Swap { was: run.was, now: run.now }]
+  for stop in stops {
+    mark = stop.decision else continue
+    swap = Swap.between(text.quote(mark.span), mark.text)
+    if mark.kind == :change and not swaps.has(swap) { swaps.push(swap) }
+  }
+
+  swaps.flat_map(swap => swap.variants())
+}
+
+fn offers_in(text: Prose, within: Span, swaps: [Swap]) -> List<Instruction> {
+  var offers = List<Instruction>()
+  for swap in swaps {
+    for span in text.appearances(swap.was, within) {
+      if offers.any(offer => offer.span.overlaps(span)) { continue }
+      offers.push(Instruction { span, wording: swap.in_place_of(text.quote(span)) })
+    }
+  }
+
+  offers.sorted_by(offer => offer.span.from)
+}

@@ -1,0 +1,65 @@
+import ../sample/story
+import ./helpers { book_of, span_of }
+
+fn run_of(book: Book, forms: List<Text>, was: Str, now: Str) -> Run {
+  Run { id: 1, source: span_of(book.original, forms[0]), forms, was, now }
+}
+
+// Each stop's offer, with the word before it to show which appearance was chosen.
+fn offered(book: Book, run: Run, ledger: Ledger = Ledger()) -> List<Text> {
+  stops = stops_of(run, book.original.value, ledger)
+  stops.map(stop => {
+    offer = proposal(book, run, stops, stop.source) else return "?"
+    "{book.proofs.prose.quote(Span { from: offer.span.from - 1, to: offer.span.to })} > {offer.wording}"
+  })
+}
+
+expect Swap.between("the tide dragged", "the undertow dragged")
+  == Swap { was: "tide", now: "undertow" }
+
+expect Swap.between("tide", "ebb tide") == Swap { was: "tide", now: "ebb tide" }
+expect Swap { was: "tide", now: "ebb" }.in_place_of("Tide") == "Ebb"
+expect Swap { was: "Tide", now: "Ebb" }.in_place_of("tide") == "ebb"
+expect Swap { was: "lord", now: "Lord" }.in_place_of("master") == "Lord"
+
+test "every other passage of the story is a stop, however it was translated" {
+  book = book_of(story.original, story.proofs)
+  expect offered(book, run_of(book, ["resaca", "resacas"], "tide", "undertow"))
+    == ["the tide > undertow", "?", "the tide > undertow", "?", "the tides > undertows", "?"]
+}
+
+test "appearances in one paragraph are matched in order, and overlapping forms count once" {
+  book = book_of("Una ola, otra ola y la ola.", "[1]\nOne surf, another surf and the surf.")
+  expect offered(book, run_of(book, ["ola", "la ola"], "a surf", "an eddy"))
+    == ["another surf > eddy", "the surf > eddy"]
+}
+
+test "the word that she has just corrected isn't offered for its neighbor" {
+  book = book_of("Una ola y luego otra ola.", "[1]\nOne surf and then another breaker.")
+  expect offered(book, run_of(book, ["ola"], "surf", "wave")) == ["?"]
+}
+
+test "a run learns another translation once she has changed it" {
+  book = book_of("La ola.\nOtra ola.\nMi ola.", "[1]\nThe surf.\n\nOne swell.\n\nMy swell.")
+  run = run_of(book, ["ola"], "surf", "wave")
+  expect offered(book, run) == ["?", "?"]
+  var ledger = Ledger()
+  ledger.decide(Echo { run: 1, passage: 4 }, span_of(book.proofs.prose, "swell"), :change, "wave")
+  expect offered(book, run, ledger: ledger)[1] == "My swell > wave"
+}
+
+type Word = ola | capital | olas | sola | new_paragraph
+
+test "no appearance is missed" (words: List<Word>) {
+  original = "ola "
+    + words
+      .map(word => match word {
+        :capital => "¡OLA!"
+        :new_paragraph => "\n"
+        else => word.name
+      })
+      .join(" ")
+  book = book_of(original, "[1]\nNothing like it.")
+  stops = offered(book, run_of(book, ["ola", "olas"], "surf", "wave"))
+  expect stops.size == words.count(word => word is :ola | :capital | :olas)
+}
