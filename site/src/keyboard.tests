@@ -28,3 +28,9 @@ pub fn rows(tab: BrowserTab, table: Str) -> List<Text> {
 }
 
 pub fn entered(tab: BrowserTab) -> List<Text> { rows(tab, "#entries") }
+
+// Changes the story's first "tide" to "undertow", and marks "resaca" as the word behind it.
+pub fn follow_the_tide(tab: BrowserTab) {
+  correct(tab, "11 tide", "undertow")
+  keys(tab, "ctrl+e enter")
+}

@@ -86,6 +86,17 @@ pub fn whole_words(text: Prose, span: Span) -> Span {
   Span { from, to }
 }
 
+// The next word after a phrase, or the last before it, passing over punctuation.
+pub fn word_beside(text: Prose, span: Span, is_forward: Bool) -> Span? {
+  position = if is_forward {
+    span.to + (try text.tokens[span.to..].find_where(token => token.is_word))
+  } else {
+    try text.tokens[..span.from].find_last_where(token => token.is_word)
+  }
+
+  whole_words(text, Span.at(position))
+}
+
 pub type Stretch = take_next | drop_last | take_previous | drop_first
 
 // A phrase is never emptied, and never leaves its paragraph.

@@ -2,31 +2,48 @@
 import widgets/shortcuts { Command, Keys }
 import widgets/toasts
 import ../rules/draft { Draft }
+import ../rules/finding { Stretch }
 import ./form
 import ./job
 import ./listing
+import ./marking
 import ./spotlight
+import ./walk
 
-pub table Action  | label: Str         | keys: Keys {
-  previous_page   | "Page back"        | "pageup"
-  next_page       | "Page on"          | "pagedown"
-  clear_search    | "Clear"            | "escape"
-  enter           | "Enter it"         | "enter"
-  take_next       | "Add next word"    | "down"
-  take_previous   | "Add word before"  | "up"
-  drop_last       | "Drop last word"   | "shift+down"
-  drop_first      | "Drop first word"  | "shift+up"
-  ask_instead     | "Query instead"    | "mod+i"
-  correct_instead | "Correct instead"  | "mod+i"
-  cancel_draft    | "Cancel"           | "escape"
-  browse          | "Go to the list"   | "down"
-  entry_above     | "Entry above"      | "up"
-  entry_below     | "Entry below"      | "down"
-  reword          | "Reword"           | "enter"
-  remove          | "Remove"           | "delete"
-  leave_list      | "Back to the form" | "escape"
-  undo            | "Undo"             | "mod+z"
-  redo            | "Redo"             | "mod+shift+z"
+pub table Action   | label: Str          | keys: Keys {
+  previous_page    | "Page back"         | "pageup"
+  next_page        | "Page on"           | "pagedown"
+  clear_search     | "Clear"             | "escape"
+  enter            | "Enter it"          | "enter"
+  take_next        | "Add next word"     | "down"
+  take_previous    | "Add word before"   | "up"
+  drop_last        | "Drop last word"    | "shift+down"
+  drop_first       | "Drop first word"   | "shift+up"
+  ask_instead      | "Query instead"     | "mod+i"
+  correct_instead  | "Correct instead"   | "mod+i"
+  cancel_draft     | "Cancel"            | "escape"
+  browse           | "Go to the list"    | "down"
+  entry_above      | "Entry above"       | "up"
+  entry_below      | "Entry below"       | "down"
+  reword           | "Reword"            | "enter"
+  remove           | "Remove"            | "delete"
+  leave_list       | "Back to the form"  | "escape"
+  undo             | "Undo"              | "mod+z"
+  redo             | "Redo"              | "mod+shift+z"
+  follow           | "Follow its echoes" | "mod+e"
+  cancel_marking   | "Cancel"            | "escape"
+  change_echo      | "Change"            | "c"
+  keep_echo        | "Keep"              | "k"
+  query_echo       | "Query"             | "q"
+  reword_echo      | "Edit wording"      | "e"
+  enter_rewording  | "Enter it"          | "enter"
+  cancel_rewording | "Cancel"            | "escape"
+  word_before      | "Word before"       | "left"
+  word_after       | "Word after"        | "right"
+  previous_stop    | "Previous"          | "p"
+  next_stop        | "Next"              | "n"
+  finish_walk      | "Back to the form"  | "enter"
+  leave_walk       | "Leave"             | "escape"
 }
 
 pub fn Action.command(self) -> Command<Action> { Command { id: self, label: @label, keys: @keys } }
@@ -37,20 +54,40 @@ const stretching: List<Action> = [:take_previous, :take_next, :drop_first, :drop
 pub live at_hand: List<Action> = if form.draft is some(draft) {
   while_drafting(draft)
 } else if listing.is_active {
-  [:entry_above, :entry_below, :reword, :remove, :undo, :redo, :leave_list]
+  following() + [:entry_above, :entry_below, :reword, :remove, :undo, :redo, :leave_list]
+} else if marking.change is not none {
+  [:cancel_marking]
+} else if walk.run is not none {
+  while_walking()
 } else {
   while_finding()
 }
 
 fn while_drafting(draft: Draft) -> List<Action> {
   other_kind = if draft.is_query { Action.correct_instead } else { Action.ask_instead }
-  [Action.enter] + stretching + [other_kind, :cancel_draft]
+  entering: List<Action> = if draft.is_query { [:enter] } else { [:enter, :follow] }
+  entering + stretching + [other_kind, :cancel_draft]
+}
+
+fn while_walking() -> List<Action> {
+  if walk.stop is none { return [:finish_walk, :previous_stop, :undo, :leave_walk] }
+  if walk.is_rewording { return [:enter_rewording, :cancel_rewording] }
+  deciding: List<Action> = [:change_echo, :keep_echo, :query_echo, :reword_echo]
+  deciding
+    + [:word_before, :word_after]
+    + stretching
+    + [:previous_stop, :next_stop, :undo, :leave_walk]
+}
+
+// A query has no new wording to carry to other passages.
+fn following() -> List<Action> {
+  if listing.selected is some(entry) and entry.status != :queried { [:follow] } else { [] }
 }
 
 // While there's something in the field, its arrows and its own undo come first.
 fn while_finding() -> List<Action> {
   if not form.typed.is_empty() { return [:previous_page, :next_page, :clear_search] }
-  [:previous_page, :next_page, :browse, :undo, :redo]
+  following() + [:previous_page, :next_page, :browse, :undo, :redo]
 }
 
 pub live available = @at_hand.map(id => id.command())
@@ -70,10 +107,10 @@ pub fn run(chosen: Action) {
     :next_page => form.turn_to(job.proofs.page_after(spotlight.page))
     :clear_search => form.set_search("")
     :enter => form.enter()
-    :take_next => form.stretch(:take_next)
-    :take_previous => form.stretch(:take_previous)
-    :drop_last => form.stretch(:drop_last)
-    :drop_first => form.stretch(:drop_first)
+    :take_next => stretch(:take_next)
+    :take_previous => stretch(:take_previous)
+    :drop_last => stretch(:drop_last)
+    :drop_first => stretch(:drop_first)
     :ask_instead | :correct_instead => form.switch_kind()
     :cancel_draft => form.cancel_draft()
     :browse => if not job.entries.is_empty() { Window.focus("entries") }
@@ -84,5 +121,27 @@ pub fn run(chosen: Action) {
     :leave_list => form.focus()
     :undo => toasts.show(if job.undo() { "Undone." } else { "There’s nothing to undo." })
     :redo => toasts.show(if job.redo() { "Redone." } else { "There’s nothing to redo." })
+    :follow => follow()
+    :cancel_marking => marking.cancel()
+    :change_echo | :enter_rewording => walk.change()
+    :keep_echo => walk.keep()
+    :query_echo => walk.query()
+    :reword_echo => walk.begin_rewording()
+    :cancel_rewording => walk.cancel_rewording()
+    :word_before | :word_after => walk.point(chosen == :word_after)
+    :previous_stop => walk.go_to(Int(walk.index) - 1)
+    :next_stop => walk.go_to(walk.index + 1)
+    :finish_walk | :leave_walk => walk.close()
   }
+}
+
+fn stretch(how: Stretch) {
+  if form.draft is none { walk.stretch(how) } else { form.stretch(how) }
+}
+
+// A draft is entered first, which selects it.
+fn follow() {
+  if form.draft is not none and form.enter() is none { return }
+  marking.follow(listing.selected else return)
+  form.focus()
 }

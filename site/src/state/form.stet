@@ -5,6 +5,8 @@ import ../rules/finding { Search, Stretch }
 import ../rules/span { Span }
 import ./job
 import ./listing
+import ./marking
+import ./walk
 
 pub var typed = ""
 pub var draft: Draft? = none
@@ -32,7 +34,10 @@ pub live phrase: Span? = if @draft is some(draft) {
 }
 
 pub fn focus() {
-  Window.focus(if @draft is none { "finder" } else { "wording" })
+  is_wording = @draft is not none or walk.is_rewording
+  Window.focus(
+    if is_wording { "wording" } else if walk.run is not none { "walk" } else { "finder" }
+  )
 }
 
 pub fn set_search(typed: Str) {
@@ -56,6 +61,8 @@ fn pick(span: Span) {
 }
 
 pub fn begin(draft: Draft) {
+  marking.cancel()
+  walk.close()
   @draft = draft
   @notice = ""
 }

@@ -5,6 +5,7 @@ import storage
 import extra/undo { History }
 import ../rules/aligning { Lengths }
 import ../rules/book { Book }
+import ../rules/concordance { Concordance }
 import ../rules/entries { entries_of }
 import ../rules/ledger { Ledger }
 import ../rules/pairing { Pairing }
@@ -35,6 +36,7 @@ pub live proofs = Frozen.of(pasted_proofs.parse(@texts.proofs) catch _ {
   panic("only proofs that can be read are saved")
 })
 
+pub live concordance = Concordance.of(@original.value)
 pub live measure = type_widths.measure(@proofs.value)
 pub live lengths = Lengths.of(@original.value, @proofs.prose)
 live fingerprint = fnv.hash_32(@texts.proofs, earlier: fnv.hash_32(@texts.original))

@@ -1,6 +1,9 @@
 // The form, the proofs and the original, side by side.
 import extra/panes { Pane, Panes }
 import ../state/form
+import ../state/marking
+import ../state/walk
+import ./echo_walk { Walk, WordPicker }
 import ./entry_line { DraftLine, Finder }
 import ./entry_list { EntryList }
 import ./facing_pages { OriginalPage, ProofPage }
@@ -26,7 +29,15 @@ pub view Desk() {
 view Form() {
   <section class="form" aria-label="Corrections form">
     <div class="in-hand">
-      if form.draft is some(draft) { <DraftLine draft={draft}/> } else { <Finder/> }
+      if form.draft is some(draft) {
+        <DraftLine draft={draft}/>
+      } else if marking.change is some(change) {
+        <WordPicker change={change}/>
+      } else if walk.run is some(run) {
+        <Walk run={run}/>
+      } else {
+        <Finder/>
+      }
     </div>
     <EntryList/>
   </section>

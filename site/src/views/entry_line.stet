@@ -10,29 +10,42 @@ import ../state/form
 import ../state/job
 import ./fit { FitPreview }
 
-pub view Finder() {
+// The field above a list of phrases to pick from.
+pub view PickingField(
+  label: Str,
+  hint: Str,
+  typed: Str,
+  list: combobox.choices<Span>,
+  on.input: Text,
+) {
   <div class="ruled finder">
-    <label class="column" for="finder">"Page, then a few letters"</label>
+    <label class="column" for="finder">{label}</label>
     <input
       id="finder"
       role="combobox"
       autofocus
       autocomplete="off"
       spellcheck="false"
-      placeholder="{form.open_page} …"
+      placeholder={hint}
       aria-autocomplete="list"
-      aria-expanded={form.choices.is_showing}
-      aria-controls={form.choices.id}
-      aria-activedescendant={form.choices.active_id}
-      value={form.typed}
-      on.input={form.set_search(value)}
-      on.keydown={
-        if form.matches.is_empty() or not form.choices.press(event) {
-          commands.press_in_field(event)
-        }
-      }
+      aria-expanded={list.is_showing}
+      aria-controls={list.id}
+      aria-activedescendant={list.active_id}
+      value={typed}
+      on.input={on.input(value)}
+      on.keydown={if not (list.is_showing and list.press(event)) { commands.press_in_field(event) }}
     />
   </div>
+}
+
+pub view Finder() {
+  <PickingField
+    label="Page, then a few letters"
+    hint="{form.open_page} …"
+    typed={form.typed}
+    list={form.choices}
+    on.input={form.set_search(value)}
+  />
   <combobox.Listbox list={form.choices} popup_label="Phrases" option_class="offer">
     view row(span) { <Offer span={span}/> }
   </combobox.Listbox>
@@ -48,10 +61,12 @@ pub view Finder() {
 }
 
 view Offer(span: Span) {
-  around = finding.context(job.proofs.prose, span)
-
   <small>"line {job.proofs.reference(span).line} "</small>
-  <span>{around.before} <mark>{around.phrase}</mark> {around.after}</span>
+  <span><InContext around={finding.context(job.proofs.prose, span)}/></span>
+}
+
+pub view InContext(around: finding.Context) {
+  {around.before} <mark>{around.phrase}</mark> {around.after}
 }
 
 // `children` is what goes under the last heading.
@@ -67,23 +82,29 @@ pub view RuledLine(span: Span, last_heading: Str = "Should read", children: view
   </div>
 }
 
-pub view DraftLine(draft: Draft) {
-  heading = if draft.is_query { "Query" } else { "Should read" }
+fn heading_of(draft: Draft) -> Literal {
+  if draft.is_query { "Query" } else { "Should read" }
+}
 
-  <RuledLine span={draft.span} last_heading={heading}>
-    // The key selects the text afresh when the phrase changes, so that typing replaces all of it.
-    <textarea
-      id="wording"
-      key={(draft.span, draft.is_query)}
-      aria-label={heading}
-      rows="1"
-      autofocus
-      placeholder={if draft.is_query { "your question" } else { "delete" }}
-      value={draft.typed()}
-      on.mount={element.select()}
-      on.input={form.set_draft_text(value)}
-      on.keydown={commands.press_in_field(event)}
-    ></textarea>
+pub view WordingField(draft: Draft, on.input: Text) {
+  // The key selects the text afresh when the phrase changes, so that typing replaces all of it.
+  <textarea
+    id="wording"
+    key={(draft.span, draft.is_query)}
+    aria-label={heading_of(draft)}
+    rows="1"
+    autofocus
+    placeholder={if draft.is_query { "your question" } else { "delete" }}
+    value={draft.typed()}
+    on.mount={element.select()}
+    on.input={on.input(value)}
+    on.keydown={commands.press_in_field(event)}
+  ></textarea>
+}
+
+pub view DraftLine(draft: Draft) {
+  <RuledLine span={draft.span} last_heading={heading_of(draft)}>
+    <WordingField draft={draft} on.input={form.set_draft_text(value)}/>
   </RuledLine>
   <p class="notice" role="status">{form.notice}</p>
   if not draft.is_query {

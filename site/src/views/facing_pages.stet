@@ -7,11 +7,12 @@ import ../state/spotlight
 pub view ProofPage() {
   live lines = job.proofs.lines_on(spotlight.page)
   live strokes = entries.strokes_on(job.proofs.shown_on(@lines), job.entries, job.ledger)
+    + inking.likely(spotlight.sentence)
 
   task keep_in_view {
-    restart on spotlight.phrase
+    restart on spotlight.place
 
-    if spotlight.phrase is some(span) {
+    if spotlight.place is some(span) {
       Window.scroll_into_view("line-{job.proofs.line_at(span.from)}")
     }
   }
@@ -50,13 +51,13 @@ fn margin_note(entry: Entry) -> Text {
 }
 
 pub view OriginalPage() {
-  live facing = job.book.paragraphs_facing(spotlight.page)
+  live facing = spotlight.source_paragraphs
   live strokes = inking.likely(spotlight.source_sentence)
 
   task keep_in_view {
-    restart on spotlight.source_sentence
+    restart on spotlight.source_place
 
-    if spotlight.source_sentence is some(span) { Window.scroll_into_view("source-{span.from}") }
+    if spotlight.source_place is some(span) { Window.scroll_into_view("source-{span.from}") }
   }
 
   <section class="leaf" aria-label="Original">
@@ -68,7 +69,7 @@ pub view OriginalPage() {
           class.paired={spotlight.source_passage is some(passage) and passage.covers(span)}
         >
           <Inked
-            pieces={inking.paragraph(job.original.value, span, @strokes, none)}
+            pieces={inking.paragraph(job.original.value, span, @strokes, spotlight.source_word)}
             has_ids={true}
           />
         </p>

@@ -1,0 +1,60 @@
+// The step at which she marks the author's word behind a change.
+import text_search
+import widgets/combobox
+import ../rules/echoes { Swap }
+import ../rules/entries { Entry }
+import ../rules/span { Span }
+import ../rules/tokens
+import ./job
+import ./walk
+
+pub data Change { phrase: Span, swap: Swap }
+
+pub var change: Change? = none
+pub var typed = ""
+
+live likely_words = match @change {
+  some(change) => job.concordance.words_behind(job.book, change.phrase, change.swap.was)
+  none => List<Span>()
+}
+
+// Typing several words offers them as one expression.
+live exact = match @change {
+  some(change) =>
+    job.original.appearances(@typed, job.book.passage_at(:proof, change.phrase.from).original)
+  none => List<Span>()
+}
+
+live matching = @exact.filter(span => span.size() > 1)
+  + @likely_words.filter(span => text_search.contains(job.original.quote(span), @typed.trim()))
+
+pub live offered: List<Span> = @matching[..min(@matching.size, 7)]
+pub live choices = combobox.choices(@offered, mode: :always_open, on.pick: mark(value))
+pub live word: Span? = @offered.get(@choices.active else 0)
+
+// An entry that came from a run leads back to that run.
+pub fn follow(entry: Entry) {
+  if entry.marks[0].echo is some(echo) and job.ledger.run(echo.run) is not none {
+    return walk.open_at(echo)
+  }
+
+  @change = Change {
+    phrase: entry.span,
+    swap: Swap.between(job.proofs.prose.quote(entry.span), entry.text),
+  }
+
+  set_typed("")
+}
+
+pub fn set_typed(typed: Str) {
+  @typed = typed
+  @choices.start_over()
+}
+
+pub fn cancel() { @change = none }
+
+fn mark(source: Span) {
+  swap = (@change.take() else return).swap
+  form = tokens.form_of(job.original.quote(source))
+  walk.open(job.change(work => work.ledger.start_run(source, form, swap.was, swap.now)))
+}

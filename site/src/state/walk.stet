@@ -1,0 +1,131 @@
+// The walk through the other passages that use the author's word.
+import ../rules/draft { Draft }
+import ../rules/echoes { Stop, Swap }
+import ../rules/finding { Stretch }
+import ../rules/ledger { Echo, Kind, Run }
+import ../rules/span { Span }
+import ./job
+
+const point_first = "First point to your translation with ← and →."
+
+var run_id: Int? = none
+
+// Where the stop that she's at is in the original. It's none at the end of the walk.
+var position: Size? = none
+
+// The phrase that she has pointed to at this stop, and the wording that she's typing for it.
+var pointed: Draft? = none
+var rewording: Draft? = none
+pub var notice = ""
+
+pub live run: Run? = if @run_id is some(id) { job.ledger.run(id) } else { none }
+pub live stops = @run.map(run => echoes.stops_of(run, job.original.value, job.ledger)) else []
+pub live index = @stops.find_where(stop => stop.source.from == @position) else @stops.size
+pub live stop: Stop? = @stops.get(@index)
+
+// The change that one key would make. There's none until her translation has been found.
+pub live pencil: Draft? = @rewording else @pointed else offered()
+pub live is_rewording = @rewording is not none
+
+pub live likeliest_word: Span? = if @stop is some(stop) {
+  echoes.likeliest_word(job.book, stop.source)
+} else {
+  none
+}
+
+pub live likely_sentence = @likeliest_word.map(word => job.proofs.prose.sentence_around(word.from))
+
+fn offered() -> Draft? {
+  here = try @stop
+  if here.decision is some(mark) and mark.kind == :change {
+    return Draft { span: mark.span, wording: mark.text }
+  }
+
+  offer = try echoes.proposal(job.book, try @run, @stops, here.source)
+  Draft { span: offer.span, wording: offer.wording }
+}
+
+pub fn open(id: Int) {
+  @run_id = id
+  go_to_undecided(0)
+}
+
+pub fn open_at(echo: Echo) {
+  (@run_id, @position) = (some(echo.run), some(echo.passage))
+  go_to(@index)
+}
+
+pub fn close() {
+  @run_id = none
+  go_to(0)
+}
+
+pub fn go_to(index: Int) {
+  @position = @stops.get(max(0, index))?.source.from
+  (@pointed, @rewording, @notice) = (none, none, "")
+}
+
+fn go_to_undecided(from: Size) {
+  go_to(from + (@stops[from..].find_where(stop => stop.decision is none) else @stops.size))
+}
+
+// A guess is never changed by one key, since she may be pressing it quickly.
+pub fn change() {
+  draft = @pencil else return say(point_first)
+  if draft.objection(job.proofs.prose) is some(objection) { return say(objection) }
+  decide(draft.span, :change, draft.text())
+}
+
+pub fn keep() { decide(place_for_note() else return, :keep, "") }
+
+pub fn query() {
+  (followed, here) = (@run else return, @stop else return)
+  question =
+    "The original has “{job.original.quote(here.source)}”. Should this echo “{followed.now}”?"
+  decide(place_for_note() else return, :query, question)
+}
+
+// A passage that has no translation is noted at the sentence before the gap.
+pub fn place_for_note() -> Span? {
+  gap = job.book.passage_at(:original, (try @stop).source.from).proof
+  @pencil?.span else @likely_sentence else job.proofs.prose.sentence_around(max(1, gap.from) - 1)
+}
+
+fn say(notice: Str) { @notice = notice }
+
+fn decide(span: Span, kind: Kind, text: Str) {
+  echo = Echo { run: @run_id else return, passage: @position else return }
+  job.change(work => work.ledger.decide(echo, span, kind, text))
+  go_to_undecided(@index)
+}
+
+// With no phrase yet, either arrow starts at the likeliest word.
+pub fn point(is_forward: Bool) {
+  point_at(match @pencil {
+    some(draft) => finding.word_beside(job.proofs.prose, draft.span, is_forward) else return
+    none => @likeliest_word else return
+  })
+}
+
+// Here the phrase is her translation of the author's word, so all of it is replaced.
+pub fn stretch(how: Stretch) {
+  point_at(finding.stretched(job.proofs.prose, @pencil?.span else return, how))
+}
+
+fn point_at(span: Span) {
+  followed = @run else return
+  swap = Swap { was: followed.was, now: followed.now }
+  @pointed = Draft { span, wording: swap.in_place_of(job.proofs.prose.quote(span)) }
+  @notice = ""
+}
+
+pub fn begin_rewording() {
+  if @pencil is none { return say(point_first) }
+  @rewording = @pencil
+}
+
+pub fn set_wording(wording: Str) {
+  if edit @rewording is some(draft) { draft.wording = wording }
+}
+
+pub fn cancel_rewording() { @rewording = none }

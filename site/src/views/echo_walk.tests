@@ -1,0 +1,70 @@
+import test_tabs { css, open_tab, role }
+import ../keyboard { correct, entered, follow_the_tide, keys, notice, pick, write }
+
+with test_tabs
+
+test "she marks the author's word, and one key changes, keeps or queries each other passage" {
+  tab = open_tab("/")
+  follow_the_tide(tab)
+  expect tab.texts(css(".thread li")) == ["p. 11", "p. 11", "p. 12", "p. 12", "p. 13"]
+  expect tab.texts(css(".lit")) == ["tide", "resaca"]
+  keys(tab, "c k c q")
+  expect tab.texts(css(".progress")) == ["Passage 5 of 5, undecided"]
+  keys(tab, "right c")
+  expect tab.texts(css(".summary")) == ["That’s the end of the run: 3 changed, 1 kept, 1 queried."]
+  keys(tab, "enter")
+  expect tab.is_focused(css("#finder"))
+  expect entered(tab) == [
+    "11 | 5 | tide | undertow",
+    "11 | 8 | tide | undertow",
+    "12 | 4 | tide | undertow",
+    "12 | 8–10 | What stayed was the ache, which tugged at her ankles every evening at the hour of the last boat. | Query: The original has “resaca”. Should this echo “undertow”?",
+    "13 | 14 | current | undertow",
+  ]
+}
+
+test "a passage that she translated differently isn't changed until she points to her word" {
+  tab = open_tab("/")
+  follow_the_tide(tab)
+  keys(tab, "n c c")
+  expect notice(tab) == "First point to your translation with ← and →." and entered(tab).size == 1
+  keys(tab, "left up")
+  expect tab.texts(css(".ruled .cell")) == ["11", "13", "his hangover", "undertow"]
+  keys(tab, "e")
+  pick(tab, "his own undertow")
+  expect entered(tab)[1] == "11 | 13 | his hangover | his own undertow"
+}
+
+test "a second decision about a passage replaces the first" {
+  tab = open_tab("/")
+  follow_the_tide(tab)
+  keys(tab, "c p")
+  expect tab.texts(css(".progress")) == ["Passage 1 of 5, changed"]
+  keys(tab, "k p")
+  expect tab.texts(css(".progress")) == ["Passage 1 of 5, kept"] and entered(tab).size == 1
+}
+
+test "a rewording that she abandons leaves the offer as it was" {
+  tab = open_tab("/")
+  follow_the_tide(tab)
+  keys(tab, "e c k escape c")
+  expect entered(tab) == ["11 | 5 | tide | undertow", "11 | 8 | tide | undertow"]
+}
+
+test "she can follow a correction straight from its draft, and type the author's word" {
+  tab = open_tab("/")
+  pick(tab, "13 lantern")
+  write(tab, "lamp")
+  keys(tab, "ctrl+e")
+  write(tab, "lampa")
+  expect tab.texts(role(:option)) == ["ardía una lámpara. Dentro 2 elsewhere"]
+  keys(tab, "enter")
+  expect tab.texts(css(".thread li")) == ["p. 12", "p. 13"]
+}
+
+test "she's told when she has already corrected an echo by hand" {
+  tab = open_tab("/")
+  correct(tab, "11 tide does", "tide gives")
+  follow_the_tide(tab)
+  expect tab.has_text(css(".aside"), "already changed “tide does” to “tide gives”")
+}
