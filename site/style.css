@@ -102,3 +102,5 @@ mark { border-radius: 2px; background: var(--highlighter); color: inherit; paddi
 
 .verdicts { display: flex; gap: 0.5rem; margin-top: 0.75rem; }
 .verdicts button { flex: 1; height: 2.4rem; border: 1px solid var(--input); font-size: 0.9rem; }
+
+.forms { margin-bottom: 0.6rem; }

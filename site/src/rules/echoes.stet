@@ -62,17 +62,23 @@ pub data Stop { source: Span, decision: Mark? }
 
 // Every appearance of any of the run's forms but the one that she marked, in order. They're found
 // in the original alone, so how a passage was translated, or paired, can't hide it.
-pub fn stops_of(run: Run, original: Prose, ledger: Ledger) -> List<Stop> {
+pub fn other_appearances(run: Run, original: Prose) -> List<Span> {
   appearances = run.forms.flat_map(form => original.appearances(form, original.whole()))
-  var stops = List<Stop>()
+  var sources = List<Span>()
   for source in appearances.sorted_by(span => span.from) {
-    is_repeat = stops.last() is some(last) and last.source.overlaps(source)
-    if is_repeat or source.overlaps(run.source) { continue }
-    echo = Echo { run: run.id, passage: source.from }
-    stops.push(Stop { source, decision: ledger.marks.first_where(mark => mark.echo == echo) })
+    is_repeat = sources.last() is some(last) and last.overlaps(source)
+    if not is_repeat and not source.overlaps(run.source) { sources.push(source) }
   }
 
-  stops
+  sources
+}
+
+pub fn stops_at(sources: [Span], run: Int, ledger: Ledger) -> List<Stop> {
+  decided = ledger.marks.filter(mark => mark.echo?.run == run)
+  sources.map(source => Stop {
+    source,
+    decision: decided.first_where(mark => mark.echo?.passage == source.from),
+  })
 }
 
 // The word that's as far through the translated passage as the author's word is through hers.

@@ -7,7 +7,7 @@ fn run_of(book: Book, forms: List<Text>, was: Str, now: Str) -> Run {
 
 // Each stop's offer, with the word before it to show which appearance was chosen.
 fn offered(book: Book, run: Run, ledger: Ledger = Ledger()) -> List<Text> {
-  stops = stops_of(run, book.original.value, ledger)
+  stops = stops_at(other_appearances(run, book.original.value), run.id, ledger)
   stops.map(stop => {
     offer = proposal(book, run, stops, stop.source) else return "?"
     "{book.proofs.prose.quote(Span { from: offer.span.from - 1, to: offer.span.to })} > {offer.wording}"

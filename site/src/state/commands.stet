@@ -42,12 +42,15 @@ pub table Action   | label: Str          | keys: Keys {
   word_after       | "Word after"        | "right"
   previous_stop    | "Previous"          | "p"
   next_stop        | "Next"              | "n"
+  add_form         | "Forms"             | "f"
+  undo_run         | "Undo the run"      | "u"
   finish_walk      | "Back to the form"  | "enter"
   leave_walk       | "Leave"             | "escape"
 }
 
 pub fn Action.command(self) -> Command<Action> { Command { id: self, label: @label, keys: @keys } }
 
+const whole_run: List<Action> = [:add_form, :undo_run, :undo, :redo, :leave_walk]
 const stretching: List<Action> = [:take_previous, :take_next, :drop_first, :drop_last]
 
 // What can be done at this step.
@@ -70,13 +73,10 @@ fn while_drafting(draft: Draft) -> List<Action> {
 }
 
 fn while_walking() -> List<Action> {
-  if walk.stop is none { return [:finish_walk, :previous_stop, :undo, :leave_walk] }
+  if walk.stop is none { return [Action.finish_walk, :previous_stop] + whole_run }
   if walk.is_rewording { return [:enter_rewording, :cancel_rewording] }
   deciding: List<Action> = [:change_echo, :keep_echo, :query_echo, :reword_echo]
-  deciding
-    + [:word_before, :word_after]
-    + stretching
-    + [:previous_stop, :next_stop, :undo, :leave_walk]
+  deciding + [:word_before, :word_after] + stretching + [:previous_stop, :next_stop] + whole_run
 }
 
 // A query has no new wording to carry to other passages.
@@ -119,8 +119,7 @@ pub fn run(chosen: Action) {
     :reword => listing.reword()
     :remove => listing.remove()
     :leave_list => form.focus()
-    :undo => toasts.show(if job.undo() { "Undone." } else { "There’s nothing to undo." })
-    :redo => toasts.show(if job.redo() { "Redone." } else { "There’s nothing to redo." })
+    :undo | :redo => retrace(is_undo: chosen == :undo)
     :follow => follow()
     :cancel_marking => marking.cancel()
     :change_echo | :enter_rewording => walk.change()
@@ -131,6 +130,8 @@ pub fn run(chosen: Action) {
     :word_before | :word_after => walk.point(chosen == :word_after)
     :previous_stop => walk.go_to(Int(walk.index) - 1)
     :next_stop => walk.go_to(walk.index + 1)
+    :add_form => Window.focus("forms")
+    :undo_run => walk.undo_run(walk.run?.id else return)
     :finish_walk | :leave_walk => walk.close()
   }
 }
@@ -144,4 +145,18 @@ fn follow() {
   if form.draft is not none and form.enter() is none { return }
   marking.follow(listing.selected else return)
   form.focus()
+}
+
+fn retrace(is_undo: Bool) {
+  before = copy walk.stops
+  toasts.show(
+    match (is_undo, job.retrace(is_undo)) {
+      (true, true) => "Undone."
+      (true, false) => "There’s nothing to undo."
+      (false, true) => "Redone."
+      (false, false) => "There’s nothing to redo."
+    },
+    duration: 2s,
+  )
+  walk.revisit(before)
 }

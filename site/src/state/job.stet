@@ -65,17 +65,10 @@ pub fn change<R: Owned>(make_change: fn(edit Work) -> R) -> R {
   outcome
 }
 
-// These return false if there's no step to take.
-pub fn undo() -> Bool {
+// Undoes or redoes one change. It returns false if there's none.
+pub fn retrace(is_undo: Bool) -> Bool {
   var next = copy @work
-  if not @history.undo(edit next) { return false }
-  @saved_work.set(next)
-  true
-}
-
-pub fn redo() -> Bool {
-  var next = copy @work
-  if not @history.redo(edit next) { return false }
-  @saved_work.set(next)
-  true
+  has_moved = if is_undo { @history.undo(edit next) } else { @history.redo(edit next) }
+  if has_moved { @saved_work.set(next) }
+  has_moved
 }

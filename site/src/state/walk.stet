@@ -1,9 +1,11 @@
 // The walk through the other passages that use the author's word.
+import widgets/toasts
 import ../rules/draft { Draft }
 import ../rules/echoes { Stop, Swap }
 import ../rules/finding { Stretch }
 import ../rules/ledger { Echo, Kind, Run }
 import ../rules/span { Span }
+import ../rules/tokens
 import ./job
 
 const point_first = "First point to your translation with ← and →."
@@ -19,7 +21,8 @@ var rewording: Draft? = none
 pub var notice = ""
 
 pub live run: Run? = if @run_id is some(id) { job.ledger.run(id) } else { none }
-pub live stops = @run.map(run => echoes.stops_of(run, job.original.value, job.ledger)) else []
+live sources = @run.map(run => echoes.other_appearances(run, job.original.value)) else []
+pub live stops = @run_id.map(id => echoes.stops_at(@sources, id, job.ledger)) else []
 pub live index = @stops.find_where(stop => stop.source.from == @position) else @stops.size
 pub live stop: Stop? = @stops.get(@index)
 
@@ -129,3 +132,25 @@ pub fn set_wording(wording: Str) {
 }
 
 pub fn cancel_rewording() { @rewording = none }
+
+// A new form may appear earlier in the book, so the walk goes back to whatever is undecided.
+pub fn set_forms(typed: [Text]) {
+  id = @run_id else return
+  forms = Set.of(typed.map(form => tokens.form_of(tokens.tidy(form)))).keys()
+  job.change(work => work.ledger.set_forms(id, forms))
+  go_to_undecided(0)
+}
+
+pub fn undo_run(id: Int) {
+  job.change(work => work.ledger.undo_run(id))
+  close()
+  Window.focus("finder")
+  toasts.show("The run is undone. Your other corrections are as you typed them.")
+}
+
+// After an undo or a redo, goes to the passage whose decision that changed.
+pub fn revisit(before: [Stop]) {
+  for index, stop in @stops {
+    if before.get(index) != stop { return go_to(index) }
+  }
+}

@@ -7,6 +7,7 @@ import ./echo_walk { Walk, WordPicker }
 import ./entry_line { DraftLine, Finder }
 import ./entry_list { EntryList }
 import ./facing_pages { OriginalPage, ProofPage }
+import ./run_list { RunList }
 
 const layout = [
   Pane { label: "Form", least: 300 },
@@ -40,5 +41,6 @@ view Form() {
       }
     </div>
     <EntryList/>
+    if form.draft is none and marking.change is none and walk.run is none { <RunList/> }
   </section>
 }

@@ -11,6 +11,7 @@ import ../state/walk
 import ./entry_line { InContext, PickingField, RuledLine, WordingField }
 import ./fit { FitPreview }
 import ./key_bar { KeyButton }
+import ./word_forms { WordForms }
 
 pub view WordPicker(change: Change) {
   <h3 class="question">"Which of the author’s words is behind “{change.swap.was}”?"</h3>
@@ -53,23 +54,38 @@ pub view Walk(run: Run) {
     autofocus={not walk.is_rewording}
   >
     <h3 class="question"><RunTitle run={run}/></h3>
-    <ol class="thread">
-      for index, stop in walk.stops key stop.source.from {
-        <li
-          class={outcome(stop.decision?.kind)}
-          aria-current={index == walk.index}
-          title={outcome(stop.decision?.kind)}
-        >
-          {
-            job.book.across_from(:original, stop.source.from)
-                .map(at => "p. {job.proofs.page_at(at)}")
-              else "—"
-          }
-        </li>
-      }
-    </ol>
+    <WordForms run={run}/>
+    <Thread/>
     if walk.stop is some(stop) { <Passage stop={stop}/> } else { <Summary/> }
   </div>
+}
+
+// A bead for each passage, which shows its page and what she decided.
+view Thread() {
+  task keep_in_view {
+    restart on walk.index
+
+    if walk.stop is some(stop) { Window.scroll_into_view("bead-{stop.source.from}") }
+  }
+
+  <ol class="thread" tabindex="-1">
+    for index, stop in walk.stops key stop.source.from {
+      decided = outcome(stop.decision?.kind)
+      across = job.book.across_from(:original, stop.source.from)
+      <li
+        id="bead-{stop.source.from}"
+        class={decided}
+        title={decided}
+        aria-current={index == walk.index}
+      >
+        if (stop.decision?.span.from else across) is some(position) {
+          "p. {job.proofs.page_at(position)}"
+        } else {
+          "unpaired"
+        }
+      </li>
+    }
+  </ol>
 }
 
 pub view RunTitle(run: Run) {

@@ -1,0 +1,40 @@
+import test_tabs { css, open_tab }
+import ../keyboard { correct, entered, follow_the_tide, keys }
+
+with test_tabs
+
+test "undoing a run leaves her other corrections, and the other runs, alone" {
+  tab = open_tab("/")
+  follow_the_tide(tab)
+  keys(tab, "c q escape")
+  correct(tab, "13 lantern", "lamp")
+  keys(tab, "ctrl+e l a m enter k q escape")
+  correct(tab, "12 patei", "patience")
+  expect tab.texts(css(".runs small")) == ["1 changed, 1 queried, 3 undecided", "1 kept, 1 queried"]
+  before = entered(tab)
+  expect before.size == 6
+
+  tab.press_in("Undo the run for resaca", "enter")
+  expect entered(tab) == before[..1] + before[3..]
+  expect tab.texts(css(".runs small")) == ["1 kept, 1 queried"]
+  keys(tab, "ctrl+z")
+  expect entered(tab) == before
+}
+
+test "a run that was left is taken up where it stopped, and U undoes it from inside" {
+  tab = open_tab("/")
+  follow_the_tide(tab)
+  keys(tab, "c k")
+  tab.reload()
+  tab.press_in("Open the run for resaca", "enter")
+  expect tab.texts(css(".progress")) == ["Passage 3 of 5, undecided"]
+  keys(tab, "c u")
+  expect entered(tab) == ["11 | 5 | tide | undertow"] and tab.is_focused(css("#finder"))
+}
+
+test "undoing one decision goes back to its passage" {
+  tab = open_tab("/")
+  follow_the_tide(tab)
+  keys(tab, "c k ctrl+z")
+  expect tab.texts(css(".progress")) == ["Passage 2 of 5, undecided"]
+}
