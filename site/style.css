@@ -83,7 +83,7 @@ mark { border-radius: 2px; background: var(--highlighter); color: inherit; paddi
 /* The walk through a word's echoes. */
 .walk { outline: 0; }
 .question { margin: 0 0 0.75rem; font: 1.4rem / 1.25 var(--book-face); letter-spacing: 0; }
-.form s { text-decoration-color: var(--red-pencil); }
+s { text-decoration-color: var(--red-pencil); }
 .authors { color: var(--blue-pencil); font-style: italic; }
 .quoted { margin: 0.4rem 0 0.7rem; font-family: var(--book-face); font-size: 1.1rem; line-height: 1.35; }
 .quoted mark { color: var(--foreground); }
@@ -104,3 +104,8 @@ mark { border-radius: 2px; background: var(--highlighter); color: inherit; paddi
 .verdicts button { flex: 1; height: 2.4rem; border: 1px solid var(--input); font-size: 0.9rem; }
 
 .forms { margin-bottom: 0.6rem; }
+
+.overlap-warning { display: flex; align-items: center; justify-content: space-between; gap: 0.5rem; padding: 0.4rem 0.4rem 0.4rem 0.7rem; border-radius: var(--radius); background: var(--destructive-soft); color: var(--destructive); }
+.overlap-warning p { margin: 0; }
+.overlap-warning button { flex: none; }
+.wide-dialog { width: min(46rem, 94vw); max-width: none; }

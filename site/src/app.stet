@@ -3,8 +3,10 @@ import widgets/shortcuts
 import widgets/toasts
 import ./state/commands
 import ./state/job
+import ./state/merging
 import ./views/desk { Desk }
 import ./views/key_bar { KeyBar }
+import ./views/merge_dialog { MergeDialog }
 
 view Page() {
   var listener = shortcuts.Listener()
@@ -21,6 +23,7 @@ view Page() {
     </header>
     <main><Desk/></main>
     <KeyBar/>
+    if merging.group is some(group) { <MergeDialog key={group.span} group={group}/> }
     <toasts.ToastList/>
   </div>
 }

@@ -7,6 +7,7 @@ import ./form
 import ./job
 import ./listing
 import ./marking
+import ./merging
 import ./spotlight
 import ./walk
 
@@ -44,6 +45,7 @@ pub table Action   | label: Str          | keys: Keys {
   next_stop        | "Next"              | "n"
   add_form         | "Forms"             | "f"
   undo_run         | "Undo the run"      | "u"
+  merge            | "Merge"             | "mod+g"
   finish_walk      | "Back to the form"  | "enter"
   leave_walk       | "Leave"             | "escape"
 }
@@ -90,7 +92,10 @@ fn while_finding() -> List<Action> {
   following() + [:previous_page, :next_page, :browse, :undo, :redo]
 }
 
-pub live available = @at_hand.map(id => id.command())
+// What can be done at any step.
+live anywhere: List<Action> = if merging.unmerged.is_empty() { [] } else { [:merge] }
+
+pub live available = (@at_hand + @anywhere).map(id => id.command())
 
 // A text field keeps plain keys from the page's listener, so the form's fields pass theirs here.
 pub fn press_in_field(key: KeyEvent) {
@@ -132,6 +137,7 @@ pub fn run(chosen: Action) {
     :next_stop => walk.go_to(walk.index + 1)
     :add_form => Window.focus("forms")
     :undo_run => walk.undo_run(walk.run?.id else return)
+    :merge => merging.open_next()
     :finish_walk | :leave_walk => walk.close()
   }
 }

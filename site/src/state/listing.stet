@@ -4,6 +4,7 @@ import ../rules/draft { Draft }
 import ../rules/entries { Entry }
 import ./form
 import ./job
+import ./merging
 
 var selected_mark: Int? = none
 var has_focus = false
@@ -33,6 +34,7 @@ pub fn move_by(rows: Int) {
 
 pub fn reword() {
   entry = @selected else return
+  if entry.status == :merged { return merging.open(entry.id()) }
   form.begin(Draft.of(entry.marks[0], job.proofs.prose))
 }
 

@@ -7,6 +7,7 @@ import ./echo_walk { Walk, WordPicker }
 import ./entry_line { DraftLine, Finder }
 import ./entry_list { EntryList }
 import ./facing_pages { OriginalPage, ProofPage }
+import ./merge_dialog { OverlapWarning }
 import ./run_list { RunList }
 
 const layout = [
@@ -40,6 +41,7 @@ view Form() {
         <Finder/>
       }
     </div>
+    <OverlapWarning/>
     <EntryList/>
     if form.draft is none and marking.change is none and walk.run is none { <RunList/> }
   </section>

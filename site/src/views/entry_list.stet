@@ -56,7 +56,7 @@ pub view EntryList() {
         row={row}
         cell={Cell}
         aria-current={row.record.id == @selected_id}
-        on.click={listing.select(row.record.id)}
+        on.pointerdown={listing.select(row.record.id)}
       />
     }
   </data_table.Table>

@@ -1,0 +1,63 @@
+// Overlapping corrections, and the one wording that will stand for them.
+import browser
+import widgets/dialog { AlertDialog }
+import ../rules/blending
+import ../rules/sheet { Group }
+import ../rules/tokens
+import ../state/job
+import ../state/merging
+import ./entry_line { RuledLine }
+import ./key_bar { KeyButton }
+
+pub view OverlapWarning() {
+  if merging.unmerged.is_empty() { return }
+
+  <div class="overlap-warning">
+    <p role="alert">
+      "Corrections overlap in {merging.unmerged.size.with_noun("place", "places")}. Merge them before you print."
+    </p>
+    <KeyButton id={:merge}/>
+  </div>
+}
+
+pub view MergeDialog(group: Group) {
+  live blend = blending.blend(job.proofs.prose, group)
+  live merged = group.wording(job.ledger)
+  var wording = @merged else @blend.wording
+
+  fn merge() { merging.merge(tokens.tidy(@wording)) }
+
+  <AlertDialog class="wide-dialog" aria-label="Merge corrections" on.close={merging.close()}>
+    <h3 class="question">"These corrections touch the same words"</h3>
+    <ul class="quoted">
+      for mark in group.parts {
+        <li>
+          <s>{job.proofs.prose.quote(mark.span)}</s> " " <span class="penciled">{mark.text}</span>
+        </li>
+      }
+    </ul>
+    <RuledLine span={group.span}>
+      <textarea
+        aria-label="Merged wording"
+        rows="1"
+        placeholder="delete"
+        autofocus
+        value={edit @wording}
+        on.mount={element.select()}
+        on.keydown.enter.prevent={merge()}
+      ></textarea>
+    </RuledLine>
+    if @blend.has_conflict and @merged is none {
+      <p class="aside">
+        "They change the same word in different ways, so this has the newer one. Read it before you merge."
+      </p>
+    }
+    <footer>
+      if @merged is not none {
+        <button on.click={merging.take_apart()}>"Take apart"</button>
+      }
+      <button on.click={merging.close()}>"Cancel"</button>
+      <button class="primary" on.click={merge()}>"Merge them"</button>
+    </footer>
+  </AlertDialog>
+}
