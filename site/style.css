@@ -27,7 +27,8 @@ h2 {
   text-transform: uppercase;
 }
 
-.masthead { display: flex; flex-wrap: wrap; align-items: center; gap: 0 1.25rem; padding: 0.25rem 1rem; border-bottom: 1px solid var(--border); background: var(--paper); }
+.masthead { display: flex; flex-wrap: wrap; align-items: center; gap: 0 1.25rem; padding: 0 1rem; border-bottom: 1px solid var(--border); background: var(--paper); }
+.masthead [role="tablist"] { margin: 0; border: 0; box-shadow: none; }
 .masthead h1 { margin: 0; font: 1.35rem var(--book-face); letter-spacing: 0; }
 .masthead s { color: var(--muted-foreground); text-decoration-color: var(--red-pencil); }
 .masthead em { color: var(--red-pencil); }
@@ -109,3 +110,14 @@ s { text-decoration-color: var(--red-pencil); }
 .overlap-warning p { margin: 0; }
 .overlap-warning button { flex: none; }
 .wide-dialog { width: min(46rem, 94vw); max-width: none; }
+
+@media screen {
+  .screen { height: 100%; margin: 0; padding: 0; }
+  .scroller { height: 100%; overflow: auto; padding: 1.5rem 1rem; outline: 0; scroll-padding-block: 6rem; }
+}
+
+@media print {
+  @page { margin: 18mm; @bottom-center { content: counter(page) " of " counter(pages); font-size: 9pt; } }
+  :root { --desk: white; --paper: white; --rule: #999; }
+  .masthead, .key-bar, .screen > :not(.sheet-screen) { display: none; }
+}

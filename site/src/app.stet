@@ -1,12 +1,15 @@
 // A corrections form for a translator's proofs, which is worked entirely from the keyboard.
 import widgets/shortcuts
+import widgets/tabs
 import widgets/toasts
 import ./state/commands
-import ./state/job
 import ./state/merging
+import ./state/screen
 import ./views/desk { Desk }
 import ./views/key_bar { KeyBar }
+import ./views/masthead { Masthead }
 import ./views/merge_dialog { MergeDialog }
+import ./views/sheet_page { SheetPage }
 
 view Page() {
   var listener = shortcuts.Listener()
@@ -17,11 +20,16 @@ view Page() {
       if @listener.press(event, commands.available) is some(chosen) { commands.run(chosen) }
     }
   >
-    <header class="masthead">
-      <h1><s>"Reads"</s> " " <em>"Should read"</em></h1>
-      <p>{job.texts.title}</p>
-    </header>
-    <main><Desk/></main>
+    <Masthead/>
+    <main>
+      <tabs.Panel id="screens" class="screen">
+        match screen.showing {
+          :desk => <Desk/>
+          :sheet => {}
+        }
+        <SheetPage/>
+      </tabs.Panel>
+    </main>
     <KeyBar/>
     if merging.group is some(group) { <MergeDialog key={group.span} group={group}/> }
     <toasts.ToastList/>

@@ -8,55 +8,68 @@ import ./job
 import ./listing
 import ./marking
 import ./merging
+import ./screen
+import ./sending
 import ./spotlight
 import ./walk
 
-pub table Action   | label: Str          | keys: Keys {
-  previous_page    | "Page back"         | "pageup"
-  next_page        | "Page on"           | "pagedown"
-  clear_search     | "Clear"             | "escape"
-  enter            | "Enter it"          | "enter"
-  take_next        | "Add next word"     | "down"
-  take_previous    | "Add word before"   | "up"
-  drop_last        | "Drop last word"    | "shift+down"
-  drop_first       | "Drop first word"   | "shift+up"
-  ask_instead      | "Query instead"     | "mod+i"
-  correct_instead  | "Correct instead"   | "mod+i"
-  cancel_draft     | "Cancel"            | "escape"
-  browse           | "Go to the list"    | "down"
-  entry_above      | "Entry above"       | "up"
-  entry_below      | "Entry below"       | "down"
-  reword           | "Reword"            | "enter"
-  remove           | "Remove"            | "delete"
-  leave_list       | "Back to the form"  | "escape"
-  undo             | "Undo"              | "mod+z"
-  redo             | "Redo"              | "mod+shift+z"
-  follow           | "Follow its echoes" | "mod+e"
-  cancel_marking   | "Cancel"            | "escape"
-  change_echo      | "Change"            | "c"
-  keep_echo        | "Keep"              | "k"
-  query_echo       | "Query"             | "q"
-  reword_echo      | "Edit wording"      | "e"
-  enter_rewording  | "Enter it"          | "enter"
-  cancel_rewording | "Cancel"            | "escape"
-  word_before      | "Word before"       | "left"
-  word_after       | "Word after"        | "right"
-  previous_stop    | "Previous"          | "p"
-  next_stop        | "Next"              | "n"
-  add_form         | "Forms"             | "f"
-  undo_run         | "Undo the run"      | "u"
-  merge            | "Merge"             | "mod+g"
-  finish_walk      | "Back to the form"  | "enter"
-  leave_walk       | "Leave"             | "escape"
+pub table Action   | label: Str           | keys: Keys {
+  previous_page    | "Page back"          | "pageup"
+  next_page        | "Page on"            | "pagedown"
+  clear_search     | "Clear"              | "escape"
+  enter            | "Enter it"           | "enter"
+  take_next        | "Add next word"      | "down"
+  take_previous    | "Add word before"    | "up"
+  drop_last        | "Drop last word"     | "shift+down"
+  drop_first       | "Drop first word"    | "shift+up"
+  ask_instead      | "Query instead"      | "mod+i"
+  correct_instead  | "Correct instead"    | "mod+i"
+  cancel_draft     | "Cancel"             | "escape"
+  browse           | "Go to the list"     | "down"
+  entry_above      | "Entry above"        | "up"
+  entry_below      | "Entry below"        | "down"
+  reword           | "Reword"             | "enter"
+  remove           | "Remove"             | "delete"
+  leave_list       | "Back to the form"   | "escape"
+  undo             | "Undo"               | "mod+z"
+  redo             | "Redo"               | "mod+shift+z"
+  follow           | "Follow its echoes"  | "mod+e"
+  cancel_marking   | "Cancel"             | "escape"
+  change_echo      | "Change"             | "c"
+  keep_echo        | "Keep"               | "k"
+  query_echo       | "Query"              | "q"
+  reword_echo      | "Edit wording"       | "e"
+  enter_rewording  | "Enter it"           | "enter"
+  cancel_rewording | "Cancel"             | "escape"
+  word_before      | "Word before"        | "left"
+  word_after       | "Word after"         | "right"
+  previous_stop    | "Previous"           | "p"
+  next_stop        | "Next"               | "n"
+  add_form         | "Forms"              | "f"
+  undo_run         | "Undo the run"       | "u"
+  merge            | "Merge"              | "mod+g"
+  show_desk        | "Corrections"        | "f2"
+  show_sheet       | "Typesetter’s sheet" | "f4"
+  back_to_desk     | "Back to the form"   | "escape"
+  print            | "Print the sheet"    | "mod+p"
+  copy_sheet       | "Copy as text"       | "c"
+  finish_walk      | "Back to the form"   | "enter"
+  leave_walk       | "Leave"              | "escape"
 }
 
 pub fn Action.command(self) -> Command<Action> { Command { id: self, label: @label, keys: @keys } }
 
 const whole_run: List<Action> = [:add_form, :undo_run, :undo, :redo, :leave_walk]
+const always: List<Action> = [:show_desk, :show_sheet, :print]
 const stretching: List<Action> = [:take_previous, :take_next, :drop_first, :drop_last]
 
 // What can be done at this step.
-pub live at_hand: List<Action> = if form.draft is some(draft) {
+pub live at_hand: List<Action> = match screen.showing {
+  :desk => @at_desk
+  :sheet => [:print, :copy_sheet, :back_to_desk]
+}
+
+live at_desk: List<Action> = if form.draft is some(draft) {
   while_drafting(draft)
 } else if listing.is_active {
   following() + [:entry_above, :entry_below, :reword, :remove, :undo, :redo, :leave_list]
@@ -93,7 +106,7 @@ fn while_finding() -> List<Action> {
 }
 
 // What can be done at any step.
-live anywhere: List<Action> = if merging.unmerged.is_empty() { [] } else { [:merge] }
+live anywhere: List<Action> = if merging.unmerged.is_empty() { always } else { always + [:merge] }
 
 pub live available = (@at_hand + @anywhere).map(id => id.command())
 
@@ -138,8 +151,17 @@ pub fn run(chosen: Action) {
     :add_form => Window.focus("forms")
     :undo_run => walk.undo_run(walk.run?.id else return)
     :merge => merging.open_next()
+    :show_desk | :back_to_desk => show_desk()
+    :show_sheet => screen.show(:sheet)
+    :print => sending.print()
+    :copy_sheet => sending.copy_as_text()
     :finish_walk | :leave_walk => walk.close()
   }
+}
+
+fn show_desk() {
+  screen.show(:desk)
+  form.focus()
 }
 
 fn stretch(how: Stretch) {

@@ -1,29 +1,27 @@
 // Everything that's been entered, in the book's order.
-import fields
 import extra/data_table
 import ../rules/entries { Entry }
+import ../rules/printing { Row }
 import ../state/job
 import ../state/listing
 import ./fit { FitBadge }
 
-data Row { id: Int, page: Text, line: Text, reads: Text, text: Text }
-Row is fields.Fields
+fn row_of(entry: Entry) -> Row { Row.of(job.proofs.value, entry.id(), entry.span, entry.text) }
 
-fn row_of(entry: Entry) -> Row {
-  reference = job.proofs.reference(entry.span)
-  reads = job.proofs.prose.quote(entry.span)
-  Row { id: entry.id(), page: "{reference.page}", line: reference.lines(), reads, text: entry.text }
+pub fn ruled_columns(last_heading: Str) -> List<data_table.Column> {
+  [("page", "Page"), ("line", "Line"), ("reads", "Reads"), ("text", last_heading)].map(
+    ((field, heading)) => data_table.column(field, heading, sortable: false)
+  )
+}
+
+pub fn tally(corrections: Int, queries: Int) -> Text {
+  "{corrections.with_noun("correction", "corrections")}, {queries.with_noun("query", "queries")}"
 }
 
 live entries_by_id = Map.of(job.entries, entry => (entry.id(), entry))
 
 pub view EntryList() {
-  live columns = [
-    data_table.column("page", "Page", sortable: false),
-    data_table.column("line", "Line", sortable: false),
-    data_table.column("reads", "Reads", sortable: false),
-    data_table.column("text", "Should read", sortable: false),
-  ]
+  live columns = ruled_columns("Should read")
   live table =
     data_table.table(job.entries.map(row_of), row => "{row.id}", @columns, is_paged: false)
   live queries = job.entries.count(entry => entry.status == :queried)
@@ -35,9 +33,7 @@ pub view EntryList() {
     if @selected_id is some(id) { Window.reveal_row("entries", "{id}") }
   }
 
-  <h2 class="tally">
-    "{(job.entries.size - @queries).with_noun("correction", "corrections")}, {@queries.with_noun("query", "queries")}"
-  </h2>
+  <h2 class="tally">{tally(job.entries.size - @queries, @queries)}</h2>
   <data_table.Table
     id="entries"
     class="ruled-table"

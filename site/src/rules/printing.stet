@@ -1,0 +1,78 @@
+// The lines of the typesetter's sheet, as words.
+import fields
+import ./ledger { Ledger }
+import ./proofs { Proofs }
+import ./sheet
+import ./span { Span }
+
+// `which` tells the typesetter which appearance is meant, if the line has the phrase more than
+// once.
+pub data Row { id: Int, span: Span, page: Text, line: Text, reads: Text, which: Text, text: Text }
+pub Row is fields.Fields
+
+pub fn Row.of(proofs: Proofs, id: Int, span: Span, text: Str) -> Row {
+  reference = proofs.reference(span)
+  Row {
+    id,
+    span,
+    page: "{reference.page}",
+    line: reference.lines(),
+    reads: proofs.prose.quote(span),
+    which: which_on_line(proofs, span),
+    text,
+  }
+}
+
+fn which_on_line(proofs: Proofs, span: Span) -> Text {
+  line = proofs.lines[proofs.line_at(span.from)].span
+  reach = Span { from: line.from, to: min(proofs.prose.tokens.size, line.to + span.size() - 1) }
+  alike = proofs.prose.appearances(proofs.prose.quote(span), reach)
+  if alike.size < 2 { return "" }
+  "({ordinal(alike.count(other => other.from <= span.from))} of {alike.size} on the line)"
+}
+
+fn ordinal(number: Int) -> Text {
+  match number % 10 {
+    _ if number % 100 / 10 == 1 => "{number}th"
+    1 => "{number}st"
+    2 => "{number}nd"
+    3 => "{number}rd"
+    else => "{number}th"
+  }
+}
+
+pub data Printout { corrections: List<Row>, queries: List<Row> }
+
+// There's none while corrections overlap.
+pub fn Printout.of(proofs: Proofs, ledger: Ledger) -> Printout? {
+  claim (result is none) == (sheet.instructions(ledger) is none)
+
+  Printout {
+    corrections: (try sheet.instructions(ledger)).map(
+      it => Row.of(proofs, it.span.from, it.span, it.wording)
+    ),
+    queries: sheet.marks_in_order(ledger, :query)
+      .map(mark => Row.of(proofs, mark.id, mark.span, mark.text)),
+  }
+}
+
+// The sheet for the body of an email.
+pub fn Printout.plain_text(self, title: Str) -> Text {
+  var lines: List<Text> = ["{title}: corrections to the proofs"]
+  for row in @corrections {
+    lines.push(
+      if row.text.is_empty() {
+        "{row.citation()} should be deleted"
+      } else {
+        "{row.citation()} should read “{row.text}”"
+      }
+    )
+  }
+
+  for row in @queries { lines.push("Query on {row.citation()}: {row.text}") }
+  lines.join("\n")
+}
+
+fn Row.citation(self) -> Text { "p. {@page}, line {@line}: “{@reads}” {@which}".trim_end() }
+
+expect [1, 2, 3, 4, 12, 21].map(ordinal) == ["1st", "2nd", "3rd", "4th", "12th", "21st"]

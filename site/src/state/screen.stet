@@ -1,0 +1,15 @@
+// Which of the page's screens is showing.
+import ./listing
+
+pub table Screen | label: Str {
+  desk           | "Corrections"
+  sheet          | "Typesetter’s sheet"
+}
+
+pub var showing = Screen.desk
+
+pub fn show(chosen: Screen) {
+  // The list isn't told that it has lost the focus when its screen goes.
+  if chosen != :desk { listing.set_focus(false) }
+  @showing = chosen
+}

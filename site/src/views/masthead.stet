@@ -1,0 +1,27 @@
+// The page's name, the book's, and a tab for each screen.
+import widgets/shortcuts { KeyCaps }
+import widgets/tabs { Tabs }
+import ../state/commands { Action }
+import ../state/job
+import ../state/screen { Screen }
+
+table opener(tab: Screen) -> Action {
+  :desk  => :show_desk
+  :sheet => :show_sheet
+}
+
+pub view Masthead() {
+  <header class="masthead">
+    <h1><s>"Reads"</s> " " <em>"Should read"</em></h1>
+    <p>{job.texts.title}</p>
+    <Tabs
+      id="screens"
+      aria-label="Screens"
+      items={Screen.all}
+      selected={screen.showing}
+      on.select={screen.show(value)}
+    >
+      view label(tab) { "{tab.label} " <KeyCaps keys={opener(tab).keys}/> }
+    </Tabs>
+  </header>
+}

@@ -1,0 +1,44 @@
+import test_tabs { css, open_tab, role }
+import ../keyboard { correct, follow_the_tide, keys, pick, rows, write }
+
+with test_tabs
+
+test "the sheet has each correction by its place in the untouched proofs, and then the queries" {
+  tab = open_tab("/")
+  write(tab, "12 the ch")
+  keys(tab, "enter shift+down backspace enter")
+  correct(tab, "11 ferry", "ferry for good and all, and sold its boats for scrap iron")
+  follow_the_tide(tab)
+  keys(tab, "q k f4")
+  expect rows(tab, "#sheet-corrections") == [
+    "11 | 1 | ferry | ferry for good and all, and sold its boats for scrap iron may add a line",
+    "11 | 5 | tide | undertow may add a line",
+    "12 | 14 | the (2nd of 2 on the line) | [delete]",
+  ]
+  expect rows(tab, "#sheet-queries")
+    == ["11 | 8 | tide | The original has “resaca”. Should this echo “undertow”?"]
+  expect tab.texts(css(".preamble strong")) == ["3 corrections, 1 query."]
+
+  keys(tab, "c")
+  expect (tab.copied() else "").lines()[2..] == [
+    "p. 11, line 5: “tide” should read “undertow”",
+    "p. 12, line 14: “the” (2nd of 2 on the line) should be deleted",
+    "Query on p. 11, line 8: “tide”: The original has “resaca”. Should this echo “undertow”?",
+  ]
+}
+
+test "nothing is printed or copied until overlaps are merged, even from the browser's menu" {
+  tab = open_tab("/")
+  correct(tab, "11 his hat", "a hat")
+  correct(tab, "11 hat", "cap")
+  tab.set_printing(true)
+  expect tab.is_visible(css(".held")) and not tab.screen().contains("cap")
+  tab.set_printing(false)
+
+  keys(tab, "f4 c")
+  expect tab.is_visible(role(:dialog)) and tab.copied() is none
+  keys(tab, "escape f2 ctrl+p enter")
+  tab.set_printing(true)
+  expect rows(tab, "#sheet-corrections") == ["11 | 11 | his hat | a cap"]
+  expect not tab.is_visible(css(".held")) and not tab.is_visible(css(".paper"))
+}
