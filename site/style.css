@@ -46,7 +46,7 @@ mark { border-radius: 2px; background: var(--highlighter); color: inherit; paddi
 
 /* The ruled form. */
 .form { display: flex; flex-direction: column; gap: 1rem; height: 100%; overflow: auto; padding: 1rem; background: var(--paper); }
-.ruled { display: grid; grid-template-columns: 3.2rem 3.2rem minmax(0, 1fr) minmax(0, 1.25fr); border-block: 2px solid var(--foreground); }
+.ruled { display: grid; grid-template-columns: 3.2rem 4rem minmax(0, 1fr) minmax(0, 1.25fr); border-block: 2px solid var(--foreground); }
 .ruled.finder { grid-template-columns: 1fr; }
 .ruled .column { padding: 0.35rem 0.45rem; border-bottom: 1px solid var(--foreground); font-size: 0.7rem; font-weight: 600; letter-spacing: 0.08em; text-transform: uppercase; }
 .ruled .cell, .ruled input, .ruled textarea { min-height: 2.9rem; padding: 0.65rem 0.45rem; font: 1.2rem / 1.35 var(--book-face); overflow-wrap: anywhere; }
@@ -65,12 +65,13 @@ mark { border-radius: 2px; background: var(--highlighter); color: inherit; paddi
 
 /* extra/data_table, ruled to match the form. */
 .tally { margin-bottom: -0.5rem; }
-.ruled-table { min-height: 7rem; margin: 0; border: 0; border-top: 2px solid var(--foreground); border-radius: 0; background: none; }
+.ruled-table { min-height: 7rem; margin: 0; padding: 0; border: 0; border-top: 2px solid var(--foreground); border-radius: 0; background: none; }
 .ruled-table table { width: 100%; table-layout: fixed; }
 .ruled-table :is(th, td) { height: auto; padding: 0.35rem 0.45rem; white-space: normal; overflow-wrap: anywhere; vertical-align: baseline; }
 .ruled-table :is(th + th, td + td) { border-left: 1px solid var(--rule); }
 .ruled-table th { border-bottom: 1px solid var(--foreground); background: var(--paper); color: var(--foreground); font-size: 0.7rem; font-weight: 600; letter-spacing: 0.08em; text-transform: uppercase; }
-.ruled-table th:nth-child(-n + 2) { width: 3.2rem; }
+.ruled-table th:nth-child(1) { width: 3.2rem; }
+.ruled-table th:nth-child(2) { width: 4rem; }
 .ruled-table th:last-child { width: 43%; }
 .ruled-table td { border-bottom: 1px solid var(--rule); font: 1.05rem / 1.35 var(--book-face); }
 .ruled-table .badge { font-family: var(--font-sans); }

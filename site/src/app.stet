@@ -9,6 +9,7 @@ import ./views/desk { Desk }
 import ./views/key_bar { KeyBar }
 import ./views/masthead { Masthead }
 import ./views/merge_dialog { MergeDialog }
+import ./views/pairings { Pairings }
 import ./views/sheet_page { SheetPage }
 
 view Page() {
@@ -25,6 +26,7 @@ view Page() {
       <tabs.Panel id="screens" class="screen">
         match screen.showing {
           :desk => <Desk/>
+          :pairings => <Pairings/>
           :sheet => {}
         }
         <SheetPage/>

@@ -8,6 +8,7 @@ import ./job
 import ./listing
 import ./marking
 import ./merging
+import ./repairing
 import ./screen
 import ./sending
 import ./spotlight
@@ -49,6 +50,15 @@ pub table Action   | label: Str           | keys: Keys {
   undo_run         | "Undo the run"       | "u"
   merge            | "Merge"              | "mod+g"
   show_desk        | "Corrections"        | "f2"
+  show_pairings    | "Pairings"           | "f3"
+  pair_above       | "Above"              | "up"
+  pair_below       | "Below"              | "down"
+  next_doubtful    | "Next doubt"         | "n"
+  approve_pair     | "It’s right"         | "enter"
+  more_original    | "More original"      | "o"
+  less_original    | "Less original"      | "shift+o"
+  more_proof       | "More translation"   | "t"
+  less_proof       | "Less translation"   | "shift+t"
   show_sheet       | "Typesetter’s sheet" | "f4"
   back_to_desk     | "Back to the form"   | "escape"
   print            | "Print the sheet"    | "mod+p"
@@ -60,12 +70,16 @@ pub table Action   | label: Str           | keys: Keys {
 pub fn Action.command(self) -> Command<Action> { Command { id: self, label: @label, keys: @keys } }
 
 const whole_run: List<Action> = [:add_form, :undo_run, :undo, :redo, :leave_walk]
-const always: List<Action> = [:show_desk, :show_sheet, :print]
+const always: List<Action> = [:show_desk, :show_pairings, :show_sheet, :print]
 const stretching: List<Action> = [:take_previous, :take_next, :drop_first, :drop_last]
 
 // What can be done at this step.
 pub live at_hand: List<Action> = match screen.showing {
   :desk => @at_desk
+  :pairings => [
+    :pair_above, :pair_below, :next_doubtful, :approve_pair, :more_original, :less_original,
+    :more_proof, :less_proof, :undo, :redo, :back_to_desk,
+  ]
   :sheet => [:print, :copy_sheet, :back_to_desk]
 }
 
@@ -152,6 +166,15 @@ pub fn run(chosen: Action) {
     :undo_run => walk.undo_run(walk.run?.id else return)
     :merge => merging.open_next()
     :show_desk | :back_to_desk => show_desk()
+    :show_pairings => repairing.open()
+    :pair_above => repairing.select(Int(repairing.index) - 1)
+    :pair_below => repairing.select(repairing.index + 1)
+    :next_doubtful => repairing.next_doubtful()
+    :approve_pair => repairing.approve()
+    :more_original => repairing.resize(1, 0)
+    :less_original => repairing.resize(-1, 0)
+    :more_proof => repairing.resize(0, 1)
+    :less_proof => repairing.resize(0, -1)
     :show_sheet => screen.show(:sheet)
     :print => sending.print()
     :copy_sheet => sending.copy_as_text()

@@ -3,6 +3,7 @@ import ./listing
 
 pub table Screen | label: Str {
   desk           | "Corrections"
+  pairings       | "Pairings"
   sheet          | "Typesetter’s sheet"
 }
 

@@ -6,8 +6,9 @@ import ../state/job
 import ../state/screen { Screen }
 
 table opener(tab: Screen) -> Action {
-  :desk  => :show_desk
-  :sheet => :show_sheet
+  :desk     => :show_desk
+  :pairings => :show_pairings
+  :sheet    => :show_sheet
 }
 
 pub view Masthead() {
@@ -19,7 +20,7 @@ pub view Masthead() {
       aria-label="Screens"
       items={Screen.all}
       selected={screen.showing}
-      on.select={screen.show(value)}
+      on.select={commands.run(opener(value))}
     >
       view label(tab) { "{tab.label} " <KeyCaps keys={opener(tab).keys}/> }
     </Tabs>
