@@ -1,4 +1,5 @@
 // A corrections form for a translator's proofs, which is worked entirely from the keyboard.
+import widgets/dialog
 import widgets/shortcuts
 import widgets/tabs
 import widgets/toasts
@@ -10,6 +11,7 @@ import ./views/key_bar { KeyBar }
 import ./views/masthead { Masthead }
 import ./views/merge_dialog { MergeDialog }
 import ./views/pairings { Pairings }
+import ./views/paste_page { PastePage }
 import ./views/sheet_page { SheetPage }
 
 view Page() {
@@ -27,6 +29,7 @@ view Page() {
         match screen.showing {
           :desk => <Desk/>
           :pairings => <Pairings/>
+          :texts => <PastePage/>
           :sheet => {}
         }
         <SheetPage/>
@@ -34,6 +37,7 @@ view Page() {
     </main>
     <KeyBar/>
     if merging.group is some(group) { <MergeDialog key={group.span} group={group}/> }
+    <dialog.ConfirmDialog/>
     <toasts.ToastList/>
   </div>
 }

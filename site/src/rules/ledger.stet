@@ -1,6 +1,7 @@
 // All that the translator has decided. The proofs themselves are never edited: a correction only
 // names a span of them, so no correction can move another, and any of them can be taken back alone.
 import json { Json }
+import ./revising { Revision }
 import ./span { Span }
 
 // A `keep` records that an echo was looked at and left to stand.
@@ -139,3 +140,18 @@ pub fn Ledger.undo_run(edit self, id: Int) {
   @marks.retain(mark => not mark.belongs_to(id))
   @runs.retain(run => run.id != id)
 }
+
+// Moves each mark to where its words now are, and drops it if they can't be found.
+pub fn Ledger.revise(edit self, revision: Revision) {
+  var moved = List<Mark>()
+  for mark in @marks {
+    invariant every kept in moved { kept.id < @next_id }
+
+    moved.push(Mark { ..mark, span: revision.moved(mark.span) else continue })
+  }
+
+  @marks = moved
+}
+
+// Runs point into the original, so they end when that's replaced. Their corrections stay.
+pub fn Ledger.close_runs(edit self) { @runs.clear() }

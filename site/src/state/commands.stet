@@ -8,6 +8,7 @@ import ./job
 import ./listing
 import ./marking
 import ./merging
+import ./pasting
 import ./repairing
 import ./screen
 import ./sending
@@ -60,6 +61,8 @@ pub table Action   | label: Str           | keys: Keys {
   more_proof       | "More translation"   | "t"
   less_proof       | "Less translation"   | "shift+t"
   show_sheet       | "Typesetter’s sheet" | "f4"
+  show_texts       | "Paste in your book" | "mod+o"
+  use_texts        | "Use them"           | "mod+enter"
   back_to_desk     | "Back to the form"   | "escape"
   print            | "Print the sheet"    | "mod+p"
   copy_sheet       | "Copy as text"       | "c"
@@ -70,7 +73,7 @@ pub table Action   | label: Str           | keys: Keys {
 pub fn Action.command(self) -> Command<Action> { Command { id: self, label: @label, keys: @keys } }
 
 const whole_run: List<Action> = [:add_form, :undo_run, :undo, :redo, :leave_walk]
-const always: List<Action> = [:show_desk, :show_pairings, :show_sheet, :print]
+const always: List<Action> = [:show_desk, :show_pairings, :show_sheet, :show_texts, :print]
 const stretching: List<Action> = [:take_previous, :take_next, :drop_first, :drop_last]
 
 // What can be done at this step.
@@ -80,6 +83,7 @@ pub live at_hand: List<Action> = match screen.showing {
     :pair_above, :pair_below, :next_doubtful, :approve_pair, :more_original, :less_original,
     :more_proof, :less_proof, :undo, :redo, :back_to_desk,
   ]
+  :texts => [:use_texts, :back_to_desk]
   :sheet => [:print, :copy_sheet, :back_to_desk]
 }
 
@@ -176,6 +180,8 @@ pub fn run(chosen: Action) {
     :more_proof => repairing.resize(0, 1)
     :less_proof => repairing.resize(0, -1)
     :show_sheet => screen.show(:sheet)
+    :show_texts => screen.show(:texts)
+    :use_texts => pasting.adopt(pasting.shown)
     :print => sending.print()
     :copy_sheet => sending.copy_as_text()
     :finish_walk | :leave_walk => walk.close()

@@ -73,7 +73,8 @@ pub fn set_draft_text(typed: Str) {
 }
 
 pub fn stretch(how: Stretch) {
-  if edit @draft is some(draft) { draft.stretch(job.proofs.prose, how) }
+  proofs = job.proofs
+  if edit @draft is some(draft) { draft.stretch(proofs.prose, how) }
 }
 
 pub fn switch_kind() {
@@ -100,4 +101,10 @@ pub fn enter() -> ignorable Int? {
   (@draft, @typed, @turned_to) = (none, "", some(reference.page))
   @notice = "Entered for {reference.in_words()}."
   id
+}
+
+pub fn start_over() {
+  marking.cancel()
+  walk.close()
+  (@typed, @draft, @notice, @turned_to) = ("", none, "", none)
 }

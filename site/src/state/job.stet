@@ -1,51 +1,43 @@
 // The texts and the work on them, which are saved in the browser.
-import fnv
-import json { Json }
 import storage
 import extra/undo { History }
 import ../rules/aligning { Lengths }
 import ../rules/book { Book }
 import ../rules/concordance { Concordance }
 import ../rules/entries { entries_of }
-import ../rules/ledger { Ledger }
 import ../rules/pairing { Pairing }
-import ../rules/pasted_proofs
-import ../rules/prose { Prose }
+import ../rules/texts { Edition, Texts, Work }
 import ../rules/type_widths
 import ../sample/story
+import ./form
 
-pub data Texts { title: Text, original: Text, proofs: Text }
-Texts is Json
-
-// The work is saved apart from the texts, which are too long to write again at each correction.
-// Its fingerprint says which texts it points into. `pairing` is none until she repairs one.
-pub data Work { fingerprint: u32 = 0, ledger: Ledger = Ledger(), pairing: Pairing? = none }
-Work is Json
-
-const sample = Texts { title: story.title, original: story.original, proofs: story.proofs }
+pub const sample = Texts { title: story.title, original: story.original, proofs: story.proofs }
 
 var history = History<Work>.new(max_steps: 200)
 
-live saved_texts = storage.slot("texts", sample, area: :unsent)
+live saved_texts = storage.slot("texts", sample, area: :unsent, on.outside_change: start_over())
 live saved_work = storage.slot("work", Work {}, area: :unsent, on.outside_change: @history.clear())
 
 pub live texts = @saved_texts.value
-pub live original = Frozen.of(Prose.parse(@texts.original))
+pub live is_sample = @texts == sample
 
-pub live proofs = Frozen.of(pasted_proofs.parse(@texts.proofs) catch _ {
-  panic("only proofs that can be read are saved")
-})
+// Saved texts that have been damaged give way to the sample, so that she can still get to mend
+// them.
+pub live edition = @texts.edition() catch _ {
+  sample.edition() catch _ { panic("the sample can be read") }
+}
 
+pub live original = @edition.original
+pub live proofs = @edition.proofs
 pub live concordance = Concordance.of(@original.value)
 pub live measure = type_widths.measure(@proofs.value)
 pub live lengths = Lengths.of(@original.value, @proofs.prose)
-live fingerprint = fnv.hash_32(@texts.proofs, earlier: fnv.hash_32(@texts.original))
 live guessed_pairing = Pairing.guess(@lengths)
 
-live work = if @saved_work.value.fingerprint == @fingerprint {
+pub live work = if @saved_work.value.fingerprint == @edition.fingerprint {
   @saved_work.value
 } else {
-  Work { fingerprint: @fingerprint }
+  Work { fingerprint: @edition.fingerprint }
 }
 
 pub live pairing = @work.pairing else @guessed_pairing
@@ -71,4 +63,21 @@ pub fn retrace(is_undo: Bool) -> Bool {
   has_moved = if is_undo { @history.undo(edit next) } else { @history.redo(edit next) }
   if has_moved { @saved_work.set(next) }
   has_moved
+}
+
+// Work that's already saved for these texts is kept, as when the browser had no room for them
+// before.
+pub fn replace_texts(texts: Texts, edition: Edition) {
+  if @saved_work.value.fingerprint != edition.fingerprint {
+    @saved_work.set(@work.carried(@edition, edition))
+  }
+
+  @saved_texts.set(texts)
+  start_over()
+}
+
+// Whatever was in hand pointed into the old texts.
+fn start_over() {
+  @history.clear()
+  form.start_over()
 }

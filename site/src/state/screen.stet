@@ -5,6 +5,7 @@ pub table Screen | label: Str {
   desk           | "Corrections"
   pairings       | "Pairings"
   sheet          | "Typesetter’s sheet"
+  texts          | "Your book"
 }
 
 pub var showing = Screen.desk

@@ -8,6 +8,7 @@ import ../state/screen { Screen }
 table opener(tab: Screen) -> Action {
   :desk     => :show_desk
   :pairings => :show_pairings
+  :texts    => :show_texts
   :sheet    => :show_sheet
 }
 

@@ -1,0 +1,60 @@
+// The texts while they're being pasted in. Nothing else changes until she says to use them.
+import widgets/dialog
+import widgets/toasts
+import ../rules/pairing { Side }
+import ../rules/texts { Texts }
+import ./job
+import ./screen
+
+var pasted: Texts? = none
+pub var problem = ""
+
+// The sample isn't left in the fields, where she would have to clear it away.
+pub live shown = @pasted else (if job.is_sample { Texts {} } else { job.texts })
+
+pub fn set_title(title: Str) { @pasted = Texts { ..@shown, title } }
+
+pub fn set_text(side: Side, text: Str) {
+  @pasted = if side == :original {
+    Texts { ..@shown, original: text }
+  } else {
+    Texts { ..@shown, proofs: text }
+  }
+
+  @problem = ""
+}
+
+pub action open_file(side: Side, file: File) {
+  queue if running
+
+  match await Files.read_text(file) {
+    some(text) => set_text(side, text)
+    none => @problem = "That file isn’t plain text in UTF-8."
+  }
+}
+
+pub action adopt(take texts: Texts) {
+  skip if running
+
+  edition = texts.edition() catch unreadable {
+    @problem = unreadable.explanation
+    return
+  }
+
+  losses = job.work.losses(job.work.carried(job.edition, edition)).join(" ")
+  if not losses.is_empty() {
+    if not await dialog.confirm(
+      "Replace the texts?",
+      detail: losses,
+      accept: "Replace",
+      is_destructive: true,
+    ) {
+      return
+    }
+  }
+
+  job.replace_texts(texts, edition)
+  (@pasted, @problem) = (none, "")
+  screen.show(:desk)
+  toasts.show("The paragraphs are paired. F3 shows how.")
+}

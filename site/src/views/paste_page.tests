@@ -1,0 +1,58 @@
+import test_tabs { BrowserTab, css, open_tab, role }
+import ../keyboard { correct, entered, keys, pick }
+
+with test_tabs
+
+const german = "Die Glut war aus.\n\nDoch die Glut blieb."
+const english = "[5]\n  The glow was gone.\n  Yet the heat stayed."
+
+fn paste_in(tab: BrowserTab, original: Str, proofs: Str) {
+  keys(tab, "ctrl+o")
+  tab.type("The original", original)
+  tab.type("The proofs", proofs)
+  keys(tab, "ctrl+enter")
+}
+
+test "her own book is pasted in, corrected and still there after a reload" {
+  tab = open_tab("/")
+  paste_in(tab, german, english)
+  correct(tab, "5 glo", "ember")
+  keys(tab, "ctrl+e enter right c")
+  tab.reload()
+  expect entered(tab)
+    == ["5 | 1 | glow | ember may add a line", "5 | 2 | heat | ember may add a line"]
+}
+
+test "texts that can't be used are explained, and are still there when she comes back" {
+  tab = open_tab("/")
+  paste_in(tab, "", english)
+  expect tab.texts(css(".aside")) == ["Paste the original first."]
+  paste_in(tab, german, "[5]\nOne\n[4]\nTwo")
+  expect tab.texts(css(".aside")) == ["Page 4 comes after page 5. The page numbers have to go up."]
+  keys(tab, "escape ctrl+o")
+  expect tab.value("The original") == german
+}
+
+test "a page marker that she had missed moves the references, and loses nothing" {
+  tab = open_tab("/")
+  paste_in(tab, german, english)
+  correct(tab, "5 heat", "fire")
+  paste_in(tab, german, "[5]\n  One\n  The glow was gone.\n[6]\n  Yet the heat stayed.")
+  expect entered(tab) == ["6 | 1 | heat | fire"]
+}
+
+test "she's asked before corrections are lost, and a draft in another tab is dropped" {
+  (tab, other) = (open_tab("/"), open_tab("/"))
+  correct(tab, "11 hat", "cap")
+  pick(other, "13 piano")
+  paste_in(tab, german, english)
+  expect tab.has_text(
+    css("dialog"),
+    "1 entry in the part of the proofs that differs will be removed.",
+  )
+  keys(tab, "escape")
+  expect entered(other).size == 1
+  keys(tab, "ctrl+enter")
+  tab.press_in(role(:button, "Replace"), "enter")
+  expect entered(other).is_empty() and other.texts(css(".folio")) == ["5"]
+}
