@@ -40,7 +40,8 @@ h2 {
 }
 
 .key-bar { display: flex; flex-wrap: wrap; gap: 0 0.1rem; padding: 0.3rem 0.5rem; border-top: 1px solid var(--border); background: var(--paper); }
-.key-bar button { padding-inline: 0.45rem; font-weight: 400; }
+.key-bar :is(button, .hint) { display: inline-flex; align-items: center; gap: 0.3rem; padding-inline: 0.4rem; font-size: 0.8rem; font-weight: 400; }
+.key-bar .always { margin-left: auto; }
 
 mark { border-radius: 2px; background: var(--highlighter); color: inherit; padding: 0; }
 
@@ -66,7 +67,7 @@ mark { border-radius: 2px; background: var(--highlighter); color: inherit; paddi
 /* extra/data_table, ruled to match the form. */
 .tally { margin-bottom: -0.5rem; }
 .ruled-table { min-height: 7rem; margin: 0; padding: 0; border: 0; border-top: 2px solid var(--foreground); border-radius: 0; background: none; }
-.ruled-table table { width: 100%; table-layout: fixed; }
+.ruled-table table { width: 100%; min-width: 0 !important; table-layout: fixed; }
 .ruled-table :is(th, td) { height: auto; padding: 0.35rem 0.45rem; white-space: normal; overflow-wrap: anywhere; vertical-align: baseline; }
 .ruled-table :is(th + th, td + td) { border-left: 1px solid var(--rule); }
 .ruled-table th { border-bottom: 1px solid var(--foreground); background: var(--paper); color: var(--foreground); font-size: 0.7rem; font-weight: 600; letter-spacing: 0.08em; text-transform: uppercase; }
@@ -115,6 +116,14 @@ s { text-decoration-color: var(--red-pencil); }
 @media screen {
   .screen { height: 100%; margin: 0; padding: 0; }
   .scroller { height: 100%; overflow: auto; padding: 1.5rem 1rem; outline: 0; scroll-padding-block: 6rem; }
+}
+
+@media (max-width: 760px) {
+  .masthead { padding-top: 0.4rem; }
+  .masthead kbd { display: none; }
+  .masthead [role="tablist"] { gap: 0.75rem; font-size: 0.8rem; }
+  .key-bar { flex-wrap: nowrap; overflow-x: auto; }
+  .key-bar > * { flex: none; }
 }
 
 @media print {

@@ -7,6 +7,7 @@ import ./state/commands
 import ./state/merging
 import ./state/screen
 import ./views/desk { Desk }
+import ./views/help { Overlay }
 import ./views/key_bar { KeyBar }
 import ./views/masthead { Masthead }
 import ./views/merge_dialog { MergeDialog }
@@ -37,6 +38,7 @@ view Page() {
     </main>
     <KeyBar/>
     if merging.group is some(group) { <MergeDialog key={group.span} group={group}/> }
+    <Overlay/>
     <dialog.ConfirmDialog/>
     <toasts.ToastList/>
   </div>

@@ -1,4 +1,5 @@
 import test_tabs { css, open_tab }
+import ./keyboard { correct, follow_the_tide, keys, pick }
 import ./sample/story
 
 with test_tabs
@@ -21,4 +22,35 @@ test "the original has the page's paragraphs, including one that began on the pa
   tab.press("pagedown")
   openings = tab.texts(css(".source p")).map(text => "{text.first_chars(7)}")
   expect openings == ["Así que", "Cruzaro", "La isla", "—¿Qué t", "—La res"]
+}
+
+test "each penciled note leads to its phrase, and is ticked off when that's corrected" {
+  tab = open_tab("/")
+  searches = tab.texts(css(".slip code"))
+  expect searches.size == 4
+  for index, search in searches {
+    correct(tab, search, "other")
+    expect tab.texts(css(".slip .done code")) == searches[..index + 1]
+  }
+}
+
+test "the palette reaches a screen without a function key, and the help lists its keys" {
+  tab = open_tab("/")
+  keys(tab, "ctrl+k")
+  pick(tab, "pairings")
+  keys(tab, "f1")
+  expect tab.has_text(css("dialog"), "More original")
+  keys(tab, "escape escape")
+  expect tab.is_focused(css("#finder"))
+}
+
+test "every screen fits a narrow window" {
+  tab = open_tab("/")
+  tab.resize(390, 800)
+  follow_the_tide(tab)
+  expect not tab.overflows_horizontally(css(".form")) and tab.bounding_box(css(".paper")).x < 100.0
+  for key in ["f3", "f4", "ctrl+o", "f2"] {
+    tab.press(key)
+    expect not tab.overflows_horizontally(css("html"))
+  }
 }

@@ -1,8 +1,9 @@
-// Every key, in one table that also feeds the bar of hints, the palette and the help.
-import widgets/shortcuts { Command, Keys }
+// Which actions apply at each step, and what they do.
+import widgets/shortcuts
 import widgets/toasts
 import ../rules/draft { Draft }
 import ../rules/finding { Stretch }
+import ./actions { Action }
 import ./form
 import ./job
 import ./listing
@@ -15,65 +16,12 @@ import ./sending
 import ./spotlight
 import ./walk
 
-pub table Action   | label: Str           | keys: Keys {
-  previous_page    | "Page back"          | "pageup"
-  next_page        | "Page on"            | "pagedown"
-  clear_search     | "Clear"              | "escape"
-  enter            | "Enter it"           | "enter"
-  take_next        | "Add next word"      | "down"
-  take_previous    | "Add word before"    | "up"
-  drop_last        | "Drop last word"     | "shift+down"
-  drop_first       | "Drop first word"    | "shift+up"
-  ask_instead      | "Query instead"      | "mod+i"
-  correct_instead  | "Correct instead"    | "mod+i"
-  cancel_draft     | "Cancel"             | "escape"
-  browse           | "Go to the list"     | "down"
-  entry_above      | "Entry above"        | "up"
-  entry_below      | "Entry below"        | "down"
-  reword           | "Reword"             | "enter"
-  remove           | "Remove"             | "delete"
-  leave_list       | "Back to the form"   | "escape"
-  undo             | "Undo"               | "mod+z"
-  redo             | "Redo"               | "mod+shift+z"
-  follow           | "Follow its echoes"  | "mod+e"
-  cancel_marking   | "Cancel"             | "escape"
-  change_echo      | "Change"             | "c"
-  keep_echo        | "Keep"               | "k"
-  query_echo       | "Query"              | "q"
-  reword_echo      | "Edit wording"       | "e"
-  enter_rewording  | "Enter it"           | "enter"
-  cancel_rewording | "Cancel"             | "escape"
-  word_before      | "Word before"        | "left"
-  word_after       | "Word after"         | "right"
-  previous_stop    | "Previous"           | "p"
-  next_stop        | "Next"               | "n"
-  add_form         | "Forms"              | "f"
-  undo_run         | "Undo the run"       | "u"
-  merge            | "Merge"              | "mod+g"
-  show_desk        | "Corrections"        | "f2"
-  show_pairings    | "Pairings"           | "f3"
-  pair_above       | "Above"              | "up"
-  pair_below       | "Below"              | "down"
-  next_doubtful    | "Next doubt"         | "n"
-  approve_pair     | "It’s right"         | "enter"
-  more_original    | "More original"      | "o"
-  less_original    | "Less original"      | "shift+o"
-  more_proof       | "More translation"   | "t"
-  less_proof       | "Less translation"   | "shift+t"
-  show_sheet       | "Typesetter’s sheet" | "f4"
-  show_texts       | "Paste in your book" | "mod+o"
-  use_texts        | "Use them"           | "mod+enter"
-  back_to_desk     | "Back to the form"   | "escape"
-  print            | "Print the sheet"    | "mod+p"
-  copy_sheet       | "Copy as text"       | "c"
-  finish_walk      | "Back to the form"   | "enter"
-  leave_walk       | "Leave"              | "escape"
-}
-
-pub fn Action.command(self) -> Command<Action> { Command { id: self, label: @label, keys: @keys } }
-
 const whole_run: List<Action> = [:add_form, :undo_run, :undo, :redo, :leave_walk]
-const always: List<Action> = [:show_desk, :show_pairings, :show_sheet, :show_texts, :print]
+
+const always: List<Action> = [
+  :show_desk, :show_pairings, :show_sheet, :show_texts, :print, :palette, :help,
+]
+
 const stretching: List<Action> = [:take_previous, :take_next, :drop_first, :drop_last]
 
 // What can be done at this step.
@@ -126,7 +74,7 @@ fn while_finding() -> List<Action> {
 // What can be done at any step.
 live anywhere: List<Action> = if merging.unmerged.is_empty() { always } else { always + [:merge] }
 
-pub live available = (@at_hand + @anywhere).map(id => id.command())
+pub live available = Set.of(@at_hand + @anywhere).keys().map(id => id.command())
 
 // A text field keeps plain keys from the page's listener, so the form's fields pass theirs here.
 pub fn press_in_field(key: KeyEvent) {
@@ -182,6 +130,8 @@ pub fn run(chosen: Action) {
     :show_sheet => screen.show(:sheet)
     :show_texts => screen.show(:texts)
     :use_texts => pasting.adopt(pasting.shown)
+    :palette => screen.set_overlay(:palette)
+    :help => screen.set_overlay(:help)
     :print => sending.print()
     :copy_sheet => sending.copy_as_text()
     :finish_walk | :leave_walk => walk.close()

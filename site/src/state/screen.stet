@@ -8,10 +8,15 @@ pub table Screen | label: Str {
   texts          | "Your book"
 }
 
+pub type Overlay = help | palette
+
 pub var showing = Screen.desk
+pub var overlay: Overlay? = none
 
 pub fn show(chosen: Screen) {
   // The list isn't told that it has lost the focus when its screen goes.
   if chosen != :desk { listing.set_focus(false) }
   @showing = chosen
 }
+
+pub fn set_overlay(overlay: Overlay?) { @overlay = overlay }

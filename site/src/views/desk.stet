@@ -1,6 +1,7 @@
 // The form, the proofs and the original, side by side.
 import extra/panes { Pane, Panes }
 import ../state/form
+import ../state/job
 import ../state/marking
 import ../state/walk
 import ./echo_walk { Walk, WordPicker }
@@ -8,16 +9,34 @@ import ./entry_line { DraftLine, Finder }
 import ./entry_list { EntryList }
 import ./facing_pages { OriginalPage, ProofPage }
 import ./merge_dialog { OverlapWarning }
+import ./pencil_notes { PencilNotes }
 import ./run_list { RunList }
 
+const narrow = "(max-width: 760px)"
+
 const layout = [
-  Pane { label: "Form", least: 300 },
-  Pane { label: "Proofs", least: 280 },
+  Pane { label: "Form", least: 260 },
+  Pane { label: "Proofs", least: 200 },
   Pane { label: "Original", size: 300, least: 160 },
 ]
 
+const stacked_layout = [
+  Pane { label: "Form", size: 340 },
+  Pane { label: "Proofs" },
+  Pane { label: "Original" },
+]
+
 pub view Desk() {
-  <Panes panes={layout}>
+  var is_narrow = Window.matches_media(narrow)
+
+  task follow_window {
+    loop {
+      await Window.wait_for(["resize"])
+      @is_narrow = Window.matches_media(narrow)
+    }
+  }
+
+  <Panes panes={if @is_narrow { stacked_layout } else { layout }} is_stacked={@is_narrow}>
     view pane(index) {
       match index {
         0 => <Form/>
@@ -43,6 +62,9 @@ view Form() {
     </div>
     <OverlapWarning/>
     <EntryList/>
-    if form.draft is none and marking.change is none and walk.run is none { <RunList/> }
+    if form.draft is none and marking.change is none and walk.run is none {
+      <RunList/>
+      if job.is_sample { <PencilNotes/> }
+    }
   </section>
 }

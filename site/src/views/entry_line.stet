@@ -41,7 +41,13 @@ pub view PickingField(
 pub view Finder() {
   <PickingField
     label="Page, then a few letters"
-    hint="{form.open_page} …"
+    hint={
+      if job.is_sample and job.entries.is_empty() {
+        "try 11 tide"
+      } else {
+        "just the letters, to stay on page {form.open_page}"
+      }
+    }
     typed={form.typed}
     list={form.choices}
     on.input={form.set_search(value)}

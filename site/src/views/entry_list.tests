@@ -30,7 +30,7 @@ test "an entry is reworded or removed from the list, and that can be undone and 
   tab = three_entries()
   keys(tab, "down down")
   expect tab.texts(css(".paper .lit")) == ["single"]
-  keys(tab, "delete")
+  keys(tab, "x")
   expect entered(tab) == listed[..2]
   keys(tab, "up enter")
   write(tab, "beret")
@@ -44,7 +44,7 @@ test "an entry is reworded or removed from the list, and that can be undone and 
 
 test "removing the last entry goes back to the search" {
   tab = three_entries()
-  keys(tab, "down delete delete delete")
+  keys(tab, "down x x x")
   expect entered(tab).is_empty() and tab.is_focused(css("#finder"))
 }
 

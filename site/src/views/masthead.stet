@@ -1,7 +1,8 @@
 // The page's name, the book's, and a tab for each screen.
 import widgets/shortcuts { KeyCaps }
 import widgets/tabs { Tabs }
-import ../state/commands { Action }
+import ../state/actions { Action }
+import ../state/commands
 import ../state/job
 import ../state/screen { Screen }
 
