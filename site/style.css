@@ -92,7 +92,7 @@ s { text-decoration-color: var(--red-pencil); }
 .quoted mark { color: var(--foreground); }
 .aside { margin: 0.6rem 0; padding: 0.5rem 0.7rem; border-radius: var(--radius); background: var(--warning-soft); color: var(--warning); }
 
-.thread { display: flex; flex-wrap: wrap; gap: 0.4rem 0.7rem; max-height: 4.2rem; overflow: auto; margin: 0 -4px 0.8rem; padding: 4px; list-style: none; scroll-padding: 4px; }
+.thread { display: flex; flex-wrap: wrap; gap: 0.4rem 0.7rem; margin: 0.8rem 0 1rem; padding: 0; list-style: none; }
 .thread li { position: relative; margin: 0; padding: 0.1rem 0.5rem; border: 1px solid var(--input); border-radius: 1rem; font-size: 0.75rem; }
 .thread li + li::before { content: ""; position: absolute; top: 50%; right: 100%; width: calc(0.7rem + 1px); border-top: 1px solid var(--input); }
 .thread .changed { border-color: var(--red-pencil); background: var(--red-pencil); color: var(--paper); }

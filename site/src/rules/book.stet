@@ -29,14 +29,24 @@ pub fn Book.passage_at(self, side: Side, position: Size) -> Passage {
   @passage(@pair_at(side, position))
 }
 
-// The token that's as far through the other text's passage, or none if nothing is paired with it.
+// The token that's at about the same place in the other text, or none if nothing is paired with it.
 pub fn Book.across_from(self, side: Side, position: Size) -> Size? {
   passage = @passage_at(side, position)
   if passage.original.is_empty() or passage.proof.is_empty() { return none }
+  near = @narrowed(passage, side, position)
   match side {
-    :original => passage.original.project(position, passage.proof)
-    :proof => passage.proof.project(position, passage.original)
+    :original => near.original.project(position, near.proof)
+    :proof => near.proof.project(position, near.original)
   }
+}
+
+// If both texts have the same number of sentences in a passage, those are taken to match.
+fn Book.narrowed(self, passage: Passage, side: Side, position: Size) -> Passage {
+  (original, proof) =
+    (@original.sentences(passage.original), @proofs.prose.sentences(passage.proof))
+  if original.size != proof.size { return passage }
+  index = (if side == :original { original } else { proof }).count(span => span.to <= position)
+  Passage { original: original[index], proof: proof[index] }
 }
 
 // The paragraphs of the original that a page of the proofs translates.

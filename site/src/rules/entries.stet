@@ -1,6 +1,7 @@
 // The ledger as the translator sees it, with a line for each correction and query.
 import ./inking { Ink, Stroke }
 import ./ledger { Ledger, Mark }
+import ./prose { Prose }
 import ./sheet { Instruction }
 import ./span { Span }
 
@@ -40,6 +41,15 @@ pub fn entries_of(ledger: Ledger) -> List<Entry> {
 
   found.append(sheet.marks_in_order(ledger, :query).map(mark => Entry.of(mark, :queried)))
   found.sorted_by(entry => entry.span.from)
+}
+
+pub fn by_paragraph(entries: [Entry], text: Prose) -> Map<Int, List<Instruction>> {
+  var changes = Map<Int, List<Instruction>>()
+  for change in entries.filter_map(entry => entry.change()) {
+    changes.get_or_insert(text.paragraph_at(change.span.from), []).push(change)
+  }
+
+  changes
 }
 
 // What's penciled on a stretch of the proofs. A change shows over a query, and both over a keep.

@@ -57,6 +57,18 @@ pub fn Prose.sentence_around(self, position: Size) -> Span {
   Span { from, to }
 }
 
+// The sentences of some whole paragraphs.
+pub fn Prose.sentences(self, span: Span) -> List<Span> {
+  var found = List<Span>(), from = span.from
+  while from < span.to {
+    sentence = @sentence_around(from)
+    found.push(sentence)
+    from = sentence.to
+  }
+
+  found
+}
+
 fn Prose.starts_sentence(self, position: Size) -> Bool {
   token = @tokens[position]
   is_lower_case = token.text.first_chars(1).char_list().any(unicode.is_lower)

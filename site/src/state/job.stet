@@ -4,12 +4,14 @@ import extra/undo { History }
 import ../rules/aligning { Lengths }
 import ../rules/book { Book }
 import ../rules/concordance { Concordance }
-import ../rules/entries { entries_of }
+import ../rules/entries { by_paragraph, entries_of }
 import ../rules/pairing { Pairing }
+import ../rules/sheet { Instruction }
 import ../rules/texts { Edition, Texts, Work }
 import ../rules/type_widths
 import ../sample/story
 import ./form
+import ../rules/span { Span }
 
 pub const sample = Texts { title: story.title, original: story.original, proofs: story.proofs }
 
@@ -44,7 +46,13 @@ pub live pairing = @work.pairing else @guessed_pairing
 pub live book = Book { original: @original, proofs: @proofs, pairing: @pairing }
 pub live ledger = @work.ledger
 pub live entries = entries_of(@ledger)
-pub live changes = @entries.filter_map(entry => entry.change())
+
+// With these in a Map, a new correction has only its own paragraph set again.
+live changes_by_paragraph = by_paragraph(@entries, @proofs.prose)
+
+pub fn changes_around(span: Span) -> List<Instruction> {
+  @changes_by_paragraph.get(@proofs.prose.paragraph_at(span.from)) else []
+}
 
 pub fn change<R: Owned>(make_change: fn(edit Work) -> R) -> R {
   var next = copy @work

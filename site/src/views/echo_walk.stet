@@ -60,24 +60,19 @@ pub view Walk(run: Run) {
   </div>
 }
 
-// A bead for each passage, which shows its page and what she decided.
+const beads_shown = 12
+
+// A bead for each passage, which shows its page and what she decided. A long run shows those
+// nearby.
 view Thread() {
-  task keep_in_view {
-    restart on walk.index
+  live first = max(0, min(walk.index - beads_shown / 2, walk.stops.size - beads_shown))
 
-    if walk.stop is some(stop) { Window.scroll_into_view("bead-{stop.source.from}") }
-  }
-
-  <ol class="thread" tabindex="-1">
-    for index, stop in walk.stops key stop.source.from {
+  <ol class="thread">
+    for index in @first..min(walk.stops.size, @first + beads_shown) {
+      stop = walk.stops.get(index) else continue
       decided = outcome(stop.decision?.kind)
       across = job.book.across_from(:original, stop.source.from)
-      <li
-        id="bead-{stop.source.from}"
-        class={decided}
-        title={decided}
-        aria-current={index == walk.index}
-      >
+      <li class={decided} title={decided} aria-current={index == walk.index}>
         if (stop.decision?.span.from else across) is some(position) {
           "p. {job.proofs.page_at(position)}"
         } else {

@@ -7,7 +7,8 @@ import ../state/job
 const lines_shown = 3
 
 pub view FitBadge(change: Instruction) {
-  live gained = reflow.lines_at_stake(job.proofs.value, change, job.changes, job.measure)
+  live gained =
+    reflow.lines_at_stake(job.proofs.value, change, job.changes_around(change.span), job.measure)
 
   if @gained > 0 {
     " " <span class="badge warning">"may add {lines(@gained)}"</span>
@@ -20,7 +21,8 @@ fn lines(count: Int) -> Text {
 }
 
 pub view FitPreview(change: Instruction) {
-  live set = reflow.reflow_with(job.proofs.value, change, job.changes, job.measure)
+  live set =
+    reflow.reflow_with(job.proofs.value, change, job.changes_around(change.span), job.measure)
   live gained = @set.lines_gained()
   live changed_line = job.proofs.line_at(change.span.from)
   live top = @set.lines.find_where(line => line.any(sort => sort.line >= @changed_line)) else 0
