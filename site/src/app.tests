@@ -1,3 +1,4 @@
+import random
 import test_tabs { css, open_tab }
 import ./keyboard { correct, follow_the_tide, keys, pick }
 import ./sample/story
@@ -52,5 +53,19 @@ test "every screen fits a narrow window" {
   for key in ["f3", "f4", "ctrl+o", "f2"] {
     tab.press(key)
     expect not tab.overflows_horizontally(css("html"))
+  }
+}
+
+const any_key = "enter enter enter escape up down left right shift+up shift+down pagedown t h e o c k q n p u x ctrl+e ctrl+e ctrl+i ctrl+g ctrl+z ctrl+shift+z f2 f2 f3 f4"
+
+test "whatever keys she presses, the page carries on and something has the focus" {
+  set_time_limit(120s)
+  tab = open_tab("/")
+  follow_the_tide(tab)
+  names = any_key.words().list()
+  var dice = random.new(each(1, 2))
+  for _ in 0..120 {
+    tab.press(names[dice.below(names.size)])
+    expect tab.count(css(":focus")) == 1
   }
 }

@@ -53,8 +53,7 @@ pub fn Draft.objection(self, text: Prose) -> Text? {
 // Returns the mark's id. One that she only looked at is left as it is, in its merge or its run.
 pub fn Draft.enter_in(self, edit book: Ledger) -> Int {
   mark = @replaces else return book.add(@span, @kind(), @text())
-  is_same = mark.span == @span and mark.kind == @kind() and mark.text == @text()
-  if is_same and book.marks.has(mark) {
+  if mark.says(@span, @kind(), @text()) and book.marks.has(mark) {
     mark.id
   } else {
     book.reword(mark.id, @span, @kind(), @text())

@@ -43,6 +43,10 @@ pub fn Ledger.new() -> Ledger { Ledger {} }
 // An echo that she has since reworded on the form is her own correction, and no longer the run's.
 pub fn Mark.belongs_to(self, run: Int) -> Bool { @echo?.run == run and not @is_reworded }
 
+pub fn Mark.says(self, span: Span, kind: Kind, text: Str) -> Bool {
+  @span == span and @kind == kind and @text == text
+}
+
 pub fn Ledger.mark(self, id: Int) -> Mark? { @marks.first_where(mark => mark.id == id) }
 
 pub fn Ledger.run(self, id: Int) -> Run? { @runs.first_where(run => run.id == id) }

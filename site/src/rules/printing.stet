@@ -58,7 +58,7 @@ pub fn Printout.of(proofs: Proofs, ledger: Ledger) -> Printout? {
 
 // The sheet for the body of an email.
 pub fn Printout.plain_text(self, title: Str) -> Text {
-  var lines: List<Text> = ["{title}: corrections to the proofs"]
+  var lines: List<Text> = ["Corrections to the proofs: {title}".trim_suffix(": ")]
   for row in @corrections {
     lines.push(
       if row.text.is_empty() {

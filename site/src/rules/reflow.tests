@@ -1,5 +1,7 @@
 import ../sample/story
+import ./finding
 import ./helpers { span_of }
+import ./inking
 import ./pasted_proofs
 
 // Every letter here is half an em wide, so the column holds four of these words and no more.
@@ -53,5 +55,36 @@ test "in the story, setting any word again as it was moves no line" {
   for position, token in proofs.prose.tokens {
     same = Instruction { span: Span.at(position), wording: token.text }
     expect lines_at_stake(proofs, same, [], measure) == 0
+  }
+}
+
+type Scrap = word | hyphen | comma | apostrophe | space | line_break | new_page
+
+test "any proofs are drawn as they were pasted, and any word of them can be cut" (
+  scraps: List<Scrap>,
+) {
+  var pasted = "[0]\né"
+  for index, scrap in scraps {
+    pasted.add(match scrap {
+      :word => "añ"
+      :hyphen => "-\n"
+      :comma => ","
+      :apostrophe => "’"
+      :space => " "
+      :line_break => "\n"
+      :new_page => "\n[{index + 1}]\n"
+    })
+  }
+
+  proofs = pasted_proofs.parse(pasted)
+  typeset = pasted.lines().filter(line => not line.is_blank() and not line.starts_with("["))
+  for index, line in typeset {
+    expect inking.line(proofs, index, [], none)[0].text == tokens.tidy(line)
+  }
+
+  for position in 0..proofs.prose.tokens.size {
+    cut = Instruction { span: finding.whole_words(proofs.prose, Span.at(position)), wording: "" }
+    expect proofs.prose.paragraph_around(position).covers(cut.span)
+    expect reflow_with(proofs, cut, [], column).lines.all(line => not line.is_empty())
   }
 }

@@ -108,3 +108,8 @@ pub fn start_over() {
   walk.close()
   (@typed, @draft, @notice, @turned_to) = ("", none, "", none)
 }
+
+pub fn remind() {
+  @notice = "Enter this or cancel it first. It isn’t on the sheet yet."
+  focus()
+}

@@ -38,6 +38,7 @@ pub fn follow(entry: Entry) {
     return walk.open_at(echo)
   }
 
+  walk.close()
   @change = Change {
     phrase: entry.span,
     swap: Swap.between(job.proofs.prose.quote(entry.span), entry.text),

@@ -41,11 +41,15 @@ pub action adopt(take texts: Texts) {
     return
   }
 
-  losses = job.work.losses(job.work.carried(job.edition, edition)).join(" ")
+  var losses = job.work.losses(job.work.carried(job.edition, edition))
+  if texts == job.sample {
+    losses.push("Your own texts will be removed from this browser.")
+  }
+
   if not losses.is_empty() {
     if not await dialog.confirm(
       "Replace the texts?",
-      detail: losses,
+      detail: losses.join(" "),
       accept: "Replace",
       is_destructive: true,
     ) {

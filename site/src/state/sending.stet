@@ -1,14 +1,27 @@
-// Getting the sheet to the typesetter. Each way leads to the merge first, if one is needed.
+// Getting the sheet to the typesetter.
 import widgets/toasts
 import ../rules/printing { Printout }
+import ./form
 import ./job
 import ./merging
 import ./screen
 
 pub live printout = Printout.of(job.proofs.value, job.ledger)
 
+// If the sheet isn't ready, this takes her to whatever is unfinished.
+fn finished_sheet() -> Printout? {
+  if form.draft is not none {
+    screen.show(:desk)
+    form.remind()
+    return none
+  }
+
+  if @printout is none { merging.open_next() }
+  @printout
+}
+
 pub fn print() {
-  if @printout is none { return merging.open_next() }
+  if finished_sheet() is none { return }
   screen.show(:sheet)
   Window.print()
 }
@@ -16,7 +29,7 @@ pub fn print() {
 pub action copy_as_text() {
   skip if running
 
-  text = @printout?.plain_text(job.texts.title) else return merging.open_next()
+  text = finished_sheet()?.plain_text(job.texts.title) else return
   toasts.show(
     if await Clipboard.write(text) { "Copied." } else { "This browser wouldn’t copy it." }
   )

@@ -98,7 +98,13 @@ fn say(notice: Str) { @notice = notice }
 
 fn decide(span: Span, kind: Kind, text: Str) {
   echo = Echo { run: @run_id else return, passage: @position else return }
-  job.change(work => work.ledger.decide(echo, span, kind, text))
+
+  // Deciding the same again leaves the mark alone, since she may have reworded or merged it.
+  is_repeat = @stop?.decision is some(mark) and mark.says(span, kind, text)
+  if not is_repeat {
+    job.change(work => work.ledger.decide(echo, span, kind, text))
+  }
+
   go_to_undecided(@index)
 }
 
@@ -150,6 +156,7 @@ pub fn undo_run(id: Int) {
 
 // After an undo or a redo, goes to the passage whose decision that changed.
 pub fn revisit(before: [Stop]) {
+  if @run is none { return close() }
   for index, stop in @stops {
     if before.get(index) != stop { return go_to(index) }
   }

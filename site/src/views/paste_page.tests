@@ -1,4 +1,4 @@
-import test_tabs { BrowserTab, css, open_tab, role }
+import test_tabs { BrowserTab, becomes_true, css, open_tab, role }
 import ../keyboard { correct, entered, keys, pick }
 
 with test_tabs
@@ -55,4 +55,16 @@ test "she's asked before corrections are lost, and a draft in another tab is dro
   keys(tab, "ctrl+enter")
   tab.press_in(role(:button, "Replace"), "enter")
   expect entered(other).is_empty() and other.texts(css(".folio")) == ["5"]
+}
+
+test "her texts can come from files, and she's asked before the sample replaces them" {
+  tab = open_tab("/")
+  keys(tab, "ctrl+o")
+  tab.add_file("de.txt", "text/plain", german.bytes)
+  tab.type(css(".field:first-child input[type=file]"), "de.txt")
+  expect becomes_true(2s, () => tab.value("The original") == german)
+  tab.type("The proofs", english)
+  keys(tab, "ctrl+enter ctrl+o")
+  tab.press_in("Go back to the sample story", "enter")
+  expect tab.has_text(css("dialog"), "Your own texts will be removed")
 }

@@ -1,5 +1,5 @@
 import test_tabs { css, open_tab }
-import ../keyboard { correct, entered, follow_the_tide, keys }
+import ../keyboard { correct, entered, follow_the_tide, keys, pick }
 
 with test_tabs
 
@@ -37,4 +37,22 @@ test "undoing one decision goes back to its passage" {
   follow_the_tide(tab)
   keys(tab, "c k ctrl+z")
   expect tab.texts(css(".progress")) == ["Passage 2 of 5, undecided"]
+}
+
+test "an echo that she reworded is still her own after she passes it again" {
+  tab = open_tab("/")
+  follow_the_tide(tab)
+  keys(tab, "c escape down down enter")
+  pick(tab, "ebb")
+  keys(tab, "ctrl+e c u")
+  expect entered(tab) == ["11 | 5 | tide | undertow", "11 | 8 | tide | ebb"]
+}
+
+test "following another entry in the middle of a walk leaves that walk" {
+  tab = open_tab("/")
+  correct(tab, "13 lantern", "lamp")
+  follow_the_tide(tab)
+  tab.focus(css("#entries"))
+  keys(tab, "down ctrl+e")
+  expect tab.texts(css(".paper .lit")) == ["lantern"] and tab.is_focused(css("#finder"))
 }

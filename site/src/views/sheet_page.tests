@@ -42,3 +42,13 @@ test "nothing is printed or copied until overlaps are merged, even from the brow
   expect rows(tab, "#sheet-corrections") == ["11 | 11 | his hat | a cap"]
   expect not tab.is_visible(css(".held")) and not tab.is_visible(css(".paper"))
 }
+
+test "a correction that's only half entered isn't left off the sheet unnoticed" {
+  tab = open_tab("/")
+  pick(tab, "11 hat")
+  write(tab, "cap")
+  keys(tab, "f4 ctrl+p")
+  expect tab.texts(css(".notice")) == ["Enter this or cancel it first. It isn’t on the sheet yet."]
+  keys(tab, "enter f4")
+  expect rows(tab, "#sheet-corrections") == ["11 | 11 | hat | cap"]
+}
