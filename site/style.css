@@ -80,6 +80,11 @@ mark { border-radius: 2px; background: var(--highlighter); color: inherit; paddi
 .ruled-table [aria-current="true"] td:first-child { box-shadow: inset 3px 0 var(--red-pencil); }
 .ruled-table:focus { outline: 0; }
 .ruled-table:focus [aria-current="true"] { --row-background: color-mix(in srgb, var(--highlighter) 45%, transparent); }
+
+/* An empty list looks like a blank form. */
+.ruled-table .table-message::before, .ruled-table .table-message svg { display: none; }
+.ruled-table .table-message * { margin: 0; color: var(--muted-foreground); font: italic 1.05rem / 2.2rem var(--book-face); }
+.ruled-table .table-message { display: block; height: 11rem; min-height: 0; padding: 0 0.45rem; text-align: start; background: repeating-linear-gradient(transparent 0 calc(2.2rem - 1px), var(--rule) 0 2.2rem); }
 .query { color: var(--blue-pencil); font-style: italic; }
 .toasts { --toasts-inset: auto 1rem 3.5rem auto; }
 

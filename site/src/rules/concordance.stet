@@ -34,8 +34,7 @@ pub fn Concordance.words_behind(self, book: Book, phrase: Span, was: Str) -> Lis
     form = book.original.tokens[position].form
     places = @positions.get(form) else continue
     if not affinities.has(form) {
-      affinities[form] =
-        percent_shared(Set.of(places.map(at => book.pair_at(:original, at))), translated)
+      affinities[form] = affinity(Set.of(places.map(at => book.pair_at(:original, at))), translated)
     }
 
     shortness = max(0, 4 - form.char_count())
@@ -50,8 +49,12 @@ pub fn Concordance.words_behind(self, book: Book, phrase: Span, was: Str) -> Lis
   scored.sorted_by(((score, _)) => -score).map(((_, span)) => span)
 }
 
-fn percent_shared(a: Set<Size>, b: Set<Size>) -> Int {
-  200 * a.count(pair => b.has(pair)) / (a.size + b.size)
+// How much the pairs that have two words say for their going together. They always share the pair
+// in hand, so that says nothing. A word gets a little just for recurring, since only then can it
+// echo.
+fn affinity(source: Set<Size>, translated: Set<Size>) -> Int {
+  shared = source.count(pair => translated.has(pair)) - 1
+  200 * shared / (source.size + translated.size) + (if source.size > 1 { 10 } else { 0 })
 }
 
 // Words that look like other forms of these, or like compounds of them, shortest first.

@@ -9,6 +9,7 @@ fn word_behind(was: Str) -> Text {
 }
 
 expect word_behind("tide") == "resaca"
+expect word_behind("lantern") == "lámpara"
 expect word_behind("key") == "llave"
 
 test "plurals, verbs and compounds are suggested as forms" {

@@ -129,7 +129,14 @@ pub fn context(text: Prose, span: Span, reach: Size = 4) -> Context {
     to: min(paragraph.to, span.to + reach),
   }
 
-  wide = whole_words(text, near.joined(span))
+  var wide = whole_words(text, near.joined(span))
+
+  // It would look odd to begin with the comma of a word that's left out.
+  while wide.from < span.from
+      and not (text.tokens[wide.from].is_word or text.tokens[wide.from].follows_space) {
+    wide.from += 1
+  }
+
   Context {
     before: text.quote(Span { from: wide.from, to: span.from })
       + space_inside(text, wide, span.from),

@@ -42,6 +42,7 @@ test "a phrase grows and shrinks by words, within its paragraph" {
 
 test "a phrase's context keeps its spacing" {
   text = Prose.parse(passage)
+  expect context(text, span_of(text, "high"), reach: 2).before == "“"
   expect context(text, span_of(text, "wall"), reach: 1)
     == Context { before: "Café’s ", phrase: "wall", after: "," }
 }

@@ -165,5 +165,6 @@ fn retrace(is_undo: Bool) {
     },
     duration: 2s,
   )
+  form.clear_notice()
   walk.revisit(before)
 }

@@ -109,6 +109,8 @@ pub fn start_over() {
   (@typed, @draft, @notice, @turned_to) = ("", none, "", none)
 }
 
+pub fn clear_notice() { @notice = "" }
+
 pub fn remind() {
   @notice = "Enter this or cancel it first. It isn’t on the sheet yet."
   focus()

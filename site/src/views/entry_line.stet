@@ -9,6 +9,7 @@ import ../state/commands
 import ../state/form
 import ../state/job
 import ./fit { FitPreview }
+import ./key_bar { KeyButton }
 
 // The field above a list of phrases to pick from.
 pub view PickingField(
@@ -64,6 +65,9 @@ pub view Finder() {
       {form.notice}
     }
   </p>
+  if not form.notice.is_empty() and commands.at_hand.has(:follow) {
+    <div class="verdicts"><KeyButton id={:follow} tabindex="-1"/></div>
+  }
 }
 
 view Offer(span: Span) {

@@ -1,22 +1,24 @@
 .leaf {
   height: 100%;
   overflow: auto;
-  padding: 1rem 1rem 2rem;
+  padding: 0 1rem 2rem;
+  outline-offset: -2px;
   scroll-padding-block: 5rem;
   container-type: inline-size;
 }
 
-h2 { display: flex; justify-content: space-between; margin-bottom: 0.75rem; }
+h2 { position: sticky; top: 0; display: flex; gap: 0.5em; margin-inline: -1rem; padding: 1rem 1rem 0.75rem; background: var(--desk); }
 h2 span { font-weight: 400; letter-spacing: 0; text-transform: none; }
 
 /* The type is scaled so that a full line, its number and the margin just fill the pane. */
 .paper {
   max-width: calc((var(--measure) + 10) * 1em);
+  min-width: calc((var(--measure) + 7) * 1em);
   margin-inline: auto;
   padding: 2.6em 0.4em 1.4em;
   background: var(--paper);
   box-shadow: var(--paper-shadow);
-  font: min(21px, 100cqw / (var(--measure) + 9.4)) / 1.75 var(--book-face);
+  font: clamp(11px, 100cqw / (var(--measure) + 9.4), 20px) / 1.75 var(--book-face);
 }
 
 .line { display: grid; grid-template-columns: 2.2em calc(var(--measure) * 1em + 0.2em) minmax(0, 1fr); align-items: baseline; }

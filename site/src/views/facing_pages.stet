@@ -17,13 +17,16 @@ pub view ProofPage() {
     }
   }
 
-  <section class="leaf" aria-label="Proofs">
-    <h2>"Proofs " <span>"pages {job.proofs.first_page()}–{job.proofs.last_page()}"</span></h2>
+  <Leaf label="Proofs">
+    <h2>
+      "Proofs, page {spotlight.page} "
+      <span>"of {job.proofs.first_page()}–{job.proofs.last_page()}"</span>
+    </h2>
     <div class="paper" style.--measure={F64(job.measure) / 1000.0}>
       for index in @lines.from..@lines.to { <ProofLine index={index} strokes={@strokes}/> }
       <p class="folio">"{spotlight.page}"</p>
     </div>
-  </section>
+  </Leaf>
 }
 
 view ProofLine(index: Size, strokes: [Stroke]) {
@@ -60,7 +63,7 @@ pub view OriginalPage() {
     if spotlight.source_place is some(span) { Window.scroll_into_view("source-{span.from}") }
   }
 
-  <section class="leaf" aria-label="Original">
+  <Leaf label="Original">
     <h2>"Original"</h2>
     <div class="source" lang="" translate="no">
       for span in job.original.paragraphs[@facing.from..@facing.to] key span.from {
@@ -75,6 +78,18 @@ pub view OriginalPage() {
         </p>
       }
     </div>
+  </Leaf>
+}
+
+// Tab reaches a leaf, and the arrows then scroll it.
+view Leaf(label: Str, children: view()) {
+  <section
+    class="leaf"
+    aria-label={label}
+    tabindex="0"
+    on.keydown={if event.key is "ArrowUp" | "ArrowDown" { event.stop_propagation() }}
+  >
+    children()
   </section>
 }
 
