@@ -53,3 +53,14 @@ test "after any repairs, each paragraph is found in its pair" (repairs: List<(u8
     expect pairing.pair(pairing.index_of(:proof, paragraph)).proof.has(paragraph)
   }
 }
+
+test "a novel of 100,000 words is still in step at its end" {
+  set_time_limit(120s)
+  chapters = 250
+  lines = story.proofs.lines().filter(line => not line.is_empty() and not line.starts_with("["))
+  proofs = pasted_proofs.parse("[1]\n" + "{lines.join("\n")}\n".repeat(chapters))
+  original = Prose.parse("{story.original}\n".repeat(chapters))
+  chapter = "1:1 1:1 1:1 1:2 1:1 1:1 1:1 1:1 1:1 1:1 1:1 1:1 1:1 "
+  expect shapes_of(Pairing.guess(Lengths.of(original, proofs.prose)))
+    == chapter.repeat(chapters).trim()
+}
