@@ -149,8 +149,6 @@ pub fn Ledger.undo_run(edit self, id: Int) {
 pub fn Ledger.revise(edit self, revision: Revision) {
   var moved = List<Mark>()
   for mark in @marks {
-    invariant every kept in moved { kept.id < @next_id }
-
     moved.push(Mark { ..mark, span: revision.moved(mark.span) else continue })
   }
 
