@@ -63,3 +63,9 @@ test "no appearance is missed" (words: List<Word>) {
   stops = offered(book, run_of(book, ["ola", "olas"], "surf", "wave"))
   expect stops.size == words.count(word => word is :ola | :capital | :olas)
 }
+
+test "the old word isn't offered from the far end of a paragraph" {
+  filler = "y tal ".repeat(15)
+  book = book_of("La ola.\nUna ola {filler} espuma.", "[1]\nThe surf.\n\nA swell {filler} surf.")
+  expect offered(book, run_of(book, ["ola"], "surf", "wave")) == ["?"]
+}

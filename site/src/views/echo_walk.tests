@@ -68,3 +68,11 @@ test "she's told when she has already corrected an echo by hand" {
   follow_the_tide(tab)
   expect tab.has_text(css(".aside"), "already changed “tide does” to “tide gives”")
 }
+
+test "each decision is penciled on the proofs in its own way" {
+  tab = open_tab("/")
+  follow_the_tide(tab)
+  keys(tab, "q right k escape")
+  expect tab.texts(css("#line-7 .ink-queried, #line-7 .margin")) == ["tide", "query"]
+  expect tab.texts(css(".ink-kept")) == ["hangover"]
+}

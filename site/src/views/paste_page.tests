@@ -68,3 +68,13 @@ test "her texts can come from files, and she's asked before the sample replaces 
   tab.press_in("Go back to the sample story", "enter")
   expect tab.has_text(css("dialog"), "Your own texts will be removed")
 }
+
+test "work whose texts the browser has lost isn't cited against others, and comes back with them" {
+  tab = open_tab("/")
+  paste_in(tab, german, english)
+  correct(tab, "5 heat", "fire")
+  tab.store(:unsent, "texts", none)
+  expect tab.texts(css(".folio")) == ["11"] and entered(tab).is_empty()
+  paste_in(tab, german, english)
+  expect entered(tab) == ["5 | 2 | heat | fire"]
+}
