@@ -1,6 +1,6 @@
 import random
 import test_tabs { css, open_tab }
-import ./keyboard { correct, follow_the_tide, keys, pick }
+import ./keyboard { correct, entered, follow_the_tide, keys, pick }
 import ./sample/story
 
 with test_tabs
@@ -43,6 +43,27 @@ test "the palette reaches a screen without a function key, and the help lists it
   expect tab.has_text(css("dialog"), "More original")
   keys(tab, "escape escape")
   expect tab.is_focused(css("#finder"))
+}
+
+// The first version of the page saved this. If it no longer fits, people's saved work won't either.
+const saved_work = `{"fingerprint":131445823,"ledger":{"marks":[`
+  + `{"id":1,"span":{"from":75,"to":78},"kind":"change","text":"tide never does","is_reworded":false},`
+  + `{"id":2,"span":{"from":49,"to":50},"kind":"change","text":"undertow","is_reworded":false},`
+  + `{"id":4,"span":{"from":75,"to":76},"kind":"change","text":"undertow",`
+  + `"echo":{"run":3,"passage":69},"is_reworded":false},`
+  + `{"id":5,"span":{"from":116,"to":134},"kind":"keep","text":"",`
+  + `"echo":{"run":3,"passage":129},"is_reworded":false}],`
+  + `"merges":[{"parts":[1,4],"wording":"undertow never does"}],`
+  + `"runs":[{"id":3,"source":{"from":46,"to":47},"forms":["resaca"],"was":"tide","now":"undertow"}],`
+  + `"next_id":6}}`
+
+test "work that an earlier version saved is read, and points to the same words" {
+  tab = open_tab("/")
+  tab.store(:unsent, "work", saved_work)
+  tab.reload()
+  expect entered(tab)
+    == ["11 | 5 | tide | undertow", "11 | 8 | tide does not | undertow never does merged"]
+  expect tab.texts(css(".runs small")) == ["1 changed, 1 kept, 3 undecided"]
 }
 
 test "every screen fits a narrow window" {

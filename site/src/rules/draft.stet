@@ -52,6 +52,10 @@ pub fn Draft.objection(self, text: Prose) -> Text? {
 
 // Returns the mark's id. One that she only looked at is left as it is, in its merge or its run.
 pub fn Draft.enter_in(self, edit book: Ledger) -> Int {
+  // What she typed is entered, and only the mark that it replaces can be lost.
+  claim any mark in book.marks { mark.id == result and mark.says(@span, @kind(), @text()) }
+  claim every mark in old book.marks { mark.id == @replaces?.id or book.marks.has(mark) }
+
   mark = @replaces else return book.add(@span, @kind(), @text())
   if mark.says(@span, @kind(), @text()) and book.marks.has(mark) {
     mark.id

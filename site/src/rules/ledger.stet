@@ -34,7 +34,12 @@ pub type Ledger {
   pub readonly runs: List<Run> = [],
   next_id: Int = 1,
 }
+  // An id is never given twice, so a merge only ever stands for the marks that it was worded for.
   claim every mark in @marks { mark.id < @next_id }
+  claim every index in 1..@marks.size { @marks[index - 1].id < @marks[index].id }
+  claim every merge in @merges {
+    every id in merge.parts { id < @next_id }
+  }
 
 pub Ledger is Json
 
@@ -51,6 +56,10 @@ pub fn Ledger.mark(self, id: Int) -> Mark? { @marks.first_where(mark => mark.id 
 
 pub fn Ledger.run(self, id: Int) -> Run? { @runs.first_where(run => run.id == id) }
 
+pub spec fn Ledger.is_unused(self, id: Int) -> Bool {
+  @marks.all(mark => mark.id != id) and @merges.all(merge => not merge.parts.has(id))
+}
+
 pub fn Ledger.add(
   edit self,
   span: Span,
@@ -60,7 +69,8 @@ pub fn Ledger.add(
 ) -> ignorable Int {
   require not span.is_empty()
   claim @marks == old @marks + [Mark { id: result, span, kind, text, echo }]
-  claim every mark in old @marks { mark.id != result }
+  claim (old self).is_unused(result)
+  claim @merges == old @merges and @runs == old @runs
 
   @marks.push(Mark { id: @next_id, span, kind, text, echo })
   @next_id += 1
@@ -72,6 +82,15 @@ pub fn Ledger.reword(edit self, id: Int, span: Span, kind: Kind, text: Str) -> i
   require not span.is_empty()
   claim every mark in old @marks { mark.id == id or @marks.has(mark) }
 
+  // The old mark gives way to one that says what she typed. That's her own, though it still leads
+  // back to the same passage of the same run.
+  claim @marks
+    == (old @marks).filter(mark => mark.id != id)
+      + [Mark { id: result, span, kind, text, echo: (old self).mark(id)?.echo, is_reworded: true }]
+
+  claim (old self).is_unused(result)
+  claim @merges == old @merges and @runs == old @runs
+
   echo = @mark(id)?.echo
   @remove(id)
   @marks.push(Mark { id: @next_id, span, kind, text, echo, is_reworded: true })
@@ -81,26 +100,33 @@ pub fn Ledger.reword(edit self, id: Int, span: Span, kind: Kind, text: Str) -> i
 
 pub fn Ledger.remove(edit self, id: Int) {
   claim @marks == (old @marks).filter(mark => mark.id != id)
+  claim @merges == old @merges and @runs == old @runs
 
+  proof ids_rise(@marks)
   @marks.retain(mark => mark.id != id)
 }
 
 pub fn Ledger.merge(edit self, parts: [Int], wording: Str) {
-  claim @marks == old @marks
+  require parts.all(id => @mark(id) is not none)
+  claim @marks == old @marks and @runs == old @runs
+
+  // The wording takes the place of any that these parts had before, and of no other.
+  claim @merges == (old @merges).filter(merge => merge.parts != parts) + [Merge { parts, wording }]
 
   @unmerge(parts)
   @merges.push(Merge { parts, wording })
 }
 
 pub fn Ledger.unmerge(edit self, parts: [Int]) {
-  claim @marks == old @marks
+  claim @marks == old @marks and @runs == old @runs
+  claim @merges == (old @merges).filter(merge => merge.parts != parts)
 
   @merges.retain(merge => merge.parts != parts)
 }
 
 // Returns the run's id. Following the same change a second time goes back to the same run.
 pub fn Ledger.start_run(edit self, source: Span, form: Str, was: Str, now: Str) -> Int {
-  claim @marks == old @marks
+  claim @marks == old @marks and @merges == old @merges
 
   for run in @runs {
     if run.source == source and run.was == was and run.now == now { return run.id }
@@ -112,7 +138,7 @@ pub fn Ledger.start_run(edit self, source: Span, form: Str, was: Str, now: Str) 
 }
 
 pub fn Ledger.set_forms(edit self, id: Int, forms: [Text]) {
-  claim @marks == old @marks
+  claim @marks == old @marks and @merges == old @merges
 
   for edit run in @runs {
     if run.id == id { run.forms = forms }
@@ -124,7 +150,13 @@ pub fn Ledger.decide(edit self, echo: Echo, span: Span, kind: Kind, text: Str) {
   require not span.is_empty()
   claim @marks.filter(mark => mark.echo != echo) == (old @marks).filter(mark => mark.echo != echo)
   claim @marks.count(mark => mark.echo == echo) == 1
+  claim every mark in @marks {
+    if mark.echo == echo { mark.says(span, kind, text) and mark.belongs_to(echo.run) }
+  }
 
+  claim @merges == old @merges and @runs == old @runs
+
+  proof ids_rise(@marks)
   @marks.retain(mark => mark.echo != echo)
   @add(span, kind, text, echo: echo)
 }
@@ -140,13 +172,21 @@ pub fn Ledger.undo_run(edit self, id: Int) {
 
   claim every mark in @marks { mark.is_reworded or mark.echo?.run != id }
   claim @merges == old @merges
+  claim @runs == (old @runs).filter(run => run.id != id)
 
+  // No mark is left with an undone echo's id, so a merge that took that echo in can't be printed.
+  claim every mark in old @marks {
+    if mark.belongs_to(id) { @marks.all(left => left.id != mark.id) }
+  }
+
+  proof ids_rise(@marks)
   @marks.retain(mark => not mark.belongs_to(id))
   @runs.retain(run => run.id != id)
 }
 
 // Moves each mark to where its words now are, and drops it if they can't be found.
 pub fn Ledger.revise(edit self, revision: Revision) {
+  proof ids_rise(@marks)
   var moved = List<Mark>()
   for mark in @marks {
     moved.push(Mark { ..mark, span: revision.moved(mark.span) else continue })
@@ -156,4 +196,18 @@ pub fn Ledger.revise(edit self, revision: Revision) {
 }
 
 // Runs point into the original, so they end when that's replaced. Their corrections stay.
-pub fn Ledger.close_runs(edit self) { @runs.clear() }
+pub fn Ledger.close_runs(edit self) {
+  claim @runs.is_empty() and @marks == old @marks and @merges == old @merges
+
+  @runs.clear()
+}
+
+// A Ledger's claim only compares neighbors, so that it's quick to test when saved work is read.
+proof fn ids_rise(marks: [Mark]) {
+  require every index in 1..marks.size { marks[index - 1].id < marks[index].id }
+  claim every later in 0..marks.size {
+    every earlier in 0..later { marks[earlier].id < marks[later].id }
+  }
+
+  if marks.size > 1 { ids_rise(marks[..marks.size - 1]) }
+}
