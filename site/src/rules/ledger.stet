@@ -203,7 +203,7 @@ pub fn Ledger.close_runs(edit self) {
 }
 
 // A Ledger's claim only compares neighbors, so that it's quick to test when saved work is read.
-proof fn ids_rise(marks: [Mark]) {
+pub proof fn ids_rise(marks: [Mark]) {
   require every index in 1..marks.size { marks[index - 1].id < marks[index].id }
   claim every later in 0..marks.size {
     every earlier in 0..later { marks[earlier].id < marks[later].id }

@@ -1,5 +1,5 @@
 // Turns the ledger into what the typesetter is sent, in which no word is corrected twice.
-import ./ledger { Kind, Ledger, Mark }
+import ./ledger { Kind, Ledger, Mark, Merge, ids_rise }
 import ./span { Span }
 
 // One change, or several that overlap one another, and the span that they cover together.
@@ -10,6 +10,9 @@ pub data Instruction { span: Span, wording: Text }
 pub fn Group.ids(self) -> List<Int> { @parts.map(mark => mark.id) }
 
 pub fn marks_in_order(ledger: Ledger, kind: Kind) -> List<Mark> {
+  claim is_permutation(result, ledger.marks.filter(mark => mark.kind == kind))
+  claim every index in 1..result.size { result[index - 1].span.from <= result[index].span.from }
+
   ledger.marks.filter(mark => mark.kind == kind).sorted_by(mark => mark.span.from)
 }
 
@@ -19,9 +22,19 @@ spec fn are_apart(found: [Group]) -> Bool {
   }
 }
 
+// The span has every word of these marks, and no other.
+pub spec fn is_made_of(span: Span, parts: [Mark]) -> Bool {
+  has_no_more = every position in span.from..span.to {
+    any mark in parts { mark.span.has(position) }
+  }
+
+  has_no_more and every mark in parts { span.covers(mark.span) }
+}
+
 spec fn fits_its_parts(group: Group) -> Bool {
-  is_covered = every mark in group.parts { group.span.covers(mark.span) }
-  is_covered and (group.parts.size > 1 or group.parts.first()?.span == group.span)
+  if group.parts.is_empty() or not is_made_of(group.span, group.parts) { return false }
+  if group.parts.size == 1 { return group.parts[0].span == group.span }
+  group.parts[0].id != group.parts[1].id and group.parts[0].span.overlaps(group.parts[1].span)
 }
 
 pub fn groups(ledger: Ledger) -> List<Group> {
@@ -33,6 +46,11 @@ pub fn groups(ledger: Ledger) -> List<Group> {
     }
   }
 
+  claim every group in result {
+    every mark in group.parts { mark.kind == :change and ledger.marks.has(mark) }
+  }
+
+  proof ids_rise(ledger.marks)
   gather(marks_in_order(ledger, :change))
 }
 
@@ -41,10 +59,18 @@ fn gather(changes: [Mark]) -> List<Group> {
     changes[index - 1].span.from <= changes[index].span.from
   }
 
+  proved require every later in 0..changes.size {
+    every earlier in 0..later { changes[earlier].id != changes[later].id }
+  }
+
   claim are_apart(result)
   claim every group in result { fits_its_parts(group) }
   claim every mark in changes {
     any group in result { group.parts.has(mark) }
+  }
+
+  claim every group in result {
+    every mark in group.parts { changes.has(mark) }
   }
 
   var found = List<Group>()
@@ -57,12 +83,19 @@ fn gather(changes: [Mark]) -> List<Group> {
 fn place(edit found: List<Group>, mark: Mark) {
   proved require are_apart(found) and every group in found { fits_its_parts(group) }
   proved require found.is_empty() or found[found.size - 1].span.from <= mark.span.from
+  proved require every group in found { group.parts[0].id != mark.id }
   claim are_apart(found)
   claim every group in found { fits_its_parts(group) }
   claim found.size >= max(1, old found.size)
   claim found[found.size - 1].parts.has(mark) and found[found.size - 1].span.from <= mark.span.from
   claim every index, group in old found {
     every part in group.parts { found[index].parts.has(part) }
+  }
+
+  claim every index, group in found {
+    every part in group.parts {
+      part == mark or (index < old found.size and (old found)[index].parts.has(part))
+    }
   }
 
   if edit found.last() is some(group) and mark.span.from < group.span.to {
@@ -76,11 +109,14 @@ fn place(edit found: List<Group>, mark: Mark) {
 // What a group should read, or none if it still has to be merged.
 pub fn Group.wording(self, ledger: Ledger) -> Text? {
   claim if @parts.size == 1 { result == @parts[0].text }
+
+  // A merge counts if it was worded for just these changes, and not for more or for fewer.
+  spec own_ids = @parts.map(mark => mark.id)
   claim if @parts.size > 1 and result is some(text) {
-    any merge in ledger.merges {
-      merge.wording == text and every mark in @parts { merge.parts.has(mark.id) }
-    }
+    any merge in ledger.merges { merge.wording == text and merge.parts == own_ids }
   }
+
+  claim if result is none { ledger.merges.all(merge => merge.parts != own_ids) }
 
   if @parts is [only] { return only.text }
   ids = @ids()
@@ -110,6 +146,20 @@ pub fn instructions(ledger: Ledger) -> List<Instruction>? {
     }
   }
 
+  // Nothing else is on it, and no instruction takes in a word that she didn't correct.
+  claim if result is some(sheet) {
+    every instruction in sheet { was_asked_for(instruction, ledger) }
+  }
+
+  // It's only held back for an overlap, and merging each group releases it.
+  claim if result is none {
+    any a in changes {
+      any b in changes { a.id != b.id and a.span.overlaps(b.span) }
+    }
+  }
+
+  claim (result is none) == groups(ledger).any(group => group.wording(ledger) is none)
+
   found = groups(ledger)
   if found.any(group => group.wording(ledger) is none) { return none }
   sheet =
@@ -119,6 +169,10 @@ pub fn instructions(ledger: Ledger) -> List<Instruction>? {
     every b in changes { is_settled(a, b, ledger) }
   } by {
     overlaps_are_merged(a, b, found, ledger)
+  }
+
+  prove every index, instruction in sheet { was_asked_for(instruction, ledger) } by {
+    wording_was_asked_for(found[index], instruction, ledger)
   }
 
   sheet
@@ -131,6 +185,24 @@ spec fn carries_out(instruction: Instruction, mark: Mark, ledger: Ledger) -> Boo
   }
 
   is_as_typed or (is_merged and instruction.span.covers(mark.span))
+}
+
+// It's one change as she typed it, or else a merge.
+pub spec fn was_asked_for(instruction: Instruction, ledger: Ledger) -> Bool {
+  is_as_typed = any mark in ledger.marks {
+    mark.says(instruction.span, :change, instruction.wording)
+  }
+
+  is_as_typed or any merge in ledger.merges {
+    merge.wording == instruction.wording and stands_at(merge, instruction.span, ledger)
+  }
+}
+
+// Every change that the merge was worded for is still in the ledger, and the span has just their
+// words.
+spec fn stands_at(merge: Merge, span: Span, ledger: Ledger) -> Bool {
+  parts = ledger.marks.filter(mark => mark.kind == :change and merge.parts.has(mark.id))
+  is_made_of(span, parts) and every id in merge.parts { parts.any(mark => mark.id == id) }
 }
 
 spec fn is_settled(a: Mark, b: Mark, ledger: Ledger) -> Bool {
@@ -151,4 +223,24 @@ proof fn overlaps_are_merged(a: Mark, b: Mark, found: [Group], ledger: Ledger) {
   of_a = found.find_where(group => group.parts.has(a)) else return
   of_b = found.find_where(group => group.parts.has(b)) else return
   prove of_a == of_b and found[of_a].parts.size > 1
+}
+
+// No two marks have the same id, so the marks that a group's merge names are the group's own.
+proof fn wording_was_asked_for(group: Group, instruction: Instruction, ledger: Ledger) {
+  require fits_its_parts(group)
+  require every mark in group.parts { mark.kind == :change and ledger.marks.has(mark) }
+  require instruction.span == group.span and group.wording(ledger) == instruction.wording
+  claim was_asked_for(instruction, ledger)
+
+  if group.parts.size == 1 { return }
+  ids_rise(ledger.marks)
+  ids = group.parts.map(mark => mark.id)
+  merge = ledger.merges.first_where(it => it.wording == instruction.wording and it.parts == ids)
+    else return
+  prove every mark in ledger.marks { merge.parts.has(mark.id) == group.parts.has(mark) }
+  named = ledger.marks.filter(mark => mark.kind == :change and merge.parts.has(mark.id))
+  prove every mark in named { group.parts.has(mark) }
+  prove every mark in group.parts { named.has(mark) }
+  prove is_made_of(group.span, named)
+  prove stands_at(merge, group.span, ledger)
 }

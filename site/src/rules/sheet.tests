@@ -42,6 +42,21 @@ test "undoing an echo that was merged brings back her own correction as she type
   expect printed(book) == "1-4 hers"
 }
 
+test "an undone echo's wording isn't printed for two of her own corrections that overlap" {
+  var book = Ledger()
+  first = book.add(Span { from: 1, to: 4 }, :change, "first")
+  second = book.add(Span { from: 3, to: 6 }, :change, "second")
+  were_merged = each(false, true)
+  if were_merged { book.merge([first, second], "both") }
+
+  run = book.start_run(Span.at(0), "ola", "surf", "wave")
+  book.decide(Echo { run, passage: 3 }, Span { from: 5, to: 8 }, :change, "wave")
+  book.merge(groups(book)[0].ids(), "both and wave")
+  expect printed(book) == "1-8 both and wave"
+  book.undo_run(run)
+  expect printed(book) == if were_merged { "1-6 both" } else { "held" }
+}
+
 type Start = Size where it <= 30
 type Length = Size where 1 <= it <= 5
 
