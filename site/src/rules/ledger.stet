@@ -52,6 +52,9 @@ pub fn Mark.says(self, span: Span, kind: Kind, text: Str) -> Bool {
   @span == span and @kind == kind and @text == text
 }
 
+// Only its span may differ.
+pub spec fn Mark.is_moved(self, was: Mark) -> Bool { self == Mark { ..was, span: @span } }
+
 pub fn Ledger.mark(self, id: Int) -> Mark? { @marks.first_where(mark => mark.id == id) }
 
 pub fn Ledger.run(self, id: Int) -> Run? { @runs.first_where(run => run.id == id) }
@@ -186,6 +189,16 @@ pub fn Ledger.undo_run(edit self, id: Int) {
 
 // Moves each mark to where its words now are, and drops it if they can't be found.
 pub fn Ledger.revise(edit self, revision: Revision) {
+  claim every mark in @marks {
+    any was in old @marks { mark.is_moved(was) and revision.moved(was.span) == mark.span }
+  }
+
+  claim every was in old @marks {
+    if revision.moved(was.span) is not none { @marks.any(mark => mark.is_moved(was)) }
+  }
+
+  claim @merges == old @merges and @runs == old @runs
+
   proof ids_rise(@marks)
   var moved = List<Mark>()
   for mark in @marks {

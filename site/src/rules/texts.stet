@@ -6,7 +6,7 @@ import ./pairing { Pairing }
 import ./pasted_proofs
 import ./proofs { Proofs }
 import ./prose { Prose }
-import ./revising { Revision }
+import ./revising { Revision, is_after_changes, is_before_changes, is_same_phrase }
 
 pub data Texts { title: Text = "", original: Text = "", proofs: Text = "" }
 pub Texts is Json
@@ -37,8 +37,46 @@ pub Work is Json
 
 // As much of the work as still applies when one edition takes another's place.
 pub fn Work.carried(self, before: Edition, after: Edition) -> Work {
+  spec old_text = before.proofs.prose
+  spec new_text = after.proofs.prose
+
+  // No correction is made up or reworded, or comes to point at other words.
+  claim every mark in result.ledger.marks {
+    any was in @ledger.marks {
+      mark.is_moved(was) and is_same_phrase(old_text, was.span, new_text, mark.span)
+    }
+  }
+
+  // Those before the first difference and after the last are kept.
+  claim every was in @ledger.marks {
+    if is_before_changes(was.span, old_text, new_text)
+        or is_after_changes(was.span, old_text, new_text) {
+      result.ledger.marks.any(mark => mark.is_moved(was))
+    }
+  }
+
+  // A run never points into another original.
+  claim if before.original == after.original {
+    result.ledger.runs == @ledger.runs
+  } else {
+    result.ledger.runs.is_empty()
+  }
+
+  claim result.ledger.merges == @ledger.merges and result.fingerprint == after.fingerprint
+
+  revision = Revision.between(before.proofs.prose, after.proofs.prose)
+  prove every was in @ledger.marks {
+    match revision.moved(was.span) {
+      some(now) => is_same_phrase(old_text, was.span, new_text, now)
+      none => not (is_before_changes(was.span, old_text, new_text)
+        or is_after_changes(was.span, old_text, new_text))
+    }
+  } by {
+    revising.moves_faithfully(revision, old_text, new_text, was.span)
+  }
+
   var work = Work { ..self, fingerprint: after.fingerprint }
-  work.ledger.revise(Revision.between(before.proofs.prose, after.proofs.prose))
+  work.ledger.revise(revision)
   is_same_original = before.original == after.original
   if not is_same_original { work.ledger.close_runs() }
   if not is_same_original
@@ -51,6 +89,13 @@ pub fn Work.carried(self, before: Edition, after: Edition) -> Work {
 
 // What she would lose by going from this work to `next`, in sentences.
 pub fn Work.losses(self, next: Work) -> List<Text> {
+  // If there's nothing to tell her, every correction and query is still there.
+  claim if result.is_empty() {
+    every was in @ledger.marks {
+      was.kind == :keep or next.ledger.marks.any(mark => mark.id == was.id)
+    }
+  }
+
   dropped = @ledger.marks.count(mark => mark.kind != :keep and next.ledger.mark(mark.id) is none)
   var lost = List<Text>()
   if dropped > 0 {
