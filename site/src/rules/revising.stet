@@ -100,7 +100,11 @@ pub proof fn moves_faithfully(revision: Revision, before: Prose, after: Prose, s
 pub proof fn keeps_overlaps(before: Prose, after: Prose, a: Span, b: Span) {
   spec revision = Revision.between(before, after)
   claim if revision.moved(a) is some(new_a) and revision.moved(b) is some(new_b) {
-    if a.overlaps(b) { new_a.from + b.from == new_b.from + a.from } else { not new_a.overlaps(new_b) }
+    if a.overlaps(b) {
+      new_a.from + b.from == new_b.from + a.from
+    } else {
+      not new_a.overlaps(new_b)
+    }
   }
 }
 

@@ -74,9 +74,10 @@ pub fn retrace(is_undo: Bool) -> Bool {
 }
 
 // Work that's already saved for these texts is kept, as when the browser had no room for them
-// before.
+// before. But two editions can share a fingerprint, so the work in hand is always carried over.
 pub fn replace_texts(texts: Texts, edition: Edition) {
-  if @saved_work.value.fingerprint != edition.fingerprint {
+  saved_for = @saved_work.value.fingerprint
+  if saved_for == @edition.fingerprint or saved_for != edition.fingerprint {
     @saved_work.set(@work.carried(@edition, edition))
   }
 

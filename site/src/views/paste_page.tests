@@ -41,6 +41,16 @@ test "a page marker that she had missed moves the references, and loses nothing"
   expect entered(tab) == ["6 | 1 | heat | fire"]
 }
 
+// Run together, the texts are the same before and after, and so is their fingerprint.
+test "a page that she moves from the end of the original to the proofs moves the references too" {
+  tab = open_tab("/")
+  first_page = "[4]\n  It had been a long and a very cold night.\n"
+  paste_in(tab, german + first_page, english)
+  correct(tab, "5 heat", "fire")
+  paste_in(tab, german, first_page + english)
+  expect entered(tab) == ["5 | 2 | heat | fire"]
+}
+
 test "she's asked before corrections are lost, and a draft in another tab is dropped" {
   (tab, other) = (open_tab("/"), open_tab("/"))
   correct(tab, "11 hat", "cap")
