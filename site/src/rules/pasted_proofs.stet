@@ -20,7 +20,23 @@ pub fn Problem.explanation(self) -> Text {
 
 data PastedLine { page: Int, number: Int, indent: Int, follows_blank: Bool, tokens: List<Token> }
 
+// Pages go up, and each one's lines count from 1. So no two lines have the same page and number.
+pub spec fn are_numbered(places: [(Int, Int)]) -> Bool {
+  every index, place in places {
+    (page, number) = place
+    if index == 0 or places[index - 1].0 < page {
+      number == 1
+    } else {
+      places[index - 1].0 == page and places[index - 1].1 + 1 == number
+    }
+  }
+}
+
 pub fn parse(pasted: Str) -> Proofs {
+  claim if succeeds {
+    are_numbered(result.lines.map(line => (line.page, line.number)))
+  }
+
   rows = read_lines(pasted)
   starts = paragraph_starts(rows)
   vocabulary = vocabulary_of(rows)
@@ -50,8 +66,18 @@ pub fn parse(pasted: Str) -> Proofs {
 
 // Lines are numbered from the top of each page, and blank ones aren't counted.
 fn read_lines(pasted: Str) -> List<PastedLine> {
+  claim if succeeds { are_numbered(result.map(row => (row.page, row.number))) }
+
   var rows = List<PastedLine>(), page: Int? = none, number = 0, follows_blank = false
   for text in pasted.lines() {
+    invariant are_numbered(rows.map(row => (row.page, row.number)))
+    invariant match rows.last() {
+      some(above) => page is some(open)
+        and above.page <= open
+        and number == if above.page == open { above.number } else { 0 }
+      none => number == 0
+    }
+
     if page_marker(text) is some(next) {
       if page is some(last) and next <= last { fail Problem.page_out_of_order(next, last) }
       (page, number) = (some(next), 0)

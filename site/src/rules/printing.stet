@@ -1,7 +1,7 @@
 // The lines of the typesetter's sheet, as words.
 import fields
 import ./ledger { Ledger }
-import ./proofs { Proofs }
+import ./proofs { Line, Proofs }
 import ./sheet
 import ./span { Span }
 
@@ -10,7 +10,32 @@ import ./span { Span }
 pub data Row { id: Int, span: Span, page: Text, line: Text, reads: Text, which: Text, text: Text }
 pub Row is fields.Fields
 
+// The row quotes these words of the proofs, and says where they begin and end. No other correction
+// comes into it.
+pub spec fn Row.cites(self, proofs: Proofs, span: Span) -> Bool {
+  if @span != span or span.to > proofs.prose.tokens.size { return false }
+  is_placed = any top, first in proofs.lines {
+    any foot, last in proofs.lines {
+      proofs.begins_on(span, top) and proofs.ends_on(span, foot) and @names(first, last)
+    }
+  }
+
+  is_placed and @reads == proofs.prose.quote(span)
+}
+
+spec fn Row.names(self, first: Line, last: Line) -> Bool {
+  if @page != "{first.page}" { return false }
+  if last.page != first.page {
+    return @line == "{first.number}–p. {last.page}, {last.number}"
+  }
+
+  if last.number != first.number { return @line == "{first.number}–{last.number}" }
+  @line == "{first.number}"
+}
+
 pub fn Row.of(proofs: Proofs, id: Int, span: Span, text: Str) -> Row {
+  claim result.cites(proofs, span) and result.text == text and result.id == id
+
   reference = proofs.reference(span)
   Row {
     id,
@@ -46,6 +71,21 @@ pub data Printout { corrections: List<Row>, queries: List<Row> }
 // There's none while corrections overlap.
 pub fn Printout.of(proofs: Proofs, ledger: Ledger) -> Printout? {
   claim (result is none) == (sheet.instructions(ledger) is none)
+
+  // Each instruction has one row, in the same order, that cites its words and gives its wording.
+  claim if result is some(printout) and sheet.instructions(ledger) is some(instructions) {
+    printout.corrections.size == instructions.size and every index, row in printout.corrections {
+      row.cites(proofs, instructions[index].span) and row.text == instructions[index].wording
+    }
+  }
+
+  // So has each query.
+  spec queries = sheet.marks_in_order(ledger, :query)
+  claim if result is some(printout) {
+    printout.queries.size == queries.size and every index, row in printout.queries {
+      row.cites(proofs, queries[index].span) and row.text == queries[index].text
+    }
+  }
 
   Printout {
     corrections: (try sheet.instructions(ledger)).map(

@@ -36,11 +36,30 @@ pub fn Proofs.line_at(self, position: Size) -> Size {
 // The rest of the word that this line breaks at its end, or "" if it breaks none.
 pub fn Proofs.broken_off(self, index: Size) -> Text { @lines.get(index + 1)?.carried else "" }
 
+// The phrase's first word begins on this line.
+pub spec fn Proofs.begins_on(self, span: Span, index: Int) -> Bool {
+  0 <= index < @lines.size and @lines[index].span.has(span.from)
+}
+
+// The phrase's last word can be seen on this line, and none of it runs over to the next.
+pub spec fn Proofs.ends_on(self, span: Span, index: Int) -> Bool {
+  @shows(index, span.to - 1) and not @shows(index + 1, span.to - 1)
+}
+
+spec fn Proofs.shows(self, index: Int, position: Int) -> Bool {
+  if index < 0 or index >= @lines.size { return false }
+  line = @lines[index]
+  line.span.has(position) or (not line.carried.is_empty() and position + 1 == line.span.from)
+}
+
 // The index of the line on which a phrase ends, which for a broken word is the lower one.
 pub fn Proofs.last_line_of(self, span: Span) -> Size {
-  end = @line_at(span.to - 1)
-  ends_broken = span.to == @lines[end].span.to and not @broken_off(end).is_empty()
-  if ends_broken { end + 1 } else { end }
+  require span.from < span.to <= @prose.tokens.size
+  claim @ends_on(span, result)
+
+  var end = @line_at(span.to - 1)
+  while span.to == @lines[end].span.to and not @broken_off(end).is_empty() { end += 1 }
+  end
 }
 
 pub data Reference { page: Int, line: Int, last_page: Int, last_line: Int }
@@ -51,6 +70,11 @@ pub fn Proofs.reference(self, span: Span) -> Reference {
   // A reference begins with the page and line that have the phrase's first word.
   claim any line in @lines {
     line.page == result.page and line.number == result.line and line.span.has(span.from)
+  }
+
+  // It ends with those that have the end of its last word.
+  claim any index, line in @lines {
+    line.page == result.last_page and line.number == result.last_line and @ends_on(span, index)
   }
 
   first = @lines[@line_at(span.from)]

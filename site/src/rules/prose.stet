@@ -32,7 +32,12 @@ pub fn Prose.add(edit self, more: [Token], starts_paragraph: Bool = false) {
 
 pub fn Prose.whole(self) -> Span { Span { from: 0, to: @tokens.size } }
 
-pub fn Prose.quote(self, span: Span) -> Text { tokens.text_of(@tokens[span.from..span.to]) }
+pub fn Prose.quote(self, span: Span) -> Text {
+  require span.to <= @tokens.size
+  claim result.bytes == tokens.spelled(@tokens[span.from..span.to])
+
+  tokens.text_of(@tokens[span.from..span.to])
+}
 
 // The number of the paragraph that has this token, counting from 0.
 pub fn Prose.paragraph_at(self, position: Size) -> Size {

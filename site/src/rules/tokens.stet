@@ -36,7 +36,16 @@ fn cut_token(text: Str) -> (Str, Str) {
   (mark, text[mark.size..])
 }
 
+// Each token as it was typeset, with a space between two wherever there was one.
+pub spec fn spelled(tokens: [Token]) -> [u8] {
+  last = tokens.last() else return []
+  gap = if tokens.size > 1 and last.follows_space { " " } else { "" }
+  spelled(tokens[..tokens.size - 1]) + gap.bytes + last.text.bytes
+}
+
 pub fn text_of(tokens: [Token]) -> Text {
+  claim result.bytes == spelled(tokens)
+
   var text = ""
   for index, token in tokens {
     if index > 0 and token.follows_space { text.add(" ") }

@@ -1,0 +1,89 @@
+import ./pasted_proofs
+
+type Break = new_line | new_page
+type Piece = tide | wave | after(Break) | harbor_across(Break)
+
+// A word, with the page and line on which it begins and those on which it ends.
+data SetWord { text: Text, start: (Int, Int), end: (Int, Int) }
+
+// Returns the proofs to paste, and their words.
+fn typeset(pieces: [Piece]) -> (Text, List<SetWord>) {
+  var pasted = "[9]\nsea", place = (9, 1)
+  var words: List<SetWord> = [SetWord { text: "sea", start: place, end: place }]
+  for piece in pieces {
+    (gap, end) = match piece {
+      :after(:new_line) | :harbor_across(:new_line) => ("\n", (place.0, place.1 + 1))
+      :after(:new_page) | :harbor_across(:new_page) => ("\n\n[{place.0 + 2}]\n", (place.0 + 2, 1))
+      else => ("", place)
+    }
+
+    (printed, text, start) = match piece {
+      :tide => (" tide", "tide", place)
+      :wave => (" wave", "wave", place)
+      :after(_) => ("{gap}tide", "tide", end)
+      :harbor_across(_) => (" har-{gap}bor", "harbor", place)
+    }
+
+    pasted.add(printed)
+    words.push(SetWord { text, start, end })
+    place = end
+  }
+
+  (pasted, words)
+}
+
+fn phrase_at(words: [SetWord], from: Size, length: Size) -> Text {
+  words[from..min(words.size, from + length)].map(word => word.text).join(" ")
+}
+
+// How the sheet should cite a phrase, from where its words were set.
+fn citation_of(words: [SetWord], span: Span) -> Text {
+  ((page, line), (last_page, last_line)) = (words[span.from].start, words[span.to - 1].end)
+  reads = phrase_at(words, span.from, span.size())
+  var cited = "p. {page}, line {line}"
+  if last_page != page {
+    cited.add("–p. {last_page}, {last_line}")
+  } else if last_line != line {
+    cited.add("–{last_line}")
+  }
+
+  cited.add(": “{reads}”")
+  alike = List
+    .filled_by(words.size, from => from)
+    .filter(
+      from => words[from].start == (page, line) and phrase_at(words, from, span.size()) == reads
+    )
+  if alike.size > 1 {
+    cited.add(" ({ordinal(alike.count(from => from <= span.from))} of {alike.size} on the line)")
+  }
+
+  cited
+}
+
+type Gap = Size where it <= 2
+type Length = Size where 1 <= it <= 4
+
+test "the sheet cites each phrase where it was set, whatever is corrected before it" (
+  pieces: List<Piece>,
+  phrases: List<(Gap, Length)>,
+) {
+  (pasted, words) = typeset(pieces)
+  var spans = List<Span>()
+  for (gap, length) in phrases {
+    from = (spans.last()?.to else 0) + gap
+    if from + length <= words.size { spans.push(Span { from, to: from + length }) }
+  }
+
+  var ledger = Ledger()
+  for _, span in reverse spans {
+    ledger.add(span, :query, "why {span.from}?")
+    ledger.add(span, :change, "much longer {span.from}")
+    ledger.add(span, :keep, "")
+  }
+
+  printout = Printout.of(pasted_proofs.parse(pasted), ledger) else panic("no changes overlap")
+  changes = spans.map(span => "\n{citation_of(words, span)} should read “much longer {span.from}”")
+  queries = spans.map(span => "\nQuery on {citation_of(words, span)}: why {span.from}?")
+  expect printout.plain_text("Sea")
+    == "Corrections to the proofs: Sea{(changes + queries).join("")}"
+}
