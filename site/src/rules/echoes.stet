@@ -63,11 +63,42 @@ pub data Stop { source: Span, decision: Mark? }
 // Every appearance of any of the run's forms but the one that she marked, in order. They're found
 // in the original alone, so how a passage was translated, or paired, can't hide it.
 pub fn other_appearances(run: Run, original: Prose) -> List<Span> {
+  // None is missed. Those that share a word, such as "ola" and "la ola", share a stop.
+  claim every form in run.forms {
+    every span: Span {
+      if original.spells(form, span) { is_visited(span, run.source, result) }
+    }
+  }
+
+  // She's only stopped for the run's forms, never at the word that she marked, and never twice.
+  claim every source in result {
+    not source.overlaps(run.source) and run.forms.any(form => original.spells(form, source))
+  }
+
+  claim every index in 1..result.size { result[index - 1].to <= result[index].from }
+
   appearances = run.forms.flat_map(form => original.appearances(form, original.whole()))
+  without_repeats(appearances.sorted_by(span => span.from), run.source)
+}
+
+pub spec fn is_visited(span: Span, marked: Span, sources: [Span]) -> Bool {
+  span.overlaps(marked) or sources.any(source => source.overlaps(span))
+}
+
+fn without_repeats(appearances: [Span], marked: Span) -> List<Span> {
+  proved require every span in appearances { not span.is_empty() }
+  proved require every index in 1..appearances.size {
+    appearances[index - 1].from <= appearances[index].from
+  }
+
+  claim every span in appearances { is_visited(span, marked, result) }
+  claim every source in result { appearances.has(source) and not source.overlaps(marked) }
+  claim every index in 1..result.size { result[index - 1].to <= result[index].from }
+
   var sources = List<Span>()
-  for source in appearances.sorted_by(span => span.from) {
+  for source in appearances {
     is_repeat = sources.last() is some(last) and last.overlaps(source)
-    if not is_repeat and not source.overlaps(run.source) { sources.push(source) }
+    if not is_repeat and not source.overlaps(marked) { sources.push(source) }
   }
 
   sources

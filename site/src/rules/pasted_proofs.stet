@@ -41,18 +41,18 @@ pub fn parse(pasted: Str) -> Proofs {
   starts = paragraph_starts(rows)
   vocabulary = vocabulary_of(rows)
 
-  var prose = Prose {}, lines = List<Line>()
+  var prose = Prose(), lines = List<Line>()
   for index, row in rows {
     head = if starts[index] { none } else { hyphenated(prose.tokens[lines[index - 1].span.from..]) }
     is_broken = head is some(half) and is_word_broken(half, row.tokens[0], vocabulary)
     if is_broken {
-      mend_last_word(edit prose, row.tokens[0].text)
+      prose.mend_last_word(row.tokens[0].text)
       lines[index - 1].span.to = prose.tokens.size
     }
 
     from = prose.tokens.size
     prose.add(row.tokens[if is_broken { 1 } else { 0 }..], starts_paragraph: starts[index])
-    if head is not none and not is_broken { prose.tokens[from].follows_space = false }
+    if head is not none and not is_broken { prose.remove_space_before(from) }
     lines.push(Line {
       page: row.page,
       number: row.number,
@@ -149,13 +149,4 @@ fn vocabulary_of(rows: [PastedLine]) -> Set<Text> {
 fn is_word_broken(head: Token, tail: Token, known: Set<Text>) -> Bool {
   if not tail.is_word or tail.text.char_list().any(unicode.is_upper) { return false }
   known.has(head.form + tail.form) or not (known.has(head.form) and known.has(tail.form))
-}
-
-// Makes one word of the half word and the hyphen that end `prose`, and `tail`.
-fn mend_last_word(edit prose: Prose, tail: Str) {
-  prose.tokens.pop()
-  prose.paragraphs[prose.paragraphs.size - 1].to = prose.tokens.size
-  edit word = prose.tokens[prose.tokens.size - 1]
-  word.text.add(tail)
-  word.form = tokens.form_of(word.text)
 }

@@ -4,7 +4,12 @@ import unicode
 import ./span { Span }
 import ./tokens { Token }
 
-pub data Prose { tokens: List<Token> = [], paragraphs: List<Span> = [] }
+pub type Prose { pub readonly tokens: List<Token> = [], pub readonly paragraphs: List<Span> = [] }
+  // The paragraphs take up all of the text, in order.
+  claim (@paragraphs.first()?.from else 0) == 0 and (@paragraphs.last()?.to else 0) == @tokens.size
+  claim every index in 1..@paragraphs.size { @paragraphs[index].from == @paragraphs[index - 1].to }
+
+pub fn Prose.new() -> Prose { Prose {} }
 
 // Paragraphs are separated by blank lines. A text that has none has a paragraph on each line.
 pub fn Prose.parse(pasted: Str) -> Prose {
@@ -30,6 +35,19 @@ pub fn Prose.add(edit self, more: [Token], starts_paragraph: Bool = false) {
   @paragraphs.push(Span { from, to: @tokens.size })
 }
 
+// Makes one word of the half word and the hyphen that end the text, and `tail`.
+pub fn Prose.mend_last_word(edit self, tail: Str) {
+  @tokens.pop()
+  @paragraphs[@paragraphs.size - 1].to = @tokens.size
+  edit word = @tokens[@tokens.size - 1]
+  word.text.add(tail)
+  word.form = tokens.form_of(word.text)
+}
+
+pub fn Prose.remove_space_before(edit self, position: Size) {
+  @tokens[position].follows_space = false
+}
+
 pub fn Prose.whole(self) -> Span { Span { from: 0, to: @tokens.size } }
 
 pub fn Prose.quote(self, span: Span) -> Text {
@@ -41,6 +59,14 @@ pub fn Prose.quote(self, span: Span) -> Text {
 
 // The number of the paragraph that has this token, counting from 0.
 pub fn Prose.paragraph_at(self, position: Size) -> Size {
+  claim if position < @tokens.size {
+    result < @paragraphs.size and @paragraphs[result].has(position)
+  }
+
+  claim every index, paragraph in @paragraphs {
+    if paragraph.has(position) { index == result }
+  }
+
   @paragraphs.partition_point(paragraph => paragraph.to <= position)
 }
 
@@ -86,13 +112,32 @@ pub fn ends_sentence(text: [Token]) -> Bool {
   text[last_word..].any(token => token.text is "." | "?" | "!" | "…" | "。")
 }
 
+// These tokens are the phrase's, whatever their case. If there are several, they're in one
+// paragraph.
+pub spec fn Prose.spells(self, phrase: Str, span: Span) -> Bool {
+  wanted = tokens.tokenize(phrase)
+  if wanted.is_empty() or span.size() != wanted.size or span.to > @tokens.size { return false }
+  is_match = every offset, token in wanted { @tokens[span.from + offset].form == token.form }
+  is_match and (wanted.size == 1 or @paragraphs.any(paragraph => paragraph.covers(span)))
+}
+
 // Where a word or a phrase appears as whole words, whatever its case.
 pub fn Prose.appearances(self, phrase: Str, within: Span) -> List<Span> {
+  claim every span in result { within.covers(span) and @spells(phrase, span) }
+  claim every span: Span {
+    if within.covers(span) and @spells(phrase, span) { result.has(span) }
+  }
+
   wanted = tokens.tokenize(phrase).map(token => token.form)
   first = wanted.first() else return []
 
   var found = List<Span>()
   for from in within.from..within.to - wanted.size + 1 {
+    invariant every seen in found { within.covers(seen) and @spells(phrase, seen) }
+    invariant every seen: Span {
+      if within.from <= seen.from < from and @spells(phrase, seen) { found.has(seen) }
+    }
+
     if @tokens[from].form != first { continue }
     span = Span { from, to: from + wanted.size }
     is_match = @tokens[from..span.to].map(token => token.form) == wanted
