@@ -105,11 +105,25 @@ fn without_repeats(appearances: [Span], marked: Span) -> List<Span> {
 }
 
 pub fn stops_at(sources: [Span], run: Int, ledger: Ledger) -> List<Stop> {
+  // Every source is a stop, which is only undecided if the run has decided nothing about its words.
+  claim result.size == sources.size
+  claim every index, stop in result {
+    stop.source == sources[index] and match stop.decision {
+      some(mark) => ledger.marks.has(mark) and is_about(mark, run, stop.source)
+      none => ledger.marks.all(mark => not is_about(mark, run, stop.source))
+    }
+  }
+
   decided = ledger.marks.filter(mark => mark.echo?.run == run)
-  sources.map(source => Stop {
-    source,
-    decision: decided.first_where(mark => mark.echo?.passage == source.from),
+  sources.map(source => {
+    echo = Echo.at(run, source)
+    Stop { source, decision: decided.first_where(mark => mark.decides(echo)) }
   })
+}
+
+pub spec fn is_about(mark: Mark, run: Int, source: Span) -> Bool {
+  echo = mark.echo else return false
+  echo.run == run and max(echo.passage, source.from) < min(echo.passage + echo.length, source.to)
 }
 
 // The word that's as far through the translated passage as the author's word is through hers.

@@ -7,8 +7,15 @@ import ./span { Span }
 // A `keep` records that an echo was looked at and left to stand.
 pub type Kind = change | query | keep
 
-// The run that led to a mark, and where in the original the author's word appears.
-pub data Echo { run: Int, passage: Size }
+// The run that led to a mark, and where in the original the author's word appears. That's `length`
+// tokens long.
+pub data Echo { run: Int, passage: Size, length: Size = 1 } where length >= 1
+
+pub fn Echo.at(run: Int, source: Span) -> Echo {
+  require not source.is_empty()
+
+  Echo { run, passage: source.from, length: source.size() }
+}
 
 // `text` is what a change should read, or what a query asks.
 pub data Mark {
@@ -47,6 +54,14 @@ pub fn Ledger.new() -> Ledger { Ledger {} }
 
 // An echo that she has since reworded on the form is her own correction, and no longer the run's.
 pub fn Mark.belongs_to(self, run: Int) -> Bool { @echo?.run == run and not @is_reworded }
+
+// It's enough to share a word, since a form such as "la ola" moves the start of the stop for "ola".
+pub fn Mark.decides(self, echo: Echo) -> Bool {
+  own = @echo else return false
+  own.run == echo.run
+    and own.passage < echo.passage + echo.length
+    and echo.passage < own.passage + own.length
+}
 
 pub fn Mark.says(self, span: Span, kind: Kind, text: Str) -> Bool {
   @span == span and @kind == kind and @text == text
@@ -151,16 +166,20 @@ pub fn Ledger.set_forms(edit self, id: Int, forms: [Text]) {
 // A second decision about a passage replaces the first, and nothing else.
 pub fn Ledger.decide(edit self, echo: Echo, span: Span, kind: Kind, text: Str) {
   require not span.is_empty()
-  claim @marks.filter(mark => mark.echo != echo) == (old @marks).filter(mark => mark.echo != echo)
-  claim @marks.count(mark => mark.echo == echo) == 1
+  claim @marks.filter(mark => not mark.decides(echo))
+    == (old @marks).filter(mark => not mark.decides(echo))
+  claim @marks.count(mark => mark.decides(echo)) == 1
   claim every mark in @marks {
-    if mark.echo == echo { mark.says(span, kind, text) and mark.belongs_to(echo.run) }
+    if mark.decides(echo) { mark.says(span, kind, text) and mark.belongs_to(echo.run) }
   }
+
+  // It never costs her a correction from outside this run.
+  claim every mark in old @marks { mark.echo?.run == echo.run or @marks.has(mark) }
 
   claim @merges == old @merges and @runs == old @runs
 
   proof ids_rise(@marks)
-  @marks.retain(mark => mark.echo != echo)
+  @marks.retain(mark => not mark.decides(echo))
   @add(span, kind, text, echo: echo)
 }
 

@@ -32,3 +32,14 @@ test "the same change has one run, and another wording has its own" {
   other = ledger.start_run(Span.at(1), "resaca", "tide", "backwash")
   expect again == first and other != first
 }
+
+test "a decision replaces those about any of its words, and not those about their neighbors" {
+  var ledger = Ledger()
+  run = ledger.start_run(Span.at(0), "ola", "surf", "wave")
+  for at in 4..8 {
+    ledger.decide(Echo.at(run, Span.at(at)), Span.at(at), :change, "{at}")
+  }
+
+  ledger.decide(Echo.at(run, Span { from: 5, to: 7 }), Span.at(5), :change, "both")
+  expect texts(ledger) == ["4", "7", "both"]
+}

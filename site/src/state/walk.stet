@@ -3,7 +3,7 @@ import widgets/toasts
 import ../rules/draft { Draft }
 import ../rules/echoes { Stop, Swap }
 import ../rules/finding { Stretch }
-import ../rules/ledger { Echo, Kind, Run }
+import ../rules/ledger { Echo, Kind, Mark, Run }
 import ../rules/span { Span }
 import ../rules/tokens
 import ./job
@@ -53,9 +53,9 @@ pub fn open(id: Int) {
   go_to_undecided(0)
 }
 
-pub fn open_at(echo: Echo) {
-  (@run_id, @position) = (some(echo.run), some(echo.passage))
-  go_to(@index)
+pub fn open_at(run: Int, mark: Mark) {
+  @run_id = run
+  go_to(@stops.find_where(stop => mark.decides(Echo.at(run, stop.source))) else @stops.size)
 }
 
 pub fn close() {
@@ -97,7 +97,7 @@ pub fn place_for_note() -> Span? {
 fn say(notice: Str) { @notice = notice }
 
 fn decide(span: Span, kind: Kind, text: Str) {
-  echo = Echo { run: @run_id else return, passage: @position else return }
+  echo = Echo.at(@run_id else return, @stop?.source else return)
 
   // Deciding the same again leaves the mark alone, since she may have reworded or merged it.
   is_repeat = @stop?.decision is some(mark) and mark.says(span, kind, text)

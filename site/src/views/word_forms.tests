@@ -22,3 +22,28 @@ test "a form can be typed in any case, and typing it decides nothing" {
   keys(tab, "f escape k")
   expect tab.texts(css(".progress")) == ["Passage 2 of 6, undecided"]
 }
+
+test "a passage keeps its decision when a longer form takes it in, and a second one replaces that" {
+  tab = open_tab("/")
+  follow_the_tide(tab)
+  keys(tab, "c f")
+  pick(tab, "la resaca")
+  expect tab.texts(css(".progress")) == ["Passage 2 of 5, undecided"]
+  keys(tab, "escape down down ctrl+e")
+  expect tab.texts(css(".progress")) == ["Passage 1 of 5, changed"]
+  keys(tab, "k")
+  expect entered(tab) == ["11 | 5 | tide | undertow"]
+}
+
+test "a passage keeps its decision when she removes the longer form that it was decided under" {
+  tab = open_tab("/")
+  follow_the_tide(tab)
+  keys(tab, "f")
+  pick(tab, "la resaca")
+  expect tab.is_visible("Remove: la resaca")
+  keys(tab, "c f left enter")
+  expect not tab.is_visible("Remove: la resaca")
+  expect tab.texts(css(".progress")) == ["Passage 2 of 5, undecided"]
+  keys(tab, "p k")
+  expect entered(tab) == ["11 | 5 | tide | undertow"]
+}
