@@ -14,6 +14,10 @@ pub fn Concordance.of(original: Prose) -> Concordance {
     if token.is_word { positions.get_or_insert(token.form, []).push(position) }
   }
 
+  for word in original.broken_words() {
+    positions.get_or_insert(word.form, []).push(word.span.from)
+  }
+
   Concordance { positions }
 }
 

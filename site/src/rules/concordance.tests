@@ -17,3 +17,9 @@ test "plurals, verbs and compounds are suggested as forms" {
   expect words.relatives(["glut"]) == ["gluten", "glühen", "abendglut"]
   expect words.containing("GLUH", ["glut"]) == ["glühen"]
 }
+
+test "a word that a hyphen breaks is counted, and suggested as a form" {
+  original = Prose.parse("La resaca, la re-\nsaca.\n\nLas re\u{ad}sa\u{ad}cas.")
+  expect Concordance.of(original).count(original, "resaca") == 2
+  expect Concordance.of(original).relatives(["resaca"]) == ["resacas"]
+}

@@ -69,3 +69,12 @@ test "the old word isn't offered from the far end of a paragraph" {
   book = book_of("La ola.\nUna ola {filler} espuma.", "[1]\nThe surf.\n\nA swell {filler} surf.")
   expect offered(book, run_of(book, ["ola"], "surf", "wave")) == ["?"]
 }
+
+test "a run stops where the original breaks the word at a line's end, or with soft hyphens" {
+  original = Prose.parse(
+    "Resaca.\n\nRe-\nsaca, re\u{ad}sa\u{ad}ca, resa\u{ad}\nca, anti-\nresaca, re-saca, re - saca, re-\nsacas-"
+  )
+  run = Run { id: 1, source: Span.at(0), forms: ["resaca"], was: "tide", now: "undertow" }
+  expect other_appearances(run, original).map(span => original.quote(span))
+    == ["Re- saca", "re\u{ad}sa\u{ad}ca", "resa\u{ad} ca", "resaca"]
+}

@@ -127,8 +127,7 @@ fn paragraph_starts(rows: [PastedLine]) -> List<Bool> {
 // The half word before a hyphen at the end of a line.
 fn hyphenated(line: [Token]) -> Token? {
   [.., head, hyphen] = line else return none
-  is_hyphen = hyphen.text is "-" | "\u{ad}" | "\u{2010}"
-  if head.is_word and is_hyphen and not hyphen.follows_space { head } else { none }
+  if head.is_word and hyphen.is_hyphen() and not hyphen.follows_space { head } else { none }
 }
 
 // Every word that's known to be whole, because it isn't beside a hyphen at the end of a line.

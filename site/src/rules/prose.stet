@@ -146,3 +146,31 @@ pub fn Prose.appearances(self, phrase: Str, within: Span) -> List<Span> {
 
   found
 }
+
+// `form` is that of the pieces run together.
+pub data BrokenWord { span: Span, form: Text } where span.from < span.to
+
+// An original that's copied from a PDF or an e-book has words that are in pieces, at the end of a
+// line or at each soft hyphen. The pieces still count as words too, in case the hyphen is meant.
+pub fn Prose.broken_words(self) -> List<BrokenWord> {
+  var found = List<BrokenWord>()
+  for at in 1..Int(@tokens.size) - 1 {
+    if not @breaks_word(at) { continue }
+    if edit found.last() is some(word) and word.span.to == at {
+      word.span.to = at + 2
+      word.form.add(@tokens[at + 1].form)
+    } else {
+      form = @tokens[at - 1].form + @tokens[at + 1].form
+      found.push(BrokenWord { span: Span { from: at - 1, to: at + 2 }, form })
+    }
+  }
+
+  found
+}
+
+fn Prose.breaks_word(self, at: Size) -> Bool {
+  hyphen = @tokens[at]
+  if hyphen.follows_space or not hyphen.is_hyphen() { return false }
+  tail = @tokens[at + 1]
+  @tokens[at - 1].is_word and tail.is_word and (tail.follows_space or hyphen.is_soft_hyphen())
+}

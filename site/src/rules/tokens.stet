@@ -5,6 +5,11 @@ import unicode
 // accents, since "si" and "sí" are different words.
 pub data Token { text: Text, form: Text, is_word: Bool, follows_space: Bool }
 
+// A soft hyphen marks where a word may be broken, and is only seen at the end of a line.
+pub fn Token.is_soft_hyphen(self) -> Bool { @text == "\u{ad}" }
+
+pub fn Token.is_hyphen(self) -> Bool { @text is "-" | "\u{2010}" or @is_soft_hyphen() }
+
 // Chinese, Japanese, Thai and Lao don't put spaces between words, so each character is a token.
 fn stands_alone(c: Char) -> Bool {
   c is '\u{e00}'..='\u{eff}' | '\u{3040}'..='\u{30ff}' | '\u{3400}'..='\u{9fff}'
@@ -64,4 +69,10 @@ expect form_of("SI\u{301}") == "sí"
 
 test "tokens lose nothing but extra spaces" (text: Text) {
   expect text_of(tokenize(text)) == tidy(text)
+}
+
+test "a word that she marks is found again by its form" {
+  for word in tokenize("İzmir ΟΔΟΣ STRAẞE SI\u{301} हिन्दी قَلْب น้ำ 引き波 파도 Ǆep") {
+    expect tokenize(form_of(word.text)).map(token => token.form) == [word.form]
+  }
 }

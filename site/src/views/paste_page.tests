@@ -1,5 +1,5 @@
 import test_tabs { BrowserTab, becomes_true, css, open_tab, role }
-import ../keyboard { correct, entered, keys, pick }
+import ../keyboard { correct, entered, keys, pick, write }
 
 with test_tabs
 
@@ -21,6 +21,19 @@ test "her own book is pasted in, corrected and still there after a reload" {
   tab.reload()
   expect entered(tab)
     == ["5 | 1 | glow | ember may add a line", "5 | 2 | heat | ember may add a line"]
+}
+
+test "a run stops at a word that her original breaks at the end of a line" {
+  tab = open_tab("/")
+  paste_in(tab, "Die Asche war aus.\nDoch die A-\nsche blieb.", english)
+  correct(tab, "5 glo", "ash")
+  keys(tab, "ctrl+e")
+  write(tab, "asche")
+  expect tab.texts(role(:option)) == ["Die Asche war aus 1 elsewhere"]
+  keys(tab, "enter")
+  expect tab.texts(css(".quoted.authors mark")) == ["A- sche"]
+  keys(tab, "q")
+  expect tab.texts(css(".summary")) == ["That’s the end of the run: 1 queried."]
 }
 
 test "texts that can't be used are explained, and are still there when she comes back" {
