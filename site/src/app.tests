@@ -1,6 +1,6 @@
 import random
 import test_tabs { css, open_tab }
-import ./keyboard { correct, entered, follow_the_tide, keys, pick }
+import ./keyboard { correct, entered, follow_the_tide, keys, most_tabs, pick }
 import ./sample/story
 
 with test_tabs
@@ -75,6 +75,38 @@ test "every screen fits a narrow window" {
     tab.press(key)
     expect not tab.overflows_horizontally(css("html"))
   }
+}
+
+// This leaves out the buttons that show a key of their own, and two kinds that other tests reach
+// with the arrows: a list's options, and those that remove a run's forms.
+const plain_control = `:is(button, input, textarea, select, a, summary, [role=separator], #entries)`
+  + `:not(:has(kbd), [role=option], [aria-label^="Remove:"])`
+
+test "at each step, Tab reaches every control that has no key of its own" {
+  set_time_limit(120s)
+  tab = open_tab("/")
+  tab.store(:unsent, "work", saved_work)
+  (path, within, count) = each(
+    ("", "body", 6),
+    ("h a t enter", "body", 4),
+    ("down ctrl+e", "body", 4),
+    ("down ctrl+e enter", "body", 4),
+    ("down ctrl+e enter e", "body", 5),
+    ("down down enter", "dialog", 4),
+    ("ctrl+o", "body", 6),
+    ("f3", "body", 0),
+    ("f4", "body", 0),
+  )
+
+  keys(tab, path)
+  expect tab.texts(css("{within} {plain_control}")).size == count
+  var reached = Set<Text>()
+  for _ in 0..most_tabs {
+    if tab.count(css("{plain_control}:focus")) == 1 { reached.add(tab.name_of(css(":focus"))) }
+    tab.press("tab")
+  }
+
+  expect reached.size == count
 }
 
 const any_key = "enter enter enter escape up down left right shift+up shift+down pagedown t h e o c k q n p u x ctrl+e ctrl+e ctrl+i ctrl+g ctrl+z ctrl+shift+z f2 f2 f3 f4"

@@ -1,11 +1,35 @@
 // What the page's tests share. They type only where the focus is, as someone with no mouse would.
-import test_tabs { BrowserTab, css }
+import test_tabs { BrowserTab, css, role }
 
 pub fn write(tab: BrowserTab, text: Str) { tab.type(css(":focus"), text) }
 
 // Presses each of the keys, which are separated by spaces.
 pub fn keys(tab: BrowserTab, names: Str) {
   for name in names.words() { tab.press(name) }
+}
+
+// More presses of Tab than it takes to go round any screen.
+pub const most_tabs = 20
+
+pub fn tab_to(tab: BrowserTab, target: Str) {
+  for _ in 0..most_tabs {
+    if tab.is_focused(target) { return }
+    tab.press("tab")
+  }
+
+  panic("Tab doesn't reach {target}")
+}
+
+pub fn press_button(tab: BrowserTab, name: Str) {
+  tab_to(tab, role(:button, name))
+  tab.press("enter")
+}
+
+pub fn fill_in(tab: BrowserTab, label: Str, text: Str) {
+  tab_to(tab, label)
+  tab.press("ctrl+a")
+  tab.press("backspace")
+  tab.paste(css(":focus"), text)
 }
 
 pub fn pick(tab: BrowserTab, search: Str) {

@@ -76,6 +76,9 @@ live anywhere: List<Action> = if merging.unmerged.is_empty() { always } else { a
 
 pub live available = Set.of(@at_hand + @anywhere).keys().map(id => id.command())
 
+// No key means two things at one step, or it couldn't do one of them.
+tested claim Set.of(@available.map(command => "{command.keys}")).size == @available.size
+
 // A text field keeps plain keys from the page's listener, so the form's fields pass theirs here.
 pub fn press_in_field(key: KeyEvent) {
   pressed = shortcuts.keys_of(key) else return

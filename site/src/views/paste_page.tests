@@ -1,5 +1,5 @@
 import test_tabs { BrowserTab, becomes_true, css, open_tab, role }
-import ../keyboard { correct, entered, keys, pick, write }
+import ../keyboard { correct, entered, fill_in, keys, pick, press_button, write }
 
 with test_tabs
 
@@ -8,17 +8,20 @@ const english = "[5]\n  The glow was gone.\n  Yet the heat stayed."
 
 fn paste_in(tab: BrowserTab, original: Str, proofs: Str) {
   keys(tab, "ctrl+o")
-  tab.type("The original", original)
-  tab.type("The proofs", proofs)
+  fill_in(tab, "The original", original)
+  fill_in(tab, "The proofs", proofs)
   keys(tab, "ctrl+enter")
 }
 
 test "her own book is pasted in, corrected and still there after a reload" {
   tab = open_tab("/")
+  keys(tab, "ctrl+o")
+  fill_in(tab, "Title", "Embers")
   paste_in(tab, german, english)
   correct(tab, "5 glo", "ember")
   keys(tab, "ctrl+e enter right c")
   tab.reload()
+  expect tab.texts(css(".masthead p")) == ["Embers"]
   expect entered(tab)
     == ["5 | 1 | glow | ember may add a line", "5 | 2 | heat | ember may add a line"]
 }
@@ -76,7 +79,7 @@ test "she's asked before corrections are lost, and a draft in another tab is dro
   keys(tab, "escape")
   expect entered(other).size == 1
   keys(tab, "ctrl+enter")
-  tab.press_in(role(:button, "Replace"), "enter")
+  press_button(tab, "Replace")
   expect entered(other).is_empty() and other.texts(css(".folio")) == ["5"]
 }
 
@@ -86,10 +89,12 @@ test "her texts can come from files, and she's asked before the sample replaces 
   tab.add_file("de.txt", "text/plain", german.bytes)
   tab.type(css(".field:first-child input[type=file]"), "de.txt")
   expect becomes_true(2s, () => tab.value("The original") == german)
-  tab.type("The proofs", english)
+  fill_in(tab, "The proofs", english)
   keys(tab, "ctrl+enter ctrl+o")
-  tab.press_in("Go back to the sample story", "enter")
+  press_button(tab, "Go back to the sample story")
   expect tab.has_text(css("dialog"), "Your own texts will be removed")
+  press_button(tab, "Replace")
+  expect tab.texts(css(".folio")) == ["11"] and tab.is_focused(css("#finder"))
 }
 
 test "work whose texts the browser has lost isn't cited against others, and comes back with them" {

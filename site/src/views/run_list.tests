@@ -1,5 +1,5 @@
 import test_tabs { css, open_tab }
-import ../keyboard { correct, entered, follow_the_tide, keys, pick }
+import ../keyboard { correct, entered, follow_the_tide, keys, pick, press_button, tab_to }
 
 with test_tabs
 
@@ -14,11 +14,15 @@ test "undoing a run leaves her other corrections, and the other runs, alone" {
   before = entered(tab)
   expect before.size == 6
 
-  tab.press_in("Undo the run for resaca", "enter")
+  press_button(tab, "Undo the run for resaca")
   expect entered(tab) == before[..1] + before[3..]
   expect tab.texts(css(".runs small")) == ["1 kept, 1 queried"]
   keys(tab, "ctrl+z")
   expect entered(tab) == before
+
+  press_button(tab, "Undo the run for lámpara")
+  expect entered(tab) == before.filter(row => not row.contains("lámpara"))
+  expect tab.texts(css(".runs small")) == ["1 changed, 1 queried, 3 undecided"]
 }
 
 test "a run that was left is taken up where it stopped, and U undoes it from inside" {
@@ -26,7 +30,7 @@ test "a run that was left is taken up where it stopped, and U undoes it from ins
   follow_the_tide(tab)
   keys(tab, "c k")
   tab.reload()
-  tab.press_in("Open the run for resaca", "enter")
+  press_button(tab, "Open the run for resaca")
   expect tab.texts(css(".progress")) == ["Passage 3 of 5, undecided"]
   keys(tab, "c u")
   expect entered(tab) == ["11 | 5 | tide | undertow"] and tab.is_focused(css("#finder"))
@@ -52,7 +56,7 @@ test "following another entry in the middle of a walk leaves that walk" {
   tab = open_tab("/")
   correct(tab, "13 lantern", "lamp")
   follow_the_tide(tab)
-  tab.focus(css("#entries"))
+  tab_to(tab, css("#entries"))
   keys(tab, "down ctrl+e")
   expect tab.texts(css(".paper .lit")) == ["lantern"] and tab.is_focused(css("#finder"))
 }
