@@ -84,6 +84,22 @@ pub fn Pairing.resized(
   claim if result is some(repaired) { repaired.end().is_at(@end()) }
   claim if result is some(repaired) { repaired.cuts[..index + 1] == @cuts[..index + 1] }
 
+  // The pair ends where she asked, and a repair is only refused if it can't end there.
+  spec original = @cuts[index + 1].original + more_original
+  spec proof_side = @cuts[index + 1].proof + more_proof
+  spec start = @cuts[index]
+  claim if result is some(repaired) {
+    repaired.cuts.get(index + 1) is some(end)
+      and end.original == original
+      and end.proof == proof_side
+      and end.is_pinned
+  }
+
+  claim (result is not none)
+    == (start.original <= original <= @end().original
+      and start.proof <= proof_side <= @end().proof
+      and (original > start.original or proof_side > start.proof))
+
   moved = Cut {
     original: try Size.of(@cuts[index + 1].original + more_original),
     proof: try Size.of(@cuts[index + 1].proof + more_proof),

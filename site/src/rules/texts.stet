@@ -62,6 +62,10 @@ pub fn Work.carried(self, before: Edition, after: Edition) -> Work {
     result.ledger.runs.is_empty()
   }
 
+  // Nor does a repaired pairing outlast the paragraphs that it counted.
+  spec has_same_paragraphs =
+    before.original == after.original and old_text.paragraphs.size == new_text.paragraphs.size
+  claim result.pairing == if has_same_paragraphs { @pairing } else { none }
   claim result.ledger.merges == @ledger.merges and result.fingerprint == after.fingerprint
 
   revision = Revision.between(before.proofs.prose, after.proofs.prose)
@@ -89,7 +93,8 @@ pub fn Work.carried(self, before: Edition, after: Edition) -> Work {
 
 // What she would lose by going from this work to `next`, in sentences.
 pub fn Work.losses(self, next: Work) -> List<Text> {
-  // If there's nothing to tell her, every correction and query is still there.
+  // If there's nothing to tell her, every correction and query is still there, and her repairs.
+  claim if result.is_empty() { next.pairing == @pairing }
   claim if result.is_empty() {
     every was in @ledger.marks {
       was.kind == :keep or next.ledger.marks.any(mark => mark.id == was.id)

@@ -52,6 +52,16 @@ test "an echo that she reworded is still her own after she passes it again" {
   expect entered(tab) == ["11 | 5 | tide | undertow", "11 | 8 | tide | ebb"]
 }
 
+test "an echo that she only looked at on the form is still the run's, unlike a query that she retyped" {
+  tab = open_tab("/")
+  follow_the_tide(tab)
+  keys(tab, "c k q escape down down enter enter down down enter")
+  pick(tab, "Ebb?")
+  expect entered(tab).size == 3
+  press_button(tab, "Undo the run for resaca")
+  expect entered(tab) == ["11 | 5 | tide | undertow", "12 | 4 | tide | Query: Ebb?"]
+}
+
 test "following another entry in the middle of a walk leaves that walk" {
   tab = open_tab("/")
   correct(tab, "13 lantern", "lamp")
