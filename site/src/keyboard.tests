@@ -17,7 +17,7 @@ pub fn tab_to(tab: BrowserTab, target: Str) {
     tab.press("tab")
   }
 
-  panic("Tab doesn't reach {target}")
+  expect tab.is_focused(target)
 }
 
 pub fn press_button(tab: BrowserTab, name: Str) {
