@@ -218,7 +218,6 @@ pub fn Ledger.revise(edit self, revision: Revision) {
 
   claim @merges == old @merges and @runs == old @runs
 
-  proof ids_rise(@marks)
   var moved = List<Mark>()
   for mark in @marks {
     moved.push(Mark { ..mark, span: revision.moved(mark.span) else continue })

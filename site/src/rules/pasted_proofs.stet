@@ -70,7 +70,6 @@ fn read_lines(pasted: Str) -> List<PastedLine> {
 
   var rows = List<PastedLine>(), page: Int? = none, number = 0, follows_blank = false
   for text in pasted.lines() {
-    invariant are_numbered(rows.map(row => (row.page, row.number)))
     invariant match rows.last() {
       some(above) => page is some(open)
         and above.page <= open

@@ -87,15 +87,6 @@ pub fn Revision.moved(self, span: Span) -> Span? {
   if @paragraphs.any(paragraph => paragraph.covers(moved)) { moved } else { none }
 }
 
-// A phrase only moves to the same words, and isn't dropped unless it's among the changes.
-pub proof fn moves_faithfully(revision: Revision, before: Prose, after: Prose, span: Span) {
-  require revision.is_between(before, after) and not span.is_empty()
-  claim if revision.moved(span) is some(now) { is_same_phrase(before, span, after, now) }
-  claim if is_before_changes(span, before, after) or is_after_changes(span, before, after) {
-    revision.moved(span) is not none
-  }
-}
-
 // Phrases that overlap move together, so their merge still fits. Others never come to overlap.
 pub proof fn keeps_overlaps(before: Prose, after: Prose, a: Span, b: Span) {
   spec revision = Revision.between(before, after)

@@ -237,6 +237,8 @@ proof fn wording_was_asked_for(group: Group, instruction: Instruction, ledger: L
   ids = group.parts.map(mark => mark.id)
   merge = ledger.merges.first_where(it => it.wording == instruction.wording and it.parts == ids)
     else return
+
+  // The prover doesn't need this step, but it's the reason that the claim holds.
   prove every mark in ledger.marks { merge.parts.has(mark.id) == group.parts.has(mark) }
   named = ledger.marks.filter(mark => mark.kind == :change and merge.parts.has(mark.id))
   prove every mark in named { group.parts.has(mark) }

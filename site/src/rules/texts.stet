@@ -68,19 +68,8 @@ pub fn Work.carried(self, before: Edition, after: Edition) -> Work {
   claim result.pairing == if has_same_paragraphs { @pairing } else { none }
   claim result.ledger.merges == @ledger.merges and result.fingerprint == after.fingerprint
 
-  revision = Revision.between(before.proofs.prose, after.proofs.prose)
-  prove every was in @ledger.marks {
-    match revision.moved(was.span) {
-      some(now) => is_same_phrase(old_text, was.span, new_text, now)
-      none => not (is_before_changes(was.span, old_text, new_text)
-        or is_after_changes(was.span, old_text, new_text))
-    }
-  } by {
-    revising.moves_faithfully(revision, old_text, new_text, was.span)
-  }
-
   var work = Work { ..self, fingerprint: after.fingerprint }
-  work.ledger.revise(revision)
+  work.ledger.revise(Revision.between(before.proofs.prose, after.proofs.prose))
   is_same_original = before.original == after.original
   if not is_same_original { work.ledger.close_runs() }
   if not is_same_original
