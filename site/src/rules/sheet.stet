@@ -34,7 +34,14 @@ pub spec fn is_made_of(span: Span, parts: [Mark]) -> Bool {
 spec fn fits_its_parts(group: Group) -> Bool {
   if group.parts.is_empty() or not is_made_of(group.span, group.parts) { return false }
   if group.parts.size == 1 { return group.parts[0].span == group.span }
-  group.parts[0].id != group.parts[1].id and group.parts[0].span.overlaps(group.parts[1].span)
+  group.parts[0].id != group.parts[1].id and are_chained(group.parts)
+}
+
+// Each overlaps one before it, so she's never made to merge a mere neighbor.
+spec fn are_chained(parts: [Mark]) -> Bool {
+  every later in 1..parts.size {
+    any earlier in 0..later { parts[earlier].span.overlaps(parts[later].span) }
+  }
 }
 
 pub fn groups(ledger: Ledger) -> List<Group> {
