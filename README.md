@@ -20,20 +20,44 @@ Ctrl+O takes your own book. Put a marker such as `[11]` above each page of the p
 
 ## The rules, and how they're checked
 
-**References point to the untouched proofs.** A correction only names some words of the proofs, and never edits them. It's proved that the page and line at which a reference begins are those of a line that has the phrase's first word. Numbering the pasted lines, and the line at which a reference ends, are only tested.
+The proofs are about the code in site/src/rules, and about the calls that return. That the keys call it with the right values, and that the page draws its answers, is only tested.
 
-**Overlapping corrections have to be merged before printing.** It's proved that there's no list of instructions for the typesetter unless every two corrections that share a word have been merged. When there is one, it's proved to be in the book's order, never to touch a word twice, and to have every correction, as typed or in its merged wording. It's only tested that merging does release the sheet, and that what's printed or copied is that list, even from the browser's own Print.
+**References point to the untouched proofs.** A correction only names some words of the proofs, and never edits them.
+- *Proved:* each row of the sheet quotes its words of the proofs, and gives the page and line on which they begin and those on which they end, even if the last word is broken over two lines. No other correction affects that. Pages go up, and each one's lines count from 1.
+- *Checked whenever proofs are read:* the lines take up all of the text, in order.
+- *Only tested:* cutting what you pasted into pages, lines and words, and the note "2nd of 2 on the line".
 
-**Undoing a run of echoes leaves the other corrections alone.** It's proved that the run's own decisions go, and that every other correction and query stays exactly as it was. It's only tested that the keys undo the right run, and that a correction which was merged with an echo goes back on the sheet as it was first typed.
+**Overlapping corrections have to be merged before printing.**
+- *Proved:* there's no sheet unless every two corrections that share a word have been merged. It's only held back while some overlap has no merged wording.
+- *Proved:* the sheet is in the book's order and never corrects a word twice. It has every correction, as typed or in its merged wording, and every query, and nothing else. A merged row covers just the words of its corrections, and only prints while all those that it was worded for remain.
+- *Only tested:* the wording that's suggested for a merge, and that what's printed or copied is those rows, even from the browser's own Print.
 
-**Repairing a pairing loses no paragraph.** It's proved that the pairs run in order from the start of both texts to their ends, and that a repair leaves the pairs above it alone. That the guesses are good, and that a repair does what was asked, are only tested.
+**A run stops at every other appearance of the author's word.**
+- *Proved:* it has a stop wherever the original has one of its forms, in order, and nowhere else, however that passage was translated or paired. Forms that share a word there, such as *ola* and *la ola*, share a stop. A stop is only undecided if the run has no decision about its words, and a second decision replaces the first.
+- *Only tested:* cutting the original into words, ignoring case, and finding the words that a hyphen breaks. So is walking from one stop to the next.
 
-**The rest is only tested:** that a run visits every other appearance of the word, the search, the warnings about lines, saving, and all that's drawn. The page's tests never use the mouse.
+**Undoing a run of echoes leaves the other corrections alone.**
+- *Proved:* the run's own decisions go, and every other correction, query and run stays exactly as it was. A wording that was merged with an undone echo can't print. An echo that you reword on the form says what you typed, outlasts its run and is no longer in any merge.
+- *Checked as it runs:* a merge only names corrections that exist, and saved work never gives two corrections the same id.
+- *Only tested:* that the keys undo the right run.
+
+**Pasting the proofs again never moves a correction to other words.**
+- *Proved:* each correction that's kept has the same wording, and points to a phrase that reads as it did. Those before the first difference and after the last are kept, if they're still within one paragraph. No overlap is made or broken among them. If a correction or a query is dropped, there's a loss to tell you of.
+- *Only tested:* that the page then asks you first.
+
+**Repairing a pairing loses no paragraph.**
+- *Proved:* the pairs run in order from the start of both texts to their ends. A repair ends its pair where you asked and leaves the pairs above it alone, and it's only refused if the pair can't end there.
+- *Only tested:* that the guesses are good, and that a pair which you checked further down keeps its end.
+
+**Nothing needs a mouse.** This is only tested. The page's tests get to each control by keys alone, though they hand a file straight to the browser's chooser. One goes round each step with Tab, and fails if that misses a control which has no other key. After every event, they all test that no key means two things.
+
+**The rest is only tested too:** the search, what's offered at each stop, the warnings about lines, and saving.
 
 ## What the brief left open
 
 - The correction that began a run isn't part of it, and nor is an echo that you later reword on the form. Both outlast Undo.
-- A merged wording stands for just the corrections that it merged. If one of them is reworded or undone, the others go back to how they were typed, without anything that you added while merging.
+- A merged wording stands for just the corrections that it merged. If one of them is reworded or undone, the others go back to how they were typed, or to an earlier merge of just them, without anything that you added while merging.
+- A passage keeps its decision when you add or remove a longer form, such as *la resaca*.
 - A query changes nothing, so it needs no merge. Queries are listed after the corrections.
 - A correction covers whole words or punctuation marks, within one paragraph. Blank lines aren't counted.
 - If you paste the proofs again, corrections before the first difference and after the last are kept, and cite the new proofs. You're asked before any are dropped.
@@ -42,6 +66,7 @@ Ctrl+O takes your own book. Put a marker such as `[11]` above each page of the p
 
 - "May add a line" is an estimate, from Times's widths and the fuller lines of your proofs.
 - Whether a hyphen at the end of a line is yours or the typesetter's is guessed from the rest of the book, so check a compound that's broken there.
+- A run finds a word that the original breaks with a hyphen, but not a phrase that has one. To mark such a word, pick a piece of it, and add the whole with F. A word that's pasted with a ligature such as *ﬁ*, or with a footnote's number attached, counts as another form.
 - Paragraphs are paired by length, so paste the same stretch of both texts.
 - It holds one book at a time, in the browser's 5 MB or so. A novel of 100,000 words took about a second to open.
 
