@@ -70,3 +70,12 @@ test "following another entry in the middle of a walk leaves that walk" {
   keys(tab, "down ctrl+e")
   expect tab.texts(css(".paper .lit")) == ["lantern"] and tab.is_focused(css("#finder"))
 }
+
+test "a run can't take over an echo that she reworded, and then undo it" {
+  tab = open_tab("/")
+  follow_the_tide(tab)
+  keys(tab, "c escape down down enter")
+  pick(tab, "ebb")
+  keys(tab, "ctrl+e {each("k", "q", "right c")} u")
+  expect entered(tab) == ["11 | 5 | tide | undertow", "11 | 8 | tide | ebb"]
+}
