@@ -173,8 +173,8 @@ pub fn Ledger.decide(edit self, echo: Echo, span: Span, kind: Kind, text: Str) {
     if mark.decides(echo) { mark.says(span, kind, text) and mark.belongs_to(echo.run) }
   }
 
-  // It never costs her a correction from outside this run.
-  claim every mark in old @marks { mark.echo?.run == echo.run or @marks.has(mark) }
+  // It never costs her a correction that undoing this run would have left.
+  claim every mark in old @marks { mark.belongs_to(echo.run) or @marks.has(mark) }
 
   claim @merges == old @merges and @runs == old @runs
 
