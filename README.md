@@ -33,11 +33,11 @@ The proofs are about the code in site/src/rules, and about the calls that return
 - *Only tested:* the wording that's suggested for a merge, and that what's printed or copied is those rows, even from the browser's own Print.
 
 **A run stops at every other appearance of the author's word.**
-- *Proved:* it has a stop wherever the original has one of its forms, in order, and nowhere else, however that passage was translated or paired. Forms that share a word there, such as *ola* and *la ola*, share a stop. A stop is only undecided if the run has no decision about its words, and a second decision replaces the first.
+- *Proved:* it has a stop wherever the original has one of its forms, in order, and nowhere else, however that passage was translated or paired. Forms that share a word there, such as *ola* and *la ola*, share a stop. A stop is only undecided if the run has no decision about its words, and a second decision replaces the first, unless you've made that your own on the form.
 - *Only tested:* cutting the original into words, ignoring case, and finding the words that a hyphen breaks. So is walking from one stop to the next.
 
 **Undoing a run of echoes leaves the other corrections alone.**
-- *Proved:* the run's own decisions go, and every other correction, query and run stays exactly as it was. A wording that was merged with an undone echo can't print. An echo that you reword on the form says what you typed, outlasts its run and is no longer in any merge.
+- *Proved:* the run's own decisions go, and every other correction, query and run stays exactly as it was. A wording that was merged with an undone echo can't print. An echo that you reword on the form says what you typed, outlasts its run and its later decisions, and is no longer in any merge.
 - *Checked as it runs:* a merge only names corrections that exist, and saved work never gives two corrections the same id.
 - *Only tested:* that the keys undo the right run.
 

@@ -163,14 +163,16 @@ pub fn Ledger.set_forms(edit self, id: Int, forms: [Text]) {
   }
 }
 
-// A second decision about a passage replaces the first, and nothing else.
-pub fn Ledger.decide(edit self, echo: Echo, span: Span, kind: Kind, text: Str) {
+// A second decision about a passage replaces the first, and nothing else. It returns false if she
+// has made the first her own, since that's only changed on the form.
+pub fn Ledger.decide(edit self, echo: Echo, span: Span, kind: Kind, text: Str) -> ignorable Bool {
   require not span.is_empty()
+  claim result == (old @marks).all(mark => not mark.decides(echo) or mark.belongs_to(echo.run))
   claim @marks.filter(mark => not mark.decides(echo))
     == (old @marks).filter(mark => not mark.decides(echo))
-  claim @marks.count(mark => mark.decides(echo)) == 1
+  claim if result { @marks.count(mark => mark.decides(echo)) == 1 } else { @marks == old @marks }
   claim every mark in @marks {
-    if mark.decides(echo) { mark.says(span, kind, text) and mark.belongs_to(echo.run) }
+    if result and mark.decides(echo) { mark.says(span, kind, text) and mark.belongs_to(echo.run) }
   }
 
   // It never costs her a correction that undoing this run would have left.
@@ -178,9 +180,11 @@ pub fn Ledger.decide(edit self, echo: Echo, span: Span, kind: Kind, text: Str) {
 
   claim @merges == old @merges and @runs == old @runs
 
+  if @marks.any(mark => mark.decides(echo) and mark.is_reworded) { return false }
   proof ids_rise(@marks)
   @marks.retain(mark => not mark.decides(echo))
   @add(span, kind, text, echo: echo)
+  true
 }
 
 pub fn Ledger.undo_run(edit self, id: Int) {

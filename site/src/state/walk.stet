@@ -9,6 +9,7 @@ import ../rules/tokens
 import ./job
 
 const point_first = "First point to your translation with ← and →."
+const her_own = "You entered this one on the form, so reword it or remove it from the list."
 
 var run_id: Int? = none
 
@@ -101,8 +102,8 @@ fn decide(span: Span, kind: Kind, text: Str) {
 
   // Deciding the same again leaves the mark alone, since she may have reworded or merged it.
   is_repeat = @stop?.decision is some(mark) and mark.says(span, kind, text)
-  if not is_repeat {
-    job.change(work => work.ledger.decide(echo, span, kind, text))
+  if not is_repeat and not job.change(work => work.ledger.decide(echo, span, kind, text)) {
+    return say(her_own)
   }
 
   go_to_undecided(@index)
@@ -129,6 +130,7 @@ fn point_at(span: Span) {
 }
 
 pub fn begin_rewording() {
+  if @stop?.decision is some(mark) and mark.is_reworded { return say(her_own) }
   if @pencil is none { return say(point_first) }
   @rewording = @pencil
 }

@@ -1,5 +1,5 @@
 import test_tabs { css, open_tab }
-import ../keyboard { correct, entered, follow_the_tide, keys, pick, press_button, tab_to }
+import ../keyboard { correct, entered, follow_the_tide, keys, notice, pick, press_button, tab_to }
 
 with test_tabs
 
@@ -76,6 +76,8 @@ test "a run can't take over an echo that she reworded, and then undo it" {
   follow_the_tide(tab)
   keys(tab, "c escape down down enter")
   pick(tab, "ebb")
-  keys(tab, "ctrl+e {each("k", "q", "right c")} u")
+  keys(tab, "ctrl+e {each("k", "q", "right c", "e")}")
+  expect notice(tab).starts_with("You entered this one on the form")
+  keys(tab, "u")
   expect entered(tab) == ["11 | 5 | tide | undertow", "11 | 8 | tide | ebb"]
 }
