@@ -81,3 +81,12 @@ test "a run can't take over an echo that she reworded, and then undo it" {
   keys(tab, "u")
   expect entered(tab) == ["11 | 5 | tide | undertow", "11 | 8 | tide | ebb"]
 }
+
+test "a correction that she enters by hand is her own, even if a run had already made it" {
+  tab = open_tab("/")
+  follow_the_tide(tab)
+  keys(tab, "c escape")
+  keys(tab, each("1 1 t i d e down enter enter", "down down enter u n d e r t o w enter"))
+  press_button(tab, "Undo the run for resaca")
+  expect entered(tab) == ["11 | 5 | tide | undertow", "11 | 8 | tide | undertow"]
+}
