@@ -6,13 +6,15 @@ import ./span { Span }
 import ./tokens
 
 // It keeps both texts, so that nothing is lost by switching between them. `replaces` is the mark
-// that's being reworded, if there is one.
+// that's being reworded, if there is one. It `is_only_opened` if it came from the list, until she
+// types in it.
 pub data Draft {
   span: Span,
   wording: Text,
   question: Text = "",
   is_query: Bool = false,
   replaces: Mark? = none,
+  is_only_opened: Bool = false,
 }
 
 pub fn Draft.of(mark: Mark, text: Prose) -> Draft {
@@ -41,6 +43,7 @@ pub fn Draft.text(self) -> Text { tokens.tidy(@typed()) }
 
 pub fn Draft.set_typed(edit self, typed: Str) {
   if @is_query { @question = typed } else { @wording = typed }
+  @is_only_opened = false
 }
 
 // Why it can't be entered yet, if it can't.
@@ -55,6 +58,11 @@ pub fn Draft.enter_in(self, edit book: Ledger) -> Int {
   // What she typed is entered, and only the mark that it replaces can be lost.
   claim any mark in book.marks { mark.id == result and mark.says(@span, @kind(), @text()) }
   claim every mark in old book.marks { mark.id == @replaces?.id or book.marks.has(mark) }
+
+  // What she enters is hers, and so no run can undo it.
+  claim @is_only_opened or any mark in book.marks {
+    mark.id == result and (mark.echo is none or mark.is_reworded)
+  }
 
   mark = @replaces else return book.add(@span, @kind(), @text())
   if mark.says(@span, @kind(), @text()) and book.marks.has(mark) {

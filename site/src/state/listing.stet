@@ -35,7 +35,7 @@ pub fn move_by(rows: Int) {
 pub fn reword() {
   entry = @selected else return
   if entry.status == :merged { return merging.open(entry.id()) }
-  form.begin(Draft.of(entry.marks[0], job.proofs.prose))
+  form.begin(Draft { ..Draft.of(entry.marks[0], job.proofs.prose), is_only_opened: true })
 }
 
 pub fn remove() {
