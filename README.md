@@ -55,7 +55,7 @@ The proofs are about the code in site/src/rules, and about the calls that return
 
 ## What the brief left open
 
-- The correction that began a run isn't part of it, and nor is an echo that you later reword on the form. Both outlast Undo.
+- The correction that began a run isn't part of it, and nor is an echo that you later reword or enter again on the form. Both outlast Undo.
 - A merged wording stands for just the corrections that it merged. If one of them is reworded or undone, the others go back to how they were typed, or to an earlier merge of just them, without anything that you added while merging.
 - A passage keeps its decision when you add or remove a longer form, such as *la resaca*.
 - A query changes nothing, so it needs no merge. Queries are listed after the corrections.

@@ -65,11 +65,10 @@ pub fn Draft.enter_in(self, edit book: Ledger) -> Int {
   }
 
   mark = @replaces else return book.add(@span, @kind(), @text())
-  if mark.says(@span, @kind(), @text()) and book.marks.has(mark) {
-    mark.id
-  } else {
-    book.reword(mark.id, @span, @kind(), @text())
-  }
+  is_unchanged = mark.says(@span, @kind(), @text()) and book.marks.has(mark)
+  if not is_unchanged { return book.reword(mark.id, @span, @kind(), @text()) }
+  if mark.echo is not none and not @is_only_opened { book.make_own(mark.id) }
+  mark.id
 }
 
 // Words that join or leave the phrase do the same in the wording, so that taking one in doesn't

@@ -52,7 +52,7 @@ pub Ledger is Json
 
 pub fn Ledger.new() -> Ledger { Ledger {} }
 
-// An echo that she has since reworded on the form is her own correction, and no longer the run's.
+// An echo that she has since entered on the form is her own correction, and no longer the run's.
 pub fn Mark.belongs_to(self, run: Int) -> Bool { @echo?.run == run and not @is_reworded }
 
 // It's enough to share a word, since a form such as "la ola" moves the start of the stop for "ola".
@@ -114,6 +114,20 @@ pub fn Ledger.reword(edit self, id: Int, span: Span, kind: Kind, text: Str) -> i
   @marks.push(Mark { id: @next_id, span, kind, text, echo, is_reworded: true })
   @next_id += 1
   @next_id - 1
+}
+
+// Takes an echo out of its run. It keeps its id, and so stays in any merge.
+pub fn Ledger.make_own(edit self, id: Int) {
+  claim @marks.size == old @marks.size
+  claim every index, was in old @marks {
+    @marks[index] == if was.id == id { Mark { ..was, is_reworded: true } } else { was }
+  }
+
+  claim @merges == old @merges and @runs == old @runs
+
+  for edit mark in @marks {
+    if mark.id == id { mark.is_reworded = true }
+  }
 }
 
 pub fn Ledger.remove(edit self, id: Int) {
