@@ -57,6 +57,14 @@ test "a page marker that she had missed moves the references, and loses nothing"
   expect entered(tab) == ["6 | 1 | heat | fire"]
 }
 
+test "a page that she had missed doesn't take a correction from the next, though they begin alike" {
+  tab = open_tab("/")
+  paste_in(tab, german, english)
+  correct(tab, "5 the", "A")
+  paste_in(tab, german, "[4]\n  The night was long and cold.\n{english}")
+  expect entered(tab) == ["5 | 1 | The | A"]
+}
+
 // Run together, the texts are the same before and after, and so is their fingerprint.
 test "a page that she moves from the end of the original to the proofs moves the references too" {
   tab = open_tab("/")
