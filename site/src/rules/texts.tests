@@ -32,3 +32,44 @@ test "proofs that are pasted again keep what's on either side of the difference,
   ]
   expect work.losses(carried) == ["1 entry in the part of the proofs that differs will be removed."]
 }
+
+type Fate = same | mended | added | removed
+
+// Every line begins and ends like the others, and only the word in its middle tells it apart.
+fn edition_of(lines: [Fate], is_new: Bool) -> Edition {
+  var proofs = ""
+  for page, fate in lines {
+    if fate == (if is_new { Fate.removed } else { Fate.added }) { continue }
+    word = if is_new and fate == :mended { "tide" } else { "tied" }
+    proofs.add("[{page}]\nThe {word}{page} rose.\n")
+  }
+
+  Texts { original: "Uno.", proofs }.edition()
+}
+
+// Corrects every word to the number of its page, and returns the page of each that's carried over.
+fn pages_kept(lines: [Fate]) -> List<Int> {
+  (before, after) = (edition_of(lines, false), edition_of(lines, true))
+  var work = Work {}
+  for at in 0..before.proofs.prose.tokens.size {
+    work.ledger.add(Span.at(at), :change, "{before.proofs.page_at(at)}")
+  }
+
+  kept = work.carried(before, after).ledger.marks
+  pages = kept.map(mark => after.proofs.page_at(mark.span.from))
+  expect pages.map(page => "{page}") == kept.map(mark => mark.text)
+  pages
+}
+
+test "whatever pages come and go, no correction moves to another" (lines: [Fate; 5], same: u8) {
+  at = same % 6
+  expect pages_kept(lines[..at] + [Fate.same] + lines[at..]) succeeds
+}
+
+test "after one change, every correction whose word is still there is kept" {
+  (fate, count) = each((Fate.added, 2), (Fate.removed, 2), (Fate.mended, 1))
+  above = each(0..=2)
+  lines =
+    List.filled(above, Fate.same) + List.filled(count, fate) + List.filled(2 - above, Fate.same)
+  expect pages_kept(lines).size == if fate == :mended { 11 } else { 8 }
+}
