@@ -42,8 +42,8 @@ The proofs are about the code in site/src/rules, and about the calls that return
 - *Only tested:* that the keys undo the right run.
 
 **Pasting the proofs again never moves a correction to other words.**
-- *Proved:* each correction that's kept has the same wording, and points to a phrase that reads as it did. Those before the first difference and after the last are kept, if they're still within one paragraph. No overlap is made or broken among them. If a correction or a query is dropped, there's a loss to tell you of.
-- *Only tested:* that the page then asks you first.
+- *Proved:* each correction that's kept has the same wording, and points to a phrase that reads as it did. Those on the lines before the first difference and after the last are kept, if they're still within one paragraph. No overlap is made or broken among them. If a correction or a query is dropped, there's a loss to tell you of.
+- *Only tested:* that it's the same place in the book, and not another that reads alike. So is keeping the corrections beside one mended slip, and that the page asks before it drops any.
 
 **Repairing a pairing loses no paragraph.**
 - *Proved:* the pairs run in order from the start of both texts to their ends. A repair ends its pair where you asked and leaves the pairs above it alone, and it's only refused if the pair can't end there.
@@ -60,7 +60,7 @@ The proofs are about the code in site/src/rules, and about the calls that return
 - A passage keeps its decision when you add or remove a longer form, such as *la resaca*.
 - A query changes nothing, so it needs no merge. Queries are listed after the corrections.
 - A correction covers whole words or punctuation marks, within one paragraph. Blank lines aren't counted.
-- If you paste the proofs again, corrections before the first difference and after the last are kept, and cite the new proofs. You're asked before any are dropped.
+- If you paste the proofs again, corrections on the lines before the first difference and after the last are kept, and cite the new proofs. If you only mended one line, so are those on the rest of it. You're asked before any are dropped.
 
 ## Limits
 

@@ -33,6 +33,11 @@ pub fn Proofs.line_at(self, position: Size) -> Size {
   @lines.partition_point(line => line.span.to <= position)
 }
 
+// Whether the gap before this token is between two lines, or at either end of the text.
+pub fn Proofs.breaks_at(self, position: Size) -> Bool {
+  position >= @prose.tokens.size or @lines[@line_at(position)].span.from == position
+}
+
 // The rest of the word that this line breaks at its end, or "" if it breaks none.
 pub fn Proofs.broken_off(self, index: Size) -> Text { @lines.get(index + 1)?.carried else "" }
 

@@ -49,8 +49,8 @@ pub fn Work.carried(self, before: Edition, after: Edition) -> Work {
 
   // Those before the first difference and after the last are kept.
   claim every was in @ledger.marks {
-    if is_before_changes(was.span, old_text, new_text)
-        or is_after_changes(was.span, old_text, new_text) {
+    if is_before_changes(was.span, before.proofs.value, after.proofs.value)
+        or is_after_changes(was.span, before.proofs.value, after.proofs.value) {
       result.ledger.marks.any(mark => mark.is_moved(was))
     }
   }
@@ -69,7 +69,7 @@ pub fn Work.carried(self, before: Edition, after: Edition) -> Work {
   claim result.ledger.merges == @ledger.merges and result.fingerprint == after.fingerprint
 
   var work = Work { ..self, fingerprint: after.fingerprint }
-  work.ledger.revise(Revision.between(before.proofs.prose, after.proofs.prose))
+  work.ledger.revise(Revision.between(before.proofs.value, after.proofs.value))
   is_same_original = before.original == after.original
   if not is_same_original { work.ledger.close_runs() }
   if not is_same_original
