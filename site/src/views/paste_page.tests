@@ -114,3 +114,32 @@ test "work whose texts the browser has lost isn't cited against others, and come
   paste_in(tab, german, english)
   expect entered(tab) == ["5 | 2 | heat | fire"]
 }
+
+// Leaves the browser room for about this many more characters.
+fn leave_room(tab: BrowserTab, room: Int) {
+  used = ["texts", "work"].sum(key => tab.stored(:unsent, key)?.size else 0)
+  tab.store(:local, "other", "x".repeat(5 * 1024 * 1024 - 200 - used - room))
+}
+
+const another_page = "\n[6]\n" + "And it was a long night.\n".repeat(40)
+
+test "longer proofs that the browser has no room for don't cost her the corrections so far" {
+  tab = open_tab("/")
+  paste_in(tab, german, english)
+  correct(tab, "5 heat", "fire")
+  leave_room(tab, 0)
+  paste_in(tab, german, english + another_page)
+  tab.reload()
+  expect entered(tab) == ["5 | 2 | heat | fire"]
+}
+
+test "she's told of work whose texts are lost, and asked before other texts erase it" {
+  tab = open_tab("/")
+  paste_in(tab, german, english)
+  correct(tab, "5 heat", "fire")
+  tab.store(:unsent, "texts", none)
+  paste_in(tab, german, "{english}\n")
+  expect tab.texts(css("dialog p")) == ["1 entry that’s saved for other texts will be removed."]
+  keys(tab, "escape escape")
+  expect tab.has_text(css(".aside"), "1 entry for texts that this browser doesn’t have")
+}
