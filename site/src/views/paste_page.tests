@@ -133,6 +133,22 @@ test "longer proofs that the browser has no room for don't cost her the correcti
   expect entered(tab) == ["5 | 2 | heat | fire"]
 }
 
+test "whatever she pastes, and whether or not it fits, what's listed is there after a reload" {
+  set_time_limit(120s)
+  tab = open_tab("/")
+  paste_in(tab, german, english)
+  correct(tab, "5 heat", "fire")
+  leave_room(tab, each(500, 5000))
+  (original, proofs) =
+    each((german + another_page, english), (german, another_page.replace("[6]", "[4]") + english))
+
+  paste_in(tab, original, proofs)
+  keys(tab, "f2")
+  correct(tab, "5 gone", "out")
+  tab.reload()
+  expect entered(tab) == ["5 | 1 | gone | out", "5 | 2 | heat | fire"]
+}
+
 test "she's told of work whose texts are lost, and asked before other texts erase it" {
   tab = open_tab("/")
   paste_in(tab, german, english)
