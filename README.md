@@ -68,7 +68,7 @@ The proofs are about the code in site/src/rules, and about the calls that return
 - Whether a hyphen at the end of a line is yours or the typesetter's is guessed from the rest of the book, so check a compound that's broken there.
 - A run finds a word that the original breaks with a hyphen, but not a phrase that has one. To mark such a word, pick a piece of it, and add the whole with F. A word that's pasted with a ligature such as *ﬁ*, or with a footnote's number attached, counts as another form.
 - Paragraphs are paired by length, so paste the same stretch of both texts.
-- It holds one book at a time, in the browser's 5 MB or so. A novel of 100,000 words took about a second to open.
+- It holds one book at a time, in the browser's 5 MB or so. A novel of 100,000 words took about a second to open. Texts that don't fit can't replace a book that's saved. A first book that doesn't fit can be used, but after a reload its corrections only come back with exactly the same texts.
 
 ## The code
 

@@ -1,4 +1,5 @@
 // The texts and the work on them, which are saved in the browser.
+import json
 import storage
 import extra/undo { History }
 import ../rules/aligning { Lengths }
@@ -22,6 +23,7 @@ live saved_work = storage.slot("work", Work {}, area: :unsent, on.outside_change
 
 pub live texts = @saved_texts.value
 pub live is_sample = @texts == sample
+live is_unsaved = @saved_texts.has_failed or @saved_work.has_failed
 
 // Saved texts that have been damaged give way to the sample, so that she can still get to mend
 // them.
@@ -40,6 +42,13 @@ pub live work = if @saved_work.value.fingerprint == @edition.fingerprint {
   @saved_work.value
 } else {
   Work { fingerprint: @edition.fingerprint }
+}
+
+// How many entries are saved for texts that the browser has lost, or never had room for.
+pub live stranded = if @saved_work.value.fingerprint == @edition.fingerprint {
+  0
+} else {
+  entries_of(@saved_work.value.ledger).size
 }
 
 pub live pairing = @work.pairing else @guessed_pairing
@@ -73,16 +82,35 @@ pub fn retrace(is_undo: Bool) -> Bool {
   has_moved
 }
 
-// Work that's already saved for these texts is kept, as when the browser had no room for them
-// before. But two editions can share a fingerprint, so the work in hand is always carried over.
-pub fn replace_texts(texts: Texts, edition: Edition) {
-  saved_for = @saved_work.value.fingerprint
-  if saved_for == @edition.fingerprint or saved_for != edition.fingerprint {
+// What she would lose by going over to this edition, in sentences.
+pub fn losses(edition: Edition) -> List<Text> {
+  if @stranded > 0 and @saved_work.value.fingerprint != edition.fingerprint {
+    return ["{@stranded.with_noun("entry that’s", "entries that are")} saved for other texts will be removed."]
+  }
+
+  @work.losses(@work.carried(@edition, edition))
+}
+
+// It returns false, and changes nothing, if a book that's saved would give way to one that can't be.
+pub fn replace_texts(texts: Texts, edition: Edition) -> Bool {
+  (old_texts, old_work) = (copy @texts, copy @saved_work.value)
+  was_saved = not @is_sample and Storage.get(:unsent, "texts") == json.encode(old_texts)
+
+  // Stranded work comes back with its texts. But two editions can share a fingerprint, so the work
+  // in hand is always carried over.
+  if old_work.fingerprint == @edition.fingerprint or old_work.fingerprint != edition.fingerprint {
     @saved_work.set(@work.carried(@edition, edition))
   }
 
   @saved_texts.set(texts)
+  if was_saved and @is_unsaved {
+    @saved_texts.set(old_texts)
+    @saved_work.set(old_work)
+    return false
+  }
+
   start_over()
+  true
 }
 
 // Whatever was in hand pointed into the old texts.

@@ -41,7 +41,7 @@ pub action adopt(take texts: Texts) {
     return
   }
 
-  var losses = job.work.losses(job.work.carried(job.edition, edition))
+  var losses = job.losses(edition)
   if texts == job.sample {
     losses.push("Your own texts will be removed from this browser.")
   }
@@ -57,7 +57,11 @@ pub action adopt(take texts: Texts) {
     }
   }
 
-  job.replace_texts(texts, edition)
+  if not job.replace_texts(texts, edition) {
+    @problem = "This browser has no room for these texts, so your book and corrections are as they were."
+    return
+  }
+
   (@pasted, @problem) = (none, "")
   screen.show(:desk)
   toasts.show("The paragraphs are paired. F3 shows how.")

@@ -60,6 +60,11 @@ view Form() {
         <Finder/>
       }
     </div>
+    if job.stranded > 0 {
+      <p class="aside" role="alert">
+        "You have {job.stranded.with_noun("entry", "entries")} for texts that this browser doesn’t have. Paste in exactly the same texts before you enter anything else, or that work will be replaced."
+      </p>
+    }
     <OverlapWarning/>
     <EntryList/>
     if form.draft is none and marking.change is none and walk.run is none {

@@ -129,8 +129,18 @@ test "longer proofs that the browser has no room for don't cost her the correcti
   correct(tab, "5 heat", "fire")
   leave_room(tab, 0)
   paste_in(tab, german, english + another_page)
+  expect tab.has_text(css(".aside"), "This browser has no room for these texts")
   tab.reload()
   expect entered(tab) == ["5 | 2 | heat | fire"]
+}
+
+test "a browser that saves nothing still lets her paste her book, and mend it" {
+  tab = open_tab("/")
+  tab.set_storage_full(true)
+  paste_in(tab, german, english)
+  correct(tab, "5 heat", "fire")
+  paste_in(tab, german, english.replace("[5]", "[7]"))
+  expect entered(tab) == ["7 | 2 | heat | fire"]
 }
 
 test "whatever she pastes, and whether or not it fits, what's listed is there after a reload" {
