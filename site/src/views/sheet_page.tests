@@ -52,3 +52,12 @@ test "a correction that's only half entered isn't left off the sheet unnoticed" 
   keys(tab, "enter f4")
   expect rows(tab, "#sheet-corrections") == ["11 | 11 | hat | cap"]
 }
+
+test "nor is an echo whose wording she's still typing" {
+  tab = open_tab("/")
+  follow_the_tide(tab)
+  keys(tab, "e e b b ctrl+p")
+  expect tab.texts(css(".notice")) == ["Enter this or cancel it first. It isn’t on the sheet yet."]
+  keys(tab, "enter f4")
+  expect rows(tab, "#sheet-corrections")[1] == "11 | 8 | tide | ebb"
+}
