@@ -58,6 +58,7 @@ The proofs are about the code in site/src/rules, and about the calls that return
 - The correction that began a run isn't part of it, and nor is an echo that you later reword or enter again on the form. Both outlast Undo.
 - A merged wording stands for just the corrections that it merged. If one of them is reworded or undone, the others go back to how they were typed, or to an earlier merge of just them, without anything that you added while merging.
 - A passage keeps its decision when you add or remove a longer form, such as *la resaca*.
+- A wording that you're still typing, and texts that you've pasted but not yet used, aren't saved. The page asks before you leave them.
 - A query changes nothing, so it needs no merge. Queries are listed after the corrections.
 - A correction covers whole words or punctuation marks, within one paragraph. Blank lines aren't counted.
 - If you paste the proofs again, corrections on the lines before the first difference and after the last are kept, and cite the new proofs. If you only mended one line, so are those on the rest of it. You're asked before any are dropped.

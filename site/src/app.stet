@@ -1,10 +1,14 @@
 // A corrections form for a translator's proofs, which is worked entirely from the keyboard.
+import router
 import widgets/dialog
 import widgets/shortcuts
 import widgets/tabs
 import widgets/toasts
 import ./state/commands
+import ./state/form
+import ./state/job
 import ./state/merging
+import ./state/pasting
 import ./state/screen
 import ./views/desk { Desk }
 import ./views/help { Overlay }
@@ -14,6 +18,12 @@ import ./views/merge_dialog { MergeDialog }
 import ./views/pairings { Pairings }
 import ./views/paste_page { PastePage }
 import ./views/sheet_page { SheetPage }
+
+task guard_unsaved_work {
+  run while job.is_unsaved or pasting.is_begun or form.is_wording or merging.group is not none
+
+  await router.ask_before_leaving("Some of your work isn’t saved. Leave anyway?")
+}
 
 view Page() {
   var listener = shortcuts.Listener()

@@ -1,19 +1,15 @@
 // What she has typed but not yet entered isn't saved, so nothing may drop it without asking.
 import test_tabs { BrowserTab, css, open_tab }
-import ./keyboard { correct, fill_in, follow_the_tide, keys, pick, tab_to, write }
+import ./keyboard { correct, entered, fill_in, follow_the_tide, keys, pick, tab_to, write }
 
 with test_tabs
 
-type Detour = printing | repairing | listing | pasting
+type Detour = printing | repairing | pasting
 
 fn make(tab: BrowserTab, detour: Detour) {
   match detour {
     :printing => keys(tab, "ctrl+p")
     :repairing => keys(tab, "f3 enter escape")
-    :listing => {
-      tab_to(tab, css("#entries"))
-      keys(tab, "enter f2")
-    }
     :pasting => {
       keys(tab, "ctrl+o")
       fill_in(tab, "The original", "Uno.")
@@ -31,8 +27,18 @@ test "a wording in hand is still there after any detour, on the form or in a wal
   follow_the_tide(tab)
   keys(tab, each("e", "escape h a t enter"))
   write(tab, "ebb")
-  make(tab, each(Detour.repairing, Detour.printing, Detour.listing, Detour.pasting))
+  make(tab, each(Detour.repairing, Detour.printing, Detour.pasting))
   expect tab.is_focused(css("#wording")) and tab.value(css(":focus")) == "ebb"
+}
+
+test "Enter in the list enters a wording in hand, and doesn't open another in its place" {
+  tab = open_tab("/")
+  follow_the_tide(tab)
+  keys(tab, each("e", "escape t i d e down enter"))
+  write(tab, "ebb")
+  tab_to(tab, css("#entries"))
+  keys(tab, "enter")
+  expect entered(tab) == ["11 | 5 | tide | undertow", "11 | 8 | tide | ebb"]
 }
 
 test "adding a form doesn't take her away from a wording in hand" {

@@ -33,10 +33,12 @@ pub live phrase: Span? = if @draft is some(draft) {
   @matches.get(@choices.active else 0)
 }
 
+// Whether she's typing a wording, here or in a walk, that isn't entered yet.
+pub live is_wording = @draft is not none or walk.is_rewording
+
 pub fn focus() {
-  is_wording = @draft is not none or walk.is_rewording
   Window.focus(
-    if is_wording { "wording" } else if walk.run is not none { "walk" } else { "finder" }
+    if @is_wording { "wording" } else if walk.run is not none { "walk" } else { "finder" }
   )
 }
 
@@ -112,6 +114,7 @@ pub fn start_over() {
 pub fn clear_notice() { @notice = "" }
 
 pub fn remind() {
-  @notice = "Enter this or cancel it first. It isn’t on the sheet yet."
+  reminder = "Enter this or cancel it first. It isn’t on the sheet yet."
+  if @draft is none { walk.say(reminder) } else { @notice = reminder }
   focus()
 }

@@ -23,7 +23,7 @@ live saved_work = storage.slot("work", Work {}, area: :unsent, on.outside_change
 
 pub live texts = @saved_texts.value
 pub live is_sample = @texts == sample
-live is_unsaved = @saved_texts.has_failed or @saved_work.has_failed
+pub live is_unsaved = @saved_texts.has_failed or @saved_work.has_failed
 
 // Saved texts that have been damaged give way to the sample, so that she can still get to mend
 // them.

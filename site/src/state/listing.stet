@@ -9,8 +9,8 @@ import ./merging
 var selected_mark: Int? = none
 var has_focus = false
 
-// A draft keeps the keys until it's entered or canceled, so that it can't be lost by accident.
-pub live is_active = @has_focus and form.draft is none
+// A wording keeps the keys until it's entered or canceled, so that it can't be lost by accident.
+pub live is_active = @has_focus and not form.is_wording
 
 live position = job.entries.find_where(entry => @selected_mark is some(id) and entry.has(id))
 pub live selected: Entry? = @position.map(index => copy job.entries[index])

@@ -3,11 +3,13 @@ import widgets/dialog
 import widgets/toasts
 import ../rules/pairing { Side }
 import ../rules/texts { Texts }
+import ./form
 import ./job
 import ./screen
 
 var pasted: Texts? = none
 pub var problem = ""
+pub live is_begun = @pasted is not none
 
 // The sample isn't left in the fields, where she would have to clear it away.
 pub live shown = @pasted else (if job.is_sample { Texts {} } else { job.texts })
@@ -42,6 +44,7 @@ pub action adopt(take texts: Texts) {
   }
 
   var losses = job.losses(edition)
+  if form.is_wording { losses.push("The wording that you haven’t entered will be lost.") }
   if texts == job.sample {
     losses.push("Your own texts will be removed from this browser.")
   }

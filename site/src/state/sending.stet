@@ -10,7 +10,7 @@ pub live printout = Printout.of(job.proofs.value, job.ledger)
 
 // If the sheet isn't ready, this takes her to whatever is unfinished.
 fn finished_sheet() -> Printout? {
-  if form.draft is not none {
+  if form.is_wording {
     screen.show(:desk)
     form.remind()
     return none

@@ -29,7 +29,7 @@ pub live stop: Stop? = @stops.get(@index)
 
 // The change that one key would make. There's none until her translation has been found.
 pub live pencil: Draft? = @rewording else @pointed else offered()
-pub live is_rewording = @rewording is not none
+pub live is_rewording = @rewording is not none and @stop is not none
 
 pub live likeliest_word: Span? = if @stop is some(stop) {
   echoes.likeliest_word(job.book, stop.source)
@@ -95,7 +95,7 @@ pub fn place_for_note() -> Span? {
   @pencil?.span else @likely_sentence else job.proofs.prose.sentence_around(max(1, gap.from) - 1)
 }
 
-fn say(notice: Str) { @notice = notice }
+pub fn say(notice: Str) { @notice = notice }
 
 fn decide(span: Span, kind: Kind, text: Str) {
   echo = Echo.at(@run_id else return, @stop?.source else return)

@@ -1,6 +1,7 @@
 // The forms of the author's word that a run follows, such as its plural.
 import widgets/combobox { MultiSelect, Option }
 import ../rules/ledger { Run }
+import ../state/form { remind }
 import ../state/job
 import ../state/walk
 
@@ -17,8 +18,9 @@ pub view WordForms(run: Run) {
   }
 
   fn choose(chosen: [Option]) {
-    walk.set_forms(chosen.map(option => copy option.value))
     @typed = ""
+    if walk.is_rewording { return remind() }
+    walk.set_forms(chosen.map(option => copy option.value))
     Window.focus("walk")
   }
 
