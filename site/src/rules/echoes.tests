@@ -78,3 +78,10 @@ test "a run stops where the original breaks the word at a line's end, or with so
   expect other_appearances(run, original).map(span => original.quote(span))
     == ["Re- saca", "re\u{ad}sa\u{ad}ca", "resa\u{ad} ca", "resaca"]
 }
+
+test "a run stops at a broken phrase, at a ligature and at a word with a footnote's number" {
+  (form, pasted) = each(("la resaca", "la re- saca"), ("fin", "ﬁn"), ("resaca", "resaca12"))
+  original = Prose.parse("Uno, {pasted}.")
+  run = Run { id: 1, source: Span.at(0), forms: [form], was: "tide", now: "undertow" }
+  expect other_appearances(run, original).map(span => original.quote(span)) == [pasted]
+}
