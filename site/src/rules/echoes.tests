@@ -85,3 +85,21 @@ test "a run stops at a broken phrase, at a ligature and at a word with a footnot
   run = Run { id: 1, source: Span.at(0), forms: [form], was: "tide", now: "undertow" }
   expect other_appearances(run, original).map(span => original.quote(span)) == [pasted]
 }
+
+data Setting { has_ligature: Bool, is_broken: Bool, has_soft_hyphen: Bool, has_footnote: Bool }
+
+fn Setting.of(self, head: Str, middle: Str, tail: Str) -> Text {
+  var word = if @has_ligature { head.replace("fi", "ﬁ").replace("fl", "ﬂ") } else { "{head}" }
+  word.add(if @is_broken { "-\n{middle}" } else { middle })
+  word.add(if @has_soft_hyphen { "\u{ad}{tail}" } else { tail })
+  if @has_footnote { "{word}12" } else { word }
+}
+
+test "how a word was set never hides it, or its phrase" (first: Setting, second: Setting) {
+  (fiery, arrow) = (first.of("fie", "r", "a"), second.of("fle", "ch", "a"))
+  original = Prose.parse("Uno.\n\nLa {fiery} {arrow}, las {fiery} {second.of("fle", "ch", "as")}.")
+  for (form, set) in [("flecha", copy arrow), ("fiera flecha", "{fiery} {arrow}")] {
+    run = Run { id: 1, source: Span.at(0), forms: [form], was: "dart", now: "arrow" }
+    expect other_appearances(run, original).map(span => original.quote(span)) == [tokens.tidy(set)]
+  }
+}
