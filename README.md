@@ -34,7 +34,7 @@ The proofs are about the code in site/src/rules, and about the calls that return
 
 **A run stops at every other appearance of the author's word.**
 - *Proved:* it has a stop wherever the original has one of its forms, in order, and nowhere else, however that passage was translated or paired. Forms that share a word there, such as *ola* and *la ola*, share a stop. A stop is only undecided if the run has no decision about its words, and a second decision replaces the first, unless you've made that your own on the form.
-- *Only tested:* cutting the original into words, ignoring case, and finding the words that a hyphen breaks. So is walking from one stop to the next.
+- *Only tested:* cutting the original into words, ignoring case, and seeing through a hyphen's break, a ligature or a footnote's number. So is walking from one stop to the next.
 
 **Undoing a run of echoes leaves the other corrections alone.**
 - *Proved:* the run's own decisions go, and every other correction, query and run stays exactly as it was. A wording that was merged with an undone echo can't print. An echo that you reword on the form says what you typed, outlasts its run and its later decisions, and is no longer in any merge.
@@ -67,7 +67,7 @@ The proofs are about the code in site/src/rules, and about the calls that return
 
 - "May add a line" is an estimate, from Times's widths and the fuller lines of your proofs.
 - Whether a hyphen at the end of a line is yours or the typesetter's is guessed from the rest of the book, so check a compound that's broken there.
-- A run finds a word that the original breaks with a hyphen, but not a phrase that has one. To mark such a word, pick a piece of it, and add the whole with F. A word that's pasted with a ligature such as *ﬁ*, or with a footnote's number attached, counts as another form.
+- Digits after three or more letters of the original are taken for a footnote's number. The pieces of a word that a hyphen breaks count as words too. Both may give a run a stop too many.
 - Paragraphs are paired by length, so paste the same stretch of both texts.
 - It holds one book at a time, in the browser's 5 MB or so. A novel of 100,000 words took about a second to open. Texts that don't fit can't replace a book that's saved. A first book that doesn't fit can be used, but after a reload its corrections only come back with exactly the same texts.
 

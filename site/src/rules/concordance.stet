@@ -11,19 +11,18 @@ pub type Concordance { positions: Map<Text, List<Size>> }
 pub fn Concordance.of(original: Prose) -> Concordance {
   var positions = Map<Text, List<Size>>()
   for position, token in original.tokens {
-    if token.is_word { positions.get_or_insert(token.form, []).push(position) }
-  }
-
-  for word in original.broken_words() {
-    positions.get_or_insert(word.form, []).push(word.span.from)
+    word = original.word_around(position)
+    if token.is_word { positions.get_or_insert(token.plain, []).push(position) }
+    if word.from == position and word.size() > 1 {
+      positions.get_or_insert(original.plain_form(word), []).push(position)
+    }
   }
 
   Concordance { positions }
 }
 
 pub fn Concordance.count(self, original: Prose, phrase: Str) -> Size {
-  @positions.get(tokens.form_of(phrase))?.size
-    else original.appearances(phrase, original.whole()).size
+  @positions.get(tokens.form_of(phrase))?.size else original.readings(phrase, original.whole()).size
 }
 
 // The words of the original that `was` may translate at `phrase`, likeliest first. A likely word is
@@ -35,7 +34,7 @@ pub fn Concordance.words_behind(self, book: Book, phrase: Span, was: Str) -> Lis
 
   var affinities = Map<Text, Int>(), scored = List<(Int, Span)>()
   for position in passage.original.from..passage.original.to {
-    form = book.original.tokens[position].form
+    form = book.original.tokens[position].plain
     places = @positions.get(form) else continue
     if not affinities.has(form) {
       affinities[form] = affinity(Set.of(places.map(at => book.pair_at(:original, at))), translated)

@@ -70,23 +70,22 @@ pub fn other_appearances(run: Run, original: Prose) -> List<Span> {
     }
   }
 
-  claim every word in original.broken_words() {
-    if run.forms.has(word.form) { is_visited(word.span, run.source, result) }
+  claim every form in run.forms {
+    every span in original.readings(form, original.whole()) { is_visited(span, run.source, result) }
   }
 
   // She's only stopped for the run's forms, never at the word that she marked, and never twice.
   claim every source in result {
     run.forms.any(form => original.spells(form, source))
-      or original.broken_words().any(word => word.span == source and run.forms.has(word.form))
+      or run.forms.any(form => original.readings(form, original.whole()).has(source))
   }
 
   claim every source in result { not source.overlaps(run.source) }
   claim every index in 1..result.size { result[index - 1].to <= result[index].from }
 
-  whole = run.forms.flat_map(form => original.appearances(form, original.whole()))
-  broken = original.broken_words().filter(word => run.forms.has(word.form))
-  appearances = whole + broken.map(word => word.span)
-  without_repeats(appearances.sorted_by(span => span.from), run.source)
+  exact = run.forms.flat_map(form => original.appearances(form, original.whole()))
+  typeset = run.forms.flat_map(form => original.readings(form, original.whole()))
+  without_repeats((exact + typeset).sorted_by(span => span.from), run.source)
 }
 
 pub spec fn is_visited(span: Span, marked: Span, sources: [Span]) -> Bool {

@@ -80,10 +80,15 @@ test "a run stops where the original breaks the word at a line's end, or with so
 }
 
 test "a run stops at a broken phrase, at a ligature and at a word with a footnote's number" {
-  (form, pasted) = each(("la resaca", "la re- saca"), ("fin", "ﬁn"), ("resaca", "resaca12"))
+  (form, pasted) = each(
+    ("la resaca", "la re- saca"),
+    ("fin", "ﬁn"),
+    ("resaca", "resaca12"),
+    ("resaca", "re-\n\nsaca"),
+  )
   original = Prose.parse("Uno, {pasted}.")
   run = Run { id: 1, source: Span.at(0), forms: [form], was: "tide", now: "undertow" }
-  expect other_appearances(run, original).map(span => original.quote(span)) == [pasted]
+  expect other_appearances(run, original).map(span => original.quote(span)) == [tokens.tidy(pasted)]
 }
 
 data Setting { has_ligature: Bool, is_broken: Bool, has_soft_hyphen: Bool, has_footnote: Bool }

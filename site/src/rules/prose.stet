@@ -42,6 +42,7 @@ pub fn Prose.mend_last_word(edit self, tail: Str) {
   edit word = @tokens[@tokens.size - 1]
   word.text.add(tail)
   word.form = tokens.form_of(word.text)
+  word.plain = tokens.plain_of(word.form)
 }
 
 pub fn Prose.remove_space_before(edit self, position: Size) {
@@ -147,28 +148,65 @@ pub fn Prose.appearances(self, phrase: Str, within: Span) -> List<Span> {
   found
 }
 
-// `form` is that of the pieces run together.
-pub data BrokenWord { span: Span, form: Text } where span.from < span.to
+// Where a reader would see a word or a phrase, however it was typeset. A phrase is within one
+// paragraph, but a word may be broken by the blank line between two pages.
+pub fn Prose.readings(self, phrase: Str, within: Span) -> List<Span> {
+  claim every span in result { not span.is_empty() }
 
-// An original that's copied from a PDF or an e-book has words that are in pieces, at the end of a
-// line or at each soft hyphen. The pieces still count as words too, in case the hyphen is meant.
-pub fn Prose.broken_words(self) -> List<BrokenWord> {
-  var found = List<BrokenWord>()
-  for at in 1..Int(@tokens.size) - 1 {
-    if not @breaks_word(at) { continue }
-    if edit found.last() is some(word) and word.span.to == at {
-      word.span.to = at + 2
-      word.form.add(@tokens[at + 1].form)
-    } else {
-      form = @tokens[at - 1].form + @tokens[at + 1].form
-      found.push(BrokenWord { span: Span { from: at - 1, to: at + 2 }, form })
-    }
+  wanted = tokens.tokenize(phrase).map(token => token.plain)
+  first = wanted.first() else return []
+
+  var found = List<Span>()
+  for from in within.from..within.to {
+    if not first.starts_with(@tokens[from].plain) { continue }
+    span = Span { from, to: @end_of_reading(wanted, from) else continue }
+    is_together = wanted.size == 1 or @paragraph_around(from).covers(span)
+    if is_together and within.covers(span) { found.push(span) }
   }
 
   found
 }
 
-fn Prose.breaks_word(self, at: Size) -> Bool {
+// The pieces of a broken word still count as words too, in case the hyphen is meant.
+fn Prose.end_of_reading(self, wanted: [Text], from: Size) -> Size? {
+  claim if result is some(to) { to >= from + wanted.size }
+
+  var at = from
+  for plain in wanted {
+    if (try @tokens.get(at)).plain == plain {
+      at += 1
+    } else {
+      word = @word_around(at)
+      if word.from != at or @plain_form(word) != plain { return none }
+      at = word.to
+    }
+  }
+
+  at
+}
+
+// An original that's copied from a PDF or an e-book has words that are in pieces, at the end of a
+// line or at each soft hyphen. This has all the pieces.
+pub fn Prose.word_around(self, position: Size) -> Span {
+  var from = position, to = position + 1
+  while @breaks_word(Int(from) - 1) { from -= 2 }
+  while @breaks_word(to) { to += 2 }
+  Span { from, to }
+}
+
+// A phrase as she would type it to look for it.
+pub fn Prose.plain_form(self, span: Span) -> Text {
+  var plain = ""
+  for at in span.from..span.to {
+    if at > span.from and @tokens[at].follows_space and not @breaks_word(at - 1) { plain.add(" ") }
+    if not @breaks_word(at) { plain.add(@tokens[at].plain) }
+  }
+
+  tokens.plain_of(plain)
+}
+
+fn Prose.breaks_word(self, at: Int) -> Bool {
+  if at < 1 or at + 1 >= @tokens.size { return false }
   hyphen = @tokens[at]
   if hyphen.follows_space or not hyphen.is_hyphen() { return false }
   tail = @tokens[at + 1]

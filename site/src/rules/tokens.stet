@@ -2,8 +2,8 @@
 import unicode
 
 // `form` is what's compared when looking for a word's other appearances. It ignores case and keeps
-// accents, since "si" and "sí" are different words.
-pub data Token { text: Text, form: Text, is_word: Bool, follows_space: Bool }
+// accents, since "si" and "sí" are different words. `plain` also ignores how the word was typeset.
+pub data Token { text: Text, form: Text, plain: Text, is_word: Bool, follows_space: Bool }
 
 // A soft hyphen marks where a word may be broken, and is only seen at the end of a line.
 pub fn Token.is_soft_hyphen(self) -> Bool { @text == "\u{ad}" }
@@ -19,6 +19,14 @@ fn continues_word(c: Char) -> Bool { unicode.is_word_char(c) and not stands_alon
 
 pub fn form_of(text: Str) -> Text { unicode.lower(unicode.nfc(text)).replace("’", "'") }
 
+// A form without its ligatures, or the number of a footnote. A code such as "B12" keeps its number.
+pub fn plain_of(form: Str) -> Text {
+  (word, _) = unicode.split_suffix_where(form, c => c.is_digit())
+  bare = if word.size < form.size and word.char_count() >= 3 { word } else { form }
+  (_, from_ligature) = unicode.split_prefix_where(bare, c => c is not 'ﬀ'..='ﬆ')
+  if from_ligature.is_empty() { bare } else { unicode.nfkc(bare) }
+}
+
 pub fn tokenize(text: Str) -> List<Token> {
   var found = List<Token>()
   for chunk in unicode.words(text) {
@@ -26,7 +34,8 @@ pub fn tokenize(text: Str) -> List<Token> {
     while not rest.is_empty() {
       (piece, after) = cut_token(rest)
       is_word = piece.char_list().all(unicode.is_word_char)
-      found.push(Token { text: piece, form: form_of(piece), is_word, follows_space })
+      form = form_of(piece)
+      found.push(Token { text: piece, form, plain: plain_of(form), is_word, follows_space })
       (rest, follows_space) = (after, false)
     }
   }
@@ -66,6 +75,7 @@ pub fn tidy(text: Str) -> Text { unicode.words(text).join(" ") }
 expect tokenize("—¿Qué?  l’île").map(it => it.text) == ["—", "¿", "Qué", "?", "l", "’", "île"]
 expect tokenize("引き波 Ola").map(it => it.form) == ["引", "き", "波", "ola"]
 expect form_of("SI\u{301}") == "sí"
+expect tokenize("Oﬃce3 B12 1984").map(it => it.plain) == ["office", "b12", "1984"]
 
 test "tokens lose nothing but extra spaces" (text: Text) {
   expect text_of(tokenize(text)) == tidy(text)
