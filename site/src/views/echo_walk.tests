@@ -76,3 +76,10 @@ test "each decision is penciled on the proofs in its own way" {
   expect tab.texts(css("#line-7 .ink-queried, #line-7 .margin")) == ["tide", "query"]
   expect tab.texts(css(".ink-kept")) == ["hangover"]
 }
+
+test "a short word can be marked, though many longer ones have its letters" {
+  tab = open_tab("/")
+  correct(tab, "12 at the hour", "by the hour")
+  keys(tab, "ctrl+e a enter")
+  expect tab.texts(css(".walk h3 .authors")) == ["a"]
+}

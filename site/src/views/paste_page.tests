@@ -39,6 +39,17 @@ test "a run stops at a word that her original breaks at the end of a line" {
   expect tab.texts(css(".summary")) == ["That’s the end of the run: 1 queried."]
 }
 
+test "a word that her original breaks can be marked whole" {
+  tab = open_tab("/")
+  paste_in(tab, "Die A\u{ad}sche war aus.\nDoch die Asche blieb.", english)
+  correct(tab, "5 glo", "ash")
+  keys(tab, "ctrl+e")
+  write(tab, "asche")
+  expect tab.texts(css("[role=option] small")) == ["1 elsewhere"]
+  keys(tab, "enter")
+  expect tab.texts(css(".quoted.authors mark")) == ["Asche"]
+}
+
 test "texts that can't be used are explained, and are still there when she comes back" {
   tab = open_tab("/")
   paste_in(tab, "", english)
