@@ -52,6 +52,16 @@ pub fn Concordance.words_behind(self, book: Book, phrase: Span, was: Str) -> Lis
   scored.sorted_by(((score, _)) => -score).map(((_, span)) => span)
 }
 
+const most_offered = 7
+
+// The words to mark, once she has typed some letters. Several words are offered as one expression.
+pub fn words_offered(book: Book, phrase: Span, likely: [Span], typed: Str) -> List<Span> {
+  exact = book.original.appearances(typed, book.passage_at(:proof, phrase.from).original)
+  matching = exact.filter(span => span.size() > 1)
+    + likely.filter(span => text_search.contains(book.original.quote(span), typed.trim()))
+  matching[..min(matching.size, most_offered)]
+}
+
 // How much the pairs that have two words say for their going together. They always share the pair
 // in hand, so that says nothing. A word gets a little just for recurring, since only then can it
 // echo.

@@ -23,3 +23,16 @@ test "a word that a hyphen breaks is counted, and suggested as a form" {
   expect Concordance.of(original).count(original, "resaca") == 2
   expect Concordance.of(original).relatives(["resaca"]) == ["resacas"]
 }
+
+test "any word of a passage is offered first once she has typed it, however it was set" {
+  gap = each("", "\u{ad}", "- ")
+  for paragraph in story.original.lines().filter(line => not line.is_empty()) {
+    book = book_of(paragraph.replace("sa", "s{gap}a"), "[1]\nNothing like it.")
+    likely = Concordance.of(book.original.value).words_behind(book, Span.at(1), "like")
+    for word in tokens.tokenize(paragraph).filter(token => token.is_word) {
+      first = words_offered(book, Span.at(1), likely, word.text).first()
+      expect first.map(span => tokens.form_of(book.original.quote(span)))
+        == word.form.replace("sa", "s{gap}a")
+    }
+  }
+}

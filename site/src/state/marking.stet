@@ -1,6 +1,6 @@
 // The step at which she marks the author's word behind a change.
-import text_search
 import widgets/combobox
+import ../rules/concordance
 import ../rules/echoes { Swap }
 import ../rules/entries { Entry }
 import ../rules/span { Span }
@@ -18,17 +18,11 @@ live likely_words = match @change {
   none => List<Span>()
 }
 
-// Typing several words offers them as one expression.
-live exact = match @change {
-  some(change) =>
-    job.original.appearances(@typed, job.book.passage_at(:proof, change.phrase.from).original)
+pub live offered = match @change {
+  some(change) => concordance.words_offered(job.book, change.phrase, @likely_words, @typed)
   none => List<Span>()
 }
 
-live matching = @exact.filter(span => span.size() > 1)
-  + @likely_words.filter(span => text_search.contains(job.original.quote(span), @typed.trim()))
-
-pub live offered: List<Span> = @matching[..min(@matching.size, 7)]
 pub live choices = combobox.choices(@offered, mode: :always_open, on.pick: mark(value))
 pub live word: Span? = @offered.get(@choices.active else 0)
 
