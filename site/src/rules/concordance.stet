@@ -34,19 +34,16 @@ pub fn Concordance.words_behind(self, book: Book, phrase: Span, was: Str) -> Lis
 
   var affinities = Map<Text, Int>(), scored = List<(Int, Span)>()
   for position in passage.original.from..passage.original.to {
-    form = book.original.tokens[position].plain
+    word = book.original.word_around(position)
+    if word.from < position { continue }
+    form = book.original.plain_form(word)
     places = @positions.get(form) else continue
     if not affinities.has(form) {
       affinities[form] = affinity(Set.of(places.map(at => book.pair_at(:original, at))), translated)
     }
 
     shortness = max(0, 4 - form.char_count())
-    scored.push(
-      (
-        affinities[form] - 2 * passage.distance(Span.at(position), phrase) - 15 * shortness,
-        Span.at(position),
-      )
-    )
+    scored.push((affinities[form] - 2 * passage.distance(word, phrase) - 15 * shortness, word))
   }
 
   scored.sorted_by(((score, _)) => -score).map(((_, span)) => span)
@@ -54,11 +51,17 @@ pub fn Concordance.words_behind(self, book: Book, phrase: Span, was: Str) -> Lis
 
 const most_offered = 7
 
-// The words to mark, once she has typed some letters. Several words are offered as one expression.
+// The words to mark, once she has typed some letters. A word or an expression that she has typed in
+// full comes first, or a short one might never be among the few that are offered.
 pub fn words_offered(book: Book, phrase: Span, likely: [Span], typed: Str) -> List<Span> {
-  exact = book.original.appearances(typed, book.passage_at(:proof, phrase.from).original)
-  matching = exact.filter(span => span.size() > 1)
-    + likely.filter(span => text_search.contains(book.original.quote(span), typed.trim()))
+  passage = book.passage_at(:proof, phrase.from)
+  exact = book.original.readings(typed, passage.original).sorted_by(span => {
+    is_piece = not span.covers(book.original.word_around(span.from))
+    (is_piece, passage.distance(span, phrase))
+  })
+
+  alike = likely.filter(span => text_search.contains(book.original.plain_form(span), typed.trim()))
+  matching = exact + alike.filter(span => not exact.has(span))
   matching[..min(matching.size, most_offered)]
 }
 

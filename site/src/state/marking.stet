@@ -4,7 +4,6 @@ import ../rules/concordance
 import ../rules/echoes { Swap }
 import ../rules/entries { Entry }
 import ../rules/span { Span }
-import ../rules/tokens
 import ./job
 import ./walk
 
@@ -50,6 +49,6 @@ pub fn cancel() { @change = none }
 
 fn mark(source: Span) {
   swap = (@change.take() else return).swap
-  form = tokens.form_of(job.original.quote(source))
+  form = job.original.plain_form(source)
   walk.open(job.change(work => work.ledger.start_run(source, form, swap.was, swap.now)))
 }

@@ -26,7 +26,7 @@ pub view WordPicker(change: Change) {
     view row(span) {
       <span><InContext around={context(job.original.value, span, reach: 2)}/></span>
       <small class="end">
-        " {job.concordance.count(job.original.value, job.original.quote(span)) - 1} elsewhere"
+        " {job.concordance.count(job.original.value, job.original.plain_form(span)) - 1} elsewhere"
       </small>
     }
   </combobox.Listbox>

@@ -32,7 +32,8 @@ test "a run stops at a word that her original breaks at the end of a line" {
   correct(tab, "5 glo", "ash")
   keys(tab, "ctrl+e")
   write(tab, "asche")
-  expect tab.texts(role(:option)) == ["Die Asche war aus 1 elsewhere"]
+  expect tab.texts(role(:option))
+    == ["Die Asche war aus 1 elsewhere", "Doch die A- sche 1 elsewhere"]
   keys(tab, "enter")
   expect tab.texts(css(".quoted.authors mark")) == ["A- sche"]
   keys(tab, "q")
@@ -45,7 +46,7 @@ test "a word that her original breaks can be marked whole" {
   correct(tab, "5 glo", "ash")
   keys(tab, "ctrl+e")
   write(tab, "asche")
-  expect tab.texts(css("[role=option] small")) == ["1 elsewhere"]
+  expect tab.texts(css("[role=option] small")) == ["1 elsewhere", "1 elsewhere"]
   keys(tab, "enter")
   expect tab.texts(css(".quoted.authors mark")) == ["Asche"]
 }
