@@ -9,6 +9,10 @@ test "blank lines separate paragraphs, and without any each line is one" {
   expect paragraphs_of(" \n").is_empty()
 }
 
+test "a blank line below a title doesn't make one paragraph of all the rest" {
+  expect paragraphs_of("Uno\n\nLa ola.\nOtra ola.") == ["Uno", "La ola.", "Otra ola."]
+}
+
 test "a word appears whatever its case, but not inside another or with another accent" {
   prose = Prose.parse("Sí, si la ola. Sola, ¡OLA! l’ola")
   expect prose.appearances("ola", prose.whole()).map(span => span.from) == [4, 9, 13]
