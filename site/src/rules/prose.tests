@@ -13,6 +13,29 @@ test "a blank line below a title doesn't make one paragraph of all the rest" {
   expect paragraphs_of("Uno\n\nLa ola.\nOtra ola.") == ["Uno", "La ola.", "Otra ola."]
 }
 
+type Paragraph = heading | speech | narration
+type Layout = wrapped | spaced | line_each
+
+test "the paragraphs are found in each usual layout" (kinds: List<Paragraph>, layout: Layout) {
+  var pasted = "", expected = List<Text>()
+  for kind in kinds {
+    text = match kind {
+      :heading => "Capítulo uno"
+      :speech => "—¿Vienes?"
+      :narration => "La ola avisa, pero\nla resaca no.\nLo decía del\nmar."
+    }
+
+    expected.push(tokens.tidy(text))
+    pasted.add(match layout {
+      :wrapped => "{text}\n\n"
+      :spaced => "{tokens.tidy(text)}\n\n"
+      :line_each => if kind == :heading { "\n{text}\n\n" } else { "{tokens.tidy(text)}\n" }
+    })
+  }
+
+  expect paragraphs_of(pasted) == expected
+}
+
 test "a word appears whatever its case, but not inside another or with another accent" {
   prose = Prose.parse("Sí, si la ola. Sola, ¡OLA! l’ola")
   expect prose.appearances("ola", prose.whole()).map(span => span.from) == [4, 9, 13]
