@@ -68,6 +68,7 @@ The proofs are about the code in site/src/rules, and about the calls that return
 - "May add a line" is an estimate, from Times's widths and the fuller lines of your proofs.
 - Whether a hyphen at the end of a line is yours or the typesetter's is guessed from the rest of the book, so check a compound that's broken there.
 - Digits after three or more letters of the original are taken for a footnote's number. The pieces of a word that a hyphen breaks count as words too. Both may give a run a stop too many.
+- The original is taken to have a paragraph on each line if it has no blank lines, or if most of its lines end a sentence.
 - Paragraphs are paired by length, so paste the same stretch of both texts.
 - It holds one book at a time, in the browser's 5 MB or so. A novel of 100,000 words took about a second to open. Texts that don't fit can't replace a book that's saved. A first book that doesn't fit can be used, but after a reload its corrections only come back with exactly the same texts.
 

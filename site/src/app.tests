@@ -66,6 +66,15 @@ test "work that an earlier version saved is read, and points to the same words" 
   expect tab.texts(css(".runs small")) == ["1 changed, 1 kept, 3 undecided"]
 }
 
+test "a saved pairing that counted other paragraphs gives way to a guess, and the work is kept" {
+  tab = open_tab("/")
+  pairing = `"pairing":{"cuts":[{},{"original":1,"proof":14,"is_pinned":true}]},`
+  tab.store(:unsent, "work", saved_work.replace(`"ledger"`, pairing + `"ledger"`))
+  expect entered(tab).size == 2
+  keys(tab, "f3")
+  expect tab.is_visible("13 pairs, 1 worth a look")
+}
+
 test "every screen fits a narrow window" {
   tab = open_tab("/")
   tab.resize(390, 800)

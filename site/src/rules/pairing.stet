@@ -36,6 +36,10 @@ pub fn Pairing.guess(lengths: Lengths) -> Pairing {
 
 pub fn Pairing.end(self) -> Cut { @cuts[@cuts.size - 1] }
 
+pub fn Pairing.fits(self, lengths: Lengths) -> Bool {
+  @end().original == lengths.original.size and @end().proof == lengths.proof.size
+}
+
 fn Pairing.guess_up_to(edit self, goal: Cut, lengths: Lengths) {
   require @end().is_within(goal)
   claim @end().is_at(goal)

@@ -11,20 +11,29 @@ pub type Prose { pub readonly tokens: List<Token> = [], pub readonly paragraphs:
 
 pub fn Prose.new() -> Prose { Prose {} }
 
-// Paragraphs are separated by blank lines. A text that has none has a paragraph on each line.
+// Paragraphs are separated by blank lines, or else there's one on each line.
 pub fn Prose.parse(pasted: Str) -> Prose {
   lines = unicode.trim(pasted).lines().map(line => tokens.tokenize(line))
-  has_blank_lines = lines.any(line => line.is_empty())
+  is_line_each = has_paragraph_on_each(lines)
 
   var prose = Prose {}
   for index, line in lines {
-    prose.add(
-      line,
-      starts_paragraph: index == 0 or not has_blank_lines or lines[index - 1].is_empty(),
-    )
+    prose.add(line, starts_paragraph: index == 0 or is_line_each or lines[index - 1].is_empty())
   }
 
   prose
+}
+
+// Such a text may still have blank lines, around its headings. But its lines end with their
+// sentences, which those of a wrapped paragraph seldom do.
+fn has_paragraph_on_each(lines: [List<Token>]) -> Bool {
+  var ended = 0, run_on = 0
+  for index in 1..lines.size {
+    if lines[index - 1].is_empty() or lines[index].is_empty() { continue }
+    if ends_sentence(lines[index - 1]) { ended += 1 } else { run_on += 1 }
+  }
+
+  ended > run_on or lines.all(line => not line.is_empty())
 }
 
 pub fn Prose.add(edit self, more: [Token], starts_paragraph: Bool = false) {

@@ -33,6 +33,11 @@ test "the paragraphs are found in each usual layout" (kinds: List<Paragraph>, la
     })
   }
 
+  // With no blank line at all, each line is a paragraph, and the pairing joins them up.
+  if layout == :wrapped and kinds.size == 1 {
+    expected = pasted.trim().lines().map(line => "{line}")
+  }
+
   expect paragraphs_of(pasted) == expected
 }
 

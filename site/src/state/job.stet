@@ -51,7 +51,12 @@ pub live stranded = if @saved_work.value.fingerprint == @edition.fingerprint {
   entries_of(@saved_work.value.ledger).size
 }
 
-pub live pairing = @work.pairing else @guessed_pairing
+// Another version of the page may have counted the paragraphs differently.
+pub live pairing = match @work.pairing {
+  some(repaired) if repaired.fits(@lengths) => repaired
+  else => @guessed_pairing
+}
+
 pub live book = Book { original: @original, proofs: @proofs, pairing: @pairing }
 pub live ledger = @work.ledger
 pub live entries = entries_of(@ledger)
