@@ -99,3 +99,10 @@ test "stretching a phrase carries its wording along" {
   draft.stretch(text, :drop_first)
   expect (text.quote(draft.span), draft.wording) == ("a tide,", "an undertow,")
 }
+
+test "stretching the middle of a word keeps both of its ends" {
+  text = Prose.parse("It was O’Brien’s boat.")
+  var draft = Draft { span: Span.at(4), wording: "Bryan" }
+  draft.stretch(text, :take_next)
+  expect (text.quote(draft.span), draft.wording) == ("O’Brien’s", "O’Bryan’s")
+}

@@ -30,6 +30,11 @@ test "a plain keyboard finds accents and curly quotes" {
   expect found("\"hi") == ["“high"]
 }
 
+test "letters after a soft hyphen find the whole word" {
+  text = Prose.parse("How un\u{ad}con\u{ad}vincing it was.")
+  expect phrases(text, "con", text.whole()) == [Span { from: 1, to: 6 }]
+}
+
 test "a phrase grows and shrinks by words, within its paragraph" {
   expect after_stretch("on the", :take_next) == "on the Café’s"
   expect after_stretch("wall", :take_previous) == "Café’s wall"
