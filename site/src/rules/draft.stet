@@ -106,3 +106,18 @@ test "stretching the middle of a word keeps both of its ends" {
   draft.stretch(text, :take_next)
   expect (text.quote(draft.span), draft.wording) == ("O’Brien’s", "O’Bryan’s")
 }
+
+test "any stretch takes in whole words, and adds no change of its own" (
+  start: u8,
+  steps: List<Stretch>,
+) {
+  text = Prose.parse("O’Brien’s un\u{ad}con\u{ad}vincing café l’île")
+  span = Span.at(start % text.tokens.size)
+  var draft = Draft { span, wording: text.quote(span) }
+  for how in steps + [Stretch.take_next, Stretch.take_previous] {
+    draft.stretch(text, how)
+    expect draft.wording == text.quote(draft.span)
+  }
+
+  expect " {text.quote(text.whole())} ".contains(" {draft.wording} ")
+}
