@@ -77,8 +77,11 @@ pub fn Draft.stretch(edit self, text: Prose, how: Stretch) {
   span = finding.stretched(text, @span, how)
   (before, after) = (text.quote(@span), text.quote(span))
   @wording = match how {
-    :take_next => "{@wording}{after[before.size..]}"
-    :take_previous => "{after[..after.size - before.size]}{@wording}"
+    // Either may grow both ends, if the phrase was the middle of a word.
+    :take_next | :take_previous => {
+      onward = text.quote(Span { from: @span.from, to: span.to })
+      "{after[..after.size - onward.size]}{@wording}{onward[before.size..]}"
+    }
     :drop_last => "{@wording.strip_suffix(before[after.size..]) else return}"
     :drop_first => "{@wording.strip_prefix(before[..before.size - after.size]) else return}"
   }

@@ -67,16 +67,16 @@ fn match_from(text: Prose, from: Size, wanted: Str) -> (Span, Int)? {
   none
 }
 
-// Whether the gap before this token is inside a word such as "haven’t".
+// Whether the gap before this token is inside a word such as "haven’t", or one with soft hyphens.
 fn is_inside_word(text: Prose, position: Size) -> Bool {
-  is_inner_apostrophe(text, position) or is_inner_apostrophe(text, Int(position) - 1)
+  is_inner_mark(text, position) or is_inner_mark(text, Int(position) - 1)
 }
 
-fn is_inner_apostrophe(text: Prose, position: Int) -> Bool {
+fn is_inner_mark(text: Prose, position: Int) -> Bool {
   if position < 1 or position + 1 >= text.tokens.size { return false }
   [before, mark, after] = text.tokens[position - 1..position + 2] else return false
   is_closed_up = not mark.follows_space and not after.follows_space
-  mark.form == "'" and before.is_word and after.is_word and is_closed_up
+  (mark.form == "'" or mark.is_soft_hyphen()) and before.is_word and after.is_word and is_closed_up
 }
 
 pub fn whole_words(text: Prose, span: Span) -> Span {
