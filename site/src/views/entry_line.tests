@@ -32,6 +32,20 @@ test "a search with no number stays on the page, and one that finds nothing says
   expect notice(tab) == "There’s no page 99. The proofs run from 11 to 13."
 }
 
+test "Page Down looks for the same letters on the next page, even while some are offered" {
+  tab = open_tab("/")
+  write(tab, "11 tide")
+  keys(tab, "pagedown")
+  expect tab.texts(css(".folio")) == ["12"]
+}
+
+test "a number that she's looking for isn't taken for a page when she turns one" {
+  tab = open_tab("/")
+  write(tab, "11 13")
+  keys(tab, "pagedown")
+  expect notice(tab) == "Page 12 has no “13”."
+}
+
 test "a word that's broken over two pages is found from either" {
   tab = open_tab("/")
   pick(tab, each("12 unconv", "13 vincing"))

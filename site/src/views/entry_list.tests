@@ -55,3 +55,10 @@ test "undo in one tab doesn't erase what was entered in another" {
   keys(first, "ctrl+z")
   expect entered(first) == ["11 | 11 | hat | cap", "12 | 3 | pateince | patience"]
 }
+
+test "the palette has the list's commands while she's in the list" {
+  tab = three_entries()
+  keys(tab, "down down ctrl+k")
+  pick(tab, "remove")
+  expect entered(tab) == listed[..2]
+}

@@ -90,3 +90,12 @@ test "a correction that she enters by hand is her own, even if a run had already
   press_button(tab, "Undo the run for resaca")
   expect entered(tab) == ["11 | 5 | tide | undertow", "11 | 8 | tide | undertow"]
 }
+
+test "following an echo leads to its run, even while she's marking another word" {
+  tab = open_tab("/")
+  follow_the_tide(tab)
+  keys(tab, "c escape ctrl+e")
+  tab_to(tab, css("#entries"))
+  keys(tab, "down ctrl+e")
+  expect tab.texts(css(".progress")) == ["Passage 1 of 5, changed"]
+}
