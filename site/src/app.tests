@@ -118,6 +118,35 @@ test "at each step, Tab reaches every control that has no key of its own" {
   expect reached.size == count
 }
 
+test "at each step, F1 lists every key that's along the foot of the window" {
+  set_time_limit(120s)
+  tab = open_tab("/")
+  tab.store(:unsent, "work", saved_work)
+  keys(
+    tab,
+    each(
+      "t",
+      "t enter",
+      "down",
+      "down ctrl+e",
+      "down ctrl+e enter",
+      "down ctrl+e enter e",
+      "down ctrl+e enter f",
+      "ctrl+o",
+      "f3",
+    ),
+  )
+
+  hints = List.filled_by(
+    tab.count(css(".key-bar > button")),
+    index => tab.attribute(css(".key-bar > button:nth-of-type({index + 1})"), "aria-label"),
+  )
+  keys(tab, "f1")
+  listed = tab.texts(css("dialog dt"))
+  expect hints.size > 0
+  expect hints.filter(hint => not listed.any(label => label == hint)) == []
+}
+
 const any_key = "enter enter enter escape up down left right shift+up shift+down pagedown t h e o c k q n p u x ctrl+e ctrl+e ctrl+i ctrl+g ctrl+z ctrl+shift+z f2 f2 f3 f4"
 
 test "whatever keys she presses, the page carries on and something has the focus" {
