@@ -51,7 +51,8 @@ pub fn set_search(typed: Str) {
 // Any letters that she has typed are looked for on the new page.
 pub fn turn_to(page: Int) {
   @turned_to = page
-  set_search(copy @search.letters)
+  looks_like_page = Search.read(@search.letters).page is not none
+  set_search(if looks_like_page { "{page} {@search.letters}" } else { copy @search.letters })
 }
 
 // Picking the very words of an earlier correction opens that, and doesn't begin a rival.

@@ -5,6 +5,7 @@ import ../rules/entries { Entry }
 import ./form
 import ./job
 import ./merging
+import ./screen
 
 var selected_mark: Int? = none
 var has_focus = false
@@ -18,6 +19,11 @@ pub live selected: Entry? = @position.map(index => copy job.entries[index])
 pub fn set_focus(has_focus: Bool) {
   @has_focus = has_focus
   if has_focus and @selected is none { select_at(0) }
+}
+
+// The help and the palette only borrow the focus, and have to offer the list's commands.
+pub fn lose_focus() {
+  if screen.overlay is none { @has_focus = false }
 }
 
 pub fn select(mark: Int) { @selected_mark = mark }

@@ -27,6 +27,7 @@ pub live word: Span? = @offered.get(@choices.active else 0)
 
 // An entry that came from a run leads back to that run.
 pub fn follow(entry: Entry) {
+  cancel()
   if entry.marks[0].echo is some(echo) and job.ledger.run(echo.run) is not none {
     return walk.open_at(echo.run, entry.marks[0])
   }

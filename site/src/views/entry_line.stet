@@ -34,7 +34,10 @@ pub view PickingField(
       aria-activedescendant={list.active_id}
       value={typed}
       on.input={on.input(value)}
-      on.keydown={if not (list.is_showing and list.press(event)) { commands.press_in_field(event) }}
+      on.keydown={
+        is_for_list = list.is_showing and event.key is not "PageUp" | "PageDown"
+        if not (is_for_list and list.press(event)) { commands.press_in_field(event) }
+      }
     />
   </div>
 }

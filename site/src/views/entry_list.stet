@@ -43,7 +43,7 @@ pub view EntryList() {
     cards={false}
     tabindex="0"
     on.focus={listing.set_focus(true)}
-    on.blur={listing.set_focus(false)}
+    on.blur={listing.lose_focus()}
   >
     view row(index, row) {
       <data_table.TableRow

@@ -62,3 +62,13 @@ test "the palette has the list's commands while she's in the list" {
   pick(tab, "remove")
   expect entered(tab) == listed[..2]
 }
+
+test "the list gives up its keys when the palette takes her out of it" {
+  set_time_limit(120s)
+  tab = three_entries()
+  keys(tab, "down ctrl+k")
+  (command, way_back) = each(("back to the form", ""), ("reword", "escape"), ("pairings", "escape"))
+  pick(tab, command)
+  keys(tab, "{way_back} x")
+  expect entered(tab) == listed and tab.value(css(":focus")) == "x"
+}

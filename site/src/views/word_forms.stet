@@ -29,7 +29,8 @@ pub view WordForms(run: Run) {
     class="forms"
     on.keydown={
       if event.key == "Escape" { Window.focus("walk") }
-      if not (event.ctrl or event.meta) { event.stop_propagation() }
+      is_function_key = event.key.starts_with("F") and event.key.size > 1
+      if not (event.ctrl or event.meta or is_function_key) { event.stop_propagation() }
     }
   >
     <MultiSelect
