@@ -90,13 +90,16 @@ pub fn retrace(is_undo: Bool) -> Bool {
 // What she would lose by going over to this edition, in sentences.
 pub fn losses(edition: Edition) -> List<Text> {
   if @stranded > 0 and @saved_work.value.fingerprint != edition.fingerprint {
-    return ["{@stranded.with_noun("entry that’s", "entries that are")} saved for other texts will be removed."]
+    return [
+      "{@stranded.with_noun("entry that’s", "entries that are")} saved for other texts will be removed.",
+    ]
   }
 
   @work.losses(@work.carried(@edition, edition))
 }
 
-// It returns false, and changes nothing, if a book that's saved would give way to one that can't be.
+// It returns false, and changes nothing, if a book that's saved would give way to one that can't
+// be.
 pub fn replace_texts(texts: Texts, edition: Edition) -> Bool {
   (old_texts, old_work) = (copy @texts, copy @saved_work.value)
   was_saved = not @is_sample and Storage.get(:unsent, "texts") == json.encode(old_texts)

@@ -44,7 +44,10 @@ pub action adopt(take texts: Texts) {
   }
 
   var losses = job.losses(edition)
-  if form.is_wording { losses.push("The wording that you haven’t entered will be lost.") }
+  if form.is_wording {
+    losses.push("The wording that you haven’t entered will be lost.")
+  }
+
   if texts == job.sample {
     losses.push("Your own texts will be removed from this browser.")
   }
@@ -61,7 +64,8 @@ pub action adopt(take texts: Texts) {
   }
 
   if not job.replace_texts(texts, edition) {
-    @problem = "This browser has no room for these texts, so your book and corrections are as they were."
+    @problem =
+      "This browser has no room for these texts, so your book and corrections are as they were."
     return
   }
 
