@@ -7,6 +7,13 @@ It's a web page with no server, written in Stet, whose pages are experimental. I
     stet run    # serves it at http://127.0.0.1:8080
     stet prove --thorough && stet test --thorough --scripts
 
+## Questions for the owner
+
+- **Should the sheet show where the proofs break a line?** The break is guessed away, so "white-/haired" can be quoted as "whitehaired", and "said—/and" is quoted with a space. If such a word is in a longer phrase, "should read" has that spelling too. Showing the break would be exact, but harder to read.
+- **Should words added while merging outlast the undoing of a run?** They go with the merged wording. The sheet could be held until she has reworded it instead.
+- **Should corrections between two distant changes to the proofs be kept?** They're dropped, and she's told how many but not which. Keeping them needs a full comparison of the texts.
+- **Should a phrase take both a correction and a query?** Picking corrected words opens their correction, so Ctrl+I turns it into the query.
+
 ## Using it
 
 It opens on *The Last Ferry*, an invented story in Spanish and English.
@@ -37,12 +44,12 @@ The proofs are about the code in site/src/rules, and about the calls that return
 - *Only tested:* cutting the original into words, ignoring case, and seeing through a hyphen's break, a ligature or a footnote's number. So is walking from one stop to the next.
 
 **Undoing a run of echoes leaves the other corrections alone.**
-- *Proved:* the run's own decisions go, and every other correction, query and run stays exactly as it was. A wording that was merged with an undone echo can't print. An echo that you reword on the form says what you typed, outlasts its run and its later decisions, and is no longer in any merge.
+- *Proved:* the run's own decisions go, and every other correction, query and run stays exactly as it was. A wording that was merged with an undone echo can't print. An echo that you reword on the form says what you typed, outlasts its run and its later decisions, and is no longer in any merge. One that you enter again unchanged outlasts its run too, unless you only opened it from the list.
 - *Checked as it runs:* a merge only names corrections that exist, and saved work never gives two corrections the same id.
 - *Only tested:* that the keys undo the right run.
 
 **Pasting the proofs again never moves a correction to other words.**
-- *Proved:* each correction that's kept has the same wording, and points to a phrase that reads as it did. Those on the lines before the first difference and after the last are kept, if they're still within one paragraph. No overlap is made or broken among them. If a correction or a query is dropped, there's a loss to tell you of.
+- *Proved:* each correction that's kept has the same wording, and points to a phrase that reads as it did. Those on the lines before the first difference and after the last are kept, if those lines break as they did and the phrase is still within one paragraph. No overlap is made or broken among them. If a correction or a query is dropped, there's a loss to tell you of.
 - *Only tested:* that it's the same place in the book, and not another that reads alike. So is keeping the corrections beside one mended slip, and that the page asks before it drops any.
 
 **Repairing a pairing loses no paragraph.**
@@ -51,7 +58,7 @@ The proofs are about the code in site/src/rules, and about the calls that return
 
 **Nothing needs a mouse.** This is only tested. The page's tests get to each control by keys alone, though they hand a file straight to the browser's chooser. One goes round each step with Tab, and fails if that misses a control which has no other key. After every event, they all test that no key means two things.
 
-**The rest is only tested too:** the search, what's offered at each stop, the warnings about lines, and saving.
+**The rest is only tested too:** the search, what's offered at each stop, the words that you can mark, the warnings about lines, saving, and asking before unsaved work is lost.
 
 ## What the brief left open
 
@@ -60,7 +67,7 @@ The proofs are about the code in site/src/rules, and about the calls that return
 - A passage keeps its decision when you add or remove a longer form, such as *la resaca*.
 - A wording that you're still typing, and texts that you've pasted but not yet used, aren't saved. The page asks before you leave them.
 - A query changes nothing, so it needs no merge. Queries are listed after the corrections.
-- A correction covers whole words or punctuation marks, within one paragraph. Blank lines aren't counted.
+- A correction covers whole words or punctuation marks, within one paragraph, though a run may offer just the *tide* of *tide’s*. Blank lines aren't counted.
 - If you paste the proofs again, corrections on the lines before the first difference and after the last are kept, and cite the new proofs. If you only mended one line, so are those on the rest of it. You're asked before any are dropped.
 
 ## Limits
@@ -69,6 +76,8 @@ The proofs are about the code in site/src/rules, and about the calls that return
 - Whether a hyphen at the end of a line is yours or the typesetter's is guessed from the rest of the book, so check a compound that's broken there.
 - Digits after three or more letters of the original are taken for a footnote's number. The pieces of a word that a hyphen breaks count as words too. Both may give a run a stop too many.
 - The original is taken to have a paragraph on each line if it has no blank lines, or if most of its lines end a sentence.
+- If you paste in a missed page whose whole first line is the same as the next page's, that line's corrections move to it.
+- Close any dialog before you print, or the browser prints the dialog.
 - Paragraphs are paired by length, so paste the same stretch of both texts.
 - It holds one book at a time, in the browser's 5 MB or so. A novel of 100,000 words took about a second to open. Texts that don't fit can't replace a book that's saved. A first book that doesn't fit can be used, but after a reload its corrections only come back with exactly the same texts.
 
