@@ -32,6 +32,13 @@ pub fn fill_in(tab: BrowserTab, label: Str, text: Str) {
   tab.paste(css(":focus"), text)
 }
 
+pub fn paste_in(tab: BrowserTab, original: Str, proofs: Str) {
+  keys(tab, "ctrl+o")
+  fill_in(tab, "The original", original)
+  fill_in(tab, "The proofs", proofs)
+  keys(tab, "ctrl+enter")
+}
+
 pub fn pick(tab: BrowserTab, search: Str) {
   write(tab, search)
   tab.press("enter")

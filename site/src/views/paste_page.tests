@@ -1,17 +1,10 @@
 import test_tabs { BrowserTab, becomes_true, css, open_tab, role }
-import ../keyboard { correct, entered, fill_in, keys, pick, press_button, write }
+import ../keyboard { correct, entered, fill_in, keys, paste_in, pick, press_button, write }
 
 with test_tabs
 
 const german = "Die Glut war aus.\n\nDoch die Glut blieb."
 const english = "[5]\n  The glow was gone.\n  Yet the heat stayed."
-
-fn paste_in(tab: BrowserTab, original: Str, proofs: Str) {
-  keys(tab, "ctrl+o")
-  fill_in(tab, "The original", original)
-  fill_in(tab, "The proofs", proofs)
-  keys(tab, "ctrl+enter")
-}
 
 test "her own book is pasted in, corrected and still there after a reload" {
   tab = open_tab("/")
