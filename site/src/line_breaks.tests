@@ -94,3 +94,23 @@ test "a run doesn't carry a break to another passage" {
   keys(tab, "c")
   expect entered(tab) == ["1 | 1–2 | lan-|tern | lan-|terns", "1 | 3 | lantern | lanterns"]
 }
+
+// The page saved these before it quoted breaks.
+const saved_texts = `{"title":"","original":"Uno.\n\nDos.","proofs":"[1]\nAt the rail stood a white-\n`
+  + `haired man who watched the morn-\ning tide.\n\nNothing at all, he said—\nand left with the tide."}`
+
+const saved_work = `{"fingerprint":3278060021,"ledger":{"marks":[`
+  + `{"id":1,"span":{"from":5,"to":7},"kind":"change","text":"whitehaired boy","is_reworded":false},`
+  + `{"id":2,"span":{"from":18,"to":22},"kind":"change","text":"said— and ran","is_reworded":false}],`
+  + `"merges":[],"runs":[],"next_id":3}}`
+
+test "work that was saved before opens on the same words, with the same wordings" {
+  tab = open_tab("/")
+  tab.store(:unsent, "texts", saved_texts)
+  tab.store(:unsent, "work", saved_work)
+  tab.reload()
+  expect entered(tab) == [
+    "1 | 1–2 | white-|haired man | whitehaired boy may save a line",
+    "1 | 4–5 | said—|and left | said— and ran",
+  ]
+}

@@ -21,7 +21,7 @@ fn typeset(pieces: [Piece]) -> (Text, List<SetWord>) {
       :tide => (" tide", "tide", place)
       :wave => (" wave", "wave", place)
       :after(_) => ("{gap}tide", "tide", end)
-      :harbor_across(_) => (" har-{gap}bor", "harbor", place)
+      :harbor_across(_) => (" har-{gap}bor", "har-|bor", place)
     }
 
     pasted.add(printed)
@@ -84,6 +84,8 @@ test "the sheet cites each phrase where it was set, whatever is corrected before
   printout = Printout.of(pasted_proofs.parse(pasted), ledger) else panic("no changes overlap")
   changes = spans.map(span => "\n{citation_of(words, span)} should read “much longer {span.from}”")
   queries = spans.map(span => "\nQuery on {citation_of(words, span)}: why {span.from}?")
+  has_break = changes.any(line => line.contains("har-|bor"))
+  note = "\nA bar (|) marks the end of a line in the proofs, and isn’t to be set."
   expect printout.plain_text("Sea")
-    == "Corrections to the proofs: Sea{(changes + queries).join("")}"
+    == "Corrections to the proofs: Sea{if has_break { note } else { "" }}{(changes + queries).join("")}"
 }
