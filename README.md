@@ -9,7 +9,6 @@ It's a web page with no server, written in Stet, whose pages are experimental. I
 
 ## Questions for the owner
 
-- **Should the sheet show where the proofs break a line?** The break is guessed away, so "white-/haired" can be quoted as "whitehaired", and "said—/and" is quoted with a space. If such a word is in a longer phrase, "should read" has that spelling too. Showing the break would be exact, but harder to read.
 - **Should words added while merging outlast the undoing of a run?** They go with the merged wording. The sheet could be held until she has reworded it instead.
 - **Should corrections between two distant changes to the proofs be kept?** They're dropped, and she's told how many but not which. Keeping them needs a full comparison of the texts.
 - **Should a phrase take both a correction and a query?** Picking corrected words opens their correction, so Ctrl+I turns it into the query.
@@ -33,6 +32,10 @@ The proofs are about the code in site/src/rules, and about the calls that return
 - *Proved:* each row of the sheet quotes its words of the proofs, and gives the page and line on which they begin and those on which they end, even if the last word is broken over two lines. No other correction affects that. Pages go up, and each one's lines count from 1.
 - *Checked whenever proofs are read:* the lines take up all of the text, in order.
 - *Only tested:* cutting what you pasted into pages, lines and words, and the note "2nd of 2 on the line".
+
+**A line's break is quoted as it's set.** Where a line inside a phrase ends in a hyphen or a dash with no space before it, the mark is kept, and a bar follows it: "white-|haired", "morn-|ing", "said—|and". Any other line's end is a space. Words that are put into a wording for you come the same way, and what you enter prints as it stands. A sheet that has such a bar says what it means. The search needs no bar, and a hyphen that ends a line may be typed or not. A run never carries a break to another passage.
+- *Proved:* Reads has each of the phrase's words in order, with the mark and the bar of each break that was noted when the proofs were read.
+- *Only tested:* noting those breaks, and all the rest of this rule. Drawn paragraphs with every kind of line end are quoted and searched, and compared with what was pasted.
 
 **Overlapping corrections have to be merged before printing.**
 - *Proved:* there's no sheet unless every two corrections that share a word have been merged. It's only held back while some overlap has no merged wording.
@@ -73,7 +76,7 @@ The proofs are about the code in site/src/rules, and about the calls that return
 ## Limits
 
 - "May add a line" is an estimate, from Times's widths and the fuller lines of your proofs.
-- Whether a hyphen at the end of a line is yours or the typesetter's is guessed from the rest of the book, so check a compound that's broken there.
+- For runs, and for the warnings about lines, whether a hyphen at the end of a line is yours or the typesetter's is guessed from the rest of the book. So read what's offered if a run began at a broken compound.
 - Digits after three or more letters of the original are taken for a footnote's number. The pieces of a word that a hyphen breaks count as words too. Both may give a run a stop too many.
 - The original is taken to have a paragraph on each line if it has no blank lines, or if most of its lines end a sentence.
 - If you paste in a missed page whose whole first line is the same as the next page's, that line's corrections move to it.

@@ -1,6 +1,6 @@
 // A phrase is quoted with a bar wherever a line ends in a hyphen or a dash that's closed up.
 import test_tabs { BrowserTab, css, open_tab }
-import ./keyboard { correct, entered, keys, paste_in, pick, rows, write }
+import ./keyboard { correct, entered, keys, notice, paste_in, pick, rows, write }
 
 with test_tabs
 
@@ -96,8 +96,9 @@ test "a run doesn't carry a break to another passage" {
 }
 
 // The page saved these before it quoted breaks.
-const saved_texts = `{"title":"","original":"Uno.\n\nDos.","proofs":"[1]\nAt the rail stood a white-\n`
-  + `haired man who watched the morn-\ning tide.\n\nNothing at all, he said—\nand left with the tide."}`
+const saved_texts =
+  `{"title":"","original":"Uno.\n\nDos.","proofs":"[1]\nAt the rail stood a white-\n`
+    + `haired man who watched the morn-\ning tide.\n\nNothing at all, he said—\nand left with the tide."}`
 
 const saved_work = `{"fingerprint":3278060021,"ledger":{"marks":[`
   + `{"id":1,"span":{"from":5,"to":7},"kind":"change","text":"whitehaired boy","is_reworded":false},`
@@ -113,4 +114,18 @@ test "work that was saved before opens on the same words, with the same wordings
     "1 | 1–2 | white-|haired man | whitehaired boy may save a line",
     "1 | 4–5 | said—|and left | said— and ran",
   ]
+}
+
+test "a run offers a broken word whole, and doesn't take its break alone for a change" {
+  tab = open_on(
+    "[1]\nThe tide rose.\n\nThe great black ti-\nde fell.\n\nThe under-\ntow won.",
+    original: "La resaca subió.\n\nLa gran negra resaca bajó.\n\nLa resaca ganó.",
+  )
+  correct(tab, "1 tide", "undertow")
+  keys(tab, "ctrl+e")
+  pick(tab, "resaca")
+  keys(tab, "c right c")
+  expect tab.texts(css(".ruled .cell"))[2..] == ["under-|tow", "undertow"]
+  expect notice(tab) == "That’s how it reads already."
+  expect entered(tab)[1..] == ["1 | 2–3 | ti-|de | undertow"]
 }

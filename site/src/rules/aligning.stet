@@ -12,7 +12,7 @@ pub fn Lengths.of(original: Prose, proof: Prose) -> Lengths {
 }
 
 fn paragraph_lengths(prose: Prose) -> List<F64> {
-  prose.paragraphs.map(span => F64(prose.quote(span).char_count()))
+  prose.paragraphs.map(span => F64(prose.running_text(span).char_count()))
 }
 
 // How many paragraphs of each text a pair has, and how unlikely such a pair is.

@@ -38,15 +38,27 @@ fn Edit.collides_with(self, other: Edit) -> Bool {
 fn edits_of(text: Prose, whole: Span, mark: Mark) -> List<Edit> {
   reads = text.quote(mark.span)
   var at = text.quote(Span { from: whole.from, to: mark.span.to }).size - reads.size
-  var edits = List<Edit>()
-  for segment in diff.words(reads, mark.text) {
+  var edits = List<Edit>(), rest = mark.text[..]
+  for segment in diff.words(masked(text, mark.span, reads), masked(text, mark.span, mark.text)) {
     if segment.kind != :same and edits.last()?.to != at { edits.push(Edit { from: at, to: at }) }
     if segment.kind != :added { at += segment.text.size }
-    if segment.kind == :added { edits[edits.size - 1].text.add(segment.text) }
+    if segment.kind == :added { edits[edits.size - 1].text.add(rest[..segment.text.size]) }
     if segment.kind == :removed { edits[edits.size - 1].to = at }
+    if segment.kind != :removed { rest = rest[segment.text.size..] }
   }
 
   edits
+}
+
+// Puts as many underscores in place of the break in a word, so that its halves are compared as one.
+fn masked(text: Prose, span: Span, take wording: Text) -> Text {
+  for position in span.from..span.to {
+    if text.breaks.get(position) is some(broken) and broken.is_mended() {
+      wording = wording.replace("{broken.mark}|", "_".repeat(broken.mark.size + 1))
+    }
+  }
+
+  wording
 }
 
 fn apply(edits: [Edit], reads: Str) -> Text {

@@ -1,9 +1,10 @@
 import ./helpers { span_of }
 import ./ledger { Ledger }
+import ./pasted_proofs
 import ./sheet
 
 fn blended(changes: [(Str, Str)]) -> (Text, Bool) {
-  text = Prose.parse("Él saw the old café’s light, and ran.")
+  text = pasted_proofs.parse("[1]\nÉl saw the old café’s light, and ran to a lan-\ntern.").prose
   var book = Ledger()
   for (phrase, wording) in changes { book.add(span_of(text, phrase), :change, wording) }
   found = blend(text, sheet.groups(book)[0])
@@ -23,4 +24,10 @@ test "the same change twice is made once" {
 
 test "where changes disagree, the newer one is suggested, with a warning" {
   expect blended([("light", "lamp"), ("light, and", "glow, and")]) == ("glow, and", true)
+}
+
+test "a broken word keeps its break, and changes to its two halves disagree" {
+  expect blended([("to a lantern", "for a lan-|tern"), ("lantern", "cis-|tern")])
+    == ("for a cis-|tern", false)
+  expect blended([("a lantern", "a lan-|ding"), ("lantern", "cis-|tern")]) == ("a cis-|tern", true)
 }

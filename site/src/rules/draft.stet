@@ -46,10 +46,12 @@ pub fn Draft.set_typed(edit self, typed: Str) {
   @is_only_opened = false
 }
 
+pub const no_change = "That’s how it reads already."
+
 // Why it can't be entered yet, if it can't.
 pub fn Draft.objection(self, text: Prose) -> Text? {
   if @is_query and @text().is_empty() { return "Type your question first." }
-  if not @is_query and @text() == text.quote(@span) { return "That’s how it reads already." }
+  if not @is_query and @text() == text.quote(@span) { return no_change }
   none
 }
 

@@ -1,5 +1,6 @@
 // Finds the other passages that use the author's word, and what the translation has in each.
 import unicode
+import ./bars
 import ./book { Book }
 import ./finding
 import ./ledger { Echo, Ledger, Mark, Run }
@@ -10,8 +11,13 @@ import ./tokens { text_of, tokenize }
 
 pub data Swap { was: Text, now: Text }
 
+// A swap is for other passages, so it has none of this one's breaks.
+pub fn Swap.at(text: Prose, span: Span, wording: Str) -> Swap {
+  Swap.between(text.running_text(span), bars.unbroken(text, span, wording))
+}
+
 // Just the words that a correction swaps. If it only adds or cuts, that's the whole phrase.
-pub fn Swap.between(reads: Str, should_read: Str) -> Swap {
+fn Swap.between(reads: Str, should_read: Str) -> Swap {
   (before, after) = (tokenize(reads), tokenize(should_read))
   var was = before[..], now = after[..]
   while min(was.size, now.size) > 0 and was[0].text == now[0].text {
@@ -172,7 +178,7 @@ fn known_swaps(text: Prose, run: Run, stops: [Stop]) -> List<Swap> {
   var swaps: List<Swap> = [Swap { was: run.was, now: run.now }]
   for stop in stops {
     mark = stop.decision else continue
-    swap = Swap.between(text.quote(mark.span), mark.text)
+    swap = Swap.at(text, mark.span, mark.text)
     if mark.kind == :change and not swaps.has(swap) { swaps.push(swap) }
   }
 

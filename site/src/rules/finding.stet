@@ -20,7 +20,7 @@ fn as_typed(text: Str) -> Text {
     plain.push_char(match c {
       '‘' | '’' => '\''
       '“' | '”' | '„' | '«' | '»' => '"'
-      '–' | '—' => '-'
+      _ if tokens.is_dash(c) => '-'
       else => c
     })
   }
@@ -51,20 +51,50 @@ pub fn phrases(text: Prose, letters: Str, within: Span) -> List<Span> {
 
 // The tokens of a match that begins in the token at `from`, and how far into that token it begins.
 fn match_from(text: Prose, from: Size, wanted: Str) -> (Span, Int)? {
-  end = text.paragraph_around(from).to
-  first = as_typed(text.tokens[from].text)
-  var seen = first
-  for to in from + 1..=end {
-    if seen.find_bytes(wanted) is some(offset) {
-      return if offset < first.size { (Span { from, to }, offset) } else { none }
+  for first in spellings(text, from) {
+    for offset in 0..first.size {
+      seen = matched(wanted, 0, first.bytes[offset..]) else continue
+      return (Span { from, to: end_of_match(text, from, wanted, seen) else continue }, offset)
     }
-
-    if to == end or seen.size >= first.size + wanted.size { break }
-    next = text.tokens[to]
-    seen = "{seen}{if next.follows_space { " " } else { "" }}{as_typed(next.text)}"
   }
 
   none
+}
+
+// Where a match ends, if the token at `from` has its first `seen` bytes.
+fn end_of_match(text: Prose, from: Size, wanted: Str, seen: Size) -> Size? {
+  var counts = Set.of([seen]), to = from + 1
+  while not counts.has(wanted.size) {
+    if counts.size == 0 or to == text.paragraph_around(from).to { return none }
+    ways = spaced_spellings(text, to)
+    counts =
+      Set.of(counts.keys().flat_map(count => ways.filter_map(way => matched(wanted, count, way))))
+    to += 1
+  }
+
+  to
+}
+
+// How many bytes of `wanted` are matched once `next` follows the first `seen`, if it fits there.
+fn matched(wanted: [u8], seen: Size, next: [u8]) -> Size? {
+  end = min(wanted.size, seen + next.size)
+  if next.starts_with(wanted[seen..end]) { end } else { none }
+}
+
+// The ways to type a token. A hyphen that ends a line may be left out.
+fn spellings(text: Prose, position: Size) -> List<Text> {
+  token = text.tokens[position]
+  broken = text.breaks.get(position) else return [as_typed(token.text)]
+  if not broken.is_mended() and not token.is_hyphen() { return ["-"] }
+  [as_typed("{broken.head}-{broken.tail}"), as_typed(broken.head + broken.tail)]
+}
+
+// The same, with the gap before it. After a dash that ends a line, a space may be typed or not.
+fn spaced_spellings(text: Prose, position: Size) -> List<Text> {
+  closed_up = spellings(text, position)
+  if not text.tokens[position].follows_space { return closed_up }
+  spaced = closed_up.map(way => " {way}")
+  if text.gap_before(position) == "|" { spaced + closed_up } else { spaced }
 }
 
 // Whether the gap before this token is inside a word such as "haven’t", or one with soft hyphens.
@@ -138,13 +168,12 @@ pub fn context(text: Prose, span: Span, reach: Size = 4) -> Context {
   }
 
   Context {
-    before: text.quote(Span { from: wide.from, to: span.from })
-      + space_inside(text, wide, span.from),
+    before: text.quote(Span { from: wide.from, to: span.from }) + gap_inside(text, wide, span.from),
     phrase: text.quote(span),
-    after: space_inside(text, wide, span.to) + text.quote(Span { from: span.to, to: wide.to }),
+    after: gap_inside(text, wide, span.to) + text.quote(Span { from: span.to, to: wide.to }),
   }
 }
 
-fn space_inside(text: Prose, span: Span, position: Size) -> Text {
-  if span.from < position < span.to and text.tokens[position].follows_space { " " } else { "" }
+fn gap_inside(text: Prose, span: Span, position: Size) -> Text {
+  if span.from < position < span.to { text.gap_before(position) } else { "" }
 }

@@ -53,6 +53,7 @@ pub fn parse(pasted: Str) -> Proofs {
     from = prose.tokens.size
     prose.add(row.tokens[if is_broken { 1 } else { 0 }..], starts_paragraph: starts[index])
     if head is not none and not is_broken { prose.remove_space_before(from) }
+    if row.tokens is [.., last] and last.is_dash() and not last.follows_space { prose.break_line() }
     lines.push(Line {
       page: row.page,
       number: row.number,

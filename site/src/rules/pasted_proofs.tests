@@ -2,7 +2,7 @@ import ./helpers { small_proofs, span_of }
 
 fn paragraphs_of(pasted: Str) -> List<Text> {
   text = parse(pasted).prose
-  text.paragraphs.map(span => text.quote(span))
+  text.paragraphs.map(span => text.running_text(span))
 }
 
 fn cited(book: Proofs, phrase: Str) -> (Int, Text) {

@@ -1,5 +1,6 @@
 // The lines of the typesetter's sheet, as words.
 import fields
+import ./bars { shows_break }
 import ./ledger { Ledger }
 import ./proofs { Line, Proofs }
 import ./sheet
@@ -51,7 +52,7 @@ pub fn Row.of(proofs: Proofs, id: Int, span: Span, text: Str) -> Row {
 fn which_on_line(proofs: Proofs, span: Span) -> Text {
   line = proofs.lines[proofs.line_at(span.from)].span
   reach = Span { from: line.from, to: min(proofs.prose.tokens.size, line.to + span.size() - 1) }
-  alike = proofs.prose.appearances(proofs.prose.quote(span), reach)
+  alike = proofs.prose.appearances(proofs.prose.running_text(span), reach)
   if alike.size < 2 { return "" }
   "({ordinal(alike.count(other => other.from <= span.from))} of {alike.size} on the line)"
 }
@@ -96,9 +97,17 @@ pub fn Printout.of(proofs: Proofs, ledger: Ledger) -> Printout? {
   }
 }
 
+// A wording may still have a bar after the proofs are pasted again with other lines.
+pub fn Printout.note_on_bars(self) -> Text? {
+  has_bar = (@corrections + @queries).any(row => shows_break(row.reads) or shows_break(row.text))
+  if not has_bar { return none }
+  "A bar (|) marks the end of a line in the proofs, and isn’t to be set."
+}
+
 // The sheet for the body of an email.
 pub fn Printout.plain_text(self, title: Str) -> Text {
   var lines: List<Text> = ["Corrections to the proofs: {title}".trim_suffix(": ")]
+  if @note_on_bars() is some(note) { lines.push(note) }
   for row in @corrections {
     lines.push(
       if row.text.is_empty() {

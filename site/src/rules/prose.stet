@@ -4,7 +4,19 @@ import unicode
 import ./span { Span }
 import ./tokens { Token }
 
-pub type Prose { pub readonly tokens: List<Token> = [], pub readonly paragraphs: List<Span> = [] }
+// A line of the proofs ends in this hyphen or dash, with no space before it. If the mark was taken
+// to be the typesetter's, `head` and `tail` are the halves of one token. Otherwise they're empty,
+// and the mark is a token itself.
+pub data Break { head: Text = "", mark: Text, tail: Text = "" }
+
+pub fn Break.is_mended(self) -> Bool { not @tail.is_empty() }
+
+// `breaks` goes by the position of the token that has each.
+pub type Prose {
+  pub readonly tokens: List<Token> = [],
+  pub readonly paragraphs: List<Span> = [],
+  pub readonly breaks: Map<Int, Break> = Map(),
+}
   // The paragraphs take up all of the text, in order.
   claim (@paragraphs.first()?.from else 0) == 0 and (@paragraphs.last()?.to else 0) == @tokens.size
   claim every index in 1..@paragraphs.size { @paragraphs[index].from == @paragraphs[index - 1].to }
@@ -44,10 +56,17 @@ pub fn Prose.add(edit self, more: [Token], starts_paragraph: Bool = false) {
   @paragraphs.push(Span { from, to: @tokens.size })
 }
 
+// Notes that the hyphen or dash that ends the text also ends a line.
+pub fn Prose.break_line(edit self) {
+  @breaks[@tokens.size - 1] = Break { mark: @tokens[@tokens.size - 1].text.replace("\u{ad}", "-") }
+}
+
 // Makes one word of the half word and the hyphen that end the text, and `tail`.
 pub fn Prose.mend_last_word(edit self, tail: Str) {
   @tokens.pop()
   @paragraphs[@paragraphs.size - 1].to = @tokens.size
+  hyphen = @breaks.swap_remove(@tokens.size) else panic("the hyphen ended a line")
+  @breaks[@tokens.size - 1] = Break { ..hyphen, head: @tokens[@tokens.size - 1].text, tail }
   edit word = @tokens[@tokens.size - 1]
   word.text.add(tail)
   word.form = tokens.form_of(word.text)
@@ -60,7 +79,39 @@ pub fn Prose.remove_space_before(edit self, position: Size) {
 
 pub fn Prose.whole(self) -> Span { Span { from: 0, to: @tokens.size } }
 
+// What's quoted between this token and the one before it.
+pub fn Prose.gap_before(self, position: Size) -> Text {
+  if @breaks.get(Int(position) - 1) is some(above) and not above.is_mended() { return "|" }
+  if @tokens[position].follows_space { " " } else { "" }
+}
+
+fn Prose.as_set(self, position: Size) -> Text {
+  broken = @breaks.get(position) else return @tokens[position].text
+  if broken.is_mended() { "{broken.head}{broken.mark}|{broken.tail}" } else { broken.mark }
+}
+
+pub spec fn Prose.quoted(self, from: Size, to: Size) -> [u8] {
+  if to <= from or to > @tokens.size { return [] }
+  gap = if to - 1 > from { @gap_before(to - 1) } else { "" }
+  @quoted(from, to - 1) + gap.bytes + @as_set(to - 1).bytes
+}
+
+// A phrase as it was set, with a bar at each break inside it, as in "morn-|ing" or "said—|and".
 pub fn Prose.quote(self, span: Span) -> Text {
+  require span.to <= @tokens.size
+  claim result.bytes == @quoted(span.from, span.to)
+
+  var text = ""
+  for position in span.from..span.to {
+    if position > span.from { text.add(@gap_before(position)) }
+    text.add(@as_set(position))
+  }
+
+  text
+}
+
+// A phrase with its breaks guessed away. It's for comparing passages, and not for the typesetter.
+pub fn Prose.running_text(self, span: Span) -> Text {
   require span.to <= @tokens.size
   claim result.bytes == tokens.spelled(@tokens[span.from..span.to])
 

@@ -1,5 +1,6 @@
 // Sets a corrected paragraph again, to see whether it would gain or lose a line. It's an estimate,
 // since the typesetter has another face, and can tighten a line or break a word.
+import ./bars
 import ./proofs { Proofs }
 import ./sheet { Instruction }
 import ./span { Span }
@@ -73,7 +74,7 @@ fn standing_sorts(proofs: Proofs, position: Size) -> List<Sort> {
 }
 
 fn new_sorts(proofs: Proofs, change: Instruction) -> List<Sort> {
-  var words = tokenize(change.wording)
+  var words = tokenize(bars.unbroken(proofs.prose, change.span, change.wording))
   if edit words.first() is some(word) {
     word.follows_space = proofs.prose.tokens[change.span.from].follows_space
   }
@@ -117,7 +118,8 @@ pub fn lines_at_stake(
   measure: Int,
 ) -> Int {
   gained = reflow_with(proofs, change, changes, measure).lines_gained()
-  growth = width(change.wording) - width(proofs.prose.quote(change.span))
+  growth = width(bars.unbroken(proofs.prose, change.span, change.wording))
+    - width(proofs.prose.running_text(change.span))
   if gained == 0 or gained * growth > 0 { return gained }
   if gained * reflow_with(proofs, change, [], measure).lines_gained() > 0 { gained } else { 0 }
 }

@@ -36,6 +36,7 @@ test "a broken word stays broken until it moves" {
   pasted = "[1]\nbook hook good-\nhood boon"
   expect set(pasted, [("hook", "pond")]) == ["book pond good-", "hood boon"]
   expect set(pasted, [("hook", "hook pond")]) == ["book hook pond", "goodhood boon"]
+  expect set(pasted, [("goodhood", "good-|hoods")]) == ["book hook", "goodhoods boon"]
 }
 
 test "changes that each fit can run over together, and only those that lengthen are blamed" {

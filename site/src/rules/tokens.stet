@@ -10,6 +10,11 @@ pub fn Token.is_soft_hyphen(self) -> Bool { @text == "\u{ad}" }
 
 pub fn Token.is_hyphen(self) -> Bool { @text is "-" | "\u{2010}" or @is_soft_hyphen() }
 
+// Hyphens count too.
+pub fn Token.is_dash(self) -> Bool { @is_soft_hyphen() or @text.char_list().any(is_dash) }
+
+pub fn is_dash(c: Char) -> Bool { unicode.category(c) == :dash_punctuation }
+
 // Chinese, Japanese, Thai and Lao don't put spaces between words, so each character is a token.
 fn stands_alone(c: Char) -> Bool {
   c is '\u{e00}'..='\u{eff}' | '\u{3040}'..='\u{30ff}' | '\u{3400}'..='\u{9fff}'

@@ -33,10 +33,7 @@ pub fn follow(entry: Entry) {
   }
 
   walk.close()
-  @change = Change {
-    phrase: entry.span,
-    swap: Swap.between(job.proofs.prose.quote(entry.span), entry.text),
-  }
+  @change = Change { phrase: entry.span, swap: Swap.at(job.proofs.prose, entry.span, entry.text) }
 
   set_typed("")
 }

@@ -1,6 +1,6 @@
 // The walk through the other passages that use the author's word.
 import widgets/toasts
-import ../rules/draft { Draft }
+import ../rules/draft { Draft, no_change }
 import ../rules/echoes { Stop, Swap }
 import ../rules/finding { Stretch }
 import ../rules/ledger { Echo, Kind, Mark, Run }
@@ -77,6 +77,10 @@ fn go_to_undecided(from: Size) {
 pub fn change() {
   draft = @pencil else return say(point_first)
   if draft.objection(job.proofs.prose) is some(objection) { return say(objection) }
+
+  // An offer has no breaks, so it may differ from the phrase by those alone.
+  is_same = draft.text() == job.proofs.prose.running_text(draft.span)
+  if is_same and not @is_rewording { return say(no_change) }
   decide(draft.span, :change, draft.text())
 }
 

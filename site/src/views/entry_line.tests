@@ -49,7 +49,7 @@ test "a number that she's looking for isn't taken for a page when she turns one"
 test "a word that's broken over two pages is found from either" {
   tab = open_tab("/")
   pick(tab, each("12 unconv", "13 vincing"))
-  expect tab.texts(css(".ruled span.cell")) == ["12", "16–p. 13, 1", "unconvincing"]
+  expect tab.texts(css(".ruled span.cell")) == ["12", "16–p. 13, 1", "uncon-|vincing"]
 }
 
 test "a draft that changes nothing isn't entered, and Escape goes back to the search" {

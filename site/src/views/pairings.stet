@@ -53,7 +53,7 @@ view PairRow(index: Size) {
 }
 
 fn quoted(text: Prose, paragraphs: Span) -> List<Text> {
-  text.paragraphs[paragraphs.from..paragraphs.to].map(span => text.quote(span))
+  text.paragraphs[paragraphs.from..paragraphs.to].map(span => text.running_text(span))
 }
 
 view Paragraphs(texts: [Text]) {

@@ -37,6 +37,7 @@ view Sheet(printout: Printout) {
   <p class="preamble">
     <strong>"{tally(printout.corrections.size, printout.queries.size)}."</strong>
     " Pages and lines are those of the uncorrected proofs. Lines are counted from the top, leaving out blank ones."
+    if printout.note_on_bars() is some(note) { " {note}" }
   </p>
   <SheetTable rows={printout.corrections} is_queries={false}/>
   if not printout.queries.is_empty() {
