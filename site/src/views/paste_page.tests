@@ -1,5 +1,5 @@
 import test_tabs { BrowserTab, becomes_true, css, open_tab, role }
-import ../keyboard { correct, entered, fill_in, keys, paste_in, pick, press_button, write }
+import ../keyboard { correct, entered, fill_in, keys, paste_in, pick, press_button, rows, write }
 
 with test_tabs
 
@@ -173,4 +173,57 @@ test "she's told of work whose texts are lost, and asked before other texts eras
   expect tab.texts(css("dialog p")) == ["1 entry that’s saved for other texts will be removed."]
   keys(tab, "escape escape")
   expect tab.has_text(css(".aside"), "1 entry for texts that this browser doesn’t have")
+}
+
+fn question(tab: BrowserTab) -> Text { tab.texts(css("dialog p")).join(" ") }
+
+test "mending the first page and the last keeps what's between, and names what goes" {
+  tab = open_tab("/")
+  slips = "[1]\nThe ferry left at sixx.\n[2]\nThe tide rose.\n[3]\nShe slept at lastt."
+  paste_in(tab, german, slips)
+  correct(tab, "1 sixx", "seven")
+  correct(tab, "2 tide", "undertow")
+  paste_in(tab, german, slips.replace("sixx", "six").replace("lastt", "last"))
+  expect question(tab)
+    == "1 entry in the part of the proofs that differs will be removed. "
+      + "Page 1, line 1: “sixx” should read “seven”"
+  press_button(tab, "Replace")
+  keys(tab, "f4")
+  expect rows(tab, "#sheet-corrections") == ["2 | 1 | tide | undertow"]
+}
+
+const missed_page = "[2]\nShe said nothing.\nNight came.\n"
+
+const three_pages =
+  "[1]\nThe ferry left.\n" + missed_page + "[3]\nShe said nothing.\nThe tide rose."
+
+test "a missed page doesn't take a correction from the next, though their first lines are the same" {
+  tab = open_tab("/")
+  paste_in(tab, german, three_pages.replace(missed_page, ""))
+  correct(tab, "3 nothing", "little")
+  paste_in(tab, german, three_pages)
+  expect tab.count(css("dialog")) == 0 and entered(tab) == ["3 | 1 | nothing | little"]
+}
+
+test "nor does the next page take one from a page that's left out" {
+  tab = open_tab("/")
+  paste_in(tab, german, three_pages)
+  correct(tab, "2 nothing", "little")
+  paste_in(tab, german, three_pages.replace(missed_page, ""))
+  expect question(tab).ends_with("removed. Page 2, line 1: “nothing” should read “little”")
+  press_button(tab, "Replace")
+  expect entered(tab).is_empty()
+}
+
+// Whether "thirty-" and "one" are taken for one word depends on the words of the other page.
+test "a correction to half of a compound stays, whatever another page suggests about its hyphen" {
+  tab = open_tab("/")
+  proofs = "[1]\nAll thirty saw one.\n[2]\nShe sold them thirty-\none tickets."
+  paste_in(tab, german, proofs)
+  correct(tab, "2 one", "two")
+  correct(tab, "2 tickets", "fares")
+  paste_in(tab, german, proofs.replace("All thirty", "All forty"))
+  expect tab.count(css("dialog")) == 0
+  tab.reload()
+  expect entered(tab) == ["2 | 2 | one | two", "2 | 2 | tickets | fares"]
 }
