@@ -57,6 +57,7 @@ pub fn parse(pasted: Str) -> Proofs {
     lines.push(Line {
       page: row.page,
       number: row.number,
+      text: tokens.text_of(row.tokens),
       span: Span { from, to: prose.tokens.size },
       carried: if is_broken { row.tokens[0].text } else { "" },
     })

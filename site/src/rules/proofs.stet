@@ -3,13 +3,31 @@
 import ./prose { Prose }
 import ./span { Span }
 
-// `span` has the tokens that begin on this line. If the line above broke a word with a hyphen,
-// `carried` is the rest of that word.
-pub data Line { page: Int, number: Int, span: Span, carried: Text = "" }
+// `text` is the line as it was pasted, and `span` has the tokens that begin on it. If the line above
+// broke a word with a hyphen, `carried` is the rest of that word.
+pub data Line { page: Int, number: Int, text: Text, span: Span, carried: Text = "" }
+
+// The position of the first token that can be seen on it.
+pub fn Line.first_shown(self) -> Int {
+  if @carried.is_empty() { @span.from } else { Int(@span.from) - 1 }
+}
+
+pub fn Line.is_above(self, page: Int, number: Int) -> Bool {
+  @page < page or (@page == page and @number < number)
+}
 
 pub type Proofs { pub readonly prose: Prose, pub readonly lines: List<Line> }
   // The lines take up all of the text, in order.
   claim are_contiguous(@lines, @prose.tokens.size)
+  claim are_in_order(@lines)
+
+pub fn are_in_order(lines: [Line]) -> Bool {
+  for index in 1..lines.size {
+    if not lines[index - 1].is_above(lines[index].page, lines[index].number) { return false }
+  }
+
+  true
+}
 
 fn are_contiguous(lines: [Line], token_count: Size) -> Bool {
   if lines.is_empty() or lines[0].span.from != 0 { return false }
@@ -21,7 +39,7 @@ fn are_contiguous(lines: [Line], token_count: Size) -> Bool {
 }
 
 pub fn Proofs.of(take prose: Prose, take lines: List<Line>) -> Proofs? {
-  if not are_contiguous(lines, prose.tokens.size) { return none }
+  if not are_contiguous(lines, prose.tokens.size) or not are_in_order(lines) { return none }
   Proofs { prose, lines }
 }
 
@@ -111,9 +129,12 @@ pub fn Proofs.lines_on(self, page: Int) -> Span {
 
 // The tokens that can be seen on these lines, with any word that the line above them broke.
 pub fn Proofs.shown_on(self, lines: Span) -> Span {
-  top = @lines[lines.from]
-  from = if top.carried.is_empty() { top.span.from } else { top.span.from - 1 }
-  Span { from, to: @lines[lines.to - 1].span.to }
+  Span { from: @lines[lines.from].first_shown(), to: @lines[lines.to - 1].span.to }
+}
+
+pub fn Proofs.text_on(self, page: Int) -> List<Text> {
+  lines = @lines_on(page)
+  @lines[lines.from..lines.to].map(line => line.text)
 }
 
 pub fn Proofs.tokens_on(self, page: Int) -> Span? {

@@ -6,7 +6,8 @@ import ./pairing { Pairing }
 import ./pasted_proofs
 import ./proofs { Proofs }
 import ./prose { Prose }
-import ./revising { Revision, is_after_changes, is_before_changes, is_same_phrase }
+import ./revising { Revision }
+import ./shared_ends { is_after_changes, is_before_changes, is_same_phrase }
 
 pub data Texts { title: Text = "", original: Text = "", proofs: Text = "" }
 pub Texts is Json
@@ -69,7 +70,7 @@ pub fn Work.carried(self, before: Edition, after: Edition) -> Work {
   claim result.ledger.merges == @ledger.merges and result.fingerprint == after.fingerprint
 
   var work = Work { ..self, fingerprint: after.fingerprint }
-  work.ledger.revise(Revision.between(before.proofs.value, after.proofs.value))
+  work.ledger.revise(Revision.between(before.proofs, after.proofs))
   is_same_original = before.original == after.original
   if not is_same_original { work.ledger.close_runs() }
   if not is_same_original

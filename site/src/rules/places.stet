@@ -1,0 +1,49 @@
+// Where a phrase is on the paper. Unlike its Span, that doesn't depend on any other page, or on
+// which broken words were mended.
+import ./proofs { Proofs }
+import ./span { Span }
+
+// `column` counts the words and marks before it on the line.
+pub data Place { page: Int, line: Int, column: Int }
+
+// Where a phrase's first word begins, and where its last one ends.
+pub data Extent { first: Place, last: Place }
+
+pub fn Extent.of(proofs: Proofs, span: Span) -> Extent {
+  require span.from < span.to <= proofs.prose.tokens.size
+
+  Extent {
+    first: place_on(proofs, proofs.line_at(span.from), span.from),
+    last: place_on(proofs, proofs.last_line_of(span), span.to - 1),
+  }
+}
+
+fn place_on(proofs: Proofs, index: Size, position: Size) -> Place {
+  line = proofs.lines[index]
+  Place { page: line.page, line: line.number, column: position - line.first_shown() }
+}
+
+pub fn Extent.touches(self, page: Int) -> Bool { @first.page <= page <= @last.page }
+
+// The two take up the same part of this page, or none of it.
+pub fn Extent.agrees_on(self, other: Extent, page: Int) -> Bool {
+  @touches(page) == other.touches(page)
+    and (@first == other.first or (page != @first.page and page != other.first.page))
+    and (@last == other.last or (page != @last.page and page != other.last.page))
+}
+
+// The phrase that's just here in these proofs, if there is one.
+pub fn Extent.span_in(self, proofs: Proofs) -> Span? {
+  (from, to) = (try @first.position_in(proofs), (try @last.position_in(proofs)) + 1)
+  if not (0 <= from < to <= proofs.prose.tokens.size) { return none }
+  span = Span { from, to }
+  if Extent.of(proofs, span) == self { span } else { none }
+}
+
+fn Place.position_in(self, proofs: Proofs) -> Int? {
+  (try proofs.lines.get(@line_in(proofs))).first_shown() + @column
+}
+
+fn Place.line_in(self, proofs: Proofs) -> Size {
+  proofs.lines.partition_point(line => line.is_above(@page, @line))
+}
