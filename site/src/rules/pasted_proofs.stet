@@ -32,7 +32,8 @@ pub spec fn are_numbered(places: [(Int, Int)]) -> Bool {
   }
 }
 
-pub fn parse(pasted: Str) -> Proofs {
+// The lines at the `unmended` indexes begin with a token of their own, even after a hyphen.
+pub fn parse(pasted: Str, unmended: [Size] = []) -> Proofs {
   claim if succeeds {
     are_numbered(result.lines.map(line => (line.page, line.number)))
   }
@@ -44,7 +45,7 @@ pub fn parse(pasted: Str) -> Proofs {
   var prose = Prose(), lines = List<Line>()
   for index, row in rows {
     head = if starts[index] { none } else { hyphenated(prose.tokens[lines[index - 1].span.from..]) }
-    is_broken = head is some(half) and is_word_broken(half, row.tokens[0], vocabulary)
+    is_broken = head is some(half) and not unmended.has(index) and is_word_broken(half, row.tokens[0], vocabulary)
     if is_broken {
       prose.mend_last_word(row.tokens[0].text)
       lines[index - 1].span.to = prose.tokens.size

@@ -5,6 +5,7 @@ import ./span { Span }
 
 // `column` counts the words and marks before it on the line.
 pub data Place { page: Int, line: Int, column: Int }
+pub Place is Ordered
 
 // Where a phrase's first word begins, and where its last one ends.
 pub data Extent { first: Place, last: Place }
@@ -38,6 +39,18 @@ pub fn Extent.span_in(self, proofs: Proofs) -> Span? {
   if not (0 <= from < to <= proofs.prose.tokens.size) { return none }
   span = Span { from, to }
   if Extent.of(proofs, span) == self { span } else { none }
+}
+
+// The indexes of the lines that finish a mended word, if it's only partly in this extent.
+pub fn Extent.lines_cutting_words(self, proofs: Proofs) -> List<Size> {
+  var found = List<Size>()
+  for index in @first.line_in(proofs)..min(proofs.lines.size, @last.line_in(proofs) + 2) {
+    if proofs.lines[index].carried.is_empty() { continue }
+    word = Extent.of(proofs, Span.at(proofs.lines[index].first_shown()))
+    if word.first < @first <= word.last or word.first <= @last < word.last { found.push(index) }
+  }
+
+  found
 }
 
 fn Place.position_in(self, proofs: Proofs) -> Int? {

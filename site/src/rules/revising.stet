@@ -39,6 +39,12 @@ pub fn Revision.moved(self, span: Span) -> Span? {
   if @unchanged.all(page => was.agrees_on(now, page)) { moved } else { none }
 }
 
+// The lines of the new proofs that have to be left unmended, for this phrase to stay where it is.
+pub fn Revision.lines_in_the_way(self, span: Span) -> List<Size> {
+  was = Extent.of(@before.value, span)
+  if @is_unchanged(was) { was.lines_cutting_words(@after.value) } else { [] }
+}
+
 // A page that's added in the middle of a phrase changes it too.
 fn Revision.is_unchanged(self, extent: Extent) -> Bool {
   not @changed.any(page => extent.touches(page))

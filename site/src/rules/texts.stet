@@ -9,7 +9,15 @@ import ./prose { Prose }
 import ./revising { Revision }
 import ./shared_ends { is_after_changes, is_before_changes, is_same_phrase }
 
-pub data Texts { title: Text = "", original: Text = "", proofs: Text = "" }
+// `unmended` has the indexes of any lines of the proofs at which a broken word stays in halves.
+// It's none if there are none, so that texts are saved just as they were before it was added.
+pub data Texts {
+  title: Text = "",
+  original: Text = "",
+  proofs: Text = "",
+  unmended: List<Size>? = none,
+}
+
 pub Texts is Json
 
 // The texts once they've been read.
@@ -20,14 +28,28 @@ pub data Unreadable { explanation: Text }
 pub fn Texts.edition(self) -> Edition {
   original = Prose.parse(@original)
   if original.tokens.is_empty() { fail Unreadable { explanation: "Paste the original first." } }
-  proofs = pasted_proofs.parse(@proofs) catch problem {
+  unmended = @unmended else []
+  proofs = pasted_proofs.parse(@proofs, unmended: unmended) catch problem {
     fail Unreadable { explanation: problem.explanation() }
   }
 
   Edition {
     original: Frozen.of(original),
     proofs: Frozen.of(proofs),
-    fingerprint: fnv.hash_32(@proofs, earlier: fnv.hash_32(@original)),
+    fingerprint: fnv.hash_32(@original + @proofs + unmended.map(index => " {index}").join("")),
+  }
+}
+
+// Reads texts that are to replace `before`. Which broken words are mended depends on the whole
+// book, so this leaves one unmended if it's on an unchanged page and a mark has just half of it.
+pub fn Texts.edition_after(edit self, before: Edition, ledger: Ledger) -> Edition {
+  @unmended = none
+  loop {
+    after = @edition()
+    revision = Revision.between(before.proofs, after.proofs)
+    in_the_way = ledger.marks.flat_map(mark => revision.lines_in_the_way(mark.span))
+    if in_the_way.is_empty() { return after }
+    @unmended = (@unmended else []) + in_the_way
   }
 }
 

@@ -73,3 +73,8 @@ test "after one change, every correction whose word is still there is kept" {
     List.filled(above, Fate.same) + List.filled(count, fate) + List.filled(2 - above, Fate.same)
   expect pages_kept(lines).size == if fate == :mended { 11 } else { 8 }
 }
+
+// The page tells that a book is saved by comparing these, so an older book has to come out the
+// same.
+expect json.encode(Texts { original: "Uno.", proofs: "[1]" })
+  == `{"title":"","original":"Uno.","proofs":"[1]"}`

@@ -1,5 +1,7 @@
 // Pastes drawn books again, with any of their pages mended, added or left out.
+import ./ledger { Echo }
 import ./proofs { Reference }
+import ./sheet { Instruction, instructions }
 import ./span { Span }
 import ./texts { Texts, Work }
 
@@ -58,7 +60,8 @@ test "what's on an unchanged page stays at its lines, and nothing moves onto one
   pages: [Page; 5],
   phrases: [(u8, Length); 12],
 ) {
-  (was, now) = (texts_of(pages, false), texts_of(pages, true))
+  was = texts_of(pages, false)
+  var now = texts_of(pages, true)
   if was.proofs.is_empty() or now.proofs.is_empty() { return }  // Proofs with no words are refused.
   before = was.edition()
   size = before.proofs.prose.tokens.size
@@ -67,7 +70,8 @@ test "what's on an unchanged page stays at its lines, and nothing moves onto one
     work.ledger.add(Span { from: start % size, to: min(size, start % size + length) }, :change, "")
   }
 
-  after = now.edition()
+  after = now.edition_after(before, work.ledger)
+  expect now.edition() == after  // This is how they're read after a reload.
   carried = work.carried(before, after).ledger
   for mark in work.ledger.marks {
     (cited, kept) = (before.proofs.reference(mark.span), carried.mark(mark.id)?.span)
@@ -79,4 +83,30 @@ test "what's on an unchanged page stays at its lines, and nothing moves onto one
       expect unchanged_lines(pages, after.proofs.reference(span)) == unchanged_lines(pages, cited)
     }
   }
+}
+
+test "any part of a broken compound stays, though the new proofs would make one word of it" {
+  before = Texts { original: "Uno.", proofs: "[1]\nday-\nbreak\n[2]\nday break" }.edition()
+  (from, to) = each((0, 1), (0, 2), (0, 3), (1, 2), (1, 3), (2, 3))
+  var work = Work {}, now = Texts { original: "Uno.", proofs: "[1]\nday-\nbreak" }
+  work.ledger.add(Span { from, to }, :query, "Why?")
+  after = now.edition_after(before, work.ledger)
+  expect work.carried(before, after).ledger.marks.map(mark => after.proofs.prose.quote(mark.span))
+    == [before.proofs.prose.quote(Span { from, to })]
+}
+
+test "between two changed pages, an echo keeps its run and a merge stands" {
+  texts = Texts { original: "Una ola, otra ola.", proofs: "[1]\nsixx\n[2]\ncold surf\n[3]\nlastt" }
+  var work = Work {}
+  run = work.ledger.start_run(Span.at(1), "ola", "surf", "wave")
+  work.ledger.add(Span { from: 1, to: 3 }, :change, "icy surf")
+  work.ledger.decide(Echo { run, passage: 4 }, Span.at(2), :change, "wave")
+  work.ledger.merge(work.ledger.marks.map(mark => mark.id), "icy wave")
+
+  after = Texts { ..texts, proofs: "[1]\nat six\n[2]\ncold surf\n[3]\nlast" }.edition()
+  var ledger = work.carried(texts.edition(), after).ledger
+  span = Span { from: 2, to: 4 }
+  expect instructions(ledger) == some([Instruction { span, wording: "icy wave" }])
+  ledger.undo_run(run)
+  expect instructions(ledger) == some([Instruction { span, wording: "icy surf" }])
 }

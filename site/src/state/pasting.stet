@@ -38,7 +38,8 @@ pub action open_file(side: Side, file: File) {
 pub action adopt(take texts: Texts) {
   skip if running
 
-  edition = texts.edition() catch unreadable {
+  is_sample = texts == job.sample
+  edition = texts.edition_after(job.edition, job.ledger) catch unreadable {
     @problem = unreadable.explanation
     return
   }
@@ -48,7 +49,7 @@ pub action adopt(take texts: Texts) {
     losses.push("The wording that you haven’t entered will be lost.")
   }
 
-  if texts == job.sample {
+  if is_sample {
     losses.push("Your own texts will be removed from this browser.")
   }
 
