@@ -2,6 +2,7 @@
 import fnv
 import json { Json }
 import ./ledger { Ledger }
+import ./losing { losses_between }
 import ./pairing { Pairing }
 import ./pasted_proofs
 import ./proofs { Proofs }
@@ -103,8 +104,10 @@ pub fn Work.carried(self, before: Edition, after: Edition) -> Work {
   work
 }
 
-// What she would lose by going from this work to `next`, in sentences.
-pub fn Work.losses(self, next: Work) -> List<Text> {
+const most_named = 10
+
+// What she would lose by going from this work, on these proofs, to `next`. Each item is a line.
+pub fn Work.losses(self, next: Work, proofs: Proofs) -> List<Text> {
   // If there's nothing to tell her, every correction and query is still there, and her repairs.
   claim if result.is_empty() { next.pairing == @pairing }
   claim if result.is_empty() {
@@ -113,12 +116,13 @@ pub fn Work.losses(self, next: Work) -> List<Text> {
     }
   }
 
-  dropped = @ledger.marks.count(mark => mark.kind != :keep and next.ledger.mark(mark.id) is none)
+  dropped = losses_between(@ledger, next.ledger)
   var lost = List<Text>()
-  if dropped > 0 {
-    lost.push(
-      "{dropped.with_noun("entry", "entries")} in the part of the proofs that differs will be removed."
-    )
+  if not dropped.is_empty() {
+    count = dropped.size.with_noun("entry", "entries")
+    lost.push("{count} in the part of the proofs that differs will be removed.")
+    lost.append(dropped[..min(dropped.size, most_named)].map(loss => loss.in_words(proofs)))
+    if dropped.size > most_named { lost.push("And {dropped.size - most_named} more.") }
   }
 
   if next.ledger.runs.size < @ledger.runs.size { lost.push("Your runs of echoes will be closed.") }

@@ -11,7 +11,8 @@ test "a new original closes the runs, which pointed into the old one, and keeps 
 
   carried = work.carried(texts.edition(), Texts { ..texts, original: "Ola" }.edition())
   expect carried.ledger.marks == work.ledger.marks
-  expect work.losses(carried) == ["Your runs of echoes will be closed."]
+  expect work.losses(carried, texts.edition().proofs.value)
+    == ["Your runs of echoes will be closed."]
 }
 
 test "proofs that are pasted again keep what's on either side of the difference, merges and all" {
@@ -30,7 +31,40 @@ test "proofs that are pasted again keep what's on either side of the difference,
     "p. 1, line 1: “one” should read “a”",
     "p. 2, line 1: “six ten red” should read “sixteen blue”",
   ]
-  expect work.losses(carried) == ["1 entry in the part of the proofs that differs will be removed."]
+  expect work.losses(carried, texts.edition().proofs.value) == [
+    "1 entry in the part of the proofs that differs will be removed.",
+    "Page 1, line 1: “two” has the query “too?”",
+  ]
+}
+
+// What she's told, below the count of entries.
+fn named(work: Work, was: Str, now: Str) -> List<Text> {
+  before = Texts { original: "Uno.", proofs: was }.edition()
+  after = Texts { original: "Uno.", proofs: now }.edition()
+  work.losses(work.carried(before, after), before.proofs.value)[1..]
+}
+
+test "the first ten entries that would go are named, in order, and the rest are counted" {
+  (count, more) = each((10, List<Text>()), (12, ["And 2 more."]))
+  var work = Work {}
+  for at in reverse 0..count {
+    work.ledger.add(Span.at(at), :change, "")
+    work.ledger.add(Span.at(at), :keep, "")
+  }
+
+  expect named(work, "[4]\n" + "sea\n".repeat(count), "[4]\nland")
+    == List.filled_by(10, at => "Page 4, line {at + 1}: “sea” should be deleted") + more
+}
+
+test "a merge that would lose a part is named by its merged wording" {
+  var work = Work {}
+  first = work.ledger.add(Span { from: 0, to: 2 }, :change, "icy tide")
+  second = work.ledger.add(Span { from: 1, to: 3 }, :change, "tide sank")
+  work.ledger.merge([first, second], "icy black tide sank")
+  expect named(work, "[1]\ncold tide\nfel", "[1]\ncold tide\nfell") == [
+    "Page 1, line 1–2: “cold tide fel” should read “icy black tide sank”. "
+      + "In its place: “cold tide” should read “icy tide”.",
+  ]
 }
 
 type Fate = same | mended | added | removed

@@ -87,7 +87,7 @@ pub fn retrace(is_undo: Bool) -> Bool {
   has_moved
 }
 
-// What she would lose by going over to this edition, in sentences.
+// What she would lose by going over to this edition. Each item is a line.
 pub fn losses(edition: Edition) -> List<Text> {
   if @stranded > 0 and @saved_work.value.fingerprint != edition.fingerprint {
     return [
@@ -95,7 +95,7 @@ pub fn losses(edition: Edition) -> List<Text> {
     ]
   }
 
-  @work.losses(@work.carried(@edition, edition))
+  @work.losses(@work.carried(@edition, edition), @proofs.value)
 }
 
 // It returns false, and changes nothing, if a book that's saved would give way to one that can't

@@ -56,7 +56,7 @@ pub action adopt(take texts: Texts) {
   if not losses.is_empty() {
     if not await dialog.confirm(
       "Replace the texts?",
-      detail: losses.join(" "),
+      detail: losses.join("\n"),
       accept: "Replace",
       is_destructive: true,
     ) {
