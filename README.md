@@ -10,7 +10,6 @@ It's a web page with no server, written in Stet, whose pages are experimental. I
 ## Questions for the owner
 
 - **Should words added while merging outlast the undoing of a run?** They go with the merged wording. The sheet could be held until she has reworded it instead.
-- **Should corrections between two distant changes to the proofs be kept?** They're dropped, and she's told how many but not which. Keeping them needs a full comparison of the texts.
 - **Should a phrase take both a correction and a query?** Picking corrected words opens their correction, so Ctrl+I turns it into the query.
 
 ## Using it
@@ -51,9 +50,9 @@ The proofs are about the code in site/src/rules, and about the calls that return
 - *Checked as it runs:* a merge only names corrections that exist, and saved work never gives two corrections the same id.
 - *Only tested:* that the keys undo the right run.
 
-**Pasting the proofs again never moves a correction to other words.**
-- *Proved:* each correction that's kept has the same wording, and points to a phrase that reads as it did. Those on the lines before the first difference and after the last are kept, if those lines break as they did and the phrase is still within one paragraph. No overlap is made or broken among them. If a correction or a query is dropped, there's a loss to tell you of.
-- *Only tested:* that it's the same place in the book, and not another that reads alike. So is keeping the corrections beside one mended slip, and that the page asks before it drops any.
+**Pasting the proofs again never moves an entry to other words, or onto or off an unchanged page.** A page is unchanged if it has the same number and the same lines, whatever their indents and spacing. An entry that's wholly on such pages stays at its page and line, so long as its words are still together in one paragraph. Any other is kept if it's on the lines before the first difference in the book or after the last, or on the rest of the only line that you mended. You're asked before any are dropped, with the page, line, words and wording of up to ten, and a count of the rest.
+- *Proved:* each entry that's kept has the same wording and run, points to the same words, and takes up just the same part of every unchanged page. One that's wholly on unchanged pages is kept if the new proofs have the same phrase at its place, within one paragraph. So are those on the lines before the first difference and after the last, if those lines break as they did, the phrase is still within one paragraph and it needn't move onto or off an unchanged page. No overlap is made, broken or reordered among them. If a correction or a query is dropped, there's a loss to tell you of.
+- *Only tested:* that an unchanged page does have the same phrases, even where other pages alter the guess about a hyphen. On a changed page, so is its being the same place in the book and not another that reads alike, and keeping the corrections beside one mended slip. So is what the question says, and that the page asks it.
 
 **Repairing a pairing loses no paragraph.**
 - *Proved:* the pairs run in order from the start of both texts to their ends. A repair ends its pair where you asked and leaves the pairs above it alone, and it's only refused if the pair can't end there.
@@ -71,7 +70,6 @@ The proofs are about the code in site/src/rules, and about the calls that return
 - A wording that you're still typing, and texts that you've pasted but not yet used, aren't saved. The page asks before you leave them.
 - A query changes nothing, so it needs no merge. Queries are listed after the corrections.
 - A correction covers whole words or punctuation marks, within one paragraph, though a run may offer just the *tide* of *tide’s*. Blank lines aren't counted.
-- If you paste the proofs again, corrections on the lines before the first difference and after the last are kept, and cite the new proofs. If you only mended one line, so are those on the rest of it. You're asked before any are dropped.
 
 ## Limits
 
@@ -79,7 +77,7 @@ The proofs are about the code in site/src/rules, and about the calls that return
 - For runs, and for the warnings about lines, whether a hyphen at the end of a line is yours or the typesetter's is guessed from the rest of the book. So read what's offered if a run began at a broken compound.
 - Digits after three or more letters of the original are taken for a footnote's number. The pieces of a word that a hyphen breaks count as words too. Both may give a run a stop too many.
 - The original is taken to have a paragraph on each line if it has no blank lines, or if most of its lines end a sentence.
-- If you paste in a missed page whose whole first line is the same as the next page's, that line's corrections move to it.
+- If you add a missed page and also change the next one, and their whole first lines are the same, that line's corrections can move to the new page. Paste the two changes one at a time.
 - Close any dialog before you print, or the browser prints the dialog.
 - Paragraphs are paired by length, so paste the same stretch of both texts.
 - It holds one book at a time, in the browser's 5 MB or so. A novel of 100,000 words took about a second to open. Texts that don't fit can't replace a book that's saved. A first book that doesn't fit can be used, but after a reload its corrections only come back with exactly the same texts.

@@ -2,7 +2,7 @@
 import ./inking { Ink, Stroke }
 import ./ledger { Ledger, Mark }
 import ./prose { Prose }
-import ./sheet { Instruction }
+import ./sheet { Group, Instruction }
 import ./span { Span }
 
 pub table Status | ink: Ink {
@@ -29,18 +29,35 @@ pub fn Entry.change(self) -> Instruction? {
 
 // They're in the book's order.
 pub fn entries_of(ledger: Ledger) -> List<Entry> {
-  var found = List<Entry>()
-  for group in sheet.groups(ledger) {
-    if group.wording(ledger) is some(text) {
-      status = if group.parts.size == 1 { Status.changed } else { Status.merged }
-      found.push(Entry { span: group.span, status, text, marks: group.parts })
-    } else {
-      found.append(group.parts.map(mark => Entry.of(mark, :overlapping)))
+  claim every mark in ledger.marks {
+    mark.kind == :keep or any entry in result { entry.marks.has(mark) }
+  }
+
+  changes = sheet.groups(ledger).flat_map(group => entries_in(group, ledger))
+  queries = sheet.marks_in_order(ledger, :query).map(mark => Entry.of(mark, :queried))
+  prove every mark in ledger.marks {
+    if mark.kind == :change {
+      any entry in changes { entry.marks.has(mark) }
     }
   }
 
-  found.append(sheet.marks_in_order(ledger, :query).map(mark => Entry.of(mark, :queried)))
-  found.sorted_by(entry => entry.span.from)
+  prove every mark in ledger.marks {
+    if mark.kind == :query {
+      any entry in queries { entry.marks.has(mark) }
+    }
+  }
+
+  (changes + queries).sorted_by(entry => entry.span.from)
+}
+
+fn entries_in(group: Group, ledger: Ledger) -> List<Entry> {
+  claim every mark in group.parts {
+    any entry in result { entry.marks.has(mark) }
+  }
+
+  text = group.wording(ledger) else return group.parts.map(mark => Entry.of(mark, :overlapping))
+  status = if group.parts.size == 1 { Status.changed } else { Status.merged }
+  [Entry { span: group.span, status, text, marks: group.parts }]
 }
 
 pub fn by_paragraph(entries: [Entry], text: Prose) -> Map<Int, List<Instruction>> {

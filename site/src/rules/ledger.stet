@@ -1,7 +1,7 @@
 // All that the translator has decided. The proofs themselves are never edited: a correction only
 // names a span of them, so no correction can move another, and any of them can be taken back alone.
 import json { Json }
-import ./revising { Revision }
+import ./revising { Revision, must_be_kept }
 import ./span { Span }
 
 // A `keep` records that an echo was looked at and left to stand.
@@ -232,6 +232,14 @@ pub fn Ledger.revise(edit self, revision: Revision) {
 
   claim every was in old @marks {
     if revision.moved(was.span) is not none { @marks.any(mark => mark.is_moved(was)) }
+  }
+
+  claim every was in old @marks {
+    every now: Span {
+      if must_be_kept(revision.before.value, was.span, revision.after.value, now) {
+        @marks.any(mark => mark.is_moved(was))
+      }
+    }
   }
 
   claim @merges == old @merges and @runs == old @runs

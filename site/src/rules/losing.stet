@@ -8,6 +8,13 @@ pub data Loss { entry: Entry, left: List<Entry> }
 
 // They're in the book's order, and point into the same proofs as `ledger`.
 pub fn losses_between(ledger: Ledger, next: Ledger) -> List<Loss> {
+  // No correction or query goes unreported.
+  claim every mark in ledger.marks {
+    if mark.kind != :keep and next.mark(mark.id) is none {
+      any loss in result { loss.entry.marks.has(mark) }
+    }
+  }
+
   var rest = ledger
   for mark in ledger.marks {
     if next.mark(mark.id) is none { rest.remove(mark.id) }

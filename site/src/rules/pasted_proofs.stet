@@ -45,7 +45,9 @@ pub fn parse(pasted: Str, unmended: [Size] = []) -> Proofs {
   var prose = Prose(), lines = List<Line>()
   for index, row in rows {
     head = if starts[index] { none } else { hyphenated(prose.tokens[lines[index - 1].span.from..]) }
-    is_broken = head is some(half) and not unmended.has(index) and is_word_broken(half, row.tokens[0], vocabulary)
+    is_broken = head is some(half)
+      and not unmended.has(index)
+      and is_word_broken(half, row.tokens[0], vocabulary)
     if is_broken {
       prose.mend_last_word(row.tokens[0].text)
       lines[index - 1].span.to = prose.tokens.size

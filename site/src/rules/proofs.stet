@@ -3,8 +3,8 @@
 import ./prose { Prose }
 import ./span { Span }
 
-// `text` is the line as it was pasted, and `span` has the tokens that begin on it. If the line above
-// broke a word with a hyphen, `carried` is the rest of that word.
+// `text` is the line as it was pasted, and `span` has the tokens that begin on it. If the line
+// above broke a word with a hyphen, `carried` is the rest of that word.
 pub data Line { page: Int, number: Int, text: Text, span: Span, carried: Text = "" }
 
 // The position of the first token that can be seen on it.
@@ -21,7 +21,7 @@ pub type Proofs { pub readonly prose: Prose, pub readonly lines: List<Line> }
   claim are_contiguous(@lines, @prose.tokens.size)
   claim are_in_order(@lines)
 
-pub fn are_in_order(lines: [Line]) -> Bool {
+fn are_in_order(lines: [Line]) -> Bool {
   for index in 1..lines.size {
     if not lines[index - 1].is_above(lines[index].page, lines[index].number) { return false }
   }
@@ -121,6 +121,9 @@ pub fn Proofs.page_at(self, position: Size) -> Int { @lines[@line_at(position)].
 
 // The indexes of a page's lines. There are none if the proofs have no such page.
 pub fn Proofs.lines_on(self, page: Int) -> Span {
+  claim every index, line in @lines { result.has(index) == (line.page == page) }
+
+  proof lines_descend(@lines)
   Span {
     from: @lines.partition_point(line => line.page < page),
     to: @lines.partition_point(line => line.page <= page),
@@ -158,4 +161,14 @@ pub fn Proofs.opens_paragraph(self, index: Size) -> Bool {
 
 pub fn Proofs.closes_paragraph(self, index: Size) -> Bool {
   index + 1 == @lines.size or @opens_paragraph(index + 1)
+}
+
+// Each line is below all those before it, and not just its neighbor.
+pub proof fn lines_descend(lines: [Line]) {
+  require are_in_order(lines)
+  claim every later, line in lines {
+    every earlier in 0..later { lines[earlier].is_above(line.page, line.number) }
+  }
+
+  if lines.size > 1 { lines_descend(lines[..lines.size - 1]) }
 }

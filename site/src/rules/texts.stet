@@ -7,8 +7,8 @@ import ./pairing { Pairing }
 import ./pasted_proofs
 import ./proofs { Proofs }
 import ./prose { Prose }
-import ./revising { Revision }
-import ./shared_ends { is_after_changes, is_before_changes, is_same_phrase }
+import ./revising { Revision, must_be_kept, reads_the_same, respects_unchanged_pages }
+import ./span { Span }
 
 // `unmended` has the indexes of any lines of the proofs at which a broken word stays in halves.
 // It's none if there are none, so that texts are saved just as they were before it was added.
@@ -61,21 +61,25 @@ pub Work is Json
 
 // As much of the work as still applies when one edition takes another's place.
 pub fn Work.carried(self, before: Edition, after: Edition) -> Work {
-  spec old_text = before.proofs.prose
-  spec new_text = after.proofs.prose
+  spec old_proofs = before.proofs.value
+  spec new_proofs = after.proofs.value
 
-  // No correction is made up or reworded, or comes to point at other words.
+  // No correction is made up or reworded, comes to point at other words, or moves onto or off an
+  // unchanged page.
   claim every mark in result.ledger.marks {
     any was in @ledger.marks {
-      mark.is_moved(was) and is_same_phrase(old_text, was.span, new_text, mark.span)
+      mark.is_moved(was)
+        and reads_the_same(old_proofs, was.span, new_proofs, mark.span)
+        and respects_unchanged_pages(old_proofs, was.span, new_proofs, mark.span)
     }
   }
 
-  // Those before the first difference and after the last are kept.
+  // Those on unchanged pages are kept, and those before the first difference and after the last.
   claim every was in @ledger.marks {
-    if is_before_changes(was.span, before.proofs.value, after.proofs.value)
-        or is_after_changes(was.span, before.proofs.value, after.proofs.value) {
-      result.ledger.marks.any(mark => mark.is_moved(was))
+    every now: Span {
+      if must_be_kept(old_proofs, was.span, new_proofs, now) {
+        result.ledger.marks.any(mark => mark.is_moved(was))
+      }
     }
   }
 
@@ -87,8 +91,8 @@ pub fn Work.carried(self, before: Edition, after: Edition) -> Work {
   }
 
   // Nor does a repaired pairing outlast the paragraphs that it counted.
-  spec has_same_paragraphs =
-    before.original == after.original and old_text.paragraphs.size == new_text.paragraphs.size
+  spec has_same_paragraphs = before.original == after.original
+    and old_proofs.prose.paragraphs.size == new_proofs.prose.paragraphs.size
   claim result.pairing == if has_same_paragraphs { @pairing } else { none }
   claim result.ledger.merges == @ledger.merges and result.fingerprint == after.fingerprint
 
