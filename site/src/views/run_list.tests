@@ -1,5 +1,9 @@
+import json
 import test_tabs { css, open_tab }
 import ../keyboard { correct, entered, follow_the_tide, keys, notice, pick, press_button, tab_to }
+import ../rules/ledger { Echo }
+import ../rules/span { Span }
+import ../rules/texts { Work }
 
 with test_tabs
 
@@ -98,4 +102,57 @@ test "following an echo leads to its run, even while she's marking another word"
   tab_to(tab, css("#entries"))
   keys(tab, "down ctrl+e")
   expect tab.texts(css(".progress")) == ["Passage 1 of 5, changed"]
+}
+
+type Owner = hers | this_run | other_run | made_her_own
+
+// The story's work, with a change for each owner. They overlap, and are merged one at a time.
+fn merged_work(owners: [Owner]) -> Work {
+  var work = Work { fingerprint: job.sample.edition().fingerprint }
+  this = work.ledger.start_run(Span.at(46), "resaca", "tide", "undertow")
+  other = work.ledger.start_run(Span.at(1), "noche", "night", "eve")
+  for index, owner in owners {
+    echo = Echo { run: if owner == :other_run { other } else { this }, passage: index }
+    span = Span { from: index, to: index + 2 }
+    id = work.ledger.add(
+      span,
+      :change,
+      "part {index}",
+      echo: if owner == :hers { none } else { echo },
+    )
+    if owner == :made_her_own { work.ledger.make_own(id) }
+    if index > 0 {
+      work.ledger.merge(work.ledger.marks.map(mark => mark.id), "merge {index}")
+    }
+  }
+
+  work
+}
+
+test "undoing a run asks just when other wordings would take a merged one's place, and names them" {
+  set_time_limit(120s)
+  merges: List<List<Owner>> = [
+    [:this_run, :hers],
+    [:other_run, :this_run],
+    [:this_run, :made_her_own],
+    [:hers, :hers, :this_run],
+    [:this_run, :hers, :hers],
+    [:hers, :this_run, :hers],
+    [:this_run, :this_run],
+    [:hers, :made_her_own],
+    [:hers, :other_run],
+  ]
+
+  tab = open_tab("/")
+  tab.store(:unsent, "work", json.encode(merged_work(merges[each(0..merges.size)])))
+  merged = tab.texts(css("#entries .penciled"))
+  press_button(tab, "Undo the run for resaca")
+  question = tab.texts(css("dialog p")).join("")
+  if not question.is_empty() { press_button(tab, "Undo it") }
+
+  left = tab.texts(css("#entries .penciled"))
+  expect tab.count(css(".runs li")) == 1
+  expect question.is_empty() == (left == merged or left.is_empty())
+  expect question.is_empty() or (merged + left).all(wording => question.contains("“{wording}”"))
+  expect question.contains("would need merging") == tab.is_visible(css(".overlap-warning"))
 }
