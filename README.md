@@ -7,11 +7,6 @@ It's a web page with no server, written in Stet, whose pages are experimental. I
     stet run    # serves it at http://127.0.0.1:8080
     stet prove --thorough && stet test --thorough --scripts
 
-## Questions for the owner
-
-- **Should words added while merging outlast the undoing of a run?** They go with the merged wording. The sheet could be held until she has reworded it instead.
-- **Should a phrase take both a correction and a query?** Picking corrected words opens their correction, so Ctrl+I turns it into the query.
-
 ## Using it
 
 It opens on *The Last Ferry*, an invented story in Spanish and English.
@@ -45,10 +40,10 @@ The proofs are about the code in site/src/rules, and about the calls that return
 - *Proved:* it has a stop wherever the original has one of its forms, in order, and nowhere else, however that passage was translated or paired. Forms that share a word there, such as *ola* and *la ola*, share a stop. A stop is only undecided if the run has no decision about its words, and a second decision replaces the first, unless you've made that your own on the form.
 - *Only tested:* cutting the original into words, ignoring case, and seeing through a hyphen's break, a ligature or a footnote's number. So is walking from one stop to the next.
 
-**Undoing a run of echoes leaves the other corrections alone.**
-- *Proved:* the run's own decisions go, and every other correction, query and run stays exactly as it was. A wording that was merged with an undone echo can't print. An echo that you reword on the form says what you typed, outlasts its run and its later decisions, and is no longer in any merge. One that you enter again unchanged outlasts its run too, unless you only opened it from the list.
+**Undoing a run of echoes leaves the other corrections alone.** A wording that was merged with one of its echoes goes too. If that's in the list and also covers a correction that stays, you're asked first, and shown its page, its line and what would stand in its place. Any other run is undone at once.
+- *Proved:* the run's own decisions go, and every other correction, query and run stays exactly as it was. A wording that was merged with an undone echo can't print. An echo that you reword on the form says what you typed, outlasts its run and its later decisions, and is no longer in any merge. One that you enter again unchanged outlasts its run too, unless you only opened it from the list. The merged entries to ask about are just those that have both an echo of the run and a correction that isn't.
 - *Checked as it runs:* a merge only names corrections that exist, and saved work never gives two corrections the same id.
-- *Only tested:* that the keys undo the right run.
+- *Only tested:* that the keys undo the right run, that the page asks, and what the question says.
 
 **Pasting the proofs again never moves an entry to other words, or onto or off an unchanged page.** A page is unchanged if it has the same number and the same lines, whatever their indents and spacing. An entry that's wholly on such pages stays at its page and line, so long as its words are still together in one paragraph. Any other is kept if it's on the lines before the first difference in the book or after the last, or on the rest of the only line that you mended. You're asked before any are dropped, with the page, line, words and wording of up to ten, and a count of the rest.
 - *Proved:* each entry that's kept has the same wording and run, points to the same words, and takes up just the same part of every unchanged page. One that's wholly on unchanged pages is kept if the new proofs have the same phrase at its place, within one paragraph. So are those on the lines before the first difference and after the last, if those lines break as they did, the phrase is still within one paragraph and it needn't move onto or off an unchanged page. No overlap is made, broken or reordered among them. If a correction or a query is dropped, there's a loss to tell you of.
@@ -68,6 +63,7 @@ The proofs are about the code in site/src/rules, and about the calls that return
 - A merged wording stands for just the corrections that it merged. If one of them is reworded or undone, the others go back to how they were typed, or to an earlier merge of just them, without anything that you added while merging.
 - A passage keeps its decision when you add or remove a longer form, such as *la resaca*.
 - A wording that you're still typing, and texts that you've pasted but not yet used, aren't saved. The page asks before you leave them.
+- A phrase takes a correction or a query. Picking corrected words opens their correction, and Ctrl+I turns that into the query.
 - A query changes nothing, so it needs no merge. Queries are listed after the corrections.
 - A correction covers whole words or punctuation marks, within one paragraph, though a run may offer just the *tide* of *tide’s*. Blank lines aren't counted.
 

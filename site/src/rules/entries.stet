@@ -33,6 +33,10 @@ pub fn entries_of(ledger: Ledger) -> List<Entry> {
     mark.kind == :keep or any entry in result { entry.marks.has(mark) }
   }
 
+  claim every entry in result {
+    every mark in entry.marks { ledger.marks.has(mark) }
+  }
+
   changes = sheet.groups(ledger).flat_map(group => entries_in(group, ledger))
   queries = sheet.marks_in_order(ledger, :query).map(mark => Entry.of(mark, :queried))
   prove every mark in ledger.marks {
@@ -47,12 +51,24 @@ pub fn entries_of(ledger: Ledger) -> List<Entry> {
     }
   }
 
+  prove every entry in changes {
+    every mark in entry.marks { ledger.marks.has(mark) }
+  }
+
+  prove every entry in queries {
+    every mark in entry.marks { ledger.marks.has(mark) }
+  }
+
   (changes + queries).sorted_by(entry => entry.span.from)
 }
 
 fn entries_in(group: Group, ledger: Ledger) -> List<Entry> {
   claim every mark in group.parts {
     any entry in result { entry.marks.has(mark) }
+  }
+
+  claim every entry in result {
+    every mark in entry.marks { group.parts.has(mark) }
   }
 
   text = group.wording(ledger) else return group.parts.map(mark => Entry.of(mark, :overlapping))

@@ -15,14 +15,46 @@ pub fn losses_between(ledger: Ledger, next: Ledger) -> List<Loss> {
     }
   }
 
+  // Just the entries that lose a mark are reported.
+  claim result.map(loss => loss.entry)
+    == entries_of(ledger).filter(entry => loses_a_mark(entry, next))
+
+  claim every loss in result {
+    entries_of(ledger).has(loss.entry) and loses_a_mark(loss.entry, next)
+  }
+
   var rest = ledger
   for mark in ledger.marks {
     if next.mark(mark.id) is none { rest.remove(mark.id) }
   }
 
   staying = entries_of(rest)
-  going = entries_of(ledger).filter(entry => entry.marks.any(mark => next.mark(mark.id) is none))
+  going = entries_of(ledger).filter(entry => loses_a_mark(entry, next))
   going.map(entry => Loss { entry, left: staying.filter(other => entry.has(other.id())) })
+}
+
+fn loses_a_mark(entry: Entry, next: Ledger) -> Bool {
+  entry.marks.any(mark => next.mark(mark.id) is none)
+}
+
+// The merged wordings that undoing a run would take from corrections that stay.
+pub fn merges_lost(ledger: Ledger, run: Int) -> List<Loss> {
+  claim every entry in entries_of(ledger) {
+    if is_partly_of(entry, run) { result.any(loss => loss.entry == entry) }
+  }
+
+  claim every loss in result { is_partly_of(loss.entry, run) }
+
+  var undone = ledger
+  undone.undo_run(run)
+  prove every mark in ledger.marks { (undone.mark(mark.id) is none) == mark.belongs_to(run) }
+  losses_between(ledger, undone)
+    .filter(loss => not loss.entry.marks.all(mark => mark.belongs_to(run)))
+}
+
+spec fn is_partly_of(entry: Entry, run: Int) -> Bool {
+  entry.marks.any(mark => mark.belongs_to(run))
+    and entry.marks.any(mark => not mark.belongs_to(run))
 }
 
 pub fn Loss.in_words(self, proofs: Proofs) -> Text {

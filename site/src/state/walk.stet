@@ -1,9 +1,11 @@
 // The walk through the other passages that use the author's word.
+import widgets/dialog
 import widgets/toasts
 import ../rules/draft { Draft, no_change }
 import ../rules/echoes { Stop, Swap }
 import ../rules/finding { Stretch }
 import ../rules/ledger { Echo, Kind, Mark, Run }
+import ../rules/losing
 import ../rules/span { Span }
 import ../rules/tokens
 import ./job
@@ -153,7 +155,22 @@ pub fn set_forms(typed: [Text]) {
   go_to_undecided(0)
 }
 
-pub fn undo_run(id: Int) {
+pub action undo_run(id: Int) {
+  skip if running
+
+  lost = losing.merges_lost(job.ledger, id).map(loss => loss.in_words(job.proofs.value))
+  if not lost.is_empty() {
+    count = lost.size.with_noun("merged wording", "merged wordings")
+    if not await dialog.confirm(
+      "Undo the run?",
+      detail: "{count} will go with it.\n{lost.join("\n")}",
+      accept: "Undo it",
+      is_destructive: true,
+    ) {
+      return
+    }
+  }
+
   job.change(work => work.ledger.undo_run(id))
   close()
   Window.focus("finder")

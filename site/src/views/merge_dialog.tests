@@ -20,6 +20,7 @@ test "an overlap is flagged until it's merged, and undoing its echo gives her ow
   expect entered(tab)[1..] == ["11 | 8 | tide does not | undertow never does merged"]
   expect tab.count(css(".overlap-warning")) == 0
   keys(tab, "u")
+  press_button(tab, "Undo it")
   expect entered(tab)[1..] == ["11 | 8 | tide does not | tide never does"]
 }
 
@@ -64,7 +65,7 @@ test "she's asked before undoing a run takes the words that she added while merg
   expect tab.is_focused(css("#finder"))
   keys(tab, "f4")
   expect rows(tab, "#sheet-corrections")
-    == ["1 | 1 | tide | undertow", "1 | 2 | cold tide | icy tide"]
+    == ["1 | 1 | tide | undertow may add a line", "1 | 2 | cold tide | icy tide"]
   keys(tab, "escape ctrl+z")
   expect entered(tab) == merged
 }
