@@ -61,3 +61,13 @@ test "nor is an echo whose wording she's still typing" {
   keys(tab, "enter f4")
   expect rows(tab, "#sheet-corrections")[1] == "11 | 8 | tide | ebb"
 }
+
+test "with the help open, the paper has the sheet and nothing of the help" {
+  tab = open_tab("/")
+  correct(tab, "11 hat", "cap")
+  keys(tab, "f1")
+  expect tab.is_visible("How it works")
+  tab.set_printing(true)
+  expect not tab.is_visible("How it works")
+  expect rows(tab, "#sheet-corrections") == ["11 | 11 | hat | cap"]
+}
