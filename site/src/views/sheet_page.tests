@@ -1,4 +1,4 @@
-import test_tabs { css, open_tab, role }
+import test_tabs { BoundingBox, BrowserTab, css, open_tab, role }
 import ../keyboard { correct, follow_the_tide, keys, pick, rows, write }
 
 with test_tabs
@@ -70,4 +70,24 @@ test "with the help open, the paper has the sheet and nothing of the help" {
   tab.set_printing(true)
   expect not tab.is_visible("How it works")
   expect rows(tab, "#sheet-corrections") == ["11 | 11 | hat | cap"]
+}
+
+// The paper's words, and where the sheet is on it.
+fn paper(tab: BrowserTab) -> (Text, BoundingBox) {
+  tab.set_printing(true)
+  seen = (tab.screen(), tab.bounding_box(css(".printed-sheet")))
+  tab.set_printing(false)
+  seen
+}
+
+test "the paper is the same whichever dialog is open" {
+  set_time_limit(120s)
+  tab = open_tab("/")
+  correct(tab, "11 tide does not", "tide never does")
+  follow_the_tide(tab)
+  keys(tab, "c ctrl+g enter")
+  alone = paper(tab)
+  keys(tab, each("f1", "ctrl+k", "u", "escape down down enter"))
+  expect paper(tab) == alone
+  expect tab.is_visible(css("dialog"))
 }
