@@ -64,6 +64,7 @@ The proofs are about the code in site/src/rules, and about the calls that return
 - A passage keeps its decision when you add or remove a longer form, such as *la resaca*.
 - A wording that you're still typing, and texts that you've pasted but not yet used, aren't saved. The page asks before you leave them.
 - A phrase takes a correction or a query. Picking corrected words opens their correction, and Ctrl+I turns that into the query.
+- Only the sheet prints, whatever screen or dialog is open.
 - A query changes nothing, so it needs no merge. Queries are listed after the corrections.
 - A correction covers whole words or punctuation marks, within one paragraph, though a run may offer just the *tide* of *tide’s*. Blank lines aren't counted.
 
@@ -74,7 +75,6 @@ The proofs are about the code in site/src/rules, and about the calls that return
 - Digits after three or more letters of the original are taken for a footnote's number. The pieces of a word that a hyphen breaks count as words too. Both may give a run a stop too many.
 - The original is taken to have a paragraph on each line if it has no blank lines, or if most of its lines end a sentence.
 - If you add a missed page and also change the next one, and their whole first lines are the same, that line's corrections can move to the new page. Paste the two changes one at a time.
-- Close any dialog before you print, or the browser prints the dialog.
 - Paragraphs are paired by length, so paste the same stretch of both texts.
 - It holds one book at a time, in the browser's 5 MB or so. A novel of 100,000 words took about a second to open. Texts that don't fit can't replace a book that's saved. A first book that doesn't fit can be used, but after a reload its corrections only come back with exactly the same texts.
 

@@ -111,5 +111,5 @@ dialog p { white-space: pre-line; overflow-wrap: anywhere; }
 @media print {
   @page { margin: 18mm; @bottom-center { content: counter(page) " of " counter(pages); font-size: 9pt; } }
   :root { --desk: white; --paper: white; --rule: #999; }
-  .masthead, .key-bar, .screen > :not(.sheet-screen) { display: none; }
+  .masthead, .key-bar, .app dialog, .screen > :not(.sheet-screen) { display: none; }
 }
