@@ -86,7 +86,8 @@ mark { border-radius: 2px; background: var(--highlighter); color: inherit; paddi
 .wide-dialog { width: min(46rem, 94vw); max-width: none; }
 
 /* A question gives each entry a line of its own. */
-dialog p { white-space: pre-line; overflow-wrap: anywhere; }
+dialog:has(h2 + p) { width: min(36rem, 94vw); max-width: none; }
+dialog h2 + p { margin-top: 0.5rem; white-space: pre-line; overflow-wrap: anywhere; }
 
 @media screen {
   .screen { height: 100%; margin: 0; padding: 0; }
