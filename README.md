@@ -28,7 +28,7 @@ The proofs are about the code in site/src/rules, and about the calls that return
 - *Only tested:* cutting what you pasted into pages, lines and words, and the note "2nd of 2 on the line".
 
 **A line's break is quoted as it's set.** Where a line inside a phrase ends in a hyphen or a dash with no space before it, the mark is kept, and a bar follows it: "white-|haired", "morn-|ing", "said—|and". Any other line's end is a space. Words that are put into a wording for you come the same way, and what you enter prints as it stands. A sheet that has such a bar says what it means. The search needs no bar, and a hyphen that ends a line may be typed or not. A run never carries a break to another passage.
-- *Proved:* Reads has each of the phrase's words in order, with the mark and the bar of each break that was noted when the proofs were read.
+- *Proved:* for each break that was noted when the proofs were read, Reads keeps the hyphen or dash. Away from those breaks, it has the phrase's words and spaces as they were set.
 - *Only tested:* noting those breaks, and all the rest of this rule. Drawn paragraphs with every kind of line end are quoted and searched, and compared with what was pasted.
 
 **Overlapping corrections have to be merged before printing.**
@@ -47,7 +47,8 @@ The proofs are about the code in site/src/rules, and about the calls that return
 
 **Pasting the proofs again never moves an entry to other words, or onto or off an unchanged page.** A page is unchanged if it has the same number and the same lines, whatever their indents and spacing. An entry that's wholly on such pages stays at its page and line, so long as its words are still together in one paragraph. Any other is kept if it's on the lines before the first difference in the book or after the last, or on the rest of the only line that you mended. You're asked before any are dropped, with the page, line, words and wording of up to ten, and a count of the rest.
 - *Proved:* each entry that's kept has the same wording and run, points to the same words, and takes up just the same part of every unchanged page. One that's wholly on unchanged pages is kept if the new proofs have the same phrase at its place, within one paragraph. So are those on the lines before the first difference and after the last, if those lines break as they did, the phrase is still within one paragraph and it needn't move onto or off an unchanged page. No overlap is made, broken or reordered among them. If a correction or a query is dropped, there's a loss to tell you of.
-- *Only tested:* that an unchanged page does have the same phrases, even where other pages alter the guess about a hyphen. On a changed page, so is its being the same place in the book and not another that reads alike, and keeping the corrections beside one mended slip. So is what the question says, and that the page asks it.
+- *Checked on every paste:* a phrase that stays by its place on the page is quoted as it was before.
+- *Only tested:* telling which pages are unchanged, and that such a page does have the same phrases, even where other pages alter the guess about a hyphen. On a changed page, so is its being the same place in the book and not another that reads alike, and keeping the corrections beside one mended slip. So is what the question says, and that the page asks it.
 
 **Repairing a pairing loses no paragraph.**
 - *Proved:* the pairs run in order from the start of both texts to their ends. A repair ends its pair where you asked and leaves the pairs above it alone, and it's only refused if the pair can't end there.
@@ -76,10 +77,10 @@ The proofs are about the code in site/src/rules, and about the calls that return
 - The original is taken to have a paragraph on each line if it has no blank lines, or if most of its lines end a sentence.
 - If you add a missed page and also change the next one, and their whole first lines are the same, that line's corrections can move to the new page. Paste the two changes one at a time.
 - Paragraphs are paired by length, so paste the same stretch of both texts.
-- It holds one book at a time, in the browser's 5 MB or so. A novel of 100,000 words took about a second to open. Texts that don't fit can't replace a book that's saved. A first book that doesn't fit can be used, but after a reload its corrections only come back with exactly the same texts.
+- It holds one book at a time, in the browser's 5 MB or so. A novel of 100,000 words took about a second to open. Texts that don't fit can't replace a book that's saved. A first book that doesn't fit can be used, but after a reload its corrections only come back with exactly the same texts, and not at all if a second paste had to keep a broken word in halves.
 
 ## The code
 
-site/src/rules has the rules and their claims, with no vars or views. site/src/state has the page's state and keys, and site/src/views draws it. Saved corrections count tokens, so a change to how text is cut into tokens needs a migration.
+site/src/rules has the rules and their claims, with no vars or views. site/src/state has the page's state and keys, and site/src/views draws it. Saved corrections count tokens, so a change to how text is cut into tokens needs a migration. That's why a line's break is noted beside the tokens, and why the saved texts name any broken word that has to stay in halves for a correction's sake.
 
 Of Stet's parts, it uses the look, data_table, panes, undo, uploads, combobox, dialog, shortcuts, tabs and toasts. It leaves diff_view, which compares whole documents, since the sheet needs "reads" and "should read" in separate cells, and tooltips, since the keys are always on show. The line that's being typed and the pairings look like tables, but are a form and a list of paragraphs, so they don't use data_table.

@@ -92,5 +92,6 @@ pub proof fn follows_the_text(proofs: Proofs, a: Span, b: Span) {
   lines_descend(proofs.lines)
   (top, foot, other) = (proofs.line_at(a.from), proofs.last_line_of(a), proofs.line_at(b.from))
   prove top <= foot
+  prove if a.from < b.from { top <= other } else { other <= top }
   prove if a.to <= b.from { foot <= other } else { other <= foot }
 }

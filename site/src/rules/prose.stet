@@ -81,11 +81,22 @@ pub fn Prose.whole(self) -> Span { Span { from: 0, to: @tokens.size } }
 
 // What's quoted between this token and the one before it.
 pub fn Prose.gap_before(self, position: Size) -> Text {
+  // No space is added after a mark that was closed up, and all other spacing is as it was set.
+  spec follows_mark = @breaks.get(position - 1)?.tail == ""
+  claim (result == "|") == follows_mark
+  claim follows_mark or result == if @tokens[position].follows_space { " " } else { "" }
+
   if @breaks.get(Int(position) - 1) is some(above) and not above.is_mended() { return "|" }
   if @tokens[position].follows_space { " " } else { "" }
 }
 
 fn Prose.as_set(self, position: Size) -> Text {
+  // No hyphen or dash is dropped.
+  claim match @breaks.get(position) {
+    some(it) => result.starts_with("{it.head}{it.mark}") or result == it.mark
+    none => result == @tokens[position].text
+  }
+
   broken = @breaks.get(position) else return @tokens[position].text
   if broken.is_mended() { "{broken.head}{broken.mark}|{broken.tail}" } else { broken.mark }
 }

@@ -208,6 +208,4 @@ proof fn stays_beside(revision: Revision, a: Span, new_a: Span, b: Span, new_b: 
   prove is_in_either(fixed.first.page, before, after)
   prove is_in_either(was.first.page, before, after) and is_in_either(now.first.page, before, after)
   prove was.agrees_on(now, fixed.first.page)
-  prove if fixed.touches(was.first.page) { was.agrees_on(now, was.first.page) }
-  prove if fixed.touches(now.first.page) { was.agrees_on(now, now.first.page) }
 }
