@@ -1,6 +1,6 @@
 // Where a phrase is on the paper. Unlike its Span, that doesn't depend on any other page, or on
 // which broken words were mended.
-import ./proofs { Proofs, lines_descend }
+import ./proofs { Proofs, lines_descend, spans_rise }
 import ./span { Span }
 
 // `column` counts the words and marks before it on the line.
@@ -90,6 +90,7 @@ pub proof fn follows_the_text(proofs: Proofs, a: Span, b: Span) {
   claim Extent.of(proofs, a).first <= Extent.of(proofs, a).last
 
   lines_descend(proofs.lines)
+  spans_rise(proofs.lines)
   (top, foot, other) = (proofs.line_at(a.from), proofs.last_line_of(a), proofs.line_at(b.from))
   prove top <= foot
   prove if a.from < b.from { top <= other } else { other <= top }

@@ -172,3 +172,13 @@ pub proof fn lines_descend(lines: [Line]) {
 
   if lines.size > 1 { lines_descend(lines[..lines.size - 1]) }
 }
+
+// Each line's tokens come after those of all the lines before it.
+pub proof fn spans_rise(lines: [Line]) {
+  require every index in 1..lines.size { lines[index - 1].span.to == lines[index].span.from }
+  claim every later, line in lines {
+    every earlier in 0..later { lines[earlier].span.to <= line.span.from }
+  }
+
+  if lines.size > 1 { spans_rise(lines[..lines.size - 1]) }
+}

@@ -1,7 +1,7 @@
 import json
 import test_tabs { css, open_tab }
 import ../keyboard { correct, entered, follow_the_tide, keys, notice, pick, press_button, tab_to }
-import ../rules/ledger { Echo }
+import ../rules/ledger { Echo, Ledger }
 import ../rules/span { Span }
 import ../rules/texts { Work }
 
@@ -106,27 +106,22 @@ test "following an echo leads to its run, even while she's marking another word"
 
 type Owner = hers | this_run | other_run | made_her_own
 
-// The story's work, with a change for each owner. They overlap, and are merged one at a time.
-fn merged_work(owners: [Owner]) -> Work {
-  var work = Work { fingerprint: job.sample.edition().fingerprint }
-  this = work.ledger.start_run(Span.at(46), "resaca", "tide", "undertow")
-  other = work.ledger.start_run(Span.at(1), "noche", "night", "eve")
+// A ledger with a change for each owner. They overlap, and are merged one at a time.
+fn merged_by(owners: [Owner]) -> Ledger {
+  var ledger = Ledger()
+  this = ledger.start_run(Span.at(46), "resaca", "tide", "undertow")
+  other = ledger.start_run(Span.at(1), "noche", "night", "eve")
   for index, owner in owners {
     echo = Echo { run: if owner == :other_run { other } else { this }, passage: index }
     span = Span { from: index, to: index + 2 }
-    id = work.ledger.add(
-      span,
-      :change,
-      "part {index}",
-      echo: if owner == :hers { none } else { echo },
-    )
-    if owner == :made_her_own { work.ledger.make_own(id) }
+    id = ledger.add(span, :change, "part {index}", echo: if owner == :hers { none } else { echo })
+    if owner == :made_her_own { ledger.make_own(id) }
     if index > 0 {
-      work.ledger.merge(work.ledger.marks.map(mark => mark.id), "merge {index}")
+      ledger.merge(ledger.marks.map(mark => mark.id), "merge {index}")
     }
   }
 
-  work
+  ledger
 }
 
 test "undoing a run asks just when other wordings would take a merged one's place, and names them" {
@@ -144,7 +139,9 @@ test "undoing a run asks just when other wordings would take a merged one's plac
   ]
 
   tab = open_tab("/")
-  tab.store(:unsent, "work", json.encode(merged_work(merges[each(0..merges.size)])))
+  ledger = merged_by(merges[each(0..merges.size)])
+  work = Work { fingerprint: job.sample.edition().fingerprint, ledger }
+  tab.store(:unsent, "work", json.encode(work))
   merged = tab.texts(css("#entries .penciled"))
   press_button(tab, "Undo the run for resaca")
   question = tab.texts(css("dialog p")).join("")
