@@ -16,7 +16,27 @@ It opens on *The Last Ferry*, an invented story in Spanish and English.
 3. F3 shows how the paragraphs are paired, and repairs that.
 4. Ctrl+G merges corrections that overlap, and Ctrl+P prints the sheet.
 
-Ctrl+O takes your own book. Put a marker such as `[11]` above each page of the proofs, keep their lines, and leave out running heads. The keys for each step are along the foot of the window, F1 lists them, and Ctrl+K finds one by name. On a Mac, use ⌘ for Ctrl.
+Ctrl+O takes your own book. Paste the proofs as they come from the PDF, and check the pages that they're cut into. Or put a marker such as `[11]` above each page, keep their lines, and leave out running heads. The keys for each step are along the foot of the window, F1 lists them, and Ctrl+K finds one by name. On a Mac, use ⌘ for Ctrl.
+
+## Proofs from a PDF
+
+Proofs that don't begin with a marker lead to the Pages screen, and F8 goes back to it. Give the first page's number, and say whether the folios are at the head or the foot.
+
+**Cutting**
+- A line has a number if that's its first or last word, ignoring dashes and brackets. Blank lines don't count.
+- If there are form feeds, each ends a page, and pages count up from yours. A page's first or last line is its folio if it has that page's number. If both do, it's the end that you named.
+- Otherwise the next folio is the first line that has one of the next five page numbers, starting with yours, and the lower if it has two. It begins or ends its page, as you said. A skipped number is an empty page.
+- Lines above the first head folio belong to the first page, but are set aside if that folio is its own. Lines after the last foot folio make one more page.
+- A folio's whole line is set aside. So is one of a page's first two and last two remaining lines, if it has letters and, ignoring digits, is among those of three or more pages.
+
+**Checking.** A page with no folio or no lines is doubtful until you approve it, and using the texts with any such pages asks first, naming up to ten. You can start a page at another line, and set aside or put back a line or its group. The rules then apply afresh, but never overrule you. Each repair and approval can be undone, even after a reload.
+- Starting a page moves only that page's start, unless you had started another where the two can't both stand. Then the later repair wins.
+- A folio that's put back is text, and the search goes on below it. It also goes on from the number of any page that you start.
+- Putting back a group keeps every line with that wording. Setting one aside takes that wording from the first two and last two lines of each page, or from everywhere if the line you're on is in the middle of its page.
+- A line that you set aside isn't one of its page's first or last lines, though it still counts toward the three pages.
+- Starts and approvals go by page number, so they stay with their numbers if you change the first page's.
+
+**Afterwards** it's as if you had typed the markers and cut the lines yourself, except that a kept line such as "Page 9" stays text, and the sheet says that running heads aren't counted. What you do on the screen is saved at once, but only counts when you use the texts. Pasting different proofs cuts afresh, and asks first if repairs would be lost. A new title or original leaves the cuts alone.
 
 ## The rules, and how they're checked
 
@@ -49,6 +69,10 @@ The proofs are about the code in site/src/rules, and about the calls that return
 - *Proved:* each entry that's kept has the same wording and run, points to the same words, and takes up just the same part of every unchanged page. One that's wholly on unchanged pages is kept if the new proofs have the same phrase at its place, within one paragraph. So are those on the lines before the first difference and after the last, if those lines break as they did, the phrase is still within one paragraph and it needn't move onto or off an unchanged page. No overlap is made, broken or reordered among them. If a correction or a query is dropped, there's a loss to tell you of.
 - *Checked on every paste:* a phrase that stays by its place on the page is quoted as it was before.
 - *Only tested:* telling which pages are unchanged, and that such a page does have the same phrases, even where other pages alter the guess about a hyphen. On a changed page, so is its being the same place in the book and not another that reads alike, and keeping the corrections beside one mended slip. So is what the question says, and that the page asks it.
+
+**Every line of a PDF's text is on exactly one page, unaltered and in order, or is shown as set aside.**
+
+**Repairing the pages never moves an entry to other words, or loses one unasked.** Each stays on its own words, with its run and merge. It only goes if some of them are set aside, or they're no longer together in one paragraph.
 
 **Repairing a pairing loses no paragraph.**
 - *Proved:* the pairs run in order from the start of both texts to their ends. A repair ends its pair where you asked and leaves the pairs above it alone, and it's only refused if the pair can't end there.
