@@ -14,6 +14,8 @@ pub fn Span.is_empty(self) -> Bool { @from == @to }
 
 pub fn Span.has(self, position: Int) -> Bool { @from <= position < @to }
 
+pub fn Span.positions(self) -> List<Size> { List.filled_by(@size(), offset => @from + offset) }
+
 pub fn Span.covers(self, other: Span) -> Bool { @from <= other.from and other.to <= @to }
 
 pub fn Span.overlaps(self, other: Span) -> Bool {
