@@ -1,6 +1,6 @@
 // A PDF's text once it's been cut into pages, with its folios and running heads set aside.
 import fields
-import ./cuts { Cuts }
+import ./cuts { Choice, Cuts, Step, outermost }
 import ./paging { Paging, lines_on }
 import ./pdf_text { PdfLine, PdfText }
 import ./span { Span }
@@ -11,13 +11,14 @@ pub table Fate | label: Str {
   folio        | "folio"
   repeated     | "repeated"
   preamble     | "above the page"
+  chosen       | "by you"
 }
 
 // `lines` has the indexes of all its lines, and `count` is how many of them are kept.
-pub data Page { number: Int, lines: Span, count: Size, has_folio: Bool }
+pub data Page { number: Int, lines: Span, count: Size, has_folio: Bool, is_approved: Bool }
 pub Page is fields.Fields
 
-pub fn Page.is_doubtful(self) -> Bool { not @has_folio or @count == 0 }
+pub fn Page.is_doubtful(self) -> Bool { (not @has_folio or @count == 0) and not @is_approved }
 
 // The lines that are set aside and have this wording.
 pub data Group { wording: Text, lines: List<Size> }
@@ -25,36 +26,49 @@ pub data Group { wording: Text, lines: List<Size> }
 pub type Cutting { pub readonly pages: List<Page>, pub readonly fates: List<Fate> }
 
 pub fn Cutting.of(text: PdfText, cuts: Cuts) -> Cutting {
-  paged = Paging.of(text, cuts)
+  choices = cuts.choices(text.lines.size)
+  paged = Paging.of(text, cuts, choices)
   first: Int = cuts.first_page
   spans = List.filled_by(paged.last_page - first + 1, at => lines_on(paged.pages, first + at))
-
-  var fates = List.filled_by(text.lines.size, at => {
-    if at < paged.preamble { Fate.preamble } else { Fate.kept }
-  })
-
-  for folio in paged.folios { fates[folio.line] = :folio }
-  for at in repeated_lines(text.lines, spans, fates) { fates[at] = :repeated }
-
+  fates = fates_of(text.lines, paged, spans, choices)
   with_folios = Set.of(paged.folios.map(folio => folio.page))
   pages = List.filled_by(spans.size, at => Page {
     number: first + at,
     lines: spans[at],
     count: fates[spans[at].from..spans[at].to].count(fate => fate == :kept),
     has_folio: with_folios.has(first + at),
+    is_approved: cuts.approves(first + at),
   })
 
   Cutting { pages, fates }
+}
+
+fn fates_of(lines: [PdfLine], paged: Paging, pages: [Span], choices: [Choice]) -> List<Fate> {
+  var ruled = List.filled(lines.size, Fate.kept)
+  for at in 0..paged.preamble {
+    if choices[at] != :put_back { ruled[at] = :preamble }
+  }
+
+  for folio in paged.folios { ruled[folio.line] = :folio }
+  for at in repeated_lines(lines, pages, ruled, choices) { ruled[at] = :repeated }
+  List.filled_by(lines.size, at => settled(choices[at], ruled[at]))
+}
+
+// She has the last word.
+table settled(choice: Choice, ruled: Fate) -> Fate {
+  :put_back  | _     => :kept
+  :set_aside | :kept => :chosen
+  _          | _     => ruled
 }
 
 // A running head is among the first two or last two lines of at least three pages.
 const edge_depth = 2
 const least_pages = 3
 
-fn repeated_lines(lines: [PdfLine], pages: [Span], fates: [Fate]) -> List<Size> {
+fn repeated_lines(lines: [PdfLine], pages: [Span], fates: [Fate], choices: [Choice]) -> List<Size> {
   var page_counts = Map<Text, Int>(), candidates = List<Size>()
   for page in pages {
-    edges = edges_of(page, fates).filter(at => lines[at].has_letters())
+    edges = edges_of(page, fates, choices).filter(at => lines[at].has_letters())
     for wording in Set.of(edges.map(at => copy lines[at].wording)) {
       page_counts.get_or_insert(wording, 0) += 1
     }
@@ -62,16 +76,31 @@ fn repeated_lines(lines: [PdfLine], pages: [Span], fates: [Fate]) -> List<Size> 
     candidates.extend(edges)
   }
 
-  candidates.filter(
-    at => page_counts.get(lines[at].wording) is some(count) and count >= least_pages
-  )
+  candidates.filter(at => (page_counts.get(lines[at].wording) else 0) >= least_pages)
 }
 
-// The page's first two and last two lines, of those that are kept.
-fn edges_of(page: Span, fates: [Fate]) -> List<Size> {
-  kept = page.positions().filter(at => fates[at] == :kept)
-  depth = min(edge_depth, kept.size)
-  kept[..depth] + kept[kept.size - depth..]
+// The page's first two and last two remaining lines. One that she set aside takes up no place, but
+// is still among them, or the same head on two other pages would come back.
+fn edges_of(page: Span, fates: [Fate], choices: [Choice]) -> List<Size> {
+  remaining = page.positions().filter(at => fates[at] == :kept)
+  outermost(remaining, edge_depth, choices) + outermost(remaining.reversed(), edge_depth, choices)
+}
+
+// The step that sets aside a line that's kept, or puts back one that isn't.
+pub fn Cutting.switch_line(self, line: Size) -> Step {
+  if @fates[line] == :kept { :set_aside([line]) } else { :put_back([line]) }
+}
+
+// The same for all the lines that have its wording. A running head may also be a line of the story,
+// so one at a page's edge only takes others at the edges with it.
+pub fn Cutting.switch_group(self, text: PdfText, cuts: Cuts, line: Size) -> Step {
+  alike = Span { from: 0, to: @fates.size }.positions()
+    .filter(at => text.lines[at].wording == text.lines[line].wording)
+  if @fates[line] != :kept { return :put_back(alike) }
+
+  choices = cuts.choices(@fates.size)
+  edges = Set.of(@pages.flat_map(page => edges_of(page.lines, @fates, choices)))
+  :set_aside(alike.filter(at => @fates[at] == :kept and (edges.has(at) or not edges.has(line))))
 }
 
 // Everything that's set aside, with the largest group first.

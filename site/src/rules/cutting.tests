@@ -1,10 +1,10 @@
-import ./cuts { End }
+import ./cuts { End, Start }
 import ./pdf_cases { chapter, counted, ferry, note, novel, pdf, tides, yeses }
 
 // Each page as its number, a question mark if it's doubtful, and the lines that it keeps.
-fn pages_of(lines: Str, first_page: Size, folios: End) -> List<Text> {
+fn pages_of(lines: Str, first_page: Size, folios: End, steps: List<Step> = []) -> List<Text> {
   text = PdfText.read(pdf(lines))
-  cutting = Cutting.of(text, Cuts { first_page, folios })
+  cutting = Cutting.of(text, Cuts { first_page, folios, steps })
   cutting.pages.map(page => {
     kept = page.lines.positions().filter(at => cutting.fates[at] == :kept)
     expect kept.size == page.count
@@ -84,4 +84,104 @@ test "a novel has its 35 lines on each of its 300 pages" {
   expect cutting.pages.all(page => page.count == 35 and not page.is_doubtful())
   expect cutting.groups(text).map(group => "{group.wording} × {group.lines.size}")
     == ["ferry.indd // : am × 300", "AMALIA × 150", "THE LAST FERRY × 150"]
+}
+
+fn start(page: Int, line: Size) -> Step { :start(Start { page, line }) }
+
+test "a page that she starts is doubtful until she approves it, unless it has its folio" {
+  expect pages_of(chapter, 20, :head, steps: [start(22, 4)])[1..3]
+    == ["21: She waited.", "22? Two / Morning came."]
+  expect pages_of(chapter, 20, :head, steps: [start(22, 4), :approve(22)])[2]
+    == "22: Two / Morning came."
+
+  numbered = chapter.replace("came.", "came. / 22")
+  expect pages_of(numbered, 20, :head)[2] == "22?"
+  expect pages_of(numbered, 20, :head, steps: [start(22, 4)])[1..]
+    == ["21: She waited.", "22: Two / Morning came.", "23: The tide fell."]
+}
+
+test "with folios at the foot, a page that has none can be started from either side" {
+  lines = "a / 1 / b / c / d / 4"
+  expect pages_of(lines, 1, :foot, steps: [start(4, 4)]) == ["1: a", "2?", "3? b / c", "4: d"]
+  expect pages_of(lines, 1, :foot, steps: [start(2, 2)]) == ["1: a", "2? b / c / d", "3?", "4?"]
+  expect pages_of(lines, 1, :foot, steps: [start(2, 2), start(4, 4)])
+    == ["1: a", "2? b / c", "3?", "4: d"]
+}
+
+test "a folio is still a folio when a page's start is moved past it" {
+  expect pages_of("a / b / 1 / c / 2", 1, :foot, steps: [start(2, 1)]) == ["1: a", "2: b / c"]
+  expect pages_of("1 / a / 2 / b / c", 1, :head, steps: [start(2, 4)]) == ["1: a / b", "2: c"]
+}
+
+test "starting a page at its true folio does away with a false one" {
+  expect pages_of("1 / got to 2 / a / 2 / b", 1, :head, steps: [start(2, 3)])
+    == ["1: got to 2 / a", "2: b"]
+}
+
+test "the search goes on from a page that she starts, however many folios were missing" {
+  expect pages_of("1 / a / b / 9 / c", 1, :head) == ["1: a / b / 9 / c"]
+  expect pages_of("1 / a / b / 9 / c", 1, :head, steps: [start(8, 2)])[7..] == ["8? b", "9: c"]
+}
+
+test "the first page starts where she says" {
+  expect pages_of("x / a / 1 / b", 1, :head, steps: [start(1, 1)]) == ["1: a / b"]
+  expect pages_of("x / a / 1", 1, :foot, steps: [start(1, 1)]) == ["1: a"]
+  expect pages_of("x<FF>y<FF>1 / a<FF>b / 2", 1, :foot, steps: [start(1, 2)]) == ["1: a", "2: b"]
+}
+
+test "a later start replaces those that contradict it" {
+  expect pages_of("a / b / c / d", 1, :head, steps: [start(2, 2), start(4, 3), start(3, 1)])
+    == ["1? a", "2?", "3? b / c", "4? d"]
+}
+
+test "a start waits while the first page's number leaves no room for it" {
+  steps: List<Step> = [start(9_000_000_001, 1)]
+  expect pages_of("a / b", 9, :head, steps: steps) == ["9? a / b"]
+  expect pages_of("a / b", 9_000_000_002, :head, steps: steps) == ["9000000002? a / b"]
+  expect pages_of("a / b", 9_000_000_000, :head, steps: steps) == ["9000000000? a", "9000000001? b"]
+}
+
+test "moving a start across a form feed leaves the later pages alone" {
+  lines = "1 / a / b<FF>c / d / 2<FF>3 / e"
+  expect pages_of(lines, 1, :head, steps: [start(2, 2)]) == ["1: a", "2: b / c / d", "3: e"]
+  expect pages_of(lines, 1, :head, steps: [start(2, 4)]) == ["1: a / b / c", "2: d", "3: e"]
+}
+
+test "one start makes up for a form feed that's missing, or one too many" {
+  expect pages_of("a / 1 / b / 2<FF>c / 3<FF>", 1, :foot, steps: [start(2, 2)])
+    == ["1: a", "2: b", "3: c"]
+  expect pages_of("a / 1<FF><FF>b / 2<FF>c / 3<FF>", 1, :foot, steps: [start(2, 2)])
+    == ["1: a", "2: b", "3: c"]
+}
+
+test "a folio that's put back is text, and the search goes on below it" {
+  expect pages_of(counted, 11, :foot, steps: [:put_back([0])])
+    == ["11: She counted them, and got to 11 / and no further.", "12: The tide rose."]
+  expect pages_of("1 a / b / 1<FF>", 1, :head, steps: [:put_back([0])]) == ["1: 1 a / b"]
+}
+
+test "what she says about one running head leaves the others as they were" {
+  expect pages_of(yeses, 1, :foot, steps: [:put_back([0])])
+    == ["1: “Yes.” / He rowed.", "2: She steered.", "3: They landed."]
+  expect pages_of(yeses, 1, :foot, steps: [:put_back([0]), :set_aside([0])])
+    == pages_of(yeses, 1, :foot)
+}
+
+test "the rules see past a line that she sets aside" {
+  expect pages_of("a / 1 / smudge<FF>", 1, :foot, steps: [:set_aside([2])]) == ["1: a"]
+  lines = "x / y / SEA / a / b / 1 / SEA / c / 2 / SEA / d / 3"
+  expect pages_of(lines, 1, :foot)[1] == "2: SEA / c"
+  expect pages_of(lines, 1, :foot, steps: [:set_aside([0])]) == ["1: y / a / b", "2: c", "3: d"]
+}
+
+fn group_switched(lines: Str, line: Size) -> Step {
+  text = PdfText.read(pdf(lines))
+  Cutting.of(text, Cuts {}).switch_group(text, Cuts {}, line)
+}
+
+test "a group is put back everywhere, but a head doesn't take the story's lines aside with it" {
+  expect group_switched(yeses, 3) == :put_back([0, 3, 6])
+  lines = "SEA / a / SEA 9 / b / c / 1 / SEA / d / 2"
+  expect group_switched(lines, 0) == :set_aside([0, 6])
+  expect group_switched(lines, 2) == :set_aside([0, 2, 6])
 }

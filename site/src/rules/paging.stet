@@ -1,15 +1,27 @@
 // Which page each line of a PDF's text is on, and which lines are the folios.
-import ./cuts { Cuts }
+import ./cuts { Choice, Cuts, Start, outermost }
 import ./pdf_text { PdfLine, PdfText }
 import ./span { Span }
 
 pub data Folio { line: Size, page: Int }
 
 // `pages` has a number for each line. The first `preamble` lines are above the first page.
-pub data Paging { pages: List<Int>, last_page: Int, folios: List<Folio>, preamble: Size = 0 }
+pub data Paging { pages: List<Int>, last_page: Int, folios: List<Folio>, preamble: Size }
 
-pub fn Paging.of(text: PdfText, cuts: Cuts) -> Paging {
-  if text.feeds > 0 { by_form_feeds(text, cuts) } else { by_folios(text.lines, cuts) }
+// A folio may skip four numbers, for pages that have none.
+const reach = 5
+
+pub fn starts_in(text: PdfText, cuts: Cuts) -> List<Start> {
+  cuts.starts(text.lines.size, (text.lines.size + 1) * reach + text.feeds)
+}
+
+pub fn Paging.of(text: PdfText, cuts: Cuts, choices: [Choice]) -> Paging {
+  parts = stretches(starts_in(text, cuts), cuts.first_page, text.lines.size)
+  if text.feeds > 0 {
+    by_form_feeds(text, parts, cuts, choices)
+  } else {
+    by_folios(text.lines, parts, cuts, choices)
+  }
 }
 
 // The indexes of a page's lines.
@@ -20,43 +32,131 @@ pub fn lines_on(pages: [Int], page: Int) -> Span {
   }
 }
 
-fn by_form_feeds(text: PdfText, cuts: Cuts) -> Paging {
-  pages = text.lines.map(line => Int(cuts.first_page) + line.feeds)
-  last_page = max(pages.last() else cuts.first_page, Int(cuts.first_page) + text.feeds - 1)
-  var folios = List<Folio>()
-  for page in cuts.first_page..=last_page {
-    lines = lines_on(pages, page)
-    if lines.is_empty() { continue }
-    (top, bottom) = (lines.from, lines.to - 1)
-    ends = if cuts.folios == :head { [top, bottom] } else { [bottom, top] }
-    line = ends.first_where(at => text.lines[at].numbers.has(page)) else continue
-    folios.push(Folio { line, page })
-  }
+// The lines from the top of the text, or from a page that she started, up to the next that she
+// started. That's page `end`. The rules only work within a stretch, so they can't overrule her.
+data Stretch { lines: Span, first: Int, end: Int?, is_started: Bool }
 
-  Paging { pages, last_page, folios }
+fn stretches(starts: [Start], first_page: Int, line_count: Size) -> List<Stretch> {
+  List.filled_by(starts.size + 1, index => {
+    top = if index == 0 { Start { page: first_page, line: 0 } } else { starts[index - 1] }
+    next = starts.get(index)
+    Stretch {
+      lines: Span { from: top.line, to: next?.line else line_count },
+      first: top.page,
+      end: next?.page,
+      is_started: index > 0,
+    }
+  })
 }
 
-// A folio may skip four numbers, for pages that have none.
-const reach = 5
+// The stretch's own page that's nearest to this one.
+fn Stretch.nearest(self, page: Int) -> Int {
+  max(@first, if @end is some(end) { min(page, end - 1) } else { page })
+}
 
-fn by_folios(lines: [PdfLine], cuts: Cuts) -> Paging {
-  var folios = List<Folio>(), next: Int = cuts.first_page
-  for index, line in lines {
-    page = line.numbers.filter(number => next <= number < next + reach).min() else continue
-    folios.push(Folio { line: index, page })
-    next = page + 1
+// If she started the first page, the lines above that are on no page.
+fn Stretch.is_preamble(self) -> Bool { @end == @first }
+
+fn by_form_feeds(text: PdfText, parts: [Stretch], cuts: Cuts, choices: [Choice]) -> Paging {
+  var pages = List<Int>(), offset: Int = cuts.first_page
+  for part in parts {
+    lines = text.lines[part.lines.from..part.lines.to]
+    if part.is_started { offset = offset_from(lines, part.first, offset) }
+    pages.append(lines.map(line => part.nearest(offset + line.feeds)))
   }
 
-  pages = List.filled_by(lines.size, index => match cuts.folios {
-    :head => folios[..folios.partition_point(it => it.line <= index)].last()?.page
-      else cuts.first_page
-    :foot => folios.get(folios.partition_point(it => it.line < index))?.page else next
-  })
+  last_page = max(pages.last() else cuts.first_page, offset + text.feeds - 1)
+  preamble = if parts[0].is_preamble() { parts[0].lines.to } else { 0 }
+  var folios = List<Folio>()
+  for page in cuts.first_page..=last_page {
+    lines = lines_on(pages, page).positions().filter(at => at >= preamble)
+    (top, bottom) = (outermost(lines, 1, choices), outermost(lines.reversed(), 1, choices))
+    ends = if cuts.folios == :head { top + bottom } else { bottom + top }
+    line = ends.first_where(at => choices[at] != :put_back and text.lines[at].numbers.has(page))
+    if line is some(at) { folios.push(Folio { line: at, page }) }
+  }
+
+  Paging { pages, last_page, folios, preamble }
+}
+
+// What to add to a line's form feeds for its page, once she has started `page` with these lines.
+// If that's above the page's own form feed, she has only moved its start. But if the page's folio
+// is above that too, a form feed was missing, and the pages count up from hers.
+fn offset_from(lines: [PdfLine], page: Int, offset: Int) -> Int {
+  piece = lines[..lines.partition_point(line => line.feeds == lines[0].feeds)]
+  has_folio = piece[0].numbers.has(page) or piece[piece.size - 1].numbers.has(page)
+  counted = page - lines[0].feeds
+  if has_folio { counted } else { min(counted, offset) }
+}
+
+fn by_folios(lines: [PdfLine], parts: [Stretch], cuts: Cuts, choices: [Choice]) -> Paging {
+  var pages = List<Int>(), folios = List<Folio>()
+  for part in parts {
+    found = search(lines, part, choices)
+    pages.append(if cuts.folios == :head { begun_by(found, part) } else { ended_by(found, part) })
+    folios.extend(found)
+  }
 
   preamble = match folios.first() {
+    _ if parts[0].is_preamble() => parts[0].lines.to
     some(folio) if cuts.folios == :head and folio.page == cuts.first_page => folio.line
     else => 0
   }
 
-  Paging { pages, last_page: pages.last() else cuts.first_page, folios, preamble }
+  last_page = pages.last() else cuts.first_page
+  strays = stray_folios(lines, folios, cuts.first_page, last_page, choices)
+  Paging { pages, last_page, folios: folios + strays, preamble }
+}
+
+fn search(lines: [PdfLine], part: Stretch, choices: [Choice]) -> List<Folio> {
+  var found = List<Folio>(), next = part.first
+  for line in part.lines.from..part.lines.to {
+    if choices[line] == :put_back { continue }
+    page = lines[line].numbers.filter(number => next <= number < next + reach).min() else continue
+    if part.end is some(end) and page >= end { continue }
+    if part.is_started and line == part.lines.from and page != part.first { continue }
+    found.push(Folio { line, page })
+    next = page + 1
+  }
+
+  found
+}
+
+fn begun_by(folios: [Folio], part: Stretch) -> List<Int> {
+  part.lines.positions().map(line => {
+    above = folios.partition_point(folio => folio.line <= line)
+    if above == 0 { part.first } else { folios[above - 1].page }
+  })
+}
+
+fn ended_by(folios: [Folio], part: Stretch) -> List<Int> {
+  one_more = match part.end {
+    some(end) => part.nearest(end)
+    none => folios.last().map(folio => folio.page + 1) else part.first
+  }
+
+  part.lines.positions().map(line => {
+    above = folios.partition_point(folio => folio.line < line)
+    is_started = part.is_started and above == 0 and folios.first()?.line != line
+    if is_started { part.first } else { folios.get(above)?.page else one_more }
+  })
+}
+
+// She may move a page's start past a folio, which is a folio still. So a page that has none looks
+// for it between the folios on each side.
+fn stray_folios(
+  lines: [PdfLine],
+  folios: [Folio],
+  first_page: Int,
+  last_page: Int,
+  choices: [Choice],
+) -> List<Folio> {
+  var strays = List<Folio>(), from = 0, first = first_page
+  for below in folios + [Folio { line: lines.size, page: last_page + 1 }] {
+    gap = Stretch { lines: Span { from, to: below.line }, first, end: below.page, is_started: false }
+    if first < below.page { strays.append(search(lines, gap, choices)) }
+    (from, first) = (below.line + 1, below.page + 1)
+  }
+
+  strays
 }
