@@ -86,6 +86,10 @@ fn edges_of(page: Span, fates: [Fate], choices: [Choice]) -> List<Size> {
   outermost(remaining, edge_depth, choices) + outermost(remaining.reversed(), edge_depth, choices)
 }
 
+pub fn Cutting.kept_lines(self) -> List<Size> {
+  Span { from: 0, to: @fates.size }.positions().filter(at => @fates[at] == :kept)
+}
+
 // The step that sets aside a line that's kept, or puts back one that isn't.
 pub fn Cutting.switch_line(self, line: Size) -> Step {
   if @fates[line] == :kept { :set_aside([line]) } else { :put_back([line]) }

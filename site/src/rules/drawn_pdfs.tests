@@ -1,6 +1,8 @@
 // Cuts drawn texts, and compares them with a slow reading of the ticket.
+import ./cut_proofs { CutProofs }
 import ./cuts { Cuts, End, Start, Step }
 import ./cutting { Cutting }
+import ./pasted_proofs
 import ./pdf_text { PdfText }
 
 type Number = Int where 1 <= it <= 9
@@ -25,7 +27,7 @@ fn Piece.text(self, index: Int) -> Text {
     :blank => "\n"
     :feed => "\u{c}"
     :story => "the tide{"s".repeat(index)}\n"
-    :bare(number) => "— {number} —\n"
+    :bare(number) => "({number})\n"
     :leading(number) => "{number} THE SEA\n"
     :trailing(number) => "AMALIA {number}\n"
     :both(first, last) => "{first} AMALIA {last}\n"
@@ -137,6 +139,25 @@ test "a drawn text is cut as the ticket says" (drawn: [Piece; 24], has_feeds: Bo
     expect kept.map(line => "{text.lines[line].text}\n") == wanted.map(it => pieces[it].text(it))
     expect page.is_doubtful() == (wanted.is_empty() or not model[at].has_folio)
   }
+}
+
+test "the proofs are the same as if she had typed the markers and cut the lines herself" (
+  drawn: [Piece; 24],
+  end: End,
+) {
+  pieces = drawn.filter(piece => piece != :feed) + [Piece.story]
+  model = searched_pages(pieces, 1, end)
+  var typed = ""
+  for at, page in model {
+    typed.add("[{at + 1}]\n")
+    kept = page.lines.filter(line => not is_running_head(pieces, model, line))
+    for line in (kept.first() else 0)..=(kept.last() else -1) {
+      if kept.has(line) or pieces[line] == :blank { typed.add(pieces[line].text(line)) }
+    }
+  }
+
+  cut = CutProofs.of(pasted(pieces), Cuts { folios: end }, [])
+  expect cut.proofs.value == pasted_proofs.parse(typed)
 }
 
 type Repair = start(page: Number, line: u8) | line(u8) | group(u8)

@@ -10,7 +10,7 @@ pub type Problem = no_text | text_before_first_page | page_out_of_order(page: In
 
 pub fn Problem.explanation(self) -> Text {
   match self {
-    :no_text => "Paste the translation, with a marker such as [12] above each page."
+    :no_text => "The proofs have no lines of text."
     :text_before_first_page =>
       "The proofs have to begin with a page marker, such as [12], on a line of its own."
     :page_out_of_order(page, after) =>
@@ -32,13 +32,34 @@ pub spec fn are_numbered(places: [(Int, Int)]) -> Bool {
   }
 }
 
-// The lines at the `unmended` indexes begin with a token of their own, even after a hyphen.
+// Proofs that don't begin with a marker are taken to be a PDF's text.
+pub fn needs_cutting(pasted: Str) -> Bool {
+  first = pasted.lines().first_where(text => not unicode.trim(text).is_empty())
+  first is some(text) and page_marker(text) is none
+}
+
+// A line of text may be blank.
+pub type Item = marker(Int) | line(Str)
+
 pub fn parse(pasted: Str, unmended: [Size] = []) -> Proofs {
   claim if succeeds {
     are_numbered(result.lines.map(line => (line.page, line.number)))
   }
 
-  rows = read_lines(pasted)
+  assemble(pasted.lines().map(text => item_of(text)), unmended)
+}
+
+fn item_of(text: Str) -> Item {
+  if page_marker(text) is some(page) { :marker(page) } else { :line(text) }
+}
+
+// The lines at the `unmended` indexes begin with a token of their own, even after a hyphen.
+pub fn assemble(items: [Item], unmended: [Size]) -> Proofs {
+  claim if succeeds {
+    are_numbered(result.lines.map(line => (line.page, line.number)))
+  }
+
+  rows = read_lines(items)
   starts = paragraph_starts(rows)
   vocabulary = vocabulary_of(rows)
 
@@ -70,11 +91,11 @@ pub fn parse(pasted: Str, unmended: [Size] = []) -> Proofs {
 }
 
 // Lines are numbered from the top of each page, and blank ones aren't counted.
-fn read_lines(pasted: Str) -> List<PastedLine> {
+fn read_lines(items: [Item]) -> List<PastedLine> {
   claim if succeeds { are_numbered(result.map(row => (row.page, row.number))) }
 
   var rows = List<PastedLine>(), page: Int? = none, number = 0, follows_blank = false
-  for text in pasted.lines() {
+  for item in items {
     invariant match rows.last() {
       some(above) => page is some(open)
         and above.page <= open
@@ -82,23 +103,25 @@ fn read_lines(pasted: Str) -> List<PastedLine> {
       none => number == 0
     }
 
-    if page_marker(text) is some(next) {
-      if page is some(last) and next <= last { fail Problem.page_out_of_order(next, last) }
-      (page, number) = (some(next), 0)
-    } else if unicode.trim(text).is_empty() {
-      follows_blank = true
-    } else {
-      number += 1
-      rows.push(PastedLine {
-        page: page else fail Problem.text_before_first_page,
-        number,
-        indent: unicode.split_prefix_where(text, c => c.is_space()).0.char_count(),
-        // People put blank lines around a marker even in the middle of a paragraph.
-        follows_blank: follows_blank and number > 1,
-        tokens: tokenize(text),
-      })
+    match item {
+      :marker(next) => {
+        if page is some(last) and next <= last { fail Problem.page_out_of_order(next, last) }
+        (page, number) = (some(next), 0)
+      }
+      :line(text) if unicode.trim(text).is_empty() => follows_blank = true
+      :line(text) => {
+        number += 1
+        rows.push(PastedLine {
+          page: page else fail Problem.text_before_first_page,
+          number,
+          indent: unicode.split_prefix_where(text, c => c.is_space()).0.char_count(),
+          // People put blank lines around a marker even in the middle of a paragraph.
+          follows_blank: follows_blank and number > 1,
+          tokens: tokenize(text),
+        })
 
-      follows_blank = false
+        follows_blank = false
+      }
     }
   }
 

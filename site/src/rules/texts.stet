@@ -1,6 +1,8 @@
 // What she pasted in, and the work that points into it. These are the two things that are saved.
 import fnv
 import json { Json }
+import ./cut_proofs { CutProofs }
+import ./cuts { Cuts }
 import ./ledger { Ledger }
 import ./losing { losses_between }
 import ./pairing { Pairing }
@@ -12,17 +14,24 @@ import ./span { Span }
 
 // `unmended` has the indexes of any lines of the proofs at which a broken word stays in halves.
 // It's none if there are none, so that texts are saved just as they were before it was added.
+// `cuts` is none if the proofs have markers.
 pub data Texts {
   title: Text = "",
   original: Text = "",
   proofs: Text = "",
   unmended: List<Size>? = none,
+  cuts: Cuts? = none,
 }
 
 pub Texts is Json
 
-// The texts once they've been read.
-pub data Edition { original: Frozen<Prose>, proofs: Frozen<Proofs>, fingerprint: u32 }
+// The texts once they've been read. If the proofs were cut from a PDF's text, `cut` says how.
+pub data Edition {
+  original: Frozen<Prose>,
+  proofs: Frozen<Proofs>,
+  cut: CutProofs?,
+  fingerprint: u32,
+}
 
 pub data Unreadable { explanation: Text }
 
@@ -30,15 +39,23 @@ pub fn Texts.edition(self) -> Edition {
   original = Prose.parse(@original)
   if original.tokens.is_empty() { fail Unreadable { explanation: "Paste the original first." } }
   unmended = @unmended else []
-  proofs = pasted_proofs.parse(@proofs, unmended: unmended) catch problem {
+  (proofs, cut) = @read_proofs(unmended) catch problem {
     fail Unreadable { explanation: problem.explanation() }
   }
 
+  reading = unmended.map(index => " {index}").join("") + (cut?.layout() else "")
   Edition {
     original: Frozen.of(original),
-    proofs: Frozen.of(proofs),
-    fingerprint: fnv.hash_32(@original + @proofs + unmended.map(index => " {index}").join("")),
+    proofs,
+    cut,
+    fingerprint: fnv.hash_32(@original + @proofs + reading),
   }
+}
+
+fn Texts.read_proofs(self, unmended: [Size]) -> (Frozen<Proofs>, CutProofs?) {
+  cuts = @cuts else return (Frozen.of(pasted_proofs.parse(@proofs, unmended: unmended)), none)
+  cut = CutProofs.of(@proofs, cuts, unmended)
+  (cut.proofs, cut)
 }
 
 // Reads texts that are to replace `before`. Which broken words are mended depends on the whole
