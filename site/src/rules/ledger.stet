@@ -1,6 +1,7 @@
 // All that the translator has decided. The proofs themselves are never edited: a correction only
 // names a span of them, so no correction can move another, and any of them can be taken back alone.
 import json { Json }
+import ./recutting { Recut }
 import ./revising { Revision, must_be_kept }
 import ./span { Span }
 
@@ -247,6 +248,28 @@ pub fn Ledger.revise(edit self, revision: Revision) {
   var moved = List<Mark>()
   for mark in @marks {
     moved.push(Mark { ..mark, span: revision.moved(mark.span) else continue })
+  }
+
+  @marks = moved
+}
+
+// The same, when it's only the cuts that have changed.
+pub fn Ledger.follow(edit self, recut: Recut) {
+  claim every mark in @marks {
+    any was in old @marks { mark.is_moved(was) and recut.has_own_words(was.span, mark.span) }
+  }
+
+  claim every was in old @marks {
+    every now: Span {
+      if recut.has_own_words(was.span, now) { @marks.any(mark => mark.is_moved(was)) }
+    }
+  }
+
+  claim @merges == old @merges and @runs == old @runs
+
+  var moved = List<Mark>()
+  for mark in @marks {
+    moved.push(Mark { ..mark, span: recut.moved(mark.span) else continue })
   }
 
   @marks = moved

@@ -9,6 +9,7 @@ import ./pairing { Pairing }
 import ./pasted_proofs
 import ./proofs { Proofs }
 import ./prose { Prose }
+import ./recutting { Recut }
 import ./revising { Revision, must_be_kept, reads_the_same, respects_unchanged_pages }
 import ./span { Span }
 
@@ -31,6 +32,14 @@ pub data Edition {
   proofs: Frozen<Proofs>,
   cut: CutProofs?,
   fingerprint: u32,
+}
+
+// It's none unless the two were cut from the same text.
+pub fn Edition.recut_as(self, after: Edition) -> Recut? {
+  claim (result is not none) == (@cut is not none and @cut?.pasted == after.cut?.pasted)
+
+  recut = Recut { before: try @cut, after: try after.cut }
+  if recut.before.pasted == recut.after.pasted { recut } else { none }
 }
 
 pub data Unreadable { explanation: Text }
@@ -59,13 +68,18 @@ fn Texts.read_proofs(self, unmended: [Size]) -> (Frozen<Proofs>, CutProofs?) {
 }
 
 // Reads texts that are to replace `before`. Which broken words are mended depends on the whole
-// book, so this leaves one unmended if it's on an unchanged page and a mark has just half of it.
+// book, so this leaves one unmended if a mark that has to stay has just half of it.
 pub fn Texts.edition_after(edit self, before: Edition, ledger: Ledger) -> Edition {
   @unmended = none
   loop {
     after = @edition()
-    revision = Revision.between(before.proofs, after.proofs)
-    in_the_way = ledger.marks.flat_map(mark => revision.lines_in_the_way(mark.span))
+    in_the_way = if before.recut_as(after) is some(recut) {
+      ledger.marks.flat_map(mark => recut.lines_in_the_way(mark.span))
+    } else {
+      revision = Revision.between(before.proofs, after.proofs)
+      ledger.marks.flat_map(mark => revision.lines_in_the_way(mark.span))
+    }
+
     if in_the_way.is_empty() { return after }
     @unmended = (@unmended else []) + in_the_way
   }
@@ -80,22 +94,46 @@ pub Work is Json
 pub fn Work.carried(self, before: Edition, after: Edition) -> Work {
   spec old_proofs = before.proofs.value
   spec new_proofs = after.proofs.value
+  spec is_new_text = before.recut_as(after) is none
 
   // No correction is made up or reworded, comes to point at other words, or moves onto or off an
   // unchanged page.
-  claim every mark in result.ledger.marks {
-    any was in @ledger.marks {
-      mark.is_moved(was)
-        and reads_the_same(old_proofs, was.span, new_proofs, mark.span)
-        and respects_unchanged_pages(old_proofs, was.span, new_proofs, mark.span)
+  claim if is_new_text {
+    every mark in result.ledger.marks {
+      any was in @ledger.marks {
+        mark.is_moved(was)
+          and reads_the_same(old_proofs, was.span, new_proofs, mark.span)
+          and respects_unchanged_pages(old_proofs, was.span, new_proofs, mark.span)
+      }
     }
   }
 
   // Those on unchanged pages are kept, and those before the first difference and after the last.
-  claim every was in @ledger.marks {
-    every now: Span {
-      if must_be_kept(old_proofs, was.span, new_proofs, now) {
-        result.ledger.marks.any(mark => mark.is_moved(was))
+  claim if is_new_text {
+    every was in @ledger.marks {
+      every now: Span {
+        if must_be_kept(old_proofs, was.span, new_proofs, now) {
+          result.ledger.marks.any(mark => mark.is_moved(was))
+        }
+      }
+    }
+  }
+
+  // If she has only repaired the pages, each stays on its own words, and only goes if they do.
+  claim if before.recut_as(after) is some(recut) {
+    every mark in result.ledger.marks {
+      any was in @ledger.marks {
+        mark.is_moved(was) and recut.has_own_words(was.span, mark.span)
+      }
+    }
+  }
+
+  claim if before.recut_as(after) is some(recut) {
+    every was in @ledger.marks {
+      every now: Span {
+        if recut.has_own_words(was.span, now) {
+          result.ledger.marks.any(mark => mark.is_moved(was))
+        }
       }
     }
   }
@@ -114,7 +152,11 @@ pub fn Work.carried(self, before: Edition, after: Edition) -> Work {
   claim result.ledger.merges == @ledger.merges and result.fingerprint == after.fingerprint
 
   var work = Work { ..self, fingerprint: after.fingerprint }
-  work.ledger.revise(Revision.between(before.proofs, after.proofs))
+  match before.recut_as(after) {
+    some(recut) => work.ledger.follow(recut)
+    none => work.ledger.revise(Revision.between(before.proofs, after.proofs))
+  }
+
   is_same_original = before.original == after.original
   if not is_same_original { work.ledger.close_runs() }
   if not is_same_original
@@ -128,7 +170,7 @@ pub fn Work.carried(self, before: Edition, after: Edition) -> Work {
 const most_named = 10
 
 // What she would lose by going from this work, on these proofs, to `next`. Each item is a line.
-pub fn Work.losses(self, next: Work, proofs: Proofs) -> List<Text> {
+pub fn Work.losses(self, next: Work, proofs: Proofs, is_recut: Bool = false) -> List<Text> {
   // If there's nothing to tell her, every correction and query is still there, and her repairs.
   claim if result.is_empty() { next.pairing == @pairing }
   claim if result.is_empty() {
@@ -141,7 +183,13 @@ pub fn Work.losses(self, next: Work, proofs: Proofs) -> List<Text> {
   var lost = List<Text>()
   if not dropped.is_empty() {
     count = dropped.size.with_noun("entry", "entries")
-    lost.push("{count} in the part of the proofs that differs will be removed.")
+    which = if is_recut {
+      "whose words are set aside or no longer together"
+    } else {
+      "in the part of the proofs that differs"
+    }
+
+    lost.push("{count} {which} will be removed.")
     lost.append(dropped[..min(dropped.size, most_named)].map(loss => loss.in_words(proofs)))
     if dropped.size > most_named { lost.push("And {dropped.size - most_named} more.") }
   }

@@ -95,7 +95,8 @@ pub fn losses(edition: Edition) -> List<Text> {
     ]
   }
 
-  @work.losses(@work.carried(@edition, edition), @proofs.value)
+  is_recut = @edition.recut_as(edition) is not none
+  @work.losses(@work.carried(@edition, edition), @proofs.value, is_recut: is_recut)
 }
 
 // It returns false, and changes nothing, if a book that's saved would give way to one that can't
