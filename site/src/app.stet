@@ -9,18 +9,20 @@ import ./state/form
 import ./state/job
 import ./state/merging
 import ./state/pasting
+import ./state/pdf_pages
 import ./state/screen
 import ./views/desk { Desk }
 import ./views/help { Overlay }
 import ./views/key_bar { KeyBar }
 import ./views/masthead { Masthead }
 import ./views/merge_dialog { MergeDialog }
+import ./views/page_check { PageCheck }
 import ./views/pairings { Pairings }
 import ./views/paste_page { PastePage }
 import ./views/sheet_page { SheetPage }
 
 task guard_unsaved_work {
-  run while job.is_unsaved or pasting.is_begun or form.is_wording or merging.group is not none
+  run while job.is_unsaved or pdf_pages.is_unsaved or pasting.is_begun or form.is_wording or merging.group is not none
 
   await router.ask_before_leaving("Some of your work isn’t saved. Leave anyway?")
 }
@@ -41,6 +43,7 @@ view Page() {
           :desk => <Desk/>
           :pairings => <Pairings/>
           :texts => <PastePage/>
+          :pages => <PageCheck/>
           :sheet => {}
         }
         <SheetPage/>

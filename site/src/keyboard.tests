@@ -1,5 +1,6 @@
 // What the page's tests share. They type only where the focus is, as someone with no mouse would.
 import test_tabs { BrowserTab, css, role }
+import ./rules/pdf_cases { pdf }
 
 pub fn write(tab: BrowserTab, text: Str) { tab.type(css(":focus"), text) }
 
@@ -39,6 +40,17 @@ pub fn paste_in(tab: BrowserTab, original: Str, proofs: Str) {
   keys(tab, "ctrl+enter")
 }
 
+// Pastes proofs as the ticket writes them, and gives the answers that their pages need.
+pub fn paste_pdf(tab: BrowserTab, lines: Str, first_page: Int, folios: Str, original: Str = "Uno.") {
+  paste_in(tab, original, pdf(lines))
+  write(tab, "{first_page}")
+  tab.press("tab")
+  write(tab, folios)
+  tab.press("enter")
+}
+
+pub fn question(tab: BrowserTab) -> Text { tab.texts(css("dialog p")).join(" ") }
+
 pub fn pick(tab: BrowserTab, search: Str) {
   write(tab, search)
   tab.press("enter")
@@ -52,10 +64,10 @@ pub fn correct(tab: BrowserTab, search: Str, wording: Str) {
 
 pub fn notice(tab: BrowserTab) -> Text { tab.texts(css(".notice")).join("") }
 
-// A table's rows, each as its four cells with bars between them.
-pub fn rows(tab: BrowserTab, table: Str) -> List<Text> {
+// A table's rows, each as its cells with bars between them.
+pub fn rows(tab: BrowserTab, table: Str, width: Size = 4) -> List<Text> {
   cells = tab.texts(css("{table} td:not([colspan])"))
-  List.filled_by(cells.size / 4, row => cells[row * 4..row * 4 + 4].join(" | "))
+  List.filled_by(cells.size / width, row => cells[row * width..(row + 1) * width].join(" | "))
 }
 
 pub fn entered(tab: BrowserTab) -> List<Text> { rows(tab, "#entries") }

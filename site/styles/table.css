@@ -65,3 +65,8 @@
 }
 
 .query { color: var(--blue-pencil); font-style: italic; }
+
+/* The lists on each side of a page that's being checked. */
+#cut-pages, #set-aside { background: var(--paper); scroll-padding-top: 2.2rem; }
+#cut-pages th:last-child, #set-aside th:first-child { width: auto; }
+#set-aside th:last-child { width: 4rem; }

@@ -1,5 +1,4 @@
 // A PDF's text once it's been cut into pages, with its folios and running heads set aside.
-import fields
 import ./cuts { Choice, Cuts, Step, outermost }
 import ./paging { Paging, lines_on }
 import ./pdf_text { PdfLine, PdfText }
@@ -16,7 +15,6 @@ pub table Fate | label: Str {
 
 // `lines` has the indexes of all its lines, and `count` is how many of them are kept.
 pub data Page { number: Int, lines: Span, count: Size, has_folio: Bool, is_approved: Bool }
-pub Page is fields.Fields
 
 pub fn Page.is_doubtful(self) -> Bool { (not @has_folio or @count == 0) and not @is_approved }
 
@@ -86,6 +84,25 @@ fn edges_of(page: Span, fates: [Fate], choices: [Choice]) -> List<Size> {
   outermost(remaining, edge_depth, choices) + outermost(remaining.reversed(), edge_depth, choices)
 }
 
+pub fn Cutting.page_nearest(self, number: Int) -> Page {
+  @pages[@pages[..@pages.size - 1].partition_point(page => page.number < number)]
+}
+
+// It's the last page if there's no such line.
+pub fn Cutting.page_with(self, line: Size) -> Page {
+  @pages[@pages[..@pages.size - 1].partition_point(page => page.lines.to <= line)]
+}
+
+// For each of a page's lines, how many have been kept so far.
+pub fn Cutting.line_numbers(self, lines: Span) -> List<Size> {
+  var numbers = List<Size>()
+  for fate in @fates[lines.from..lines.to] {
+    numbers.push((numbers.last() else 0) + if fate == :kept { 1 } else { 0 })
+  }
+
+  numbers
+}
+
 pub fn Cutting.kept_lines(self) -> List<Size> {
   Span { from: 0, to: @fates.size }.positions().filter(at => @fates[at] == :kept)
 }
@@ -119,4 +136,13 @@ pub fn Cutting.groups(self, text: PdfText) -> List<Group> {
   by_wording
     .map((wording, lines) => Group { wording, lines })
     .sorted_by(group => -Int(group.lines.size))
+}
+
+const most_named = 10
+
+pub fn doubts_in_words(pages: [Int]) -> Text {
+  named = pages[..min(pages.size, most_named)].map(page => "{page}").join(", ")
+  if pages.size == 1 { return "Page {named} is doubtful: it has no folio or no lines." }
+  more = if pages.size > most_named { " and {pages.size - most_named} more" } else { "" }
+  "Pages {named}{more} are doubtful: each has no folio or no lines."
 }

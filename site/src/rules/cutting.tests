@@ -185,3 +185,9 @@ test "a group is put back everywhere, but a head doesn't take the story's lines 
   expect group_switched(lines, 0) == :set_aside([0, 6])
   expect group_switched(lines, 2) == :set_aside([0, 2, 6])
 }
+
+test "ten doubtful pages are named, and the rest are counted" {
+  (count, more) = each((10, ""), (12, " and 2 more"))
+  expect doubts_in_words(List.filled_by(count, at => at + 3))
+    == "Pages 3, 4, 5, 6, 7, 8, 9, 10, 11, 12{more} are doubtful: each has no folio or no lines."
+}

@@ -39,6 +39,18 @@ pub table Action   | label: Str           | keys: Keys {
   undo_run         | "Undo the run"       | "u"
   finish_walk      | "Back to the form"   | "enter"
   leave_walk       | "Leave"              | "escape"
+  // Checking the pages of a PDF's text.
+  line_above | "Above" | "up"
+  line_below | "Below" | "down"
+  cut_page_before | "Page back" | "pageup"
+  cut_page_after | "Page on" | "pagedown"
+  go_to_page | "Go to page" | "p"
+  doubtful_page | "Next doubt" | "n"
+  next_group | "Next group" | "g"
+  previous_group | "Previous group" | "shift+g"
+  next_in_group | "Next of its group" | "right"
+  answer | "First page, folios" | "f"
+  use_pages | "Use the texts" | "mod+enter"
   // On the other screens.
   pair_above       | "Above"              | "up"
   pair_below       | "Below"              | "down"
@@ -60,6 +72,7 @@ pub table Action   | label: Str           | keys: Keys {
   show_pairings    | "Pairings"           | "f3"
   show_sheet       | "Typesetter’s sheet" | "f4"
   show_texts       | "Paste in your book" | "mod+o"
+  show_pages | "Check the pages" | "f8"
   palette          | "Commands"           | "mod+k"
   help             | "Help"               | "f1"
 }

@@ -6,10 +6,12 @@ import ../rules/finding { Stretch }
 import ./actions { Action }
 import ./form
 import ./job
+import ./leafing
 import ./listing
 import ./marking
 import ./merging
 import ./pasting
+import ./pdf_pages
 import ./repairing
 import ./screen
 import ./sending
@@ -32,6 +34,7 @@ pub live at_hand: List<Action> = match screen.showing {
     :more_proof, :less_proof, :undo, :redo, :back_to_desk,
   ]
   :texts => [:use_texts, :back_to_desk]
+  :pages => if pdf_pages.is_open { while_checking() } else { [:back_to_desk] }
   :sheet => [:print, :copy_sheet, :back_to_desk]
 }
 
@@ -71,8 +74,22 @@ fn while_finding() -> List<Action> {
   following() + [:previous_page, :next_page, :browse, :undo, :redo]
 }
 
+fn while_checking() -> List<Action> {
+  var actions: List<Action> = [
+    :line_above, :line_below, :cut_page_before, :cut_page_after, :go_to_page, :doubtful_page,
+  ]
+
+  actions.extend([:next_group, :previous_group])
+  if leafing.group is not none { actions.push(:next_in_group) }
+  actions + [:answer, :use_pages, :back_to_desk]
+}
+
 // What can be done at any step.
-live anywhere: List<Action> = if merging.unmerged.is_empty() { always } else { always + [:merge] }
+live anywhere: List<Action> = always
+  + only_if(pdf_pages.is_open, :show_pages)
+  + only_if(not merging.unmerged.is_empty(), :merge)
+
+fn only_if(applies: Bool, id: Action) -> List<Action> { if applies { [id] } else { [] } }
 
 pub live available = Set.of(@at_hand + @anywhere).keys().map(id => id.command())
 
@@ -132,7 +149,19 @@ pub fn run(chosen: Action) {
     :less_proof => repairing.resize(0, -1)
     :show_sheet => screen.show(:sheet)
     :show_texts => screen.show(:texts)
-    :use_texts => pasting.adopt(pasting.shown)
+    :use_texts => pasting.submit()
+    :show_pages => pasting.show_pages()
+    :line_above => leafing.move_up()
+    :line_below => leafing.move_down()
+    :cut_page_before => leafing.turn_to(leafing.page.number - 1)
+    :cut_page_after => leafing.turn_to(leafing.page.number + 1)
+    :go_to_page => Window.focus("sought-page")
+    :doubtful_page => leafing.next_doubtful()
+    :next_group => leafing.next_group()
+    :previous_group => leafing.previous_group()
+    :next_in_group => leafing.next_in_group()
+    :answer => Window.focus("first-page")
+    :use_pages => pasting.use_pages()
     :palette => screen.set_overlay(:palette)
     :help => screen.set_overlay(:help)
     :print => sending.print()

@@ -1,10 +1,14 @@
 // The texts while they're being pasted in. Nothing else changes until she says to use them.
 import widgets/dialog
 import widgets/toasts
+import ../rules/cutting
 import ../rules/pairing { Side }
+import ../rules/pasted_proofs { needs_cutting }
 import ../rules/texts { Texts }
 import ./form
 import ./job
+import ./leafing
+import ./pdf_pages
 import ./screen
 
 var pasted: Texts? = none
@@ -12,7 +16,7 @@ pub var problem = ""
 pub live is_begun = @pasted is not none
 
 // The sample isn't left in the fields, where she would have to clear it away.
-pub live shown = @pasted else (if job.is_sample { Texts {} } else { job.texts })
+pub live shown = @pasted else (if pdf_pages.latest == job.sample { Texts {} } else { pdf_pages.latest })
 
 pub fn set_title(title: Str) { @pasted = Texts { ..@shown, title } }
 
@@ -35,6 +39,24 @@ pub action open_file(side: Side, file: File) {
   }
 }
 
+// Proofs that have no markers go to be checked first.
+pub fn submit() {
+  if not needs_cutting(@shown.proofs) { return adopt(Texts { ..@shown, cuts: none }) }
+  if @shown.proofs != pdf_pages.latest.proofs { leafing.turn_to(0) }
+  pdf_pages.begin(@shown)
+  (@pasted, @problem) = (none, "")
+  screen.show(:pages)
+}
+
+// She takes along what she has just pasted.
+pub fn show_pages() {
+  if screen.showing == :texts and needs_cutting(@shown.proofs) { return submit() }
+  @problem = ""
+  screen.show(:pages)
+}
+
+pub fn use_pages() { adopt(Texts { ..pdf_pages.latest, cuts: pdf_pages.cuts }) }
+
 pub action adopt(take texts: Texts) {
   skip if running
 
@@ -42,6 +64,11 @@ pub action adopt(take texts: Texts) {
   edition = texts.edition_after(job.edition, job.ledger) catch unreadable {
     @problem = unreadable.explanation
     return
+  }
+
+  if texts.cuts is not none and not pdf_pages.doubtful.is_empty() {
+    doubts = cutting.doubts_in_words(pdf_pages.doubtful)
+    if not await dialog.confirm("Use the texts?", detail: doubts, accept: "Use them") { return }
   }
 
   var losses = job.losses(edition)
@@ -64,13 +91,15 @@ pub action adopt(take texts: Texts) {
     }
   }
 
-  if not job.replace_texts(texts, edition) {
+  if not pdf_pages.finish(() => job.replace_texts(texts, edition)) {
     @problem =
       "This browser has no room for these texts, so your book and corrections are as they were."
     return
   }
 
-  (@pasted, @problem) = (none, "")
+  // From the pages, what's in the fields wasn't used, so it stays there.
+  if texts.cuts is none { @pasted = none }
+  @problem = ""
   screen.show(:desk)
   toasts.show("The paragraphs are paired. F3 shows how.")
 }

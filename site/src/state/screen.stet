@@ -6,6 +6,7 @@ pub table Screen | label: Str {
   pairings       | "Pairings"
   sheet          | "Typesetter’s sheet"
   texts          | "Your book"
+  pages          | "Pages"
 }
 
 pub type Overlay = help | palette

@@ -4,6 +4,7 @@ import widgets/tabs { Tabs }
 import ../state/actions { Action }
 import ../state/commands
 import ../state/job
+import ../state/pdf_pages
 import ../state/screen { Screen }
 
 table opener(tab: Screen) -> Action {
@@ -11,6 +12,7 @@ table opener(tab: Screen) -> Action {
   :pairings => :show_pairings
   :texts    => :show_texts
   :sheet    => :show_sheet
+  :pages => :show_pages
 }
 
 pub view Masthead() {
@@ -20,7 +22,7 @@ pub view Masthead() {
     <Tabs
       id="screens"
       aria-label="Screens"
-      items={Screen.all}
+      items={Screen.all.filter(tab => tab != :pages or pdf_pages.is_open or screen.showing == tab)}
       selected={screen.showing}
       on.select={commands.run(opener(value))}
     >

@@ -28,12 +28,12 @@ pub view PastePage() {
           text={pasting.shown.proofs}
           example={proofs_example}
         >
-          "Keep the typeset lines, leave out running heads, and put a marker such as [11] above each page. An indent or a blank line begins a paragraph."
+          "Paste them as they come from the PDF, and you’ll check the pages next. Or put a marker such as [11] above each page, and leave out running heads. An indent or a blank line begins a paragraph."
         </TextField>
       </div>
       if not pasting.problem.is_empty() { <p class="aside" role="alert">{pasting.problem}</p> }
       <div class="row">
-        <button class="primary" on.click={pasting.adopt(pasting.shown)}>"Use these texts"</button>
+        <button class="primary" on.click={pasting.submit()}>"Use these texts"</button>
         if not job.is_sample {
           <button on.click={pasting.adopt(job.sample)}>"Go back to the sample story"</button>
         }

@@ -1,5 +1,5 @@
 import test_tabs { BrowserTab, becomes_true, css, open_tab, role }
-import ../keyboard { correct, entered, fill_in, keys, paste_in, pick, press_button, rows, write }
+import ../keyboard { correct, entered, fill_in, keys, paste_in, pick, press_button, question, rows, write }
 
 with test_tabs
 
@@ -174,8 +174,6 @@ test "she's told of work whose texts are lost, and asked before other texts eras
   keys(tab, "escape escape")
   expect tab.has_text(css(".aside"), "1 entry for texts that this browser doesn’t have")
 }
-
-fn question(tab: BrowserTab) -> Text { tab.texts(css("dialog p")).join(" ") }
 
 test "mending the first page and the last keeps what's between, and names what goes" {
   tab = open_tab("/")

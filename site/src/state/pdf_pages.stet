@@ -1,0 +1,74 @@
+// The PDF's text whose pages she's checking, and what she has said about them. That's saved as she
+// goes, apart from the texts in use, so none of it counts until she uses it.
+import fnv
+import json { Json }
+import storage
+import ../rules/cuts { Cuts, End }
+import ../rules/cutting { Cutting }
+import ../rules/pdf_text { PdfText }
+import ../rules/texts { Texts }
+import ./job
+
+// The texts are too long to write again at each repair, so this only has the proofs' fingerprint.
+data UnusedCuts { fingerprint: u32, cuts: Cuts }
+UnusedCuts is Json
+
+// Each is none while it would be the same as what's in use.
+live unused_texts = storage.slot<Texts?>("unused-texts", none, area: :unsent)
+live unused_cuts = storage.slot<UnusedCuts?>("unused-cuts", none, area: :unsent)
+
+pub live is_unsaved = @unused_texts.has_failed or @unused_cuts.has_failed
+
+// The last texts that she brought to be checked, or else those in use.
+pub live latest = @unused_texts.value else job.texts
+pub live is_open = @latest.cuts is not none
+
+live pasted = if @is_open { @latest.proofs } else { "" }
+live fingerprint = fnv.hash_32(@pasted)
+
+pub live cuts = match @unused_cuts.value {
+  some(unused) if unused.fingerprint == @fingerprint => unused.cuts
+  else => @latest.cuts else Cuts {}
+}
+
+pub live is_in_use = @unused_texts.value is none and job.texts.cuts == @cuts
+
+pub live text = PdfText.read(@pasted)
+pub live cutting = Cutting.of(@text, @cuts)
+pub live groups = @cutting.groups(@text)
+pub live doubtful = @cutting.pages.filter(page => page.is_doubtful()).map(page => page.number)
+
+// Other proofs are cut afresh, though her answers are a likely start.
+pub fn begin(texts: Texts) {
+  earlier = if texts.proofs == job.texts.proofs {
+    job.texts.cuts
+  } else if texts.proofs == @pasted {
+    @latest.cuts
+  } else {
+    some(Cuts { ..@cuts, steps: [] })
+  }
+
+  if texts.proofs != @pasted { @unused_cuts.set(none) }
+  brought = Texts { ..texts, cuts: earlier, unmended: job.texts.unmended }
+  @unused_texts.set(if brought == job.texts { none } else { brought })
+}
+
+// What's unused is cleared first, to leave the browser room. It's put back if `replace` fails.
+pub fn finish(replace: fn() -> Bool) -> Bool {
+  (old_texts, old_cuts) = (copy @unused_texts.value, copy @unused_cuts.value)
+  save(none, none)
+  if replace() { return true }
+  save(old_texts, old_cuts)
+  false
+}
+
+fn save(texts: Texts?, cuts: UnusedCuts?) {
+  if cuts != @unused_cuts.value { @unused_cuts.set(cuts) }
+  if texts != @unused_texts.value { @unused_texts.set(texts) }
+}
+
+fn set_cuts(cuts: Cuts) { @unused_cuts.set(UnusedCuts { fingerprint: @fingerprint, cuts }) }
+
+pub fn set_first_page(first_page: Size) { set_cuts(Cuts { ..@cuts, first_page }) }
+
+pub fn set_folios(folios: End) { set_cuts(Cuts { ..@cuts, folios }) }

@@ -1,0 +1,106 @@
+import test_tabs { BrowserTab, css, open_tab }
+import ../keyboard {
+  correct, entered, keys, paste_in, paste_pdf, press_button, question, rows, write,
+}
+import ../rules/pdf_cases { chapter, ferry, note, pdf }
+
+with test_tabs
+
+fn pages(tab: BrowserTab) -> List<Text> {
+  rows(tab, "#cut-pages", width: 3).map(row => "{row.trim_suffix(" | ")}")
+}
+
+fn groups(tab: BrowserTab) -> List<Text> { rows(tab, "#set-aside", width: 2) }
+
+// The page that's open, and the line of it that she's on.
+fn cursor(tab: BrowserTab) -> Text {
+  (tab.texts(css(".cut-leaf h2")) + tab.texts(css(".cut-line[aria-current=true] .pasted"))).join(
+    ": "
+  )
+}
+
+test "a PDF's text is cut into pages, which she checks and then corrects" {
+  tab = open_tab("/")
+  paste_pdf(tab, ferry, 11, "foot")
+  expect tab.is_visible("3 pages, 0 doubtful, 6 lines set aside")
+  expect pages(tab) == ["11 | 2", "12 | 2", "13 | 1"]
+  expect groups(tab) == ["THE LAST FERRY | 3", "(just a number) | 2", "— — | 1"]
+  keys(tab, "pagedown")
+  expect tab.texts(css(".pasted"))
+    == ["THE LAST FERRY", "vincing as a stage sea.", "She said nothing.", "12"]
+  expect tab.texts(css(".pasted s")) == ["THE LAST FERRY", "12"]
+  expect tab.texts(css(".line-number")) == ["", "1", "2", ""]
+
+  keys(tab, "ctrl+enter")
+  correct(tab, "11 unconvincing", "unpersuasive")
+  correct(tab, "12 nothing", "no more")
+  tab.reload()
+  expect entered(tab)
+    == ["11 | 2–p. 12, 1 | uncon-|vincing | unpersuasive", "12 | 2 | nothing | no more"]
+}
+
+test "a correction to pages that had markers stays when they come from the PDF" {
+  tab = open_tab("/")
+  marked = "[11] / The ferry left at six and the / tide rose behind it, uncon- / [12]"
+    + " / vincing as a stage sea. / She said nothing. / [13] / Night came over the water."
+  paste_in(tab, "Uno.", pdf(marked))
+  correct(tab, "12 nothing", "little")
+  expect not tab.has_text(css(".masthead"), "Pages")
+  paste_pdf(tab, ferry, 11, "foot")
+  expect tab.has_text(css(".masthead"), "Pages")
+  keys(tab, "ctrl+enter")
+  expect tab.count(css("dialog")) == 0 and entered(tab) == ["12 | 2 | nothing | little"]
+}
+
+test "form feeds end the pages, and she's asked before a doubtful one is used" {
+  tab = open_tab("/")
+  paste_pdf(tab, note, 5, "foot")
+  expect pages(tab) == ["5 | 1", "6 | 0 | no lines", "7 | 3"]
+  keys(tab, "ctrl+enter")
+  expect question(tab) == "Page 6 is doubtful: it has no folio or no lines."
+  press_button(tab, "Use them")
+  correct(tab, "7 Page 9", "p. 9")
+  correct(tab, "7 said", "had")
+  expect entered(tab) == ["7 | 2 | Page 9 | p. 9", "7 | 3 | said | had"]
+}
+
+test "the keys reach each page, line and group" {
+  tab = open_tab("/")
+  paste_pdf(tab, chapter, 20, "head")
+  for (path, place) in [
+    ("up", "Page 20, 1 line: 20 THE LAST FERRY"),
+    ("n", "Page 22, 0 lines doubtful: no lines"),
+    ("up", "Page 21, 3 lines: Morning came."),
+    ("down", "Page 23, 1 line: AMALIA 23"),
+    ("n down down down", "Page 23, 1 line: The tide fell."),
+    ("p 2 1 enter", "Page 21, 3 lines: AMALIA 21"),
+    ("right", "Page 23, 1 line: AMALIA 23"),
+    ("g", "Page 20, 1 line: 20 THE LAST FERRY"),
+    ("shift+g", "Page 21, 3 lines: AMALIA 21"),
+    ("pageup pageup pagedown", "Page 21, 3 lines: AMALIA 21"),
+    ("f 1 9 enter pageup pageup", "Page 19, 0 lines doubtful: no lines"),
+  ] {
+    keys(tab, path)
+    expect cursor(tab) == place
+  }
+}
+
+test "the text and her answers are saved before she uses them, and don't count until then" {
+  tab = open_tab("/")
+  paste_pdf(tab, chapter, 20, "head")
+  tab.reload()
+  expect tab.browser_messages().is_empty() and tab.texts(css(".folio")) == ["11"]
+  keys(tab, "f8")
+  expect pages(tab) == ["20 | 1", "21 | 3", "22 | 0 | no lines", "23 | 1"]
+  expect tab.is_visible("None of this counts until you use the texts.")
+}
+
+test "the pages can't be used without an original" {
+  tab = open_tab("/")
+  paste_pdf(tab, ferry, 11, "foot", original: "")
+  keys(tab, "ctrl+enter")
+  expect tab.texts(css(".aside")) == ["Paste the original first."]
+  paste_in(tab, "Uno.", pdf(ferry))
+  keys(tab, "ctrl+enter f8")
+  expect pages(tab).size == 3 and tab.is_visible("These pages are in use.")
+}
