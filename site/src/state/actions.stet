@@ -46,10 +46,20 @@ pub table Action   | label: Str           | keys: Keys {
   cut_page_after | "Page on" | "pagedown"
   go_to_page | "Go to page" | "p"
   doubtful_page | "Next doubt" | "n"
+  approve_page | "It’s right" | "enter"
+  start_page | "Start page here" | "s"
+  start_next_page | "Start next page here" | "shift+s"
+  start_page_before | "Start page before here" | "b"
+  set_aside | "Set aside" | "x"
+  set_aside_group | "Set aside its group" | "shift+x"
+  put_back | "Put back" | "x"
+  put_back_group | "Put back its group" | "shift+x"
   next_group | "Next group" | "g"
   previous_group | "Previous group" | "shift+g"
   next_in_group | "Next of its group" | "right"
   answer | "First page, folios" | "f"
+  undo_repair | "Undo" | "mod+z"
+  redo_repair | "Redo" | "mod+shift+z"
   use_pages | "Use the texts" | "mod+enter"
   // On the other screens.
   pair_above       | "Above"              | "up"

@@ -12,6 +12,7 @@ import ./marking
 import ./merging
 import ./pasting
 import ./pdf_pages
+import ./repaging
 import ./repairing
 import ./screen
 import ./sending
@@ -79,9 +80,18 @@ fn while_checking() -> List<Action> {
     :line_above, :line_below, :cut_page_before, :cut_page_after, :go_to_page, :doubtful_page,
   ]
 
+  if leafing.page.is_doubtful() { actions.push(:approve_page) }
+  if leafing.line is not none {
+    actions.extend([:start_page, :start_next_page])
+    if leafing.page.number > pdf_pages.cuts.first_page { actions.push(:start_page_before) }
+    actions.extend(
+      if leafing.group is none { [:set_aside, :set_aside_group] } else { [:put_back, :put_back_group] }
+    )
+  }
+
   actions.extend([:next_group, :previous_group])
   if leafing.group is not none { actions.push(:next_in_group) }
-  actions + [:answer, :use_pages, :back_to_desk]
+  actions + [:answer, :undo_repair, :redo_repair, :use_pages, :back_to_desk]
 }
 
 // What can be done at any step.
@@ -157,6 +167,13 @@ pub fn run(chosen: Action) {
     :cut_page_after => leafing.turn_to(leafing.page.number + 1)
     :go_to_page => Window.focus("sought-page")
     :doubtful_page => leafing.next_doubtful()
+    :approve_page => repaging.approve()
+    :start_page => repaging.start_page(0)
+    :start_next_page => repaging.start_page(1)
+    :start_page_before => repaging.start_page(-1)
+    :set_aside | :put_back => repaging.switch(is_group: false)
+    :set_aside_group | :put_back_group => repaging.switch(is_group: true)
+    :undo_repair | :redo_repair => repaging.retrace(is_undo: chosen == :undo_repair)
     :next_group => leafing.next_group()
     :previous_group => leafing.previous_group()
     :next_in_group => leafing.next_in_group()

@@ -3,7 +3,7 @@
 import fnv
 import json { Json }
 import storage
-import ../rules/cuts { Cuts, End }
+import ../rules/cuts { Cuts, End, Step }
 import ../rules/cutting { Cutting }
 import ../rules/pdf_text { PdfText }
 import ../rules/texts { Texts }
@@ -13,9 +13,12 @@ import ./job
 data UnusedCuts { fingerprint: u32, cuts: Cuts }
 UnusedCuts is Json
 
+// The steps that can be redone, with the next one last.
+var undone = List<Step>()
+
 // Each is none while it would be the same as what's in use.
-live unused_texts = storage.slot<Texts?>("unused-texts", none, area: :unsent)
-live unused_cuts = storage.slot<UnusedCuts?>("unused-cuts", none, area: :unsent)
+live unused_texts = storage.slot<Texts?>("unused-texts", none, area: :unsent, on.outside_change: @undone.clear())
+live unused_cuts = storage.slot<UnusedCuts?>("unused-cuts", none, area: :unsent, on.outside_change: @undone.clear())
 
 pub live is_unsaved = @unused_texts.has_failed or @unused_cuts.has_failed
 
@@ -48,7 +51,11 @@ pub fn begin(texts: Texts) {
     some(Cuts { ..@cuts, steps: [] })
   }
 
-  if texts.proofs != @pasted { @unused_cuts.set(none) }
+  if texts.proofs != @pasted {
+    @unused_cuts.set(none)
+    @undone.clear()
+  }
+
   brought = Texts { ..texts, cuts: earlier, unmended: job.texts.unmended }
   @unused_texts.set(if brought == job.texts { none } else { brought })
 }
@@ -57,6 +64,7 @@ pub fn begin(texts: Texts) {
 pub fn finish(replace: fn() -> Bool) -> Bool {
   (old_texts, old_cuts) = (copy @unused_texts.value, copy @unused_cuts.value)
   save(none, none)
+  @undone.clear()
   if replace() { return true }
   save(old_texts, old_cuts)
   false
@@ -72,3 +80,23 @@ fn set_cuts(cuts: Cuts) { @unused_cuts.set(UnusedCuts { fingerprint: @fingerprin
 pub fn set_first_page(first_page: Size) { set_cuts(Cuts { ..@cuts, first_page }) }
 
 pub fn set_folios(folios: End) { set_cuts(Cuts { ..@cuts, folios }) }
+
+pub fn add(step: Step) {
+  @undone.clear()
+  set_cuts(Cuts { ..@cuts, steps: @cuts.steps + [step] })
+}
+
+// These return the step, or none if there isn't one.
+pub fn undo() -> Step? {
+  var next = copy @cuts
+  step = try next.steps.pop()
+  @undone.push(step)
+  set_cuts(next)
+  step
+}
+
+pub fn redo() -> Step? {
+  step = try @undone.pop()
+  set_cuts(Cuts { ..@cuts, steps: @cuts.steps + [step] })
+  step
+}

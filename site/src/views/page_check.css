@@ -31,6 +31,7 @@ input { width: 6rem; }
 
 h2 { display: flex; align-items: center; gap: 0.75rem; min-height: 2.5rem; padding-inline: 1rem; }
 h2 .badge { letter-spacing: 0; text-transform: none; }
+.cut-leaf p { margin: 0.5rem 1rem; }
 #cut-page { flex: 1; overflow: auto; outline: 0; scroll-padding-block: 3rem; }
 
 .cut-line {

@@ -166,6 +166,11 @@ view CutPage() {
         " " <span class="badge warning">"doubtful: {@row.note}"</span>
       }
     </h2>
+    if @lines.is_empty() {
+      <p class="muted">
+        "If this page is blank, approve it. If its lines are on the page before, go up to the first of them and start the next page there. If they’re on the page after, start that where it really begins."
+      </p>
+    }
     <div id="cut-page" role="list" aria-label="The page’s lines" tabindex="0">
       for offset, number in @numbers key offset row_height 26 {
         <CutLine at={@lines.from + offset} number={number}/>

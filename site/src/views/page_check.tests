@@ -1,8 +1,8 @@
 import test_tabs { BrowserTab, css, open_tab }
 import ../keyboard {
-  correct, entered, keys, paste_in, paste_pdf, press_button, question, rows, write,
+  correct, entered, keys, paste_in, paste_pdf, pick, press_button, question, rows, write,
 }
-import ../rules/pdf_cases { chapter, ferry, note, pdf }
+import ../rules/pdf_cases { chapter, counted, ferry, note, pdf, tides, yeses }
 
 with test_tabs
 
@@ -11,6 +11,9 @@ fn pages(tab: BrowserTab) -> List<Text> {
 }
 
 fn groups(tab: BrowserTab) -> List<Text> { rows(tab, "#set-aside", width: 2) }
+
+// The entries, without their warnings about lines.
+fn cited(tab: BrowserTab) -> List<Text> { entered(tab).map(row => "{row.cut_text(" may ").0}") }
 
 // The page that's open, and the line of it that she's on.
 fn cursor(tab: BrowserTab) -> Text {
@@ -103,4 +106,99 @@ test "the pages can't be used without an original" {
   paste_in(tab, "Uno.", pdf(ferry))
   keys(tab, "ctrl+enter f8")
   expect pages(tab).size == 3 and tab.is_visible("These pages are in use.")
+}
+
+test "she starts an empty page where it begins, approves it, and isn't asked again" {
+  tab = open_tab("/")
+  paste_pdf(tab, chapter, 20, "head")
+  keys(tab, "ctrl+enter")
+  expect question(tab) == "Page 22 is doubtful: it has no folio or no lines."
+  keys(tab, "escape n up up shift+s")
+  expect pages(tab) == ["20 | 1", "21 | 1", "22 | 2 | no folio", "23 | 1"]
+  keys(tab, "enter")
+  expect pages(tab)[2] == "22 | 2 | approved"
+  keys(tab, "ctrl+enter")
+  expect tab.count(css("dialog")) == 0
+  correct(tab, "22 Morning", "Evening")
+  correct(tab, "23 tide", "sea")
+  expect entered(tab) == ["22 | 2 | Morning | Evening", "23 | 1 | tide | sea"]
+}
+
+test "the same repair clears the doubt if the page has its folio" {
+  tab = open_tab("/")
+  paste_pdf(tab, chapter.replace("came.", "came. / 22"), 20, "head")
+  expect pages(tab) == ["20 | 1", "21 | 3", "22 | 0 | no lines", "23 | 1"]
+  keys(tab, "n up up shift+s")
+  expect pages(tab) == ["20 | 1", "21 | 1", "22 | 2", "23 | 1"]
+}
+
+test "a page can also be started at one of its own lines, or at one of the next page's" {
+  tab = open_tab("/")
+  paste_pdf(tab, "a / 1 / b / c / d / 4", 1, "foot")
+  keys(tab, "p 4 enter down down s")
+  expect pages(tab) == ["1 | 1", "2 | 0 | no lines", "3 | 2 | no folio", "4 | 1"]
+  keys(tab, "pageup b")
+  expect pages(tab) == ["1 | 1", "2 | 2 | no folio", "3 | 0 | no lines", "4 | 1"]
+}
+
+test "a false folio is put back, which can be undone even after a reload" {
+  tab = open_tab("/")
+  paste_pdf(tab, counted, 11, "foot")
+  first_cut = pages(tab)
+  expect first_cut == ["11 | 0 | no lines", "12 | 3"]
+  keys(tab, "x")
+  expect pages(tab) == ["11 | 2", "12 | 1"]
+  tab.reload()
+  keys(tab, "f8 ctrl+z")
+  expect pages(tab) == first_cut
+  keys(tab, "ctrl+shift+z")
+  expect pages(tab) == ["11 | 2", "12 | 1"]
+}
+
+test "putting back a group moves the references, and asks nothing" {
+  set_time_limit(120s)
+  tab = open_tab("/")
+  paste_pdf(tab, yeses, 1, "foot")
+  expect groups(tab)[0] == "“Yes.” | 3"
+  keys(tab, "ctrl+enter")
+  correct(tab, "1 rowed", "sculled")
+  correct(tab, "2 steered", "slept")
+  on_line = cited(tab)
+  expect on_line == ["1 | 1 | rowed | sculled", "2 | 1 | steered | slept"]
+  tab.reload()
+  keys(tab, "f8 shift+x f2")
+  expect cited(tab) == on_line
+  keys(tab, "f8 ctrl+enter")
+  expect tab.count(css("dialog")) == 0
+  for _ in 0..2 {
+    expect cited(tab) == ["1 | 2 | rowed | sculled", "2 | 2 | steered | slept"]
+    tab.reload()
+  }
+}
+
+test "she's asked before setting aside a head loses its correction, and the run goes on" {
+  set_time_limit(120s)
+  tab = open_tab("/")
+  paste_pdf(tab, tides, 1, "foot", original: "La resaca subió.\n\nLa fría resaca bajó.")
+  keys(tab, "ctrl+enter")
+  correct(tab, "2 AMALIA", "AMELIA")
+  correct(tab, "1 tide", "undertow")
+  keys(tab, "ctrl+e")
+  pick(tab, "resaca")
+  keys(tab, "c escape")
+  before = cited(tab)
+  expect before == ["1 | 2 | tide | undertow", "2 | 1 | AMALIA | AMELIA", "2 | 2 | tide | undertow"]
+
+  keys(tab, "f8 shift+x ctrl+enter")
+  expect question(tab)
+    == "1 entry whose words are set aside or no longer together will be removed. "
+      + "Page 2, line 1: “AMALIA” should read “AMELIA”"
+  keys(tab, "escape f2")
+  expect cited(tab) == before
+
+  keys(tab, "f8 ctrl+enter")
+  press_button(tab, "Replace")
+  expect cited(tab) == ["1 | 1 | tide | undertow", "2 | 1 | tide | undertow"]
+  keys(tab, "down down ctrl+e u")
+  expect cited(tab) == ["1 | 1 | tide | undertow"]
 }
