@@ -46,7 +46,7 @@ pub table Action   | label: Str           | keys: Keys {
   cut_page_after | "Page on" | "pagedown"
   go_to_page | "Go to page" | "p"
   doubtful_page | "Next doubt" | "n"
-  approve_page | "It’s right" | "enter"
+  approve_page | "Approve" | "a"
   start_page | "Start page here" | "s"
   start_next_page | "Start next page here" | "shift+s"
   start_page_before | "Start page before here" | "b"

@@ -40,10 +40,18 @@ pub action open_file(side: Side, file: File) {
 }
 
 // Proofs that have no markers go to be checked first.
-pub fn submit() {
-  if not needs_cutting(@shown.proofs) { return adopt(Texts { ..@shown, cuts: none }) }
-  if @shown.proofs != pdf_pages.latest.proofs { leafing.turn_to(0) }
-  pdf_pages.begin(@shown)
+pub action submit() {
+  skip if running
+
+  texts = copy @shown
+  if not needs_cutting(texts.proofs) { return adopt(Texts { ..texts, cuts: none }) }
+  if pdf_pages.repairs_lost(texts.proofs) is some(loss) {
+    title = "Cut these proofs afresh?"
+    if not await dialog.confirm(title, detail: loss, accept: "Cut afresh", is_destructive: true) { return }
+  }
+
+  if texts.proofs != pdf_pages.latest.proofs { leafing.turn_to(0) }
+  pdf_pages.begin(texts)
   (@pasted, @problem) = (none, "")
   screen.show(:pages)
 }
@@ -56,6 +64,20 @@ pub fn show_pages() {
 }
 
 pub fn use_pages() { adopt(Texts { ..pdf_pages.latest, cuts: pdf_pages.cuts }) }
+
+// Her unused texts would otherwise stand in the fields for good, in front of those in use.
+pub action discard_pages() {
+  skip if running
+
+  detail = "What you’ve pasted, answered, repaired or approved since you last used the texts will be lost."
+  if not await dialog.confirm("Discard your changes?", detail: detail, accept: "Discard", is_destructive: true) {
+    return
+  }
+
+  pdf_pages.discard()
+  @problem = ""
+  if pdf_pages.is_open { Window.focus("cut-page") } else { screen.show(:desk) }
+}
 
 pub action adopt(take texts: Texts) {
   skip if running
@@ -72,6 +94,7 @@ pub action adopt(take texts: Texts) {
   }
 
   var losses = job.losses(edition)
+  if pdf_pages.repairs_lost(texts.proofs) is some(loss) { losses.push(loss) }
   if form.is_wording {
     losses.push("The wording that you haven’t entered will be lost.")
   }

@@ -41,6 +41,14 @@ pub live cutting = Cutting.of(@text, @cuts)
 pub live groups = @cutting.groups(@text)
 pub live doubtful = @cutting.pages.filter(page => page.is_doubtful()).map(page => page.number)
 
+// What she's told if going over to these proofs would lose repairs, whether or not they're in use.
+pub fn repairs_lost(proofs: Str) -> Text? {
+  if proofs == @latest.proofs { return none }
+  is_third = job.texts.proofs != proofs and job.texts.proofs != @latest.proofs
+  count = @cuts.repair_count() + if is_third { job.texts.cuts?.repair_count() else 0 } else { 0 }
+  if count == 0 { none } else { "{count.with_noun("repair", "repairs")} to the pages will be lost." }
+}
+
 // Other proofs are cut afresh, though her answers are a likely start.
 pub fn begin(texts: Texts) {
   earlier = if texts.proofs == job.texts.proofs {
@@ -63,11 +71,15 @@ pub fn begin(texts: Texts) {
 // What's unused is cleared first, to leave the browser room. It's put back if `replace` fails.
 pub fn finish(replace: fn() -> Bool) -> Bool {
   (old_texts, old_cuts) = (copy @unused_texts.value, copy @unused_cuts.value)
-  save(none, none)
-  @undone.clear()
+  discard()
   if replace() { return true }
   save(old_texts, old_cuts)
   false
+}
+
+pub fn discard() {
+  save(none, none)
+  @undone.clear()
 }
 
 fn save(texts: Texts?, cuts: UnusedCuts?) {

@@ -71,6 +71,9 @@ view Answers() {
       />
     </div>
     <button class="primary" on.click={pasting.use_pages()}>"Use these texts"</button>
+    if not pdf_pages.is_in_use {
+      <button on.click={pasting.discard_pages()}>"Discard changes"</button>
+    }
   </header>
 }
 

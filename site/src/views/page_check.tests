@@ -1,6 +1,6 @@
 import test_tabs { BrowserTab, css, open_tab }
 import ../keyboard {
-  correct, entered, keys, paste_in, paste_pdf, pick, press_button, question, rows, write,
+  correct, entered, fill_in, keys, paste_in, paste_pdf, pick, press_button, question, rows, write,
 }
 import ../rules/pdf_cases { chapter, counted, ferry, note, pdf, tides, yeses }
 
@@ -115,7 +115,7 @@ test "she starts an empty page where it begins, approves it, and isn't asked aga
   expect question(tab) == "Page 22 is doubtful: it has no folio or no lines."
   keys(tab, "escape n up up shift+s")
   expect pages(tab) == ["20 | 1", "21 | 1", "22 | 2 | no folio", "23 | 1"]
-  keys(tab, "enter")
+  keys(tab, "a")
   expect pages(tab)[2] == "22 | 2 | approved"
   keys(tab, "ctrl+enter")
   expect tab.count(css("dialog")) == 0
@@ -201,4 +201,79 @@ test "she's asked before setting aside a head loses its correction, and the run 
   expect cited(tab) == ["1 | 1 | tide | undertow", "2 | 1 | tide | undertow"]
   keys(tab, "down down ctrl+e u")
   expect cited(tab) == ["1 | 1 | tide | undertow"]
+}
+
+// The text is in use, with its false folio put back.
+fn with_a_repair() -> BrowserTab {
+  tab = open_tab("/")
+  paste_pdf(tab, counted, 11, "foot")
+  keys(tab, "x ctrl+enter")
+  correct(tab, "12 tide", "sea")
+  tab
+}
+
+test "a new title or original leaves the cuts alone" {
+  tab = with_a_repair()
+  keys(tab, "ctrl+o")
+  fill_in(tab, "Title", "Tides")
+  paste_in(tab, "Otro.", pdf(counted))
+  expect pages(tab) == ["11 | 2", "12 | 1"]
+  keys(tab, "ctrl+enter")
+  expect tab.texts(css(".masthead p")) == ["Tides"] and cited(tab) == ["12 | 1 | tide | sea"]
+}
+
+test "other proofs are cut afresh once she agrees, and an unchanged page keeps its entry" {
+  tab = with_a_repair()
+  paste_in(tab, "Uno.", pdf(counted.replace("got to 11", "got to ten")))
+  expect question(tab) == "1 repair to the pages will be lost."
+  keys(tab, "escape escape f8")
+  expect tab.is_visible("These pages are in use.")
+  keys(tab, "ctrl+o ctrl+enter")
+  press_button(tab, "Cut afresh")
+  keys(tab, "enter ctrl+z")
+  expect tab.is_visible("There’s nothing to undo.")
+  keys(tab, "ctrl+enter")
+  expect tab.count(css("dialog")) == 0 and cited(tab) == ["12 | 1 | tide | sea"]
+}
+
+test "she's also asked before proofs with markers replace her repairs" {
+  tab = with_a_repair()
+  paste_in(tab, "Uno.", "[12]\nThe tide rose.")
+  expect question(tab) == "1 repair to the pages will be lost."
+  press_button(tab, "Replace")
+  expect cited(tab) == ["12 | 1 | tide | sea"] and not tab.has_text(css(".masthead"), "Pages")
+}
+
+test "discarding what she hasn't used brings back the texts and the repairs that are in use" {
+  tab = with_a_repair()
+  paste_in(tab, "Uno.", pdf(chapter))
+  press_button(tab, "Cut afresh")
+  press_button(tab, "Discard changes")
+  press_button(tab, "Discard")
+  expect pages(tab) == ["11 | 2", "12 | 1"] and tab.is_focused(css("#cut-page"))
+  keys(tab, "ctrl+o")
+  expect tab.value("The proofs") == pdf(counted)
+}
+
+test "two tabs repair the same pages, and one's use of them reaches the other" {
+  (tab, other) = (open_tab("/"), open_tab("/"))
+  paste_pdf(tab, counted, 11, "foot")
+  keys(other, "f8 enter x")
+  keys(tab, "down x")
+  expect pages(other) == ["11 | 1", "12 | 1"]
+  keys(tab, "ctrl+enter")
+  expect other.is_visible("These pages are in use.")
+  paste_in(tab, "Uno.", "[1]\nOne.")
+  press_button(tab, "Replace")
+  expect other.is_visible("These proofs have markers of their own.")
+}
+
+test "a browser that saves nothing still lets her check the pages, and asks before she leaves" {
+  tab = open_tab("/")
+  tab.set_storage_full(true)
+  paste_pdf(tab, counted, 11, "foot")
+  keys(tab, "x")
+  expect pages(tab) == ["11 | 2", "12 | 1"]
+  tab.reload()
+  expect tab.browser_messages() == ["Leave site?"]
 }

@@ -1,5 +1,7 @@
 import test_tabs { BrowserTab, becomes_true, css, open_tab, role }
-import ../keyboard { correct, entered, fill_in, keys, paste_in, pick, press_button, question, rows, write }
+import ../keyboard {
+  correct, entered, fill_in, keys, paste_in, paste_pdf, pick, press_button, question, rows, write,
+}
 
 with test_tabs
 
@@ -137,6 +139,24 @@ test "longer proofs that the browser has no room for don't cost her the correcti
   expect tab.has_text(css(".aside"), "This browser has no room for these texts")
   tab.reload()
   expect entered(tab) == ["5 | 2 | heat | fire"]
+}
+
+test "nor do they cost her the repairs to their pages" {
+  tab = open_tab("/")
+  paste_in(tab, german, english)
+  leave_room(tab, 300)
+  paste_pdf(
+    tab,
+    "x / " + "And it was a long night. / ".repeat(40) + "6",
+    6,
+    "foot",
+    original: german,
+  )
+  keys(tab, "x ctrl+enter")
+  expect tab.has_text(css(".aside"), "This browser has no room for these texts")
+  expect tab.is_visible("1 page, 0 doubtful, 2 lines set aside")
+  tab.reload()
+  expect tab.texts(css(".folio")) == ["5"]
 }
 
 test "a browser that saves nothing still lets her paste her book, and mend it" {
