@@ -104,9 +104,13 @@ pub fn Printout.note_on_bars(self) -> Text? {
   "A bar (|) marks the end of a line in the proofs, and isn’t to be set."
 }
 
+// Proofs that have markers are counted just as she pasted them, so this is only said of a PDF's.
+pub const note_on_heads = "Running heads and folios aren’t counted as lines."
+
 // The sheet for the body of an email.
-pub fn Printout.plain_text(self, title: Str) -> Text {
+pub fn Printout.plain_text(self, title: Str, is_cut: Bool = false) -> Text {
   var lines: List<Text> = ["Corrections to the proofs: {title}".trim_suffix(": ")]
+  if is_cut { lines.push(note_on_heads) }
   if @note_on_bars() is some(note) { lines.push(note) }
   for row in @corrections {
     lines.push(

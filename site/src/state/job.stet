@@ -33,6 +33,7 @@ pub live edition = @texts.edition() catch _ {
 
 pub live original = @edition.original
 pub live proofs = @edition.proofs
+pub live is_cut = @edition.cut is not none
 pub live concordance = Concordance.of(@original.value)
 pub live measure = type_widths.measure(@proofs.value)
 pub live lengths = Lengths.of(@original.value, @proofs.prose)

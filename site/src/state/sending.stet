@@ -29,7 +29,7 @@ pub fn print() {
 pub action copy_as_text() {
   skip if running
 
-  text = finished_sheet()?.plain_text(job.texts.title) else return
+  text = finished_sheet()?.plain_text(job.texts.title, is_cut: job.is_cut) else return
   toasts.show(
     if await Clipboard.write(text) { "Copied." } else { "This browser wouldn’t copy it." }
   )

@@ -277,3 +277,17 @@ test "a browser that saves nothing still lets her check the pages, and asks befo
   tab.reload()
   expect tab.browser_messages() == ["Leave site?"]
 }
+
+test "the sheet says that running heads aren't counted, on paper and when it's copied" {
+  said = "Running heads and folios aren’t counted as lines."
+  tab = open_tab("/")
+  paste_pdf(tab, ferry, 11, "foot")
+  keys(tab, "f4")
+  expect not tab.has_text(css(".preamble"), said)
+  keys(tab, "f8 ctrl+enter")
+  correct(tab, "12 nothing", "little")
+  keys(tab, "f4 c")
+  expect tab.has_text(css(".preamble"), said)
+  expect tab.copied()
+    == "Corrections to the proofs\n{said}\np. 12, line 2: “nothing” should read “little”"
+}
