@@ -22,7 +22,11 @@ import ./views/paste_page { PastePage }
 import ./views/sheet_page { SheetPage }
 
 task guard_unsaved_work {
-  run while job.is_unsaved or pdf_pages.is_unsaved or pasting.is_begun or form.is_wording or merging.group is not none
+  run while job.is_unsaved
+    or pdf_pages.is_unsaved
+    or pasting.is_begun
+    or form.is_wording
+    or merging.group is not none
 
   await router.ask_before_leaving("Some of your work isn’t saved. Leave anyway?")
 }

@@ -1,6 +1,7 @@
 import random
 import test_tabs { css, open_tab }
-import ./keyboard { correct, entered, follow_the_tide, keys, most_tabs, pick }
+import ./keyboard { correct, entered, follow_the_tide, keys, most_tabs, paste_pdf, pick }
+import ./rules/pdf_cases { chapter }
 import ./sample/story
 
 with test_tabs
@@ -80,7 +81,8 @@ test "every screen fits a narrow window" {
   tab.resize(390, 800)
   follow_the_tide(tab)
   expect not tab.overflows_horizontally(css(".form")) and tab.bounding_box(css(".paper")).x < 100.0
-  for key in ["f3", "f4", "ctrl+o", "f2"] {
+  paste_pdf(tab, chapter, 20, "head")
+  for key in ["f3", "f4", "ctrl+o", "f8", "f2"] {
     tab.press(key)
     expect not tab.overflows_horizontally(css("html"))
   }

@@ -1,6 +1,6 @@
 import ./cuts { End }
 import ./helpers { span_of }
-import ./pdf_cases { ferry, note, pdf }
+import ./pdf_cases { ferry, note, novel, pdf, word_for }
 import ./printing { Row }
 import ./texts { Texts, Unreadable }
 
@@ -21,6 +21,12 @@ test "a word is mended across a folio and a running head, which aren't counted" 
 test "a kept line that looks like a marker stays text" {
   expect cited(note, 5, :foot, "Page 9") == "7 | 2 | Page 9"
   expect cited(note, 5, :foot, "said") == "7 | 3 | said"
+}
+
+test "a novel's last word is on its last page's last line" {
+  set_time_limit(120s)
+  word = word_for(300 * 35 + 34)
+  expect cited(novel(300), 1, :head, word) == "300 | 35 | {word}"
 }
 
 test "work is known by the pages that it points into, however she came to them" {

@@ -56,7 +56,7 @@ pub fn begin(texts: Texts) {
   } else if texts.proofs == @pasted {
     @latest.cuts
   } else {
-    some(Cuts { ..@cuts, steps: [] })
+    none
   }
 
   if texts.proofs != @pasted {
@@ -64,7 +64,7 @@ pub fn begin(texts: Texts) {
     @undone.clear()
   }
 
-  brought = Texts { ..texts, cuts: earlier, unmended: job.texts.unmended }
+  brought = Texts { ..texts, cuts: earlier else Cuts { ..@cuts, steps: [] }, unmended: job.texts.unmended }
   @unused_texts.set(if brought == job.texts { none } else { brought })
 }
 

@@ -1,6 +1,8 @@
+import random
 import test_tabs { BrowserTab, css, open_tab }
 import ../keyboard {
-  correct, entered, fill_in, keys, paste_in, paste_pdf, pick, press_button, question, rows, write,
+  correct, entered, fill_in, keys, paste_in, paste_pdf, pick, press_button, question, rows, tab_to,
+  write,
 }
 import ../rules/pdf_cases { chapter, counted, ferry, note, pdf, tides, yeses }
 
@@ -290,4 +292,47 @@ test "the sheet says that running heads aren't counted, on paper and when it's c
   expect tab.has_text(css(".preamble"), said)
   expect tab.copied()
     == "Corrections to the proofs\n{said}\np. 12, line 2: “nothing” should read “little”"
+}
+
+test "Tab reaches each of the screen's controls, and Enter presses its buttons" {
+  tab = open_tab("/")
+  paste_pdf(tab, chapter, 20, "head")
+  keys(tab, "n")
+  for label in ["First page", "Folios are at the", css("#sought-page"), "Discard changes"] {
+    tab_to(tab, label)
+  }
+
+  press_button(tab, "Use these texts")
+  expect question(tab) == "Page 22 is doubtful: it has no folio or no lines."
+}
+
+test "what isn't a page number leaves the last one that was" {
+  tab = open_tab("/")
+  paste_pdf(tab, ferry, 11, "foot")
+  keys(tab, "f")
+  write(tab, "9".repeat(30))
+  expect pages(tab) == ["{"9".repeat(16)} | 11 | no folio"]
+  write(tab, "11")
+  for typed in ["", "xi", "-3"] {
+    write(tab, typed)
+    expect tab.attribute("First page", "aria-invalid") == "true" and pages(tab).size == 3
+  }
+
+  keys(tab, "enter")
+  expect tab.value("First page") == "11"
+}
+
+const any_key = "up down down down pageup pagedown n a s shift+s b x x shift+x g shift+g right ctrl+z ctrl+shift+z"
+
+test "whatever keys she presses, every line is on a page or set aside" {
+  set_time_limit(120s)
+  tab = open_tab("/")
+  paste_pdf(tab, ferry, 11, "foot")
+  names = any_key.words().list()
+  var dice = random.new(1)
+  for _ in 0..60 {
+    tab.press(names[dice.below(names.size)])
+    counts = tab.texts(css(":is(#cut-pages, #set-aside) td:nth-child(2)"))
+    expect counts.sum(count => count.to_int() else 0) == 11 and tab.is_focused(css("#cut-page"))
+  }
 }
