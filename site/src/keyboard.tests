@@ -41,7 +41,13 @@ pub fn paste_in(tab: BrowserTab, original: Str, proofs: Str) {
 }
 
 // Pastes proofs as the ticket writes them, and gives the answers that their pages need.
-pub fn paste_pdf(tab: BrowserTab, lines: Str, first_page: Int, folios: Str, original: Str = "Uno.") {
+pub fn paste_pdf(
+  tab: BrowserTab,
+  lines: Str,
+  first_page: Int,
+  folios: Str,
+  original: Str = "Uno.",
+) {
   paste_in(tab, original, pdf(lines))
   write(tab, "{first_page}")
   tab.press("tab")

@@ -256,7 +256,9 @@ pub fn Ledger.revise(edit self, revision: Revision) {
 // The same, when it's only the cuts that have changed.
 pub fn Ledger.follow(edit self, recut: Recut) {
   claim every mark in @marks {
-    any was in old @marks { mark.is_moved(was) and recut.has_own_words(was.span, mark.span) }
+    any was in old @marks {
+      mark.is_moved(was) and recut.has_own_words(was.span, mark.span)
+    }
   }
 
   claim every was in old @marks {

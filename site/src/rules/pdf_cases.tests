@@ -5,9 +5,10 @@ pub fn pdf(lines: Str) -> Text {
   lines.replace(" // ", "\n\n").replace(" / ", "\n").replace("<FF>", "\u{c}")
 }
 
-pub const ferry = "THE LAST FERRY / The ferry left at six and the / tide rose behind it, uncon- / 11"
-  + " / THE LAST FERRY / vincing as a stage sea. / She said nothing. / 12"
-  + " / THE LAST FERRY / Night came over the water. / — 13 —"
+pub const ferry =
+  "THE LAST FERRY / The ferry left at six and the / tide rose behind it, uncon- / 11"
+    + " / THE LAST FERRY / vincing as a stage sea. / She said nothing. / 12"
+    + " / THE LAST FERRY / Night came over the water. / — 13 —"
 
 pub const chapter = "20 THE LAST FERRY / The boat was gone. / AMALIA 21 / She waited. / Two"
   + " / Morning came. / AMALIA 23 / The tide fell."

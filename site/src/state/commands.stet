@@ -85,7 +85,11 @@ fn while_checking() -> List<Action> {
     actions.extend([:start_page, :start_next_page])
     if leafing.page.number > pdf_pages.cuts.first_page { actions.push(:start_page_before) }
     actions.extend(
-      if leafing.group is none { [:set_aside, :set_aside_group] } else { [:put_back, :put_back_group] }
+      if leafing.group is none {
+        [:set_aside, :set_aside_group]
+      } else {
+        [:put_back, :put_back_group]
+      }
     )
   }
 
@@ -99,7 +103,9 @@ live anywhere: List<Action> = always
   + only_if(pdf_pages.is_open, :show_pages)
   + only_if(not merging.unmerged.is_empty(), :merge)
 
-fn only_if(applies: Bool, id: Action) -> List<Action> { if applies { [id] } else { [] } }
+fn only_if(applies: Bool, id: Action) -> List<Action> {
+  if applies { [id] } else { [] }
+}
 
 pub live available = Set.of(@at_hand + @anywhere).keys().map(id => id.command())
 

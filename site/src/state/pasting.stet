@@ -16,7 +16,8 @@ pub var problem = ""
 pub live is_begun = @pasted is not none
 
 // The sample isn't left in the fields, where she would have to clear it away.
-pub live shown = @pasted else (if pdf_pages.latest == job.sample { Texts {} } else { pdf_pages.latest })
+pub live shown =
+  @pasted else (if pdf_pages.latest == job.sample { Texts {} } else { pdf_pages.latest })
 
 pub fn set_title(title: Str) { @pasted = Texts { ..@shown, title } }
 
@@ -47,7 +48,9 @@ pub action submit() {
   if not needs_cutting(texts.proofs) { return adopt(Texts { ..texts, cuts: none }) }
   if pdf_pages.repairs_lost(texts.proofs) is some(loss) {
     title = "Cut these proofs afresh?"
-    if not await dialog.confirm(title, detail: loss, accept: "Cut afresh", is_destructive: true) { return }
+    if not await dialog.confirm(title, detail: loss, accept: "Cut afresh", is_destructive: true) {
+      return
+    }
   }
 
   if texts.proofs != pdf_pages.latest.proofs { leafing.turn_to(0) }
@@ -69,8 +72,14 @@ pub fn use_pages() { adopt(Texts { ..pdf_pages.latest, cuts: pdf_pages.cuts }) }
 pub action discard_pages() {
   skip if running
 
-  detail = "What you’ve pasted, answered, repaired or approved since you last used the texts will be lost."
-  if not await dialog.confirm("Discard your changes?", detail: detail, accept: "Discard", is_destructive: true) {
+  detail =
+    "What you’ve pasted, answered, repaired or approved since you last used the texts will be lost."
+  if not await dialog.confirm(
+    "Discard your changes?",
+    detail: detail,
+    accept: "Discard",
+    is_destructive: true,
+  ) {
     return
   }
 

@@ -17,8 +17,11 @@ UnusedCuts is Json
 var undone = List<Step>()
 
 // Each is none while it would be the same as what's in use.
-live unused_texts = storage.slot<Texts?>("unused-texts", none, area: :unsent, on.outside_change: @undone.clear())
-live unused_cuts = storage.slot<UnusedCuts?>("unused-cuts", none, area: :unsent, on.outside_change: @undone.clear())
+live unused_texts =
+  storage.slot<Texts?>("unused-texts", none, area: :unsent, on.outside_change: @undone.clear())
+
+live unused_cuts =
+  storage.slot<UnusedCuts?>("unused-cuts", none, area: :unsent, on.outside_change: @undone.clear())
 
 pub live is_unsaved = @unused_texts.has_failed or @unused_cuts.has_failed
 
@@ -46,7 +49,11 @@ pub fn repairs_lost(proofs: Str) -> Text? {
   if proofs == @latest.proofs { return none }
   is_third = job.texts.proofs != proofs and job.texts.proofs != @latest.proofs
   count = @cuts.repair_count() + if is_third { job.texts.cuts?.repair_count() else 0 } else { 0 }
-  if count == 0 { none } else { "{count.with_noun("repair", "repairs")} to the pages will be lost." }
+  if count == 0 {
+    none
+  } else {
+    "{count.with_noun("repair", "repairs")} to the pages will be lost."
+  }
 }
 
 // Other proofs are cut afresh, though her answers are a likely start.
@@ -64,7 +71,12 @@ pub fn begin(texts: Texts) {
     @undone.clear()
   }
 
-  brought = Texts { ..texts, cuts: earlier else Cuts { ..@cuts, steps: [] }, unmended: job.texts.unmended }
+  brought = Texts {
+    ..texts,
+    cuts: earlier else Cuts { ..@cuts, steps: [] },
+    unmended: job.texts.unmended,
+  }
+
   @unused_texts.set(if brought == job.texts { none } else { brought })
 }
 
@@ -87,7 +99,9 @@ fn save(texts: Texts?, cuts: UnusedCuts?) {
   if texts != @unused_texts.value { @unused_texts.set(texts) }
 }
 
-fn set_cuts(cuts: Cuts) { @unused_cuts.set(UnusedCuts { fingerprint: @fingerprint, cuts }) }
+fn set_cuts(cuts: Cuts) {
+  @unused_cuts.set(UnusedCuts { fingerprint: @fingerprint, cuts })
+}
 
 pub fn set_first_page(first_page: Size) { set_cuts(Cuts { ..@cuts, first_page }) }
 

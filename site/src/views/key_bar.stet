@@ -7,7 +7,9 @@ import ../state/marking
 import ../state/screen
 
 // These have buttons of their own, or are left to the help.
-const unhinted: List<Action> = [:change_echo, :keep_echo, :query_echo, :finish_walk, :redo, :redo_repair, :previous_group]
+const unhinted: List<Action> = [
+  :change_echo, :keep_echo, :query_echo, :finish_walk, :redo, :redo_repair, :previous_group,
+]
 
 pub view KeyBar() {
   live has_offers = marking.choices.is_showing or (form.draft is none and form.choices.is_showing)

@@ -12,7 +12,7 @@ table opener(tab: Screen) -> Action {
   :pairings => :show_pairings
   :texts    => :show_texts
   :sheet    => :show_sheet
-  :pages => :show_pages
+  :pages    => :show_pages
 }
 
 pub view Masthead() {
