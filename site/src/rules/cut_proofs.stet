@@ -11,15 +11,18 @@ pub type CutProofs {
   pub readonly proofs: Frozen<Proofs>,
   pub readonly sources: List<Size>,
 }
+  claim @sources.size == @proofs.lines.size
+  claim every later in 0..@sources.size {
+    every earlier in 0..later { @sources[earlier] < @sources[later] }
+  }
 
 pub fn CutProofs.of(pasted: Str, cuts: Cuts, unmended: [Size]) -> CutProofs {
   text = PdfText.read(pasted)
   cutting = Cutting.of(text, cuts)
-  CutProofs {
-    pasted: Frozen.of(Text(pasted)),
-    proofs: Frozen.of(pasted_proofs.assemble(marked_up(text, cutting), unmended)),
-    sources: cutting.kept_lines(),
-  }
+  proofs = pasted_proofs.assemble(marked_up(text, cutting), unmended)
+  sources = cutting.kept_lines()
+  if sources.size != proofs.lines.size { panic("each line that's kept is a line of the proofs") }
+  CutProofs { pasted: Frozen.of(Text(pasted)), proofs: Frozen.of(proofs), sources }
 }
 
 // A blank line stays even if the line below it is set aside.
@@ -34,6 +37,15 @@ fn marked_up(text: PdfText, cutting: Cutting) -> List<Item> {
   }
 
   items
+}
+
+// The index of the line that came from `source`, or of the next one if that's set aside.
+pub fn CutProofs.line_from(self, source: Size) -> Size {
+  claim every index, own in @sources {
+    if own == source { result == index }
+  }
+
+  @sources.partition_point(other => other < source)
 }
 
 // It's the same for any answers and repairs that leave the same lines on the same pages.

@@ -1,6 +1,6 @@
 // A PDF's text once it's been cut into pages, with its folios and running heads set aside.
-import ./cuts { Choice, Cuts, Step, outermost }
-import ./paging { Paging, lines_on }
+import ./cuts { Choice, Cuts, Start, Step, last_choice, outermost }
+import ./paging { Paging, lines_begin_at, lines_on, starts_in }
 import ./pdf_text { PdfLine, PdfText }
 import ./span { Span }
 
@@ -18,12 +18,42 @@ pub data Page { number: Int, lines: Span, count: Size, has_folio: Bool, is_appro
 
 pub fn Page.is_doubtful(self) -> Bool { (not @has_folio or @count == 0) and not @is_approved }
 
+// The first page also holds whatever is above its start.
+spec fn Page.is_started_at(self, start: Start, first_page: Int) -> Bool {
+  @number == start.page
+    and @lines.has(start.line)
+    and (@lines.from == start.line or @number == first_page)
+}
+
 // The lines that are set aside and have this wording.
 pub data Group { wording: Text, lines: List<Size> }
 
 pub type Cutting { pub readonly pages: List<Page>, pub readonly fates: List<Fate> }
+  // The pages take up all of the lines, in order, and their numbers count up.
+  claim @pages.size >= 1
+    and @pages[0].lines.from == 0
+    and @pages[@pages.size - 1].lines.to == @fates.size
+  claim every at in 1..@pages.size {
+    @pages[at].lines.from == @pages[at - 1].lines.to
+      and @pages[at].number == @pages[at - 1].number + 1
+  }
 
 pub fn Cutting.of(text: PdfText, cuts: Cuts) -> Cutting {
+  claim result.fates.size == text.lines.size and result.pages[0].number == cuts.first_page
+
+  // The rules never overrule her.
+  claim every line, fate in result.fates {
+    match last_choice(cuts.steps, line) {
+      :put_back => fate == :kept
+      :set_aside => fate != :kept
+      :undecided => true
+    }
+  }
+
+  claim every start in starts_in(text, cuts) {
+    any page in result.pages { page.is_started_at(start, cuts.first_page) }
+  }
+
   choices = cuts.choices(text.lines.size)
   paged = Paging.of(text, cuts, choices)
   first: Int = cuts.first_page
@@ -38,10 +68,22 @@ pub fn Cutting.of(text: PdfText, cuts: Cuts) -> Cutting {
     is_approved: cuts.approves(first + at),
   })
 
+  prove every start in starts_in(text, cuts) {
+    0 <= start.page - first < pages.size and pages[start.page - first].is_started_at(start, first)
+  } by {
+    lines_begin_at(paged.pages, start, first)
+  }
+
   Cutting { pages, fates }
 }
 
 fn fates_of(lines: [PdfLine], paged: Paging, pages: [Span], choices: [Choice]) -> List<Fate> {
+  claim result.size == lines.size
+  claim every at, fate in result {
+    at < choices.size
+      and (choices[at] == :undecided or (fate == :kept) == (choices[at] == :put_back))
+  }
+
   var ruled = List.filled(lines.size, Fate.kept)
   for at in 0..paged.preamble {
     if choices[at] != :put_back { ruled[at] = :preamble }
@@ -126,6 +168,21 @@ pub fn Cutting.switch_group(self, text: PdfText, cuts: Cuts, line: Size) -> Step
 
 // Everything that's set aside, with the largest group first.
 pub fn Cutting.groups(self, text: PdfText) -> List<Group> {
+  claim every at, fate in @fates {
+    if fate != :kept {
+      any group in result { group.lines.has(at) }
+    }
+  }
+
+  claim every group in result {
+    every at in group.lines {
+      at < @fates.size
+        and @fates[at] != :kept
+        and at < text.lines.size
+        and text.lines[at].wording == group.wording
+    }
+  }
+
   var by_wording = Map<Text, List<Size>>()
   for at, fate in @fates {
     if fate != :kept {
@@ -142,7 +199,10 @@ const most_named = 10
 
 pub fn doubts_in_words(pages: [Int]) -> Text {
   named = pages[..min(pages.size, most_named)].map(page => "{page}").join(", ")
-  if pages.size == 1 { return "Page {named} is doubtful: it has no folio or no lines." }
+  if pages.size == 1 {
+    return "Page {named} is doubtful: it has no folio or no lines."
+  }
+
   more = if pages.size > most_named { " and {pages.size - most_named} more" } else { "" }
   "Pages {named}{more} are doubtful: each has no folio or no lines."
 }

@@ -1,5 +1,5 @@
 // Which page each line of a PDF's text is on, and which lines are the folios.
-import ./cuts { Choice, Cuts, Start, outermost }
+import ./cuts { Choice, Cuts, Start, are_in_order, outermost }
 import ./pdf_text { PdfLine, PdfText }
 import ./span { Span }
 
@@ -15,7 +15,25 @@ pub fn starts_in(text: PdfText, cuts: Cuts) -> List<Start> {
   cuts.starts(text.lines.size, (text.lines.size + 1) * reach + text.feeds)
 }
 
+pub spec fn never_fall(pages: [Int]) -> Bool {
+  every later in 0..pages.size {
+    every earlier in 0..later { pages[earlier] <= pages[later] }
+  }
+}
+
+// The first page also holds whatever is above its start.
+pub spec fn begins_at(pages: [Int], start: Start, first_page: Int) -> Bool {
+  start.line < pages.size
+    and pages[start.line] == start.page
+    and (start.page == first_page or start.line == 0 or pages[start.line - 1] < start.page)
+}
+
 pub fn Paging.of(text: PdfText, cuts: Cuts, choices: [Choice]) -> Paging {
+  claim result.pages.size == text.lines.size and never_fall(result.pages)
+  claim cuts.first_page <= result.last_page
+  claim every page in result.pages { cuts.first_page <= page <= result.last_page }
+  claim every start in starts_in(text, cuts) { begins_at(result.pages, start, cuts.first_page) }
+
   parts = stretches(starts_in(text, cuts), cuts.first_page, text.lines.size)
   if text.feeds > 0 {
     by_form_feeds(text, parts, cuts, choices)
@@ -32,11 +50,40 @@ pub fn lines_on(pages: [Int], page: Int) -> Span {
   }
 }
 
+pub proof fn lines_begin_at(pages: [Int], start: Start, first_page: Int) {
+  require never_fall(pages) and begins_at(pages, start, first_page)
+  claim lines_on(pages, start.page).has(start.line)
+  claim start.page == first_page or lines_on(pages, start.page).from == start.line
+}
+
 // The lines from the top of the text, or from a page that she started, up to the next that she
 // started. That's page `end`. The rules only work within a stretch, so they can't overrule her.
 data Stretch { lines: Span, first: Int, end: Int?, is_started: Bool }
 
+spec fn are_chained(parts: [Stretch], first_page: Int, line_count: Int) -> Bool {
+  if parts.is_empty() or parts[parts.size - 1].lines.to != line_count { return false }
+  parts[0].lines.from == 0
+    and parts[0].first == first_page
+    and not parts[0].is_started
+    and every index in 1..parts.size {
+      (above, part) = (parts[index - 1], parts[index])
+      part.is_started
+        and not part.lines.is_empty()
+        and above.lines.to == part.lines.from
+        and above.end == part.first
+        and first_page <= part.first
+        and (index == 1 or above.first < part.first)
+    }
+}
+
 fn stretches(starts: [Start], first_page: Int, line_count: Size) -> List<Stretch> {
+  proved require are_in_order(starts)
+  proved require every start in starts { first_page <= start.page and start.line < line_count }
+  claim are_chained(result, first_page, line_count) and result.size == starts.size + 1
+  claim every index, start in starts {
+    result[index + 1].first == start.page and result[index + 1].lines.from == start.line
+  }
+
   List.filled_by(starts.size + 1, index => {
     top = if index == 0 { Start { page: first_page, line: 0 } } else { starts[index - 1] }
     next = starts.get(index)
@@ -49,6 +96,10 @@ fn stretches(starts: [Start], first_page: Int, line_count: Size) -> List<Stretch
   })
 }
 
+spec fn Stretch.has_page(self, page: Int) -> Bool {
+  page == @first or (@first < page and if @end is some(end) { page < end })
+}
+
 // The stretch's own page that's nearest to this one.
 fn Stretch.nearest(self, page: Int) -> Int {
   max(@first, if @end is some(end) { min(page, end - 1) } else { page })
@@ -57,14 +108,60 @@ fn Stretch.nearest(self, page: Int) -> Int {
 // If she started the first page, the lines above that are on no page.
 fn Stretch.is_preamble(self) -> Bool { @end == @first }
 
+// These are pages that the stretch's lines could be on.
+spec fn Stretch.allows(self, pages: [Int]) -> Bool {
+  pages.size == @lines.size()
+    and never_fall(pages)
+    and (not @is_started or pages[0] == @first)
+    and every page in pages { @has_page(page) }
+}
+
+// `pages` is for all the lines of these stretches, and each page that she started begins there.
+spec fn keep_to(pages: [Int], parts: [Stretch], first_page: Int) -> Bool {
+  pages.size == (parts.last()?.lines.to else 0)
+    and never_fall(pages)
+    and pages.all(page => first_page <= page)
+    and every index in 1..parts.size {
+      begins_at(
+        pages,
+        Start { page: parts[index].first, line: parts[index].lines.from },
+        first_page,
+      )
+    }
+}
+
+fn joined(pieces: [List<Int>], parts: [Stretch]) -> List<Int> {
+  proved require not parts.is_empty()
+    and are_chained(parts, parts[0].first, parts[parts.size - 1].lines.to)
+  proved require pieces.size == parts.size
+    and every index, part in parts { part.allows(pieces[index]) }
+  claim keep_to(result, parts, parts[0].first)
+
+  var pages = List<Int>()
+  for index, piece in pieces {
+    invariant keep_to(pages, parts[..index], parts[0].first)
+    invariant index == parts.size
+      or every page in pages { page < parts[index].first or page == parts[0].first }
+
+    pages.extend(piece)
+  }
+
+  pages
+}
+
 fn by_form_feeds(text: PdfText, parts: [Stretch], cuts: Cuts, choices: [Choice]) -> Paging {
-  var pages = List<Int>(), offset: Int = cuts.first_page
+  proved require are_chained(parts, cuts.first_page, text.lines.size)
+  claim keep_to(result.pages, parts, cuts.first_page)
+  claim (result.pages.last() else cuts.first_page) <= result.last_page
+
+  var pieces = List<List<Int>>(), offset: Int = cuts.first_page
   for part in parts {
     lines = text.lines[part.lines.from..part.lines.to]
     if part.is_started { offset = offset_from(lines, part.first, offset) }
-    pages.append(lines.map(line => part.nearest(offset + line.feeds)))
+    pieces.push(lines.map(line => part.nearest(offset + line.feeds)))
   }
 
+  pages = joined(pieces, parts)
   last_page = max(pages.last() else cuts.first_page, offset + text.feeds - 1)
   preamble = if parts[0].is_preamble() { parts[0].lines.to } else { 0 }
   var folios = List<Folio>()
@@ -90,10 +187,14 @@ fn offset_from(lines: [PdfLine], page: Int, offset: Int) -> Int {
 }
 
 fn by_folios(lines: [PdfLine], parts: [Stretch], cuts: Cuts, choices: [Choice]) -> Paging {
-  var pages = List<Int>(), folios = List<Folio>()
+  proved require are_chained(parts, cuts.first_page, lines.size)
+  claim keep_to(result.pages, parts, cuts.first_page)
+  claim (result.pages.last() else cuts.first_page) <= result.last_page
+
+  var pieces = List<List<Int>>(), folios = List<Folio>()
   for part in parts {
     found = search(lines, part, choices)
-    pages.append(if cuts.folios == :head { begun_by(found, part) } else { ended_by(found, part) })
+    pieces.push(if cuts.folios == :head { begun_by(found, part) } else { ended_by(found, part) })
     folios.extend(found)
   }
 
@@ -103,14 +204,32 @@ fn by_folios(lines: [PdfLine], parts: [Stretch], cuts: Cuts, choices: [Choice]) 
     else => 0
   }
 
+  pages = joined(pieces, parts)
   last_page = pages.last() else cuts.first_page
   strays = stray_folios(lines, folios, cuts.first_page, last_page, choices)
   Paging { pages, last_page, folios: folios + strays, preamble }
 }
 
+// The folios go up, and each is the stretch's own.
+spec fn Stretch.has_folios(self, folios: [Folio]) -> Bool {
+  every later, folio in folios {
+    @lines.has(folio.line)
+      and @has_page(folio.page)
+      and (not @is_started or folio.line > @lines.from or folio.page == @first)
+      and every earlier in 0..later {
+        folios[earlier].line < folio.line and folios[earlier].page < folio.page
+      }
+  }
+}
+
 fn search(lines: [PdfLine], part: Stretch, choices: [Choice]) -> List<Folio> {
+  claim part.has_folios(result)
+
   var found = List<Folio>(), next = part.first
   for line in part.lines.from..part.lines.to {
+    invariant part.has_folios(found) and part.first <= next
+    invariant every folio in found { folio.line < line and folio.page < next }
+
     if choices[line] == :put_back { continue }
     page = lines[line].numbers.filter(number => next <= number < next + reach).min() else continue
     if part.end is some(end) and page >= end { continue }
@@ -123,6 +242,9 @@ fn search(lines: [PdfLine], part: Stretch, choices: [Choice]) -> List<Folio> {
 }
 
 fn begun_by(folios: [Folio], part: Stretch) -> List<Int> {
+  proved require part.has_folios(folios) and not (part.is_started and part.lines.is_empty())
+  claim part.allows(result)
+
   part.lines.positions().map(line => {
     above = folios.partition_point(folio => folio.line <= line)
     if above == 0 { part.first } else { folios[above - 1].page }
@@ -130,6 +252,9 @@ fn begun_by(folios: [Folio], part: Stretch) -> List<Int> {
 }
 
 fn ended_by(folios: [Folio], part: Stretch) -> List<Int> {
+  proved require part.has_folios(folios) and not (part.is_started and part.lines.is_empty())
+  claim part.allows(result)
+
   one_more = match part.end {
     some(end) => part.nearest(end)
     none => folios.last().map(folio => folio.page + 1) else part.first
@@ -153,7 +278,13 @@ fn stray_folios(
 ) -> List<Folio> {
   var strays = List<Folio>(), from = 0, first = first_page
   for below in folios + [Folio { line: lines.size, page: last_page + 1 }] {
-    gap = Stretch { lines: Span { from, to: below.line }, first, end: below.page, is_started: false }
+    gap = Stretch {
+      lines: Span { from, to: below.line },
+      first,
+      end: below.page,
+      is_started: false,
+    }
+
     if first < below.page { strays.append(search(lines, gap, choices)) }
     (from, first) = (below.line + 1, below.page + 1)
   }

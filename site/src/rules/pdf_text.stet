@@ -7,7 +7,10 @@ pub data PdfLine { text: Text, follows_blank: Bool, feeds: Size, numbers: List<I
 
 pub fn PdfLine.has_letters(self) -> Bool { @wording.char_list().any(unicode.is_letter) }
 
-pub data PdfText { lines: List<PdfLine>, feeds: Size }
+pub type PdfText { pub readonly lines: List<PdfLine>, pub readonly feeds: Size }
+  claim every later, line in @lines {
+    every earlier in 0..later { @lines[earlier].feeds <= line.feeds }
+  }
 
 pub fn PdfText.read(pasted: Str) -> PdfText {
   var lines = List<PdfLine>(), feeds = 0, follows_blank = false

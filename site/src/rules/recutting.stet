@@ -1,7 +1,8 @@
 // Where the words of the proofs have gone, when the same text is cut into other pages. A phrase is
 // known by its place in what she pasted, so it can't be taken for another that reads alike.
 import ./cut_proofs { CutProofs }
-import ./places { Extent, Place, is_phrase }
+import ./places { Extent, Place, is_found_again, is_phrase }
+import ./proofs { lines_descend, spans_rise }
 import ./span { Span }
 
 pub data Recut { before: CutProofs, after: CutProofs }
@@ -21,7 +22,7 @@ fn Words.of(cut: CutProofs, span: Span) -> Words {
 
 // It's none if one of its lines is set aside, or another has come between them.
 fn Words.extent_in(self, cut: CutProofs) -> Extent? {
-  top = cut.sources.partition_point(source => source < @lines[0])
+  top = cut.line_from(@lines[0])
   if not cut.sources[top..].starts_with(@lines) { return none }
   (first, last) = (cut.proofs.lines[top], cut.proofs.lines[top + @lines.size - 1])
   Extent {
@@ -40,11 +41,24 @@ pub spec fn Recut.has_own_words(self, was: Span, now: Span) -> Bool {
 }
 
 pub fn Recut.moved(self, span: Span) -> Span? {
-  claim every now: Span { (result == now) == @has_own_words(span, now) }
+  claim if result is some(now) { @has_own_words(span, now) }
+  claim every now: Span {
+    if @has_own_words(span, now) { result == now }
+  }
 
   if span.is_empty() or span.to > @before.proofs.prose.tokens.size { return none }
+  prove every other: Span {
+    if is_phrase(@after.proofs.value, other) {
+      Words.of(@after, other).extent_in(@after) == Extent.of(@after.proofs.value, other)
+        and Extent.of(@after.proofs.value, other).span_in(@after.proofs.value) == other
+    }
+  } by {
+    if is_phrase(@after.proofs.value, other) { is_traced(@after, other) }
+  }
+
   (was, now) = (@before.proofs, @after.proofs)
   same = try (try Words.of(@before, span).extent_in(@after)).span_in(now.value)
+  proof is_read_back(@after, Words.of(@before, span), same)
   is_together = now.prose.paragraph_around(same.from).covers(same)
   if is_together and now.prose.quote(same) == was.prose.quote(span) { same } else { none }
 }
@@ -53,4 +67,61 @@ pub fn Recut.moved(self, span: Span) -> Span? {
 pub fn Recut.lines_in_the_way(self, span: Span) -> List<Size> {
   extent = Words.of(@before, span).extent_in(@after) else return []
   extent.lines_cutting_words(@after.proofs.value)
+}
+
+proof fn is_traced(cut: CutProofs, span: Span) {
+  require is_phrase(cut.proofs.value, span)
+  claim Words.of(cut, span).extent_in(cut) == Extent.of(cut.proofs.value, span)
+  claim Extent.of(cut.proofs.value, span).span_in(cut.proofs.value) == span
+
+  is_found_again(cut.proofs.value, span)
+  spans_rise(cut.proofs.lines)
+  (top, foot) = (cut.proofs.line_at(span.from), cut.proofs.last_line_of(span))
+  prove top <= foot
+  lines = Words.of(cut, span).lines
+  prove lines.size == foot + 1 - top and lines[0] == cut.sources[top]
+  prove cut.line_from(lines[0]) == top
+  prove cut.sources[top..].starts_with(lines)
+}
+
+proof fn is_read_back(cut: CutProofs, words: Words, span: Span) {
+  require is_phrase(cut.proofs.value, span)
+  require words.extent_in(cut) == Extent.of(cut.proofs.value, span)
+  claim Words.of(cut, span) == words
+
+  lines_descend(cut.proofs.lines)
+  top = cut.line_from(words.lines[0])
+  prove cut.proofs.line_at(span.from) == top
+  prove cut.proofs.last_line_of(span) == top + words.lines.size - 1
+  prove cut.sources[top..top + words.lines.size] == words.lines
+}
+
+spec fn Words.first(self) -> (Int, Int) { (@lines[0], @first_column) }
+spec fn Words.last(self) -> (Int, Int) { (@lines[@lines.size - 1], @last_column) }
+
+// Phrases are in the same order in the pasted text as in the proofs.
+proof fn follows_the_pasting(cut: CutProofs, a: Span, b: Span) {
+  require is_phrase(cut.proofs.value, a) and is_phrase(cut.proofs.value, b)
+  claim Words.of(cut, a).lines.size >= 1 and Words.of(cut, b).lines.size >= 1
+  claim (a.from < b.from) == (Words.of(cut, a).first() < Words.of(cut, b).first())
+  claim (a.to <= b.from) == (Words.of(cut, a).last() < Words.of(cut, b).first())
+
+  spans_rise(cut.proofs.lines)
+  (top, foot, other) =
+    (cut.proofs.line_at(a.from), cut.proofs.last_line_of(a), cut.proofs.line_at(b.from))
+  prove top <= foot and other <= cut.proofs.last_line_of(b)
+  prove if a.from < b.from { top <= other } else { other <= top }
+  prove if a.to <= b.from { foot <= other } else { other <= foot }
+}
+
+// Phrases that overlap still do, in the same order, so their merge stands. Others never come to.
+pub proof fn keeps_overlaps(recut: Recut, a: Span, new_a: Span, b: Span, new_b: Span) {
+  require recut.has_own_words(a, new_a) and recut.has_own_words(b, new_b)
+  claim a.overlaps(b) == new_a.overlaps(new_b)
+  claim (a.from < b.from) == (new_a.from < new_b.from)
+
+  follows_the_pasting(recut.before, a, b)
+  follows_the_pasting(recut.before, b, a)
+  follows_the_pasting(recut.after, new_a, new_b)
+  follows_the_pasting(recut.after, new_b, new_a)
 }

@@ -45,6 +45,8 @@ pub fn Edition.recut_as(self, after: Edition) -> Recut? {
 pub data Unreadable { explanation: Text }
 
 pub fn Texts.edition(self) -> Edition {
+  claim if succeeds and result.cut is some(cut) { cut.proofs == result.proofs }
+
   original = Prose.parse(@original)
   if original.tokens.is_empty() { fail Unreadable { explanation: "Paste the original first." } }
   unmended = @unmended else []
