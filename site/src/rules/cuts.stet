@@ -74,9 +74,7 @@ pub fn Cuts.choices(self, line_count: Size) -> List<Choice> {
   claim every line in 0..line_count { result[line] == last_choice(@steps, line) }
 
   var latest = List.filled(line_count, Choice.undecided)
-  for index, step in @steps {
-    invariant every line in 0..line_count { latest[line] == last_choice(@steps[..index], line) }
-
+  for step in @steps {
     (lines, choice) = match step {
       :set_aside(lines) => (lines[..], Choice.set_aside)
       :put_back(lines) => (lines[..], Choice.put_back)

@@ -139,7 +139,6 @@ fn joined(pieces: [List<Int>], parts: [Stretch]) -> List<Int> {
 
   var pages = List<Int>()
   for index, piece in pieces {
-    invariant keep_to(pages, parts[..index], parts[0].first)
     invariant index == parts.size
       or every page in pages { page < parts[index].first or page == parts[0].first }
 

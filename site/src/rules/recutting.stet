@@ -69,6 +69,7 @@ pub fn Recut.lines_in_the_way(self, span: Span) -> List<Size> {
   extent.lines_cutting_words(@after.proofs.value)
 }
 
+// A phrase's words lead back to it.
 proof fn is_traced(cut: CutProofs, span: Span) {
   require is_phrase(cut.proofs.value, span)
   claim Words.of(cut, span).extent_in(cut) == Extent.of(cut.proofs.value, span)
@@ -76,24 +77,15 @@ proof fn is_traced(cut: CutProofs, span: Span) {
 
   is_found_again(cut.proofs.value, span)
   spans_rise(cut.proofs.lines)
-  (top, foot) = (cut.proofs.line_at(span.from), cut.proofs.last_line_of(span))
-  prove top <= foot
-  lines = Words.of(cut, span).lines
-  prove lines.size == foot + 1 - top and lines[0] == cut.sources[top]
-  prove cut.line_from(lines[0]) == top
-  prove cut.sources[top..].starts_with(lines)
 }
 
+// And they lead to no other phrase.
 proof fn is_read_back(cut: CutProofs, words: Words, span: Span) {
   require is_phrase(cut.proofs.value, span)
   require words.extent_in(cut) == Extent.of(cut.proofs.value, span)
   claim Words.of(cut, span) == words
 
   lines_descend(cut.proofs.lines)
-  top = cut.line_from(words.lines[0])
-  prove cut.proofs.line_at(span.from) == top
-  prove cut.proofs.last_line_of(span) == top + words.lines.size - 1
-  prove cut.sources[top..top + words.lines.size] == words.lines
 }
 
 spec fn Words.first(self) -> (Int, Int) { (@lines[0], @first_column) }
@@ -109,8 +101,6 @@ proof fn follows_the_pasting(cut: CutProofs, a: Span, b: Span) {
   spans_rise(cut.proofs.lines)
   (top, foot, other) =
     (cut.proofs.line_at(a.from), cut.proofs.last_line_of(a), cut.proofs.line_at(b.from))
-  prove top <= foot and other <= cut.proofs.last_line_of(b)
-  prove if a.from < b.from { top <= other } else { other <= top }
   prove if a.to <= b.from { foot <= other } else { other <= foot }
 }
 
