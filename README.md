@@ -20,7 +20,12 @@ Ctrl+O takes your own book. Paste the proofs as they come from the PDF, and chec
 
 ## Proofs from a PDF
 
-Proofs that don't begin with a marker lead to the Pages screen, and F8 goes back to it. Give the first page's number, and say whether the folios are at the head or the foot.
+Proofs that don't begin with a marker lead to the Pages screen, and F8 goes back to it. Give the first page's number, and say whether the folios are at the head or the foot. Enter then takes you to the page, where ↑ and ↓ go by lines, Page Up and Page Down by pages, and **P** to a page by its number.
+
+- **N** goes to the next doubtful page, and **A** approves it.
+- **S** starts this page at the line you're on, **Shift+S** the next page, and **B** the page before. Press Shift+S or B again to pass over a blank page.
+- **X** sets the line aside or puts it back, and **Shift+X** does that to its group. **G** goes to the next group that's set aside, and → to the next line of this one.
+- Ctrl+Z undoes, and Ctrl+Enter uses the texts.
 
 **Cutting**
 - A line has a number if that's its first or last word, ignoring dashes and brackets. Blank lines don't count.
@@ -30,13 +35,14 @@ Proofs that don't begin with a marker lead to the Pages screen, and F8 goes back
 - A folio's whole line is set aside. So is one of a page's first two and last two remaining lines, if it has letters and, ignoring digits, is among those of three or more pages.
 
 **Checking.** A page with no folio or no lines is doubtful until you approve it, and using the texts with any such pages asks first, naming up to ten. You can start a page at another line, and set aside or put back a line or its group. The rules then apply afresh, but never overrule you. Each repair and approval can be undone, even after a reload.
-- Starting a page moves only that page's start, unless you had started another where the two can't both stand. Then the later repair wins.
+- If two of your starts can't both stand, the later one wins. Without form feeds, a folio stays its page's when you move a start past it.
+- With form feeds, moving a start a few lines leaves the later pages alone. They count up from it instead if you start it below the form feed that ended it, or above the one that began it with its own folio in between. So one repair makes up for a form feed too many or too few.
 - A folio that's put back is text, and the search goes on below it. It also goes on from the number of any page that you start.
 - Putting back a group keeps every line with that wording. Setting one aside takes that wording from the first two and last two lines of each page, or from everywhere if the line you're on is in the middle of its page.
 - A line that you set aside isn't one of its page's first or last lines, though it still counts toward the three pages.
 - Starts and approvals go by page number, so they stay with their numbers if you change the first page's.
 
-**Afterwards** it's as if you had typed the markers and cut the lines yourself, except that a kept line such as "Page 9" stays text, and the sheet says that running heads aren't counted. What you do on the screen is saved at once, but only counts when you use the texts. Pasting different proofs cuts afresh, and asks first if repairs would be lost. A new title or original leaves the cuts alone.
+**Afterwards** it's as if you had typed the markers and cut the lines yourself, except that a kept line such as "Page 9" stays text, and the sheet says that running heads aren't counted. What you do on the screen is saved at once, but only counts when you use the texts, and Discard changes goes back to what's in use. Pasting different proofs cuts afresh, and asks first if repairs would be lost. A new title or original leaves the cuts alone.
 
 ## The rules, and how they're checked
 
@@ -65,14 +71,19 @@ The proofs are about the code in site/src/rules, and about the calls that return
 - *Checked as it runs:* a merge only names corrections that exist, and saved work never gives two corrections the same id.
 - *Only tested:* that the keys undo the right run, that the page asks, and what the question says.
 
-**Pasting the proofs again never moves an entry to other words, or onto or off an unchanged page.** A page is unchanged if it has the same number and the same lines, whatever their indents and spacing. An entry that's wholly on such pages stays at its page and line, so long as its words are still together in one paragraph. Any other is kept if it's on the lines before the first difference in the book or after the last, or on the rest of the only line that you mended. You're asked before any are dropped, with the page, line, words and wording of up to ten, and a count of the rest.
+**Pasting the proofs again never moves an entry to other words, or onto or off an unchanged page.** A PDF's pages are compared as they're cut. A page is unchanged if it has the same number and the same lines, whatever their indents and spacing. An entry that's wholly on such pages stays at its page and line, so long as its words are still together in one paragraph. Any other is kept if it's on the lines before the first difference in the book or after the last, or on the rest of the only line that you mended. You're asked before any are dropped, with the page, line, words and wording of up to ten, and a count of the rest.
 - *Proved:* each entry that's kept has the same wording and run, points to the same words, and takes up just the same part of every unchanged page. One that's wholly on unchanged pages is kept if the new proofs have the same phrase at its place, within one paragraph. So are those on the lines before the first difference and after the last, if those lines break as they did, the phrase is still within one paragraph and it needn't move onto or off an unchanged page. No overlap is made, broken or reordered among them. If a correction or a query is dropped, there's a loss to tell you of.
 - *Checked on every paste:* a phrase that stays by its place on the page is quoted as it was before.
 - *Only tested:* telling which pages are unchanged, and that such a page does have the same phrases, even where other pages alter the guess about a hyphen. On a changed page, so is its being the same place in the book and not another that reads alike, and keeping the corrections beside one mended slip. So is what the question says, and that the page asks it.
 
 **Every line of a PDF's text is on exactly one page, unaltered and in order, or is shown as set aside.**
+- *Proved:* the pages count up from your number, and take up all of the lines in order. Every line that's set aside is in a group with its wording, and the groups have no others. A line is kept or set aside as you last said. A page that you started begins at your line, unless a later start contradicts it, or its number is below the first page's or further above it than the text could reach. The first page also holds what's above its start.
+- *Checked whenever a PDF's text is used:* the proofs have as many lines as were kept.
+- *Only tested:* splitting what you pasted into lines, which of them are folios and running heads, where the other pages begin, and which are doubtful. Drawn texts are compared with a slow reading of the rules, and with the same pages typed with markers. Nor is it proved that the screen shows all this, or that a group's repair takes the right lines.
 
 **Repairing the pages never moves an entry to other words, or loses one unasked.** Each stays on its own words, with its run and merge. It only goes if some of them are set aside, or they're no longer together in one paragraph.
+- *Proved:* each entry that's kept has the same wording and run, and the same stretch of the same pasted lines. It's kept whenever the new pages have that stretch as a phrase, quoted the same and within one paragraph. No overlap is made, broken or reordered among them. If a correction or a query is dropped, there's a loss to tell you of.
+- *Only tested:* that the new pages do have such a phrase, even if it's half of a broken word, and tracing a line of the proofs to the one that you pasted. So is that the page asks.
 
 **Repairing a pairing loses no paragraph.**
 - *Proved:* the pairs run in order from the start of both texts to their ends. A repair ends its pair where you asked and leaves the pairs above it alone, and it's only refused if the pair can't end there.
@@ -87,7 +98,7 @@ The proofs are about the code in site/src/rules, and about the calls that return
 - The correction that began a run isn't part of it, and nor is an echo that you later reword or enter again on the form. Both outlast Undo.
 - A merged wording stands for just the corrections that it merged. If one of them is reworded or undone, the others go back to how they were typed, or to an earlier merge of just them, without anything that you added while merging.
 - A passage keeps its decision when you add or remove a longer form, such as *la resaca*.
-- A wording that you're still typing, and texts that you've pasted but not yet used, aren't saved. The page asks before you leave them.
+- A wording that you're still typing, and texts that you've pasted but not yet used or taken to the Pages screen, aren't saved. The page asks before you leave them.
 - A phrase takes a correction or a query. Picking corrected words opens their correction, and Ctrl+I turns that into the query.
 - Only the sheet prints, whatever screen or dialog is open.
 - A query changes nothing, so it needs no merge. Queries are listed after the corrections.
@@ -95,16 +106,26 @@ The proofs are about the code in site/src/rules, and about the calls that return
 
 ## Limits
 
+The text can't always settle a PDF's cuts:
+- A line of the story that begins or ends with one of the next five numbers is taken for a folio. That doesn't always make a page doubtful, so read the list of what's set aside. So too for a line such as “Yes.” that's at the edge of three pages.
+- A running head that's on only two pages, or is more than two lines in, stays until you set it aside.
+- Without form feeds, a page with no folio is left empty, and its lines go to a neighbor. After five such pages in a row, no folio is found until you start a page there. A chapter's first page, with its folio at the other end, may be cut in the wrong place.
+- With form feeds, a folio that isn't its page's first or last line stays text, and the page is doubtful.
+- Folios have to be in the digits 0 to 9, so leave out pages with Roman numerals. A hyphen inside a word doesn't part it, so "12-year-old" has no number.
+- A text whose first line looks like a marker, such as "— 12 —", is read as having markers. Type any word on a line above it, and see that it's set aside.
+- If a repair takes words from a passage that a run kept with **K**, that stop is undecided again. It isn't an entry, so you aren't asked.
+
+The others are these:
 - "May add a line" is an estimate, from Times's widths and the fuller lines of your proofs.
 - For runs, and for the warnings about lines, whether a hyphen at the end of a line is yours or the typesetter's is guessed from the rest of the book. So read what's offered if a run began at a broken compound.
 - Digits after three or more letters of the original are taken for a footnote's number. The pieces of a word that a hyphen breaks count as words too. Both may give a run a stop too many.
 - The original is taken to have a paragraph on each line if it has no blank lines, or if most of its lines end a sentence.
 - If you add a missed page and also change the next one, and their whole first lines are the same, that line's corrections can move to the new page. Paste the two changes one at a time.
 - Paragraphs are paired by length, so paste the same stretch of both texts.
-- It holds one book at a time, in the browser's 5 MB or so. A novel of 100,000 words took about a second to open. Texts that don't fit can't replace a book that's saved. A first book that doesn't fit can be used, but after a reload its corrections only come back with exactly the same texts, and not at all if a second paste had to keep a broken word in halves.
+- It holds one book at a time, in the browser's 5 MB or so. A novel of 100,000 words took about a second to open, and under two to use from the Pages screen, where a repair took a twentieth of a second. Texts that are being checked take room of their own until they're used. Texts that don't fit can't replace a book that's saved. A first book that doesn't fit can be used, but after a reload its corrections only come back with exactly the same texts and pages, and not at all if a second paste had to keep a broken word in halves.
 
 ## The code
 
-site/src/rules has the rules and their claims, with no vars or views. site/src/state has the page's state and keys, and site/src/views draws it. Saved corrections count tokens, so a change to how text is cut into tokens needs a migration. That's why a line's break is noted beside the tokens, and why the saved texts name any broken word that has to stay in halves for a correction's sake.
+site/src/rules has the rules and their claims, with no vars or views. site/src/state has the page's state and keys, and site/src/views draws it. Saved corrections count tokens, so a change to how text is cut into tokens needs a migration. That's why a line's break is noted beside the tokens, and why the saved texts name any broken word that has to stay in halves for a correction's sake. A PDF's text is saved as it was pasted and is cut again on each load, so a change to the rules for cutting needs a migration too.
 
-Of Stet's parts, it uses the look, data_table, panes, undo, uploads, combobox, dialog, shortcuts, tabs and toasts. It leaves diff_view, which compares whole documents, since the sheet needs "reads" and "should read" in separate cells, and tooltips, since the keys are always on show. The line that's being typed and the pairings look like tables, but are a form and a list of paragraphs, so they don't use data_table.
+Of Stet's parts, it uses the look, data_table, panes, undo, uploads, combobox, dialog, shortcuts, tabs and toasts. It leaves diff_view, which compares whole documents, since the sheet needs "reads" and "should read" in separate cells, and tooltips, since the keys are always on show. The line that's being typed, the pairings and a page that's being checked look like tables, but are a form and lists of text, so they don't use data_table.
