@@ -18,6 +18,18 @@ It opens on *The Last Ferry*, an invented story in Spanish and English.
 
 Ctrl+O takes your own book. Paste the proofs as they come from the PDF, and check the pages that they're cut into. Or put a marker such as `[11]` above each page, keep their lines, and leave out running heads. The keys for each step are along the foot of the window, F1 lists them, and Ctrl+K finds one by name. On a Mac, use ⌘ for Ctrl.
 
+## Changing your mind about a run's word
+
+Reword the correction that began the run, and follow it again. If you mark the same appearance of the author's word, and replace the same words with different ones, you're asked whether to reword the run that's there, or the latest if there are several. The question gives both wordings, and counts the changes and queries to be reworded. If you cancel, your correction stands, the run is as it was, and no other begins. If you accept:
+
+- In each of the run's changes, the new wording takes the old one's place wherever that stands as whole words, and the rest of the text stays. Capitals are as if you had chosen it from the start.
+- A change without the old wording, such as a plural, stays. The question names up to ten of those, and counts the rest.
+- A change that would read just as the proofs do becomes a Keep.
+- The run's queries ask about the new wording, and its Keeps and forms stay.
+- The run shows the new wording and offers it from then on. The walk opens at the first undecided stop, or at its end.
+
+Rewording a run never begins another, or moves an entry to other words, and one Ctrl+Z takes it all back. Following with the same wording goes back to its run, with no question. Following from another appearance, or when either wording is a deletion, begins another run.
+
 ## Proofs from a PDF
 
 Proofs that don't begin with a marker lead to the Pages screen, and F8 goes back to it. Give the first page's number, and say whether the folios are at the head or the foot. Enter then takes you to the page, where ↑ and ↓ go by lines, Page Up and Page Down by pages, and **P** to a page by its number.
