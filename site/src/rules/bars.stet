@@ -1,7 +1,7 @@
 // The bars in a wording, which come from the breaks of the phrase that she began with.
 import ./prose { Prose }
 import ./span { Span }
-import ./tokens { tokenize }
+import ./tokens { Token, text_of, tokenize }
 
 // A bar of her own, as in "a|b", isn't one.
 pub fn shows_break(text: Str) -> Bool {
@@ -29,6 +29,28 @@ pub fn unbroken(text: Prose, span: Span, wording: Str) -> Text {
   }
 
   joined
+}
+
+// A wording's tokens, in which a bar has none of its own. So "morn-|ing" is the one word "morning".
+pub fn tokens_of(text: Prose, span: Span, wording: Str) -> List<Token> {
+  var found = List<Token>()
+  for token in tokenize(wording) {
+    found.push(token)
+    at = Int(found.size) - 4
+    if at < 0 or not found[at + 1].is_dash() or found[at + 2].text != "|" { continue }
+    if found[at + 2].follows_space { continue }
+
+    as_set = text_of(found[at..])
+    if tokenize(unbroken(text, span, as_set)) is [word] {
+      found[at] = Token { ..word, text: as_set, follows_space: found[at].follows_space }
+      found.truncate(at + 1)
+    } else {
+      found[at + 1].text.add("|")
+      _ = found.remove(at + 2)
+    }
+  }
+
+  found
 }
 
 // She may have retyped either half, so this goes by the phrase's hyphen that's most like it.

@@ -1,4 +1,5 @@
 import ./pasted_proofs
+import ./tokens
 
 fn on_one_line(lines: Str, wording: Str) -> Text {
   text = pasted_proofs.parse("[1]\n{lines}\n\nthirty and one").prose
@@ -23,4 +24,11 @@ test "a wording's bar goes even if the proofs have since been pasted without tha
   expect on_one_line("lantern", "lan-|terns") == "lanterns"
   expect on_one_line("thirty-one", "thirty-|two") == "thirty-two"
   expect on_one_line("said—and", "said—|but") == "said—but"
+}
+
+test "a wording's tokens lose nothing, wherever its bars are" (picks: List<u8>) {
+  pieces = ["lan", "-", "|", "-|", "—", " ", ","]
+  wording = tokens.tidy(picks.map(pick => pieces[pick % pieces.size]).join(""))
+  text = pasted_proofs.parse("[1]\n{each("lan-\ntern", "well-lit")}").prose
+  expect text_of(tokens_of(text, text.whole(), wording)) == wording
 }

@@ -41,7 +41,7 @@ pub fn Swap.in_place_of(self, reads: Str) -> Text {
   if has_capital(reads) { unicode.upper(initial) + rest } else { unicode.lower(initial) + rest }
 }
 
-fn has_capital(text: Str) -> Bool { text.first_chars(1).char_list().any(unicode.is_upper) }
+pub fn has_capital(text: Str) -> Bool { text.first_chars(1).char_list().any(unicode.is_upper) }
 
 // "a tide" for "an undertow" also suggests "tide" for "undertow", and "tides" for "undertows".
 fn Swap.variants(self) -> List<Swap> {

@@ -1,0 +1,61 @@
+// Puts a run's new wording in its old one's place, within the text of one change.
+import unicode
+import ./bars
+import ./echoes { Swap, has_capital }
+import ./finding
+import ./prose { Prose, ends_sentence }
+import ./span { Span }
+import ./tokens
+
+// `wording` is a change to the phrase at `span`. The result is none if it lacks the old words.
+pub fn replaced(text: Prose, span: Span, wording: Str, before: Swap, after: Swap) -> Text? {
+  var words = Prose()
+  words.add(bars.tokens_of(text, span, wording))
+
+  var out = "", done: Size = 0
+  for found in words.appearances(before.now, words.whole()) {
+    if found.from < done or not is_whole(words, found) { continue }
+    out.add(spaced(words, Span { from: done, to: found.from }))
+    out.add(words.gap_before(found.from))
+    reads = stands_for(words, found, text, span)
+    out.add(in_place_of(words.quote(found), reads, before, after))
+    done = found.to
+  }
+
+  if done == 0 { return none }
+  tokens.tidy(out + spaced(words, Span { from: done, to: words.tokens.size }))
+}
+
+// The "tide" of "tide’s" counts, as it does for an offer, but not the "won" of "won’t".
+fn is_whole(words: Prose, found: Span) -> Bool {
+  whole = finding.whole_words(words, found)
+  ending = tokens.form_of(words.quote(Span { from: found.to, to: whole.to }))
+  whole.from == found.from and ending is "" | "'s"
+}
+
+// Some words, with the gap before them.
+fn spaced(words: Prose, span: Span) -> Text {
+  if span.is_empty() { "" } else { words.gap_before(span.from) + words.quote(span) }
+}
+
+// Text that has a capital if this place in the wording calls for one. The wording's first word goes
+// by the phrase's, and any other only has one for beginning a sentence.
+fn stands_for(words: Prose, found: Span, text: Prose, span: Span) -> Text {
+  earlier = words.tokens[..found.from]
+  if not earlier.any(token => token.is_word) {
+    return text.tokens[span.from..span.to].first_where(token => token.is_word)?.text else ""
+  }
+
+  if ends_sentence(earlier) { words.quote(found) } else { "" }
+}
+
+// What the run would have offered, unless she gave the old words capitals of her own.
+fn in_place_of(found: Str, reads: Str, before: Swap, after: Swap) -> Text {
+  offered = before.in_place_of(reads)
+  if is_all_capitals(found) and not is_all_capitals(offered) { return unicode.upper(after.now) }
+  after.in_place_of(if has_capital(found) == has_capital(offered) { reads } else { found })
+}
+
+fn is_all_capitals(text: Str) -> Bool {
+  text.char_list().count(unicode.is_upper) > 1 and not text.char_list().any(unicode.is_lower)
+}
