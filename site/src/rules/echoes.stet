@@ -63,6 +63,9 @@ fn Swap.in_other_number(self) -> Swap {
   Swap { was: "{@was}s", now: "{@now}s" }
 }
 
+// How each of a run's queries ends.
+pub fn asking_about(wording: Str) -> Text { "Should this echo “{wording}”?" }
+
 // An appearance of the author's word, and what she has decided about it.
 pub data Stop { source: Span, decision: Mark? }
 

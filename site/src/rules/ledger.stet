@@ -3,6 +3,7 @@
 import json { Json }
 import ./recutting { Recut }
 import ./revising { Revision, must_be_kept }
+import ./rewording { Rewording }
 import ./span { Span }
 
 // A `keep` records that an echo was looked at and left to stand.
@@ -35,6 +36,8 @@ pub data Merge { parts: List<Int>, wording: Text }
 // A walk through the appearances of the author's word at `source`, whose translation `was` is
 // `now` something else.
 pub data Run { key id: Int, source: Span, forms: List<Text>, was: Text, now: Text }
+
+fn Run.follows(self, source: Span, was: Str) -> Bool { @source == source and @was == was }
 
 pub type Ledger {
   pub readonly marks: List<Mark> = [],
@@ -162,12 +165,75 @@ pub fn Ledger.start_run(edit self, source: Span, form: Str, was: Str, now: Str) 
   claim @marks == old @marks and @merges == old @merges
 
   for run in @runs {
-    if run.source == source and run.was == was and run.now == now { return run.id }
+    if run.follows(source, was) and run.now == now { return run.id }
   }
 
   @runs.push(Run { id: @next_id, source, forms: [form], was, now })
   @next_id += 1
   @next_id - 1
+}
+
+// The run that following this change would reword, if it doesn't go back to one or begin another.
+pub fn Ledger.run_to_reword(self, source: Span, was: Str, now: Str) -> Run? {
+  spec alike = @runs.filter(run => run.source == source and run.was == was)
+  claim (result is none)
+    == (now == "" or alike.any(run => run.now == now) or alike.all(run => run.now == ""))
+
+  // It's the latest of those that replace the same words, at the same place, with other words.
+  claim if result is some(found) {
+    found.source == source and found.was == was and found.now != "" and any index, run in @runs {
+      run == found
+        and @runs[index + 1..].all(it => it.source != source or it.was != was or it.now == "")
+    }
+  }
+
+  if now.is_empty() or @runs.any(run => run.follows(source, was) and run.now == now) { return none }
+  @runs.last_where(run => run.follows(source, was) and not run.now.is_empty())
+}
+
+// Its marks keep their ids, so a merge that was worded for one which now differs has to go.
+pub fn Ledger.reword_run(edit self, rewording: Rewording) {
+  spec id = rewording.run.id
+
+  // No run is begun or ended, and only this one's wording differs.
+  claim @runs.size == old @runs.size
+  claim every index, was in old @runs {
+    @runs[index] == if was.id == id { Run { ..was, now: rewording.now } } else { was }
+  }
+
+  claim @marks == (old @marks).map(mark => rewording.applied_to(mark))
+
+  // No entry is added, moved to other words or taken from its passage, and what's hers stays.
+  claim @marks.size == old @marks.size
+  claim every index, was in old @marks {
+    @marks[index].id == was.id
+      and @marks[index].span == was.span
+      and @marks[index].echo == was.echo
+      and @marks[index].is_reworded == was.is_reworded
+  }
+
+  claim every index, was in old @marks {
+    if was.echo?.run != id or was.is_reworded or was.kind == :keep { @marks[index] == was }
+  }
+
+  // A merged wording stays just if all that it was worded for does.
+  claim every merge in @merges { (old @merges).has(merge) }
+  claim every merge in old @merges {
+    @merges.has(merge)
+      == every index, was in old @marks { @marks[index] == was or not merge.parts.has(was.id) }
+  }
+
+  marks = @marks.map(mark => rewording.applied_to(mark))
+  var altered = Set<Int>()
+  for index, mark in marks {
+    if mark != @marks[index] { altered.add(mark.id) }
+  }
+
+  @marks = marks
+  @merges.retain(merge => not merge.parts.any(part => altered.has(part)))
+  for edit run in @runs {
+    if run.id == rewording.run.id { run.now = rewording.now }
+  }
 }
 
 pub fn Ledger.set_forms(edit self, id: Int, forms: [Text]) {

@@ -43,3 +43,16 @@ test "a decision replaces those about any of its words, and not those about thei
   ledger.decide(Echo.at(run, Span { from: 5, to: 7 }), Span.at(5), :change, "both")
   expect texts(ledger) == ["4", "7", "both"]
 }
+
+test "the run to reword is the latest with the same appearance and words, deletions apart" {
+  var ledger = Ledger()
+  _ = ledger.start_run(Span.at(1), "resaca", "tide", "undertow")
+  latest = ledger.start_run(Span.at(1), "resaca", "tide", "ebb")
+  _ = ledger.start_run(Span.at(1), "resaca", "tide", "")
+  _ = ledger.start_run(Span.at(1), "resaca", "the tide", "an eddy")
+  _ = ledger.start_run(Span.at(2), "resaca", "tide", "")
+  expect ledger.run_to_reword(Span.at(1), "tide", "backwash")?.id == latest
+  expect ledger.run_to_reword(Span.at(1), "tide", each("undertow", "ebb", "")) is none
+  expect ledger.run_to_reword(Span.at(1), "swell", "backwash") is none
+  expect ledger.run_to_reword(Span.at(each(2, 3)), "tide", "backwash") is none
+}

@@ -91,7 +91,7 @@ pub fn keep() { decide(place_for_note() else return, :keep, "") }
 pub fn query() {
   (followed, here) = (@run else return, @stop else return)
   question =
-    "The original has “{job.original.quote(here.source)}”. Should this echo “{followed.now}”?"
+    "The original has “{job.original.quote(here.source)}”. {echoes.asking_about(followed.now)}"
   decide(place_for_note() else return, :query, question)
 }
 

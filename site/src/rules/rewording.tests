@@ -1,0 +1,99 @@
+import ./entries { entries_of }
+import ./ledger { Echo, Kind, Ledger }
+import ./pasted_proofs
+import ./sheet
+import ./span { Span }
+
+// Each of these is one token of the proofs.
+const words: List<Text> = ["tide", "Tide", "swell", "back-\nwash", "tide", "tide"]
+
+fn rewording_of(ledger: Ledger, now: Str) -> Rewording {
+  proofs = Frozen.of(pasted_proofs.parse("[1]\n{words.join(" ")}"))
+  Rewording { run: ledger.runs[0], now, proofs }
+}
+
+// A run for "undertow", which has decided these things about the words in turn.
+fn decided(decisions: [(Kind, Str)]) -> Ledger {
+  var ledger = Ledger()
+  run = ledger.start_run(Span.at(9), "resaca", "tide", "undertow")
+  for at, (kind, text) in decisions {
+    ledger.decide(Echo { run, passage: at }, Span.at(at), kind, text)
+  }
+
+  ledger
+}
+
+fn after(take ledger: Ledger, now: Str) -> Ledger {
+  ledger.reword_run(rewording_of(ledger, now))
+  ledger
+}
+
+fn said(ledger: Ledger) -> List<Text> { ledger.marks.map(mark => "{mark.kind.name} {mark.text}") }
+
+test "a change that would read as the proofs do becomes a Keep, even if they break the word" {
+  ledger = decided([
+    (:change, "undertow"), (:change, "Undertow"), (:change, "undertow"), (:change, "undertow"),
+  ])
+  expect said(after(ledger, "swell")) == ["change swell", "change Swell", "keep ", "change swell"]
+  expect said(after(ledger, "backwash"))[2..] == ["change backwash", "keep "]
+}
+
+test "a query asks about the new wording, and still quotes the original" {
+  ledger = decided([(:query, "The original has “undertow”. Should this echo “undertow”?")])
+  expect said(after(after(ledger, "echo"), "Backwash"))
+    == ["query The original has “undertow”. Should this echo “Backwash”?"]
+}
+
+test "her own corrections, an echo that she made her own and another run's are left alone" {
+  var ledger = decided([(:change, "undertow"), (:change, "Undertow"), (:keep, "")])
+  ledger.make_own(ledger.marks[1].id)
+  ledger.add(Span.at(4), :change, "undertow")
+  other = ledger.start_run(Span.at(8), "resaca", "tide", "undertow")
+  ledger.decide(Echo { run: other, passage: 5 }, Span.at(5), :change, "undertow")
+  reworded = after(ledger, "backwash")
+  expect reworded.marks[0].text == "backwash" and reworded.marks[1..] == ledger.marks[1..]
+  expect reworded.runs.map(run => run.now) == ["backwash", "undertow"]
+}
+
+// Her own changes overlap the first echo and the last, and each is merged with it.
+fn merged_with_hers(last_echo: Str) -> Ledger {
+  var ledger = decided([(:change, "undertow"), (:keep, ""), (:change, last_echo)])
+  for at in [0, 2] { ledger.add(Span { from: at, to: at + 2 }, :change, "hers") }
+  for group in sheet.groups(ledger) { ledger.merge(group.ids(), "merged {group.parts[0].text}") }
+  ledger
+}
+
+test "a merged wording goes with an echo that's reworded, and stays with one that isn't" {
+  reworded = after(merged_with_hers("sea"), "backwash")
+  expect entries_of(reworded).map(entry => entry.text) == ["backwash", "hers", "merged sea"]
+  expect sheet.instructions(reworded) is none
+}
+
+table Choice | kind: Kind | pattern: Str {
+  offered    | :change    | "*"
+  cold       | :change    | "cold *, *"
+  sea        | :change    | "sea"
+  deleted    | :change    | ""
+  kept       | :keep      | ""
+  queried    | :query     | "The original has “resaca”. Should this echo “*”?"
+}
+
+// A slow model: the same choices, made with this wording from the start.
+fn from_the_start(choices: [Choice], now: Str) -> List<(Kind, Text)> {
+  List.filled_by(min(choices.size, words.size), at => {
+    choice = choices[at]
+    is_opening = choice == :offered and words[at] == "Tide"
+    text =
+      choice.pattern.replace("*", if is_opening { now[..1].upper_ascii() + now[1..] } else { now })
+    if choice.kind == :change and text == words[at] { (:keep, "") } else { (choice.kind, text) }
+  })
+}
+
+test "a reworded run is as if she had chosen its wording from the start" (choices: List<Choice>) {
+  first = from_the_start(choices, "undertow")
+  ledger =
+    after(decided(first.map(((kind, text)) => (kind, text[..]))), each("undertow", "Charybdis"))
+  now = each("ebb", "Scylla", "swell", "rip current")
+  expect after(ledger, now).marks.map(mark => (mark.kind, mark.text))
+    == from_the_start(choices, now)
+}
