@@ -15,7 +15,7 @@ pub table Status | ink: Ink {
 // A merged entry has several marks, and any other has one.
 pub data Entry { span: Span, status: Status, text: Text, marks: List<Mark> } where marks.size >= 1
 
-fn Entry.of(mark: Mark, status: Status) -> Entry {
+pub fn Entry.of(mark: Mark, status: Status) -> Entry {
   Entry { span: mark.span, status, text: mark.text, marks: [mark] }
 }
 

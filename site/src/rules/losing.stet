@@ -57,9 +57,22 @@ spec fn is_partly_of(entry: Entry, run: Int) -> Bool {
     and entry.marks.any(mark => not mark.belongs_to(run))
 }
 
+const most_named = 10
+
+// A line for each of the first few, and one that counts the rest.
+pub fn named<T>(items: [T], in_words: fn(T) -> Text) -> List<Text> {
+  var lines = items[..min(items.size, most_named)].map(item => in_words(item))
+  if items.size > most_named { lines.push("And {items.size - most_named} more.") }
+  lines
+}
+
+pub fn entry_in_words(entry: Entry, proofs: Proofs) -> Text {
+  cited = proofs.reference(entry.span)
+  "Page {cited.page}, line {cited.lines()}: {what_it_says(entry, proofs)}"
+}
+
 pub fn Loss.in_words(self, proofs: Proofs) -> Text {
-  cited = proofs.reference(@entry.span)
-  lost = "Page {cited.page}, line {cited.lines()}: {what_it_says(@entry, proofs)}"
+  lost = entry_in_words(@entry, proofs)
   if @left.is_empty() { return lost }
 
   left = @left.map(entry => what_it_says(entry, proofs)).join(", and ")

@@ -1,9 +1,12 @@
 // What becomes of a run's decisions when she changes her mind about its word.
 import ./bars
 import ./echoes { Swap }
-import ./ledger { Mark, Run }
+import ./entries { Entry, entries_of }
+import ./ledger { Ledger, Mark, Run }
+import ./losing { Loss }
 import ./proofs { Proofs }
 import ./replacing
+import ./sheet
 
 // `run` is as it was, and `now` is its new wording.
 pub data Rewording { run: Run, now: Text, proofs: Frozen<Proofs> }
@@ -39,4 +42,53 @@ pub fn Rewording.applied_to(self, mark: Mark) -> Mark {
 fn Rewording.wording_of(self, change: Mark) -> Text? {
   (before, after) = (Swap { was: @run.was, now: @run.now }, Swap { was: @run.was, now: @now })
   replacing.replaced(@proofs.prose, change.span, change.text, before, after)
+}
+
+// The merged wordings that it would take away, since they were worded for what an echo said before.
+pub fn Rewording.merges_lost(self, ledger: Ledger) -> List<Loss> {
+  claim every entry in entries_of(ledger) {
+    if entry.status == :merged and entry.marks.any(mark => @applied_to(mark) != mark) {
+      result.any(loss => loss.entry == entry)
+    }
+  }
+
+  claim every loss in result {
+    loss.entry.status == :merged and loss.entry.marks.any(mark => @applied_to(mark) != mark)
+  }
+
+  var reworded = ledger
+  reworded.reword_run(self)
+  staying = entries_of(reworded)
+  entries_of(ledger)
+    .filter(entry => entry.status == :merged and entry.marks.any(mark => @applied_to(mark) != mark))
+    .map(entry => Loss { entry, left: staying.filter(other => entry.has(other.id())) })
+}
+
+// What she's told before she agrees to it. Each item is a line.
+pub fn Rewording.in_words(self, ledger: Ledger) -> List<Text> {
+  changes = sheet.marks_in_order(ledger, :change).filter(mark => mark.belongs_to(@run.id))
+  altered = changes.filter(mark => @applied_to(mark) != mark)
+  queries = ledger.marks.count(mark => mark.kind == :query and @applied_to(mark) != mark)
+  counts =
+    "{altered.size.with_noun("change", "changes")} and {queries.with_noun("query", "queries")}"
+  var lines: List<Text> = ["“{@run.now}” will become “{@now}” in {counts}."]
+
+  kept = altered.count(mark => @applied_to(mark).kind == :keep)
+  if kept > 0 {
+    lines.push("That makes {kept.with_noun("Keep", "Keeps")}, where the proofs read so already.")
+  }
+
+  staying = changes.filter(mark => @wording_of(mark) is none).map(mark => Entry.of(mark, :changed))
+  if not staying.is_empty() {
+    lines.push("What doesn’t have “{@run.now}” will stay as it is:")
+    lines.append(losing.named(staying, entry => losing.entry_in_words(entry, @proofs.value)))
+  }
+
+  lost = @merges_lost(ledger)
+  if not lost.is_empty() {
+    lines.push("{lost.size.with_noun("merged wording", "merged wordings")} will go.")
+    lines.append(losing.named(lost, loss => loss.in_words(@proofs.value)))
+  }
+
+  lines
 }

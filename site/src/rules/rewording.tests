@@ -97,3 +97,51 @@ test "a reworded run is as if she had chosen its wording from the start" (choice
   expect after(ledger, now).marks.map(mark => (mark.kind, mark.text))
     == from_the_start(choices, now)
 }
+
+fn asked(ledger: Ledger, now: Str) -> List<Text> { rewording_of(ledger, now).in_words(ledger) }
+
+test "the question counts what's to be reworded, and neither counts nor names what's hers" {
+  expect asked(decided([]), "ebb") == ["“undertow” will become “ebb” in 0 changes and 0 queries."]
+  var ledger = decided([
+    (:change, "sea"),
+    (:change, "Undertow"),
+    (:change, "undertow"),
+    (:query, "Should this echo “undertow”?"),
+    (:change, "undertow"),
+    (:change, ""),
+  ])
+
+  for at in 0..2 { ledger.make_own(ledger.marks[at].id) }
+  expect asked(ledger, "swell") == [
+    "“undertow” will become “swell” in 2 changes and 1 query.",
+    "That makes 1 Keep, where the proofs read so already.",
+    "What doesn’t have “undertow” will stay as it is:",
+    "Page 1, line 2: “tide” should be deleted",
+  ]
+}
+
+test "the question names the first ten changes that stay, in the book's order, and counts the rest" {
+  count = each(10, 11, 13)
+  var ledger = decided([])
+  for at in reverse 0..count {
+    ledger.decide(Echo { run: ledger.runs[0].id, passage: at }, Span.at(at), :change, "sea {at}")
+  }
+
+  proofs = Frozen.of(pasted_proofs.parse("[7]\n{"tide\n".repeat(count)}"))
+  lines = Rewording { run: ledger.runs[0], now: "ebb", proofs }.in_words(ledger)
+  expect lines[2..12]
+    == List.filled_by(10, at => "Page 7, line {at + 1}: “tide” should read “sea {at}”")
+  expect lines[12..].join("") == if count == 10 { "" } else { "And {count - 10} more." }
+}
+
+test "the question names a merged wording that would go, and what would stand in its place" {
+  expect asked(merged_with_hers("sea"), "ebb")[3..] == [
+    "1 merged wording will go.",
+    "Page 1, line 1: “tide Tide” should read “merged undertow”. In its place: “tide” should read “ebb”, "
+      + "and “tide Tide” should read “hers”. Those would need merging.",
+  ]
+
+  expect asked(merged_with_hers("undertow"), "swell").last()
+    == "Page 1, line 1–2: “swell back-|wash” should read “merged undertow”. "
+      + "In its place: “swell back-|wash” should read “hers”."
+}

@@ -169,8 +169,6 @@ pub fn Work.carried(self, before: Edition, after: Edition) -> Work {
   work
 }
 
-const most_named = 10
-
 // What she would lose by going from this work, on these proofs, to `next`. Each item is a line.
 pub fn Work.losses(self, next: Work, proofs: Proofs, is_recut: Bool = false) -> List<Text> {
   // If there's nothing to tell her, every correction and query is still there, and her repairs.
@@ -192,8 +190,7 @@ pub fn Work.losses(self, next: Work, proofs: Proofs, is_recut: Bool = false) -> 
     }
 
     lost.push("{count} {which} will be removed.")
-    lost.append(dropped[..min(dropped.size, most_named)].map(loss => loss.in_words(proofs)))
-    if dropped.size > most_named { lost.push("And {dropped.size - most_named} more.") }
+    lost.append(losing.named(dropped, loss => loss.in_words(proofs)))
   }
 
   if next.ledger.runs.size < @ledger.runs.size { lost.push("Your runs of echoes will be closed.") }
