@@ -210,7 +210,7 @@ fn follow() {
 }
 
 fn retrace(is_undo: Bool) {
-  before = copy walk.stops
+  (before, wording) = (copy walk.stops, copy walk.run?.now)
   toasts.show(
     match (is_undo, job.retrace(is_undo)) {
       (true, true) => "Undone."
@@ -221,5 +221,5 @@ fn retrace(is_undo: Bool) {
     duration: 2s,
   )
   form.clear_notice()
-  walk.revisit(before)
+  walk.revisit(before, wording)
 }

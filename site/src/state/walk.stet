@@ -6,8 +6,10 @@ import ../rules/echoes { Stop, Swap }
 import ../rules/finding { Stretch }
 import ../rules/ledger { Echo, Kind, Mark, Run }
 import ../rules/losing
+import ../rules/rewording { Rewording }
 import ../rules/span { Span }
 import ../rules/tokens
+import ./form
 import ./job
 
 const point_first = "First point to your translation with ← and →."
@@ -155,6 +157,28 @@ pub fn set_forms(typed: [Text]) {
   go_to_undecided(0)
 }
 
+pub action reword_run(followed: Run, now: Text) {
+  skip if running
+
+  asked_about = copy job.work
+  change = Rewording { run: followed, now, proofs: job.proofs }
+  is_accepted = await dialog.confirm(
+    "Reword the run for {job.original.quote(followed.source)}?",
+    detail: change.in_words(job.ledger).join("\n"),
+    accept: "Reword it",
+    is_destructive: not change.merges_lost(job.ledger).is_empty(),
+  )
+
+  if is_accepted and job.work != asked_about {
+    toasts.show("Your work has changed in another tab, so follow this correction again.")
+  } else if is_accepted {
+    job.change(work => work.ledger.reword_run(change))
+    open(followed.id)
+  }
+
+  form.focus()
+}
+
 pub action undo_run(id: Int) {
   skip if running
 
@@ -178,9 +202,12 @@ pub action undo_run(id: Int) {
 }
 
 // After an undo or a redo, goes to the passage whose decision that changed.
-pub fn revisit(before: [Stop]) {
+pub fn revisit(before: [Stop], wording: Text?) {
   if @run is none { return close() }
   for index, stop in @stops {
     if before.get(index) != stop { return go_to(index) }
   }
+
+  // A phrase that she has pointed to still has the other wording.
+  if @run?.now != wording { go_to(@index) }
 }

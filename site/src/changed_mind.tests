@@ -1,0 +1,221 @@
+// Following the same appearance with another wording rewords the run that's there.
+import test_tabs { BrowserTab, css, open_tab }
+import ./keyboard { correct, entered, keys, paste_in, pick, press_button, question, rows }
+
+with test_tabs
+
+const original = "La resaca subió.\n\nResaca y viento.\n\nLa resaca bajó.\n\n"
+  + "Oyó la resaca.\n\nTemía la resaca.\n\nVolvió la resaca."
+
+const proofs = "[1]\nThe tide rose.\n\nTide and wind.\n\nThe tide fell.\n\n"
+  + "He heard the swell.\n\nShe feared the tide.\n\nThe tide returned."
+
+// Corrects the "tide" that's `skip` further down the page, or rewords it, and follows its resaca.
+fn follow(tab: BrowserTab, wording: Str, skip: Int = 0) {
+  keys(tab, "t i d e {"down ".repeat(skip)} enter")
+  pick(tab, wording)
+  keys(tab, "ctrl+e")
+  pick(tab, "resaca")
+}
+
+fn open_book() -> BrowserTab {
+  tab = open_tab("/")
+  paste_in(tab, original, proofs)
+  tab
+}
+
+// She follows "undertow" from line 1, presses these keys and leaves.
+fn after_walking(decisions: Str) -> BrowserTab {
+  tab = open_book()
+  follow(tab, "undertow")
+  keys(tab, "{decisions} escape")
+  tab
+}
+
+fn accept(tab: BrowserTab) { press_button(tab, "Reword it") }
+
+// Each entry's line and wording.
+fn wordings(tab: BrowserTab) -> List<Text> {
+  entered(tab).map(row => {
+    cells = row.split_text(" | ").list()
+    "{cells[1]} {cells[3].trim_suffix(" may add a line")}"
+  })
+}
+
+fn runs(tab: BrowserTab) -> List<Text> { tab.texts(css(".runs li > :is(span, small)")) }
+
+fn offer(tab: BrowserTab) -> List<Text> { tab.texts(css(".ruled .cell")) }
+
+const about_backwash = "The original has “resaca”. Should this echo “backwash”?"
+
+fn after_case_1() -> BrowserTab {
+  tab = after_walking("c c k q")
+  follow(tab, "backwash")
+  accept(tab)
+  tab
+}
+
+test "case 1: the run's changes and queries are reworded, and that outlasts a reload" {
+  set_time_limit(120s)
+  tab = after_walking("c c k q")
+  follow(tab, "backwash")
+  expect tab.texts(css("dialog h2")) == ["Reword the run for resaca?"]
+  expect question(tab) == "“undertow” will become “backwash” in 2 changes and 1 query."
+  accept(tab)
+  expect offer(tab) == ["1", "6", "tide", "backwash"] and tab.is_focused(css("#walk"))
+
+  for _ in 0..2 {
+    keys(tab, "escape")
+    expect runs(tab) == ["resaca: tide backwash", "2 changed, 1 kept, 1 queried, 1 undecided"]
+    keys(tab, "f4")
+    expect rows(tab, "#sheet-corrections").map(row => "{row.trim_suffix(" may add a line")}")
+      == ["1 | 1 | tide | backwash", "1 | 2 | Tide | Backwash", "1 | 3 | tide | backwash"]
+    expect rows(tab, "#sheet-queries") == ["1 | 5 | tide | {about_backwash}"]
+    tab.reload()
+  }
+
+  press_button(tab, "Open the run for resaca")
+  expect offer(tab) == ["1", "6", "tide", "backwash"]
+}
+
+test "case 2: canceling, or one Ctrl+Z, leaves her correction and the run as it was" {
+  set_time_limit(120s)
+  tab = after_walking("c c k q")
+  follow(tab, "backwash")
+  if each(false, true) {
+    accept(tab)
+    keys(tab, "ctrl+z")
+  }
+
+  keys(tab, "escape")
+  expect tab.is_focused(css("#finder"))
+  expect wordings(tab) == [
+    "1 backwash",
+    "2 Undertow",
+    "3 undertow",
+    "5 Query: The original has “resaca”. Should this echo “undertow”?",
+  ]
+
+  expect runs(tab) == ["resaca: tide undertow", "2 changed, 1 kept, 1 queried, 1 undecided"]
+}
+
+test "case 3: the rest of a change's text stays, and those without the old wording are named" {
+  set_time_limit(120s)
+  tab = after_walking("c")
+  press_button(tab, "Open the run for resaca")
+  for (before, wording) in [("e", "cold undertow"), ("k e", "undertows"), ("e", "sea")] {
+    keys(tab, before)
+    pick(tab, wording)
+  }
+
+  keys(tab, "escape")
+  follow(tab, "backwash")
+  expect question(tab)
+    == "“undertow” will become “backwash” in 2 changes and 0 queries. "
+      + "What doesn’t have “undertow” will stay as it is: "
+      + "Page 1, line 5: “tide” should read “undertows” Page 1, line 6: “tide” should read “sea”"
+  accept(tab)
+  expect tab.texts(css(".summary")) == ["That’s the end of the run: 4 changed, 1 kept."]
+  expect wordings(tab) == ["1 backwash", "2 Backwash", "3 cold backwash", "5 undertows", "6 sea"]
+}
+
+test "case 4: a change that would read as the proofs do becomes a Keep" {
+  set_time_limit(120s)
+  tab = after_walking("c c right c")
+  expect entered(tab)[3].starts_with("1 | 4 | swell | undertow")
+  follow(tab, "swell")
+  accept(tab)
+  keys(tab, "escape")
+  expect wordings(tab) == ["1 swell", "2 Swell", "3 swell"]
+  expect runs(tab) == ["resaca: tide swell", "2 changed, 1 kept, 2 undecided"]
+}
+
+test "case 5: a run can be reworded again, and the same wording goes back to it" {
+  set_time_limit(120s)
+  tab = after_case_1()
+  tab.reload()
+  follow(tab, "rip current")
+  accept(tab)
+  expect wordings(tab)[..3] == ["1 rip current", "2 Rip current", "3 rip current"]
+  keys(tab, "escape ctrl+e")
+  pick(tab, "resaca")
+  expect question(tab) == "" and offer(tab) == ["1", "6", "tide", "rip current"]
+  keys(tab, "escape")
+  expect runs(tab) == ["resaca: tide rip current", "2 changed, 1 kept, 1 queried, 1 undecided"]
+}
+
+test "case 6: the capital of the sentence that she began at isn't passed on" {
+  set_time_limit(120s)
+  tab = open_book()
+  follow(tab, "Undertow", skip: 1)
+  keys(tab, "c c escape")
+  follow(tab, "Backwash", skip: 1)
+  accept(tab)
+  expect wordings(tab) == ["1 backwash", "2 Backwash", "3 backwash"]
+}
+
+test "case 7: following from another appearance begins another run" {
+  set_time_limit(120s)
+  tab = after_case_1()
+  keys(tab, "escape")
+  follow(tab, "sea", skip: 4)
+  expect question(tab) == ""
+  keys(tab, "escape")
+  expect runs(tab) == [
+    "resaca: tide backwash",
+    "2 changed, 1 kept, 1 queried, 1 undecided",
+    "resaca: tide sea",
+    "5 undecided",
+  ]
+}
+
+test "a deletion begins another run, and so does a wording that follows one" {
+  set_time_limit(120s)
+  tab = open_book()
+  for wording in each(["undertow", ""], ["", "undertow"]) {
+    follow(tab, wording)
+    expect question(tab) == ""
+    keys(tab, "escape")
+  }
+
+  expect tab.count(css(".runs li")) == 2
+}
+
+test "a merge with a reworded echo is asked about and holds the sheet, and Ctrl+Z brings it back" {
+  set_time_limit(120s)
+  tab = after_walking("n c")
+  correct(tab, "1 tide fell", "tide sank")
+  keys(tab, "ctrl+g enter")
+  follow(tab, "backwash")
+  before = wordings(tab)
+  expect question(tab)
+    .contains("1 merged wording will go. Page 1, line 3: “tide fell” should read “undertow sank”.")
+
+  accept(tab)
+  expect tab.is_visible(css(".overlap-warning"))
+  keys(tab, "ctrl+z")
+  expect wordings(tab) == before and not tab.is_visible(css(".overlap-warning"))
+  keys(tab, "ctrl+shift+z ctrl+g")
+  expect tab.value(css(":focus")) == "backwash sank"
+}
+
+test "undoing a rewording leaves no offer of the new wording at a word that she pointed to" {
+  set_time_limit(120s)
+  tab = after_walking("")
+  follow(tab, "backwash")
+  accept(tab)
+  keys(tab, "right ctrl+z")
+  expect offer(tab) == ["1", "2", "Tide", "Undertow"]
+}
+
+test "her yes doesn't count for work that another tab has changed while she was being asked" {
+  set_time_limit(120s)
+  tab = after_walking("c")
+  follow(tab, "backwash")
+  other = open_tab("/")
+  press_button(other, "Open the run for resaca")
+  keys(other, "c")
+  accept(tab)
+  expect wordings(tab) == ["1 backwash", "2 Undertow", "3 undertow"]
+  expect tab.screen().contains("changed in another tab")
+}
