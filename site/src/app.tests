@@ -1,6 +1,8 @@
 import random
 import test_tabs { css, open_tab }
-import ./keyboard { correct, entered, follow_the_tide, keys, most_tabs, paste_pdf, pick }
+import ./keyboard {
+  correct, entered, follow_the_tide, keys, most_tabs, paste_pdf, pick, press_button,
+}
 import ./rules/pdf_cases { chapter }
 import ./sample/story
 
@@ -65,6 +67,19 @@ test "work that an earlier version saved is read, and points to the same words" 
   expect entered(tab)
     == ["11 | 5 | tide | undertow", "11 | 8 | tide does not | undertow never does merged"]
   expect tab.texts(css(".runs small")) == ["1 changed, 1 kept, 3 undecided"]
+}
+
+test "a run that an earlier version saved can be reworded" {
+  tab = open_tab("/")
+  tab.store(:unsent, "work", saved_work)
+  correct(tab, "11 tide", "backwash")
+  keys(tab, "ctrl+e enter")
+  press_button(tab, "Reword it")
+  expect entered(tab).map(row => "{row.trim_suffix(" overlaps")}") == [
+    "11 | 5 | tide | backwash",
+    "11 | 8 | tide does not | tide never does",
+    "11 | 8 | tide | backwash",
+  ]
 }
 
 test "a saved pairing that counted other paragraphs gives way to a guess, and the work is kept" {

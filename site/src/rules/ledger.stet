@@ -34,8 +34,15 @@ pub data Mark {
 pub data Merge { parts: List<Int>, wording: Text }
 
 // A walk through the appearances of the author's word at `source`, whose translation `was` is
-// `now` something else.
-pub data Run { key id: Int, source: Span, forms: List<Text>, was: Text, now: Text }
+// `now` something else. `given_up` has the wordings that it had before she reworded it.
+pub data Run {
+  key id: Int,
+  source: Span,
+  forms: List<Text>,
+  was: Text,
+  now: Text,
+  given_up: List<Text> = [],
+}
 
 fn Run.follows(self, source: Span, was: Str) -> Bool { @source == source and @was == was }
 
@@ -198,7 +205,8 @@ pub fn Ledger.reword_run(edit self, rewording: Rewording) {
   // No run is begun or ended, and only this one's wording differs.
   claim @runs.size == old @runs.size
   claim every index, was in old @runs {
-    @runs[index] == if was.id == id { Run { ..was, now: rewording.now } } else { was }
+    given_up = @runs[index].given_up
+    @runs[index] == if was.id == id { Run { ..was, now: rewording.now, given_up } } else { was }
   }
 
   claim @marks == (old @marks).map(mark => rewording.applied_to(mark))
@@ -232,7 +240,7 @@ pub fn Ledger.reword_run(edit self, rewording: Rewording) {
   @marks = marks
   @merges.retain(merge => not merge.parts.any(part => altered.has(part)))
   for edit run in @runs {
-    if run.id == rewording.run.id { run.now = rewording.now }
+    if run.id == rewording.run.id { run.given_up.push(replace(edit run.now, rewording.now)) }
   }
 }
 

@@ -1,4 +1,5 @@
 import ./entries { entries_of }
+import ./helpers { book_of, span_of }
 import ./ledger { Echo, Kind, Ledger }
 import ./pasted_proofs
 import ./sheet
@@ -144,4 +145,31 @@ test "the question names a merged wording that would go, and what would stand in
   expect asked(merged_with_hers("undertow"), "swell").last()
     == "Page 1, line 1–2: “swell back-|wash” should read “merged undertow”. "
       + "In its place: “swell back-|wash” should read “hers”."
+}
+
+test "a change that stays never teaches the run to offer a wording that it has given up" {
+  book = book_of(
+    "La ola.\nLas olas.\nLa ola.\nOla mía.",
+    "[1]\nThe tide.\n\nThe swells.\n\nThe swell.\n\nSwell mine.",
+  )
+  (reads, wording, is_hers, offer) = each(
+    ("swells", "undertows", false, "Backwash"),
+    ("swell", "undertow", true, "Backwash"),
+    ("swell", "undertow", false, "Backwash"),
+    ("swell", "sea", false, "Sea"),
+  )
+
+  var ledger = Ledger()
+  id = ledger.start_run(span_of(book.original, "ola"), "ola", "tide", "undertow")
+  ledger.set_forms(id, ["ola", "olas"])
+  sources = echoes.other_appearances(ledger.runs[0], book.original.value)
+  source = sources[if reads == "swells" { 0 } else { 1 }]
+  ledger.decide(Echo.at(id, source), span_of(book.proofs.prose, reads), :change, wording)
+  if is_hers { ledger.make_own(ledger.marks[0].id) }
+  for now in ["ebb", "backwash"] {
+    ledger.reword_run(Rewording { run: ledger.runs[0], now, proofs: book.proofs })
+  }
+
+  stops = echoes.stops_at(sources, id, ledger)
+  expect echoes.proposal(book, ledger.runs[0], stops, sources[2])?.wording == offer
 }
