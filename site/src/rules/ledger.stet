@@ -231,13 +231,8 @@ pub fn Ledger.reword_run(edit self, rewording: Rewording) {
       == every index, was in old @marks { @marks[index] == was or not merge.parts.has(was.id) }
   }
 
-  marks = @marks.map(mark => rewording.applied_to(mark))
-  var altered = Set<Int>()
-  for index, mark in marks {
-    if mark != @marks[index] { altered.add(mark.id) }
-  }
-
-  @marks = marks
+  altered = @marks.filter(mark => rewording.applied_to(mark) != mark).map(mark => mark.id)
+  @marks = @marks.map(mark => rewording.applied_to(mark))
   @merges.retain(merge => not merge.parts.any(part => altered.has(part)))
   for edit run in @runs {
     if run.id == rewording.run.id { run.given_up.push(replace(edit run.now, rewording.now)) }

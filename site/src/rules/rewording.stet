@@ -17,6 +17,14 @@ pub fn Rewording.applied_to(self, mark: Mark) -> Mark {
   claim if not mark.belongs_to(@run.id) or mark.kind == :keep { result == mark }
   claim result.kind == mark.kind or (mark.kind == :change and result.kind == :keep)
 
+  // A change that has the old wording takes the new one or becomes a Keep, and any other stays.
+  claim if mark.belongs_to(@run.id) and mark.kind == :change {
+    match @wording_of(mark) {
+      some(text) => result.text == if result.kind == :keep { "" } else { text }
+      none => result == mark
+    }
+  }
+
   // The typesetter is never newly told to set what's there already.
   claim if result != mark and result.kind == :change {
     result.text != @proofs.prose.quote(mark.span)
