@@ -181,16 +181,17 @@ fn known_swaps(text: Prose, run: Run, stops: [Stop]) -> List<Swap> {
   var swaps: List<Swap> = [Swap { was: run.was, now: run.now }]
   for stop in stops {
     mark = stop.decision else continue
-    swap = Swap.at(text, mark.span, mark.text).brought_up_to(run)
+    swap = Swap.at(text, mark.span, mark.text)
     if mark.kind == :change and not swaps.has(swap) { swaps.push(swap) }
   }
 
-  swaps.flat_map(swap => swap.variants())
+  swaps.flat_map(swap => swap.brought_up_to(run).variants())
 }
 
 // A plural, or an echo of her own, stays when its run is reworded. But it mustn't bring back the
 // old wording at the passages that are left.
 fn Swap.brought_up_to(self, run: Run) -> Swap {
+  if form_of(@now) == form_of(run.now) { return self }
   stale = @variants().first_where(swap => run.given_up.any(it => form_of(it) == form_of(swap.now)))
   was = stale?.was else return self
   Swap { was, now: Swap { was: run.was, now: run.now }.in_place_of(was) }

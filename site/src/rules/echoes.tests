@@ -108,3 +108,9 @@ test "how a word was set never hides it, or its phrase" (first: Setting, second:
     expect other_appearances(run, original).map(span => original.quote(span)) == [tokens.tidy(set)]
   }
 }
+
+test "a run offers its wording as it is, even if that's the plural of one that it has given up" {
+  book = book_of("Las olas.\nMis olas.", "[1]\nThe tides.\n\nMy tides.")
+  run = Run { ..run_of(book, ["olas"], "tides", "undertows"), given_up: ["undertow"] }
+  expect offered(book, run) == ["My tides > undertows"]
+}
