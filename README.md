@@ -30,6 +30,14 @@ Reword the correction that began the run, and follow it again. If you mark the s
 
 Rewording a run never begins another, or moves an entry to other words, and one Ctrl+Z takes it all back. Following with the same wording goes back to its run, with no question. Following from another appearance, or when either wording is a deletion, begins another run.
 
+Where that leaves a choice:
+- The words that you replace are those that the run shows struck out, which leaves out any that your correction doesn't alter. So if "a tide" was to read "an undertow", then "a backwash" only replaces "tide", and begins another run.
+- A run for a deletion is passed over, so it's the latest of the others that's reworded.
+- An echo that you've made your own on the form isn't the run's, so it's neither reworded nor named.
+- A merged wording goes if one of its echoes is reworded. The question names up to ten, with what would stand in their place, and counts the rest.
+- The old wording is found whatever its case, in "undertow’s" and across a bar, but not in "won’t" if it's "won". Capitals that you gave it yourself are carried over.
+- Where a plural or an echo of your own would lead the run to offer a wording that it has given up, it offers the new one.
+
 ## Proofs from a PDF
 
 Proofs that don't begin with a marker lead to the Pages screen, and F8 goes back to it. Give the first page's number, and say whether the folios are at the head or the foot. Enter then takes you to the page, where ↑ and ↓ go by lines, Page Up and Page Down by pages, and **P** to a page by its number.
@@ -83,6 +91,10 @@ The proofs are about the code in site/src/rules, and about the calls that return
 - *Checked as it runs:* a merge only names corrections that exist, and saved work never gives two corrections the same id.
 - *Only tested:* that the keys undo the right run, that the page asks, and what the question says.
 
+**Rewording a run never begins another, or moves an entry to other words.**
+- *Proved:* the run to reword is the latest with the same appearance and the same replaced words, deletions apart. There's none just if your wording is a deletion, already has its run, or has no such run to reword. Afterwards the same runs are there with the same forms, and only this one has the new wording. Every decision has the same words of the proofs and the same passage, and only the run's own changes and queries can say anything else. No change is reworded to just what its Reads has. A merged wording stays just if all that it was worded for does, and the merged entries to ask about are just those with an echo that's reworded.
+- *Only tested:* finding the old wording in a change, the capitals, which changes become Keeps, and the queries' new text. Drawn runs are compared with the same choices made with the new wording from the start. So is what's offered afterwards, what the question says, that the page asks it and begins no run, and that one Ctrl+Z takes it all back.
+
 **Pasting the proofs again never moves an entry to other words, or onto or off an unchanged page.** A PDF's pages are compared as they're cut. A page is unchanged if it has the same number and the same lines, whatever their indents and spacing. An entry that's wholly on such pages stays at its page and line, so long as its words are still together in one paragraph. Any other is kept if it's on the lines before the first difference in the book or after the last, or on the rest of the only line that you mended. You're asked before any are dropped, with the page, line, words and wording of up to ten, and a count of the rest.
 - *Proved:* each entry that's kept has the same wording and run, points to the same words, and takes up just the same part of every unchanged page. One that's wholly on unchanged pages is kept if the new proofs have the same phrase at its place, within one paragraph. So are those on the lines before the first difference and after the last, if those lines break as they did, the phrase is still within one paragraph and it needn't move onto or off an unchanged page. No overlap is made, broken or reordered among them. If a correction or a query is dropped, there's a loss to tell you of.
 - *Checked on every paste:* a phrase that stays by its place on the page is quoted as it was before.
@@ -134,7 +146,7 @@ The others are these:
 - The original is taken to have a paragraph on each line if it has no blank lines, or if most of its lines end a sentence.
 - If you add a missed page and also change the next one, and their whole first lines are the same, that line's corrections can move to the new page. Paste the two changes one at a time.
 - Paragraphs are paired by length, so paste the same stretch of both texts.
-- It holds one book at a time, in the browser's 5 MB or so. A novel of 100,000 words took about a second to open, and under two to use from the Pages screen, where a repair took a twentieth of a second. Texts that are being checked take room of their own until they're used. Texts that don't fit can't replace a book that's saved. A first book that doesn't fit can be used, but after a reload its corrections only come back with exactly the same texts and pages, and not at all if a second paste had to keep a broken word in halves.
+- It holds one book at a time, in the browser's 5 MB or so. A novel of 100,000 words took about a second to open, and under two to use from the Pages screen, where a repair took a twentieth of a second. Rewording a run of 600 decisions took a third of a second. Texts that are being checked take room of their own until they're used. Texts that don't fit can't replace a book that's saved. A first book that doesn't fit can be used, but after a reload its corrections only come back with exactly the same texts and pages, and not at all if a second paste had to keep a broken word in halves.
 
 ## The code
 
