@@ -66,7 +66,7 @@ Proofs that don't begin with a marker lead to the Pages screen, and F8 goes back
 
 ## The rules, and how they're checked
 
-The proofs are about the code in site/src/rules, and about the calls that return. That the keys call it with the right values, and that the page draws its answers, is only tested.
+The proofs are about the code in site/src/rules, and about the calls that return. For every rule below, it's only tested that the keys call that code with the right values, that the page draws its answers, and that it asks you when it should, in the right words. The questions about merged wordings go by the list of entries, and that the list shows the right ones as merged is only tested too. REVIEWS.md has the bugs that are known.
 
 **References point to the untouched proofs.** A correction only names some words of the proofs, and never edits them.
 - *Proved:* each row of the sheet quotes its words of the proofs, and gives the page and line on which they begin and those on which they end, even if the last word is broken over two lines. No other correction affects that. Pages go up, and each one's lines count from 1.
@@ -83,31 +83,33 @@ The proofs are about the code in site/src/rules, and about the calls that return
 - *Only tested:* the wording that's suggested for a merge, and that what's printed or copied is those rows, even from the browser's own Print.
 
 **A run stops at every other appearance of the author's word.**
-- *Proved:* it has a stop wherever the original has one of its forms, in order, and nowhere else, however that passage was translated or paired. Forms that share a word there, such as *ola* and *la ola*, share a stop. A stop is only undecided if the run has no decision about its words, and a second decision replaces the first, unless you've made that your own on the form.
-- *Only tested:* cutting the original into words, ignoring case, and seeing through a hyphen's break, a ligature or a footnote's number. So is walking from one stop to the next.
+- *Proved:* it has a stop at each other place where one of its forms stands within a paragraph of the original, in order, however that passage was translated or paired. Forms that share a word there, such as *ola* and *la ola*, share a stop. A stop is only undecided if the run has no decision about its words, and a second decision replaces the first, unless you've made that your own on the form.
+- *Only tested:* that its forms are those that you marked and added, that it stops nowhere else, and walking from one stop to the next. So is reading the original: cutting it into words and paragraphs, ignoring case, and seeing through a hyphen's break, a ligature or a footnote's number. A wrong guess at the paragraphs can cost a stop, as Limits says.
 
 **Undoing a run of echoes leaves the other corrections alone.** A wording that was merged with one of its echoes goes too. If that's in the list and also covers a correction that stays, you're asked first, and shown its page, its line and what would stand in its place. Any other run is undone at once.
-- *Proved:* the run's own decisions go, and every other correction, query and run stays exactly as it was. A wording that was merged with an undone echo can't print. An echo that you reword on the form says what you typed, outlasts its run and its later decisions, and is no longer in any merge. One that you enter again unchanged outlasts its run too, unless you only opened it from the list. The merged entries to ask about are just those that have both an echo of the run and a correction that isn't.
+- *Proved:* the run's own decisions go, and every other correction, query and run stays exactly as it was. A wording that was merged with an undone echo can't print. An echo that you reword on the form says what you typed, outlasts its run and its later decisions, and is no longer in any merge. One that you enter again unchanged outlasts its run too, unless you only opened it from the list. The question is about just those merged entries that have both an echo of the run and some other correction.
 - *Checked as it runs:* a merge only names corrections that exist, and saved work never gives two corrections the same id.
-- *Only tested:* that the keys undo the right run, that the page asks, and what the question says.
+- *Only tested:* that the keys undo the right run.
 
 **Rewording a run never begins another, or moves an entry to other words.**
-- *Proved:* the run to reword is the latest with the same appearance and the same replaced words, deletions apart. There's none just if your wording is a deletion, already has its run, or has no such run to reword. Afterwards the same runs are there with the same forms, and only this one has the new wording. Every decision has the same words of the proofs and the same passage, and only the run's own changes and queries can say anything else. No change is reworded to just what its Reads has. A merged wording stays just if all that it was worded for does, and the merged entries to ask about are just those with an echo that's reworded.
-- *Only tested:* finding the old wording in a change, the capitals, which changes become Keeps, and the queries' new text. Drawn runs are compared with the same choices made with the new wording from the start. So is what's offered afterwards, what the question says, that the page asks it and begins no run, and that one Ctrl+Z takes it all back.
+- *Proved, of which run it is:* it's the latest that has the same appearance and replaces the same words, passing over runs for a deletion. If there's such a run it's always found, unless your wording is a deletion or already has its run.
+- *Proved, of what changes:* no run is begun or ended, no forms change, and only this run's wording does. Every decision stays on the same words of the proofs and the same passage, and only the run's own changes and queries are reworded. No change is reworded to just what the proofs have. A merged wording goes if one of its echoes is reworded, and otherwise stays. The merged entries in the question are just those that go.
+- *Only tested:* working out which words your correction replaces, and all of the new text: finding the old wording in a change, the capitals, which changes become Keeps, and the queries. Drawn runs are compared with the same choices made with the new wording from the start. It's also only tested what's offered afterwards, and that one Ctrl+Z takes it all back.
 
 **Pasting the proofs again never moves an entry to other words, or onto or off an unchanged page.** A PDF's pages are compared as they're cut. A page is unchanged if it has the same number and the same lines, whatever their indents and spacing. An entry that's wholly on such pages stays at its page and line, so long as its words are still together in one paragraph. Any other is kept if it's on the lines before the first difference in the book or after the last, or on the rest of the only line that you mended. You're asked before any are dropped, with the page, line, words and wording of up to ten, and a count of the rest.
-- *Proved:* each entry that's kept has the same wording and run, points to the same words, and takes up just the same part of every unchanged page. One that's wholly on unchanged pages is kept if the new proofs have the same phrase at its place, within one paragraph. So are those on the lines before the first difference and after the last, if those lines break as they did, the phrase is still within one paragraph and it needn't move onto or off an unchanged page. No overlap is made, broken or reordered among them. If a correction or a query is dropped, there's a loss to tell you of.
+- *Proved, of an entry that's kept:* it has the same wording and run, and points to words that read the same. It never moves onto, off or along an unchanged page. No overlap is made, broken or reordered.
+- *Proved, of which are kept:* an entry that's wholly on unchanged pages is, if the new proofs have the same phrase at its place, within one paragraph. So is one on the lines before the first difference or after the last, if those lines break as they did, the phrase is still within one paragraph and it needn't move onto or off an unchanged page. If a correction or a query is dropped, there's always a warning for the page to show.
 - *Checked on every paste:* a phrase that stays by its place on the page is quoted as it was before.
-- *Only tested:* telling which pages are unchanged, and that such a page does have the same phrases, even where other pages alter the guess about a hyphen. On a changed page, so is its being the same place in the book and not another that reads alike, and keeping the corrections beside one mended slip. So is what the question says, and that the page asks it.
+- *Only tested:* telling which pages are unchanged, and that such a page does have the same phrases, even where other pages alter the guess about a hyphen. So is keeping the corrections beside one mended slip. On a changed page, it isn't proved that an entry stays at the same place in the book, and not another that reads alike. Limits gives a case where it doesn't.
 
 **Every line of a PDF's text is on exactly one page, unaltered and in order, or is shown as set aside.**
-- *Proved:* the pages count up from your number, and take up all of the lines in order. Every line that's set aside is in a group with its wording, and the groups have no others. A line is kept or set aside as you last said. A page that you started begins at your line, unless a later start contradicts it, or its number is below the first page's or further above it than the text could reach. The first page also holds what's above its start.
+- *Proved:* the pages count up from your number, and take up all of the lines in order. Every line that's set aside is in a group with its wording, and the groups have no others. A line is kept or set aside as you last said. A page that you started begins at your line, unless a later start contradicts it, or its number is below the first page's or too high for a text of that length. The first page also holds what's above its start.
 - *Checked whenever a PDF's text is used:* the proofs have as many lines as were kept.
-- *Only tested:* splitting what you pasted into lines, which of them are folios and running heads, where the other pages begin, and which are doubtful. Drawn texts are compared with a slow reading of the rules, and with the same pages typed with markers. Nor is it proved that the screen shows all this, or that a group's repair takes the right lines.
+- *Only tested:* splitting what you pasted into lines, which of them are folios and running heads, where the other pages begin, and which are doubtful. Drawn texts are compared with a slow reading of the rules, and with the same pages typed with markers. Nor is it proved that the lines which are kept reach the proofs unaltered, or that a group's repair takes the right lines.
 
 **Repairing the pages never moves an entry to other words, or loses one unasked.** Each stays on its own words, with its run and merge. It only goes if some of them are set aside, or they're no longer together in one paragraph.
-- *Proved:* each entry that's kept has the same wording and run, and the same stretch of the same pasted lines. It's kept whenever the new pages have that stretch as a phrase, quoted the same and within one paragraph. No overlap is made, broken or reordered among them. If a correction or a query is dropped, there's a loss to tell you of.
-- *Only tested:* that the new pages do have such a phrase, even if it's half of a broken word, and tracing a line of the proofs to the one that you pasted. So is that the page asks.
+- *Proved:* each entry that's kept has the same wording and run, and the same stretch of the same pasted lines. It's kept whenever the new pages have that stretch as a phrase, quoted the same and within one paragraph. No overlap is made, broken or reordered among them. If a correction or a query is dropped, there's always a warning for the page to show.
+- *Only tested:* that the new pages do have such a phrase, even if it's half of a broken word, and tracing a line of the proofs to the one that you pasted.
 
 **Repairing a pairing loses no paragraph.**
 - *Proved:* the pairs run in order from the start of both texts to their ends. A repair ends its pair where you asked and leaves the pairs above it alone, and it's only refused if the pair can't end there.
@@ -143,7 +145,7 @@ The others are these:
 - "May add a line" is an estimate, from Times's widths and the fuller lines of your proofs.
 - For runs, and for the warnings about lines, whether a hyphen at the end of a line is yours or the typesetter's is guessed from the rest of the book. So read what's offered if a run began at a broken compound.
 - Digits after three or more letters of the original are taken for a footnote's number. The pieces of a word that a hyphen breaks count as words too. Both may give a run a stop too many.
-- The original is taken to have a paragraph on each line if it has no blank lines, or if most of its lines end a sentence.
+- The original is taken to have a paragraph on each line if it has no blank lines, or if most of its lines end a sentence. A run then misses a phrase, or a Japanese word, that's wrapped over two lines. So put blank lines between the paragraphs of a wrapped original.
 - If you add a missed page and also change the next one, and their whole first lines are the same, that line's corrections can move to the new page. Paste the two changes one at a time.
 - Paragraphs are paired by length, so paste the same stretch of both texts.
 - It holds one book at a time, in the browser's 5 MB or so. A novel of 100,000 words took about a second to open, and under two to use from the Pages screen, where a repair took a twentieth of a second. Rewording a run of 600 decisions took a third of a second. Texts that are being checked take room of their own until they're used. Texts that don't fit can't replace a book that's saved. A first book that doesn't fit can be used, but after a reload its corrections only come back with exactly the same texts and pages, and not at all if a second paste had to keep a broken word in halves.
