@@ -59,3 +59,71 @@ I saw each of these. They may be deliberate, but could hurt her. The three point
 - **Should "1984—" alone on a line be a page marker?** In "[1] / He died in / 1984— / or so they said.", the sheet cites "said" at page 1984, line 1. If a page 2 follows, the proofs are refused. README.md only gives this limit for a text's first line.
 - **Should a run keep the hyphen of a broken compound?** If the book has no other "white" or "haired", a run from "white-|haired" → "grey-|haired" offers "greyhaired".
 - **Should a run see through a scan’s line-end mark?** It has no stop at "re¬ / saca", or where the hyphen is U+2011. The other 13 ways of typesetting the word were found.
+
+## 2027-01-08, a second review, at c97610e
+
+I looked where the first didn't, by keys in Chromium: repairing a PDF's pages, pairing a whole novel, runs that begin at a phrase, merges, the note "2nd of 2", other languages and keyboards, and opening files. The notation is as above. The code hasn't changed since, so the bugs above still stand.
+
+These held up. In 4,850 random keys on the Pages screen, over about 100 small PDFs, no pasted line went missing, the sheet cited the pages and lines that the screen showed, also after a reload, and each of the 55 entries that went was named first. A run of 1,200 changes in a novel took under 0.1 s a key, and so did a repair to its pairing. Caps Lock, an input method's Enter, a file with a byte order mark and CRLF, and huge page numbers did no harm. I saw no panic, and no proved claim broken.
+
+### Bugs, worst first
+
+**1. A run that begins at two words offers to change the wrong one, such as "the" to "an".** It looks like any other offer, so one C puts it on the sheet.
+- Input: the original "Miró el mar. // Desde la casa se oía el mar.", and the proofs "[1] / She looked at the sea. // From the house one heard water." Change "the sea" to "an ocean", follow *mar*, and press C.
+- Right: "You translated it differently here", with nothing for C to enter. Nothing in that passage is her old word.
+- Seen: line 2's "the" should read "an", which makes "From an house".
+- Also, with "Subió la pleamar. // Los muros eran altos, y la pleamar bajó." and "[1] / The high tide came. // The walls were high, and the tide fell.", follow *pleamar* from "high tide" → "full flood". C makes it "The walls were full", and leaves "tide".
+
+**2. "2nd of 3 on the line" sends the typesetter to the wrong word.**
+- Input: the proofs "[1] / I can’t, but she can, and he can too." Type `1 can,` and Enter, drop the comma with Shift+↓, and enter "could".
+- Right: "can (1st of 2 on the line)". The line has the word "can" twice.
+- Seen: "can (2nd of 3 on the line)". The second "can" that he'll find is in "he can too".
+- It's also unclear with capitals. In "The wind and the rain and the sea came in.", the first "the" is "the (2nd of 3 on the line)", and the sheet doesn't say that "The" counts.
+
+**3. Words that she added while merging are lost unasked when she corrects that place again.** Undoing or rewording a run asks before the same loss.
+- Input: the proofs "[1] / The cold tide fell slowly." Change "cold tide" to "icy tide" and "tide" to "undertow", and merge them as "icy black undertow". Then change "tide fell" to "tide sank", and press Ctrl+G and Enter.
+- Right: "icy black undertow sank", or at least a sight of the wording that's being given up. README.md only says that it goes if one of its parts is reworded or undone.
+- Seen: the sheet has "icy undertow sank". The dialog lists the three parts, with no "black" and no warning.
+- Also, after the first merge, picking `1 cold tide` opens "icy tide", though the list and the sheet have "icy black undertow". Adding an "s" drops the merge with no question, and Ctrl+G then suggests "icy tides".
+
+**4. A run misses a Turkish word wherever it has a capital I or İ,** and says that there are no others.
+- Input: the original "Sonra ışık söndü. // Işık geri geldi.", and the proofs "[1] / Then the light failed. // Light came back." Change "light", and follow *ışık*.
+- Right: one stop. SPEC.md asks for every other passage, and README.md says that case is ignored.
+- Seen: "That’s the end of the run: no other passages." It's the same for *insan* and "İnsan". In Turkish proofs, a run for "izledi" also gives "Izledi", for "İzledi".
+
+**5. Half of a novel is paired wrongly if its translator split more paragraphs in one half than in the other,** as she might where there's more dialogue.
+- Input: 2,500 paragraphs of 8 to 90 words (89,000 in all), each translated within 8% of its length, with *resaca* and "tide" in every 50th. In the first 1,250, every fifth is split in two in the proofs. Follow "undertow" from the first.
+- Right: "tide" is offered at all 49 stops. It is, when as many splits are spread over the whole book, and README.md only asks for the same stretch of both texts.
+- Seen: stops 13 to 37 have no offer. Stop 25 says "You translated it differently here" of another paragraph, and Q puts its query on page 133, for page 141. F3 has 767 pairs "worth a look". Two other such books had 25 and 26 stops with no offer.
+
+**6. On a page with a wider left margin, a phrase or a broken word can't be found or corrected across two lines.** Text that keeps a PDF's layout can have such pages.
+- Input, with the first page 1, folios at the foot and each ␣ a space: "The ferry left at six, and the tide rose behind it as / it always did. / 1\<FF>␣␣␣␣At the rail stood a man who had watched the morn- / ␣␣␣␣ing go by without a word to anyone, until the cold / ␣␣␣␣tide came in and he went below. / ␣␣␣␣2\<FF>", where \<FF> is a form feed. No page is doubtful.
+- Right: `2 morning` finds "morn-|ing", as README.md says. No line of page 2 is indented beyond the others, and a paragraph can't begin in the middle of a word.
+- Seen: "Page 2 has no “morning”", nor "morn-ing" or "cold tide", and ↓ won't stretch past "morn-". It's the same with markers, where F3 shows each such line as a paragraph.
+
+**7. Japanese proofs get no warning that a correction adds a line.**
+- Input: the proofs "[1] / その夜、引き波が桟橋の下で小石を引きずっ / ていた。彼女は鍵をポケットに入れて、ゆっ / くりと海へ降りていった。誰もいなかった。" Change 小石 to たくさんの小さな丸い石ころと貝殻と流木と海藻と古い網.
+- Right: a warning, as SPEC.md asks. That adds 24 characters to three full lines of 20.
+- Seen: "The paragraph should stay at 3 lines", with 44 characters on the first, and no note on the sheet.
+- Also, `1 ゆっくり` finds nothing, since that word runs over a line's end.
+
+**8. Typing a form in full adds another that differs by an accent.**
+- Input: the original "Ella llama. // Yo llamo. // Ella llamó. // Él llamó.", and the proofs "[1] / She shouts. // I shout. // She shouted. // He shouted." Change "shouts", follow *llama*, press F, type `llamó` and press Enter.
+- Right: *llamó* is added, with its two stops.
+- Seen: *llamo* is listed first and is added, and the run ends after its one stop.
+
+**9. A run offers the front of a contraction.** Rewording a run knows better, as README.md says of "won’t".
+- Input: the original "Era un refugio. // No tengo refugio.", and the proofs "[1] / It was a haven. // I haven’t any shelter." Change "haven" to "refuge", follow *refugio*, and press C.
+- Right: no offer.
+- Seen: line 2's "haven" should read "refuge", which makes "I refuge’t any shelter".
+
+### For the owner to decide
+
+I saw each of these too.
+
+- **Should mending one word of the original close every run?** She's asked first, but README.md doesn't give this rule, and its cure for a wrapped original is to paste it again. In the ticket's book, after a finished run and "viento" → "vientos", following again leaves every stop undecided. Each C then overlaps its own earlier change, and has to be merged with it.
+- **Should C, K and Q work on a Russian keyboard?** The C key does nothing while it types "с", though Ctrl+E works. She'd have to switch layouts between each wording and its walk.
+- **Should proofs be able to run from right to left?** For Hebrew, the sheet prints "שלום," with its comma at the right, which is before the word.
+- **Should she be able to ask for a no-break space?** Putting one in "Quoi ?" is refused with "That’s how it reads already", and one in a new wording becomes a plain space. README.md says that what she enters prints as it stands.
+- **Should a phrase take both a correction and a query?** README.md says one or the other. But if she queries "swell" and then picks it again, the query isn't opened, and her correction is printed as well.
+- **Should a file's other line endings count?** With bare CRs, the field shows the lines, but the whole file is read as one, and set aside as a folio. A U+2028 isn't taken to end a line either, so the lines below it count one too few, with no question.
