@@ -56,3 +56,67 @@ test "rewording a part asks first, and canceling or one Ctrl+Z keeps the merged 
 
   expect sheet_rows(tab) == ["1 | 1 | cold tide | icy black undertow"]
 }
+
+// Line 2's "cold tide" is her own correction, merged with an echo. A third correction may overlap
+// them, and then the list doesn't show the merged wording.
+fn with_merged_echo(is_overlapped: Bool) -> BrowserTab {
+  tab = open_tab("/")
+  paste_in(
+    tab,
+    "La resaca subió.\n\nLa fría resaca bajó.",
+    "[1]\nThe tide rose.\n\nThe cold tide fell.",
+  )
+  correct(tab, "1 cold tide", "icy tide")
+  correct(tab, "1 tide", "undertow")
+  keys(tab, "ctrl+e")
+  pick(tab, "resaca")
+  keys(tab, "c ctrl+g")
+  pick(tab, "icy black undertow")
+  keys(tab, "escape")
+  if is_overlapped { correct(tab, "1 tide fell", "tide sank") }
+  tab
+}
+
+// Some begin at the end of the run's walk.
+table Way         | is_in_walk: Bool | keys: Str                                  | accept: Str {
+  reword          | false            | "c o l d space t enter e b b enter"        | "Replace it"
+  stretch         | false            | "c o l d space t enter up enter"           | "Replace it"
+  make_a_query    | false            | "c o l d space t enter ctrl+i w h y enter" | "Replace it"
+  follow          | false            | "c o l d space t enter e b b ctrl+e"       | "Replace it"
+  keep_the_echo   | true             | "p k"                                      | "Replace it"
+  query_the_echo  | true             | "p q"                                      | "Replace it"
+  move_the_echo   | true             | "p right c"                                | "Replace it"
+  reword_the_echo | true             | "p e e b b enter"                          | "Replace it"
+  undo_the_run    | true             | "u"                                        | "Undo it"
+}
+
+fn saved(tab: BrowserTab) -> Text? { tab.stored(:unsent, "work") }
+
+// She cancels, and then presses the last key again and accepts.
+fn expect_question(tab: BrowserTab, path: Str, accept: Str) {
+  before = saved(tab)
+  keys(tab, path)
+  expect question(tab).contains("“cold tide” should read “icy black undertow”")
+  keys(tab, "escape")
+  expect saved(tab) == before
+  keys(tab, path.cut_last(' ').1 else path)
+  press_button(tab, accept)
+  expect saved(tab) != before and tab.count(css("dialog")) == 0 and tab.count(css(":focus")) == 1
+}
+
+test "each way to reword or replace a part asks first, whether or not the list has the wording" {
+  set_time_limit(120s)
+  tab = with_merged_echo(is_overlapped: each(false, true))
+  way = Way.all[each(0..Way.all.size)]
+  if way.is_in_walk { press_button(tab, "Open the run for resaca") }
+  expect_question(tab, way.keys, way.accept)
+}
+
+test "removing a part from the list asks first, but removing the later correction doesn't" {
+  set_time_limit(120s)
+  tab = with_merged_echo(is_overlapped: true)
+  keys(tab, "down x")
+  expect question(tab) == "" and entered(tab)[1].contains("icy black undertow merged")
+  keys(tab, "ctrl+z")
+  expect_question(tab, "x", "Remove it")
+}

@@ -1,6 +1,6 @@
 // The ledger as the translator sees it, with a line for each correction and query.
 import ./inking { Ink, Stroke }
-import ./ledger { Ledger, Mark }
+import ./ledger { Ledger, Mark, Merge }
 import ./prose { Prose }
 import ./sheet { Group, Instruction }
 import ./span { Span }
@@ -22,6 +22,10 @@ pub fn Entry.of(mark: Mark, status: Status) -> Entry {
 pub fn Entry.id(self) -> Int { @marks[0].id }
 
 pub fn Entry.has(self, id: Int) -> Bool { @marks.any(mark => mark.id == id) }
+
+pub fn Entry.as_merge(self) -> Merge {
+  Merge { parts: @marks.map(mark => mark.id), wording: @text }
+}
 
 pub fn Entry.change(self) -> Instruction? {
   if @status == :queried { none } else { Instruction { span: @span, wording: @text } }
@@ -74,6 +78,35 @@ fn entries_in(group: Group, ledger: Ledger) -> List<Entry> {
   text = group.wording(ledger) else return group.parts.map(mark => Entry.of(mark, :overlapping))
   status = if group.parts.size == 1 { Status.changed } else { Status.merged }
   [Entry { span: group.span, status, text, marks: group.parts }]
+}
+
+// The merged wordings that she counts on, in the book's order. One that a later correction overlaps
+// is among them, though the list only shows its parts.
+pub fn merged_wordings(ledger: Ledger) -> List<Entry> {
+  claim every merge in ledger.merges {
+    if ledger.counts_on(merge) and not merge.parts.is_empty() {
+      result.any(entry => entry.as_merge() == merge)
+    }
+  }
+
+  claim every entry in result {
+    ledger.counts_on(entry.as_merge()) and entry.marks.all(mark => ledger.marks.has(mark))
+  }
+
+  ledger.merges
+    .filter(merge => ledger.counts_on(merge) and not merge.parts.is_empty())
+    .map(merge => entry_for(merge, ledger))
+    .sorted_by(entry => entry.span.from)
+}
+
+fn entry_for(merge: Merge, ledger: Ledger) -> Entry {
+  proved require ledger.holds(merge) and not merge.parts.is_empty()
+  claim result.as_merge() == merge and result.marks.all(mark => ledger.marks.has(mark))
+
+  marks = merge.parts.map(id => ledger.mark(id) else panic("the ledger holds this merge"))
+  var span = marks[0].span
+  for mark in marks { span = span.joined(mark.span) }
+  Entry { span, status: :merged, text: merge.wording, marks }
 }
 
 pub fn by_paragraph(entries: [Entry], text: Prose) -> Map<Int, List<Instruction>> {

@@ -33,6 +33,10 @@ pub data Mark {
 // of them goes, the others are still as they were typed.
 pub data Merge { parts: List<Int>, wording: Text }
 
+fn Merge.takes_in(self, other: Merge) -> Bool {
+  @parts.size > other.parts.size and other.parts.all(id => @parts.has(id))
+}
+
 // A walk through the appearances of the author's word at `source`, whose translation `was` is
 // `now` something else. `given_up` has the wordings that it had before she reworded it.
 pub data Run {
@@ -84,6 +88,17 @@ pub spec fn Mark.is_moved(self, was: Mark) -> Bool { self == Mark { ..was, span:
 pub fn Ledger.mark(self, id: Int) -> Mark? { @marks.first_where(mark => mark.id == id) }
 
 pub fn Ledger.run(self, id: Int) -> Run? { @runs.first_where(run => run.id == id) }
+
+// It has the merge, and every correction that it was worded for.
+pub fn Ledger.holds(self, merge: Merge) -> Bool {
+  @merges.has(merge) and merge.parts.all(id => @mark(id) is not none)
+}
+
+// Its wording is on the sheet, or else it's waiting to be merged with a later correction. Once
+// that's done, she counts on the larger merge instead.
+pub fn Ledger.counts_on(self, merge: Merge) -> Bool {
+  @holds(merge) and not @merges.any(other => other.takes_in(merge) and @holds(other))
+}
 
 pub spec fn Ledger.is_unused(self, id: Int) -> Bool {
   @marks.all(mark => mark.id != id) and @merges.all(merge => not merge.parts.has(id))

@@ -1,6 +1,6 @@
 // The entries that a step would cost her, which she's asked about first.
-import ./entries { Entry, entries_of }
-import ./ledger { Ledger }
+import ./entries { Entry, entries_of, merged_wordings }
+import ./ledger { Ledger, Merge }
 import ./proofs { Proofs }
 
 // If the entry is merged and only some of its parts go, the others are `left` in its place.
@@ -35,6 +35,33 @@ pub fn losses_between(ledger: Ledger, next: Ledger) -> List<Loss> {
 
 fn loses_a_mark(entry: Entry, next: Ledger) -> Bool {
   entry.marks.any(mark => next.mark(mark.id) is none)
+}
+
+// The merged wordings that going over to `next` would take from corrections that stay.
+pub fn wordings_lost(ledger: Ledger, next: Ledger) -> List<Loss> {
+  claim every merge in ledger.merges {
+    if ledger.counts_on(merge) and is_taken_from_a_part(merge, next) {
+      result.any(loss => loss.entry.as_merge() == merge)
+    }
+  }
+
+  claim every loss in result {
+    ledger.counts_on(loss.entry.as_merge()) and is_taken_from_a_part(loss.entry.as_merge(), next)
+  }
+
+  going = merged_wordings(ledger).filter(entry => is_taken_from_a_part(entry.as_merge(), next))
+  if going.is_empty() { return [] }
+
+  // A part that she has reworded has a new id.
+  staying = entries_of(next)
+  going.map(entry => Loss {
+    entry,
+    left: staying.filter(other => entry.has(other.id()) or ledger.mark(other.id()) is none),
+  })
+}
+
+fn is_taken_from_a_part(merge: Merge, next: Ledger) -> Bool {
+  not next.holds(merge) and merge.parts.any(id => next.mark(id) is not none)
 }
 
 // The merged wordings that undoing a run would take from corrections that stay.

@@ -5,7 +5,8 @@ import extra/undo { History }
 import ../rules/aligning { Lengths }
 import ../rules/book { Book }
 import ../rules/concordance { Concordance }
-import ../rules/entries { by_paragraph, entries_of }
+import ../rules/entries { Entry, by_paragraph, entries_of }
+import ../rules/losing
 import ../rules/pairing { Pairing }
 import ../rules/sheet { Instruction }
 import ../rules/texts { Edition, Texts, Work }
@@ -69,15 +70,22 @@ pub fn changes_around(span: Span) -> List<Instruction> {
   @changes_by_paragraph.get(@proofs.prose.paragraph_at(span.from)) else []
 }
 
-pub fn change<R: Owned>(make_change: fn(edit Work) -> R) -> R {
+// `shown` has the merged wordings that she has just been shown, which are all that it may cost her.
+pub fn change<R: Owned>(make_change: fn(edit Work) -> R, shown: [Entry] = []) -> R {
   var next = copy @work
   outcome = make_change(edit next)
-  if next != @work {
-    @history.record(@work)
+  save(@work, next, shown)
+  outcome
+}
+
+fn save(before: Work, next: Work, shown: [Entry]) {
+  // allow(slow-guard): it runs once for each key that changes the work.
+  require losing.wordings_lost(before.ledger, next.ledger).all(loss => shown.has(loss.entry))
+
+  if next != before {
+    @history.record(before)
     @saved_work.set(next)
   }
-
-  outcome
 }
 
 // Undoes or redoes one change. It returns false if there's none.

@@ -1,4 +1,5 @@
 // The overlapping corrections that she's merging.
+import ../rules/entries { merged_wordings }
 import ../rules/sheet { Group }
 import ./job
 import ./listing
@@ -8,6 +9,9 @@ var open_parts: List<Int> = []
 live groups = sheet.groups(job.ledger)
 pub live unmerged = @groups.filter(group => group.wording(job.ledger) is none)
 pub live group: Group? = @groups.first_where(group => group.ids() == @open_parts)
+
+// What she has already merged among them. The dialog shows these.
+pub live merged = merged_wordings(job.ledger).filter(entry => @open_parts.has(entry.id()))
 
 pub fn open(mark: Int) {
   @open_parts = @groups.first_where(group => group.ids().has(mark))?.ids() else []
@@ -22,11 +26,11 @@ pub fn open_next() {
 pub fn close() { @open_parts = [] }
 
 pub fn merge(wording: Str) {
-  parts = replace(edit @open_parts, [])
-  job.change(work => work.ledger.merge(parts, wording))
+  job.change(work => work.ledger.merge(@open_parts, wording), shown: @merged)
+  close()
 }
 
 pub fn take_apart() {
-  parts = replace(edit @open_parts, [])
-  job.change(work => work.ledger.unmerge(parts))
+  job.change(work => work.ledger.unmerge(@open_parts), shown: @merged)
+  close()
 }

@@ -162,17 +162,18 @@ pub action reword_run(followed: Run, now: Text) {
 
   asked_about = copy job.work
   change = Rewording { run: followed, now, proofs: job.proofs }
+  lost = change.merges_lost(job.ledger).map(loss => loss.entry)
   is_accepted = await dialog.confirm(
     "Reword the run for {job.original.quote(followed.source)}?",
     detail: change.in_words(job.ledger).join("\n"),
     accept: "Reword it",
-    is_destructive: not change.merges_lost(job.ledger).is_empty(),
+    is_destructive: not lost.is_empty(),
   )
 
   if is_accepted and job.work != asked_about {
     toasts.show("Your work has changed in another tab, so follow this correction again.")
   } else if is_accepted {
-    job.change(work => work.ledger.reword_run(change))
+    job.change(work => work.ledger.reword_run(change), shown: lost)
     open(followed.id)
   }
 
@@ -182,7 +183,8 @@ pub action reword_run(followed: Run, now: Text) {
 pub action undo_run(id: Int) {
   skip if running
 
-  lost = losing.merges_lost(job.ledger, id).map(loss => loss.in_words(job.proofs.value))
+  losses = losing.merges_lost(job.ledger, id)
+  lost = losses.map(loss => loss.in_words(job.proofs.value))
   if not lost.is_empty() {
     count = lost.size.with_noun("merged wording", "merged wordings")
     if not await dialog.confirm(
@@ -195,7 +197,7 @@ pub action undo_run(id: Int) {
     }
   }
 
-  job.change(work => work.ledger.undo_run(id))
+  job.change(work => work.ledger.undo_run(id), shown: losses.map(loss => loss.entry))
   close()
   Window.focus("finder")
   toasts.show("The run is undone. Your other corrections are as you typed them.")
