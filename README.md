@@ -18,6 +18,10 @@ It opens on *The Last Ferry*, an invented story in Spanish and English.
 
 Ctrl+O takes your own book. Paste the proofs as they come from the PDF, and check the pages that they're cut into. Or put a marker such as `[11]` above each page, keep their lines, and leave out running heads. The keys for each step are along the foot of the window, F1 lists them, and Ctrl+K finds one by name. On a Mac, use ⌘ for Ctrl.
 
+## Merging
+
+A merged wording stands for just the corrections that it merged. If a later correction overlaps them, the next merge shows your wording and starts from it. Where the two disagree you're warned: the later one replaces a word that came from the merged corrections, but not one that you wrote while merging.
+
 ## Changing your mind about a run's word
 
 Reword the correction that began the run, and follow it again. If you mark the same appearance of the author's word, and replace the same words with different ones, you're asked whether to reword the run that's there, or the latest if there are several. The question gives both wordings, and counts the changes and queries to be reworded. If you cancel, your correction stands, the run is as it was, and no other begins. If you accept:

@@ -1,3 +1,4 @@
+import ./entries
 import ./helpers { span_of }
 import ./ledger { Ledger }
 import ./pasted_proofs
@@ -7,7 +8,7 @@ fn blended(changes: [(Str, Str)]) -> (Text, Bool) {
   text = pasted_proofs.parse("[1]\nÉl saw the old café’s light, and ran to a lan-\ntern.").prose
   var book = Ledger()
   for (phrase, wording) in changes { book.add(span_of(text, phrase), :change, wording) }
-  found = blend(text, sheet.groups(book)[0])
+  found = blend(text, sheet.groups(book)[0], [])
   (found.wording, found.has_conflict)
 }
 
@@ -30,4 +31,32 @@ test "a broken word keeps its break, and changes to its two halves disagree" {
   expect blended([("to a lantern", "for a lan-|tern"), ("lantern", "cis-|tern")])
     == ("for a cis-|tern", false)
   expect blended([("a lantern", "a lan-|ding"), ("lantern", "cis-|tern")]) == ("a cis-|tern", true)
+}
+
+// "cold tide" is merged from "icy tide" and "undertow", and then a later change overlaps it.
+fn after_merging(wording: Str, phrase: Str, later: Str) -> (Text, Bool) {
+  text = pasted_proofs.parse("[1]\nThe cold tide fell slowly.").prose
+  var book = Ledger()
+  first = book.add(span_of(text, "cold tide"), :change, "icy tide")
+  book.merge([first, book.add(span_of(text, "tide"), :change, "undertow")], wording)
+  book.add(span_of(text, phrase), :change, later)
+  found = blend(text, sheet.groups(book)[0], entries.merged_wordings(book))
+  (found.wording, found.has_conflict)
+}
+
+test "a later change is made in her merged wording" {
+  expect after_merging("icy black undertow", "tide fell", "tide sank")
+    == ("icy black undertow sank", false)
+  expect after_merging("icy undertow, deep,", "tide fell", "tide sank")
+    == ("icy undertow, deep, sank", false)
+  expect after_merging("current", "The cold", "A cold") == ("A current", false)
+  expect after_merging("", "tide fell", "tide sank") == ("sank", false)
+  expect after_merging("icy black undertow", "tide", "undertow") == ("icy black undertow", false)
+}
+
+test "a later change takes the place of a part's word, but not of one that she wrote while merging" {
+  expect after_merging("icy black undertow", "tide fell", "wave sank")
+    == ("icy black wave sank", true)
+  expect after_merging("icy current", "tide fell slowly", "wave fell fast")
+    == ("icy current fell fast", true)
 }

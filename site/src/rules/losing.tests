@@ -63,7 +63,8 @@ test "what she adds while merging is in every later merge, until she's told that
       }
       :merge(place) => for group in sheet.groups(before) {
         if group.wording(before) is not none { continue }
-        var words = blending.blend(text, group).wording.words().list().map(word => "{word}")
+        merged = merged_wordings(before).filter(entry => group.span.covers(entry.span))
+        var words = blending.blend(text, group, merged).wording.words().list().map(word => "{word}")
         added.push("added{added.size}at{turn}")
         words.insert(min(Int(place) - 1, words.size), added[added.size - 1])
         ledger.merge(group.ids(), words.join(" "))

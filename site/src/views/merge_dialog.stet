@@ -21,7 +21,7 @@ pub view OverlapWarning() {
 }
 
 pub view MergeDialog(group: Group) {
-  live blend = blending.blend(job.proofs.prose, group)
+  live blend = blending.blend(job.proofs.prose, group, merging.merged)
   live merged = group.wording(job.ledger)
   var wording = @merged else @blend.wording
 
@@ -36,6 +36,13 @@ pub view MergeDialog(group: Group) {
         </li>
       }
     </ul>
+    if @merged is none {
+      for earlier in merging.merged key earlier.id() {
+        <p class="aside">
+          "You’ve already merged “{job.proofs.prose.quote(earlier.span)}” as {if earlier.text.is_empty() { "a deletion" } else { "“{earlier.text}”" }}, so this starts from that."
+        </p>
+      }
+    }
     <RuledLine span={group.span}>
       <textarea
         aria-label="Merged wording"
@@ -49,7 +56,7 @@ pub view MergeDialog(group: Group) {
     </RuledLine>
     if @blend.has_conflict and @merged is none {
       <p class="aside">
-        "They change the same word in different ways, so this has the newer one. Read it before you merge."
+        "They change the same word in different ways, so this has {if merging.merged.is_empty() { "the newer one" } else { "just one of them" }}. Read it before you merge."
       </p>
     }
     <footer>
