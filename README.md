@@ -22,6 +22,8 @@ Ctrl+O takes your own book. Paste the proofs as they come from the PDF, and chec
 
 A merged wording stands for just the corrections that it merged. If a later correction overlaps them, the next merge shows your wording and starts from it. Where the two disagree you're warned: the later one replaces a word that came from the merged corrections, but not one that you wrote while merging.
 
+If one of the merged corrections is reworded or removed, the wording goes. The others go back to how they were typed, or to an earlier merge of just them. So you're asked first, on the form, in the list and in a walk, and shown the wording and what would stand in its place. Canceling changes nothing, and what you were typing is still there. The same goes for a wording that's waiting to be merged with a later correction. Only Ctrl+Z, and removing a whole merged entry, don't ask.
+
 ## Changing your mind about a run's word
 
 Reword the correction that began the run, and follow it again. If you mark the same appearance of the author's word, and replace the same words with different ones, you're asked whether to reword the run that's there, or the latest if there are several. The question gives both wordings, and counts the changes and queries to be reworded. If you cancel, your correction stands, the run is as it was, and no other begins. If you accept:
@@ -38,7 +40,7 @@ Where that leaves a choice:
 - The words that you replace are those that the run shows struck out, which leaves out any that your correction doesn't alter. So if "a tide" was to read "an undertow", then "a backwash" only replaces "tide", and begins another run.
 - A run for a deletion is passed over, so it's the latest of the others that's reworded.
 - An echo that you've made your own on the form isn't the run's, so it's neither reworded nor named.
-- A merged wording goes if one of its echoes is reworded. The question names up to ten, with what would stand in their place, and counts the rest.
+- A merged wording goes if one of its echoes is reworded. The question names each, with what would stand in its place.
 - The old wording is found whatever its case, in "undertow’s" and across a bar, but not in "won’t" if it's "won". Capitals that you gave it yourself are carried over.
 - Where a plural or an echo of your own would lead the run to offer a wording that it has given up, it offers the new one.
 
@@ -90,7 +92,7 @@ The proofs are about the code in site/src/rules, and about the calls that return
 - *Proved:* it has a stop at each other place where one of its forms stands within a paragraph of the original, in order, however that passage was translated or paired. Forms that share a word there, such as *ola* and *la ola*, share a stop. A stop is only undecided if the run has no decision about its words, and a second decision replaces the first, unless you've made that your own on the form.
 - *Only tested:* that its forms are those that you marked and added, that it stops nowhere else, and walking from one stop to the next. So is reading the original: cutting it into words and paragraphs, ignoring case, and seeing through a hyphen's break, a ligature or a footnote's number. A wrong guess at the paragraphs can cost a stop, as Limits says.
 
-**Undoing a run of echoes leaves the other corrections alone.** A wording that was merged with one of its echoes goes too. If that's in the list and also covers a correction that stays, you're asked first, and shown its page, its line and what would stand in its place. Any other run is undone at once.
+**Undoing a run of echoes leaves the other corrections alone.** A wording that was merged with one of its echoes goes too. If that also covers a correction that stays, you're asked first, and shown its page, its line and what would stand in its place. Any other run is undone at once.
 - *Proved:* the run's own decisions go, and every other correction, query and run stays exactly as it was. A wording that was merged with an undone echo can't print. An echo that you reword on the form says what you typed, outlasts its run and its later decisions, and is no longer in any merge. One that you enter again unchanged outlasts its run too, unless you only opened it from the list. The question is about just those merged entries that have both an echo of the run and some other correction.
 - *Checked as it runs:* a merge only names corrections that exist, and saved work never gives two corrections the same id.
 - *Only tested:* that the keys undo the right run.
@@ -126,7 +128,6 @@ The proofs are about the code in site/src/rules, and about the calls that return
 ## What the brief left open
 
 - The correction that began a run isn't part of it, and nor is an echo that you later reword or enter again on the form. Both outlast Undo.
-- A merged wording stands for just the corrections that it merged. If one of them is reworded or undone, the others go back to how they were typed, or to an earlier merge of just them, without anything that you added while merging.
 - A passage keeps its decision when you add or remove a longer form, such as *la resaca*.
 - A wording that you're still typing, and texts that you've pasted but not yet used or taken to the Pages screen, aren't saved. The page asks before you leave them.
 - A phrase takes a correction or a query. Picking corrected words opens their correction, and Ctrl+I turns that into the query.

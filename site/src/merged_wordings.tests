@@ -45,8 +45,10 @@ test "rewording a part asks first, and canceling or one Ctrl+Z keeps the merged 
   if each(false, true) {
     press_button(tab, "Replace it")
     expect tab.is_focused(css("#finder"))
-    expect entered(tab)
-      == ["1 | 1 | cold tide | icy tides overlaps", "1 | 1 | tide | undertow overlaps"]
+    expect entered(tab) == [
+      "1 | 1 | cold tide | icy tides overlaps",
+      "1 | 1 | tide | undertow overlaps may add a line",
+    ]
     expect sheet_rows(tab) == []
     keys(tab, "ctrl+z")
   } else {
@@ -101,7 +103,7 @@ fn expect_question(tab: BrowserTab, path: Str, accept: Str) {
   expect saved(tab) == before
   keys(tab, path.cut_last(' ').1 else path)
   press_button(tab, accept)
-  expect saved(tab) != before and tab.count(css("dialog")) == 0 and tab.count(css(":focus")) == 1
+  expect saved(tab) != before and question(tab) == ""
 }
 
 test "each way to reword or replace a part asks first, whether or not the list has the wording" {
@@ -110,6 +112,9 @@ test "each way to reword or replace a part asks first, whether or not the list h
   way = Way.all[each(0..Way.all.size)]
   if way.is_in_walk { press_button(tab, "Open the run for resaca") }
   expect_question(tab, way.keys, way.accept)
+  expect tab.is_focused(
+    css(if way.is_in_walk and way != :undo_the_run { "#walk" } else { "#finder" })
+  )
 }
 
 test "removing a part from the list asks first, but removing the later correction doesn't" {
@@ -119,4 +124,5 @@ test "removing a part from the list asks first, but removing the later correctio
   expect question(tab) == "" and entered(tab)[1].contains("icy black undertow merged")
   keys(tab, "ctrl+z")
   expect_question(tab, "x", "Remove it")
+  expect tab.is_focused(css("#entries"))
 }

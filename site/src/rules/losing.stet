@@ -1,6 +1,6 @@
 // The entries that a step would cost her, which she's asked about first.
 import ./entries { Entry, entries_of, merged_wordings }
-import ./ledger { Ledger, Merge }
+import ./ledger { Ledger, Merge, ids_rise }
 import ./proofs { Proofs }
 
 // If the entry is merged and only some of its parts go, the others are `left` in its place.
@@ -23,14 +23,19 @@ pub fn losses_between(ledger: Ledger, next: Ledger) -> List<Loss> {
     entries_of(ledger).has(loss.entry) and loses_a_mark(loss.entry, next)
   }
 
+  staying = entries_of(without_dropped(ledger, next))
+  going = entries_of(ledger).filter(entry => loses_a_mark(entry, next))
+  going.map(entry => Loss { entry, left: staying.filter(other => entry.has(other.id())) })
+}
+
+// What `next` has kept of the ledger, still pointing into the ledger's proofs.
+pub fn without_dropped(ledger: Ledger, next: Ledger) -> Ledger {
   var rest = ledger
   for mark in ledger.marks {
     if next.mark(mark.id) is none { rest.remove(mark.id) }
   }
 
-  staying = entries_of(rest)
-  going = entries_of(ledger).filter(entry => loses_a_mark(entry, next))
-  going.map(entry => Loss { entry, left: staying.filter(other => entry.has(other.id())) })
+  rest
 }
 
 fn loses_a_mark(entry: Entry, next: Ledger) -> Bool {
@@ -45,9 +50,8 @@ pub fn wordings_lost(ledger: Ledger, next: Ledger) -> List<Loss> {
     }
   }
 
-  claim every loss in result {
-    ledger.counts_on(loss.entry.as_merge()) and is_taken_from_a_part(loss.entry.as_merge(), next)
-  }
+  claim result.map(loss => loss.entry)
+    == merged_wordings(ledger).filter(entry => is_taken_from_a_part(entry.as_merge(), next))
 
   going = merged_wordings(ledger).filter(entry => is_taken_from_a_part(entry.as_merge(), next))
   if going.is_empty() { return [] }
@@ -64,19 +68,20 @@ fn is_taken_from_a_part(merge: Merge, next: Ledger) -> Bool {
   not next.holds(merge) and merge.parts.any(id => next.mark(id) is not none)
 }
 
-// The merged wordings that undoing a run would take from corrections that stay.
-pub fn merges_lost(ledger: Ledger, run: Int) -> List<Loss> {
-  claim every entry in entries_of(ledger) {
-    if is_partly_of(entry, run) { result.any(loss => loss.entry == entry) }
+// Undoing a run costs just the merged wordings that have both one of its echoes and something else.
+pub proof fn undoing_costs(ledger: Ledger, run: Int, undone: Ledger) {
+  require undone.marks == ledger.marks.filter(mark => not mark.belongs_to(run))
+  require undone.merges == ledger.merges
+  claim every entry in merged_wordings(ledger) {
+    if is_partly_of(entry, run) {
+      wordings_lost(ledger, undone).any(loss => loss.entry == entry)
+    }
   }
 
-  claim every loss in result { is_partly_of(loss.entry, run) }
+  claim every loss in wordings_lost(ledger, undone) { is_partly_of(loss.entry, run) }
 
-  var undone = ledger
-  undone.undo_run(run)
+  ids_rise(ledger.marks)
   prove every mark in ledger.marks { (undone.mark(mark.id) is none) == mark.belongs_to(run) }
-  losses_between(ledger, undone)
-    .filter(loss => not loss.entry.marks.all(mark => mark.belongs_to(run)))
 }
 
 spec fn is_partly_of(entry: Entry, run: Int) -> Bool {
@@ -91,6 +96,13 @@ pub fn named<T>(items: [T], in_words: fn(T) -> Text) -> List<Text> {
   var lines = items[..min(items.size, most_named)].map(item => in_words(item))
   if items.size > most_named { lines.push("And {items.size - most_named} more.") }
   lines
+}
+
+// Every one is named, however many there are, since what she wrote while merging is nowhere else.
+pub fn wordings_in_words(lost: [Loss], fate: Str, proofs: Proofs) -> List<Text> {
+  if lost.is_empty() { return [] }
+  count = lost.size.with_noun("merged wording", "merged wordings")
+  ["{count} {fate}."] + lost.map(loss => loss.in_words(proofs))
 }
 
 pub fn entry_in_words(entry: Entry, proofs: Proofs) -> Text {

@@ -1,7 +1,7 @@
 // What becomes of a run's decisions when she changes her mind about its word.
 import ./bars
 import ./echoes { Swap }
-import ./entries { Entry, entries_of }
+import ./entries { Entry, entries_of, merged_wordings }
 import ./ledger { Ledger, Mark, Run }
 import ./losing { Loss }
 import ./proofs { Proofs }
@@ -54,21 +54,19 @@ fn Rewording.wording_of(self, change: Mark) -> Text? {
 
 // The merged wordings that it would take away, since they were worded for what an echo said before.
 pub fn Rewording.merges_lost(self, ledger: Ledger) -> List<Loss> {
-  claim every entry in entries_of(ledger) {
-    if entry.status == :merged and entry.marks.any(mark => @applied_to(mark) != mark) {
+  claim every entry in merged_wordings(ledger) {
+    if entry.marks.any(mark => @applied_to(mark) != mark) {
       result.any(loss => loss.entry == entry)
     }
   }
 
-  claim every loss in result {
-    loss.entry.status == :merged and loss.entry.marks.any(mark => @applied_to(mark) != mark)
-  }
+  claim every loss in result { loss.entry.marks.any(mark => @applied_to(mark) != mark) }
 
   var reworded = ledger
   reworded.reword_run(self)
   staying = entries_of(reworded)
-  entries_of(ledger)
-    .filter(entry => entry.status == :merged and entry.marks.any(mark => @applied_to(mark) != mark))
+  merged_wordings(ledger)
+    .filter(entry => entry.marks.any(mark => @applied_to(mark) != mark))
     .map(entry => Loss { entry, left: staying.filter(other => entry.has(other.id())) })
 }
 
@@ -92,11 +90,5 @@ pub fn Rewording.in_words(self, ledger: Ledger) -> List<Text> {
     lines.append(losing.named(staying, entry => losing.entry_in_words(entry, @proofs.value)))
   }
 
-  lost = @merges_lost(ledger)
-  if not lost.is_empty() {
-    lines.push("{lost.size.with_noun("merged wording", "merged wordings")} will go.")
-    lines.append(losing.named(lost, loss => loss.in_words(@proofs.value)))
-  }
-
-  lines
+  lines + losing.wordings_in_words(@merges_lost(ledger), "will go", @proofs.value)
 }

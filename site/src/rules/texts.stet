@@ -191,6 +191,9 @@ pub fn Work.losses(self, next: Work, proofs: Proofs, is_recut: Bool = false) -> 
 
     lost.push("{count} {which} will be removed.")
     lost.append(losing.named(dropped, loss => loss.in_words(proofs)))
+    unnamed = losing.wordings_lost(@ledger, losing.without_dropped(@ledger, next.ledger))
+      .filter(loss => not lost.has(loss.in_words(proofs)))
+    lost.append(losing.wordings_in_words(unnamed, "will go", proofs))
   }
 
   if next.ledger.runs.size < @ledger.runs.size { lost.push("Your runs of echoes will be closed.") }

@@ -140,7 +140,7 @@ pub fn run(chosen: Action) {
     :remove => listing.remove()
     :leave_list => form.focus()
     :undo | :redo => retrace(is_undo: chosen == :undo)
-    :follow => follow()
+    :follow => if form.draft is none { form.follow() } else { form.enter(then_follow: true) }
     :cancel_marking => marking.cancel()
     :change_echo | :enter_rewording => walk.change()
     :keep_echo => walk.keep()
@@ -200,13 +200,6 @@ fn show_desk() {
 
 fn stretch(how: Stretch) {
   if form.draft is none { walk.stretch(how) } else { form.stretch(how) }
-}
-
-// A draft is entered first, which selects it.
-fn follow() {
-  if form.draft is not none and form.enter() is none { return }
-  marking.follow(listing.selected else return)
-  form.focus()
 }
 
 fn retrace(is_undo: Bool) {

@@ -90,20 +90,31 @@ pub fn cancel_draft() {
   @notice = ""
 }
 
-// Returns the mark's id, or none if the draft isn't ready.
-pub fn enter() -> ignorable Int? {
-  ready = try @draft
+pub action enter(then_follow: Bool = false) {
+  skip if running
+
+  ready = @draft else return
   if ready.objection(job.proofs.prose) is some(objection) {
     @notice = objection
-    return none
+    return
   }
 
-  id = job.change(work => ready.enter_in(edit work.ledger))
+  id = await job.change_if_agreed(
+    "Replace your earlier correction?",
+    "Replace it",
+    work => ready.enter_in(edit work.ledger),
+  ) else return
+
   listing.select(id)
   reference = job.proofs.reference(ready.span)
   (@draft, @typed, @turned_to) = (none, "", some(reference.page))
   @notice = "Entered for {reference.in_words()}."
-  id
+  if then_follow { follow() }
+}
+
+pub fn follow() {
+  marking.follow(listing.selected else return)
+  focus()
 }
 
 pub fn start_over() {

@@ -2,6 +2,8 @@
 import json
 import storage
 import extra/undo { History }
+import widgets/dialog
+import widgets/toasts
 import ../rules/aligning { Lengths }
 import ../rules/book { Book }
 import ../rules/concordance { Concordance }
@@ -75,6 +77,28 @@ pub fn change<R: Owned>(make_change: fn(edit Work) -> R, shown: [Entry] = []) ->
   var next = copy @work
   outcome = make_change(edit next)
   save(@work, next, shown)
+  outcome
+}
+
+// Asks first if the change would cost her a merged wording. It's none if the change isn't made.
+pub fn change_if_agreed<R: Owned>(title: Str, accept: Str, make_change: fn(edit Work) -> R) -> R? {
+  before = copy @work
+  var next = copy before
+  outcome = make_change(edit next)
+  lost = losing.wordings_lost(before.ledger, next.ledger)
+  if not lost.is_empty() {
+    detail = losing.wordings_in_words(lost, "will go with it", @proofs.value).join("\n")
+    if not await dialog.confirm(title, detail: detail, accept: accept, is_destructive: true) {
+      return none
+    }
+
+    if @work != before {
+      toasts.show("Your work has changed in another tab, so try that again.")
+      return none
+    }
+  }
+
+  save(before, next, lost.map(loss => loss.entry))
   outcome
 }
 

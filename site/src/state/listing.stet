@@ -44,11 +44,13 @@ pub fn reword() {
   form.begin(Draft { ..Draft.of(entry.marks[0], job.proofs.prose), is_only_opened: true })
 }
 
-pub fn remove() {
+pub action remove() {
+  skip if running
+
   (entry, index) = (@selected else return, @position else return)
-  job.change(work => {
+  _ = await job.change_if_agreed("Remove this correction?", "Remove it", work => {
     for mark in entry.marks { work.ledger.remove(mark.id) }
-  })
+  }) else return
 
   toasts.show("Removed the entry for {job.proofs.reference(entry.span).in_words()}.")
   if job.entries.is_empty() { form.focus() } else { select_at(index) }

@@ -5,7 +5,6 @@ import ../rules/draft { Draft, no_change }
 import ../rules/echoes { Stop, Swap }
 import ../rules/finding { Stretch }
 import ../rules/ledger { Echo, Kind, Mark, Run }
-import ../rules/losing
 import ../rules/rewording { Rewording }
 import ../rules/span { Span }
 import ../rules/tokens
@@ -105,13 +104,20 @@ pub fn place_for_note() -> Span? {
 
 pub fn say(notice: Str) { @notice = notice }
 
-fn decide(span: Span, kind: Kind, text: Str) {
+action decide(span: Span, kind: Kind, text: Text) {
+  skip if running
+
   echo = Echo.at(@run_id else return, @stop?.source else return)
 
   // Deciding the same again leaves the mark alone, since she may have reworded or merged it.
   is_repeat = @stop?.decision is some(mark) and mark.says(span, kind, text)
-  if not is_repeat and not job.change(work => work.ledger.decide(echo, span, kind, text)) {
-    return say(her_own)
+  if not is_repeat {
+    is_decided = await job.change_if_agreed(
+      "Replace your earlier decision?",
+      "Replace it",
+      work => work.ledger.decide(echo, span, kind, text),
+    ) else return
+    if not is_decided { return say(her_own) }
   }
 
   go_to_undecided(@index)
@@ -183,21 +189,8 @@ pub action reword_run(followed: Run, now: Text) {
 pub action undo_run(id: Int) {
   skip if running
 
-  losses = losing.merges_lost(job.ledger, id)
-  lost = losses.map(loss => loss.in_words(job.proofs.value))
-  if not lost.is_empty() {
-    count = lost.size.with_noun("merged wording", "merged wordings")
-    if not await dialog.confirm(
-      "Undo the run?",
-      detail: "{count} will go with it.\n{lost.join("\n")}",
-      accept: "Undo it",
-      is_destructive: true,
-    ) {
-      return
-    }
-  }
-
-  job.change(work => work.ledger.undo_run(id), shown: losses.map(loss => loss.entry))
+  _ = await job.change_if_agreed("Undo the run?", "Undo it", work => work.ledger.undo_run(id))
+    else return
   close()
   Window.focus("finder")
   toasts.show("The run is undone. Your other corrections are as you typed them.")
