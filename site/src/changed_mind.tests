@@ -1,6 +1,8 @@
 // Following the same appearance with another wording rewords the run that's there.
 import test_tabs { BrowserTab, css, open_tab }
-import ./keyboard { correct, entered, keys, paste_in, pick, press_button, question, rows }
+import ./keyboard {
+  correct, entered, keys, offer, paste_in, pick, press_button, question, rows, runs, wordings,
+}
 
 with test_tabs
 
@@ -33,18 +35,6 @@ fn after_walking(decisions: Str) -> BrowserTab {
 }
 
 fn accept(tab: BrowserTab) { press_button(tab, "Reword it") }
-
-// Each entry's line and wording.
-fn wordings(tab: BrowserTab) -> List<Text> {
-  entered(tab).map(row => {
-    cells = row.split_text(" | ").list()
-    "{cells[1]} {cells[3].trim_suffix(" may add a line")}"
-  })
-}
-
-fn runs(tab: BrowserTab) -> List<Text> { tab.texts(css(".runs li > :is(span, small)")) }
-
-fn offer(tab: BrowserTab) -> List<Text> { tab.texts(css(".ruled .cell")) }
 
 const about_backwash = "The original has “resaca”. Should this echo “backwash”?"
 

@@ -78,6 +78,18 @@ pub fn rows(tab: BrowserTab, table: Str, width: Size = 4) -> List<Text> {
 
 pub fn entered(tab: BrowserTab) -> List<Text> { rows(tab, "#entries") }
 
+// Each entry's line and wording.
+pub fn wordings(tab: BrowserTab) -> List<Text> {
+  entered(tab).map(row => {
+    cells = row.split_text(" | ").list()
+    "{cells[1]} {cells[3].trim_suffix(" may add a line")}"
+  })
+}
+
+pub fn runs(tab: BrowserTab) -> List<Text> { tab.texts(css(".runs li > :is(span, small)")) }
+
+pub fn offer(tab: BrowserTab) -> List<Text> { tab.texts(css(".ruled .cell")) }
+
 // Changes the story's first "tide" to "undertow", and marks "resaca" as the word behind it.
 pub fn follow_the_tide(tab: BrowserTab) {
   correct(tab, "11 tide", "undertow")

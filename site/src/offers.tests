@@ -1,0 +1,44 @@
+// One key enters what a run offers, so it has to be the right words, with the right capitals.
+import test_tabs { BrowserTab, css, open_tab }
+import ./keyboard { correct, keys, offer, paste_in, pick, wordings }
+
+with test_tabs
+
+fn following(original: Str, proofs: Str, search: Str, wording: Str, word: Str) -> BrowserTab {
+  tab = open_tab("/")
+  paste_in(tab, original, proofs)
+  correct(tab, search, wording)
+  keys(tab, "ctrl+e")
+  pick(tab, word)
+  tab
+}
+
+fn has_no_offer(tab: BrowserTab) -> Bool {
+  offer(tab).is_empty() and tab.has_text(css(".aside"), "You translated it differently here.")
+}
+
+test "a run from “the sea” to “an ocean” offers “ocean” for “sea”, and nothing for “the”" {
+  tab = following(
+    "Miró el mar.\n\nDesde la casa se oía el mar.\n\nVio el mar.",
+    "[1]\nShe looked at the sea.\n\nFrom the house one heard water.\n\nShe saw grey sea.",
+    "1 the sea",
+    "an ocean",
+    "mar",
+  )
+
+  expect has_no_offer(tab)
+  keys(tab, "c n")
+  expect offer(tab) == ["1", "3", "sea", "ocean"] and wordings(tab) == ["1 an ocean"]
+}
+
+test "a run from “high tide” offers nothing for “high” or “tide” alone" {
+  tab = following(
+    "Subió la pleamar.\n\nLos muros eran altos, y la pleamar bajó.",
+    "[1]\nThe high tide came.\n\nThe walls were high, and the tide fell.",
+    "1 high tide",
+    "full flood",
+    "pleamar",
+  )
+
+  expect has_no_offer(tab)
+}
