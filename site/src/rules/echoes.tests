@@ -114,3 +114,51 @@ test "a run offers its wording as it is, even if that's the plural of one that i
   run = Run { ..run_of(book, ["olas"], "tides", "undertows"), given_up: ["undertow"] }
   expect offered(book, run) == ["My tides > undertows"]
 }
+
+// What a run from `was` to `now` offers in a passage that has these words.
+fn offer_for(words: Str, was: Str, now: Str) -> Text {
+  book = book_of("La ola.\nMi ola.", "[1]\nFirst.\n\nso {words} went")
+  run = run_of(book, ["ola"], was, now)
+  stops = stops_at(other_appearances(run, book.original.value), run.id, Ledger())
+  offer = proposal(book, run, stops, stops[0].source) else return "?"
+  "{book.proofs.prose.quote(offer.span)} > {offer.wording}"
+}
+
+table Opening | words: Str | is_article: Bool {
+  nothing     | ""         | false
+  a           | "a "       | true
+  an          | "an "      | true
+  the         | "the "     | true
+  this        | "this "    | false
+  compound    | "a-"       | false
+}
+
+type Few = Size where 1 <= it <= 3
+
+test "a run offers all that she replaced, or all that follows two articles, and no other part" (
+  old_opening: Opening,
+  new_opening: Opening,
+  old_size: Few,
+  new_size: Few,
+) {
+  old_rest = ["high", "spring", "tide"][3 - old_size..].join(" ")
+  new_rest = ["full", "moon", "flood"][3 - new_size..].join(" ")
+  (was, now) = ("{old_opening.words}{old_rest}", "{new_opening.words}{new_rest}")
+  has_articles = old_opening.is_article and new_opening.is_article
+  phrase = Prose.parse(was)
+  for from in 0..phrase.tokens.size {
+    for to in from + 1..=phrase.tokens.size {
+      part = phrase.quote(Span { from, to })
+      for ending in ["", "s"] {
+        expect offer_for("{part}{ending}", was, now)
+          == if part == was {
+            "{was}{ending} > {now}{ending}"
+          } else if part == old_rest and has_articles {
+            "{old_rest}{ending} > {new_rest}{ending}"
+          } else {
+            "?"
+          }
+      }
+    }
+  }
+}
