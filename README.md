@@ -18,6 +18,10 @@ It opens on *The Last Ferry*, an invented story in Spanish and English.
 
 Ctrl+O takes your own book. Paste the proofs as they come from the PDF, and check the pages that they're cut into. Or put a marker such as `[11]` above each page, keep their lines, and leave out running heads. The keys for each step are along the foot of the window, F1 lists them, and Ctrl+K finds one by name. On a Mac, use ⌘ for Ctrl.
 
+## What a run offers
+
+A run offers only the whole of what you replaced, and its plural or singular. It learns in the same way from each change that you make along it. If the old and the new words both begin with "a", "an" or "the" and go on, it also offers what follows the article. So "the sea" to "an ocean" offers "ocean" for "sea", but "high tide" to "full flood" offers nothing for "tide".
+
 ## Merging
 
 A merged wording stands for just the corrections that it merged. If a later correction overlaps them, the next merge shows your wording and starts from it. Where the two disagree you're warned: the later one replaces a word that came from the merged corrections, but not one that you wrote while merging.
@@ -148,6 +152,7 @@ The text can't always settle a PDF's cuts:
 
 The others are these:
 - "May add a line" is an estimate, from Times's widths and the fuller lines of your proofs.
+- The only articles that a run knows are the English "a", "an" and "the".
 - For runs, and for the warnings about lines, whether a hyphen at the end of a line is yours or the typesetter's is guessed from the rest of the book. So read what's offered if a run began at a broken compound.
 - Digits after three or more letters of the original are taken for a footnote's number. The pieces of a word that a hyphen breaks count as words too. Both may give a run a stop too many.
 - The original is taken to have a paragraph on each line if it has no blank lines, or if most of its lines end a sentence. A run then misses a phrase, or a Japanese word, that's wrapped over two lines. So put blank lines between the paragraphs of a wrapped original.

@@ -1,5 +1,6 @@
 // Finds the other passages that use the author's word, and what the translation has in each.
 import unicode
+import ./articles
 import ./bars
 import ./book { Book }
 import ./finding
@@ -43,13 +44,12 @@ pub fn Swap.in_place_of(self, reads: Str) -> Text {
 
 pub fn has_capital(text: Str) -> Bool { text.first_chars(1).char_list().any(unicode.is_upper) }
 
-// "a tide" for "an undertow" also suggests "tide" for "undertow", and "tides" for "undertows".
+// "a tide" for "an undertow" also suggests "tide" for "undertow", and "tides" for "undertows". No
+// other part of a phrase is offered, since nothing can tell which of its words matters.
 fn Swap.variants(self) -> List<Swap> {
   var swaps: List<Swap> = [self]
-  (was, now) = (unicode.words(@was), unicode.words(@now))
-  if was.size > 1 and was.size == now.size {
-    by_word = List.filled_by(was.size, index => Swap { was: was[index], now: now[index] })
-    if by_word.max_by(swap => swap.was.size) is some(longest) { swaps.push(longest) }
+  if articles.has_one(@was) and articles.has_one(@now) {
+    swaps.push(Swap { was: articles.bare(@was), now: articles.bare(@now) })
   }
 
   swaps + swaps.filter(swap => not swap.now.is_empty()).map(swap => swap.in_other_number())
