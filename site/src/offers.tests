@@ -42,3 +42,17 @@ test "a run from “high tide” offers nothing for “high” or “tide” alo
 
   expect has_no_offer(tab)
 }
+
+test "a run offers a word before “’s”, but not the front of another contraction" {
+  tab = following(
+    "Era un refugio.\n\nNo tengo refugio.\n\nLa puerta del refugio.",
+    "[1]\nIt was a haven.\n\nI haven’t any shelter.\n\nThe haven’s door.",
+    "1 haven",
+    "refuge",
+    "refugio",
+  )
+
+  expect has_no_offer(tab)
+  keys(tab, "n")
+  expect offer(tab) == ["1", "3", "haven", "refuge"]
+}

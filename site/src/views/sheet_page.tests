@@ -1,5 +1,5 @@
 import test_tabs { BoundingBox, BrowserTab, css, open_tab, role }
-import ../keyboard { correct, follow_the_tide, keys, pick, rows, write }
+import ../keyboard { correct, follow_the_tide, keys, paste_in, pick, rows, write }
 
 with test_tabs
 
@@ -25,6 +25,44 @@ test "the sheet has each correction by its place in the untouched proofs, and th
     "p. 12, line 14: “the” (2nd of 2 on the line) should be deleted",
     "Query on p. 11, line 8: “tide”: The original has “resaca”. Should this echo “undertow”?",
   ]
+}
+
+const how_it_counts =
+  "A note such as “1st of 2” counts the places on that line where the whole words begin, "
+    + "whatever their capitals. A word counts before “’s”, in a hyphenated compound and as half of a "
+    + "broken word, but not in any other contraction that joins it to more letters, such as “can’t”."
+
+test "a note counts whole words, and a sheet that has one says how, printed or copied" {
+  set_time_limit(120s)
+  tab = open_tab("/")
+  paste_in(
+    tab,
+    "Uno.",
+    "[1]\nI can’t, but she can, and he can too.\n\nI can’t, but she can.\n\n"
+      + "The wind and the rain and the sea came in.",
+  )
+
+  for (search, skip, wording) in [("1 can", 4, "could"), ("1 can", 1, "could"), ("1 the", 1, "a")] {
+    keys(tab, "f4")
+    expect tab.screen().contains(how_it_counts) == (search == "1 the")
+    keys(tab, "escape")
+    write(tab, search)
+    keys(tab, "{"down ".repeat(skip)} enter")
+    pick(tab, wording)
+  }
+
+  keys(tab, "f4 c")
+  expect (tab.copied() else "").lines()[1..] == [
+    how_it_counts,
+    "p. 1, line 1: “can” (1st of 2 on the line) should read “could”",
+    "p. 1, line 2: “can” should read “could”",
+    "p. 1, line 3: “the” (2nd of 3 on the line) should read “a”",
+  ]
+
+  tab.set_printing(true)
+  expect tab.screen().contains(how_it_counts)
+  expect rows(tab, "#sheet-corrections").map(row => "{row.split_text(" | ").list()[2]}")
+    == ["can (1st of 2 on the line)", "can", "the (2nd of 3 on the line)"]
 }
 
 test "nothing is printed or copied until overlaps are merged, even from the browser's menu" {
