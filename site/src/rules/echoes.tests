@@ -162,3 +162,27 @@ test "a run offers all that she replaced, or all that follows two articles, and 
     }
   }
 }
+
+// `stem` is the word that it counts as.
+table Spelling | text: Str     | stem: Str {
+  can          | "can"         | "can"
+  owned        | "can’s"       | "can"
+  cannot       | "can’t"       | "can’t"
+  will_not     | "won’t"       | "won’t"
+  will         | "can’ll"      | "can’ll"
+  back         | "o’can"       | "o’can"
+  other_back   | "o’won’s"     | "o’won"
+  inside       | "pe\u{ad}can" | "pe\u{ad}can"
+  compound     | "can-do"      | "can"
+}
+
+test "a run takes whole words from her correction, and only offers whole words" (
+  reads: Spelling,
+  wording: Spelling,
+  passage: Spelling,
+) {
+  if reads.stem == wording.stem or reads.stem != reads.text { return }
+  swap = Swap.between(reads.text, wording.text)
+  offer = offer_for(passage.text, swap.was, swap.now)
+  expect offer == if passage.stem == reads.stem { "{reads.text} > {wording.text}" } else { "?" }
+}

@@ -1,3 +1,4 @@
+import ./helpers { span_of }
 import ./pasted_proofs
 
 type Break = new_line | new_page
@@ -88,4 +89,59 @@ test "the sheet cites each phrase where it was set, whatever is corrected before
   note = "\nA bar (|) marks the end of a line in the proofs, and isn’t to be set."
   expect printout.plain_text("Sea")
     == "Corrections to the proofs: Sea{if has_break { note } else { "" }}{(changes + queries).join("")}"
+}
+
+// A typesetter who does as the sheet says takes it for the word `counts_as`. If it `is_below`,
+// that's on the second of its two lines.
+table Setting | text: Str       | counts_as: Str | is_below: Bool {
+  plain       | "fit"           | "fit"          | false
+  capital     | "Fit"           | "fit"          | false
+  capitals    | "FIT"           | "fit"          | false
+  ligature    | "ﬁt"            | "fit"          | false
+  soft_hyphen | "f\u{ad}it"     | "fit"          | false
+  quoted      | "‘fit’"         | "fit"          | false
+  owned       | "fit’s"         | "fit"          | false
+  straight    | "FIT'S"         | "fit"          | false
+  compound    | "well-fit"      | "fit"          | false
+  broken      | "f-\nit"        | "fit"          | false
+  first_half  | "fit-\nful"     | "fit"          | false
+  second_half | "well-\nfit"    | "fit"          | true
+  soft_half   | "un\u{ad}\nfit" | "fit"          | true
+  front       | "fit’ll"        | "fit’ll"       | false
+  back        | "o’fit"         | "o’fit"        | false
+  longer      | "fit’st"        | "fit’st"       | false
+  inside      | "un\u{ad}fit"   | "un\u{ad}fit"  | false
+  plural      | "fits"          | "fits"         | false
+}
+
+// She corrects each "fit" that can be told apart. Saved work may have one inside a longer word.
+test "counting as the sheet says leads to the word that she corrected" (settings: List<Setting>) {
+  var pasted = "[1]\nfit", lines = List<Int>(), line = 1
+  for index, setting in settings {
+    pasted.add(" n{index} {setting.text}")
+    lines.push(if setting.is_below { line + 1 } else { line })
+    if setting.text.has('\n') { line += 1 }
+  }
+
+  proofs = pasted_proofs.parse("{pasted} n{settings.size}")
+  text = proofs.prose
+  for index, setting in settings {
+    place = Span { from: span_of(text, "n{index}").to, to: span_of(text, "n{index + 1}").from }
+    span = text.readings("fit", place).first() else continue
+    word = setting.counts_as
+    alike = List
+      .filled_by(settings.size, at => at)
+      .filter(at => lines[at] == lines[index] and settings[at].counts_as == word)
+    first = if lines[index] == 1 and word == "fit" { 1 } else { 0 }
+    var notes = List<Text>()
+    if word != "fit" { notes.push("in “{word}”") }
+    if first + alike.size > 1 {
+      notes.push(
+        "{ordinal(first + alike.count(at => at <= index))} of {first + alike.size} on the line"
+      )
+    }
+
+    expect Row.of(proofs, 1, span, "").which
+      == if notes.is_empty() { "" } else { "({notes.join(", ")})" }
+  }
 }
