@@ -22,6 +22,8 @@ Ctrl+O takes your own book. Paste the proofs as they come from the PDF, and chec
 
 A run offers only the whole of what you replaced, and its plural or singular. It learns in the same way from each change that you make along it. If the old and the new words both begin with "a", "an" or "the" and go on, it also offers what follows the article. So "the sea" to "an ocean" offers "ocean" for "sea", but "high tide" to "full flood" offers nothing for "tide".
 
+It goes by whole words. A word counts whatever its capitals, before "’s" and in a hyphenated compound, but not in any other contraction. So a run for "haven" passes over "haven’t".
+
 ## Merging
 
 A merged wording stands for just the corrections that it merged. If a later correction overlaps them, the next merge shows your wording and starts from it. Where the two disagree you're warned: the later one replaces a word that came from the merged corrections, but not one that you wrote while merging.
@@ -81,7 +83,10 @@ The proofs are about the code in site/src/rules, and about the calls that return
 **References point to the untouched proofs.** A correction only names some words of the proofs, and never edits them.
 - *Proved:* each row of the sheet quotes its words of the proofs, and gives the page and line on which they begin and those on which they end, even if the last word is broken over two lines. No other correction affects that. Pages go up, and each one's lines count from 1.
 - *Checked whenever proofs are read:* the lines take up all of the text, in order.
-- *Only tested:* cutting what you pasted into pages, lines and words, and the note "2nd of 2 on the line".
+- *Only tested:* cutting what you pasted into pages, lines and words.
+
+**Counting as the sheet says leads the typesetter to your words.** A note such as "2nd of 3 on the line" counts whole words, as a run does, and a sheet that has one says how, printed or copied. Half of a word that's broken at a line's end counts too, since he can't tell it from half of a compound. If saved work corrects just the "haven" of "haven’t", the note names that contraction.
+- *Only tested:* all of it. Drawn lines with contractions, compounds, ligatures and broken words are counted as he would.
 
 **A line's break is quoted as it's set.** Where a line inside a phrase ends in a hyphen or a dash with no space before it, the mark is kept, and a bar follows it: "white-|haired", "morn-|ing", "said—|and". Any other line's end is a space. Words that are put into a wording for you come the same way, and what you enter prints as it stands. A sheet that has such a bar says what it means. The search needs no bar, and a hyphen that ends a line may be typed or not. A run never carries a break to another passage.
 - *Proved:* for each break that was noted when the proofs were read, Reads keeps the hyphen or dash. Away from those breaks, it has the phrase's words and spaces as they were set.
@@ -153,6 +158,7 @@ The text can't always settle a PDF's cuts:
 The others are these:
 - "May add a line" is an estimate, from Times's widths and the fuller lines of your proofs.
 - The only articles that a run knows are the English "a", "an" and "the".
+- A contraction is known by an apostrophe between two letters. The "cause" of "’cause" counts as a word, since that mark may be a quotation's.
 - For runs, and for the warnings about lines, whether a hyphen at the end of a line is yours or the typesetter's is guessed from the rest of the book. So read what's offered if a run began at a broken compound.
 - Digits after three or more letters of the original are taken for a footnote's number. The pieces of a word that a hyphen breaks count as words too. Both may give a run a stop too many.
 - The original is taken to have a paragraph on each line if it has no blank lines, or if most of its lines end a sentence. A run then misses a phrase, or a Japanese word, that's wrapped over two lines. So put blank lines between the paragraphs of a wrapped original.

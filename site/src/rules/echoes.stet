@@ -8,7 +8,7 @@ import ./ledger { Echo, Ledger, Mark, Run }
 import ./prose { Prose }
 import ./sheet { Instruction }
 import ./span { Span }
-import ./tokens { form_of, text_of, tokenize }
+import ./tokens { form_of }
 
 pub data Swap { was: Text, now: Text }
 
@@ -19,18 +19,27 @@ pub fn Swap.at(text: Prose, span: Span, wording: Str) -> Swap {
 
 // Just the words that a correction swaps. If it only adds or cuts, that's the whole phrase.
 fn Swap.between(reads: Str, should_read: Str) -> Swap {
-  (before, after) = (tokenize(reads), tokenize(should_read))
-  var was = before[..], now = after[..]
-  while min(was.size, now.size) > 0 and was[0].text == now[0].text {
-    (was, now) = (was[1..], now[1..])
+  (before, after) = (Prose.parse(reads), Prose.parse(should_read))
+  (was, now) = (before.tokens.map(token => token.text), after.tokens.map(token => token.text))
+  shorter = min(was.size, now.size)
+
+  // How many tokens the two share at each end.
+  var head: Size = 0, tail: Size = 0
+  while head < shorter and was[head] == now[head] { head += 1 }
+  while head + tail < shorter and was[was.size - 1 - tail] == now[now.size - 1 - tail] { tail += 1 }
+  if head + tail == shorter { (head, tail) = (0, 0) }
+
+  // "can’t" for "won’t" isn't "can" for "won".
+  while not (finding.begins_word(before, head) and finding.begins_word(after, head)) { head -= 1 }
+  while not (finding.ends_word(before, was.size - tail)
+      and finding.ends_word(after, now.size - tail)) {
+    tail -= 1
   }
 
-  while min(was.size, now.size) > 0 and was[was.size - 1].text == now[now.size - 1].text {
-    (was, now) = (was[..was.size - 1], now[..now.size - 1])
+  Swap {
+    was: before.running_text(Span { from: head, to: was.size - tail }),
+    now: after.running_text(Span { from: head, to: now.size - tail }),
   }
-
-  if was.is_empty() or now.is_empty() { (was, now) = (before[..], after[..]) }
-  Swap { was: text_of(was), now: text_of(now) }
 }
 
 // The new words, with a capital if `reads` has one. A capital that both the old and the new words
@@ -200,7 +209,7 @@ fn Swap.brought_up_to(self, run: Run) -> Swap {
 fn offers_in(text: Prose, within: Span, swaps: [Swap]) -> List<Instruction> {
   var offers = List<Instruction>()
   for swap in swaps {
-    for span in text.appearances(swap.was, within) {
+    for span in finding.whole_appearances(text, swap.was, within) {
       if offers.any(offer => offer.span.overlaps(span)) { continue }
       offers.push(Instruction { span, wording: swap.in_place_of(text.quote(span)) })
     }

@@ -116,6 +116,23 @@ pub fn whole_words(text: Prose, span: Span) -> Span {
   Span { from, to }
 }
 
+pub fn begins_word(text: Prose, position: Size) -> Bool { not is_inside_word(text, position) }
+
+// The "tide" of "tide’s" counts as a word, but not the "can" of "can’t".
+pub fn ends_word(text: Prose, position: Size) -> Bool {
+  rest = Span { from: position, to: whole_words(text, Span { from: position, to: position }).to }
+  tokens.form_of(text.running_text(rest)) is "" | "'s"
+}
+
+pub fn is_whole(text: Prose, span: Span) -> Bool {
+  begins_word(text, span.from) and ends_word(text, span.to)
+}
+
+// Where a phrase stands as whole words, whatever its case.
+pub fn whole_appearances(text: Prose, phrase: Str, within: Span) -> List<Span> {
+  text.appearances(phrase, within).filter(span => is_whole(text, span))
+}
+
 // The next word after a phrase, or the last before it, passing over punctuation.
 pub fn word_beside(text: Prose, span: Span, is_forward: Bool) -> Span? {
   position = if is_forward {

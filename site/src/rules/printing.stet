@@ -1,8 +1,10 @@
 // The lines of the typesetter's sheet, as words.
 import fields
 import ./bars { shows_break }
+import ./finding
 import ./ledger { Ledger }
 import ./proofs { Line, Proofs }
+import ./prose { Prose }
 import ./sheet
 import ./span { Span }
 
@@ -49,12 +51,64 @@ pub fn Row.of(proofs: Proofs, id: Int, span: Span, text: Str) -> Row {
   }
 }
 
+pub const note_on_counting =
+  "A note such as “1st of 2” counts the places on that line where the whole words begin, "
+    + "whatever their capitals. A word counts before “’s”, in a hyphenated compound and as half of a "
+    + "broken word, but not in any other contraction that joins it to more letters, such as “can’t”."
+
 fn which_on_line(proofs: Proofs, span: Span) -> Text {
-  line = proofs.lines[proofs.line_at(span.from)].span
-  reach = Span { from: line.from, to: min(proofs.prose.tokens.size, line.to + span.size() - 1) }
-  alike = proofs.prose.appearances(proofs.prose.running_text(span), reach)
-  if alike.size < 2 { return "" }
-  "({ordinal(alike.count(other => other.from <= span.from))} of {alike.size} on the line)"
+  text = proofs.prose
+  var words = span, notes = List<Text>()
+
+  // Saved work may correct just a piece of a contraction, which he wouldn't count.
+  if not is_counted(proofs, span) {
+    words = finding.whole_words(text, span)
+    notes.push("in “{text.quote(words)}”")
+  }
+
+  places = places_on_line(proofs, words)
+  if places.size > 1 {
+    notes.push("{ordinal(places.count(from => from <= words.from))} of {places.size} on the line")
+  }
+
+  if notes.is_empty() { "" } else { "({notes.join(", ")})" }
+}
+
+// Whatever a line begins with is a word, even after a soft hyphen.
+fn is_counted(proofs: Proofs, span: Span) -> Bool {
+  (proofs.breaks_at(span.from) or finding.begins_word(proofs.prose, span.from))
+    and finding.ends_word(proofs.prose, span.to)
+}
+
+// The tokens at which he would count a phrase, on the line where it begins.
+fn places_on_line(proofs: Proofs, span: Span) -> Set<Size> {
+  (text, index) = (proofs.prose, proofs.line_at(span.from))
+  line = proofs.lines[index]
+  reach = Span { from: line.span.from, to: min(text.tokens.size, line.span.to + span.size() - 1) }
+  phrase = text.running_text(span).replace("\u{ad}", "")
+  var alike = seen(text, phrase, reach).filter(other => other.from < line.span.to)
+  alike.push(span)
+
+  // He doesn't know whether a hyphen that ends a line was taken for part of a compound.
+  if not proofs.broken_off(index).is_empty() {
+    mended = seen(text, phrase + proofs.broken_off(index), reach)
+    alike.append(mended.filter(other => other.to == line.span.to))
+  }
+
+  if not line.carried.is_empty() {
+    from = line.first_shown()
+    head = text.breaks.get(from)?.head else panic("the line above broke a word")
+    mended = seen(text, head + phrase, Span { from, to: reach.to })
+    alike.append(mended.filter(other => other.from == from))
+  }
+
+  Set.of(alike.filter(other => is_counted(proofs, other)).map(other => other.from))
+}
+
+// He sees through a ligature or a soft hyphen. But he doesn't take "Room101" for "Room102".
+fn seen(text: Prose, phrase: Str, within: Span) -> List<Span> {
+  has_digits = phrase.char_list().any(c => c.is_digit())
+  if has_digits { text.appearances(phrase, within) } else { text.readings(phrase, within) }
 }
 
 fn ordinal(number: Int) -> Text {
@@ -104,6 +158,10 @@ pub fn Printout.note_on_bars(self) -> Text? {
   "A bar (|) marks the end of a line in the proofs, and isn’t to be set."
 }
 
+pub fn Printout.has_notes(self) -> Bool {
+  (@corrections + @queries).any(row => not row.which.is_empty())
+}
+
 // Proofs that have markers are counted just as she pasted them, so this is only said of a PDF's.
 pub const note_on_heads = "Running heads and folios aren’t counted as lines."
 
@@ -112,6 +170,7 @@ pub fn Printout.plain_text(self, title: Str, is_cut: Bool = false) -> Text {
   var lines: List<Text> = ["Corrections to the proofs: {title}".trim_suffix(": ")]
   if is_cut { lines.push(note_on_heads) }
   if @note_on_bars() is some(note) { lines.push(note) }
+  if @has_notes() { lines.push(note_on_counting) }
   for row in @corrections {
     lines.push(
       if row.text.is_empty() {

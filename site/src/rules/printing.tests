@@ -87,36 +87,42 @@ test "the sheet cites each phrase where it was set, whatever is corrected before
   queries = spans.map(span => "\nQuery on {citation_of(words, span)}: why {span.from}?")
   has_break = changes.any(line => line.contains("har-|bor"))
   note = "\nA bar (|) marks the end of a line in the proofs, and isn’t to be set."
+  counting = if changes.any(line => line.contains("on the line")) {
+    "\n{note_on_counting}"
+  } else {
+    ""
+  }
+
   expect printout.plain_text("Sea")
-    == "Corrections to the proofs: Sea{if has_break { note } else { "" }}{(changes + queries).join("")}"
+    == "Corrections to the proofs: Sea{if has_break { note } else { "" }}{counting}{(changes + queries).join("")}"
 }
 
 // A typesetter who does as the sheet says takes it for the word `counts_as`. If it `is_below`,
 // that's on the second of its two lines.
-table Setting | text: Str       | counts_as: Str | is_below: Bool {
-  plain       | "fit"           | "fit"          | false
-  capital     | "Fit"           | "fit"          | false
-  capitals    | "FIT"           | "fit"          | false
-  ligature    | "ﬁt"            | "fit"          | false
-  soft_hyphen | "f\u{ad}it"     | "fit"          | false
-  quoted      | "‘fit’"         | "fit"          | false
-  owned       | "fit’s"         | "fit"          | false
-  straight    | "FIT'S"         | "fit"          | false
-  compound    | "well-fit"      | "fit"          | false
-  broken      | "f-\nit"        | "fit"          | false
-  first_half  | "fit-\nful"     | "fit"          | false
-  second_half | "well-\nfit"    | "fit"          | true
-  soft_half   | "un\u{ad}\nfit" | "fit"          | true
-  front       | "fit’ll"        | "fit’ll"       | false
-  back        | "o’fit"         | "o’fit"        | false
-  longer      | "fit’st"        | "fit’st"       | false
-  inside      | "un\u{ad}fit"   | "un\u{ad}fit"  | false
-  plural      | "fits"          | "fits"         | false
+table Setting | text: Str        | counts_as: Str | is_below: Bool {
+  plain       | "fit"            | "fit"          | false
+  capital     | "Fit"            | "fit"          | false
+  capitals    | "FIT"            | "fit"          | false
+  ligature    | "ﬁt"             | "fit"          | false
+  soft_hyphen | "f\u{ad}it"      | "fit"          | false
+  quoted      | "‘fit’"          | "fit"          | false
+  owned       | "fit’s"          | "fit"          | false
+  straight    | "FIT'S"          | "fit"          | false
+  compound    | "well-fit"       | "fit"          | false
+  broken      | "f-\nit"         | "fit"          | false
+  first_half  | "fit-\nful"      | "fit"          | false
+  second_half | "well-\nfit"     | "fit"          | true
+  soft_half   | "mis\u{ad}\nfit" | "fit"          | true
+  front       | "fit’ll"         | "fit’ll"       | false
+  back        | "o’fit"          | "o’fit"        | false
+  longer      | "fit’st"         | "fit’st"       | false
+  inside      | "un\u{ad}fit"    | "un\u{ad}fit"  | false
+  plural      | "fits"           | "fits"         | false
 }
 
 // She corrects each "fit" that can be told apart. Saved work may have one inside a longer word.
 test "counting as the sheet says leads to the word that she corrected" (settings: List<Setting>) {
-  var pasted = "[1]\nfit", lines = List<Int>(), line = 1
+  var pasted = "[1]\nfit mis", lines = List<Int>(), line = 1
   for index, setting in settings {
     pasted.add(" n{index} {setting.text}")
     lines.push(if setting.is_below { line + 1 } else { line })
@@ -144,4 +150,12 @@ test "counting as the sheet says leads to the word that she corrected" (settings
     expect Row.of(proofs, 1, span, "").which
       == if notes.is_empty() { "" } else { "({notes.join(", ")})" }
   }
+}
+
+test "a phrase is counted where it begins, and its digits count though a footnote's don't" {
+  proofs = pasted_proofs.parse("[1]\nRoom101, Room102, the tide12, the tide and the\ntide can’t.")
+  notes = [("Room102", 0), ("the tide", 0), ("the tide", 1), ("can’t", 0)].map(
+    ((phrase, skip)) => Row.of(proofs, 1, span_of(proofs.prose, phrase, skip: skip), "").which
+  )
+  expect notes == ["", "(2nd of 3 on the line)", "(3rd of 3 on the line)", ""]
 }

@@ -13,8 +13,8 @@ pub fn replaced(text: Prose, span: Span, wording: Str, before: Swap, after: Swap
   words.add(bars.tokens_of(text, span, wording))
 
   var out = "", done: Size = 0
-  for found in words.appearances(before.now, words.whole()) {
-    if found.from < done or not is_whole(words, found) { continue }
+  for found in finding.whole_appearances(words, before.now, words.whole()) {
+    if found.from < done { continue }
     out.add(spaced(words, Span { from: done, to: found.from }))
     out.add(words.gap_before(found.from))
     reads = stands_for(words, found, text, span)
@@ -24,13 +24,6 @@ pub fn replaced(text: Prose, span: Span, wording: Str, before: Swap, after: Swap
 
   if done == 0 { return none }
   tokens.tidy(out + spaced(words, Span { from: done, to: words.tokens.size }))
-}
-
-// The "tide" of "tide’s" counts, as it does for an offer, but not the "won" of "won’t".
-fn is_whole(words: Prose, found: Span) -> Bool {
-  whole = finding.whole_words(words, found)
-  ending = tokens.form_of(words.quote(Span { from: found.to, to: whole.to }))
-  whole.from == found.from and ending is "" | "'s"
 }
 
 // Some words, with the gap before them.

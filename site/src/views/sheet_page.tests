@@ -20,7 +20,7 @@ test "the sheet has each correction by its place in the untouched proofs, and th
   expect tab.texts(css(".preamble strong")) == ["3 corrections, 1 query."]
 
   keys(tab, "c")
-  expect (tab.copied() else "").lines()[2..] == [
+  expect (tab.copied() else "").lines()[3..] == [
     "p. 11, line 5: “tide” should read “undertow”",
     "p. 12, line 14: “the” (2nd of 2 on the line) should be deleted",
     "Query on p. 11, line 8: “tide”: The original has “resaca”. Should this echo “undertow”?",
