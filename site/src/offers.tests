@@ -1,6 +1,6 @@
 // One key enters what a run offers, so it has to be the right words, with the right capitals.
 import test_tabs { BrowserTab, css, open_tab }
-import ./keyboard { correct, keys, offer, paste_in, pick, wordings }
+import ./keyboard { correct, keys, offer, paste_in, pick, press_button, wordings }
 
 with test_tabs
 
@@ -55,4 +55,34 @@ test "a run offers a word before “’s”, but not the front of another contra
   expect has_no_offer(tab)
   keys(tab, "n")
   expect offer(tab) == ["1", "3", "haven", "refuge"]
+}
+
+const small_original = "La resaca subió.\n\nResaca y viento.\n\nLa resaca bajó."
+
+fn reword_run(tab: BrowserTab, wording: Str) {
+  keys(tab, "escape")
+  correct(tab, "1 tide", wording)
+  keys(tab, "ctrl+e")
+  pick(tab, "resaca")
+  press_button(tab, "Reword it")
+}
+
+test "a run that begins at a word in capitals doesn't pass them on, even when it's reworded" {
+  set_time_limit(120s)
+  proofs = "[1]\nTHE TIDE rose.\n\nTide and wind.\n\nThe tide fell."
+  tab = following(small_original, proofs, "1 tide", "UNDERTOW", "resaca")
+  keys(tab, "c c")
+  expect wordings(tab) == ["1 UNDERTOW", "2 Undertow", "3 undertow"]
+  reword_run(tab, "BACKWASH")
+  expect wordings(tab) == ["1 BACKWASH", "2 Backwash", "3 backwash"]
+}
+
+test "a passage in capitals gets its wording in capitals, even when the run is reworded" {
+  set_time_limit(120s)
+  proofs = "[1]\nThe tide rose.\n\nTide and wind.\n\nTHE TIDE FELL."
+  tab = following(small_original, proofs, "1 tide", "undertow", "resaca")
+  keys(tab, "c c")
+  expect wordings(tab) == ["1 undertow", "2 Undertow", "3 UNDERTOW"]
+  reword_run(tab, "rip current")
+  expect wordings(tab) == ["1 rip current", "2 Rip current", "3 RIP CURRENT"]
 }
