@@ -186,3 +186,45 @@ test "a run takes whole words from her correction, and only offers whole words" 
   offer = offer_for(passage.text, swap.was, swap.now)
   expect offer == if passage.stem == reads.stem { "{reads.text} > {wording.text}" } else { "?" }
 }
+
+// She makes this correction. Elsewhere it should read as in the last two columns, where the proofs
+// have lower case or begin with a capital.
+table Correction | was: Str | now: Str      | lower: Str    | opening: Str {
+  plain          | "tide"   | "rip current" | "rip current" | "Rip current"
+  sentence       | "Tide"   | "Éddy"        | "éddy"        | "Éddy"
+  capitals       | "TIDE"   | "RIP CURRENT" | "rip current" | "Rip current"
+  from_capitals  | "TIDE"   | "Undertow"    | "undertow"    | "Undertow"
+  name           | "tide"   | "Charybdis"   | "Charybdis"   | "Charybdis"
+  opening_name   | "Tide"   | "Charybdis"   | "charybdis"   | "Charybdis"
+  initials       | "tide"   | "UFO"         | "UFO"         | "UFO"
+  opening_ufo    | "Tide"   | "UFO wake"    | "UFO wake"    | "UFO wake"
+  inner_capital  | "Tide"   | "McTow"       | "McTow"       | "McTow"
+  article        | "A TIDE" | "AN UNDERTOW" | "undertow"    | "Undertow"
+  opening_a      | "A tide" | "An undertow" | "undertow"    | "Undertow"
+  named_after_a  | "A tide" | "The Styx"    | "Styx"        | "Styx"
+}
+
+test "an offer has the capitals that its passage calls for" (made: Correction) {
+  for ending in ["", "s"] {
+    for (reads, wording) in [
+      ("tide{ending}", "{made.lower}{ending}"),
+      ("Tide{ending}", "{made.opening}{ending}"),
+      (unicode.upper("tide{ending}"), unicode.upper("{made.lower}{ending}")),
+    ] {
+      expect offer_for(reads, made.was, made.now) == "{reads} > {wording}"
+    }
+  }
+}
+
+test "what a run learns at one passage has the right capitals at the next" (made: Correction) {
+  if made.was.has(' ') { return }
+  (first, second) = (each("swell", "Swell", "SWELL"), each(0..3))
+  reads = ["swell", "Swell", "SWELL"][second]
+  book = book_of("La ola.\nOtra ola.\nMi ola.", "[1]\nThe tide.\n\nOne {first}.\n\nMy {reads}.")
+  run = run_of(book, ["ola"], made.was, made.now)
+  pointed = Swap { was: made.was, now: made.now }.in_place_of(first)
+  var ledger = Ledger()
+  ledger.decide(Echo { run: 1, passage: 4 }, span_of(book.proofs.prose, "swell"), :change, pointed)
+  wording = ["{made.lower}", "{made.opening}", unicode.upper(made.lower)][second]
+  expect offered(book, run, ledger: ledger)[1] == "My {reads} > {wording}"
+}

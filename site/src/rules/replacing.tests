@@ -50,9 +50,10 @@ test "capitals that she gave or took away herself are carried over" {
 }
 
 test "a change that she took as offered becomes what the new wording would have offered" {
-  was = each("tide", "Tide")
-  (former, now) = (each("undertow", "Undertow", "USS Tow"), each("backwash", "Rip Current", "éddy"))
-  for reads in ["tide", "Tide", "swell", "Great swell", "TIDE"] {
+  was = each("tide", "Tide", "TIDE")
+  former = each("undertow", "Undertow", "USS Tow", "UNDERTOW", "I")
+  now = each("backwash", "Rip Current", "éddy", "RIP CURRENT")
+  for reads in ["tide", "Tide", "swell", "Great swell", "TIDE", "A SWELL", "UFO wake"] {
     offered = Swap { was, now: former }.in_place_of(reads)
     expect reworded(reads, offered, was: was, former: former, now: now)
       == Swap { was, now }.in_place_of(reads)
