@@ -24,6 +24,8 @@ A run offers only the whole of what you replaced, and its plural or singular. It
 
 It goes by whole words. A word counts whatever its capitals, before "’s" and in a hyphenated compound, but not in any other contraction. So a run for "haven" passes over "haven’t".
 
+Words are in capitals if they have two or more letters, all of them capital, and an offer for such words is in capitals too. Where you replaced such words with a wording in capitals, other passages take it as if both had been in lower case. A capital that you add to a lower-case word is carried everywhere.
+
 ## Merging
 
 A merged wording stands for just the corrections that it merged. If a later correction overlaps them, the next merge shows your wording and starts from it. Where the two disagree you're warned: the later one replaces a word that came from the merged corrections, but not one that you wrote while merging.
@@ -159,6 +161,7 @@ The others are these:
 - "May add a line" is an estimate, from Times's widths and the fuller lines of your proofs.
 - The only articles that a run knows are the English "a", "an" and "the".
 - A contraction is known by an apostrophe between two letters. The "cause" of "’cause" counts as a word, since that mark may be a quotation's.
+- A name that replaces a sentence's first word loses its capital elsewhere: "Tide" to "Charybdis" offers "charybdis" for "tide". One with a second capital, such as "UFO", keeps both. Begin such a run at a lower-case word, or use E.
 - For runs, and for the warnings about lines, whether a hyphen at the end of a line is yours or the typesetter's is guessed from the rest of the book. So read what's offered if a run began at a broken compound.
 - Digits after three or more letters of the original are taken for a footnote's number. The pieces of a word that a hyphen breaks count as words too. Both may give a run a stop too many.
 - The original is taken to have a paragraph on each line if it has no blank lines, or if most of its lines end a sentence. A run then misses a phrase, or a Japanese word, that's wrapped over two lines. So put blank lines between the paragraphs of a wrapped original.

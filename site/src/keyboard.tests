@@ -82,7 +82,7 @@ pub fn entered(tab: BrowserTab) -> List<Text> { rows(tab, "#entries") }
 pub fn wordings(tab: BrowserTab) -> List<Text> {
   entered(tab).map(row => {
     cells = row.split_text(" | ").list()
-    "{cells[1]} {cells[3].trim_suffix(" may add a line")}"
+    "{cells[1]} {cells[3].cut_text(" may add ").0}"
   })
 }
 

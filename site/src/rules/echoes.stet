@@ -42,13 +42,40 @@ fn Swap.between(reads: Str, should_read: Str) -> Swap {
   }
 }
 
-// The new words, with a capital if `reads` has one. A capital that both the old and the new words
-// had is taken to be the sentence's, and isn't passed on.
+// The new words, in capitals if `reads` is, or with a capital if it has one. A capital that both
+// the old and the new words had is taken to be the sentence's, and isn't passed on.
 pub fn Swap.in_place_of(self, reads: Str) -> Text {
-  initial = @now.first_chars(1)
-  rest = @now[initial.size..]
-  if has_capital(reads) == has_capital(@was) { return @now }
-  if has_capital(reads) { unicode.upper(initial) + rest } else { unicode.lower(initial) + rest }
+  if is_in_capitals(reads) { return unicode.upper(@now) }
+  Swap { was, now } = @out_of_capitals()
+  if has_capital(reads) == has_capital(was) { return now }
+  initial = now.first_chars(1)
+  rest = now[initial.size..]
+  if has_capital(reads) { return unicode.upper(initial) + rest }
+
+  // The first capital of "UFO" or "McTow" isn't the sentence's.
+  if rest.cut(' ').0.char_list().any(unicode.is_upper) {
+    now
+  } else {
+    unicode.lower(initial) + rest
+  }
+}
+
+// If both are in capitals, that's just how their passage was set.
+fn Swap.out_of_capitals(self) -> Swap {
+  if not (is_in_capitals(@was) and is_in_capitals(@now)) { return self }
+  Swap { was: unicode.lower(@was), now: unicode.lower(@now) }
+}
+
+// The same wording for other words. A name keeps its capital, though they may have had one too.
+fn Swap.for_words(self, was: Str) -> Swap {
+  plain = unicode.lower(was)
+  reads = if @in_place_of(plain) == unicode.lower(@now) { was } else { plain[..] }
+  Swap { was: reads, now: @in_place_of(reads) }
+}
+
+pub fn is_in_capitals(words: Str) -> Bool {
+  letters = words.char_list().filter(unicode.is_letter)
+  letters.size >= 2 and letters.all(unicode.is_upper)
 }
 
 pub fn has_capital(text: Str) -> Bool { text.first_chars(1).char_list().any(unicode.is_upper) }
@@ -56,9 +83,9 @@ pub fn has_capital(text: Str) -> Bool { text.first_chars(1).char_list().any(unic
 // "a tide" for "an undertow" also suggests "tide" for "undertow", and "tides" for "undertows". No
 // other part of a phrase is offered, since nothing can tell which of its words matters.
 fn Swap.variants(self) -> List<Swap> {
-  var swaps: List<Swap> = [self]
+  var swaps: List<Swap> = [@out_of_capitals()]
   if articles.has_one(@was) and articles.has_one(@now) {
-    swaps.push(Swap { was: articles.bare(@was), now: articles.bare(@now) })
+    swaps.push(Swap { was: articles.bare(@was), now: articles.bare(@now) }.out_of_capitals())
   }
 
   swaps + swaps.filter(swap => not swap.now.is_empty()).map(swap => swap.in_other_number())
@@ -200,10 +227,11 @@ fn known_swaps(text: Prose, run: Run, stops: [Stop]) -> List<Swap> {
 // A plural, or an echo of her own, stays when its run is reworded. But it mustn't bring back the
 // old wording at the passages that are left.
 fn Swap.brought_up_to(self, run: Run) -> Swap {
+  latest = Swap { was: run.was, now: run.now }
+  if @now == latest.in_place_of(@was) { return latest.for_words(@was) }
   if form_of(@now) == form_of(run.now) { return self }
   stale = @variants().first_where(swap => run.given_up.any(it => form_of(it) == form_of(swap.now)))
-  was = stale?.was else return self
-  Swap { was, now: Swap { was: run.was, now: run.now }.in_place_of(was) }
+  latest.for_words(stale?.was else return self)
 }
 
 fn offers_in(text: Prose, within: Span, swaps: [Swap]) -> List<Instruction> {

@@ -1,7 +1,7 @@
 // Puts a run's new wording in its old one's place, within the text of one change.
 import unicode
 import ./bars
-import ./echoes { Swap, has_capital }
+import ./echoes { Swap, has_capital, is_in_capitals }
 import ./finding
 import ./prose { Prose, ends_sentence }
 import ./span { Span }
@@ -31,24 +31,27 @@ fn spaced(words: Prose, span: Span) -> Text {
   if span.is_empty() { "" } else { words.gap_before(span.from) + words.quote(span) }
 }
 
-// Text that has a capital if this place in the wording calls for one. The wording's first word goes
-// by the phrase's, and any other only has one for beginning a sentence.
+// Text that has the capitals that this place in the wording calls for. The wording's first word
+// goes by the phrase's, and any other only has one for beginning a sentence.
 fn stands_for(words: Prose, found: Span, text: Prose, span: Span) -> Text {
+  (phrase, wording) = (text.quote(span), words.quote(words.whole()))
+  if is_in_capitals(phrase) and wording == unicode.upper(wording) { return phrase }
+
   earlier = words.tokens[..found.from]
-  if not earlier.any(token => token.is_word) {
-    return text.tokens[span.from..span.to].first_where(token => token.is_word)?.text else ""
+  word = if not earlier.any(token => token.is_word) {
+    text.tokens[span.from..span.to].first_where(token => token.is_word)?.text else ""
+  } else if ends_sentence(earlier) {
+    words.quote(found)
+  } else {
+    ""
   }
 
-  if ends_sentence(earlier) { words.quote(found) } else { "" }
+  word.first_chars(1)
 }
 
 // What the run would have offered, unless she gave the old words capitals of her own.
 fn in_place_of(found: Str, reads: Str, before: Swap, after: Swap) -> Text {
   offered = before.in_place_of(reads)
-  if is_all_capitals(found) and not is_all_capitals(offered) { return unicode.upper(after.now) }
+  if is_in_capitals(found) and not is_in_capitals(offered) { return unicode.upper(after.now) }
   after.in_place_of(if has_capital(found) == has_capital(offered) { reads } else { found })
-}
-
-fn is_all_capitals(text: Str) -> Bool {
-  text.char_list().count(unicode.is_upper) > 1 and not text.char_list().any(unicode.is_lower)
 }

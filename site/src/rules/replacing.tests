@@ -47,6 +47,9 @@ test "capitals that she gave or took away herself are carried over" {
   expect reworded("tide", "the Undertow") == "the Backwash"
   expect reworded("Tide", "undertow") == "backwash"
   expect reworded("TIDE", "UNDERTOW") == "BACKWASH"
+  expect reworded("tide", "the UNDERTOW") == "the BACKWASH"
+  expect reworded("TIDE", "Undertow") == "Backwash"
+  expect reworded("TIDE", "COLD UFO", former: "UFO") == "COLD BACKWASH"
 }
 
 test "a change that she took as offered becomes what the new wording would have offered" {
