@@ -209,3 +209,59 @@ test "her yes doesn't count for work that another tab has changed while she was 
   expect wordings(tab) == ["1 backwash", "2 Undertow", "3 undertow"]
   expect tab.screen().contains("changed in another tab")
 }
+
+// Rewords the correction to line 1's `phrase`, and follows it.
+fn follow_again(tab: BrowserTab, phrase: Str, wording: Str) {
+  keys(tab, "escape")
+  correct(tab, "1 {phrase}", wording)
+  keys(tab, "ctrl+e")
+  pick(tab, "resaca")
+}
+
+test "a run is reworded with its article and without it, whether or not the article changes" {
+  set_time_limit(120s)
+  tab = open_tab("/")
+  paste_in(
+    tab,
+    "Una resaca subió.\n\nLa resaca bajó.\n\nTemía una resaca.",
+    "[1]\nA tide rose.\n\nThe tide fell.\n\nShe feared a tide.",
+  )
+
+  follow_again(tab, "a tide", "An undertow")
+  keys(tab, "c c")
+  follow_again(tab, "a tide", "A backwash")
+  expect question(tab) == "“An undertow” will become “A backwash” in 2 changes and 0 queries."
+  accept(tab)
+  expect entered(tab)[1..].map(row => "{row.cut_text(" may add ").0}")
+    == ["1 | 2 | tide | backwash", "1 | 3 | a tide | a backwash"]
+
+  // The same wording goes back to its run.
+  follow_again(tab, "a tide", "A backwash")
+  expect question(tab) == ""
+  keys(tab, "escape")
+  expect runs(tab) == ["resaca: A tide A backwash", "2 changed"]
+
+  follow_again(tab, "a tide", "An ebb")
+  accept(tab)
+  keys(tab, "escape")
+  expect wordings(tab) == ["1 An ebb", "2 ebb", "3 an ebb"]
+  expect runs(tab) == ["resaca: A tide An ebb", "2 changed"]
+}
+
+test "an echo that has the new wording already stays, and isn't counted" {
+  set_time_limit(120s)
+  tab = open_tab("/")
+  paste_in(
+    tab,
+    "La resaca subió.\n\nResaca y viento.\n\nLa resaca bajó.",
+    "[1]\nThe tide rose.\n\nTide and wind.\n\nThe tide fell.",
+  )
+
+  follow(tab, "undertow")
+  keys(tab, "c e")
+  pick(tab, "cold undertow")
+  follow_again(tab, "tide", "cold undertow")
+  expect question(tab) == "“undertow” will become “cold undertow” in 1 change and 0 queries."
+  accept(tab)
+  expect wordings(tab) == ["1 cold undertow", "2 Cold undertow", "3 cold undertow"]
+}
