@@ -90,3 +90,29 @@ test "a drawn wording changes piece by piece" (pieces: List<Piece>) {
   after = tokens.tidy(pieces.map(piece => piece.after).join(""))
   expect reworded(each("tide", "Tide"), before) == if before == after { none } else { some(after) }
 }
+
+// An echo's words, before and after its run goes from "undertow" to "cold undertow rip".
+table Echoed | before: Str           | after: Str {
+  bare       | "undertow"            | "cold undertow rip"
+  already    | "cold undertow rip"   | "cold undertow rip"
+  capital    | "Cold undertow rip"   | "Cold undertow rip"
+  owned      | "cold undertow rip’s" | "cold undertow rip’s"
+  broken     | "cold under-|tow rip" | "cold under-|tow rip"
+  unlike     | "scold undertow rip"  | "scold cold undertow rip rip"
+  other      | "sea"                 | "sea"
+}
+
+test "the old wording is replaced just where it isn't within the new one" (echoed: List<Echoed>) {
+  (was, former, now) = each(
+    ("tide", "undertow", "cold undertow rip"),
+    ("A tide", "An undertow", "A cold undertow rip"),
+  )
+
+  before = echoed.map(it => it.before).join(", ")
+  expect reworded("tide", before, was: was, former: former, now: now)
+    == if echoed.all(it => it == :other) {
+      none
+    } else {
+      some(echoed.map(it => it.after).join(", "))
+    }
+}

@@ -1,3 +1,4 @@
+import ./book { Book }
 import ./entries { entries_of }
 import ./helpers { book_of, span_of }
 import ./ledger { Echo, Kind, Ledger }
@@ -172,4 +173,57 @@ test "a change that stays never teaches the run to offer a wording that it has g
 
   stops = echoes.stops_at(sources, id, ledger)
   expect echoes.proposal(book, ledger.runs[0], stops, sources[2])?.wording == offer
+}
+
+table Thought | article: Str | words: Str {
+  undertow    | "an"         | "undertow"
+  backwash    | "a"          | "backwash"
+  ebb         | "an"         | "ebb"
+  definite    | "the"        | "undertow"
+  longer      | "a"          | "cold undertow"
+  added       | "a"          | "cold tide"
+  added_an    | "an"         | "icy tide"
+  name        | "the"        | "Styx"
+}
+
+fn opening(text: Str) -> Text { text[..1].upper_ascii() + text[1..] }
+
+// Line 1's "A tide" is to read as she now thinks. She follows it, and accepts if she's asked.
+fn follow(edit ledger: Ledger, book: Book, thought: Thought) {
+  (text, source) = (book.proofs.prose, span_of(book.original, "ola"))
+  swap = Swap.at(text, span_of(text, "a tide"), "{opening(thought.article)} {thought.words}")
+  match ledger.run_to_reword(source, swap.was, swap.now) {
+    some(run) => ledger.reword_run(Rewording { run, now: swap.now, proofs: book.proofs })
+    none => _ = ledger.start_run(source, "ola", swap.was, swap.now)
+  }
+}
+
+// She takes one more offer after each change of mind.
+test "however she changes her mind, there's one run and its changes have her latest words" (
+  thoughts: List<Thought>,
+) {
+  passages = ["The tide fell.", "She feared a tide.", "A TIDE FELL.", "Tide and wind.", "A tide."]
+  book = book_of("Una ola.\n".repeat(6), "[1]\nA tide rose.\n\n{passages.join("\n\n")}")
+  var ledger = Ledger()
+  for thought in thoughts {
+    follow(edit ledger, book, thought)
+    expect ledger.runs.size == 1
+
+    run = copy ledger.runs[0]
+    stops = echoes.stops_at(echoes.other_appearances(run, book.original.value), run.id, ledger)
+    if stops.first_where(stop => stop.decision is none) is some(stop) {
+      offer = echoes.proposal(book, run, stops, stop.source) else panic("each passage has a tide")
+      ledger.decide(Echo.at(run.id, stop.source), offer.span, :change, offer.wording)
+    }
+
+    for mark in ledger.marks {
+      reads = book.proofs.prose.quote(mark.span)
+      wanted = if reads.has(' ') { "{thought.article} {thought.words}" } else { "{thought.words}" }
+      expect mark.text == match reads[..] {
+        "tide" | "a tide" => wanted
+        "Tide" | "A tide" => opening(wanted)
+        else => wanted.upper_ascii()
+      }
+    }
+  }
 }
