@@ -34,9 +34,11 @@ If one of the merged corrections is reworded or removed, the wording goes. The o
 
 ## Changing your mind about a run's word
 
-Reword the correction that began the run, and follow it again. If you mark the same appearance of the author's word, and replace the same words with different ones, you're asked whether to reword the run that's there, or the latest if there are several. The question gives both wordings, and counts the changes and queries to be reworded. If you cancel, your correction stands, the run is as it was, and no other begins. If you accept:
+Reword the correction that began the run, and follow it again. If you mark the same appearance of the author's word, and replace the same words with different ones, leaving a leading article out of account, you're asked whether to reword the run that's there, or the latest if there are several. The question gives both wordings, and counts the changes and queries that will differ. If you cancel, your correction stands, the run is as it was, and no other begins. If you accept:
 
 - In each of the run's changes, the new wording takes the old one's place wherever that stands as whole words, and the rest of the text stays. Capitals are as if you had chosen it from the start.
+- That's done both with the article and without it. Going from "An undertow" to "An ebb" also makes a bare "undertow" into "ebb".
+- Where the old wording already stands within the whole of the new one, those words stay. Going from "undertow" to "cold undertow" leaves an echo's "cold undertow" alone.
 - A change without the old wording, such as a plural, stays. The question names up to ten of those, and counts the rest.
 - A change that would read just as the proofs do becomes a Keep.
 - The run's queries ask about the new wording, and its Keeps and forms stay.
@@ -45,7 +47,7 @@ Reword the correction that began the run, and follow it again. If you mark the s
 Rewording a run never begins another, or moves an entry to other words, and one Ctrl+Z takes it all back. Following with the same wording goes back to its run, with no question. Following from another appearance, or when either wording is a deletion, begins another run.
 
 Where that leaves a choice:
-- The words that you replace are those that the run shows struck out, which leaves out any that your correction doesn't alter. So if "a tide" was to read "an undertow", then "a backwash" only replaces "tide", and begins another run.
+- The words that you replace are those that the run shows struck out, which leaves out any that your correction doesn't alter. If it only adds or cuts, as in "a tide" to "an icy tide", they're its whole phrase. A run that has an article keeps one, so it shows "a tide" to "a backwash".
 - A run for a deletion is passed over, so it's the latest of the others that's reworded.
 - An echo that you've made your own on the form isn't the run's, so it's neither reworded nor named.
 - A merged wording goes if one of its echoes is reworded. The question names each, with what would stand in its place.
@@ -162,6 +164,7 @@ The others are these:
 - The only articles that a run knows are the English "a", "an" and "the".
 - A contraction is known by an apostrophe between two letters. The "cause" of "’cause" counts as a word, since that mark may be a quotation's.
 - A name that replaces a sentence's first word loses its capital elsewhere: "Tide" to "Charybdis" offers "charybdis" for "tide". One with a second capital, such as "UFO", keeps both. Begin such a run at a lower-case word, or use E.
+- Rewording a run never alters an article outside a change, nor looks at any other word there. So if just the "tide" of "a tide" was changed, going to "ebb" makes it "a ebb". An "a" or "an" inside a change also stays, unless it's the article of the run's old wording.
 - For runs, and for the warnings about lines, whether a hyphen at the end of a line is yours or the typesetter's is guessed from the rest of the book. So read what's offered if a run began at a broken compound.
 - Digits after three or more letters of the original are taken for a footnote's number. The pieces of a word that a hyphen breaks count as words too. Both may give a run a stop too many.
 - The original is taken to have a paragraph on each line if it has no blank lines, or if most of its lines end a sentence. A run then misses a phrase, or a Japanese word, that's wrapped over two lines. So put blank lines between the paragraphs of a wrapped original.

@@ -12,12 +12,15 @@ import ./tokens { form_of }
 
 pub data Swap { was: Text, now: Text }
 
+pub fn Swap.of(run: Run) -> Swap { Swap { was: run.was, now: run.now } }
+
 // A swap is for other passages, so it has none of this one's breaks.
 pub fn Swap.at(text: Prose, span: Span, wording: Str) -> Swap {
   Swap.between(text.running_text(span), bars.unbroken(text, span, wording))
 }
 
-// Just the words that a correction swaps. If it only adds or cuts, that's the whole phrase.
+// Just the words that a correction swaps. If it only adds or cuts, that's the whole phrase, even if
+// an article changes to suit.
 fn Swap.between(reads: Str, should_read: Str) -> Swap {
   (before, after) = (Prose.parse(reads), Prose.parse(should_read))
   (was, now) = (before.tokens.map(token => token.text), after.tokens.map(token => token.text))
@@ -36,9 +39,32 @@ fn Swap.between(reads: Str, should_read: Str) -> Swap {
     tail -= 1
   }
 
-  Swap {
+  swap = Swap {
     was: before.running_text(Span { from: head, to: was.size - tail }),
     now: after.running_text(Span { from: head, to: now.size - tail }),
+  }
+
+  adds = articles.is_article(swap.was) and articles.has_one(swap.now)
+  cuts = articles.has_one(swap.was) and articles.is_article(swap.now)
+  if not adds and not cuts { return swap }
+  Swap { was: before.running_text(before.whole()), now: after.running_text(after.whole()) }
+}
+
+// A swap leaves out an article that her correction doesn't alter. This puts it back, if another
+// swap for the same words has it.
+pub fn Swap.with_article_of(self, other: Swap) -> Swap {
+  if @now.is_empty() or articles.has_one(@was) or articles.has_one(@now) { return self }
+  article = articles.leading(other.was)
+  Swap { was: article + @was, now: article + @now }
+}
+
+// What follows the new words' article, which has no capital for beginning a sentence.
+pub fn Swap.bare(self) -> Swap {
+  Swap { was, now } = @out_of_capitals()
+  if not articles.has_one(now) { return self }
+  Swap {
+    was: if articles.has_one(was) { articles.bare(was) } else { unicode.lower(was) },
+    now: articles.bare(now),
   }
 }
 
@@ -84,10 +110,7 @@ pub fn has_capital(text: Str) -> Bool { text.first_chars(1).char_list().any(unic
 // other part of a phrase is offered, since nothing can tell which of its words matters.
 fn Swap.variants(self) -> List<Swap> {
   var swaps: List<Swap> = [@out_of_capitals()]
-  if articles.has_one(@was) and articles.has_one(@now) {
-    swaps.push(Swap { was: articles.bare(@was), now: articles.bare(@now) }.out_of_capitals())
-  }
-
+  if articles.has_one(@was) and articles.has_one(@now) { swaps.push(@bare().out_of_capitals()) }
   swaps + swaps.filter(swap => not swap.now.is_empty()).map(swap => swap.in_other_number())
 }
 
@@ -214,7 +237,7 @@ pub fn proposal(book: Book, run: Run, stops: [Stop], source: Span) -> Instructio
 
 // The run learns from each change that she makes along the way.
 fn known_swaps(text: Prose, run: Run, stops: [Stop]) -> List<Swap> {
-  var swaps: List<Swap> = [Swap { was: run.was, now: run.now }]
+  var swaps: List<Swap> = [Swap.of(run)]
   for stop in stops {
     mark = stop.decision else continue
     swap = Swap.at(text, mark.span, mark.text)
@@ -227,11 +250,19 @@ fn known_swaps(text: Prose, run: Run, stops: [Stop]) -> List<Swap> {
 // A plural, or an echo of her own, stays when its run is reworded. But it mustn't bring back the
 // old wording at the passages that are left.
 fn Swap.brought_up_to(self, run: Run) -> Swap {
-  latest = Swap { was: run.was, now: run.now }
+  latest = Swap.of(run)
   if @now == latest.in_place_of(@was) { return latest.for_words(@was) }
   if form_of(@now) == form_of(run.now) { return self }
-  stale = @variants().first_where(swap => run.given_up.any(it => form_of(it) == form_of(swap.now)))
-  latest.for_words(stale?.was else return self)
+  given_up = run.given_up.map(wording => form_of(articles.bare(wording)))
+  stale = @variants().filter(swap => given_up.has(form_of(articles.bare(swap.now))))
+
+  // An article takes the place of an article, and not of a bare word.
+  has_article = articles.has_one(run.now)
+  swap = stale.first_where(it => articles.has_one(it.now) == has_article)
+    else stale.first()
+    else return self
+  is_bare = articles.has_one(run.was) and not articles.has_one(swap.now)
+  (if is_bare { latest.bare() } else { latest }).for_words(swap.was)
 }
 
 fn offers_in(text: Prose, within: Span, swaps: [Swap]) -> List<Instruction> {

@@ -18,6 +18,8 @@ expect Swap.between("the tide dragged", "the undertow dragged")
   == Swap { was: "tide", now: "undertow" }
 
 expect Swap.between("tide", "ebb tide") == Swap { was: "tide", now: "ebb tide" }
+expect Swap.between("an icy tide", "a tide") == Swap { was: "an icy tide", now: "a tide" }
+expect Swap.between("a tide", "the tide") == Swap { was: "a", now: "the" }
 expect Swap { was: "tide", now: "ebb" }.in_place_of("Tide") == "Ebb"
 expect Swap { was: "Tide", now: "Ebb" }.in_place_of("tide") == "ebb"
 expect Swap { was: "lord", now: "Lord" }.in_place_of("master") == "Lord"

@@ -1,6 +1,8 @@
 // All that the translator has decided. The proofs themselves are never edited: a correction only
 // names a span of them, so no correction can move another, and any of them can be taken back alone.
 import json { Json }
+import ./articles
+import ./echoes { Swap }
 import ./recutting { Recut }
 import ./revising { Revision, must_be_kept }
 import ./rewording { Rewording }
@@ -48,7 +50,18 @@ pub data Run {
   given_up: List<Text> = [],
 }
 
-fn Run.follows(self, source: Span, was: Str) -> Bool { @source == source and @was == was }
+// It's for this appearance, and replaces the same words, leaving a leading article out of account.
+fn Run.follows(self, source: Span, was: Str) -> Bool {
+  @source == source and articles.bare(@was) == articles.bare(was)
+}
+
+// It has this very wording too, as "A tide" for "A backwash" has "tide" for "backwash".
+fn Run.is_for(self, source: Span, was: Str, now: Str) -> Bool {
+  claim if @source == source and @was == was and @now == now { result }
+
+  (own, other) = (Swap.of(self), Swap { was, now })
+  @follows(source, was) and own.with_article_of(other) == other.with_article_of(own)
+}
 
 pub type Ledger {
   pub readonly marks: List<Mark> = [],
@@ -187,7 +200,7 @@ pub fn Ledger.start_run(edit self, source: Span, form: Str, was: Str, now: Str) 
   claim @marks == old @marks and @merges == old @merges
 
   for run in @runs {
-    if run.follows(source, was) and run.now == now { return run.id }
+    if run.is_for(source, was, now) { return run.id }
   }
 
   @runs.push(Run { id: @next_id, source, forms: [form], was, now })
@@ -197,31 +210,41 @@ pub fn Ledger.start_run(edit self, source: Span, form: Str, was: Str, now: Str) 
 
 // The run that following this change would reword, if it doesn't go back to one or begin another.
 pub fn Ledger.run_to_reword(self, source: Span, was: Str, now: Str) -> Run? {
-  spec alike = @runs.filter(run => run.source == source and run.was == was)
+  spec words = articles.bare(was)
+  spec alike = @runs.filter(run => run.source == source and articles.bare(run.was) == words)
   claim (result is none)
-    == (now == "" or alike.any(run => run.now == now) or alike.all(run => run.now == ""))
+    == (now == ""
+      or alike.any(run => run.is_for(source, was, now))
+      or alike.all(run => run.now == ""))
 
   // It's the latest of those that replace the same words, at the same place, with other words.
   claim if result is some(found) {
-    found.source == source and found.was == was and found.now != "" and any index, run in @runs {
-      run == found
-        and @runs[index + 1..].all(it => it.source != source or it.was != was or it.now == "")
-    }
+    found.source == source
+      and articles.bare(found.was) == words
+      and found.now != ""
+      and any index, run in @runs {
+        run == found
+          and @runs[index + 1..].all(
+            it => it.source != source or articles.bare(it.was) != words or it.now == ""
+          )
+      }
   }
 
-  if now.is_empty() or @runs.any(run => run.follows(source, was) and run.now == now) { return none }
+  if now.is_empty() or @runs.any(run => run.is_for(source, was, now)) { return none }
   @runs.last_where(run => run.follows(source, was) and not run.now.is_empty())
 }
 
 // Its marks keep their ids, so a merge that was worded for one which now differs has to go.
 pub fn Ledger.reword_run(edit self, rewording: Rewording) {
   spec id = rewording.run.id
+  spec after = rewording.after
 
-  // No run is begun or ended, and only this one's wording differs.
+  // No run is begun or ended, and only this one's old and new words differ.
   claim @runs.size == old @runs.size
   claim every index, was in old @runs {
     given_up = @runs[index].given_up
-    @runs[index] == if was.id == id { Run { ..was, now: rewording.now, given_up } } else { was }
+    @runs[index]
+      == if was.id == id { Run { ..was, was: after.was, now: after.now, given_up } } else { was }
   }
 
   claim @marks == (old @marks).map(mark => rewording.applied_to(mark))
@@ -250,7 +273,10 @@ pub fn Ledger.reword_run(edit self, rewording: Rewording) {
   @marks = @marks.map(mark => rewording.applied_to(mark))
   @merges.retain(merge => not merge.parts.any(part => altered.has(part)))
   for edit run in @runs {
-    if run.id == rewording.run.id { run.given_up.push(replace(edit run.now, rewording.now)) }
+    if run.id == rewording.run.id {
+      run.given_up.push(replace(edit run.now, rewording.after.now))
+      run.was = rewording.after.was
+    }
   }
 }
 

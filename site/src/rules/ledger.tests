@@ -49,10 +49,12 @@ test "the run to reword is the latest with the same appearance and words, deleti
   _ = ledger.start_run(Span.at(1), "resaca", "tide", "undertow")
   latest = ledger.start_run(Span.at(1), "resaca", "tide", "ebb")
   _ = ledger.start_run(Span.at(1), "resaca", "tide", "")
-  _ = ledger.start_run(Span.at(1), "resaca", "the tide", "an eddy")
+  _ = ledger.start_run(Span.at(1), "resaca", "high tide", "an eddy")
   _ = ledger.start_run(Span.at(2), "resaca", "tide", "")
   expect ledger.run_to_reword(Span.at(1), "tide", "backwash")?.id == latest
   expect ledger.run_to_reword(Span.at(1), "tide", each("undertow", "ebb", "")) is none
+  expect ledger.run_to_reword(Span.at(1), "The tide", "An ebb")?.id == latest
+  expect ledger.run_to_reword(Span.at(1), "The tide", "The ebb") is none
   expect ledger.run_to_reword(Span.at(1), "swell", "backwash") is none
   expect ledger.run_to_reword(Span.at(each(2, 3)), "tide", "backwash") is none
 }

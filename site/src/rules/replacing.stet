@@ -1,5 +1,6 @@
 // Puts a run's new wording in its old one's place, within the text of one change.
 import unicode
+import ./articles
 import ./bars
 import ./echoes { Swap, has_capital, is_in_capitals }
 import ./finding
@@ -7,23 +8,41 @@ import ./prose { Prose, ends_sentence }
 import ./span { Span }
 import ./tokens
 
-// `wording` is a change to the phrase at `span`. The result is none if it lacks the old words.
+// `wording` is a change to the phrase at `span`. The result is none if it lacks the old words, with
+// their article or without.
 pub fn replaced(text: Prose, span: Span, wording: Str, before: Swap, after: Swap) -> Text? {
   var words = Prose()
   words.add(bars.tokens_of(text, span, wording))
+  bare_places = places_of(articles.bare(before.now), words)
+  if bare_places.is_empty() { return none }
 
   var out = "", done: Size = 0
-  for found in finding.whole_appearances(words, before.now, words.whole()) {
-    if found.from < done { continue }
+  for bare in bare_places {
+    (found, former, latest) = match places_of(before.now, words)
+        .first_where(it => it.to == bare.to) {
+      some(whole) => (whole, before, after)
+      none => (bare, before.bare(), after.bare())
+    }
+
+    is_new = is_within(found, latest.now, words) or is_within(bare, articles.bare(after.now), words)
+    if found.from < done or is_new { continue }
     out.add(spaced(words, Span { from: done, to: found.from }))
     out.add(words.gap_before(found.from))
     reads = stands_for(words, found, text, span)
-    out.add(in_place_of(words.quote(found), reads, before, after))
+    out.add(in_place_of(words.quote(found), reads, former, latest))
     done = found.to
   }
 
-  if done == 0 { return none }
   tokens.tidy(out + spaced(words, Span { from: done, to: words.tokens.size }))
+}
+
+fn places_of(phrase: Str, words: Prose) -> List<Span> {
+  finding.whole_appearances(words, phrase, words.whole())
+}
+
+// The "undertow" of "cold undertow" is. Words that differ only in their capitals aren't.
+fn is_within(found: Span, longer: Str, words: Prose) -> Bool {
+  places_of(longer, words).any(place => place.covers(found) and place != found)
 }
 
 // Some words, with the gap before them.

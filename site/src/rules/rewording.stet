@@ -1,4 +1,5 @@
 // What becomes of a run's decisions when she changes her mind about its word.
+import ./articles
 import ./bars
 import ./echoes { Swap }
 import ./entries { Entry, entries_of, merged_wordings }
@@ -8,8 +9,14 @@ import ./proofs { Proofs }
 import ./replacing
 import ./sheet
 
-// `run` is as it was, and `now` is its new wording.
-pub data Rewording { run: Run, now: Text, proofs: Frozen<Proofs> }
+// `run` is as it was, and `after` has its new wording. `before` has the old one, and the two have
+// an article if either did.
+pub data Rewording { run: Run, before: Swap, after: Swap, proofs: Frozen<Proofs> }
+
+pub fn Rewording.of(run: Run, swap: Swap, proofs: Frozen<Proofs>) -> Rewording {
+  own = Swap.of(run)
+  Rewording { run, before: own.with_article_of(swap), after: swap.with_article_of(own), proofs }
+}
 
 pub fn Rewording.applied_to(self, mark: Mark) -> Mark {
   // Only what it says can differ, and only if it's one of the run's changes or queries.
@@ -35,7 +42,7 @@ pub fn Rewording.applied_to(self, mark: Mark) -> Mark {
     :keep => mark
     :query => {
       opening = mark.text.strip_suffix(echoes.asking_about(@run.now)) else return mark
-      Mark { ..mark, text: "{opening}{echoes.asking_about(@now)}" }
+      Mark { ..mark, text: "{opening}{echoes.asking_about(@after.now)}" }
     }
     :change => {
       text = @wording_of(mark) else return mark
@@ -48,8 +55,7 @@ pub fn Rewording.applied_to(self, mark: Mark) -> Mark {
 
 // It's none if the change doesn't have the old wording.
 fn Rewording.wording_of(self, change: Mark) -> Text? {
-  (before, after) = (Swap { was: @run.was, now: @run.now }, Swap { was: @run.was, now: @now })
-  replacing.replaced(@proofs.prose, change.span, change.text, before, after)
+  replacing.replaced(@proofs.prose, change.span, change.text, @before, @after)
 }
 
 // The merged wordings that it would take away, since they were worded for what an echo said before.
@@ -77,7 +83,7 @@ pub fn Rewording.in_words(self, ledger: Ledger) -> List<Text> {
   queries = ledger.marks.count(mark => mark.kind == :query and @applied_to(mark) != mark)
   counts =
     "{altered.size.with_noun("change", "changes")} and {queries.with_noun("query", "queries")}"
-  var lines: List<Text> = ["“{@run.now}” will become “{@now}” in {counts}."]
+  var lines: List<Text> = ["“{@before.now}” will become “{@after.now}” in {counts}."]
 
   kept = altered.count(mark => @applied_to(mark).kind == :keep)
   if kept > 0 {
@@ -86,7 +92,7 @@ pub fn Rewording.in_words(self, ledger: Ledger) -> List<Text> {
 
   staying = changes.filter(mark => @wording_of(mark) is none).map(mark => Entry.of(mark, :changed))
   if not staying.is_empty() {
-    lines.push("What doesn’t have “{@run.now}” will stay as it is:")
+    lines.push("What doesn’t have “{articles.bare(@before.now)}” will stay as it is:")
     lines.append(losing.named(staying, entry => losing.entry_in_words(entry, @proofs.value)))
   }
 

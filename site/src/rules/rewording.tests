@@ -11,7 +11,7 @@ const words: List<Text> = ["tide", "Tide", "swell", "back-\nwash", "tide", "tide
 
 fn rewording_of(ledger: Ledger, now: Str) -> Rewording {
   proofs = Frozen.of(pasted_proofs.parse("[1]\n{words.join(" ")}"))
-  Rewording { run: ledger.runs[0], now, proofs }
+  Rewording.of(ledger.runs[0], Swap { was: "tide", now }, proofs)
 }
 
 // A run for "undertow", which has decided these things about the words in turn.
@@ -130,7 +130,7 @@ test "the question names the first ten changes that stay, in the book's order, a
   }
 
   proofs = Frozen.of(pasted_proofs.parse("[7]\n{"tide\n".repeat(count)}"))
-  lines = Rewording { run: ledger.runs[0], now: "ebb", proofs }.in_words(ledger)
+  lines = Rewording.of(ledger.runs[0], Swap { was: "tide", now: "ebb" }, proofs).in_words(ledger)
   expect lines[2..12]
     == List.filled_by(10, at => "Page 7, line {at + 1}: “tide” should read “sea {at}”")
   expect lines[12..].join("") == if count == 10 { "" } else { "And {count - 10} more." }
@@ -168,7 +168,7 @@ test "a change that stays never teaches the run to offer a wording that it has g
   ledger.decide(Echo.at(id, source), span_of(book.proofs.prose, reads), :change, wording)
   if is_hers { ledger.make_own(ledger.marks[0].id) }
   for now in ["ebb", "backwash"] {
-    ledger.reword_run(Rewording { run: ledger.runs[0], now, proofs: book.proofs })
+    ledger.reword_run(Rewording.of(ledger.runs[0], Swap { was: "tide", now }, book.proofs))
   }
 
   stops = echoes.stops_at(sources, id, ledger)
@@ -193,7 +193,7 @@ fn follow(edit ledger: Ledger, book: Book, thought: Thought) {
   (text, source) = (book.proofs.prose, span_of(book.original, "ola"))
   swap = Swap.at(text, span_of(text, "a tide"), "{opening(thought.article)} {thought.words}")
   match ledger.run_to_reword(source, swap.was, swap.now) {
-    some(run) => ledger.reword_run(Rewording { run, now: swap.now, proofs: book.proofs })
+    some(run) => ledger.reword_run(Rewording.of(run, swap, book.proofs))
     none => _ = ledger.start_run(source, "ola", swap.was, swap.now)
   }
 }
@@ -226,4 +226,31 @@ test "however she changes her mind, there's one run and its changes have her lat
       }
     }
   }
+}
+
+test "an article is reworded inside a change, but never outside one" {
+  book = book_of("Una ola.\n".repeat(3), "[1]\nA tide rose.\n\nIn a tide.\n\nOn a tide.")
+  var ledger = Ledger()
+  follow(edit ledger, book, :backwash)
+  for passage, (phrase, skip, wording) in [("tide", 1, "backwash"), ("a tide", 2, "a backwash")] {
+    span = span_of(book.proofs.prose, phrase, skip: skip)
+    ledger.decide(Echo { run: ledger.runs[0].id, passage }, span, :change, wording)
+  }
+
+  follow(edit ledger, book, :ebb)
+  expect said(ledger) == ["change ebb", "change an ebb"]
+}
+
+test "an echo of her own never brings back a wording that was given up, with its article or without" {
+  book = book_of("Una ola.\n".repeat(3), "[1]\nA tide rose.\n\nIn a swell.\n\nOn a swell.")
+  (reads, wording, offer) = each(("swell", "undertow", "ebb"), ("a swell", "an undertow", "an ebb"))
+  var ledger = Ledger()
+  follow(edit ledger, book, :undertow)
+  sources = echoes.other_appearances(ledger.runs[0], book.original.value)
+  span = span_of(book.proofs.prose, reads)
+  ledger.decide(Echo.at(ledger.runs[0].id, sources[0]), span, :change, wording)
+  ledger.make_own(ledger.marks[0].id)
+  follow(edit ledger, book, :ebb)
+  stops = echoes.stops_at(sources, ledger.runs[0].id, ledger)
+  expect echoes.proposal(book, ledger.runs[0], stops, sources[1])?.wording == offer
 }

@@ -48,7 +48,7 @@ pub fn cancel() { @change = none }
 fn mark(source: Span) {
   swap = (@change.take() else return).swap
   if job.ledger.run_to_reword(source, swap.was, swap.now) is some(run) {
-    return walk.reword_run(run, swap.now)
+    return walk.reword_run(run, swap)
   }
 
   form = job.original.plain_form(source)

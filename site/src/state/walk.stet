@@ -138,8 +138,7 @@ pub fn stretch(how: Stretch) {
 
 fn point_at(span: Span) {
   followed = @run else return
-  swap = Swap { was: followed.was, now: followed.now }
-  @pointed = Draft { span, wording: swap.in_place_of(job.proofs.prose.quote(span)) }
+  @pointed = Draft { span, wording: Swap.of(followed).in_place_of(job.proofs.prose.quote(span)) }
   @notice = ""
 }
 
@@ -163,11 +162,11 @@ pub fn set_forms(typed: [Text]) {
   go_to_undecided(0)
 }
 
-pub action reword_run(followed: Run, now: Text) {
+pub action reword_run(followed: Run, swap: Swap) {
   skip if running
 
   asked_about = copy job.work
-  change = Rewording { run: followed, now, proofs: job.proofs }
+  change = Rewording.of(followed, swap, job.proofs)
   lost = change.merges_lost(job.ledger).map(loss => loss.entry)
   is_accepted = await dialog.confirm(
     "Reword the run for {job.original.quote(followed.source)}?",
