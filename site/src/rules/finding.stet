@@ -124,13 +124,10 @@ pub fn ends_word(text: Prose, position: Size) -> Bool {
   tokens.form_of(text.running_text(rest)) is "" | "'s"
 }
 
-pub fn is_whole(text: Prose, span: Span) -> Bool {
-  begins_word(text, span.from) and ends_word(text, span.to)
-}
-
 // Where a phrase stands as whole words, whatever its case.
 pub fn whole_appearances(text: Prose, phrase: Str, within: Span) -> List<Span> {
-  text.appearances(phrase, within).filter(span => is_whole(text, span))
+  text.appearances(phrase, within)
+    .filter(span => begins_word(text, span.from) and ends_word(text, span.to))
 }
 
 // The next word after a phrase, or the last before it, passing over punctuation.

@@ -57,7 +57,7 @@ fn Run.follows(self, source: Span, was: Str) -> Bool {
 
 // It has this very wording too, as "A tide" for "A backwash" has "tide" for "backwash".
 fn Run.is_for(self, source: Span, was: Str, now: Str) -> Bool {
-  claim if @source == source and @was == was and @now == now { result }
+  claim if @source == source and @was == was { result == (@now == now) }
 
   (own, other) = (Swap.of(self), Swap { was, now })
   @follows(source, was) and own.with_article_of(other) == other.with_article_of(own)

@@ -18,8 +18,8 @@ pub fn replaced(text: Prose, span: Span, wording: Str, before: Swap, after: Swap
 
   var out = "", done: Size = 0
   for bare in bare_places {
-    (found, former, latest) = match places_of(before.now, words)
-        .first_where(it => it.to == bare.to) {
+    with_article = places_of(before.now, words).first_where(place => place.to == bare.to)
+    (found, former, latest) = match with_article {
       some(whole) => (whole, before, after)
       none => (bare, before.bare(), after.bare())
     }

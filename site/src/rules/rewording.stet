@@ -9,8 +9,8 @@ import ./proofs { Proofs }
 import ./replacing
 import ./sheet
 
-// `run` is as it was, and `after` has its new wording. `before` has the old one, and the two have
-// an article if either did.
+// `run` is as it was, and `after` has its new wording. `before` has the old one. If the old words
+// of either began with an article, both have it.
 pub data Rewording { run: Run, before: Swap, after: Swap, proofs: Frozen<Proofs> }
 
 pub fn Rewording.of(run: Run, swap: Swap, proofs: Frozen<Proofs>) -> Rewording {
