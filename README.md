@@ -28,7 +28,7 @@ Words are in capitals if they have two or more letters, all of them capital, and
 
 ## Merging
 
-A merged wording stands for just the corrections that it merged. If a later correction overlaps them, the next merge shows your wording and starts from it. Where the two disagree you're warned: the later one replaces a word that came from the merged corrections, but not one that you wrote while merging.
+A merged wording stands for just the corrections that it merged. If a later correction overlaps them, the next merge shows your wording and starts from it. The later correction's word takes the place of one that came from the merged corrections, but not of one that you wrote while merging. You're warned if they clash, unless it only repeats one of them.
 
 If one of the merged corrections is reworded or removed, the wording goes. The others go back to how they were typed, or to an earlier merge of just them. So you're asked first, on the form, in the list and in a walk, and shown the wording and what would stand in its place. Canceling changes nothing, and what you were typing is still there. The same goes for a wording that's waiting to be merged with a later correction. Only Ctrl+Z, and removing a whole merged entry, don't ask.
 
@@ -82,7 +82,7 @@ Proofs that don't begin with a marker lead to the Pages screen, and F8 goes back
 
 ## The rules, and how they're checked
 
-The proofs are about the code in site/src/rules, and about the calls that return. For every rule below, it's only tested that the keys call that code with the right values, that the page draws its answers, and that it asks you when it should, in the right words. The questions about merged wordings go by the list of entries, and that the list shows the right ones as merged is only tested too. REVIEWS.md has the bugs that are known.
+The proofs are about the code in site/src/rules, and about the calls that return. For every rule below, it's only tested that the keys call that code with the right values, that the page draws its answers, and that it asks you when it should, in the right words. REVIEWS.md has the bugs that are known.
 
 **References point to the untouched proofs.** A correction only names some words of the proofs, and never edits them.
 - *Proved:* each row of the sheet quotes its words of the proofs, and gives the page and line on which they begin and those on which they end, even if the last word is broken over two lines. No other correction affects that. Pages go up, and each one's lines count from 1.
@@ -101,21 +101,26 @@ The proofs are about the code in site/src/rules, and about the calls that return
 - *Proved:* the sheet is in the book's order and never corrects a word twice. It has every correction, as typed or in its merged wording, and every query, and nothing else. A merged row covers just the words of its corrections, and only prints while all those that it was worded for remain.
 - *Only tested:* the wording that's suggested for a merge, and that what's printed or copied is those rows, even from the browser's own Print.
 
+**A merged wording never goes unseen while a correction that it covers stays.** That's each one whose corrections all remain, unless a larger merge has taken them in.
+- *Proved:* comparing your work before and after a step finds just those wordings that the step takes from a correction that stays.
+- *Checked on every change but a paste, an undo or a redo:* the step is refused unless each of those was in its question, or in the merge dialog.
+- *Only tested:* that a paste names them, that every merged entry in the list is one of them, and that a later merge keeps the words that you added.
+
 **A run stops at every other appearance of the author's word.**
 - *Proved:* it has a stop at each other place where one of its forms stands within a paragraph of the original, in order, however that passage was translated or paired. Forms that share a word there, such as *ola* and *la ola*, share a stop. A stop is only undecided if the run has no decision about its words, and a second decision replaces the first, unless you've made that your own on the form.
 - *Only tested:* that its forms are those that you marked and added, that it stops nowhere else, and walking from one stop to the next. So is reading the original: cutting it into words and paragraphs, ignoring case, and seeing through a hyphen's break, a ligature or a footnote's number. A wrong guess at the paragraphs can cost a stop, as Limits says.
 
 **Undoing a run of echoes leaves the other corrections alone.** A wording that was merged with one of its echoes goes too. If that also covers a correction that stays, you're asked first, and shown its page, its line and what would stand in its place. Any other run is undone at once.
-- *Proved:* the run's own decisions go, and every other correction, query and run stays exactly as it was. A wording that was merged with an undone echo can't print. An echo that you reword on the form says what you typed, outlasts its run and its later decisions, and is no longer in any merge. One that you enter again unchanged outlasts its run too, unless you only opened it from the list. The question is about just those merged entries that have both an echo of the run and some other correction.
+- *Proved:* the run's own decisions go, and every other correction, query and run stays exactly as it was. A wording that was merged with an undone echo can't print. An echo that you reword on the form says what you typed, outlasts its run and its later decisions, and is no longer in any merge. One that you enter again unchanged outlasts its run too, unless you only opened it from the list. The question is about just those merged wordings that have both an echo of the run and some other correction.
 - *Checked as it runs:* a merge only names corrections that exist, and saved work never gives two corrections the same id.
 - *Only tested:* that the keys undo the right run.
 
 **Rewording a run never begins another, or moves an entry to other words.**
-- *Proved, of which run it is:* it's the latest that has the same appearance and replaces the same words, passing over runs for a deletion. If there's such a run it's always found, unless your wording is a deletion or already has its run.
-- *Proved, of what changes:* no run is begun or ended, no forms change, and only this run's wording does. Every decision stays on the same words of the proofs and the same passage, and only the run's own changes and queries are reworded. No change is reworded to just what the proofs have. A merged wording goes if one of its echoes is reworded, and otherwise stays. The merged entries in the question are just those that go.
-- *Only tested:* working out which words your correction replaces, and all of the new text: finding the old wording in a change, the capitals, which changes become Keeps, and the queries. Drawn runs are compared with the same choices made with the new wording from the start. It's also only tested what's offered afterwards, and that one Ctrl+Z takes it all back.
+- *Proved, of which run it is:* it's the latest that has the same appearance and replaces the same words but for a leading article, passing over runs for a deletion. If there's such a run it's always found, unless your wording is a deletion or already has its run.
+- *Proved, of what changes:* no run is begun or ended, no forms change, and only this run's old and new words do. Every decision stays on the same words of the proofs and the same passage, and only the run's own changes and queries are reworded. No change is reworded to just what the proofs have. A merged wording goes if one of its echoes is reworded, and otherwise stays. The merged wordings in the question are just those that go.
+- *Only tested:* working out which words your correction replaces, finding their article, whether a run that differs by an article already has your wording, and all of the new text: finding the old wording in a change, the capitals, which changes become Keeps, and the queries. Drawn runs are compared with the same choices made with the new wording from the start. It's also only tested what's offered afterwards, and that one Ctrl+Z takes it all back.
 
-**Pasting the proofs again never moves an entry to other words, or onto or off an unchanged page.** A PDF's pages are compared as they're cut. A page is unchanged if it has the same number and the same lines, whatever their indents and spacing. An entry that's wholly on such pages stays at its page and line, so long as its words are still together in one paragraph. Any other is kept if it's on the lines before the first difference in the book or after the last, or on the rest of the only line that you mended. You're asked before any are dropped, with the page, line, words and wording of up to ten, and a count of the rest.
+**Pasting the proofs again never moves an entry to other words, or onto or off an unchanged page.** A PDF's pages are compared as they're cut. A page is unchanged if it has the same number and the same lines, whatever their indents and spacing. An entry that's wholly on such pages stays at its page and line, so long as its words are still together in one paragraph. Any other is kept if it's on the lines before the first difference in the book or after the last, or on the rest of the only line that you mended. You're asked before any are dropped, with the page, line, words and wording of up to ten, and a count of the rest. Every merged wording that would leave a correction behind is named too.
 - *Proved, of an entry that's kept:* it has the same wording and run, and points to words that read the same. It never moves onto, off or along an unchanged page. No overlap is made, broken or reordered.
 - *Proved, of which are kept:* an entry that's wholly on unchanged pages is, if the new proofs have the same phrase at its place, within one paragraph. So is one on the lines before the first difference or after the last, if those lines break as they did, the phrase is still within one paragraph and it needn't move onto or off an unchanged page. If a correction or a query is dropped, there's always a warning for the page to show.
 - *Checked on every paste:* a phrase that stays by its place on the page is quoted as it was before.
@@ -163,6 +168,7 @@ The others are these:
 - "May add a line" is an estimate, from Times's widths and the fuller lines of your proofs.
 - The only articles that a run knows are the English "a", "an" and "the".
 - A contraction is known by an apostrophe between two letters. The "cause" of "’cause" counts as a word, since that mark may be a quotation's.
+- A run's offer for words in capitals is in capitals even if you only changed their case, so a run from "NATO" to "Nato" needs E.
 - A name that replaces a sentence's first word loses its capital elsewhere: "Tide" to "Charybdis" offers "charybdis" for "tide". One with a second capital, such as "UFO", keeps both. Begin such a run at a lower-case word, or use E.
 - Rewording a run never alters an article outside a change, nor looks at any other word there. So if just the "tide" of "a tide" was changed, going to "ebb" makes it "a ebb". An "a" or "an" inside a change also stays, unless it's the article of the run's old wording.
 - For runs, and for the warnings about lines, whether a hyphen at the end of a line is yours or the typesetter's is guessed from the rest of the book. So read what's offered if a run began at a broken compound.

@@ -1,5 +1,7 @@
 # Reviews
 
+**Still open:** bugs 2 to 7 of the first review, and 4 to 8 of the second. The other bugs have been fixed. The owner has settled all of the questions: those about articles, "cold cold undertow" and capitals as README.md now says, and the rest as the page behaves.
+
 ## 2027-01-08, at 351da4a
 
 I read the rules, the state and most of the views, and worked the page by keys in Chromium. I tried rewording, canceling a paste, undo and redo, two tabs, a mended slip, texts too large to save, a sheet of 120 rows, 15 ways of typesetting the author's word, the PDF limits below, and books of 50,000 words. Some 4,900 random steps caused no panic and never lost the focus, and each sheet outlasted a reload. I saw no entry lost unasked, and no proved claim broken. I didn't try the keys that repair a PDF's pages.
