@@ -126,3 +126,15 @@ test "removing a part from the list asks first, but removing the later correctio
   expect_question(tab, "x", "Remove it")
   expect tab.is_focused(css("#entries"))
 }
+
+test "her yes doesn't cost a wording that another tab has merged while she was being asked" {
+  set_time_limit(120s)
+  tab = after_merging()
+  correct(tab, "1 cold tide", "icy tides")
+  other = open_tab("/")
+  keys(other, "down enter")
+  pick(other, "icy green undertow")
+  press_button(tab, "Replace it")
+  expect tab.screen().contains("changed in another tab")
+  expect sheet_rows(tab) == ["1 | 1 | cold tide | icy green undertow"]
+}
