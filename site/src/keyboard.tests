@@ -95,3 +95,6 @@ pub fn follow_the_tide(tab: BrowserTab) {
   correct(tab, "11 tide", "undertow")
   keys(tab, "ctrl+e enter")
 }
+
+pub const small_original = "La resaca subió.\n\nResaca y viento.\n\nLa resaca bajó."
+pub const small_proofs = "[1]\nThe tide rose.\n\nTide and wind.\n\nThe tide fell."

@@ -1,16 +1,19 @@
 // What she adds while merging is in none of the merged corrections, so nothing may drop it unseen.
 import test_tabs { BrowserTab, css, open_tab }
-import ./keyboard { correct, entered, keys, paste_in, pick, press_button, question, rows }
+import ./keyboard { correct, entered, keys, paste_in, pick, press_button, question, rows, wordings }
 
 with test_tabs
 
-fn after_merging() -> BrowserTab {
+fn after_merging(
+  wording: Str = "icy black undertow",
+  proofs: Str = "[1]\nThe cold tide fell slowly.",
+) -> BrowserTab {
   tab = open_tab("/")
-  paste_in(tab, "Uno.", "[1]\nThe cold tide fell slowly.")
+  paste_in(tab, "Uno.", proofs)
   correct(tab, "1 cold tide", "icy tide")
   correct(tab, "1 tide", "undertow")
   keys(tab, "ctrl+g")
-  pick(tab, "icy black undertow")
+  pick(tab, wording)
   tab
 }
 
@@ -31,6 +34,66 @@ test "a later merge shows her merged wording, and starts from it" {
     == "You’ve already merged “cold tide” as “icy black undertow”, so this starts from that."
   keys(tab, "enter")
   expect sheet_rows(tab) == ["1 | 1 | cold tide fell | icy black undertow sank"]
+}
+
+test "a later merge starts from a merged deletion too" {
+  set_time_limit(120s)
+  tab = after_merging(wording: "")
+  correct(tab, "1 tide fell", "tide sank")
+  keys(tab, "ctrl+g")
+  expect question(tab)
+    == "You’ve already merged “cold tide” as a deletion, so this starts from that."
+  expect tab.value(css(":focus")) == "sank"
+  keys(tab, "enter")
+  expect sheet_rows(tab) == ["1 | 1 | cold tide fell | sank"]
+}
+
+test "taking a later merge apart asks nothing, and the earlier wording is there to start from" {
+  set_time_limit(120s)
+  tab = after_merging()
+  correct(tab, "1 tide fell", "tide sank")
+  keys(tab, "ctrl+g enter down enter")
+  press_button(tab, "Take apart")
+  expect tab.count(css("dialog")) == 0
+  expect wordings(tab) == ["1 icy tide overlaps", "1 undertow overlaps", "1 tide sank overlaps"]
+  keys(tab, "ctrl+g")
+  expect tab.value(css(":focus")) == "icy black undertow sank"
+}
+
+test "removing a whole merged entry asks nothing, and one Ctrl+Z brings it back" {
+  set_time_limit(120s)
+  tab = after_merging()
+  keys(tab, "down x")
+  expect tab.count(css("dialog")) == 0 and entered(tab).is_empty()
+  keys(tab, "ctrl+z")
+  expect wordings(tab) == ["1 icy black undertow merged"]
+
+  // A later merge starts from it again, and warns of a clash.
+  correct(tab, "1 tide fell", "wave sank")
+  keys(tab, "ctrl+g")
+  expect tab.value(css(":focus")) == "icy black wave sank"
+  expect tab.texts(css("dialog p")).last()
+    == "They change the same word in different ways, so this has just one of them. "
+      + "Read it before you merge."
+}
+
+test "pasting again names a merged wording that goes, though the list only shows its parts" {
+  set_time_limit(120s)
+  proofs = "[1]\nThe cold\ntide fell slowly."
+  tab = after_merging(proofs: proofs)
+  correct(tab, "1 tide fell", "tide sank")
+  paste_in(tab, "Uno.", proofs.replace("cold", "old"))
+  expect question(tab)
+    == [
+      "1 entry in the part of the proofs that differs will be removed.",
+      "Page 1, line 1–2: “cold tide” should read “icy tide”",
+      "1 merged wording will go.",
+      "Page 1, line 1–2: “cold tide” should read “icy black undertow”. "
+        + "In its place: “tide” should read “undertow”. Those would need merging.",
+    ].join(" ")
+
+  press_button(tab, "Replace")
+  expect wordings(tab) == ["2 undertow overlaps", "2 tide sank overlaps"]
 }
 
 test "rewording a part asks first, and canceling or one Ctrl+Z keeps the merged wording" {

@@ -1,6 +1,6 @@
 // One key enters what a run offers, so it has to be the right words, with the right capitals.
 import test_tabs { BrowserTab, css, open_tab }
-import ./keyboard { correct, keys, offer, paste_in, pick, press_button, wordings }
+import ./keyboard { correct, keys, offer, paste_in, pick, press_button, small_original, wordings }
 
 with test_tabs
 
@@ -56,8 +56,6 @@ test "a run offers a word before “’s”, but not the front of another contra
   keys(tab, "n")
   expect offer(tab) == ["1", "3", "haven", "refuge"]
 }
-
-const small_original = "La resaca subió.\n\nResaca y viento.\n\nLa resaca bajó."
 
 fn reword_run(tab: BrowserTab, wording: Str) {
   keys(tab, "escape")

@@ -1,5 +1,8 @@
 import test_tabs { css, open_tab, role }
-import ../keyboard { correct, entered, follow_the_tide, keys, notice, pick, write }
+import ../keyboard {
+  correct, entered, follow_the_tide, keys, notice, paste_in, pick, runs, small_original,
+  small_proofs, wordings, write,
+}
 
 with test_tabs
 
@@ -82,4 +85,23 @@ test "a short word can be marked, though many longer ones have its letters" {
   correct(tab, "12 at the hour", "by the hour")
   keys(tab, "ctrl+e a enter")
   expect tab.texts(css(".walk h3 .authors")) == ["a"]
+}
+
+test "a word that the paragraph lacks begins no run, and one that stands alone has no stops" {
+  set_time_limit(120s)
+  tab = open_tab("/")
+  paste_in(tab, small_original, small_proofs)
+  correct(tab, "1 wind", "gale")
+  keys(tab, "ctrl+e")
+  write(tab, "resacas")
+  expect notice(tab)
+    == "The paired paragraph has no such word. If it’s the wrong paragraph, repair the pairing."
+  keys(tab, "escape")
+  expect wordings(tab) == ["2 gale"] and runs(tab).is_empty()
+
+  keys(tab, "ctrl+e")
+  pick(tab, "viento")
+  expect tab.texts(css(".summary")) == ["That’s the end of the run: no other passages."]
+  keys(tab, "enter")
+  expect runs(tab) == ["viento: wind gale", "no other passages"]
 }

@@ -72,3 +72,11 @@ test "the list gives up its keys when the palette takes her out of it" {
   keys(tab, "{way_back} x")
   expect entered(tab) == listed and tab.value(css(":focus")) == "x"
 }
+
+test "she's told when there's nothing to undo or redo" {
+  tab = open_tab("/")
+  keys(tab, "ctrl+z")
+  expect tab.is_visible("There’s nothing to undo.")
+  keys(tab, "ctrl+shift+z")
+  expect tab.is_visible("There’s nothing to redo.")
+}

@@ -1,5 +1,5 @@
 import test_tabs { BrowserTab, css, open_tab }
-import ../keyboard { entered, follow_the_tide, keys }
+import ../keyboard { entered, follow_the_tide, keys, paste_in }
 
 with test_tabs
 
@@ -35,4 +35,12 @@ test "a walk follows a repair, and still stops at a passage that has no translat
   expect tab.has_text(css(".aside"), "Nothing in the proofs is paired") and entered(tab).size == 1
   keys(tab, "f3 t escape c")
   expect entered(tab)[1] == "11 | 8 | tide | undertow"
+}
+
+test "a pair can't take a paragraph that isn't there" {
+  tab = open_tab("/")
+  paste_in(tab, "Uno.", "[1]\nOne.")
+  keys(tab, "f3 o")
+  expect tab.is_visible("There’s no paragraph that can move that way.")
+  expect tab.is_visible("1 pair, 0 worth a look")
 }

@@ -1,6 +1,7 @@
 import test_tabs { BrowserTab, becomes_true, css, open_tab, role }
 import ../keyboard {
-  correct, entered, fill_in, keys, paste_in, paste_pdf, pick, press_button, question, rows, write,
+  correct, entered, fill_in, keys, paste_in, paste_pdf, pick, press_button, question, rows, runs,
+  small_original, small_proofs, wordings, write,
 }
 
 with test_tabs
@@ -244,4 +245,19 @@ test "a correction to half of a compound stays, whatever another page suggests a
   expect tab.count(css("dialog")) == 0
   tab.reload()
   expect entered(tab) == ["2 | 2 | one | two", "2 | 2 | tickets | fares"]
+}
+
+test "another original closes the runs and pairs afresh once she agrees, and their changes stay" {
+  set_time_limit(120s)
+  tab = open_tab("/")
+  paste_in(tab, small_original, small_proofs)
+  correct(tab, "1 tide", "undertow")
+  keys(tab, "ctrl+e")
+  pick(tab, "resaca")
+  keys(tab, "c k escape f3 up up enter")
+  paste_in(tab, small_original.replace("bajó", "cayó"), small_proofs)
+  expect question(tab)
+    == "Your runs of echoes will be closed. The paragraphs will be paired afresh."
+  press_button(tab, "Replace")
+  expect runs(tab).is_empty() and wordings(tab) == ["1 undertow", "2 Undertow"]
 }

@@ -1,5 +1,5 @@
 import test_tabs { BoundingBox, BrowserTab, css, open_tab, role }
-import ../keyboard { correct, follow_the_tide, keys, paste_in, pick, rows, write }
+import ../keyboard { correct, follow_the_tide, keys, paste_in, paste_pdf, pick, rows, write }
 
 with test_tabs
 
@@ -63,6 +63,40 @@ test "a note counts whole words, and a sheet that has one says how, printed or c
   expect tab.screen().contains(how_it_counts)
   expect rows(tab, "#sheet-corrections").map(row => "{row.split_text(" | ").list()[2]}")
     == ["can (1st of 2 on the line)", "can", "the (2nd of 3 on the line)"]
+}
+
+test "the notes on running heads, the bar and counting come in that order, printed or copied" {
+  set_time_limit(120s)
+  tab = open_tab("/")
+  paste_pdf(
+    tab,
+    "SEA / The tide and the uncon- / 1 / SEA / vincing moon. / 2 / SEA / Night came. / 3",
+    1,
+    "foot",
+  )
+
+  keys(tab, "ctrl+enter")
+  correct(tab, "1 unconvincing", "pale")
+  write(tab, "1 the")
+  keys(tab, "down enter")
+  pick(tab, "a")
+  notes: List<Text> = [
+    "Running heads and folios aren’t counted as lines.",
+    "A bar (|) marks the end of a line in the proofs, and isn’t to be set.",
+    how_it_counts,
+  ]
+
+  keys(tab, "f4 c")
+  expect (tab.copied() else "").lines()[1..].map(line => "{line}")
+    == notes + [
+      "p. 1, line 1: “the” (2nd of 2 on the line) should read “a”",
+      "p. 1, line 1–p. 2, 1: “uncon-|vincing” should read “pale”",
+    ]
+
+  tab.set_printing(true)
+  expect tab.texts(css(".preamble"))[0].ends_with("leaving out blank ones. {notes.join(" ")}")
+  expect rows(tab, "#sheet-corrections")
+    == ["1 | 1 | the (2nd of 2 on the line) | a", "1 | 1–p. 2, 1 | uncon-|vincing | pale"]
 }
 
 test "nothing is printed or copied until overlaps are merged, even from the browser's menu" {
