@@ -1,5 +1,6 @@
 // A PDF's text once it's been cut into pages, with its folios and running heads set aside.
 import ./cuts { Choice, Cuts, Start, Step, last_choice, outermost }
+import ./naming
 import ./paging { Paging, lines_begin_at, lines_on, starts_in }
 import ./pdf_text { PdfLine, PdfText }
 import ./span { Span }
@@ -195,14 +196,13 @@ pub fn Cutting.groups(self, text: PdfText) -> List<Group> {
     .sorted_by(group => -Int(group.lines.size))
 }
 
-const most_named = 10
-
 pub fn doubts_in_words(pages: [Int]) -> Text {
-  named = pages[..min(pages.size, most_named)].map(page => "{page}").join(", ")
+  named = naming.first_few(pages).map(page => "{page}").join(", ")
   if pages.size == 1 {
     return "Page {named} is doubtful: it has no folio or no lines."
   }
 
-  more = if pages.size > most_named { " and {pages.size - most_named} more" } else { "" }
+  rest = naming.count_of_rest(pages)
+  more = if rest > 0 { " and {rest} more" } else { "" }
   "Pages {named}{more} are doubtful: each has no folio or no lines."
 }

@@ -1,13 +1,30 @@
 // The entries that a step would cost her, which she's asked about first.
 import ./entries { Entry, entries_of, merged_wordings }
 import ./ledger { Ledger, Merge, ids_rise }
+import ./naming
 import ./proofs { Proofs }
+import ./rewording { Rewording }
 
 // If the entry is merged and only some of its parts go, the others are `left` in its place.
 pub data Loss { entry: Entry, left: List<Entry> }
 
-// They're in the book's order, and point into the same proofs as `ledger`.
-pub fn losses_between(ledger: Ledger, next: Ledger) -> List<Loss> {
+// What would stand in place of each of these entries of `ledger`, once she had gone over to `next`.
+fn losses_of(going: [Entry], ledger: Ledger, next: Ledger) -> List<Loss> {
+  claim result.map(loss => loss.entry) == going
+
+  if going.is_empty() { return [] }
+
+  // A part that she has reworded has a new id.
+  staying = entries_of(next)
+  going.map(entry => Loss {
+    entry,
+    left: staying.filter(other => entry.has(other.id()) or ledger.mark(other.id()) is none),
+  })
+}
+
+// The entries of the list that lose a mark, in the book's order. Both ledgers point into the same
+// proofs.
+pub fn entries_lost(ledger: Ledger, next: Ledger) -> List<Loss> {
   // No correction or query goes unreported.
   claim every mark in ledger.marks {
     if mark.kind != :keep and next.mark(mark.id) is none {
@@ -19,23 +36,7 @@ pub fn losses_between(ledger: Ledger, next: Ledger) -> List<Loss> {
   claim result.map(loss => loss.entry)
     == entries_of(ledger).filter(entry => loses_a_mark(entry, next))
 
-  claim every loss in result {
-    entries_of(ledger).has(loss.entry) and loses_a_mark(loss.entry, next)
-  }
-
-  staying = entries_of(without_dropped(ledger, next))
-  going = entries_of(ledger).filter(entry => loses_a_mark(entry, next))
-  going.map(entry => Loss { entry, left: staying.filter(other => entry.has(other.id())) })
-}
-
-// What `next` has kept of the ledger, still pointing into the ledger's proofs.
-pub fn without_dropped(ledger: Ledger, next: Ledger) -> Ledger {
-  var rest = ledger
-  for mark in ledger.marks {
-    if next.mark(mark.id) is none { rest.remove(mark.id) }
-  }
-
-  rest
+  losses_of(entries_of(ledger).filter(entry => loses_a_mark(entry, next)), ledger, next)
 }
 
 fn loses_a_mark(entry: Entry, next: Ledger) -> Bool {
@@ -54,14 +55,7 @@ pub fn wordings_lost(ledger: Ledger, next: Ledger) -> List<Loss> {
     == merged_wordings(ledger).filter(entry => is_taken_from_a_part(entry.as_merge(), next))
 
   going = merged_wordings(ledger).filter(entry => is_taken_from_a_part(entry.as_merge(), next))
-  if going.is_empty() { return [] }
-
-  // A part that she has reworded has a new id.
-  staying = entries_of(next)
-  going.map(entry => Loss {
-    entry,
-    left: staying.filter(other => entry.has(other.id()) or ledger.mark(other.id()) is none),
-  })
+  losses_of(going, ledger, next)
 }
 
 fn is_taken_from_a_part(merge: Merge, next: Ledger) -> Bool {
@@ -89,13 +83,55 @@ spec fn is_partly_of(entry: Entry, run: Int) -> Bool {
     and entry.marks.any(mark => not mark.belongs_to(run))
 }
 
-const most_named = 10
+// Rewording a run costs just the merged wordings that have an echo which it alters.
+pub proof fn rewording_costs(ledger: Ledger, rewording: Rewording) {
+  spec lost = wordings_lost(ledger, rewording.ledger_after(ledger))
+  claim every entry in merged_wordings(ledger) {
+    if is_altered_by(entry, rewording) { lost.any(loss => loss.entry == entry) }
+  }
 
-// A line for each of the first few, and one that counts the rest.
-pub fn named<T>(items: [T], in_words: fn(T) -> Text) -> List<Text> {
-  var lines = items[..min(items.size, most_named)].map(item => in_words(item))
-  if items.size > most_named { lines.push("And {items.size - most_named} more.") }
-  lines
+  claim every loss in lost { is_altered_by(loss.entry, rewording) }
+
+  ids_rise(ledger.marks)
+}
+
+spec fn is_altered_by(entry: Entry, rewording: Rewording) -> Bool {
+  entry.marks.any(mark => rewording.applied_to(mark) != mark)
+}
+
+// What she's told of the marks that `carried` lacks, which points into other proofs. `which` says
+// why they go. Each item is a line.
+pub fn removals_in_words(
+  ledger: Ledger,
+  carried: Ledger,
+  which: Str,
+  proofs: Proofs,
+) -> List<Text> {
+  claim if result.is_empty() {
+    every mark in ledger.marks { mark.kind == :keep or carried.mark(mark.id) is not none }
+  }
+
+  next = without_dropped(ledger, carried)
+  removed = entries_lost(ledger, next)
+  if removed.is_empty() { return [] }
+
+  named = naming.first_few(removed).map(loss => loss.entry)
+  unnamed = wordings_lost(ledger, next).filter(loss => not named.has(loss.entry))
+  ["{removed.size.with_noun("entry", "entries")} {which} will be removed."]
+    + naming.lines(removed, loss => loss.in_words(proofs))
+    + wordings_in_words(unnamed, "will go", proofs)
+}
+
+// What `carried` has kept of the ledger, still pointing into the ledger's proofs.
+fn without_dropped(ledger: Ledger, carried: Ledger) -> Ledger {
+  claim every mark in result.marks { carried.mark(mark.id) is not none }
+
+  var rest = ledger
+  for mark in ledger.marks {
+    if carried.mark(mark.id) is none { rest.remove(mark.id) }
+  }
+
+  rest
 }
 
 // Every one is named, however many there are, since what she wrote while merging is nowhere else.
@@ -110,7 +146,7 @@ pub fn entry_in_words(entry: Entry, proofs: Proofs) -> Text {
   "Page {cited.page}, line {cited.lines()}: {what_it_says(entry, proofs)}"
 }
 
-pub fn Loss.in_words(self, proofs: Proofs) -> Text {
+fn Loss.in_words(self, proofs: Proofs) -> Text {
   lost = entry_in_words(@entry, proofs)
   if @left.is_empty() { return lost }
 

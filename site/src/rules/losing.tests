@@ -45,6 +45,23 @@ test "a question that costs many merged wordings shows them all, in the list or 
   }
 }
 
+// Each "no sir no" is merged from a change to all of it and one to its outer "no". A later change
+// overlaps the second, so the list only shows the first as merged.
+test "two merged wordings that go are both named, even if they read alike" {
+  texts = Texts { original: "Uno.", proofs: "[1]\nno sir no and no sir no more" }
+  var work = Work {}
+  for (from, outer) in [(0, 0), (4, 6)] {
+    work.ledger.add(Span { from, to: from + 3 }, :change, "no madam no")
+    work.ledger.add(Span.at(outer), :change, "nay")
+  }
+
+  for group in sheet.groups(work.ledger) { work.ledger.merge(group.ids(), "never") }
+  work.ledger.add(Span.at(5), :change, "miss")
+  mended = Texts { ..texts, proofs: texts.proofs.replace("sir", "sire") }
+  told = work.losses(work.carried(texts.edition(), mended.edition()), texts.edition().proofs.value)
+  expect told.count(line => line.contains("“no sir no” should read “never”")) == 2
+}
+
 type Start = Size where it <= 5
 type Length = Size where 1 <= it <= 3
 type Step = correct(Start, Length, Length) | merge(Length) | remove(u8)

@@ -2,9 +2,10 @@
 import ./articles
 import ./bars
 import ./echoes { Swap }
-import ./entries { Entry, entries_of, merged_wordings }
+import ./entries { Entry }
 import ./ledger { Ledger, Mark, Run }
-import ./losing { Loss }
+import ./losing
+import ./naming
 import ./proofs { Proofs }
 import ./replacing
 import ./sheet
@@ -58,22 +59,9 @@ fn Rewording.wording_of(self, change: Mark) -> Text? {
   replacing.replaced(@proofs.prose, change.span, change.text, @before, @after)
 }
 
-// The merged wordings that it would take away, since they were worded for what an echo said before.
-pub fn Rewording.merges_lost(self, ledger: Ledger) -> List<Loss> {
-  claim every entry in merged_wordings(ledger) {
-    if entry.marks.any(mark => @applied_to(mark) != mark) {
-      result.any(loss => loss.entry == entry)
-    }
-  }
-
-  claim every loss in result { loss.entry.marks.any(mark => @applied_to(mark) != mark) }
-
-  var reworded = ledger
-  reworded.reword_run(self)
-  staying = entries_of(reworded)
-  merged_wordings(ledger)
-    .filter(entry => entry.marks.any(mark => @applied_to(mark) != mark))
-    .map(entry => Loss { entry, left: staying.filter(other => entry.has(other.id())) })
+pub fn Rewording.ledger_after(self, take ledger: Ledger) -> Ledger {
+  ledger.reword_run(self)
+  ledger
 }
 
 // What she's told before she agrees to it. Each item is a line.
@@ -93,8 +81,9 @@ pub fn Rewording.in_words(self, ledger: Ledger) -> List<Text> {
   staying = changes.filter(mark => @wording_of(mark) is none).map(mark => Entry.of(mark, :changed))
   if not staying.is_empty() {
     lines.push("What doesn’t have “{articles.bare(@before.now)}” will stay as it is:")
-    lines.append(losing.named(staying, entry => losing.entry_in_words(entry, @proofs.value)))
+    lines.append(naming.lines(staying, entry => losing.entry_in_words(entry, @proofs.value)))
   }
 
-  lines + losing.wordings_in_words(@merges_lost(ledger), "will go", @proofs.value)
+  lost = losing.wordings_lost(ledger, @ledger_after(ledger))
+  lines + losing.wordings_in_words(lost, "will go", @proofs.value)
 }

@@ -4,7 +4,7 @@ import json { Json }
 import ./cut_proofs { CutProofs }
 import ./cuts { Cuts }
 import ./ledger { Ledger }
-import ./losing { losses_between }
+import ./losing
 import ./pairing { Pairing }
 import ./pasted_proofs
 import ./proofs { Proofs }
@@ -179,23 +179,13 @@ pub fn Work.losses(self, next: Work, proofs: Proofs, is_recut: Bool = false) -> 
     }
   }
 
-  dropped = losses_between(@ledger, next.ledger)
-  var lost = List<Text>()
-  if not dropped.is_empty() {
-    count = dropped.size.with_noun("entry", "entries")
-    which = if is_recut {
-      "whose words are set aside or no longer together"
-    } else {
-      "in the part of the proofs that differs"
-    }
-
-    lost.push("{count} {which} will be removed.")
-    lost.append(losing.named(dropped, loss => loss.in_words(proofs)))
-    unnamed = losing.wordings_lost(@ledger, losing.without_dropped(@ledger, next.ledger))
-      .filter(loss => not lost.has(loss.in_words(proofs)))
-    lost.append(losing.wordings_in_words(unnamed, "will go", proofs))
+  which = if is_recut {
+    "whose words are set aside or no longer together"
+  } else {
+    "in the part of the proofs that differs"
   }
 
+  var lost = losing.removals_in_words(@ledger, next.ledger, which, proofs)
   if next.ledger.runs.size < @ledger.runs.size { lost.push("Your runs of echoes will be closed.") }
   if next.pairing != @pairing { lost.push("The paragraphs will be paired afresh.") }
   lost

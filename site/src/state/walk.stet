@@ -5,6 +5,7 @@ import ../rules/draft { Draft, no_change }
 import ../rules/echoes { Stop, Swap }
 import ../rules/finding { Stretch }
 import ../rules/ledger { Echo, Kind, Mark, Run }
+import ../rules/losing
 import ../rules/rewording { Rewording }
 import ../rules/span { Span }
 import ../rules/tokens
@@ -167,7 +168,7 @@ pub action reword_run(followed: Run, swap: Swap) {
 
   asked_about = copy job.work
   change = Rewording.of(followed, swap, job.proofs)
-  lost = change.merges_lost(job.ledger).map(loss => loss.entry)
+  lost = losing.wordings_lost(job.ledger, change.ledger_after(job.ledger)).map(loss => loss.entry)
   is_accepted = await dialog.confirm(
     "Reword the run for {job.original.quote(followed.source)}?",
     detail: change.in_words(job.ledger).join("\n"),
