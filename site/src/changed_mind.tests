@@ -207,7 +207,7 @@ test "her yes doesn't count for work that another tab has changed while she was 
   keys(other, "c")
   accept(tab)
   expect wordings(tab) == ["1 backwash", "2 Undertow", "3 undertow"]
-  expect tab.screen().contains("changed in another tab")
+  expect tab.is_visible("Your work has changed in another tab, so follow this correction again.")
 }
 
 // Rewords the correction to line 1's `phrase`, and follows it.

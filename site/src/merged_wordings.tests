@@ -198,6 +198,6 @@ test "her yes doesn't cost a wording that another tab has merged while she was b
   keys(other, "down enter")
   pick(other, "icy green undertow")
   press_button(tab, "Replace it")
-  expect tab.screen().contains("changed in another tab")
+  expect tab.is_visible("Your work has changed in another tab, so try that again.")
   expect sheet_rows(tab) == ["1 | 1 | cold tide | icy green undertow"]
 }

@@ -1,10 +1,13 @@
 // What the rules' tests share.
 import ./aligning { Lengths }
 import ./book { Book }
+import ./ledger { Ledger }
+import ./losing
 import ./pairing { Pairing }
 import ./pasted_proofs
 import ./proofs { Proofs }
 import ./prose { Prose }
+import ./rewording { Rewording }
 import ./span { Span }
 
 pub const short_proofs = """
@@ -31,4 +34,12 @@ pub fn book_of(original_text: Str, proofs_text: Str) -> Book {
   (original, proofs) = (Prose.parse(original_text), pasted_proofs.parse(proofs_text))
   pairing = Pairing.guess(Lengths.of(original, proofs.prose))
   Book { original: Frozen.of(original), proofs: Frozen.of(proofs), pairing }
+}
+
+// The lines of the question that she's asked before a run is reworded.
+pub fn told_of(rewording: Rewording, ledger: Ledger) -> List<Text> {
+  var next = ledger
+  next.reword_run(rewording)
+  lost = losing.wordings_lost(ledger, next)
+  rewording.question("resaca", ledger).lines(lost, rewording.proofs.value)
 }

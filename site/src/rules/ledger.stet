@@ -177,6 +177,15 @@ pub fn Ledger.remove(edit self, id: Int) {
   @marks.retain(mark => mark.id != id)
 }
 
+// Just the marks that `carried` still has, at the places that they have here.
+pub fn Ledger.kept_by(self, carried: Ledger) -> Ledger {
+  claim result.marks == @marks.filter(mark => carried.mark(mark.id) is not none)
+  claim result.merges == @merges and result.runs == @runs
+
+  proof ids_rise(@marks)
+  Ledger { ..self, marks: @marks.filter(mark => carried.mark(mark.id) is not none) }
+}
+
 pub fn Ledger.merge(edit self, parts: [Int], wording: Str) {
   require parts.all(id => @mark(id) is not none)
   claim @marks == old @marks and @runs == old @runs

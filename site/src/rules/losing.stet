@@ -85,7 +85,7 @@ spec fn is_partly_of(entry: Entry, run: Int) -> Bool {
 
 // Rewording a run costs just the merged wordings that have an echo which it alters.
 pub proof fn rewording_costs(ledger: Ledger, rewording: Rewording) {
-  spec lost = wordings_lost(ledger, rewording.ledger_after(ledger))
+  spec lost = wordings_lost(ledger, reworded(ledger, rewording))
   claim every entry in merged_wordings(ledger) {
     if is_altered_by(entry, rewording) { lost.any(loss => loss.entry == entry) }
   }
@@ -93,6 +93,11 @@ pub proof fn rewording_costs(ledger: Ledger, rewording: Rewording) {
   claim every loss in lost { is_altered_by(loss.entry, rewording) }
 
   ids_rise(ledger.marks)
+}
+
+fn reworded(take ledger: Ledger, rewording: Rewording) -> Ledger {
+  ledger.reword_run(rewording)
+  ledger
 }
 
 spec fn is_altered_by(entry: Entry, rewording: Rewording) -> Bool {
@@ -111,7 +116,7 @@ pub fn removals_in_words(
     every mark in ledger.marks { mark.kind == :keep or carried.mark(mark.id) is not none }
   }
 
-  next = without_dropped(ledger, carried)
+  next = ledger.kept_by(carried)
   removed = entries_lost(ledger, next)
   if removed.is_empty() { return [] }
 
@@ -120,18 +125,6 @@ pub fn removals_in_words(
   ["{removed.size.with_noun("entry", "entries")} {which} will be removed."]
     + naming.lines(removed, loss => loss.in_words(proofs))
     + wordings_in_words(unnamed, "will go", proofs)
-}
-
-// What `carried` has kept of the ledger, still pointing into the ledger's proofs.
-fn without_dropped(ledger: Ledger, carried: Ledger) -> Ledger {
-  claim every mark in result.marks { carried.mark(mark.id) is not none }
-
-  var rest = ledger
-  for mark in ledger.marks {
-    if carried.mark(mark.id) is none { rest.remove(mark.id) }
-  }
-
-  rest
 }
 
 // Every one is named, however many there are, since what she wrote while merging is nowhere else.

@@ -1,5 +1,6 @@
 import ./blending
 import ./echoes { Swap }
+import ./helpers { told_of }
 import ./ledger { Echo }
 import ./pasted_proofs
 import ./rewording { Rewording }
@@ -29,8 +30,8 @@ test "a question that costs many merged wordings shows them all, in the list or 
   before = texts.edition()
   work = Work { ledger: merged_on_each_line(is_overlapped: each(false, true)) }
   lines = if each(false, true) {
-    Rewording.of(work.ledger.runs[0], Swap { was: "tide", now: "ebb" }, before.proofs)
-      .in_words(work.ledger)
+    swap = Swap { was: "tide", now: "ebb" }
+    told_of(Rewording.of(work.ledger.runs[0], swap, before.proofs), work.ledger)
   } else {
     var next = copy work
     for mark in work.ledger.marks.filter(it => it.echo is none and it.text == "icy tide") {

@@ -1,5 +1,6 @@
 // What becomes of a run's decisions when she changes her mind about its word.
 import ./articles
+import ./asking { Question }
 import ./bars
 import ./echoes { Swap }
 import ./entries { Entry }
@@ -59,13 +60,17 @@ fn Rewording.wording_of(self, change: Mark) -> Text? {
   replacing.replaced(@proofs.prose, change.span, change.text, @before, @after)
 }
 
-pub fn Rewording.ledger_after(self, take ledger: Ledger) -> Ledger {
-  ledger.reword_run(self)
-  ledger
+// `word` is the author's.
+pub fn Rewording.question(self, word: Str, ledger: Ledger) -> Question {
+  Question {
+    title: "Reword the run for {word}?",
+    accept: "Reword it",
+    effects: @effects_on(ledger),
+    retry: "follow this correction again",
+  }
 }
 
-// What she's told before she agrees to it. Each item is a line.
-pub fn Rewording.in_words(self, ledger: Ledger) -> List<Text> {
+fn Rewording.effects_on(self, ledger: Ledger) -> List<Text> {
   changes = sheet.marks_in_order(ledger, :change).filter(mark => mark.belongs_to(@run.id))
   altered = changes.filter(mark => @applied_to(mark) != mark)
   queries = ledger.marks.count(mark => mark.kind == :query and @applied_to(mark) != mark)
@@ -84,6 +89,5 @@ pub fn Rewording.in_words(self, ledger: Ledger) -> List<Text> {
     lines.append(naming.lines(staying, entry => losing.entry_in_words(entry, @proofs.value)))
   }
 
-  lost = losing.wordings_lost(ledger, @ledger_after(ledger))
-  lines + losing.wordings_in_words(lost, "will go", @proofs.value)
+  lines
 }

@@ -1,6 +1,6 @@
 import ./book { Book }
 import ./entries { entries_of }
-import ./helpers { book_of, span_of }
+import ./helpers { book_of, span_of, told_of }
 import ./ledger { Echo, Kind, Ledger }
 import ./pasted_proofs
 import ./sheet
@@ -100,7 +100,7 @@ test "a reworded run is as if she had chosen its wording from the start" (choice
     == from_the_start(choices, now)
 }
 
-fn asked(ledger: Ledger, now: Str) -> List<Text> { rewording_of(ledger, now).in_words(ledger) }
+fn asked(ledger: Ledger, now: Str) -> List<Text> { told_of(rewording_of(ledger, now), ledger) }
 
 test "the question counts what's to be reworded, and neither counts nor names what's hers" {
   expect asked(decided([]), "ebb") == ["“undertow” will become “ebb” in 0 changes and 0 queries."]
@@ -130,7 +130,7 @@ test "the question names the first ten changes that stay, in the book's order, a
   }
 
   proofs = Frozen.of(pasted_proofs.parse("[7]\n{"tide\n".repeat(count)}"))
-  lines = Rewording.of(ledger.runs[0], Swap { was: "tide", now: "ebb" }, proofs).in_words(ledger)
+  lines = told_of(Rewording.of(ledger.runs[0], Swap { was: "tide", now: "ebb" }, proofs), ledger)
   expect lines[2..12]
     == List.filled_by(10, at => "Page 7, line {at + 1}: “tide” should read “sea {at}”")
   expect lines[12..].join("") == if count == 10 { "" } else { "And {count - 10} more." }

@@ -1,5 +1,6 @@
 // The line of the form that's being filled in: first a search for a phrase, and then its draft.
 import widgets/combobox
+import ../rules/asking { Question }
 import ../rules/draft { Draft }
 import ../rules/finding { Search, Stretch }
 import ../rules/span { Span }
@@ -99,11 +100,8 @@ pub action enter(then_follow: Bool = false) {
     return
   }
 
-  id = await job.change_if_agreed(
-    "Replace your earlier correction?",
-    "Replace it",
-    work => ready.enter_in(edit work.ledger),
-  ) else return
+  question = Question { title: "Replace your earlier correction?", accept: "Replace it" }
+  id = await job.change_if_agreed(question, work => ready.enter_in(edit work.ledger)) else return
 
   listing.select(id)
   reference = job.proofs.reference(ready.span)

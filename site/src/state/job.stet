@@ -5,6 +5,7 @@ import extra/undo { History }
 import widgets/dialog
 import widgets/toasts
 import ../rules/aligning { Lengths }
+import ../rules/asking { Question }
 import ../rules/book { Book }
 import ../rules/concordance { Concordance }
 import ../rules/entries { Entry, by_paragraph, entries_of }
@@ -80,20 +81,25 @@ pub fn change<R: Owned>(make_change: fn(edit Work) -> R, shown: [Entry] = []) ->
   outcome
 }
 
-// Asks first if the change would cost her a merged wording. It's none if the change isn't made.
-pub fn change_if_agreed<R: Owned>(title: Str, accept: Str, make_change: fn(edit Work) -> R) -> R? {
+// Asks first if the question has anything to tell her, such as a merged wording that would go. It's
+// none if the change isn't made.
+pub fn change_if_agreed<R: Owned>(question: Question, make_change: fn(edit Work) -> R) -> R? {
   before = copy @work
   var next = copy before
   outcome = make_change(edit next)
   lost = losing.wordings_lost(before.ledger, next.ledger)
-  if not lost.is_empty() {
-    detail = losing.wordings_in_words(lost, "will go with it", @proofs.value).join("\n")
-    if not await dialog.confirm(title, detail: detail, accept: accept, is_destructive: true) {
-      return none
-    }
+  lines = question.lines(lost, @proofs.value)
+  if not lines.is_empty() {
+    is_agreed = await dialog.confirm(
+      question.title,
+      detail: lines.join("\n"),
+      accept: question.accept,
+      is_destructive: not lost.is_empty(),
+    )
 
+    if not is_agreed { return none }
     if @work != before {
-      toasts.show("Your work has changed in another tab, so try that again.")
+      toasts.show("Your work has changed in another tab, so {question.retry}.")
       return none
     }
   }

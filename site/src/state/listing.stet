@@ -1,5 +1,6 @@
 // The list of what's been entered, and the entry in it that the keys act on.
 import widgets/toasts
+import ../rules/asking { Question }
 import ../rules/draft { Draft }
 import ../rules/entries { Entry }
 import ./form
@@ -48,7 +49,8 @@ pub action remove() {
   skip if running
 
   (entry, index) = (@selected else return, @position else return)
-  _ = await job.change_if_agreed("Remove this correction?", "Remove it", work => {
+  question = Question { title: "Remove this correction?", accept: "Remove it" }
+  _ = await job.change_if_agreed(question, work => {
     for mark in entry.marks { work.ledger.remove(mark.id) }
   }) else return
 

@@ -1,11 +1,10 @@
 // The walk through the other passages that use the author's word.
-import widgets/dialog
 import widgets/toasts
+import ../rules/asking { Question }
 import ../rules/draft { Draft, no_change }
 import ../rules/echoes { Stop, Swap }
 import ../rules/finding { Stretch }
 import ../rules/ledger { Echo, Kind, Mark, Run }
-import ../rules/losing
 import ../rules/rewording { Rewording }
 import ../rules/span { Span }
 import ../rules/tokens
@@ -113,9 +112,9 @@ action decide(span: Span, kind: Kind, text: Text) {
   // Deciding the same again leaves the mark alone, since she may have reworded or merged it.
   is_repeat = @stop?.decision is some(mark) and mark.says(span, kind, text)
   if not is_repeat {
+    question = Question { title: "Replace your earlier decision?", accept: "Replace it" }
     is_decided = await job.change_if_agreed(
-      "Replace your earlier decision?",
-      "Replace it",
+      question,
       work => work.ledger.decide(echo, span, kind, text),
     ) else return
     if not is_decided { return say(her_own) }
@@ -166,31 +165,18 @@ pub fn set_forms(typed: [Text]) {
 pub action reword_run(followed: Run, swap: Swap) {
   skip if running
 
-  asked_about = copy job.work
   change = Rewording.of(followed, swap, job.proofs)
-  lost = losing.wordings_lost(job.ledger, change.ledger_after(job.ledger)).map(loss => loss.entry)
-  is_accepted = await dialog.confirm(
-    "Reword the run for {job.original.quote(followed.source)}?",
-    detail: change.in_words(job.ledger).join("\n"),
-    accept: "Reword it",
-    is_destructive: not lost.is_empty(),
-  )
-
-  if is_accepted and job.work != asked_about {
-    toasts.show("Your work has changed in another tab, so follow this correction again.")
-  } else if is_accepted {
-    job.change(work => work.ledger.reword_run(change), shown: lost)
-    open(followed.id)
-  }
-
+  question = change.question(job.original.quote(followed.source), job.ledger)
+  outcome = await job.change_if_agreed(question, work => work.ledger.reword_run(change))
+  if outcome is not none { open(followed.id) }
   form.focus()
 }
 
 pub action undo_run(id: Int) {
   skip if running
 
-  _ = await job.change_if_agreed("Undo the run?", "Undo it", work => work.ledger.undo_run(id))
-    else return
+  question = Question { title: "Undo the run?", accept: "Undo it" }
+  _ = await job.change_if_agreed(question, work => work.ledger.undo_run(id)) else return
   close()
   Window.focus("finder")
   toasts.show("The run is undone. Your other corrections are as you typed them.")
