@@ -102,9 +102,9 @@ The proofs are about the code in site/src/rules, and about the calls that return
 - *Only tested:* the wording that's suggested for a merge, and that what's printed or copied is those rows, even from the browser's own Print.
 
 **A merged wording never goes unseen while a correction that it covers stays.** That's each one whose corrections all remain, unless a larger merge has taken them in.
-- *Proved:* comparing your work before and after a step finds just those wordings that the step takes from a correction that stays.
+- *Proved:* comparing your work before and after a step finds just those wordings that the step takes from a correction that stays. Every merged entry in the list is such a wording.
 - *Checked on every change but a paste, an undo or a redo:* the step is refused unless each of those was in its question, or in the merge dialog.
-- *Only tested:* that a paste names them, that every merged entry in the list is one of them, and that a later merge keeps the words that you added.
+- *Only tested:* that a paste names them, and that a later merge keeps the words that you added.
 
 **A run stops at every other appearance of the author's word.**
 - *Proved:* it has a stop at each other place where one of its forms stands within a paragraph of the original, in order, however that passage was translated or paired. Forms that share a word there, such as *ola* and *la ola*, share a stop. A stop is only undecided if the run has no decision about its words, and a second decision replaces the first, unless you've made that your own on the form.

@@ -1,8 +1,8 @@
 // The ledger as the translator sees it, with a line for each correction and query.
 import ./inking { Ink, Stroke }
-import ./ledger { Ledger, Mark, Merge }
+import ./ledger { Ledger, Mark, Merge, ids_rise }
 import ./prose { Prose }
-import ./sheet { Group, Instruction }
+import ./sheet { Group, Instruction, is_made_of }
 import ./span { Span }
 
 pub table Status | ink: Ink {
@@ -41,6 +41,11 @@ pub fn entries_of(ledger: Ledger) -> List<Entry> {
     every mark in entry.marks { ledger.marks.has(mark) }
   }
 
+  // An entry that has several marks is a merged one, which no other change overlaps.
+  claim every entry in result {
+    if entry.status == :merged or entry.marks.size > 1 { is_whole_merge(entry, ledger) }
+  }
+
   changes = sheet.groups(ledger).flat_map(group => entries_in(group, ledger))
   queries = sheet.marks_in_order(ledger, :query).map(mark => Entry.of(mark, :queried))
   prove every mark in ledger.marks {
@@ -66,6 +71,12 @@ pub fn entries_of(ledger: Ledger) -> List<Entry> {
   (changes + queries).sorted_by(entry => entry.span.from)
 }
 
+spec fn is_whole_merge(entry: Entry, ledger: Ledger) -> Bool {
+  entry.status == :merged
+    and ledger.merges.has(entry.as_merge())
+    and sheet.groups(ledger).has(Group { span: entry.span, parts: entry.marks })
+}
+
 fn entries_in(group: Group, ledger: Ledger) -> List<Entry> {
   claim every mark in group.parts {
     any entry in result { entry.marks.has(mark) }
@@ -73,6 +84,14 @@ fn entries_in(group: Group, ledger: Ledger) -> List<Entry> {
 
   claim every entry in result {
     every mark in entry.marks { group.parts.has(mark) }
+  }
+
+  claim every entry in result {
+    if entry.status == :merged or entry.marks.size > 1 {
+      entry.status == :merged
+        and ledger.merges.has(entry.as_merge())
+        and Group { span: entry.span, parts: entry.marks } == group
+    }
   }
 
   text = group.wording(ledger) else return group.parts.map(mark => Entry.of(mark, :overlapping))
@@ -93,6 +112,8 @@ pub fn merged_wordings(ledger: Ledger) -> List<Entry> {
     ledger.counts_on(entry.as_merge()) and entry.marks.all(mark => ledger.marks.has(mark))
   }
 
+  claim every entry in result { entry.status == :merged and is_spanned(entry) }
+
   ledger.merges
     .filter(merge => ledger.counts_on(merge) and not merge.parts.is_empty())
     .map(merge => entry_for(merge, ledger))
@@ -102,11 +123,51 @@ pub fn merged_wordings(ledger: Ledger) -> List<Entry> {
 fn entry_for(merge: Merge, ledger: Ledger) -> Entry {
   proved require ledger.holds(merge) and not merge.parts.is_empty()
   claim result.as_merge() == merge and result.marks.all(mark => ledger.marks.has(mark))
+  claim result.status == :merged and is_spanned(result)
 
   marks = merge.parts.map(id => ledger.mark(id) else panic("the ledger holds this merge"))
   var span = marks[0].span
   for mark in marks { span = span.joined(mark.span) }
   Entry { span, status: :merged, text: merge.wording, marks }
+}
+
+// Its span is the smallest that covers its marks.
+spec fn is_spanned(entry: Entry) -> Bool {
+  entry.marks.all(mark => entry.span.covers(mark.span))
+    and entry.marks.any(mark => mark.span.from == entry.span.from)
+    and entry.marks.any(mark => mark.span.to == entry.span.to)
+}
+
+// She counts on every merged entry in the list.
+pub proof fn lists_merged_wordings(ledger: Ledger) {
+  claim every entry in entries_of(ledger) {
+    if entry.status == :merged or entry.marks.size > 1 { merged_wordings(ledger).has(entry) }
+  }
+
+  prove every entry in entries_of(ledger) {
+    if entry.status == :merged or entry.marks.size > 1 { merged_wordings(ledger).has(entry) }
+  } by {
+    if is_whole_merge(entry, ledger) { is_among_merged_wordings(entry, ledger) }
+  }
+}
+
+proof fn is_among_merged_wordings(entry: Entry, ledger: Ledger) {
+  require is_whole_merge(entry, ledger)
+  claim merged_wordings(ledger).has(entry)
+
+  ids_rise(ledger.marks)
+  merge = entry.as_merge()
+  prove every mark in ledger.marks { merge.parts.has(mark.id) == entry.marks.has(mark) }
+  prove not ledger.is_overlapped(merge)
+  prove ledger.holds(merge)
+  prove ledger.counts_on(merge)
+  same = merged_wordings(ledger).first_where(other => other.as_merge() == merge) else return
+  prove every index, mark in entry.marks { same.marks[index] == mark }
+  prove same.marks == entry.marks
+  prove is_made_of(entry.span, entry.marks)
+  prove entry.span.has(entry.span.from) and entry.span.has(entry.span.to - 1)
+  prove same.span.from == entry.span.from
+  prove same.span.to == entry.span.to
 }
 
 pub fn by_paragraph(entries: [Entry], text: Prose) -> Map<Int, List<Instruction>> {

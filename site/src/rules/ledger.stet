@@ -109,8 +109,22 @@ pub fn Ledger.holds(self, merge: Merge) -> Bool {
 
 // Its wording is on the sheet, or else it's waiting to be merged with a later correction. Once
 // that's done, she counts on the larger merge instead.
-pub fn Ledger.counts_on(self, merge: Merge) -> Bool {
-  @holds(merge) and not @merges.any(other => other.takes_in(merge) and @holds(other))
+pub fn Ledger.counts_on(self, merge: Merge) -> Bool { @holds(merge) and not @is_taken_in(merge) }
+
+// She only merges changes that overlap, so the second test never decides. But no type says that,
+// and with it a wording that's on the sheet is proved not to be taken in.
+fn Ledger.is_taken_in(self, merge: Merge) -> Bool {
+  @merges.any(other => other.takes_in(merge) and @holds(other)) and @is_overlapped(merge)
+}
+
+// Some other change overlaps one that it was worded for.
+pub fn Ledger.is_overlapped(self, merge: Merge) -> Bool {
+  parts = @marks.filter(mark => merge.parts.has(mark.id))
+  @marks.any(other => {
+    parts.any(part => part.span.overlaps(other.span))
+      and other.kind == :change
+      and not merge.parts.has(other.id)
+  })
 }
 
 pub spec fn Ledger.is_unused(self, id: Int) -> Bool {

@@ -1,5 +1,5 @@
 // The entries that a step would cost her, which she's asked about first.
-import ./entries { Entry, entries_of, merged_wordings }
+import ./entries { Entry, entries_of, lists_merged_wordings, merged_wordings }
 import ./ledger { Ledger, Merge, ids_rise }
 import ./naming
 import ./proofs { Proofs }
@@ -62,19 +62,26 @@ fn is_taken_from_a_part(merge: Merge, next: Ledger) -> Bool {
   not next.holds(merge) and merge.parts.any(id => next.mark(id) is not none)
 }
 
-// Undoing a run costs just the merged wordings that have both one of its echoes and something else.
+// Undoing a run costs just the merged wordings that have both one of its echoes and something else,
+// whether or not they're in the list.
 pub proof fn undoing_costs(ledger: Ledger, run: Int, undone: Ledger) {
+  spec lost = wordings_lost(ledger, undone)
+
   require undone.marks == ledger.marks.filter(mark => not mark.belongs_to(run))
   require undone.merges == ledger.merges
+
   claim every entry in merged_wordings(ledger) {
-    if is_partly_of(entry, run) {
-      wordings_lost(ledger, undone).any(loss => loss.entry == entry)
-    }
+    if is_partly_of(entry, run) { lost.any(loss => loss.entry == entry) }
   }
 
-  claim every loss in wordings_lost(ledger, undone) { is_partly_of(loss.entry, run) }
+  claim every entry in entries_of(ledger) {
+    if is_partly_of(entry, run) { lost.any(loss => loss.entry == entry) }
+  }
+
+  claim every loss in lost { is_partly_of(loss.entry, run) }
 
   ids_rise(ledger.marks)
+  lists_merged_wordings(ledger)
   prove every mark in ledger.marks { (undone.mark(mark.id) is none) == mark.belongs_to(run) }
 }
 
@@ -83,16 +90,50 @@ spec fn is_partly_of(entry: Entry, run: Int) -> Bool {
     and entry.marks.any(mark => not mark.belongs_to(run))
 }
 
-// Rewording a run costs just the merged wordings that have an echo which it alters.
-pub proof fn rewording_costs(ledger: Ledger, rewording: Rewording) {
-  spec lost = wordings_lost(ledger, reworded(ledger, rewording))
+// Rewording a run costs just the merged wordings that have an echo which it alters, whether or not
+// they're in the list.
+pub proof fn rewording_costs(ledger: Ledger, rewording: Rewording, next: Ledger) {
+  spec lost = wordings_lost(ledger, next)
+
+  require next == reworded(ledger, rewording)
+
   claim every entry in merged_wordings(ledger) {
-    if is_altered_by(entry, rewording) { lost.any(loss => loss.entry == entry) }
+    if is_altered_in(entry, next) { lost.any(loss => loss.entry == entry) }
   }
 
-  claim every loss in lost { is_altered_by(loss.entry, rewording) }
+  claim every entry in entries_of(ledger) {
+    if entry.status == :merged and is_altered_in(entry, next) {
+      lost.any(loss => loss.entry == entry)
+    }
+  }
+
+  claim every loss in lost { is_altered_in(loss.entry, next) }
+
+  lists_merged_wordings(ledger)
+  prove every entry in merged_wordings(ledger) {
+    is_taken_from_a_part(entry.as_merge(), next) == is_altered_in(entry, next)
+  } by {
+    goes_if_altered(entry, ledger, next)
+  }
+}
+
+// If every mark keeps its id, a merged wording is taken from them just if one of them differs.
+proof fn goes_if_altered(entry: Entry, ledger: Ledger, next: Ledger) {
+  spec merge = entry.as_merge()
+
+  require entry.marks.all(mark => ledger.marks.has(mark))
+  require next.marks.size == ledger.marks.size
+  require every index, was in ledger.marks { next.marks[index].id == was.id }
+  require next.merges.has(merge)
+    == every index, was in ledger.marks { next.marks[index] == was or not merge.parts.has(was.id) }
+
+  claim is_taken_from_a_part(merge, next) == is_altered_in(entry, next)
 
   ids_rise(ledger.marks)
+  prove every mark in ledger.marks { merge.parts.has(mark.id) == entry.marks.has(mark) }
+  prove every mark in ledger.marks { next.mark(mark.id) is not none }
+  prove merge.parts.all(id => next.mark(id) is not none)
+  prove every index, was in ledger.marks { next.marks.has(was) == (next.marks[index] == was) }
 }
 
 fn reworded(take ledger: Ledger, rewording: Rewording) -> Ledger {
@@ -100,8 +141,8 @@ fn reworded(take ledger: Ledger, rewording: Rewording) -> Ledger {
   ledger
 }
 
-spec fn is_altered_by(entry: Entry, rewording: Rewording) -> Bool {
-  entry.marks.any(mark => rewording.applied_to(mark) != mark)
+spec fn is_altered_in(entry: Entry, next: Ledger) -> Bool {
+  entry.marks.any(mark => not next.marks.has(mark))
 }
 
 // What she's told of the marks that `carried` lacks, which points into other proofs. `which` says

@@ -99,5 +99,8 @@ test "what she adds while merging is in every later merge, until she's told that
     kept = merged_wordings(ledger)
     expect added.filter(word => not kept.any(entry => entry.text.words().list().has(word))) == []
     expect entries_of(ledger).filter(entry => entry.status == :merged and not kept.has(entry)) == []
+
+    // She counts on none that a larger merge has taken in.
+    expect kept.all(entry => kept.count(other => other.has(entry.id())) == 1)
   }
 }
