@@ -1,126 +1,14 @@
 // Finds the other passages that use the author's word, and what the translation has in each.
-import unicode
 import ./articles
-import ./bars
 import ./book { Book }
+import ./capitals
 import ./finding
 import ./ledger { Echo, Ledger, Mark, Run }
 import ./prose { Prose }
 import ./sheet { Instruction }
 import ./span { Span }
+import ./swap { Swap }
 import ./tokens { form_of }
-
-pub data Swap { was: Text, now: Text }
-
-pub fn Swap.of(run: Run) -> Swap { Swap { was: run.was, now: run.now } }
-
-// A swap is for other passages, so it has none of this one's breaks.
-pub fn Swap.at(text: Prose, span: Span, wording: Str) -> Swap {
-  Swap.between(text.running_text(span), bars.unbroken(text, span, wording))
-}
-
-// Just the words that a correction swaps. If it only adds or cuts, that's the whole phrase, even if
-// an article changes to suit.
-fn Swap.between(reads: Str, should_read: Str) -> Swap {
-  (before, after) = (Prose.parse(reads), Prose.parse(should_read))
-  (was, now) = (before.tokens.map(token => token.text), after.tokens.map(token => token.text))
-  shorter = min(was.size, now.size)
-
-  // How many tokens the two share at each end.
-  var head: Size = 0, tail: Size = 0
-  while head < shorter and was[head] == now[head] { head += 1 }
-  while head + tail < shorter and was[was.size - 1 - tail] == now[now.size - 1 - tail] { tail += 1 }
-  if head + tail == shorter { (head, tail) = (0, 0) }
-
-  // "can’t" for "won’t" isn't "can" for "won".
-  while not (finding.begins_word(before, head) and finding.begins_word(after, head)) { head -= 1 }
-  while not (finding.ends_word(before, was.size - tail)
-      and finding.ends_word(after, now.size - tail)) {
-    tail -= 1
-  }
-
-  swap = Swap {
-    was: before.running_text(Span { from: head, to: was.size - tail }),
-    now: after.running_text(Span { from: head, to: now.size - tail }),
-  }
-
-  adds = articles.is_article(swap.was) and articles.has_one(swap.now)
-  cuts = articles.has_one(swap.was) and articles.is_article(swap.now)
-  if not adds and not cuts { return swap }
-  Swap { was: before.running_text(before.whole()), now: after.running_text(after.whole()) }
-}
-
-// A swap leaves out an article that her correction doesn't alter. This puts it back, if another
-// swap for the same words has it.
-pub fn Swap.with_article_of(self, other: Swap) -> Swap {
-  if @now.is_empty() or articles.has_one(@was) or articles.has_one(@now) { return self }
-  article = articles.leading(other.was)
-  Swap { was: article + @was, now: article + @now }
-}
-
-// What follows the new words' article, which has no capital for beginning a sentence.
-pub fn Swap.bare(self) -> Swap {
-  Swap { was, now } = @out_of_capitals()
-  if not articles.has_one(now) { return self }
-  Swap {
-    was: if articles.has_one(was) { articles.bare(was) } else { unicode.lower(was) },
-    now: articles.bare(now),
-  }
-}
-
-// The new words, in capitals if `reads` is, or with a capital if it has one. A capital that both
-// the old and the new words had is taken to be the sentence's, and isn't passed on.
-pub fn Swap.in_place_of(self, reads: Str) -> Text {
-  if is_in_capitals(reads) { return unicode.upper(@now) }
-  Swap { was, now } = @out_of_capitals()
-  if has_capital(reads) == has_capital(was) { return now }
-  initial = now.first_chars(1)
-  rest = now[initial.size..]
-  if has_capital(reads) { return unicode.upper(initial) + rest }
-
-  // The first capital of "UFO" or "McTow" isn't the sentence's.
-  if rest.cut(' ').0.char_list().any(unicode.is_upper) {
-    now
-  } else {
-    unicode.lower(initial) + rest
-  }
-}
-
-// If both are in capitals, that's just how their passage was set.
-fn Swap.out_of_capitals(self) -> Swap {
-  if not (is_in_capitals(@was) and is_in_capitals(@now)) { return self }
-  Swap { was: unicode.lower(@was), now: unicode.lower(@now) }
-}
-
-// The same wording for other words. A name keeps its capital, though they may have had one too.
-fn Swap.for_words(self, was: Str) -> Swap {
-  plain = unicode.lower(was)
-  reads = if @in_place_of(plain) == unicode.lower(@now) { was } else { plain[..] }
-  Swap { was: reads, now: @in_place_of(reads) }
-}
-
-pub fn is_in_capitals(words: Str) -> Bool {
-  letters = words.char_list().filter(unicode.is_letter)
-  letters.size >= 2 and letters.all(unicode.is_upper)
-}
-
-pub fn has_capital(text: Str) -> Bool { text.first_chars(1).char_list().any(unicode.is_upper) }
-
-// "a tide" for "an undertow" also suggests "tide" for "undertow", and "tides" for "undertows". No
-// other part of a phrase is offered, since nothing can tell which of its words matters.
-fn Swap.variants(self) -> List<Swap> {
-  var swaps: List<Swap> = [@out_of_capitals()]
-  if articles.has_one(@was) and articles.has_one(@now) { swaps.push(@bare().out_of_capitals()) }
-  swaps + swaps.filter(swap => not swap.now.is_empty()).map(swap => swap.in_other_number())
-}
-
-fn Swap.in_other_number(self) -> Swap {
-  if @was.strip_suffix("s") is some(was) and @now.strip_suffix("s") is some(now) {
-    return Swap { was, now }
-  }
-
-  Swap { was: "{@was}s", now: "{@now}s" }
-}
 
 // How each of a run's queries ends.
 pub fn asking_about(wording: Str) -> Text { "Should this echo “{wording}”?" }
@@ -237,32 +125,35 @@ pub fn proposal(book: Book, run: Run, stops: [Stop], source: Span) -> Instructio
 
 // The run learns from each change that she makes along the way.
 fn known_swaps(text: Prose, run: Run, stops: [Stop]) -> List<Swap> {
-  var swaps: List<Swap> = [Swap.of(run)]
+  var swaps: List<Swap> = [run.swap()]
   for stop in stops {
     mark = stop.decision else continue
     swap = Swap.at(text, mark.span, mark.text)
     if mark.kind == :change and not swaps.has(swap) { swaps.push(swap) }
   }
 
-  swaps.flat_map(swap => swap.brought_up_to(run).variants())
+  swaps.flat_map(swap => brought_up_to(swap, run).variants())
 }
 
 // A plural, or an echo of her own, stays when its run is reworded. But it mustn't bring back the
 // old wording at the passages that are left.
-fn Swap.brought_up_to(self, run: Run) -> Swap {
-  latest = Swap.of(run)
-  if @now == latest.in_place_of(@was) { return latest.for_words(@was) }
-  if form_of(@now) == form_of(run.now) { return self }
+fn brought_up_to(learned: Swap, run: Run) -> Swap {
+  latest = run.swap()
+  if learned.now == capitals.offered(latest, learned.was) {
+    return capitals.moved_to(latest, learned.was)
+  }
+
+  if form_of(learned.now) == form_of(run.now) { return learned }
   given_up = run.given_up.map(wording => form_of(articles.bare(wording)))
-  stale = @variants().filter(swap => given_up.has(form_of(articles.bare(swap.now))))
+  stale = learned.variants().filter(swap => given_up.has(form_of(articles.bare(swap.now))))
 
   // An article takes the place of an article, and not of a bare word.
   has_article = articles.has_one(run.now)
   swap = stale.first_where(it => articles.has_one(it.now) == has_article)
     else stale.first()
-    else return self
+    else return learned
   is_bare = articles.has_one(run.was) and not articles.has_one(swap.now)
-  (if is_bare { latest.bare() } else { latest }).for_words(swap.was)
+  capitals.moved_to(if is_bare { latest.without_articles() } else { latest }, swap.was)
 }
 
 fn offers_in(text: Prose, within: Span, swaps: [Swap]) -> List<Instruction> {
@@ -270,7 +161,7 @@ fn offers_in(text: Prose, within: Span, swaps: [Swap]) -> List<Instruction> {
   for swap in swaps {
     for span in finding.whole_appearances(text, swap.was, within) {
       if offers.any(offer => offer.span.overlaps(span)) { continue }
-      offers.push(Instruction { span, wording: swap.in_place_of(text.quote(span)) })
+      offers.push(Instruction { span, wording: capitals.offered(swap, text.quote(span)) })
     }
   }
 

@@ -1,3 +1,4 @@
+import unicode
 import ../sample/story
 import ./helpers { book_of, span_of }
 
@@ -13,16 +14,6 @@ fn offered(book: Book, run: Run, ledger: Ledger = Ledger()) -> List<Text> {
     "{book.proofs.prose.quote(Span { from: offer.span.from - 1, to: offer.span.to })} > {offer.wording}"
   })
 }
-
-expect Swap.between("the tide dragged", "the undertow dragged")
-  == Swap { was: "tide", now: "undertow" }
-
-expect Swap.between("tide", "ebb tide") == Swap { was: "tide", now: "ebb tide" }
-expect Swap.between("an icy tide", "a tide") == Swap { was: "an icy tide", now: "a tide" }
-expect Swap.between("a tide", "the tide") == Swap { was: "a", now: "the" }
-expect Swap { was: "tide", now: "ebb" }.in_place_of("Tide") == "Ebb"
-expect Swap { was: "Tide", now: "Ebb" }.in_place_of("tide") == "ebb"
-expect Swap { was: "lord", now: "Lord" }.in_place_of("master") == "Lord"
 
 test "every other passage of the story is a stop, however it was translated" {
   book = book_of(story.original, story.proofs)
@@ -224,7 +215,7 @@ test "what a run learns at one passage has the right capitals at the next" (made
   reads = ["swell", "Swell", "SWELL"][second]
   book = book_of("La ola.\nOtra ola.\nMi ola.", "[1]\nThe tide.\n\nOne {first}.\n\nMy {reads}.")
   run = run_of(book, ["ola"], made.was, made.now)
-  pointed = Swap { was: made.was, now: made.now }.in_place_of(first)
+  pointed = capitals.offered(Swap { was: made.was, now: made.now }, first)
   var ledger = Ledger()
   ledger.decide(Echo { run: 1, passage: 4 }, span_of(book.proofs.prose, "swell"), :change, pointed)
   wording = ["{made.lower}", "{made.opening}", unicode.upper(made.lower)][second]

@@ -2,11 +2,11 @@
 // names a span of them, so no correction can move another, and any of them can be taken back alone.
 import json { Json }
 import ./articles
-import ./echoes { Swap }
 import ./recutting { Recut }
 import ./revising { Revision, must_be_kept }
 import ./rewording { Rewording }
 import ./span { Span }
+import ./swap { Swap }
 
 // A `keep` records that an echo was looked at and left to stand.
 pub type Kind = change | query | keep
@@ -50,6 +50,8 @@ pub data Run {
   given_up: List<Text> = [],
 }
 
+pub fn Run.swap(self) -> Swap { Swap { was: @was, now: @now } }
+
 // It's for this appearance, and replaces the same words, leaving a leading article out of account.
 fn Run.follows(self, source: Span, was: Str) -> Bool {
   @source == source and articles.bare(@was) == articles.bare(was)
@@ -59,7 +61,7 @@ fn Run.follows(self, source: Span, was: Str) -> Bool {
 fn Run.is_for(self, source: Span, was: Str, now: Str) -> Bool {
   claim if @source == source and @was == was { result == (@now == now) }
 
-  (own, other) = (Swap.of(self), Swap { was, now })
+  (own, other) = (@swap(), Swap { was, now })
   @follows(source, was) and own.with_article_of(other) == other.with_article_of(own)
 }
 

@@ -1,11 +1,11 @@
 import ./blending
-import ./echoes { Swap }
 import ./helpers { told_of }
 import ./ledger { Echo }
 import ./pasted_proofs
 import ./rewording { Rewording }
 import ./sheet
 import ./span { Span }
+import ./swap { Swap }
 import ./texts { Texts, Work }
 
 // Twelve lines, on each of which she has merged an echo with her own correction.

@@ -1,11 +1,11 @@
 // Puts a run's new wording in its old one's place, within the text of one change.
-import unicode
 import ./articles
 import ./bars
-import ./echoes { Swap, has_capital, is_in_capitals }
+import ./capitals
 import ./finding
-import ./prose { Prose, ends_sentence }
+import ./prose { Prose }
 import ./span { Span }
+import ./swap { Swap }
 import ./tokens
 
 // `wording` is a change to the phrase at `span`. The result is none if it lacks the old words, with
@@ -21,15 +21,15 @@ pub fn replaced(text: Prose, span: Span, wording: Str, before: Swap, after: Swap
     with_article = places_of(before.now, words).first_where(place => place.to == bare.to)
     (found, former, latest) = match with_article {
       some(whole) => (whole, before, after)
-      none => (bare, before.bare(), after.bare())
+      none => (bare, before.without_articles(), after.without_articles())
     }
 
     is_new = is_within(found, latest.now, words) or is_within(bare, articles.bare(after.now), words)
     if found.from < done or is_new { continue }
     out.add(spaced(words, Span { from: done, to: found.from }))
     out.add(words.gap_before(found.from))
-    reads = stands_for(words, found, text, span)
-    out.add(in_place_of(words.quote(found), reads, former, latest))
+    reads = capitals.called_for(words, found, text, span)
+    out.add(capitals.reworded(words.quote(found), reads, former, latest))
     done = found.to
   }
 
@@ -48,29 +48,4 @@ fn is_within(found: Span, longer: Str, words: Prose) -> Bool {
 // Some words, with the gap before them.
 fn spaced(words: Prose, span: Span) -> Text {
   if span.is_empty() { "" } else { words.gap_before(span.from) + words.quote(span) }
-}
-
-// Text that has the capitals that this place in the wording calls for. The wording's first word
-// goes by the phrase's, and any other only has one for beginning a sentence.
-fn stands_for(words: Prose, found: Span, text: Prose, span: Span) -> Text {
-  (phrase, wording) = (text.quote(span), words.quote(words.whole()))
-  if is_in_capitals(phrase) and wording == unicode.upper(wording) { return phrase }
-
-  earlier = words.tokens[..found.from]
-  word = if not earlier.any(token => token.is_word) {
-    text.tokens[span.from..span.to].first_where(token => token.is_word)?.text else ""
-  } else if ends_sentence(earlier) {
-    words.quote(found)
-  } else {
-    ""
-  }
-
-  word.first_chars(1)
-}
-
-// What the run would have offered, unless she gave the old words capitals of her own.
-fn in_place_of(found: Str, reads: Str, before: Swap, after: Swap) -> Text {
-  offered = before.in_place_of(reads)
-  if is_in_capitals(found) and not is_in_capitals(offered) { return unicode.upper(after.now) }
-  after.in_place_of(if has_capital(found) == has_capital(offered) { reads } else { found })
 }

@@ -57,9 +57,9 @@ test "a change that she took as offered becomes what the new wording would have 
   former = each("undertow", "Undertow", "USS Tow", "UNDERTOW", "I")
   now = each("backwash", "Rip Current", "éddy", "RIP CURRENT")
   for reads in ["tide", "Tide", "swell", "Great swell", "TIDE", "A SWELL", "UFO wake"] {
-    offered = Swap { was, now: former }.in_place_of(reads)
+    offered = capitals.offered(Swap { was, now: former }, reads)
     expect reworded(reads, offered, was: was, former: former, now: now)
-      == Swap { was, now }.in_place_of(reads)
+      == capitals.offered(Swap { was, now }, reads)
   }
 }
 

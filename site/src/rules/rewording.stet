@@ -2,7 +2,7 @@
 import ./articles
 import ./asking { Question }
 import ./bars
-import ./echoes { Swap }
+import ./echoes
 import ./entries { Entry }
 import ./ledger { Ledger, Mark, Run }
 import ./losing
@@ -10,13 +10,14 @@ import ./naming
 import ./proofs { Proofs }
 import ./replacing
 import ./sheet
+import ./swap { Swap }
 
 // `run` is as it was, and `after` has its new wording. `before` has the old one. If the old words
 // of either began with an article, both have it.
 pub data Rewording { run: Run, before: Swap, after: Swap, proofs: Frozen<Proofs> }
 
 pub fn Rewording.of(run: Run, swap: Swap, proofs: Frozen<Proofs>) -> Rewording {
-  own = Swap.of(run)
+  own = run.swap()
   Rewording { run, before: own.with_article_of(swap), after: swap.with_article_of(own), proofs }
 }
 

@@ -1,4 +1,5 @@
 import ./book { Book }
+import ./echoes
 import ./entries { entries_of }
 import ./helpers { book_of, span_of, told_of }
 import ./ledger { Echo, Kind, Ledger }

@@ -1,9 +1,9 @@
 // The step at which she marks the author's word behind a change.
 import widgets/combobox
 import ../rules/concordance
-import ../rules/echoes { Swap }
 import ../rules/entries { Entry }
 import ../rules/span { Span }
+import ../rules/swap { Swap }
 import ./job
 import ./walk
 

@@ -1,12 +1,14 @@
 // The walk through the other passages that use the author's word.
 import widgets/toasts
 import ../rules/asking { Question }
+import ../rules/capitals
 import ../rules/draft { Draft, no_change }
-import ../rules/echoes { Stop, Swap }
+import ../rules/echoes { Stop }
 import ../rules/finding { Stretch }
 import ../rules/ledger { Echo, Kind, Mark, Run }
 import ../rules/rewording { Rewording }
 import ../rules/span { Span }
+import ../rules/swap { Swap }
 import ../rules/tokens
 import ./form
 import ./job
@@ -138,7 +140,11 @@ pub fn stretch(how: Stretch) {
 
 fn point_at(span: Span) {
   followed = @run else return
-  @pointed = Draft { span, wording: Swap.of(followed).in_place_of(job.proofs.prose.quote(span)) }
+  @pointed = Draft {
+    span,
+    wording: capitals.offered(followed.swap(), job.proofs.prose.quote(span)),
+  }
+
   @notice = ""
 }
 
