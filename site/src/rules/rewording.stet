@@ -2,11 +2,11 @@
 import ./articles
 import ./asking { Question }
 import ./bars
-import ./echoes
 import ./entries { Entry }
 import ./ledger { Ledger, Mark, Run }
 import ./losing
 import ./naming
+import ./offering
 import ./proofs { Proofs }
 import ./replacing
 import ./sheet
@@ -44,8 +44,8 @@ pub fn Rewording.applied_to(self, mark: Mark) -> Mark {
   match mark.kind {
     :keep => mark
     :query => {
-      opening = mark.text.strip_suffix(echoes.asking_about(@run.now)) else return mark
-      Mark { ..mark, text: "{opening}{echoes.asking_about(@after.now)}" }
+      opening = mark.text.strip_suffix(offering.asking_about(@run.now)) else return mark
+      Mark { ..mark, text: "{opening}{offering.asking_about(@after.now)}" }
     }
     :change => {
       text = @wording_of(mark) else return mark

@@ -3,6 +3,7 @@ import ./echoes
 import ./entries { entries_of }
 import ./helpers { book_of, span_of, told_of }
 import ./ledger { Echo, Kind, Ledger }
+import ./offering
 import ./pasted_proofs
 import ./sheet
 import ./span { Span }
@@ -173,7 +174,7 @@ test "a change that stays never teaches the run to offer a wording that it has g
   }
 
   stops = echoes.stops_at(sources, id, ledger)
-  expect echoes.proposal(book, ledger.runs[0], stops, sources[2])?.wording == offer
+  expect offering.proposal(book, ledger.runs[0], stops, sources[2])?.wording == offer
 }
 
 table Thought | article: Str | words: Str {
@@ -213,7 +214,7 @@ test "however she changes her mind, there's one run and its changes have her lat
     run = copy ledger.runs[0]
     stops = echoes.stops_at(echoes.other_appearances(run, book.original.value), run.id, ledger)
     if stops.first_where(stop => stop.decision is none) is some(stop) {
-      offer = echoes.proposal(book, run, stops, stop.source) else panic("each passage has a tide")
+      offer = offering.proposal(book, run, stops, stop.source) else panic("each passage has a tide")
       ledger.decide(Echo.at(run.id, stop.source), offer.span, :change, offer.wording)
     }
 
@@ -253,5 +254,5 @@ test "an echo of her own never brings back a wording that was given up, with its
   ledger.make_own(ledger.marks[0].id)
   follow(edit ledger, book, :ebb)
   stops = echoes.stops_at(sources, ledger.runs[0].id, ledger)
-  expect echoes.proposal(book, ledger.runs[0], stops, sources[1])?.wording == offer
+  expect offering.proposal(book, ledger.runs[0], stops, sources[1])?.wording == offer
 }

@@ -6,6 +6,7 @@ import ../rules/draft { Draft, no_change }
 import ../rules/echoes { Stop }
 import ../rules/finding { Stretch }
 import ../rules/ledger { Echo, Kind, Mark, Run }
+import ../rules/offering
 import ../rules/rewording { Rewording }
 import ../rules/span { Span }
 import ../rules/swap { Swap }
@@ -37,7 +38,7 @@ pub live pencil: Draft? = @rewording else @pointed else offered()
 pub live is_rewording = @rewording is not none and @stop is not none
 
 pub live likeliest_word: Span? = if @stop is some(stop) {
-  echoes.likeliest_word(job.book, stop.source)
+  offering.likeliest_word(job.book, stop.source)
 } else {
   none
 }
@@ -50,7 +51,7 @@ fn offered() -> Draft? {
     return Draft { span: mark.span, wording: mark.text }
   }
 
-  offer = try echoes.proposal(job.book, try @run, @stops, here.source)
+  offer = try offering.proposal(job.book, try @run, @stops, here.source)
   Draft { span: offer.span, wording: offer.wording }
 }
 
@@ -94,7 +95,7 @@ pub fn keep() { decide(place_for_note() else return, :keep, "") }
 pub fn query() {
   (followed, here) = (@run else return, @stop else return)
   question =
-    "The original has “{job.original.quote(here.source)}”. {echoes.asking_about(followed.now)}"
+    "The original has “{job.original.quote(here.source)}”. {offering.asking_about(followed.now)}"
   decide(place_for_note() else return, :query, question)
 }
 
