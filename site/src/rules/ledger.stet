@@ -53,16 +53,16 @@ pub data Run {
 pub fn Run.swap(self) -> Swap { Swap { was: @was, now: @now } }
 
 // It's for this appearance, and replaces the same words, leaving a leading article out of account.
-fn Run.follows(self, source: Span, was: Str) -> Bool {
-  @source == source and articles.bare(@was) == articles.bare(was)
+fn Run.follows(self, source: Span, swap: Swap) -> Bool {
+  @source == source and articles.bare(@was) == articles.bare(swap.was)
 }
 
 // It has this very wording too, as "A tide" for "A backwash" has "tide" for "backwash".
-fn Run.is_for(self, source: Span, was: Str, now: Str) -> Bool {
-  claim if @source == source and @was == was { result == (@now == now) }
+fn Run.is_for(self, source: Span, swap: Swap) -> Bool {
+  claim if @source == source and @was == swap.was { result == (@now == swap.now) }
 
-  (own, other) = (@swap(), Swap { was, now })
-  @follows(source, was) and own.with_article_of(other) == other.with_article_of(own)
+  own = @swap()
+  @follows(source, swap) and own.with_article_of(swap) == swap.with_article_of(own)
 }
 
 pub type Ledger {
@@ -221,25 +221,25 @@ pub fn Ledger.unmerge(edit self, parts: [Int]) {
 }
 
 // Returns the run's id. Following the same change a second time goes back to the same run.
-pub fn Ledger.start_run(edit self, source: Span, form: Str, was: Str, now: Str) -> Int {
+pub fn Ledger.start_run(edit self, source: Span, form: Str, swap: Swap) -> Int {
   claim @marks == old @marks and @merges == old @merges
 
   for run in @runs {
-    if run.is_for(source, was, now) { return run.id }
+    if run.is_for(source, swap) { return run.id }
   }
 
-  @runs.push(Run { id: @next_id, source, forms: [form], was, now })
+  @runs.push(Run { id: @next_id, source, forms: [form], was: swap.was, now: swap.now })
   @next_id += 1
   @next_id - 1
 }
 
 // The run that following this change would reword, if it doesn't go back to one or begin another.
-pub fn Ledger.run_to_reword(self, source: Span, was: Str, now: Str) -> Run? {
-  spec words = articles.bare(was)
+pub fn Ledger.run_to_reword(self, source: Span, swap: Swap) -> Run? {
+  spec words = articles.bare(swap.was)
   spec alike = @runs.filter(run => run.source == source and articles.bare(run.was) == words)
   claim (result is none)
-    == (now == ""
-      or alike.any(run => run.is_for(source, was, now))
+    == (swap.now == ""
+      or alike.any(run => run.is_for(source, swap))
       or alike.all(run => run.now == ""))
 
   // It's the latest of those that replace the same words, at the same place, with other words.
@@ -255,8 +255,8 @@ pub fn Ledger.run_to_reword(self, source: Span, was: Str, now: Str) -> Run? {
       }
   }
 
-  if now.is_empty() or @runs.any(run => run.is_for(source, was, now)) { return none }
-  @runs.last_where(run => run.follows(source, was) and not run.now.is_empty())
+  if swap.now.is_empty() or @runs.any(run => run.is_for(source, swap)) { return none }
+  @runs.last_where(run => run.follows(source, swap) and not run.now.is_empty())
 }
 
 // Its marks keep their ids, so a merge that was worded for one which now differs has to go.

@@ -3,8 +3,8 @@ fn texts(ledger: Ledger) -> List<Text> { ledger.marks.map(mark => mark.text) }
 test "undoing a run leaves what came before it, during it and after it" {
   var ledger = Ledger()
   ledger.add(Span.at(1), :change, "before")
-  tide = ledger.start_run(Span.at(1), "resaca", "tide", "undertow")
-  lamp = ledger.start_run(Span.at(2), "lámpara", "light", "lamp")
+  tide = ledger.start_run(Span.at(1), "resaca", Swap { was: "tide", now: "undertow" })
+  lamp = ledger.start_run(Span.at(2), "lámpara", Swap { was: "light", now: "lamp" })
   ledger.decide(Echo { run: tide, passage: 5 }, Span.at(5), :change, "undertow")
   ledger.add(Span.at(5), :change, "during")
   ledger.decide(Echo { run: lamp, passage: 5 }, Span.at(6), :change, "lamp")
@@ -18,7 +18,7 @@ test "undoing a run leaves what came before it, during it and after it" {
 
 test "an echo that she has reworded outlasts its run" {
   var ledger = Ledger()
-  run = ledger.start_run(Span.at(1), "resaca", "tide", "undertow")
+  run = ledger.start_run(Span.at(1), "resaca", Swap { was: "tide", now: "undertow" })
   ledger.decide(Echo { run, passage: 5 }, Span.at(5), :change, "undertow")
   ledger.reword(ledger.marks[0].id, Span.at(5), :change, "backwash")
   ledger.undo_run(run)
@@ -27,15 +27,15 @@ test "an echo that she has reworded outlasts its run" {
 
 test "the same change has one run, and another wording has its own" {
   var ledger = Ledger()
-  first = ledger.start_run(Span.at(1), "resaca", "tide", "undertow")
-  again = ledger.start_run(Span.at(1), "resaca", "tide", "undertow")
-  other = ledger.start_run(Span.at(1), "resaca", "tide", "backwash")
+  first = ledger.start_run(Span.at(1), "resaca", Swap { was: "tide", now: "undertow" })
+  again = ledger.start_run(Span.at(1), "resaca", Swap { was: "tide", now: "undertow" })
+  other = ledger.start_run(Span.at(1), "resaca", Swap { was: "tide", now: "backwash" })
   expect again == first and other != first
 }
 
 test "a decision replaces those about any of its words, and not those about their neighbors" {
   var ledger = Ledger()
-  run = ledger.start_run(Span.at(0), "ola", "surf", "wave")
+  run = ledger.start_run(Span.at(0), "ola", Swap { was: "surf", now: "wave" })
   for at in 4..8 {
     ledger.decide(Echo.at(run, Span.at(at)), Span.at(at), :change, "{at}")
   }
@@ -46,15 +46,16 @@ test "a decision replaces those about any of its words, and not those about thei
 
 test "the run to reword is the latest with the same appearance and words, deletions apart" {
   var ledger = Ledger()
-  _ = ledger.start_run(Span.at(1), "resaca", "tide", "undertow")
-  latest = ledger.start_run(Span.at(1), "resaca", "tide", "ebb")
-  _ = ledger.start_run(Span.at(1), "resaca", "tide", "")
-  _ = ledger.start_run(Span.at(1), "resaca", "high tide", "an eddy")
-  _ = ledger.start_run(Span.at(2), "resaca", "tide", "")
-  expect ledger.run_to_reword(Span.at(1), "tide", "backwash")?.id == latest
-  expect ledger.run_to_reword(Span.at(1), "tide", each("undertow", "ebb", "")) is none
-  expect ledger.run_to_reword(Span.at(1), "The tide", "An ebb")?.id == latest
-  expect ledger.run_to_reword(Span.at(1), "The tide", "The ebb") is none
-  expect ledger.run_to_reword(Span.at(1), "swell", "backwash") is none
-  expect ledger.run_to_reword(Span.at(each(2, 3)), "tide", "backwash") is none
+  _ = ledger.start_run(Span.at(1), "resaca", Swap { was: "tide", now: "undertow" })
+  latest = ledger.start_run(Span.at(1), "resaca", Swap { was: "tide", now: "ebb" })
+  _ = ledger.start_run(Span.at(1), "resaca", Swap { was: "tide", now: "" })
+  _ = ledger.start_run(Span.at(1), "resaca", Swap { was: "high tide", now: "an eddy" })
+  _ = ledger.start_run(Span.at(2), "resaca", Swap { was: "tide", now: "" })
+  expect ledger.run_to_reword(Span.at(1), Swap { was: "tide", now: "backwash" })?.id == latest
+  expect ledger.run_to_reword(Span.at(1), Swap { was: "tide", now: each("undertow", "ebb", "") })
+    is none
+  expect ledger.run_to_reword(Span.at(1), Swap { was: "The tide", now: "An ebb" })?.id == latest
+  expect ledger.run_to_reword(Span.at(1), Swap { was: "The tide", now: "The ebb" }) is none
+  expect ledger.run_to_reword(Span.at(1), Swap { was: "swell", now: "backwash" }) is none
+  expect ledger.run_to_reword(Span.at(each(2, 3)), Swap { was: "tide", now: "backwash" }) is none
 }

@@ -11,7 +11,7 @@ import ./texts { Texts, Work }
 // Twelve lines, on each of which she has merged an echo with her own correction.
 fn merged_on_each_line(is_overlapped: Bool) -> Ledger {
   var ledger = Ledger()
-  run = ledger.start_run(Span.at(20), "resaca", "tide", "undertow")
+  run = ledger.start_run(Span.at(20), "resaca", Swap { was: "tide", now: "undertow" })
   for line in 0..12 {
     from = line * 3
     hers = ledger.add(Span { from, to: from + 2 }, :change, "icy tide")

@@ -5,6 +5,7 @@ import ./ledger { Echo }
 import ./pdf_cases { pdf }
 import ./pdf_text { PdfText }
 import ./printing { Printout }
+import ./swap { Swap }
 import ./texts { Edition, Texts, Work }
 import ./tokens
 
@@ -34,7 +35,7 @@ test "an echo keeps its run, and a merge stands, when their page starts elsewher
   lines = "the cold / surf fell / 1 / at last / 2"
   before = texts_of(lines).edition()
   var work = Work {}
-  run = work.ledger.start_run(Span.at(1), "ola", "surf", "wave")
+  run = work.ledger.start_run(Span.at(1), "ola", Swap { was: "surf", now: "wave" })
   work.ledger.add(Span { from: 1, to: 3 }, :change, "icy surf")
   work.ledger.decide(Echo { run, passage: 4 }, Span.at(2), :change, "wave")
   work.ledger.merge(work.ledger.marks.map(mark => mark.id), "icy wave")

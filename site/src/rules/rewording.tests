@@ -19,7 +19,7 @@ fn rewording_of(ledger: Ledger, now: Str) -> Rewording {
 // A run for "undertow", which has decided these things about the words in turn.
 fn decided(decisions: [(Kind, Str)]) -> Ledger {
   var ledger = Ledger()
-  run = ledger.start_run(Span.at(9), "resaca", "tide", "undertow")
+  run = ledger.start_run(Span.at(9), "resaca", Swap { was: "tide", now: "undertow" })
   for at, (kind, text) in decisions {
     ledger.decide(Echo { run, passage: at }, Span.at(at), kind, text)
   }
@@ -52,7 +52,7 @@ test "her own corrections, an echo that she made her own and another run's are l
   var ledger = decided([(:change, "undertow"), (:change, "Undertow"), (:keep, "")])
   ledger.make_own(ledger.marks[1].id)
   ledger.add(Span.at(4), :change, "undertow")
-  other = ledger.start_run(Span.at(8), "resaca", "tide", "undertow")
+  other = ledger.start_run(Span.at(8), "resaca", Swap { was: "tide", now: "undertow" })
   ledger.decide(Echo { run: other, passage: 5 }, Span.at(5), :change, "undertow")
   reworded = after(ledger, "backwash")
   expect reworded.marks[0].text == "backwash" and reworded.marks[1..] == ledger.marks[1..]
@@ -163,7 +163,7 @@ test "a change that stays never teaches the run to offer a wording that it has g
   )
 
   var ledger = Ledger()
-  id = ledger.start_run(span_of(book.original, "ola"), "ola", "tide", "undertow")
+  id = ledger.start_run(span_of(book.original, "ola"), "ola", Swap { was: "tide", now: "undertow" })
   ledger.set_forms(id, ["ola", "olas"])
   sources = echoes.other_appearances(ledger.runs[0], book.original.value)
   source = sources[if reads == "swells" { 0 } else { 1 }]
@@ -194,9 +194,9 @@ fn opening(text: Str) -> Text { text[..1].upper_ascii() + text[1..] }
 fn follow(edit ledger: Ledger, book: Book, thought: Thought) {
   (text, source) = (book.proofs.prose, span_of(book.original, "ola"))
   swap = Swap.at(text, span_of(text, "a tide"), "{opening(thought.article)} {thought.words}")
-  match ledger.run_to_reword(source, swap.was, swap.now) {
+  match ledger.run_to_reword(source, swap) {
     some(run) => ledger.reword_run(Rewording.of(run, swap, book.proofs))
-    none => _ = ledger.start_run(source, "ola", swap.was, swap.now)
+    none => _ = ledger.start_run(source, "ola", swap)
   }
 }
 

@@ -1,4 +1,5 @@
 import ./ledger { Echo }
+import ./swap { Swap }
 
 fn printed(book: Ledger) -> Text {
   sheet = instructions(book) else return "held"
@@ -34,7 +35,7 @@ test "a merge holds only for the changes that it was worded for" {
 test "undoing an echo that was merged brings back her own correction as she typed it" {
   var book = Ledger()
   book.add(Span { from: 1, to: 4 }, :change, "hers")
-  run = book.start_run(Span.at(0), "ola", "surf", "wave")
+  run = book.start_run(Span.at(0), "ola", Swap { was: "surf", now: "wave" })
   book.decide(Echo { run, passage: 3 }, Span { from: 3, to: 5 }, :change, "wave")
   book.merge(groups(book)[0].ids(), "hers and wave")
   expect printed(book) == "1-5 hers and wave"
@@ -49,7 +50,7 @@ test "an undone echo's wording isn't printed for two of her own corrections that
   were_merged = each(false, true)
   if were_merged { book.merge([first, second], "both") }
 
-  run = book.start_run(Span.at(0), "ola", "surf", "wave")
+  run = book.start_run(Span.at(0), "ola", Swap { was: "surf", now: "wave" })
   book.decide(Echo { run, passage: 3 }, Span { from: 5, to: 8 }, :change, "wave")
   book.merge(groups(book)[0].ids(), "both and wave")
   expect printed(book) == "1-8 both and wave"

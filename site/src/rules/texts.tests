@@ -1,11 +1,12 @@
 import ./ledger { Echo }
 import ./printing { Printout }
 import ./span { Span }
+import ./swap { Swap }
 
 test "a new original closes the runs, which pointed into the old one, and keeps their corrections" {
   texts = Texts { original: "Una ola, otra ola.", proofs: "[1]\nOne surf, another surf." }
   var work = Work {}
-  run = work.ledger.start_run(Span.at(1), "ola", "surf", "wave")
+  run = work.ledger.start_run(Span.at(1), "ola", Swap { was: "surf", now: "wave" })
   work.ledger.decide(Echo { run, passage: 4 }, Span.at(4), :change, "wave")
   expect work.carried(texts.edition(), texts.edition()).ledger == work.ledger
 

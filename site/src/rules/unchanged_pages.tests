@@ -3,6 +3,7 @@ import ./ledger { Echo }
 import ./proofs { Reference }
 import ./sheet { Instruction, instructions }
 import ./span { Span }
+import ./swap { Swap }
 import ./texts { Texts, Work }
 
 // With so few lines, pages often read alike. Whether "day-" and "break" are taken for one word
@@ -98,7 +99,7 @@ test "any part of a broken compound stays, though the new proofs would make one 
 test "between two changed pages, an echo keeps its run and a merge stands" {
   texts = Texts { original: "Una ola, otra ola.", proofs: "[1]\nsixx\n[2]\ncold surf\n[3]\nlastt" }
   var work = Work {}
-  run = work.ledger.start_run(Span.at(1), "ola", "surf", "wave")
+  run = work.ledger.start_run(Span.at(1), "ola", Swap { was: "surf", now: "wave" })
   work.ledger.add(Span { from: 1, to: 3 }, :change, "icy surf")
   work.ledger.decide(Echo { run, passage: 4 }, Span.at(2), :change, "wave")
   work.ledger.merge(work.ledger.marks.map(mark => mark.id), "icy wave")

@@ -47,10 +47,8 @@ pub fn cancel() { @change = none }
 
 fn mark(source: Span) {
   swap = (@change.take() else return).swap
-  if job.ledger.run_to_reword(source, swap.was, swap.now) is some(run) {
-    return walk.reword_run(run, swap)
-  }
+  if job.ledger.run_to_reword(source, swap) is some(run) { return walk.reword_run(run, swap) }
 
   form = job.original.plain_form(source)
-  walk.open(job.change(work => work.ledger.start_run(source, form, swap.was, swap.now)))
+  walk.open(job.change(work => work.ledger.start_run(source, form, swap)))
 }

@@ -3,6 +3,7 @@ import test_tabs { css, open_tab }
 import ../keyboard { correct, entered, follow_the_tide, keys, notice, pick, press_button, tab_to }
 import ../rules/ledger { Echo, Ledger }
 import ../rules/span { Span }
+import ../rules/swap { Swap }
 import ../rules/texts { Work }
 
 with test_tabs
@@ -109,8 +110,8 @@ type Owner = hers | this_run | other_run | made_her_own
 // A ledger with a change for each owner. They overlap, and are merged one at a time.
 fn merged_by(owners: [Owner]) -> Ledger {
   var ledger = Ledger()
-  this = ledger.start_run(Span.at(46), "resaca", "tide", "undertow")
-  other = ledger.start_run(Span.at(1), "noche", "night", "eve")
+  this = ledger.start_run(Span.at(46), "resaca", Swap { was: "tide", now: "undertow" })
+  other = ledger.start_run(Span.at(1), "noche", Swap { was: "night", now: "eve" })
   for index, owner in owners {
     echo = Echo { run: if owner == :other_run { other } else { this }, passage: index }
     span = Span { from: index, to: index + 2 }
