@@ -6,7 +6,7 @@ import ./span { Span }
 import ./tokens
 
 // It keeps both texts, so that nothing is lost by switching between them. `replaces` is the mark
-// that's being reworded, if there is one. It `is_only_opened` if it came from the list, until she
+// that's being retyped, if there is one. It `is_only_opened` if it came from the list, until she
 // types in it.
 pub data Draft {
   span: Span,
@@ -63,12 +63,12 @@ pub fn Draft.enter_in(self, edit book: Ledger) -> Int {
 
   // What she enters is hers, and so no run can undo it.
   claim @is_only_opened or any mark in book.marks {
-    mark.id == result and (mark.echo is none or mark.is_reworded)
+    mark.id == result and (mark.echo is none or mark.is_made_her_own)
   }
 
   mark = @replaces else return book.add(@span, @kind(), @text())
   is_unchanged = mark.says(@span, @kind(), @text()) and book.marks.has(mark)
-  if not is_unchanged { return book.reword(mark.id, @span, @kind(), @text()) }
+  if not is_unchanged { return book.retype(mark.id, @span, @kind(), @text()) }
   if mark.echo is not none and not @is_only_opened { book.make_own(mark.id) }
   mark.id
 }

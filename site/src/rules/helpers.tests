@@ -7,7 +7,7 @@ import ./pairing { Pairing }
 import ./pasted_proofs
 import ./proofs { Proofs }
 import ./prose { Prose }
-import ./rewording { Rewording }
+import ./rewording { RunRewording }
 import ./span { Span }
 
 pub const short_proofs = """
@@ -37,7 +37,7 @@ pub fn book_of(original_text: Str, proofs_text: Str) -> Book {
 }
 
 // The lines of the question that she's asked before a run is reworded.
-pub fn told_of(rewording: Rewording, ledger: Ledger) -> List<Text> {
+pub fn told_of(rewording: RunRewording, ledger: Ledger) -> List<Text> {
   var next = ledger
   next.reword_run(rewording)
   lost = losing.wordings_lost(ledger, next)

@@ -4,7 +4,7 @@ import json { Json }
 import ./articles
 import ./recutting { Recut }
 import ./revising { Revision, must_be_kept }
-import ./rewording { Rewording }
+import ./rewording { RunRewording }
 import ./span { Span }
 import ./swap { Swap }
 
@@ -21,15 +21,19 @@ pub fn Echo.at(run: Int, source: Span) -> Echo {
   Echo { run, passage: source.from, length: source.size() }
 }
 
-// `text` is what a change should read, or what a query asks.
+// `text` is what a change should read, or what a query asks. It `is_made_her_own` once she has
+// entered it again on the form, whether or not its words changed.
 pub data Mark {
   key id: Int,
   span: Span,
   kind: Kind,
   text: Text,
   echo: Echo? = none,
-  is_reworded: Bool = false,
+  is_made_her_own: Bool = false,
 } where span.from < span.to
+
+// Saved work has the field's first name.
+pub Mark is Json { is_made_her_own as "is_reworded" }
 
 // The one wording that stands for these overlapping changes. They stay in the ledger, so when one
 // of them goes, the others are still as they were typed.
@@ -83,7 +87,7 @@ pub Ledger is Json
 pub fn Ledger.new() -> Ledger { Ledger {} }
 
 // An echo that she has since entered on the form is her own correction, and no longer the run's.
-pub fn Mark.belongs_to(self, run: Int) -> Bool { @echo?.run == run and not @is_reworded }
+pub fn Mark.belongs_to(self, run: Int) -> Bool { @echo?.run == run and not @is_made_her_own }
 
 // It's enough to share a word, since a form such as "la ola" moves the start of the stop for "ola".
 pub fn Mark.decides(self, echo: Echo) -> Bool {
@@ -151,22 +155,23 @@ pub fn Ledger.add(
 }
 
 // The mark gets a new id, so a merge that was worded for the old one no longer applies.
-pub fn Ledger.reword(edit self, id: Int, span: Span, kind: Kind, text: Str) -> ignorable Int {
+pub fn Ledger.retype(edit self, id: Int, span: Span, kind: Kind, text: Str) -> ignorable Int {
   require not span.is_empty()
   claim every mark in old @marks { mark.id == id or @marks.has(mark) }
 
   // The old mark gives way to one that says what she typed. That's her own, though it still leads
   // back to the same passage of the same run.
   claim @marks
-    == (old @marks).filter(mark => mark.id != id)
-      + [Mark { id: result, span, kind, text, echo: (old self).mark(id)?.echo, is_reworded: true }]
+    == (old @marks).filter(mark => mark.id != id) + [
+      Mark { id: result, span, kind, text, echo: (old self).mark(id)?.echo, is_made_her_own: true },
+    ]
 
   claim (old self).is_unused(result)
   claim @merges == old @merges and @runs == old @runs
 
   echo = @mark(id)?.echo
   @remove(id)
-  @marks.push(Mark { id: @next_id, span, kind, text, echo, is_reworded: true })
+  @marks.push(Mark { id: @next_id, span, kind, text, echo, is_made_her_own: true })
   @next_id += 1
   @next_id - 1
 }
@@ -175,13 +180,13 @@ pub fn Ledger.reword(edit self, id: Int, span: Span, kind: Kind, text: Str) -> i
 pub fn Ledger.make_own(edit self, id: Int) {
   claim @marks.size == old @marks.size
   claim every index, was in old @marks {
-    @marks[index] == if was.id == id { Mark { ..was, is_reworded: true } } else { was }
+    @marks[index] == if was.id == id { Mark { ..was, is_made_her_own: true } } else { was }
   }
 
   claim @merges == old @merges and @runs == old @runs
 
   for edit mark in @marks {
-    if mark.id == id { mark.is_reworded = true }
+    if mark.id == id { mark.is_made_her_own = true }
   }
 }
 
@@ -260,7 +265,7 @@ pub fn Ledger.run_to_reword(self, source: Span, swap: Swap) -> Run? {
 }
 
 // Its marks keep their ids, so a merge that was worded for one which now differs has to go.
-pub fn Ledger.reword_run(edit self, rewording: Rewording) {
+pub fn Ledger.reword_run(edit self, rewording: RunRewording) {
   spec id = rewording.run.id
   spec after = rewording.after
 
@@ -280,11 +285,11 @@ pub fn Ledger.reword_run(edit self, rewording: Rewording) {
     @marks[index].id == was.id
       and @marks[index].span == was.span
       and @marks[index].echo == was.echo
-      and @marks[index].is_reworded == was.is_reworded
+      and @marks[index].is_made_her_own == was.is_made_her_own
   }
 
   claim every index, was in old @marks {
-    if was.echo?.run != id or was.is_reworded or was.kind == :keep { @marks[index] == was }
+    if was.echo?.run != id or was.is_made_her_own or was.kind == :keep { @marks[index] == was }
   }
 
   // A merged wording stays just if all that it was worded for does.
@@ -330,7 +335,7 @@ pub fn Ledger.decide(edit self, echo: Echo, span: Span, kind: Kind, text: Str) -
 
   claim @merges == old @merges and @runs == old @runs
 
-  if @marks.any(mark => mark.decides(echo) and mark.is_reworded) { return false }
+  if @marks.any(mark => mark.decides(echo) and mark.is_made_her_own) { return false }
   proof ids_rise(@marks)
   @marks.retain(mark => not mark.decides(echo))
   @add(span, kind, text, echo: echo)
@@ -343,10 +348,10 @@ pub fn Ledger.undo_run(edit self, id: Int) {
 
   // She never loses what she typed on the form, what another run decided, or a merged wording.
   claim every mark in old @marks {
-    if mark.echo is none or mark.is_reworded or mark.echo?.run != id { @marks.has(mark) }
+    if mark.echo is none or mark.is_made_her_own or mark.echo?.run != id { @marks.has(mark) }
   }
 
-  claim every mark in @marks { mark.is_reworded or mark.echo?.run != id }
+  claim every mark in @marks { mark.is_made_her_own or mark.echo?.run != id }
   claim @merges == old @merges
   claim @runs == (old @runs).filter(run => run.id != id)
 

@@ -16,11 +16,11 @@ test "undoing a run leaves what came before it, during it and after it" {
   expect ledger.runs.map(run => run.id) == [lamp]
 }
 
-test "an echo that she has reworded outlasts its run" {
+test "an echo that she has retyped outlasts its run" {
   var ledger = Ledger()
   run = ledger.start_run(Span.at(1), "resaca", Swap { was: "tide", now: "undertow" })
   ledger.decide(Echo { run, passage: 5 }, Span.at(5), :change, "undertow")
-  ledger.reword(ledger.marks[0].id, Span.at(5), :change, "backwash")
+  ledger.retype(ledger.marks[0].id, Span.at(5), :change, "backwash")
   ledger.undo_run(run)
   expect texts(ledger) == ["backwash"]
 }

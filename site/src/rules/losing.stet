@@ -3,7 +3,7 @@ import ./entries { Entry, entries_of, lists_merged_wordings, merged_wordings }
 import ./ledger { Ledger, Merge, ids_rise }
 import ./naming
 import ./proofs { Proofs }
-import ./rewording { Rewording }
+import ./rewording { RunRewording }
 
 // If the entry is merged and only some of its parts go, the others are `left` in its place.
 pub data Loss { entry: Entry, left: List<Entry> }
@@ -14,7 +14,7 @@ fn losses_of(going: [Entry], ledger: Ledger, next: Ledger) -> List<Loss> {
 
   if going.is_empty() { return [] }
 
-  // A part that she has reworded has a new id.
+  // A part that she has retyped has a new id.
   staying = entries_of(next)
   going.map(entry => Loss {
     entry,
@@ -92,7 +92,7 @@ spec fn is_partly_of(entry: Entry, run: Int) -> Bool {
 
 // Rewording a run costs just the merged wordings that have an echo which it alters, whether or not
 // they're in the list.
-pub proof fn rewording_costs(ledger: Ledger, rewording: Rewording, next: Ledger) {
+pub proof fn rewording_costs(ledger: Ledger, rewording: RunRewording, next: Ledger) {
   spec lost = wordings_lost(ledger, next)
 
   require next == reworded(ledger, rewording)
@@ -136,7 +136,7 @@ proof fn goes_if_altered(entry: Entry, ledger: Ledger, next: Ledger) {
   prove every index, was in ledger.marks { next.marks.has(was) == (next.marks[index] == was) }
 }
 
-fn reworded(take ledger: Ledger, rewording: Rewording) -> Ledger {
+fn reworded(take ledger: Ledger, rewording: RunRewording) -> Ledger {
   ledger.reword_run(rewording)
   ledger
 }

@@ -2,7 +2,7 @@ import ./blending
 import ./helpers { told_of }
 import ./ledger { Echo }
 import ./pasted_proofs
-import ./rewording { Rewording }
+import ./rewording { RunRewording }
 import ./sheet
 import ./span { Span }
 import ./swap { Swap }
@@ -31,7 +31,7 @@ test "a question that costs many merged wordings shows them all, in the list or 
   work = Work { ledger: merged_on_each_line(is_overlapped: each(false, true)) }
   lines = if each(false, true) {
     swap = Swap { was: "tide", now: "ebb" }
-    told_of(Rewording.of(work.ledger.runs[0], swap, before.proofs), work.ledger)
+    told_of(RunRewording.of(work.ledger.runs[0], swap, before.proofs), work.ledger)
   } else {
     var next = copy work
     for mark in work.ledger.marks.filter(it => it.echo is none and it.text == "icy tide") {

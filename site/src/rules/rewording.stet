@@ -14,14 +14,14 @@ import ./swap { Swap }
 
 // `run` is as it was, and `after` has its new wording. `before` has the old one. If the old words
 // of either began with an article, both have it.
-pub data Rewording { run: Run, before: Swap, after: Swap, proofs: Frozen<Proofs> }
+pub data RunRewording { run: Run, before: Swap, after: Swap, proofs: Frozen<Proofs> }
 
-pub fn Rewording.of(run: Run, swap: Swap, proofs: Frozen<Proofs>) -> Rewording {
+pub fn RunRewording.of(run: Run, swap: Swap, proofs: Frozen<Proofs>) -> RunRewording {
   own = run.swap()
-  Rewording { run, before: own.with_article_of(swap), after: swap.with_article_of(own), proofs }
+  RunRewording { run, before: own.with_article_of(swap), after: swap.with_article_of(own), proofs }
 }
 
-pub fn Rewording.applied_to(self, mark: Mark) -> Mark {
+pub fn RunRewording.applied_to(self, mark: Mark) -> Mark {
   // Only what it says can differ, and only if it's one of the run's changes or queries.
   claim result == Mark { ..mark, kind: result.kind, text: result.text }
   claim if not mark.belongs_to(@run.id) or mark.kind == :keep { result == mark }
@@ -57,12 +57,12 @@ pub fn Rewording.applied_to(self, mark: Mark) -> Mark {
 }
 
 // It's none if the change doesn't have the old wording.
-fn Rewording.wording_of(self, change: Mark) -> Text? {
+fn RunRewording.wording_of(self, change: Mark) -> Text? {
   replacing.replaced(@proofs.prose, change.span, change.text, @before, @after)
 }
 
 // `word` is the author's.
-pub fn Rewording.question(self, word: Str, ledger: Ledger) -> Question {
+pub fn RunRewording.question(self, word: Str, ledger: Ledger) -> Question {
   Question {
     title: "Reword the run for {word}?",
     accept: "Reword it",
@@ -71,7 +71,7 @@ pub fn Rewording.question(self, word: Str, ledger: Ledger) -> Question {
   }
 }
 
-fn Rewording.effects_on(self, ledger: Ledger) -> List<Text> {
+fn RunRewording.effects_on(self, ledger: Ledger) -> List<Text> {
   changes = sheet.marks_in_order(ledger, :change).filter(mark => mark.belongs_to(@run.id))
   altered = changes.filter(mark => @applied_to(mark) != mark)
   queries = ledger.marks.count(mark => mark.kind == :query and @applied_to(mark) != mark)

@@ -11,9 +11,9 @@ import ./span { Span }
 // Each of these is one token of the proofs.
 const words: List<Text> = ["tide", "Tide", "swell", "back-\nwash", "tide", "tide"]
 
-fn rewording_of(ledger: Ledger, now: Str) -> Rewording {
+fn rewording_of(ledger: Ledger, now: Str) -> RunRewording {
   proofs = Frozen.of(pasted_proofs.parse("[1]\n{words.join(" ")}"))
-  Rewording.of(ledger.runs[0], Swap { was: "tide", now }, proofs)
+  RunRewording.of(ledger.runs[0], Swap { was: "tide", now }, proofs)
 }
 
 // A run for "undertow", which has decided these things about the words in turn.
@@ -132,7 +132,7 @@ test "the question names the first ten changes that stay, in the book's order, a
   }
 
   proofs = Frozen.of(pasted_proofs.parse("[7]\n{"tide\n".repeat(count)}"))
-  lines = told_of(Rewording.of(ledger.runs[0], Swap { was: "tide", now: "ebb" }, proofs), ledger)
+  lines = told_of(RunRewording.of(ledger.runs[0], Swap { was: "tide", now: "ebb" }, proofs), ledger)
   expect lines[2..12]
     == List.filled_by(10, at => "Page 7, line {at + 1}: “tide” should read “sea {at}”")
   expect lines[12..].join("") == if count == 10 { "" } else { "And {count - 10} more." }
@@ -170,7 +170,7 @@ test "a change that stays never teaches the run to offer a wording that it has g
   ledger.decide(Echo.at(id, source), span_of(book.proofs.prose, reads), :change, wording)
   if is_hers { ledger.make_own(ledger.marks[0].id) }
   for now in ["ebb", "backwash"] {
-    ledger.reword_run(Rewording.of(ledger.runs[0], Swap { was: "tide", now }, book.proofs))
+    ledger.reword_run(RunRewording.of(ledger.runs[0], Swap { was: "tide", now }, book.proofs))
   }
 
   stops = echoes.stops_at(sources, id, ledger)
@@ -195,7 +195,7 @@ fn follow(edit ledger: Ledger, book: Book, thought: Thought) {
   (text, source) = (book.proofs.prose, span_of(book.original, "ola"))
   swap = Swap.at(text, span_of(text, "a tide"), "{opening(thought.article)} {thought.words}")
   match ledger.run_to_reword(source, swap) {
-    some(run) => ledger.reword_run(Rewording.of(run, swap, book.proofs))
+    some(run) => ledger.reword_run(RunRewording.of(run, swap, book.proofs))
     none => _ = ledger.start_run(source, "ola", swap)
   }
 }

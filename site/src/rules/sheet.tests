@@ -28,7 +28,7 @@ test "a merge holds only for the changes that it was worded for" {
   expect printed(book) == "held"
   book.remove(third)
   expect printed(book) == "1-9 both"
-  book.reword(short, Span.at(2), :change, "other")
+  book.retype(short, Span.at(2), :change, "other")
   expect printed(book) == "held"
 }
 

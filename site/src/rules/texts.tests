@@ -113,3 +113,13 @@ test "after one change, every correction whose word is still there is kept" {
 // same.
 expect json.encode(Texts { original: "Uno.", proofs: "[1]" })
   == `{"title":"","original":"Uno.","proofs":"[1]"}`
+
+test "work is read and written under the names that it was first saved with" {
+  saved = `{"fingerprint":7,"ledger":{"marks":[`
+    + `{"id":1,"span":{"from":0,"to":1},"kind":"change","text":"ebb","is_reworded":true}],`
+    + `"merges":[],"runs":[],"next_id":2},"pairing":{"cuts":[`
+    + `{"original":0,"proof":0,"is_pinned":false},{"original":1,"proof":2,"is_pinned":true}]}}`
+  work = json.decode<Work>(saved)
+  expect work.ledger.marks[0].is_made_her_own and work.pairing?.pair(0).is_checked == true
+  expect json.encode(work) == saved
+}

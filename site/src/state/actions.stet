@@ -19,7 +19,7 @@ pub table Action    | label: Str               | keys: Keys {
   // In the list of entries.
   entry_above       | "Entry above"            | "up"
   entry_below       | "Entry below"            | "down"
-  reword            | "Reword"                 | "enter"
+  reopen            | "Reword"                 | "enter"
   remove            | "Remove"                 | "x"
   leave_list        | "Back to the form"       | "escape"
   // Following echoes.
@@ -28,9 +28,9 @@ pub table Action    | label: Str               | keys: Keys {
   change_echo       | "Change"                 | "c"
   keep_echo         | "Keep"                   | "k"
   query_echo        | "Query"                  | "q"
-  reword_echo       | "Edit wording"           | "e"
-  enter_rewording   | "Enter it"               | "enter"
-  cancel_rewording  | "Cancel"                 | "escape"
+  edit_echo         | "Edit wording"           | "e"
+  enter_edit        | "Enter it"               | "enter"
+  cancel_edit       | "Cancel"                 | "escape"
   word_before       | "Word before"            | "left"
   word_after        | "Word after"             | "right"
   previous_stop     | "Previous"               | "p"

@@ -42,7 +42,7 @@ pub live at_hand: List<Action> = match screen.showing {
 live at_desk: List<Action> = if form.draft is some(draft) {
   while_drafting(draft)
 } else if listing.is_active {
-  following() + [:entry_above, :entry_below, :reword, :remove, :undo, :redo, :leave_list]
+  following() + [:entry_above, :entry_below, :reopen, :remove, :undo, :redo, :leave_list]
 } else if marking.change is not none {
   [:cancel_marking]
 } else if walk.run is not none {
@@ -59,8 +59,8 @@ fn while_drafting(draft: Draft) -> List<Action> {
 
 fn while_walking() -> List<Action> {
   if walk.stop is none { return [Action.finish_walk, :previous_stop] + whole_run }
-  if walk.is_rewording { return [:enter_rewording, :cancel_rewording] }
-  deciding: List<Action> = [:change_echo, :keep_echo, :query_echo, :reword_echo]
+  if walk.is_editing { return [:enter_edit, :cancel_edit] }
+  deciding: List<Action> = [:change_echo, :keep_echo, :query_echo, :edit_echo]
   deciding + [:word_before, :word_after] + stretching + [:previous_stop, :next_stop] + whole_run
 }
 
@@ -136,17 +136,17 @@ pub fn run(chosen: Action) {
     :browse => if not job.entries.is_empty() { Window.focus("entries") }
     :entry_above => listing.move_by(-1)
     :entry_below => listing.move_by(1)
-    :reword => listing.reword()
+    :reopen => listing.reopen()
     :remove => listing.remove()
     :leave_list => form.focus()
     :undo | :redo => retrace(is_undo: chosen == :undo)
     :follow => if form.draft is none { form.follow() } else { form.enter(then_follow: true) }
     :cancel_marking => marking.cancel()
-    :change_echo | :enter_rewording => walk.change()
+    :change_echo | :enter_edit => walk.change()
     :keep_echo => walk.keep()
     :query_echo => walk.query()
-    :reword_echo => walk.begin_rewording()
-    :cancel_rewording => walk.cancel_rewording()
+    :edit_echo => walk.begin_editing()
+    :cancel_edit => walk.cancel_editing()
     :word_before | :word_after => walk.point(chosen == :word_after)
     :previous_stop => walk.go_to(Int(walk.index) - 1)
     :next_stop => walk.go_to(walk.index + 1)

@@ -35,7 +35,7 @@ pub live phrase: Span? = if @draft is some(draft) {
 }
 
 // Whether she's typing a wording, here or in a walk, that isn't entered yet.
-pub live is_wording = @draft is not none or walk.is_rewording
+pub live is_wording = @draft is not none or walk.is_editing
 
 pub fn focus() {
   Window.focus(

@@ -39,7 +39,7 @@ pub fn move_by(rows: Int) {
   if index < 0 { form.focus() } else { select_at(index) }
 }
 
-pub fn reword() {
+pub fn reopen() {
   entry = @selected else return
   if entry.status == :merged { return merging.open(entry.id()) }
   form.begin(Draft { ..Draft.of(entry.marks[0], job.proofs.prose), is_only_opened: true })

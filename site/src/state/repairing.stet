@@ -40,7 +40,7 @@ pub fn resize(more_original: Int, more_proof: Int) {
   job.change(work => work.pairing = repaired)
 
   // What she had pointed to may now belong to another passage.
-  if not walk.is_rewording { walk.go_to(walk.index) }
+  if not walk.is_editing { walk.go_to(walk.index) }
 }
 
 pub fn approve() {

@@ -7,7 +7,7 @@ import ../rules/echoes { Stop }
 import ../rules/finding { Stretch }
 import ../rules/ledger { Echo, Kind, Mark, Run }
 import ../rules/offering
-import ../rules/rewording { Rewording }
+import ../rules/rewording { RunRewording }
 import ../rules/span { Span }
 import ../rules/swap { Swap }
 import ../rules/tokens
@@ -22,9 +22,9 @@ var run_id: Int? = none
 // Where the stop that she's at is in the original. It's none at the end of the walk.
 var position: Size? = none
 
-// The phrase that she has pointed to at this stop, and the wording that she's typing for it.
+// The phrase that she has pointed to at this stop, and the wording that she's editing, with E.
 var pointed: Draft? = none
-var rewording: Draft? = none
+var editing: Draft? = none
 pub var notice = ""
 
 pub live run: Run? = if @run_id is some(id) { job.ledger.run(id) } else { none }
@@ -34,8 +34,8 @@ pub live index = @stops.find_where(stop => stop.source.from == @position) else @
 pub live stop: Stop? = @stops.get(@index)
 
 // The change that one key would make. There's none until her translation has been found.
-pub live pencil: Draft? = @rewording else @pointed else offered()
-pub live is_rewording = @rewording is not none and @stop is not none
+pub live pencil: Draft? = @editing else @pointed else offered()
+pub live is_editing = @editing is not none and @stop is not none
 
 pub live likeliest_word: Span? = if @stop is some(stop) {
   offering.likeliest_word(job.book, stop.source)
@@ -72,7 +72,7 @@ pub fn close() {
 
 pub fn go_to(index: Int) {
   @position = @stops.get(max(0, index))?.source.from
-  (@pointed, @rewording, @notice) = (none, none, "")
+  (@pointed, @editing, @notice) = (none, none, "")
 }
 
 fn go_to_undecided(from: Size) {
@@ -86,7 +86,7 @@ pub fn change() {
 
   // An offer has no breaks, so it may differ from the phrase by those alone.
   is_same = draft.text() == job.proofs.prose.running_text(draft.span)
-  if is_same and not @is_rewording { return say(no_change) }
+  if is_same and not @is_editing { return say(no_change) }
   decide(draft.span, :change, draft.text())
 }
 
@@ -112,7 +112,7 @@ action decide(span: Span, kind: Kind, text: Text) {
 
   echo = Echo.at(@run_id else return, @stop?.source else return)
 
-  // Deciding the same again leaves the mark alone, since she may have reworded or merged it.
+  // Deciding the same again leaves the mark alone, since she may have retyped or merged it.
   is_repeat = @stop?.decision is some(mark) and mark.says(span, kind, text)
   if not is_repeat {
     question = Question { title: "Replace your earlier decision?", accept: "Replace it" }
@@ -149,17 +149,17 @@ fn point_at(span: Span) {
   @notice = ""
 }
 
-pub fn begin_rewording() {
-  if @stop?.decision is some(mark) and mark.is_reworded { return say(her_own) }
+pub fn begin_editing() {
+  if @stop?.decision is some(mark) and mark.is_made_her_own { return say(her_own) }
   if @pencil is none { return say(point_first) }
-  @rewording = @pencil
+  @editing = @pencil
 }
 
 pub fn set_wording(wording: Str) {
-  if edit @rewording is some(draft) { draft.wording = wording }
+  if edit @editing is some(draft) { draft.wording = wording }
 }
 
-pub fn cancel_rewording() { @rewording = none }
+pub fn cancel_editing() { @editing = none }
 
 // A new form may appear earlier in the book, so the walk goes back to whatever is undecided.
 pub fn set_forms(typed: [Text]) {
@@ -172,9 +172,9 @@ pub fn set_forms(typed: [Text]) {
 pub action reword_run(followed: Run, swap: Swap) {
   skip if running
 
-  change = Rewording.of(followed, swap, job.proofs)
-  question = change.question(job.original.quote(followed.source), job.ledger)
-  outcome = await job.change_if_agreed(question, work => work.ledger.reword_run(change))
+  rewording = RunRewording.of(followed, swap, job.proofs)
+  question = rewording.question(job.original.quote(followed.source), job.ledger)
+  outcome = await job.change_if_agreed(question, work => work.ledger.reword_run(rewording))
   if outcome is not none { open(followed.id) }
   form.focus()
 }

@@ -51,7 +51,7 @@ pub view Walk(run: Run) {
     role="group"
     aria-label="Echoes"
     tabindex="0"
-    autofocus={not walk.is_rewording}
+    autofocus={not walk.is_editing}
   >
     <h3 class="question"><RunTitle run={run}/></h3>
     <WordForms run={run}/>
@@ -112,7 +112,7 @@ view Passage(stop: Stop) {
   </div>
   if walk.pencil is some(draft) {
     <RuledLine span={draft.span}>
-      if walk.is_rewording {
+      if walk.is_editing {
         <WordingField draft={draft} on.input={walk.set_wording(value)}/>
       } else {
         "{draft.wording}"

@@ -47,7 +47,7 @@ test "a second decision about a passage replaces the first" {
   expect tab.texts(css(".progress")) == ["Passage 1 of 5, kept"] and entered(tab).size == 1
 }
 
-test "a rewording that she abandons leaves the offer as it was" {
+test "an edit that she abandons leaves the offer as it was" {
   tab = open_tab("/")
   follow_the_tide(tab)
   keys(tab, "e c k escape c")

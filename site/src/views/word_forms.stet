@@ -19,7 +19,7 @@ pub view WordForms(run: Run) {
 
   fn choose(chosen: [Option]) {
     @typed = ""
-    if walk.is_rewording { return remind() }
+    if walk.is_editing { return remind() }
     walk.set_forms(chosen.map(option => copy option.value))
     Window.focus("walk")
   }
