@@ -26,7 +26,7 @@ task guard_unsaved_work {
     or pdf_pages.is_unsaved
     or pasting.is_begun
     or form.is_wording
-    or merging.group is not none
+    or merging.cluster is not none
 
   await router.ask_before_leaving("Some of your work isn’t saved. Leave anyway?")
 }
@@ -54,7 +54,7 @@ view Page() {
       </tabs.Panel>
     </main>
     <KeyBar/>
-    if merging.group is some(group) { <MergeDialog key={group.span} group={group}/> }
+    if merging.cluster is some(cluster) { <MergeDialog key={cluster.span} cluster={cluster}/> }
     <Overlay/>
     <dialog.ConfirmDialog/>
     <toasts.ToastList/>

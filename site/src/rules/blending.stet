@@ -4,7 +4,7 @@ import diff
 import ./entries { Entry }
 import ./ledger { Mark }
 import ./prose { Prose }
-import ./sheet { Group }
+import ./sheet { Cluster }
 import ./span { Span }
 import ./tokens
 
@@ -15,22 +15,22 @@ pub data Blend { wording: Text, has_conflict: Bool }
 // Puts `text` in place of some bytes of a wording.
 data Edit { from: Int, to: Int, text: Text = "" }
 
-// `merged` has the wordings that she has already given to some of the group's changes.
-pub fn blend(text: Prose, group: Group, merged: [Entry]) -> Blend {
-  (with_all, clashes) = combined(text, group.span, group.parts)
+// `merged` has the wordings that she has already given to some of the cluster's changes.
+pub fn blend(text: Prose, cluster: Cluster, merged: [Entry]) -> Blend {
+  (with_all, clashes) = combined(text, cluster.span, cluster.parts)
   if merged.is_empty() {
     return Blend { wording: with_all, has_conflict: not clashes.is_empty() }
   }
 
   // She made some edits to what the merged changes came to, and the later ones make others.
-  (base, settled) = combined(text, group.span, merged.flat_map(entry => entry.marks))
+  (base, settled) = combined(text, cluster.span, merged.flat_map(entry => entry.marks))
   as_merged = apply(
-    merged.flat_map(entry => edits_of(text, group.span, entry.span, entry.text)),
-    text.quote(group.span),
+    merged.flat_map(entry => edits_of(text, cluster.span, entry.span, entry.text)),
+    text.quote(cluster.span),
   )
 
-  hers = edits_between(text, group.span, base, as_merged)
-  later = edits_between(text, group.span, base, with_all).filter(next => not hers.has(next))
+  hers = edits_between(text, cluster.span, base, as_merged)
+  later = edits_between(text, cluster.span, base, with_all).filter(next => not hers.has(next))
   fitting = later.filter(next => not hers.any(made => made.leaves_no_room_for(next)))
   Blend {
     wording: apply(hers + fitting, base),

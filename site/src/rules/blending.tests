@@ -6,9 +6,9 @@ import ./sheet
 
 fn blended(changes: [(Str, Str)]) -> (Text, Bool) {
   text = pasted_proofs.parse("[1]\nÉl saw the old café’s light, and ran to a lan-\ntern.").prose
-  var book = Ledger()
-  for (phrase, wording) in changes { book.add(span_of(text, phrase), :change, wording) }
-  found = blend(text, sheet.groups(book)[0], [])
+  var ledger = Ledger()
+  for (phrase, wording) in changes { ledger.add(span_of(text, phrase), :change, wording) }
+  found = blend(text, sheet.clusters(ledger)[0], [])
   (found.wording, found.has_conflict)
 }
 
@@ -36,11 +36,11 @@ test "a broken word keeps its break, and changes to its two halves disagree" {
 // "cold tide" is merged from "icy tide" and "undertow", and then a later change overlaps it.
 fn after_merging(wording: Str, phrase: Str, later: Str) -> (Text, Bool) {
   text = pasted_proofs.parse("[1]\nThe cold tide fell slowly.").prose
-  var book = Ledger()
-  first = book.add(span_of(text, "cold tide"), :change, "icy tide")
-  book.merge([first, book.add(span_of(text, "tide"), :change, "undertow")], wording)
-  book.add(span_of(text, phrase), :change, later)
-  found = blend(text, sheet.groups(book)[0], entries.merged_wordings(book))
+  var ledger = Ledger()
+  first = ledger.add(span_of(text, "cold tide"), :change, "icy tide")
+  ledger.merge([first, ledger.add(span_of(text, "tide"), :change, "undertow")], wording)
+  ledger.add(span_of(text, phrase), :change, later)
+  found = blend(text, sheet.clusters(ledger)[0], entries.merged_wordings(ledger))
   (found.wording, found.has_conflict)
 }
 

@@ -56,20 +56,20 @@ pub fn Draft.objection(self, text: Prose) -> Text? {
 }
 
 // Returns the mark's id. One that she only looked at is left as it is, in its merge or its run.
-pub fn Draft.enter_in(self, edit book: Ledger) -> Int {
+pub fn Draft.enter_in(self, edit ledger: Ledger) -> Int {
   // What she typed is entered, and only the mark that it replaces can be lost.
-  claim any mark in book.marks { mark.id == result and mark.says(@span, @kind(), @text()) }
-  claim every mark in old book.marks { mark.id == @replaces?.id or book.marks.has(mark) }
+  claim any mark in ledger.marks { mark.id == result and mark.says(@span, @kind(), @text()) }
+  claim every mark in old ledger.marks { mark.id == @replaces?.id or ledger.marks.has(mark) }
 
   // What she enters is hers, and so no run can undo it.
-  claim @is_only_opened or any mark in book.marks {
+  claim @is_only_opened or any mark in ledger.marks {
     mark.id == result and (mark.echo is none or mark.is_made_her_own)
   }
 
-  mark = @replaces else return book.add(@span, @kind(), @text())
-  is_unchanged = mark.says(@span, @kind(), @text()) and book.marks.has(mark)
-  if not is_unchanged { return book.retype(mark.id, @span, @kind(), @text()) }
-  if mark.echo is not none and not @is_only_opened { book.make_own(mark.id) }
+  mark = @replaces else return ledger.add(@span, @kind(), @text())
+  is_unchanged = mark.says(@span, @kind(), @text()) and ledger.marks.has(mark)
+  if not is_unchanged { return ledger.retype(mark.id, @span, @kind(), @text()) }
+  if mark.echo is not none and not @is_only_opened { ledger.make_own(mark.id) }
   mark.id
 }
 

@@ -2,7 +2,7 @@
 import ./inking { Ink, Stroke }
 import ./ledger { Ledger, Mark, Merge, ids_rise }
 import ./prose { Prose }
-import ./sheet { Group, Instruction, is_made_of }
+import ./sheet { Cluster, Instruction, is_made_of }
 import ./span { Span }
 
 pub table Status | ink: Ink {
@@ -46,7 +46,7 @@ pub fn entries_of(ledger: Ledger) -> List<Entry> {
     if entry.status == :merged or entry.marks.size > 1 { is_whole_merge(entry, ledger) }
   }
 
-  changes = sheet.groups(ledger).flat_map(group => entries_in(group, ledger))
+  changes = sheet.clusters(ledger).flat_map(cluster => entries_in(cluster, ledger))
   queries = sheet.marks_in_order(ledger, :query).map(mark => Entry.of(mark, :queried))
   prove every mark in ledger.marks {
     if mark.kind == :change {
@@ -74,29 +74,29 @@ pub fn entries_of(ledger: Ledger) -> List<Entry> {
 spec fn is_whole_merge(entry: Entry, ledger: Ledger) -> Bool {
   entry.status == :merged
     and ledger.merges.has(entry.as_merge())
-    and sheet.groups(ledger).has(Group { span: entry.span, parts: entry.marks })
+    and sheet.clusters(ledger).has(Cluster { span: entry.span, parts: entry.marks })
 }
 
-fn entries_in(group: Group, ledger: Ledger) -> List<Entry> {
-  claim every mark in group.parts {
+fn entries_in(cluster: Cluster, ledger: Ledger) -> List<Entry> {
+  claim every mark in cluster.parts {
     any entry in result { entry.marks.has(mark) }
   }
 
   claim every entry in result {
-    every mark in entry.marks { group.parts.has(mark) }
+    every mark in entry.marks { cluster.parts.has(mark) }
   }
 
   claim every entry in result {
     if entry.status == :merged or entry.marks.size > 1 {
       entry.status == :merged
         and ledger.merges.has(entry.as_merge())
-        and Group { span: entry.span, parts: entry.marks } == group
+        and Cluster { span: entry.span, parts: entry.marks } == cluster
     }
   }
 
-  text = group.wording(ledger) else return group.parts.map(mark => Entry.of(mark, :overlapping))
-  status = if group.parts.size == 1 { Status.changed } else { Status.merged }
-  [Entry { span: group.span, status, text, marks: group.parts }]
+  text = cluster.wording(ledger) else return cluster.parts.map(mark => Entry.of(mark, :overlapping))
+  status = if cluster.parts.size == 1 { Status.changed } else { Status.merged }
+  [Entry { span: cluster.span, status, text, marks: cluster.parts }]
 }
 
 // The merged wordings that she counts on, in the book's order. One that a later correction overlaps
@@ -179,11 +179,11 @@ pub fn by_paragraph(entries: [Entry], text: Prose) -> Map<Int, List<Instruction>
   changes
 }
 
-// What's penciled on a stretch of the proofs. A change shows over a query, and both over a keep.
-pub fn strokes_on(stretch: Span, entries: [Entry], ledger: Ledger) -> List<Stroke> {
+// What's penciled on a part of the proofs. A change shows over a query, and both over a keep.
+pub fn strokes_on(shown: Span, entries: [Entry], ledger: Ledger) -> List<Stroke> {
   entered = entries.map(entry => Stroke { span: entry.span, ink: entry.status.ink })
   kept = sheet.marks_in_order(ledger, :keep).map(mark => Stroke { span: mark.span, ink: :kept })
   (entered + kept)
-    .filter(stroke => stroke.span.overlaps(stretch))
+    .filter(stroke => stroke.span.overlaps(shown))
     .sorted_by(stroke => Int(stroke.ink))
 }

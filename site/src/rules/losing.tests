@@ -56,7 +56,7 @@ test "two merged wordings that go are both named, even if they read alike" {
     work.ledger.add(Span.at(outer), :change, "nay")
   }
 
-  for group in sheet.groups(work.ledger) { work.ledger.merge(group.ids(), "never") }
+  for cluster in sheet.clusters(work.ledger) { work.ledger.merge(cluster.ids(), "never") }
   work.ledger.add(Span.at(5), :change, "miss")
   mended = Texts { ..texts, proofs: texts.proofs.replace("sir", "sire") }
   told = work.losses(work.carried(texts.edition(), mended.edition()), texts.edition().proofs.value)
@@ -81,13 +81,14 @@ test "what she adds while merging is in every later merge, until she's told that
         word = text.quote(Span.at(from + which % length))
         ledger.add(span, :change, text.quote(span).replace(word, "new{turn}"))
       }
-      :merge(place) => for group in sheet.groups(before) {
-        if group.wording(before) is not none { continue }
-        merged = merged_wordings(before).filter(entry => group.span.covers(entry.span))
-        var words = blending.blend(text, group, merged).wording.words().list().map(word => "{word}")
+      :merge(place) => for cluster in sheet.clusters(before) {
+        if cluster.wording(before) is not none { continue }
+        merged = merged_wordings(before).filter(entry => cluster.span.covers(entry.span))
+        var words =
+          blending.blend(text, cluster, merged).wording.words().list().map(word => "{word}")
         added.push("added{added.size}at{turn}")
         words.insert(min(Int(place) - 1, words.size), added[added.size - 1])
-        ledger.merge(group.ids(), words.join(" "))
+        ledger.merge(cluster.ids(), words.join(" "))
       }
       :remove(which) => if not ledger.marks.is_empty() {
         ledger.remove(ledger.marks[which % ledger.marks.size].id)

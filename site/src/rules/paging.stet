@@ -34,7 +34,7 @@ pub fn Paging.of(text: PdfText, cuts: Cuts, choices: [Choice]) -> Paging {
   claim every page in result.pages { cuts.first_page <= page <= result.last_page }
   claim every start in starts_in(text, cuts) { begins_at(result.pages, start, cuts.first_page) }
 
-  parts = stretches(starts_in(text, cuts), cuts.first_page, text.lines.size)
+  parts = sections(starts_in(text, cuts), cuts.first_page, text.lines.size)
   if text.feeds > 0 {
     by_form_feeds(text, parts, cuts, choices)
   } else {
@@ -57,10 +57,10 @@ pub proof fn lines_begin_at(pages: [Int], start: Start, first_page: Int) {
 }
 
 // The lines from the top of the text, or from a page that she started, up to the next that she
-// started. That's page `end`. The rules only work within a stretch, so they can't overrule her.
-data Stretch { lines: Span, first: Int, end: Int?, is_started: Bool }
+// started. That's page `end`. The rules only work within a section, so they can't overrule her.
+data Section { lines: Span, first: Int, end: Int?, is_started: Bool }
 
-spec fn are_chained(parts: [Stretch], first_page: Int, line_count: Int) -> Bool {
+spec fn are_chained(parts: [Section], first_page: Int, line_count: Int) -> Bool {
   if parts.is_empty() or parts[parts.size - 1].lines.to != line_count { return false }
   parts[0].lines.from == 0
     and parts[0].first == first_page
@@ -76,7 +76,7 @@ spec fn are_chained(parts: [Stretch], first_page: Int, line_count: Int) -> Bool 
     }
 }
 
-fn stretches(starts: [Start], first_page: Int, line_count: Size) -> List<Stretch> {
+fn sections(starts: [Start], first_page: Int, line_count: Size) -> List<Section> {
   proved require are_in_order(starts)
   proved require every start in starts { first_page <= start.page and start.line < line_count }
   claim are_chained(result, first_page, line_count) and result.size == starts.size + 1
@@ -87,7 +87,7 @@ fn stretches(starts: [Start], first_page: Int, line_count: Size) -> List<Stretch
   List.filled_by(starts.size + 1, index => {
     top = if index == 0 { Start { page: first_page, line: 0 } } else { starts[index - 1] }
     next = starts.get(index)
-    Stretch {
+    Section {
       lines: Span { from: top.line, to: next?.line else line_count },
       first: top.page,
       end: next?.page,
@@ -96,28 +96,28 @@ fn stretches(starts: [Start], first_page: Int, line_count: Size) -> List<Stretch
   })
 }
 
-spec fn Stretch.has_page(self, page: Int) -> Bool {
+spec fn Section.has_page(self, page: Int) -> Bool {
   page == @first or (@first < page and if @end is some(end) { page < end })
 }
 
-// The stretch's own page that's nearest to this one.
-fn Stretch.nearest(self, page: Int) -> Int {
+// The section's own page that's nearest to this one.
+fn Section.nearest(self, page: Int) -> Int {
   max(@first, if @end is some(end) { min(page, end - 1) } else { page })
 }
 
 // If she started the first page, the lines above that are on no page.
-fn Stretch.is_preamble(self) -> Bool { @end == @first }
+fn Section.is_preamble(self) -> Bool { @end == @first }
 
-// These are pages that the stretch's lines could be on.
-spec fn Stretch.allows(self, pages: [Int]) -> Bool {
+// These are pages that the section's lines could be on.
+spec fn Section.allows(self, pages: [Int]) -> Bool {
   pages.size == @lines.size()
     and never_fall(pages)
     and (not @is_started or pages[0] == @first)
     and every page in pages { @has_page(page) }
 }
 
-// `pages` is for all the lines of these stretches, and each page that she started begins there.
-spec fn keep_to(pages: [Int], parts: [Stretch], first_page: Int) -> Bool {
+// `pages` is for all the lines of these sections, and each page that she started begins there.
+spec fn keep_to(pages: [Int], parts: [Section], first_page: Int) -> Bool {
   pages.size == (parts.last()?.lines.to else 0)
     and never_fall(pages)
     and pages.all(page => first_page <= page)
@@ -130,7 +130,7 @@ spec fn keep_to(pages: [Int], parts: [Stretch], first_page: Int) -> Bool {
     }
 }
 
-fn joined(pieces: [List<Int>], parts: [Stretch]) -> List<Int> {
+fn joined(pieces: [List<Int>], parts: [Section]) -> List<Int> {
   proved require not parts.is_empty()
     and are_chained(parts, parts[0].first, parts[parts.size - 1].lines.to)
   proved require pieces.size == parts.size
@@ -148,7 +148,7 @@ fn joined(pieces: [List<Int>], parts: [Stretch]) -> List<Int> {
   pages
 }
 
-fn by_form_feeds(text: PdfText, parts: [Stretch], cuts: Cuts, choices: [Choice]) -> Paging {
+fn by_form_feeds(text: PdfText, parts: [Section], cuts: Cuts, choices: [Choice]) -> Paging {
   proved require are_chained(parts, cuts.first_page, text.lines.size)
   claim keep_to(result.pages, parts, cuts.first_page)
   claim (result.pages.last() else cuts.first_page) <= result.last_page
@@ -185,7 +185,7 @@ fn offset_from(lines: [PdfLine], page: Int, offset: Int) -> Int {
   if has_folio { counted } else { min(counted, offset) }
 }
 
-fn by_folios(lines: [PdfLine], parts: [Stretch], cuts: Cuts, choices: [Choice]) -> Paging {
+fn by_folios(lines: [PdfLine], parts: [Section], cuts: Cuts, choices: [Choice]) -> Paging {
   proved require are_chained(parts, cuts.first_page, lines.size)
   claim keep_to(result.pages, parts, cuts.first_page)
   claim (result.pages.last() else cuts.first_page) <= result.last_page
@@ -209,8 +209,8 @@ fn by_folios(lines: [PdfLine], parts: [Stretch], cuts: Cuts, choices: [Choice]) 
   Paging { pages, last_page, folios: folios + strays, preamble }
 }
 
-// The folios go up, and each is the stretch's own.
-spec fn Stretch.has_folios(self, folios: [Folio]) -> Bool {
+// The folios go up, and each is the section's own.
+spec fn Section.has_folios(self, folios: [Folio]) -> Bool {
   every later, folio in folios {
     @lines.has(folio.line)
       and @has_page(folio.page)
@@ -221,7 +221,7 @@ spec fn Stretch.has_folios(self, folios: [Folio]) -> Bool {
   }
 }
 
-fn search(lines: [PdfLine], part: Stretch, choices: [Choice]) -> List<Folio> {
+fn search(lines: [PdfLine], part: Section, choices: [Choice]) -> List<Folio> {
   claim part.has_folios(result)
 
   var found = List<Folio>(), next = part.first
@@ -240,7 +240,7 @@ fn search(lines: [PdfLine], part: Stretch, choices: [Choice]) -> List<Folio> {
   found
 }
 
-fn begun_by(folios: [Folio], part: Stretch) -> List<Int> {
+fn begun_by(folios: [Folio], part: Section) -> List<Int> {
   proved require part.has_folios(folios) and not (part.is_started and part.lines.is_empty())
   claim part.allows(result)
 
@@ -250,7 +250,7 @@ fn begun_by(folios: [Folio], part: Stretch) -> List<Int> {
   })
 }
 
-fn ended_by(folios: [Folio], part: Stretch) -> List<Int> {
+fn ended_by(folios: [Folio], part: Section) -> List<Int> {
   proved require part.has_folios(folios) and not (part.is_started and part.lines.is_empty())
   claim part.allows(result)
 
@@ -277,7 +277,7 @@ fn stray_folios(
 ) -> List<Folio> {
   var strays = List<Folio>(), from = 0, first = first_page
   for below in folios + [Folio { line: lines.size, page: last_page + 1 }] {
-    gap = Stretch {
+    gap = Section {
       lines: Span { from, to: below.line },
       first,
       end: below.page,

@@ -5,60 +5,73 @@ import ./span { Span }
 
 pub type Side = original | proof
 
-// A boundary between two pairs, with this many paragraphs of each text before it. One that the
+// The place between two pairs, with this many paragraphs of each text before it. One that the
 // translator has placed is pinned, and stays where it is when other pairs are repaired.
-pub data Cut { original: Size = 0, proof: Size = 0, is_pinned: Bool = false }
+pub data Boundary { original: Size = 0, proof: Size = 0, is_pinned: Bool = false }
 
 // These spans count paragraphs. One of them may be empty.
 pub data Pair { original: Span, proof: Span, is_checked: Bool }
 
-pub type Pairing { pub readonly cuts: List<Cut> }
+pub type Pairing { pub readonly boundaries: List<Boundary> }
   // The pairs begin where both texts do, and never cross or go back.
-  claim @cuts.size >= 1 and @cuts[0].original == 0 and @cuts[0].proof == 0
-  claim every index in 1..@cuts.size { @cuts[index - 1].precedes(@cuts[index]) }
+  claim @boundaries.size >= 1 and @boundaries[0].original == 0 and @boundaries[0].proof == 0
+  claim every index in 1..@boundaries.size { @boundaries[index - 1].precedes(@boundaries[index]) }
 
-pub Pairing is Json
+// Saved work has the field's first name.
+pub Pairing is Json { boundaries as "cuts" }
 
-fn Cut.is_within(self, other: Cut) -> Bool { @original <= other.original and @proof <= other.proof }
+fn Boundary.is_within(self, other: Boundary) -> Bool {
+  @original <= other.original and @proof <= other.proof
+}
 
-fn Cut.is_at(self, other: Cut) -> Bool { @original == other.original and @proof == other.proof }
+fn Boundary.is_at(self, other: Boundary) -> Bool {
+  @original == other.original and @proof == other.proof
+}
 
-fn Cut.precedes(self, other: Cut) -> Bool { @is_within(other) and not @is_at(other) }
+fn Boundary.precedes(self, other: Boundary) -> Bool { @is_within(other) and not @is_at(other) }
 
 pub fn Pairing.guess(lengths: Lengths) -> Pairing {
   // No paragraph is left out.
   claim result.end().original == lengths.original.size and result.end().proof == lengths.proof.size
 
-  var pairing = Pairing { cuts: [Cut {}] }
-  pairing.guess_up_to(Cut { original: lengths.original.size, proof: lengths.proof.size }, lengths)
+  var pairing = Pairing { boundaries: [Boundary {}] }
+  pairing.guess_up_to(
+    Boundary { original: lengths.original.size, proof: lengths.proof.size },
+    lengths,
+  )
   pairing
 }
 
-pub fn Pairing.end(self) -> Cut { @cuts[@cuts.size - 1] }
+pub fn Pairing.end(self) -> Boundary { @boundaries[@boundaries.size - 1] }
 
 pub fn Pairing.fits(self, lengths: Lengths) -> Bool {
   @end().original == lengths.original.size and @end().proof == lengths.proof.size
 }
 
-fn Pairing.guess_up_to(edit self, goal: Cut, lengths: Lengths) {
+fn Pairing.guess_up_to(edit self, goal: Boundary, lengths: Lengths) {
   require @end().is_within(goal)
   claim @end().is_at(goal)
-  claim @cuts.size >= old @cuts.size and @cuts[..old @cuts.size] == old @cuts
+  claim @boundaries.size >= old @boundaries.size
+    and @boundaries[..old @boundaries.size] == old @boundaries
 
   start = @end()
   original = lengths.original[start.original..goal.original]
   for shape in aligning.align(original, lengths.proof[start.proof..goal.proof]) {
-    next = Cut { original: @end().original + shape.original, proof: @end().proof + shape.proof }
-    if next.precedes(goal) { @cuts.push(next) }
+    next = Boundary {
+      original: @end().original + shape.original,
+      proof: @end().proof + shape.proof,
+    }
+
+    if next.precedes(goal) { @boundaries.push(next) }
   }
 
-  if @end().precedes(goal) { @cuts.push(goal) }
+  if @end().precedes(goal) { @boundaries.push(goal) }
 }
 
-pub fn Pairing.size(self) -> Size { @cuts.size - 1 }
+pub fn Pairing.size(self) -> Size { @boundaries.size - 1 }
 
 pub fn Pairing.pair(self, index: Size) -> Pair {
-  (start, end) = (@cuts[index], @cuts[index + 1])
+  (start, end) = (@boundaries[index], @boundaries[index + 1])
   Pair {
     original: Span { from: start.original, to: end.original },
     proof: Span { from: start.proof, to: end.proof },
@@ -68,13 +81,14 @@ pub fn Pairing.pair(self, index: Size) -> Pair {
 
 // The index of the pair that has this paragraph.
 pub fn Pairing.index_of(self, side: Side, paragraph: Size) -> Size {
-  @cuts[1..].partition_point(
-    cut => (if side is :original { cut.original } else { cut.proof }) <= paragraph
+  @boundaries[1..].partition_point(
+    boundary => (if side is :original { boundary.original } else { boundary.proof }) <= paragraph
   )
 }
 
 // Gives a pair more or fewer paragraphs of each text, and pins its end. The pairs below are guessed
-// again, as far as the next pinned cut. It's none if the pair would be empty or run off the end.
+// again, as far as the next pinned boundary. It's none if the pair would be empty or run off the
+// end.
 pub fn Pairing.resized(
   self,
   index: Size,
@@ -86,14 +100,14 @@ pub fn Pairing.resized(
 
   // A repair loses no paragraph, and leaves the pairs above it alone.
   claim if result is some(repaired) { repaired.end().is_at(@end()) }
-  claim if result is some(repaired) { repaired.cuts[..index + 1] == @cuts[..index + 1] }
+  claim if result is some(repaired) { repaired.boundaries[..index + 1] == @boundaries[..index + 1] }
 
   // The pair ends where she asked, and a repair is only refused if it can't end there.
-  spec original = @cuts[index + 1].original + more_original
-  spec proof_side = @cuts[index + 1].proof + more_proof
-  spec start = @cuts[index]
+  spec original = @boundaries[index + 1].original + more_original
+  spec proof_side = @boundaries[index + 1].proof + more_proof
+  spec start = @boundaries[index]
   claim if result is some(repaired) {
-    repaired.cuts.get(index + 1) is some(end)
+    repaired.boundaries.get(index + 1) is some(end)
       and end.original == original
       and end.proof == proof_side
       and end.is_pinned
@@ -104,22 +118,22 @@ pub fn Pairing.resized(
       and start.proof <= proof_side <= @end().proof
       and (original > start.original or proof_side > start.proof))
 
-  moved = Cut {
-    original: try Size.of(@cuts[index + 1].original + more_original),
-    proof: try Size.of(@cuts[index + 1].proof + more_proof),
+  moved = Boundary {
+    original: try Size.of(@boundaries[index + 1].original + more_original),
+    proof: try Size.of(@boundaries[index + 1].proof + more_proof),
     is_pinned: true,
   }
 
-  if not @cuts[index].precedes(moved) or not moved.is_within(@end()) { return none }
+  if not @boundaries[index].precedes(moved) or not moved.is_within(@end()) { return none }
 
-  var pairing = Pairing { cuts: @cuts[..index + 1] + [moved] }
-  for cut in @cuts[index + 2..] {
-    if cut.is_pinned and pairing.end().is_within(cut) and cut.is_within(@end()) {
-      pairing.guess_up_to(cut, lengths)
+  var pairing = Pairing { boundaries: @boundaries[..index + 1] + [moved] }
+  for boundary in @boundaries[index + 2..] {
+    if boundary.is_pinned and pairing.end().is_within(boundary) and boundary.is_within(@end()) {
+      pairing.guess_up_to(boundary, lengths)
     }
   }
 
-  pairing.guess_up_to(Cut { ..@end(), is_pinned: false }, lengths)
+  pairing.guess_up_to(Boundary { ..@end(), is_pinned: false }, lengths)
   pairing
 }
 

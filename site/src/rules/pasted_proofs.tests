@@ -5,8 +5,8 @@ fn paragraphs_of(pasted: Str) -> List<Text> {
   text.paragraphs.map(span => text.running_text(span))
 }
 
-fn cited(book: Proofs, phrase: Str) -> (Int, Text) {
-  reference = book.reference(span_of(book.prose, phrase))
+fn cited(proofs: Proofs, phrase: Str) -> (Int, Text) {
+  reference = proofs.reference(span_of(proofs.prose, phrase))
   (reference.page, reference.lines())
 }
 
@@ -14,20 +14,20 @@ expect page_marker(each("[12]", " [p. 12] ", "[Page 12]", "page 12", "--- 12 ---
 expect page_marker(each("12", "", "[twelve]", "page 12 was torn", "---")) is none
 
 test "a phrase is cited by its page and its lines" {
-  book = small_proofs()
-  expect cited(book, "keeper") == (7, "1")
-  expect cited(book, "old") == (7, "1")
-  expect cited(book, "lantern") == (7, "1–2")
-  expect cited(book, "threw") == (7, "2")
-  expect cited(book, "wall. Light") == (7, "2–p. 8, 1")
-  expect cited(book, "she said") == (8, "2")
+  proofs = small_proofs()
+  expect cited(proofs, "keeper") == (7, "1")
+  expect cited(proofs, "old") == (7, "1")
+  expect cited(proofs, "lantern") == (7, "1–2")
+  expect cited(proofs, "threw") == (7, "2")
+  expect cited(proofs, "wall. Light") == (7, "2–p. 8, 1")
+  expect cited(proofs, "she said") == (8, "2")
 }
 
 test "turning pages passes over missing ones, and stops at the ends" {
-  book = small_proofs()
-  expect [7, 8, 10].map(page => book.page_after(page)) == [8, 10, 10]
-  expect [7, 8, 10].map(page => book.page_before(page)) == [7, 7, 8]
-  expect book.tokens_on(9) is none
+  proofs = small_proofs()
+  expect [7, 8, 10].map(page => proofs.page_after(page)) == [8, 10, 10]
+  expect [7, 8, 10].map(page => proofs.page_before(page)) == [7, 7, 8]
+  expect proofs.tokens_on(9) is none
 }
 
 test "a paragraph begins at an indent or a blank line, or after a short last line" {
@@ -74,8 +74,8 @@ test "every word is cited where it was pasted" (pieces: List<Piece>) {
     })
   }
 
-  book = parse(pasted)
+  proofs = parse(pasted)
   for (word, its_page, its_line) in expected {
-    expect cited(book, word) == (its_page, "{its_line}")
+    expect cited(proofs, word) == (its_page, "{its_line}")
   }
 }

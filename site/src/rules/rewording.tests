@@ -63,7 +63,10 @@ test "her own corrections, an echo that she made her own and another run's are l
 fn merged_with_hers(last_echo: Str) -> Ledger {
   var ledger = decided([(:change, "undertow"), (:keep, ""), (:change, last_echo)])
   for at in [0, 2] { ledger.add(Span { from: at, to: at + 2 }, :change, "hers") }
-  for group in sheet.groups(ledger) { ledger.merge(group.ids(), "merged {group.parts[0].text}") }
+  for cluster in sheet.clusters(ledger) {
+    ledger.merge(cluster.ids(), "merged {cluster.parts[0].text}")
+  }
+
   ledger
 }
 

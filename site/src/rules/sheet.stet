@@ -3,11 +3,11 @@ import ./ledger { Kind, Ledger, Mark, Merge, ids_rise }
 import ./span { Span }
 
 // One change, or several that overlap one another, and the span that they cover together.
-pub data Group { span: Span, parts: List<Mark> }
+pub data Cluster { span: Span, parts: List<Mark> }
 
 pub data Instruction { span: Span, wording: Text }
 
-pub fn Group.ids(self) -> List<Int> { @parts.map(mark => mark.id) }
+pub fn Cluster.ids(self) -> List<Int> { @parts.map(mark => mark.id) }
 
 pub fn marks_in_order(ledger: Ledger, kind: Kind) -> List<Mark> {
   claim is_permutation(result, ledger.marks.filter(mark => mark.kind == kind))
@@ -16,7 +16,7 @@ pub fn marks_in_order(ledger: Ledger, kind: Kind) -> List<Mark> {
   ledger.marks.filter(mark => mark.kind == kind).sorted_by(mark => mark.span.from)
 }
 
-spec fn are_apart(found: [Group]) -> Bool {
+spec fn are_apart(found: [Cluster]) -> Bool {
   every later in 0..found.size {
     every earlier in 0..later { found[earlier].span.to <= found[later].span.from }
   }
@@ -31,10 +31,10 @@ pub spec fn is_made_of(span: Span, parts: [Mark]) -> Bool {
   has_no_more and every mark in parts { span.covers(mark.span) }
 }
 
-spec fn fits_its_parts(group: Group) -> Bool {
-  if group.parts.is_empty() or not is_made_of(group.span, group.parts) { return false }
-  if group.parts.size == 1 { return group.parts[0].span == group.span }
-  group.parts[0].id != group.parts[1].id and are_chained(group.parts)
+spec fn fits_its_parts(cluster: Cluster) -> Bool {
+  if cluster.parts.is_empty() or not is_made_of(cluster.span, cluster.parts) { return false }
+  if cluster.parts.size == 1 { return cluster.parts[0].span == cluster.span }
+  cluster.parts[0].id != cluster.parts[1].id and are_chained(cluster.parts)
 }
 
 // Each overlaps one before it, so she's never made to merge a mere neighbor.
@@ -44,24 +44,24 @@ spec fn are_chained(parts: [Mark]) -> Bool {
   }
 }
 
-pub fn groups(ledger: Ledger) -> List<Group> {
+pub fn clusters(ledger: Ledger) -> List<Cluster> {
   claim are_apart(result)
-  claim every group in result { fits_its_parts(group) }
+  claim every cluster in result { fits_its_parts(cluster) }
   claim every mark in ledger.marks {
     if mark.kind == :change {
-      any group in result { group.parts.has(mark) }
+      any cluster in result { cluster.parts.has(mark) }
     }
   }
 
-  claim every group in result {
-    every mark in group.parts { mark.kind == :change and ledger.marks.has(mark) }
+  claim every cluster in result {
+    every mark in cluster.parts { mark.kind == :change and ledger.marks.has(mark) }
   }
 
   proof ids_rise(ledger.marks)
   gather(marks_in_order(ledger, :change))
 }
 
-fn gather(changes: [Mark]) -> List<Group> {
+fn gather(changes: [Mark]) -> List<Cluster> {
   proved require every index in 1..changes.size {
     changes[index - 1].span.from <= changes[index].span.from
   }
@@ -71,50 +71,50 @@ fn gather(changes: [Mark]) -> List<Group> {
   }
 
   claim are_apart(result)
-  claim every group in result { fits_its_parts(group) }
+  claim every cluster in result { fits_its_parts(cluster) }
   claim every mark in changes {
-    any group in result { group.parts.has(mark) }
+    any cluster in result { cluster.parts.has(mark) }
   }
 
-  claim every group in result {
-    every mark in group.parts { changes.has(mark) }
+  claim every cluster in result {
+    every mark in cluster.parts { changes.has(mark) }
   }
 
-  var found = List<Group>()
+  var found = List<Cluster>()
   for mark in changes { place(edit found, mark) }
 
   found
 }
 
-// Puts a change in the last group if it overlaps that, and otherwise in a new one.
-fn place(edit found: List<Group>, mark: Mark) {
-  proved require are_apart(found) and every group in found { fits_its_parts(group) }
+// Puts a change in the last cluster if it overlaps that, and otherwise in a new one.
+fn place(edit found: List<Cluster>, mark: Mark) {
+  proved require are_apart(found) and every cluster in found { fits_its_parts(cluster) }
   proved require found.is_empty() or found[found.size - 1].span.from <= mark.span.from
-  proved require every group in found { group.parts[0].id != mark.id }
+  proved require every cluster in found { cluster.parts[0].id != mark.id }
   claim are_apart(found)
-  claim every group in found { fits_its_parts(group) }
+  claim every cluster in found { fits_its_parts(cluster) }
   claim found.size >= max(1, old found.size)
   claim found[found.size - 1].parts.has(mark) and found[found.size - 1].span.from <= mark.span.from
-  claim every index, group in old found {
-    every part in group.parts { found[index].parts.has(part) }
+  claim every index, cluster in old found {
+    every part in cluster.parts { found[index].parts.has(part) }
   }
 
-  claim every index, group in found {
-    every part in group.parts {
+  claim every index, cluster in found {
+    every part in cluster.parts {
       part == mark or (index < old found.size and (old found)[index].parts.has(part))
     }
   }
 
-  if edit found.last() is some(group) and mark.span.from < group.span.to {
-    group.span.to = max(group.span.to, mark.span.to)
-    group.parts.push(mark)
+  if edit found.last() is some(cluster) and mark.span.from < cluster.span.to {
+    cluster.span.to = max(cluster.span.to, mark.span.to)
+    cluster.parts.push(mark)
   } else {
-    found.push(Group { span: mark.span, parts: [mark] })
+    found.push(Cluster { span: mark.span, parts: [mark] })
   }
 }
 
-// What a group should read, or none if it still has to be merged.
-pub fn Group.wording(self, ledger: Ledger) -> Text? {
+// What a cluster should read, or none if it still has to be merged.
+pub fn Cluster.wording(self, ledger: Ledger) -> Text? {
   claim if @parts.size == 1 { result == @parts[0].text }
 
   // A merge counts if it was worded for just these changes, and not for more or for fewer.
@@ -158,19 +158,21 @@ pub fn instructions(ledger: Ledger) -> List<Instruction>? {
     every instruction in sheet { was_asked_for(instruction, ledger) }
   }
 
-  // It's only held back for an overlap, and merging each group releases it.
+  // It's only held back for an overlap, and merging each cluster releases it.
   claim if result is none {
     any a in changes {
       any b in changes { a.id != b.id and a.span.overlaps(b.span) }
     }
   }
 
-  claim (result is none) == groups(ledger).any(group => group.wording(ledger) is none)
+  claim (result is none) == clusters(ledger).any(cluster => cluster.wording(ledger) is none)
 
-  found = groups(ledger)
-  if found.any(group => group.wording(ledger) is none) { return none }
-  sheet =
-    found.map(group => Instruction { span: group.span, wording: group.wording(ledger) else "" })
+  found = clusters(ledger)
+  if found.any(cluster => cluster.wording(ledger) is none) { return none }
+  sheet = found.map(cluster => Instruction {
+    span: cluster.span,
+    wording: cluster.wording(ledger) else "",
+  })
 
   prove every a in changes {
     every b in changes { is_settled(a, b, ledger) }
@@ -217,39 +219,42 @@ spec fn is_settled(a: Mark, b: Mark, ledger: Ledger) -> Bool {
   a == b or not a.span.overlaps(b.span) or is_merged
 }
 
-// Groups are apart, so two changes that overlap are in the same one, whose wording is a merge's.
-proof fn overlaps_are_merged(a: Mark, b: Mark, found: [Group], ledger: Ledger) {
+// Clusters are apart, so two changes that overlap are in the same one, whose wording is a merge's.
+proof fn overlaps_are_merged(a: Mark, b: Mark, found: [Cluster], ledger: Ledger) {
   require are_apart(found)
-  require every group in found { fits_its_parts(group) and group.wording(ledger) is not none }
-  require found.any(group => group.parts.has(a)) and found.any(group => group.parts.has(b))
+  require every cluster in found {
+    fits_its_parts(cluster) and cluster.wording(ledger) is not none
+  }
+
+  require found.any(cluster => cluster.parts.has(a)) and found.any(cluster => cluster.parts.has(b))
   claim is_settled(a, b, ledger)
 
   if a == b or not a.span.overlaps(b.span) { return }
 
   // The prover doesn't need these steps, but they're the reason that the claim holds.
-  of_a = found.find_where(group => group.parts.has(a)) else return
-  of_b = found.find_where(group => group.parts.has(b)) else return
+  of_a = found.find_where(cluster => cluster.parts.has(a)) else return
+  of_b = found.find_where(cluster => cluster.parts.has(b)) else return
   prove of_a == of_b and found[of_a].parts.size > 1
 }
 
-// No two marks have the same id, so the marks that a group's merge names are the group's own.
-proof fn wording_was_asked_for(group: Group, instruction: Instruction, ledger: Ledger) {
-  require fits_its_parts(group)
-  require every mark in group.parts { mark.kind == :change and ledger.marks.has(mark) }
-  require instruction.span == group.span and group.wording(ledger) == instruction.wording
+// No two marks have the same id, so the marks that a cluster's merge names are the cluster's own.
+proof fn wording_was_asked_for(cluster: Cluster, instruction: Instruction, ledger: Ledger) {
+  require fits_its_parts(cluster)
+  require every mark in cluster.parts { mark.kind == :change and ledger.marks.has(mark) }
+  require instruction.span == cluster.span and cluster.wording(ledger) == instruction.wording
   claim was_asked_for(instruction, ledger)
 
-  if group.parts.size == 1 { return }
+  if cluster.parts.size == 1 { return }
   ids_rise(ledger.marks)
-  ids = group.parts.map(mark => mark.id)
+  ids = cluster.parts.map(mark => mark.id)
   merge = ledger.merges.first_where(it => it.wording == instruction.wording and it.parts == ids)
     else return
 
   // The prover doesn't need this step, but it's the reason that the claim holds.
-  prove every mark in ledger.marks { merge.parts.has(mark.id) == group.parts.has(mark) }
+  prove every mark in ledger.marks { merge.parts.has(mark.id) == cluster.parts.has(mark) }
   named = ledger.marks.filter(mark => mark.kind == :change and merge.parts.has(mark.id))
-  prove every mark in named { group.parts.has(mark) }
-  prove every mark in group.parts { named.has(mark) }
-  prove is_made_of(group.span, named)
-  prove stands_at(merge, group.span, ledger)
+  prove every mark in named { cluster.parts.has(mark) }
+  prove every mark in cluster.parts { named.has(mark) }
+  prove is_made_of(cluster.span, named)
+  prove stands_at(merge, cluster.span, ledger)
 }

@@ -1,20 +1,20 @@
 // The overlapping corrections that she's merging.
 import ../rules/entries { merged_wordings }
-import ../rules/sheet { Group }
+import ../rules/sheet { Cluster }
 import ./job
 import ./listing
 
 var open_parts: List<Int> = []
 
-live groups = sheet.groups(job.ledger)
-pub live unmerged = @groups.filter(group => group.wording(job.ledger) is none)
-pub live group: Group? = @groups.first_where(group => group.ids() == @open_parts)
+live clusters = sheet.clusters(job.ledger)
+pub live unmerged = @clusters.filter(cluster => cluster.wording(job.ledger) is none)
+pub live cluster: Cluster? = @clusters.first_where(cluster => cluster.ids() == @open_parts)
 
 // What she has already merged among them. The dialog shows these.
 pub live merged = merged_wordings(job.ledger).filter(entry => @open_parts.has(entry.id()))
 
 pub fn open(mark: Int) {
-  @open_parts = @groups.first_where(group => group.ids().has(mark))?.ids() else []
+  @open_parts = @clusters.first_where(cluster => cluster.ids().has(mark))?.ids() else []
 }
 
 // The overlap that she's looking at comes first.

@@ -142,7 +142,7 @@ view Rivals(stop: Stop, span: Span) {
 }
 
 // Such as "3 changed, 1 kept".
-pub fn tally(stops: [Stop]) -> Text {
+pub fn decisions_in_words(stops: [Stop]) -> Text {
   if stops.is_empty() { return "no other passages" }
   decisions: List<Kind?> = [some(:change), some(:keep), some(:query), none]
   counts = decisions.map(kind => (stops.count(stop => stop.decision?.kind == kind), outcome(kind)))
@@ -150,6 +150,8 @@ pub fn tally(stops: [Stop]) -> Text {
 }
 
 view Summary() {
-  <p class="quoted summary" role="status">"That’s the end of the run: {tally(walk.stops)}."</p>
+  <p class="quoted summary" role="status">
+    "That’s the end of the run: {decisions_in_words(walk.stops)}."
+  </p>
   <div class="verdicts"><KeyButton id={:finish_walk} tabindex="-1"/></div>
 }

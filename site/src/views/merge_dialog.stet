@@ -2,7 +2,7 @@
 import browser
 import widgets/dialog { AlertDialog }
 import ../rules/blending
-import ../rules/sheet { Group }
+import ../rules/sheet { Cluster }
 import ../rules/tokens
 import ../state/job
 import ../state/merging
@@ -20,9 +20,9 @@ pub view OverlapWarning() {
   </div>
 }
 
-pub view MergeDialog(group: Group) {
-  live blend = blending.blend(job.proofs.prose, group, merging.merged)
-  live merged = group.wording(job.ledger)
+pub view MergeDialog(cluster: Cluster) {
+  live blend = blending.blend(job.proofs.prose, cluster, merging.merged)
+  live merged = cluster.wording(job.ledger)
   var wording = @merged else @blend.wording
 
   fn merge() { merging.merge(tokens.tidy(@wording)) }
@@ -30,7 +30,7 @@ pub view MergeDialog(group: Group) {
   <AlertDialog class="wide-dialog" aria-label="Merge corrections" on.close={merging.close()}>
     <h3 class="question">"These corrections touch the same words"</h3>
     <ul class="quoted">
-      for mark in group.parts {
+      for mark in cluster.parts {
         <li>
           <s>{job.proofs.prose.quote(mark.span)}</s> " " <span class="penciled">{mark.text}</span>
         </li>
@@ -43,7 +43,7 @@ pub view MergeDialog(group: Group) {
         </p>
       }
     }
-    <RuledLine span={group.span}>
+    <RuledLine span={cluster.span}>
       <textarea
         aria-label="Merged wording"
         rows="1"

@@ -3,7 +3,7 @@ import ../rules/echoes
 import ../rules/ledger { Run }
 import ../state/job
 import ../state/walk
-import ./echo_walk { RunTitle, tally }
+import ./echo_walk { RunTitle, decisions_in_words }
 
 pub view RunList() {
   if job.ledger.runs.is_empty() { return }
@@ -22,7 +22,7 @@ view RunRow(run: Run) {
 
   <li>
     <span><RunTitle run={run}/></span>
-    <small>{tally(echoes.stops_at(@sources, run.id, job.ledger))}</small>
+    <small>{decisions_in_words(echoes.stops_at(@sources, run.id, job.ledger))}</small>
     <button class="small ghost" aria-label="Open the run for {word}" on.click={walk.open(run.id)}>
       "Open"
     </button>
