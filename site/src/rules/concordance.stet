@@ -29,7 +29,7 @@ pub fn Concordance.count(self, original: Prose, phrase: Str) -> Size {
 // near the same place, isn't a short one such as "the", and is in the same passages as `was`.
 pub fn Concordance.words_behind(self, book: Book, phrase: Span, was: Str) -> List<Span> {
   passage = book.passage_at(:proof, phrase.from)
-  uses = book.proofs.prose.appearances(was, book.proofs.prose.whole())
+  uses = book.proofs.prose.token_matches(was, book.proofs.prose.whole())
   translated = Set.of(uses.map(span => book.pair_at(:proof, span.from)))
 
   var affinities = Map<Text, Int>(), scored = List<(Int, Span)>()

@@ -29,7 +29,7 @@ pub fn other_appearances(run: Run, original: Prose) -> List<Span> {
   claim every source in result { not source.overlaps(run.source) }
   claim every index in 1..result.size { result[index - 1].to <= result[index].from }
 
-  exact = run.forms.flat_map(form => original.appearances(form, original.whole()))
+  exact = run.forms.flat_map(form => original.token_matches(form, original.whole()))
   typeset = run.forms.flat_map(form => original.readings(form, original.whole()))
   without_repeats((exact + typeset).sorted_by(span => span.from), run.source)
 }

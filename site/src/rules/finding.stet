@@ -4,6 +4,7 @@ import unicode
 import ./prose { Prose }
 import ./span { Span }
 import ./tokens
+import ./whole_words
 
 pub data Search { page: Int?, letters: Text }
 
@@ -37,7 +38,7 @@ pub fn phrases(text: Prose, letters: Str, within: Span) -> List<Span> {
   var at_start = List<Span>(), inside = List<Span>()
   for position in within.from..within.to {
     (span, offset) = match_from(text, position, wanted) else continue
-    phrase = whole_words(text, span)
+    phrase = whole_words.around(text, span)
     if at_start.has(phrase) or inside.has(phrase) { continue }
     if offset == 0 and phrase.from == position {
       at_start.push(phrase)
@@ -97,39 +98,6 @@ fn spaced_spellings(text: Prose, position: Size) -> List<Text> {
   if text.gap_before(position) == "|" { spaced + closed_up } else { spaced }
 }
 
-// Whether the gap before this token is inside a word such as "haven’t", or one with soft hyphens.
-fn is_inside_word(text: Prose, position: Size) -> Bool {
-  is_inner_mark(text, position) or is_inner_mark(text, Int(position) - 1)
-}
-
-fn is_inner_mark(text: Prose, position: Int) -> Bool {
-  if position < 1 or position + 1 >= text.tokens.size { return false }
-  [before, mark, after] = text.tokens[position - 1..position + 2] else return false
-  is_closed_up = not mark.follows_space and not after.follows_space
-  (mark.form == "'" or mark.is_soft_hyphen()) and before.is_word and after.is_word and is_closed_up
-}
-
-pub fn whole_words(text: Prose, span: Span) -> Span {
-  var from = span.from, to = span.to
-  while is_inside_word(text, from) { from -= 1 }
-  while is_inside_word(text, to) { to += 1 }
-  Span { from, to }
-}
-
-pub fn begins_word(text: Prose, position: Size) -> Bool { not is_inside_word(text, position) }
-
-// The "tide" of "tide’s" counts as a word, but not the "can" of "can’t".
-pub fn ends_word(text: Prose, position: Size) -> Bool {
-  rest = Span { from: position, to: whole_words(text, Span { from: position, to: position }).to }
-  tokens.form_of(text.running_text(rest)) is "" | "'s"
-}
-
-// Where a phrase stands as whole words, whatever its case.
-pub fn whole_appearances(text: Prose, phrase: Str, within: Span) -> List<Span> {
-  text.appearances(phrase, within)
-    .filter(span => begins_word(text, span.from) and ends_word(text, span.to))
-}
-
 // The next word after a phrase, or the last before it, passing over punctuation.
 pub fn word_beside(text: Prose, span: Span, is_forward: Bool) -> Span? {
   position = if is_forward {
@@ -138,7 +106,7 @@ pub fn word_beside(text: Prose, span: Span, is_forward: Bool) -> Span? {
     try text.tokens[..span.from].find_last_where(token => token.is_word)
   }
 
-  whole_words(text, Span.at(position))
+  whole_words.around(text, Span.at(position))
 }
 
 pub type Stretch = take_next | drop_last | take_previous | drop_first
@@ -154,7 +122,7 @@ pub fn stretched(text: Prose, span: Span, stretch: Stretch) -> Span {
 
   if not text.paragraph_around(span.from).has(position) { return span }
 
-  word = whole_words(text, Span.at(position))
+  word = whole_words.around(text, Span.at(position))
   match stretch {
     :take_next | :take_previous => span.joined(word)
     _ if word.covers(span) => span
@@ -173,7 +141,7 @@ pub fn context(text: Prose, span: Span, reach: Size = 4) -> Context {
     to: min(paragraph.to, span.to + reach),
   }
 
-  var wide = whole_words(text, near.joined(span))
+  var wide = whole_words.around(text, near.joined(span))
 
   // It would look odd to begin with the comma of a word that's left out.
   while wide.from < span.from

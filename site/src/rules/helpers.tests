@@ -27,7 +27,7 @@ pub fn small_proofs() -> Proofs { pasted_proofs.parse(short_proofs) }
 
 // Where a phrase first appears, or with `skip` one of its later appearances.
 pub fn span_of(prose: Prose, phrase: Str, skip: Int = 0) -> Span {
-  prose.appearances(phrase, prose.whole())[skip]
+  prose.token_matches(phrase, prose.whole())[skip]
 }
 
 pub fn book_of(original_text: Str, proofs_text: Str) -> Book {

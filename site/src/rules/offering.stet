@@ -3,13 +3,13 @@ import ./articles
 import ./book { Book }
 import ./capitals
 import ./echoes { Stop }
-import ./finding
 import ./ledger { Run }
 import ./prose { Prose }
 import ./sheet { Instruction }
 import ./span { Span }
 import ./swap { Swap }
 import ./tokens { form_of }
+import ./whole_words
 
 // How each of a run's queries ends.
 pub fn asking_about(wording: Str) -> Text { "Should this echo “{wording}”?" }
@@ -22,7 +22,7 @@ pub fn likeliest_word(book: Book, source: Span) -> Span? {
   words = List
     .filled_by(sentence.size(), offset => sentence.from + offset)
     .filter(at => text.tokens[at].is_word)
-  finding.whole_words(text, Span.at(words.min_by(at => (Int(at) - position).abs()) else position))
+  whole_words.around(text, Span.at(words.min_by(at => (Int(at) - position).abs()) else position))
 }
 
 // The change to offer at a stop, or none if it was translated in a way that the run hasn't met.
@@ -86,7 +86,7 @@ fn bare_form(wording: Str) -> Text { form_of(articles.bare(wording)) }
 fn offers_in(text: Prose, within: Span, swaps: [Swap]) -> List<Instruction> {
   var offers = List<Instruction>()
   for swap in swaps {
-    for span in finding.whole_appearances(text, swap.was, within) {
+    for span in whole_words.appearances(text, swap.was, within) {
       if offers.any(offer => offer.span.overlaps(span)) { continue }
       offers.push(Instruction { span, wording: capitals.offered(swap, text.quote(span)) })
     }

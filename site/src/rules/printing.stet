@@ -1,12 +1,12 @@
 // The lines of the typesetter's sheet, as words.
 import fields
 import ./bars { shows_break }
-import ./finding
 import ./ledger { Ledger }
 import ./proofs { Line, Proofs }
 import ./prose { Prose }
 import ./sheet
 import ./span { Span }
+import ./whole_words
 
 // `which` tells the typesetter which appearance is meant, if the line has the phrase more than
 // once.
@@ -62,7 +62,7 @@ fn which_on_line(proofs: Proofs, span: Span) -> Text {
 
   // Saved work may correct just a piece of a contraction, which he wouldn't count.
   if not is_counted(proofs, span) {
-    words = finding.whole_words(text, span)
+    words = whole_words.around(text, span)
     notes.push("in “{text.quote(words)}”")
   }
 
@@ -76,8 +76,8 @@ fn which_on_line(proofs: Proofs, span: Span) -> Text {
 
 // Whatever a line begins with is a word, even after a soft hyphen.
 fn is_counted(proofs: Proofs, span: Span) -> Bool {
-  (proofs.breaks_at(span.from) or finding.begins_word(proofs.prose, span.from))
-    and finding.ends_word(proofs.prose, span.to)
+  (proofs.breaks_at(span.from) or whole_words.begins_word(proofs.prose, span.from))
+    and whole_words.ends_word(proofs.prose, span.to)
 }
 
 // The tokens at which he would count a phrase, on the line where it begins.
@@ -108,7 +108,7 @@ fn places_on_line(proofs: Proofs, span: Span) -> Set<Size> {
 // He sees through a ligature or a soft hyphen. But he doesn't take "Room101" for "Room102".
 fn seen(text: Prose, phrase: Str, within: Span) -> List<Span> {
   has_digits = phrase.char_list().any(c => c.is_digit())
-  if has_digits { text.appearances(phrase, within) } else { text.readings(phrase, within) }
+  if has_digits { text.token_matches(phrase, within) } else { text.readings(phrase, within) }
 }
 
 fn ordinal(number: Int) -> Text {

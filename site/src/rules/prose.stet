@@ -193,8 +193,9 @@ pub spec fn Prose.spells(self, phrase: Str, span: Span) -> Bool {
   is_match and (wanted.size == 1 or @paragraphs.any(paragraph => paragraph.covers(span)))
 }
 
-// Where a word or a phrase appears as whole words, whatever its case.
-pub fn Prose.appearances(self, phrase: Str, within: Span) -> List<Span> {
+// Where the text has a phrase's tokens, whatever their case. That includes the "can" of "can’t", so
+// for whole words use `whole_words.appearances`.
+pub fn Prose.token_matches(self, phrase: Str, within: Span) -> List<Span> {
   claim every span in result { within.covers(span) and @spells(phrase, span) }
   claim every span: Span {
     if within.covers(span) and @spells(phrase, span) { result.has(span) }

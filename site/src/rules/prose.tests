@@ -43,14 +43,14 @@ test "the paragraphs are found in each usual layout" (kinds: List<Paragraph>, la
 
 test "a word appears whatever its case, but not inside another or with another accent" {
   prose = Prose.parse("Sí, si la ola. Sola, ¡OLA! l’ola")
-  expect prose.appearances("ola", prose.whole()).map(span => span.from) == [4, 9, 13]
-  expect prose.appearances("sí", prose.whole()) == [Span.at(0)]
-  expect prose.appearances(" ", prose.whole()).is_empty()
+  expect prose.token_matches("ola", prose.whole()).map(span => span.from) == [4, 9, 13]
+  expect prose.token_matches("sí", prose.whole()) == [Span.at(0)]
+  expect prose.token_matches(" ", prose.whole()).is_empty()
 }
 
 test "a phrase doesn't run from one paragraph into the next" {
   prose = Prose.parse("la ola y la\n\nola")
-  expect prose.appearances("la ola", prose.whole()) == [Span { from: 0, to: 2 }]
+  expect prose.token_matches("la ola", prose.whole()) == [Span { from: 0, to: 2 }]
 }
 
 test "a sentence keeps its quotation marks and its speaker" {

@@ -1,8 +1,8 @@
 import ../sample/story
-import ./finding
 import ./helpers { span_of }
 import ./inking
 import ./pasted_proofs
+import ./whole_words
 
 // Every letter here is half an em wide, so the column holds four of these words and no more.
 const column = 4 * 2000 + 3 * 250
@@ -84,7 +84,7 @@ test "any proofs are drawn as they were pasted, and any word of them can be cut"
   }
 
   for position in 0..proofs.prose.tokens.size {
-    cut = Instruction { span: finding.whole_words(proofs.prose, Span.at(position)), wording: "" }
+    cut = Instruction { span: whole_words.around(proofs.prose, Span.at(position)), wording: "" }
     expect proofs.prose.paragraph_around(position).covers(cut.span)
     expect reflow_with(proofs, cut, [], column).lines.all(line => not line.is_empty())
   }

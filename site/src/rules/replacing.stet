@@ -2,11 +2,11 @@
 import ./articles
 import ./bars
 import ./capitals
-import ./finding
 import ./prose { Prose }
 import ./span { Span }
 import ./swap { Swap }
 import ./tokens
+import ./whole_words
 
 // `wording` is a change to the phrase at `span`. The result is none if it lacks the old words, with
 // their article or without.
@@ -37,7 +37,7 @@ pub fn replaced(text: Prose, span: Span, wording: Str, before: Swap, after: Swap
 }
 
 fn places_of(phrase: Str, words: Prose) -> List<Span> {
-  finding.whole_appearances(words, phrase, words.whole())
+  whole_words.appearances(words, phrase, words.whole())
 }
 
 // The "undertow" of "cold undertow" is. Words that differ only in their capitals aren't.

@@ -3,9 +3,9 @@
 import ./articles
 import ./bars
 import ./capitals
-import ./finding
 import ./prose { Prose }
 import ./span { Span }
+import ./whole_words
 
 pub data Swap { was: Text, now: Text }
 
@@ -28,9 +28,12 @@ pub fn Swap.between(reads: Str, should_read: Str) -> Swap {
   if head + tail == shorter { (head, tail) = (0, 0) }
 
   // "can’t" for "won’t" isn't "can" for "won".
-  while not (finding.begins_word(before, head) and finding.begins_word(after, head)) { head -= 1 }
-  while not (finding.ends_word(before, was.size - tail)
-      and finding.ends_word(after, now.size - tail)) {
+  while not (whole_words.begins_word(before, head) and whole_words.begins_word(after, head)) {
+    head -= 1
+  }
+
+  while not (whole_words.ends_word(before, was.size - tail)
+      and whole_words.ends_word(after, now.size - tail)) {
     tail -= 1
   }
 

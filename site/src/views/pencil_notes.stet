@@ -11,7 +11,7 @@ table Note | search: Str | phrase: Str | remark: Str {
 
 fn is_entered(note: Note) -> Bool {
   text = job.proofs.prose
-  span = text.appearances(note.phrase, text.whole()).first() else return false
+  span = text.token_matches(note.phrase, text.whole()).first() else return false
   job.entries.any(entry => entry.span.overlaps(span))
 }
 
