@@ -2,8 +2,7 @@
 // names a span of them, so no correction can move another, and any of them can be taken back alone.
 import json { Json }
 import ./articles
-import ./recutting { Recut }
-import ./revising { Revision, must_be_kept }
+import ./changeover { Changeover }
 import ./rewording { RunRewording }
 import ./span { Span }
 import ./swap { Swap }
@@ -366,52 +365,22 @@ pub fn Ledger.undo_run(edit self, id: Int) {
 }
 
 // Moves each mark to where its words now are, and drops it if they can't be found.
-pub fn Ledger.revise(edit self, revision: Revision) {
-  claim every mark in @marks {
-    any was in old @marks { mark.is_moved(was) and revision.moved(was.span) == mark.span }
-  }
-
-  claim every was in old @marks {
-    if revision.moved(was.span) is not none { @marks.any(mark => mark.is_moved(was)) }
-  }
-
-  claim every was in old @marks {
-    every now: Span {
-      if must_be_kept(revision.before.value, was.span, revision.after.value, now) {
-        @marks.any(mark => mark.is_moved(was))
-      }
-    }
-  }
-
-  claim @merges == old @merges and @runs == old @runs
-
-  var moved = List<Mark>()
-  for mark in @marks {
-    moved.push(Mark { ..mark, span: revision.moved(mark.span) else continue })
-  }
-
-  @marks = moved
-}
-
-// The same, when it's only the cuts that have changed.
-pub fn Ledger.follow(edit self, recut: Recut) {
+pub fn Ledger.move_marks(edit self, changeover: Changeover) {
   claim every mark in @marks {
     any was in old @marks {
-      mark.is_moved(was) and recut.has_own_words(was.span, mark.span)
+      mark.is_moved(was) and changeover.moved(was.span) == mark.span
     }
   }
 
   claim every was in old @marks {
-    every now: Span {
-      if recut.has_own_words(was.span, now) { @marks.any(mark => mark.is_moved(was)) }
-    }
+    if changeover.moved(was.span) is not none { @marks.any(mark => mark.is_moved(was)) }
   }
 
   claim @merges == old @merges and @runs == old @runs
 
   var moved = List<Mark>()
   for mark in @marks {
-    moved.push(Mark { ..mark, span: recut.moved(mark.span) else continue })
+    moved.push(Mark { ..mark, span: changeover.moved(mark.span) else continue })
   }
 
   @marks = moved

@@ -1,4 +1,5 @@
 import ./blending
+import ./changeover { Changeover }
 import ./helpers { told_of }
 import ./ledger { Echo }
 import ./pasted_proofs
@@ -38,7 +39,7 @@ test "a question that costs many merged wordings shows them all, in the list or 
       next.ledger.remove(mark.id)
     }
 
-    work.losses(next, before.proofs.value)
+    removals_in_words(work.ledger, next.ledger, "of hers", before.proofs.value)
   }
 
   for line in 0..12 {
@@ -59,7 +60,7 @@ test "two merged wordings that go are both named, even if they read alike" {
   for cluster in sheet.clusters(work.ledger) { work.ledger.merge(cluster.ids(), "never") }
   work.ledger.add(Span.at(5), :change, "miss")
   mended = Texts { ..texts, proofs: texts.proofs.replace("sir", "sire") }
-  told = work.losses(work.carried(texts.edition(), mended.edition()), texts.edition().proofs.value)
+  told = work.losses(Changeover(texts.edition(), mended.edition()))
   expect told.count(line => line.contains("“no sir no” should read “never”")) == 2
 }
 

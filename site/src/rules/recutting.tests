@@ -1,3 +1,4 @@
+import ./changeover { Changeover }
 import ./cuts { Cuts, Start, Step }
 import ./cutting { Cutting }
 import ./helpers { span_of }
@@ -16,7 +17,7 @@ fn texts_of(lines: Str, steps: List<Step> = []) -> Texts {
 // The sheet once the work has been carried over to these texts.
 fn sheet_after(work: Work, before: Edition, take texts: Texts) -> List<Text> {
   after = texts.edition_after(before, work.ledger)
-  printout = Printout.of(after.proofs.value, work.carried(before, after).ledger)
+  printout = Printout.of(after.proofs.value, work.carried(Changeover(before, after)).ledger)
   (printout?.plain_text("") else "").lines()
     .filter(line => line.starts_with("p. "))
     .map(it => "{it}")
@@ -43,7 +44,7 @@ test "an echo keeps its run, and a merge stands, when their page starts elsewher
   repaired = texts_of(lines, steps: [:start(Start { page: 2, line: 1 })])
   expect sheet_after(work, before, repaired)
     == ["p. 1, line 1–p. 2, 1: “cold surf” should read “icy wave”"]
-  expect work.carried(before, repaired.edition()).ledger == work.ledger
+  expect work.carried(Changeover(before, repaired.edition())).ledger == work.ledger
 }
 
 test "half of a word keeps its entry when the head between the halves is set aside" {
@@ -61,7 +62,7 @@ test "a phrase that a line is put back into is named before it goes" {
   (before, after) = (texts_of(lines).edition(), texts_of(lines, steps: [:put_back([1])]).edition())
   var work = Work {}
   work.ledger.add(Span { from: 1, to: 3 }, :change, "ice")
-  expect work.losses(work.carried(before, after), before.proofs.value, is_recut: true) == [
+  expect work.losses(Changeover(before, after)) == [
     "1 entry whose words are set aside or no longer together will be removed.",
     "Page 1, line 1–p. 2, 1: “cold surf” should read “ice”",
   ]
@@ -139,7 +140,7 @@ test "an entry stays on its own words, unless one is set aside or they're parted
   after = now.edition_after(before, work.ledger)
   expect now.edition() == after  // This is how they're read after a reload.
   (old_pieces, new_pieces) = (pieces_of(was, before), pieces_of(now, after))
-  carried = work.carried(before, after).ledger
+  carried = work.carried(Changeover(before, after)).ledger
   for mark in work.ledger.marks {
     own = old_pieces[mark.span.from..mark.span.to].flat_map(it => copy it)
     is_together = after.proofs.prose.paragraphs.any(paragraph => {

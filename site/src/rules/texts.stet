@@ -1,6 +1,7 @@
 // What she pasted in, and the work that points into it. These are the two things that are saved.
 import fnv
 import json { Json }
+import ./changeover { Changeover }
 import ./cut_proofs { CutProofs }
 import ./cuts { Cuts }
 import ./ledger { Ledger }
@@ -10,7 +11,7 @@ import ./pasted_proofs
 import ./proofs { Proofs }
 import ./prose { Prose }
 import ./recutting { Recut }
-import ./revising { Revision, must_be_kept, reads_the_same, respects_unchanged_pages }
+import ./revising { must_be_kept, reads_the_same, respects_unchanged_pages }
 import ./span { Span }
 
 // `unmended` has the indexes of any lines of the proofs at which a broken word stays in halves.
@@ -75,13 +76,8 @@ pub fn Texts.edition_after(edit self, before: Edition, ledger: Ledger) -> Editio
   @unmended = none
   loop {
     after = @edition()
-    in_the_way = if before.recut_as(after) is some(recut) {
-      ledger.marks.flat_map(mark => recut.lines_in_the_way(mark.span))
-    } else {
-      revision = Revision.between(before.proofs, after.proofs)
-      ledger.marks.flat_map(mark => revision.lines_in_the_way(mark.span))
-    }
-
+    changeover = Changeover(before, after)
+    in_the_way = ledger.marks.flat_map(mark => changeover.lines_in_the_way(mark.span))
     if in_the_way.is_empty() { return after }
     @unmended = (@unmended else []) + in_the_way
   }
@@ -93,7 +89,9 @@ pub data Work { fingerprint: u32 = 0, ledger: Ledger = Ledger(), pairing: Pairin
 pub Work is Json
 
 // As much of the work as still applies when one edition takes another's place.
-pub fn Work.carried(self, before: Edition, after: Edition) -> Work {
+pub fn Work.carried(self, changeover: Changeover) -> Work {
+  spec before = changeover.before
+  spec after = changeover.after
   spec old_proofs = before.proofs.value
   spec new_proofs = after.proofs.value
   spec is_new_text = before.recut_as(after) is none
@@ -153,39 +151,32 @@ pub fn Work.carried(self, before: Edition, after: Edition) -> Work {
   claim result.pairing == if has_same_paragraphs { @pairing } else { none }
   claim result.ledger.merges == @ledger.merges and result.fingerprint == after.fingerprint
 
-  var work = Work { ..self, fingerprint: after.fingerprint }
-  match before.recut_as(after) {
-    some(recut) => work.ledger.follow(recut)
-    none => work.ledger.revise(Revision.between(before.proofs, after.proofs))
-  }
-
-  is_same_original = before.original == after.original
+  var work = Work { ..self, fingerprint: changeover.after.fingerprint }
+  work.ledger.move_marks(changeover)
+  is_same_original = changeover.before.original == changeover.after.original
   if not is_same_original { work.ledger.close_runs() }
   if not is_same_original
-      or before.proofs.prose.paragraphs.size != after.proofs.prose.paragraphs.size {
+      or paragraph_count(changeover.before) != paragraph_count(changeover.after) {
     work.pairing = none
   }
 
   work
 }
 
-// What she would lose by going from this work, on these proofs, to `next`. Each item is a line.
-pub fn Work.losses(self, next: Work, proofs: Proofs, is_recut: Bool = false) -> List<Text> {
+fn paragraph_count(edition: Edition) -> Size { edition.proofs.prose.paragraphs.size }
+
+// What she would lose by carrying the work over. Each item is a line.
+pub fn Work.losses(self, changeover: Changeover) -> List<Text> {
   // If there's nothing to tell her, every correction and query is still there, and her repairs.
-  claim if result.is_empty() { next.pairing == @pairing }
+  claim if result.is_empty() { @carried(changeover).pairing == @pairing }
   claim if result.is_empty() {
     every was in @ledger.marks {
-      was.kind == :keep or next.ledger.marks.any(mark => mark.id == was.id)
+      was.kind == :keep or @carried(changeover).ledger.marks.any(mark => mark.id == was.id)
     }
   }
 
-  which = if is_recut {
-    "whose words are set aside or no longer together"
-  } else {
-    "in the part of the proofs that differs"
-  }
-
-  var lost = losing.removals_in_words(@ledger, next.ledger, which, proofs)
+  (next, proofs) = (@carried(changeover), changeover.before.proofs)
+  var lost = losing.removals_in_words(@ledger, next.ledger, changeover.which_go(), proofs.value)
   if next.ledger.runs.size < @ledger.runs.size { lost.push("Your runs of echoes will be closed.") }
   if next.pairing != @pairing { lost.push("The paragraphs will be paired afresh.") }
   lost

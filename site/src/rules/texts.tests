@@ -8,12 +8,11 @@ test "a new original closes the runs, which pointed into the old one, and keeps 
   var work = Work {}
   run = work.ledger.start_run(Span.at(1), "ola", Swap { was: "surf", now: "wave" })
   work.ledger.decide(Echo { run, passage: 4 }, Span.at(4), :change, "wave")
-  expect work.carried(texts.edition(), texts.edition()).ledger == work.ledger
+  expect work.carried(Changeover(texts.edition(), texts.edition())).ledger == work.ledger
 
-  carried = work.carried(texts.edition(), Texts { ..texts, original: "Ola" }.edition())
-  expect carried.ledger.marks == work.ledger.marks
-  expect work.losses(carried, texts.edition().proofs.value)
-    == ["Your runs of echoes will be closed."]
+  changeover = Changeover(texts.edition(), Texts { ..texts, original: "Ola" }.edition())
+  expect work.carried(changeover).ledger.marks == work.ledger.marks
+  expect work.losses(changeover) == ["Your runs of echoes will be closed."]
 }
 
 test "proofs that are pasted again keep what's on either side of the difference, merges and all" {
@@ -26,13 +25,14 @@ test "proofs that are pasted again keep what's on either side of the difference,
   red = work.ledger.add(Span { from: 3, to: 5 }, :change, "ten blue")
   work.ledger.merge([six, red], "sixteen blue")
 
-  carried = work.carried(texts.edition(), mended)
+  changeover = Changeover(texts.edition(), mended)
+  carried = work.carried(changeover)
   expect (Printout.of(mended.proofs.value, carried.ledger)?.plain_text("") else "").lines() == [
     "Corrections to the proofs",
     "p. 1, line 1: “one” should read “a”",
     "p. 2, line 1: “six ten red” should read “sixteen blue”",
   ]
-  expect work.losses(carried, texts.edition().proofs.value) == [
+  expect work.losses(changeover) == [
     "1 entry in the part of the proofs that differs will be removed.",
     "Page 1, line 1: “two” has the query “too?”",
   ]
@@ -42,7 +42,7 @@ test "proofs that are pasted again keep what's on either side of the difference,
 fn named(work: Work, was: Str, now: Str) -> List<Text> {
   before = Texts { original: "Uno.", proofs: was }.edition()
   after = Texts { original: "Uno.", proofs: now }.edition()
-  work.losses(work.carried(before, after), before.proofs.value)[1..]
+  work.losses(Changeover(before, after))[1..]
 }
 
 test "the first ten entries that would go are named, in order, and the rest are counted" {
@@ -90,7 +90,7 @@ fn pages_kept(lines: [Fate]) -> List<Int> {
     work.ledger.add(Span.at(at), :change, "{before.proofs.page_at(at)}")
   }
 
-  kept = work.carried(before, after).ledger.marks
+  kept = work.carried(Changeover(before, after)).ledger.marks
   pages = kept.map(mark => after.proofs.page_at(mark.span.from))
   expect pages.map(page => "{page}") == kept.map(mark => mark.text)
   pages

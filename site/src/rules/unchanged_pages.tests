@@ -1,4 +1,5 @@
 // Pastes drawn books again, with any of their pages mended, added or left out.
+import ./changeover { Changeover }
 import ./ledger { Echo }
 import ./proofs { Reference }
 import ./sheet { Instruction, instructions }
@@ -73,7 +74,7 @@ test "what's on an unchanged page stays at its lines, and nothing moves onto one
 
   after = now.edition_after(before, work.ledger)
   expect now.edition() == after  // This is how they're read after a reload.
-  carried = work.carried(before, after).ledger
+  carried = work.carried(Changeover(before, after)).ledger
   for mark in work.ledger.marks {
     (cited, kept) = (before.proofs.reference(mark.span), carried.mark(mark.id)?.span)
     if must_stay(pages, cited) {
@@ -92,7 +93,8 @@ test "any part of a broken compound stays, though the new proofs would make one 
   var work = Work {}, now = Texts { original: "Uno.", proofs: "[1]\nday-\nbreak" }
   work.ledger.add(Span { from, to }, :query, "Why?")
   after = now.edition_after(before, work.ledger)
-  expect work.carried(before, after).ledger.marks.map(mark => after.proofs.prose.quote(mark.span))
+  expect work.carried(Changeover(before, after)).ledger.marks
+      .map(mark => after.proofs.prose.quote(mark.span))
     == [before.proofs.prose.quote(Span { from, to })]
 }
 
@@ -105,7 +107,7 @@ test "between two changed pages, an echo keeps its run and a merge stands" {
   work.ledger.merge(work.ledger.marks.map(mark => mark.id), "icy wave")
 
   after = Texts { ..texts, proofs: "[1]\nat six\n[2]\ncold surf\n[3]\nlast" }.edition()
-  var ledger = work.carried(texts.edition(), after).ledger
+  var ledger = work.carried(Changeover(texts.edition(), after)).ledger
   span = Span { from: 2, to: 4 }
   expect instructions(ledger) == some([Instruction { span, wording: "icy wave" }])
   ledger.undo_run(run)

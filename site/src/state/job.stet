@@ -7,16 +7,17 @@ import widgets/toasts
 import ../rules/aligning { Lengths }
 import ../rules/asking { Question }
 import ../rules/book { Book }
+import ../rules/changeover { Changeover }
 import ../rules/concordance { Concordance }
 import ../rules/entries { Entry, by_paragraph, entries_of }
 import ../rules/losing
 import ../rules/pairing { Pairing }
 import ../rules/sheet { Instruction }
+import ../rules/span { Span }
 import ../rules/texts { Edition, Texts, Work }
 import ../rules/type_widths
 import ../sample/story
 import ./form
-import ../rules/span { Span }
 
 pub const sample = Texts { title: story.title, original: story.original, proofs: story.proofs }
 
@@ -134,8 +135,7 @@ pub fn losses(edition: Edition) -> List<Text> {
     ]
   }
 
-  is_recut = @edition.recut_as(edition) is not none
-  @work.losses(@work.carried(@edition, edition), @proofs.value, is_recut: is_recut)
+  @work.losses(Changeover(@edition, edition))
 }
 
 // It returns false, and changes nothing, if a book that's saved would give way to one that can't
@@ -147,7 +147,7 @@ pub fn replace_texts(texts: Texts, edition: Edition) -> Bool {
   // Stranded work comes back with its texts. But two editions can share a fingerprint, so the work
   // in hand is always carried over.
   if old_work.fingerprint == @edition.fingerprint or old_work.fingerprint != edition.fingerprint {
-    @saved_work.set(@work.carried(@edition, edition))
+    @saved_work.set(@work.carried(Changeover(@edition, edition)))
   }
 
   @saved_texts.set(texts)
