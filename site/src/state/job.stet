@@ -44,18 +44,17 @@ pub live measure = type_widths.measure(@proofs.value)
 pub live lengths = Lengths.of(@original.value, @proofs.prose)
 live guessed_pairing = Pairing.guess(@lengths)
 
-pub live work = if @saved_work.value.fingerprint == @edition.fingerprint {
-  @saved_work.value
-} else {
+// The saved work is stranded if it's for texts that the browser has lost, or never had room for.
+live is_stranded = @saved_work.value.fingerprint != @edition.fingerprint
+
+pub live work = if @is_stranded {
   Work { fingerprint: @edition.fingerprint }
+} else {
+  @saved_work.value
 }
 
-// How many entries are saved for texts that the browser has lost, or never had room for.
-pub live stranded = if @saved_work.value.fingerprint == @edition.fingerprint {
-  0
-} else {
-  entries_of(@saved_work.value.ledger).size
-}
+// How many entries the stranded work has.
+pub live stranded = if @is_stranded { entries_of(@saved_work.value.ledger).size } else { 0 }
 
 // Another version of the page may have counted the paragraphs differently.
 pub live pairing = match @work.pairing {
@@ -127,9 +126,15 @@ pub fn retrace(is_undo: Bool) -> Bool {
   has_moved
 }
 
+// Stranded work comes back with its texts. Work that's in hand is carried over instead, even if the
+// new edition happens to have its fingerprint.
+fn brings_back_work(edition: Edition) -> Bool {
+  @is_stranded and @saved_work.value.fingerprint == edition.fingerprint
+}
+
 // What she would lose by going over to this edition. Each item is a line.
 pub fn losses(edition: Edition) -> List<Text> {
-  if @stranded > 0 and @saved_work.value.fingerprint != edition.fingerprint {
+  if @stranded > 0 and not brings_back_work(edition) {
     return [
       "{@stranded.with_noun("entry that’s", "entries that are")} saved for other texts will be removed.",
     ]
@@ -144,9 +149,7 @@ pub fn replace_texts(texts: Texts, edition: Edition) -> Bool {
   (old_texts, old_work) = (copy @texts, copy @saved_work.value)
   was_saved = not @is_sample and Storage.get(:unsent, "texts") == json.encode(old_texts)
 
-  // Stranded work comes back with its texts. But two editions can share a fingerprint, so the work
-  // in hand is always carried over.
-  if old_work.fingerprint == @edition.fingerprint or old_work.fingerprint != edition.fingerprint {
+  if not brings_back_work(edition) {
     @saved_work.set(@work.carried(Changeover(@edition, edition)))
   }
 

@@ -4,7 +4,7 @@ import widgets/toasts
 import ../rules/cutting
 import ../rules/pairing { Side }
 import ../rules/pasted_proofs { needs_cutting }
-import ../rules/texts { Texts }
+import ../rules/texts { Edition, Texts }
 import ./form
 import ./job
 import ./leafing
@@ -97,32 +97,45 @@ pub action adopt(take texts: Texts) {
     return
   }
 
-  if texts.cuts is not none and not pdf_pages.doubtful.is_empty() {
-    doubts = cutting.doubts_in_words(pdf_pages.doubtful)
-    if not await dialog.confirm("Use the texts?", detail: doubts, accept: "Use them") { return }
-  }
+  if texts.cuts is not none and not await accepts_doubtful_pages() { return }
+  if not await accepts_losses(losses(texts, edition, is_sample)) { return }
+  put_to_use(texts, edition)
+}
 
-  var losses = job.losses(edition)
-  if pdf_pages.repairs_lost(texts.proofs) is some(loss) { losses.push(loss) }
+fn accepts_doubtful_pages() -> Bool {
+  if pdf_pages.doubtful.is_empty() { return true }
+  doubts = cutting.doubts_in_words(pdf_pages.doubtful)
+  await dialog.confirm("Use the texts?", detail: doubts, accept: "Use them")
+}
+
+// All that she would lose by using these texts. Each item is a line.
+fn losses(texts: Texts, edition: Edition, is_sample: Bool) -> List<Text> {
+  var lines = job.losses(edition)
+  if pdf_pages.repairs_lost(texts.proofs) is some(loss) { lines.push(loss) }
   if form.is_wording {
-    losses.push("The wording that you haven’t entered will be lost.")
+    lines.push("The wording that you haven’t entered will be lost.")
   }
 
   if is_sample {
-    losses.push("Your own texts will be removed from this browser.")
+    lines.push("Your own texts will be removed from this browser.")
   }
 
-  if not losses.is_empty() {
-    if not await dialog.confirm(
-      "Replace the texts?",
-      detail: losses.join("\n"),
-      accept: "Replace",
-      is_destructive: true,
-    ) {
-      return
-    }
-  }
+  lines
+}
 
+fn accepts_losses(lines: [Text]) -> Bool {
+  if lines.is_empty() { return true }
+  detail = lines.join("\n")
+  await dialog.confirm(
+    "Replace the texts?",
+    detail: detail,
+    accept: "Replace",
+    is_destructive: true,
+  )
+}
+
+// Saves the texts and goes back to the form, unless there's no room for them.
+fn put_to_use(texts: Texts, edition: Edition) {
   if not pdf_pages.finish(() => job.replace_texts(texts, edition)) {
     @problem =
       "This browser has no room for these texts, so your book and corrections are as they were."

@@ -47,13 +47,17 @@ pub live doubtful = @cutting.pages.filter(page => page.is_doubtful()).map(page =
 // What she's told if going over to these proofs would lose repairs, whether or not they're in use.
 pub fn repairs_lost(proofs: Str) -> Text? {
   if proofs == @latest.proofs { return none }
-  is_third = job.texts.proofs != proofs and job.texts.proofs != @latest.proofs
-  count = @cuts.repair_count() + if is_third { job.texts.cuts?.repair_count() else 0 } else { 0 }
-  if count == 0 {
-    none
-  } else {
-    "{count.with_noun("repair", "repairs")} to the pages will be lost."
-  }
+  count = @cuts.repair_count() + repairs_in_use_lost(proofs)
+  if count == 0 { return none }
+  "{count.with_noun("repair", "repairs")} to the pages will be lost."
+}
+
+// While she's checking other proofs, those in use still have their own repairs. Those go too,
+// unless she's going back to them.
+fn repairs_in_use_lost(proofs: Str) -> Size {
+  is_checking_others = @latest.proofs != job.texts.proofs
+  is_going_back = proofs == job.texts.proofs
+  if is_checking_others and not is_going_back { job.texts.cuts?.repair_count() else 0 } else { 0 }
 }
 
 // Other proofs are cut afresh, though her answers are a likely start.
