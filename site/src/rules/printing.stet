@@ -51,11 +51,6 @@ pub fn Row.of(proofs: Proofs, id: Int, span: Span, text: Str) -> Row {
   }
 }
 
-pub const note_on_counting =
-  "A note such as “1st of 2” counts the places on that line where the whole words begin, "
-    + "whatever their capitals. A word counts before “’s”, in a hyphenated compound and as half of a "
-    + "broken word, but not in any other contraction that joins it to more letters, such as “can’t”."
-
 fn which_on_line(proofs: Proofs, span: Span) -> Text {
   text = proofs.prose
   var words = span, notes = List<Text>()
@@ -121,10 +116,11 @@ fn ordinal(number: Int) -> Text {
   }
 }
 
-pub data Printout { corrections: List<Row>, queries: List<Row> }
+// It `is_cut` if the proofs were cut from a PDF's text.
+pub data Printout { corrections: List<Row>, queries: List<Row>, is_cut: Bool }
 
 // There's none while corrections overlap.
-pub fn Printout.of(proofs: Proofs, ledger: Ledger) -> Printout? {
+pub fn Printout.of(proofs: Proofs, ledger: Ledger, is_cut: Bool = false) -> Printout? {
   claim (result is none) == (sheet.instructions(ledger) is none)
 
   // Each instruction has one row, in the same order, that cites its words and gives its wording.
@@ -148,29 +144,47 @@ pub fn Printout.of(proofs: Proofs, ledger: Ledger) -> Printout? {
     ),
     queries: sheet.marks_in_order(ledger, :query)
       .map(mark => Row.of(proofs, mark.id, mark.span, mark.text)),
+    is_cut,
   }
 }
 
-// A wording may still have a bar after the proofs are pasted again with other lines.
-pub fn Printout.note_on_bars(self) -> Text? {
-  has_bar = (@corrections + @queries).any(row => shows_break(row.reads) or shows_break(row.text))
-  if not has_bar { return none }
-  "A bar (|) marks the end of a line in the proofs, and isn’t to be set."
+// What the sheet may have to explain above its rows, in this order.
+type Note = on_heads | on_bars | on_counting
+
+fn Note.text(self) -> Text {
+  match self {
+    :on_heads => "Running heads and folios aren’t counted as lines."
+    :on_bars => "A bar (|) marks the end of a line in the proofs, and isn’t to be set."
+    :on_counting =>
+      "A note such as “1st of 2” counts the places on that line where the whole words begin, "
+        + "whatever their capitals. A word counts before “’s”, in a hyphenated compound and as half of a "
+        + "broken word, but not in any other contraction that joins it to more letters, such as “can’t”."
+  }
 }
 
-pub fn Printout.has_notes(self) -> Bool {
-  (@corrections + @queries).any(row => not row.which.is_empty())
+fn Printout.needs(self, note: Note) -> Bool {
+  match note {
+    // Proofs that have markers are counted just as she pasted them.
+    :on_heads => @is_cut
+    // A wording may still have a bar after the proofs are pasted again with other lines.
+    :on_bars => @has_row(row => shows_break(row.reads) or shows_break(row.text))
+    :on_counting => @has_row(row => not row.which.is_empty())
+  }
 }
 
-// Proofs that have markers are counted just as she pasted them, so this is only said of a PDF's.
-pub const note_on_heads = "Running heads and folios aren’t counted as lines."
+fn Printout.has_row(self, is_wanted: fn(Row) -> Bool) -> Bool {
+  @corrections.any(row => is_wanted(row)) or @queries.any(row => is_wanted(row))
+}
+
+// The paper and the copy both take their notes from here.
+pub fn Printout.notes(self) -> List<Text> {
+  Note.all.filter(note => @needs(note)).map(note => note.text())
+}
 
 // The sheet for the body of an email.
-pub fn Printout.plain_text(self, title: Str, is_cut: Bool = false) -> Text {
+pub fn Printout.plain_text(self, title: Str) -> Text {
   var lines: List<Text> = ["Corrections to the proofs: {title}".trim_suffix(": ")]
-  if is_cut { lines.push(note_on_heads) }
-  if @note_on_bars() is some(note) { lines.push(note) }
-  if @has_notes() { lines.push(note_on_counting) }
+  lines.append(@notes())
   for row in @corrections {
     lines.push(
       if row.text.is_empty() {

@@ -88,7 +88,7 @@ test "the sheet cites each phrase where it was set, whatever is corrected before
   has_break = changes.any(line => line.contains("har-|bor"))
   note = "\nA bar (|) marks the end of a line in the proofs, and isn’t to be set."
   counting = if changes.any(line => line.contains("on the line")) {
-    "\n{note_on_counting}"
+    "\n{Note.on_counting.text()}"
   } else {
     ""
   }

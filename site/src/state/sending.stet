@@ -6,7 +6,7 @@ import ./job
 import ./merging
 import ./screen
 
-pub live printout = Printout.of(job.proofs.value, job.ledger)
+pub live printout = Printout.of(job.proofs.value, job.ledger, is_cut: job.is_cut)
 
 // If the sheet isn't ready, this takes her to whatever is unfinished.
 fn finished_sheet() -> Printout? {
@@ -29,7 +29,7 @@ pub fn print() {
 pub action copy_as_text() {
   skip if running
 
-  text = finished_sheet()?.plain_text(job.texts.title, is_cut: job.is_cut) else return
+  text = finished_sheet()?.plain_text(job.texts.title) else return
   toasts.show(
     if await Clipboard.write(text) { "Copied." } else { "This browser wouldn’t copy it." }
   )

@@ -2,7 +2,7 @@
 // browser's own Print can't get round a merge either.
 import diff
 import extra/data_table
-import ../rules/printing { Printout, Row, note_on_counting, note_on_heads }
+import ../rules/printing { Printout, Row }
 import ../rules/sheet { Instruction }
 import ../state/job
 import ../state/screen
@@ -37,9 +37,7 @@ view Sheet(printout: Printout) {
   <p class="preamble">
     <strong>"{tally(printout.corrections.size, printout.queries.size)}."</strong>
     " Pages and lines are those of the uncorrected proofs. Lines are counted from the top, leaving out blank ones."
-    if job.is_cut { " {note_on_heads}" }
-    if printout.note_on_bars() is some(note) { " {note}" }
-    if printout.has_notes() { " {note_on_counting}" }
+    for note in printout.notes() { " {note}" }
   </p>
   <SheetTable rows={printout.corrections} is_queries={false}/>
   if not printout.queries.is_empty() {
