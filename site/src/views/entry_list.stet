@@ -4,15 +4,10 @@ import ../rules/entries { Entry }
 import ../rules/printing { Row }
 import ../state/job
 import ../state/listing
+import ./columns { ruled_columns }
 import ./fit { FitBadge }
 
 fn row_of(entry: Entry) -> Row { Row.of(job.proofs.value, entry.id(), entry.span, entry.text) }
-
-pub fn ruled_columns(last_heading: Str) -> List<data_table.Column> {
-  [("page", "Page"), ("line", "Line"), ("reads", "Reads"), ("text", last_heading)].map(
-    ((field, heading)) => data_table.column(field, heading, sortable: false)
-  )
-}
 
 pub fn tally(corrections: Int, queries: Int) -> Text {
   "{corrections.with_noun("correction", "corrections")}, {queries.with_noun("query", "queries")}"

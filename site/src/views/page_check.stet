@@ -8,6 +8,7 @@ import ../rules/cutting { Page }
 import ../state/leafing
 import ../state/pasting
 import ../state/pdf_pages
+import ./columns { plain_columns }
 
 pub view PageCheck() {
   if not pdf_pages.is_open {
@@ -108,10 +109,6 @@ fn PageRow.of(page: Page) -> PageRow {
   lack = if page.count == 0 { "no lines" } else if page.has_folio { "" } else { "no folio" }
   note = if lack.is_empty() or page.is_doubtful() { lack } else { "approved" }
   PageRow { number: page.number, count: page.count, note, is_doubtful: page.is_doubtful() }
-}
-
-fn plain_columns(headings: [(Str, Str)]) -> List<data_table.Column> {
-  headings.map(((field, heading)) => data_table.column(field, heading, sortable: false))
 }
 
 view PageList() {

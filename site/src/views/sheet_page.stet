@@ -7,7 +7,8 @@ import ../rules/sheet { Instruction }
 import ../state/job
 import ../state/screen
 import ../state/sending
-import ./entry_list { ruled_columns, tally }
+import ./columns { ruled_columns }
+import ./entry_list { tally }
 import ./fit { FitBadge }
 import ./merge_dialog { OverlapWarning }
 
@@ -39,22 +40,50 @@ view Sheet(printout: Printout) {
     " Pages and lines are those of the uncorrected proofs. Lines are counted from the top, leaving out blank ones."
     for note in printout.notes() { " {note}" }
   </p>
-  <SheetTable rows={printout.corrections} is_queries={false}/>
+  <CorrectionTable rows={printout.corrections}/>
   if not printout.queries.is_empty() {
     <h2>"Queries, which change nothing yet"</h2>
-    <SheetTable rows={printout.queries} is_queries={true}/>
+    <QueryTable rows={printout.queries}/>
   }
 }
 
-view SheetTable(rows: List<Row>, is_queries: Bool) {
-  live columns = ruled_columns(if is_queries { "Query" } else { "Should read" })
+view CorrectionTable(rows: List<Row>) {
+  <SheetTable id="sheet-corrections" label="Corrections" last_heading="Should read" rows={rows}>
+    view reads(row) {
+      <Shaded before={row.reads} after={row.text} side={:removed}/>
+    }
+    view text(row) {
+      if row.text.is_empty() { <i>"[delete]"</i> }
+      <Shaded before={row.reads} after={row.text} side={:added}/>
+      <FitBadge change={Instruction { span: row.span, wording: row.text }}/>
+    }
+  </SheetTable>
+}
+
+view QueryTable(rows: List<Row>) {
+  <SheetTable id="sheet-queries" label="Queries" last_heading="Query" rows={rows}>
+    view reads(row) { "{row.reads}" }
+    view text(row) { "{row.text}" }
+  </SheetTable>
+}
+
+// `reads` and `text` draw a row's last two cells.
+view SheetTable(
+  id: Literal,
+  label: Str,
+  last_heading: Str,
+  rows: List<Row>,
+  reads: view(Row),
+  text: view(Row),
+) {
+  live columns = ruled_columns(last_heading)
   live table = data_table.table(rows, row => "{row.id}", @columns, is_paged: false)
 
   <data_table.Table
-    id={if is_queries { "sheet-queries" } else { "sheet-corrections" }}
+    id={id}
     class="ruled-table"
     table={@table}
-    label={if is_queries { "Queries" } else { "Corrections" }}
+    label={label}
     empty="There are no corrections."
     cards={false}
   >
@@ -65,26 +94,14 @@ view SheetTable(rows: List<Row>, is_queries: Bool) {
           <td>{row.page}</td>
           <td>{row.line}</td>
           <td>
-            <Shaded
-              before={row.reads}
-              after={if is_queries { row.reads } else { row.text }}
-              side={:removed}
-            />
+            reads(row)
             if not row.which.is_empty() { " " <small>{row.which}</small> }
           </td>
-          <td>
-            if is_queries { "{row.text}" } else { <ShouldRead row={row}/> }
-          </td>
+          <td>text(row)</td>
         </tr>
       }
     }
   </data_table.Table>
-}
-
-view ShouldRead(row: Row) {
-  if row.text.is_empty() { <i>"[delete]"</i> }
-  <Shaded before={row.reads} after={row.text} side={:added}/>
-  <FitBadge change={Instruction { span: row.span, wording: row.text }}/>
 }
 
 // One side of a correction, with the words that differ shaded. An underline would mean italics.
