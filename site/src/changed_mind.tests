@@ -1,7 +1,8 @@
 // Following the same appearance with another wording rewords the run that's there.
 import test_tabs { BrowserTab, css, open_tab }
 import ./keyboard {
-  correct, entered, keys, offer, paste_in, pick, press_button, question, rows, runs, wordings,
+  correct, entered, follow, keys, offer, open_with, pick, press_button, question, rows, runs,
+  small_original, small_proofs, without_warning, wordings,
 }
 
 with test_tabs
@@ -12,24 +13,10 @@ const original = "La resaca subió.\n\nResaca y viento.\n\nLa resaca bajó.\n\n"
 const proofs = "[1]\nThe tide rose.\n\nTide and wind.\n\nThe tide fell.\n\n"
   + "He heard the swell.\n\nShe feared the tide.\n\nThe tide returned."
 
-// Corrects the "tide" that's `skip` further down the page, or rewords it, and follows its resaca.
-fn follow(tab: BrowserTab, wording: Str, skip: Int = 0) {
-  keys(tab, "t i d e {"down ".repeat(skip)} enter")
-  pick(tab, wording)
-  keys(tab, "ctrl+e")
-  pick(tab, "resaca")
-}
-
-fn open_book() -> BrowserTab {
-  tab = open_tab("/")
-  paste_in(tab, original, proofs)
-  tab
-}
-
 // She follows "undertow" from line 1, presses these keys and leaves.
 fn after_walking(decisions: Str) -> BrowserTab {
-  tab = open_book()
-  follow(tab, "undertow")
+  tab = open_with(original, proofs)
+  follow(tab, "tide", "undertow", "resaca")
   keys(tab, "{decisions} escape")
   tab
 }
@@ -40,7 +27,7 @@ const about_backwash = "The original has “resaca”. Should this echo “backw
 
 fn after_case_1() -> BrowserTab {
   tab = after_walking("c c k q")
-  follow(tab, "backwash")
+  follow(tab, "tide", "backwash", "resaca")
   accept(tab)
   tab
 }
@@ -48,7 +35,7 @@ fn after_case_1() -> BrowserTab {
 test "case 1: the run's changes and queries are reworded, and that outlasts a reload" {
   set_time_limit(120s)
   tab = after_walking("c c k q")
-  follow(tab, "backwash")
+  follow(tab, "tide", "backwash", "resaca")
   expect tab.texts(css("dialog h2")) == ["Reword the run for resaca?"]
   expect question(tab) == "“undertow” will become “backwash” in 2 changes and 1 query."
   accept(tab)
@@ -58,7 +45,7 @@ test "case 1: the run's changes and queries are reworded, and that outlasts a re
     keys(tab, "escape")
     expect runs(tab) == ["resaca: tide backwash", "2 changed, 1 kept, 1 queried, 1 undecided"]
     keys(tab, "f4")
-    expect rows(tab, "#sheet-corrections").map(row => "{row.trim_suffix(" may add a line")}")
+    expect rows(tab, "#sheet-corrections").map(without_warning)
       == ["1 | 1 | tide | backwash", "1 | 2 | Tide | Backwash", "1 | 3 | tide | backwash"]
     expect rows(tab, "#sheet-queries") == ["1 | 5 | tide | {about_backwash}"]
     tab.reload()
@@ -71,7 +58,7 @@ test "case 1: the run's changes and queries are reworded, and that outlasts a re
 test "case 2: canceling, or one Ctrl+Z, leaves her correction and the run as it was" {
   set_time_limit(120s)
   tab = after_walking("c c k q")
-  follow(tab, "backwash")
+  follow(tab, "tide", "backwash", "resaca")
   if each(false, true) {
     accept(tab)
     keys(tab, "ctrl+z")
@@ -99,7 +86,7 @@ test "case 3: the rest of a change's text stays, and those without the old wordi
   }
 
   keys(tab, "escape")
-  follow(tab, "backwash")
+  follow(tab, "tide", "backwash", "resaca")
   expect question(tab)
     == "“undertow” will become “backwash” in 2 changes and 0 queries. "
       + "What doesn’t have “undertow” will stay as it is: "
@@ -113,7 +100,7 @@ test "case 4: a change that would read as the proofs do becomes a Keep" {
   set_time_limit(120s)
   tab = after_walking("c c right c")
   expect entered(tab)[3].starts_with("1 | 4 | swell | undertow")
-  follow(tab, "swell")
+  follow(tab, "tide", "swell", "resaca")
   accept(tab)
   keys(tab, "escape")
   expect wordings(tab) == ["1 swell", "2 Swell", "3 swell"]
@@ -124,7 +111,7 @@ test "case 5: a run can be reworded again, and the same wording goes back to it"
   set_time_limit(120s)
   tab = after_case_1()
   tab.reload()
-  follow(tab, "rip current")
+  follow(tab, "tide", "rip current", "resaca")
   accept(tab)
   expect wordings(tab)[..3] == ["1 rip current", "2 Rip current", "3 rip current"]
   keys(tab, "escape ctrl+e")
@@ -136,10 +123,10 @@ test "case 5: a run can be reworded again, and the same wording goes back to it"
 
 test "case 6: the capital of the sentence that she began at isn't passed on" {
   set_time_limit(120s)
-  tab = open_book()
-  follow(tab, "Undertow", skip: 1)
+  tab = open_with(original, proofs)
+  follow(tab, "tide", "Undertow", "resaca", skip: 1)
   keys(tab, "c c escape")
-  follow(tab, "Backwash", skip: 1)
+  follow(tab, "tide", "Backwash", "resaca", skip: 1)
   accept(tab)
   expect wordings(tab) == ["1 backwash", "2 Backwash", "3 backwash"]
 }
@@ -148,7 +135,7 @@ test "case 7: following from another appearance begins another run" {
   set_time_limit(120s)
   tab = after_case_1()
   keys(tab, "escape")
-  follow(tab, "sea", skip: 4)
+  follow(tab, "tide", "sea", "resaca", skip: 4)
   expect question(tab) == ""
   keys(tab, "escape")
   expect runs(tab) == [
@@ -161,9 +148,9 @@ test "case 7: following from another appearance begins another run" {
 
 test "a deletion begins another run, and so does a wording that follows one" {
   set_time_limit(120s)
-  tab = open_book()
+  tab = open_with(original, proofs)
   for wording in each(["undertow", ""], ["", "undertow"]) {
-    follow(tab, wording)
+    follow(tab, "tide", wording, "resaca")
     expect question(tab) == ""
     keys(tab, "escape")
   }
@@ -176,7 +163,7 @@ test "a merge with a reworded echo is asked about and holds the sheet, and Ctrl+
   tab = after_walking("n c")
   correct(tab, "1 tide fell", "tide sank")
   keys(tab, "ctrl+g enter")
-  follow(tab, "backwash")
+  follow(tab, "tide", "backwash", "resaca")
   before = wordings(tab)
   expect question(tab)
     .contains("1 merged wording will go. Page 1, line 3: “tide fell” should read “undertow sank”.")
@@ -192,7 +179,7 @@ test "a merge with a reworded echo is asked about and holds the sheet, and Ctrl+
 test "undoing a rewording leaves no offer of the new wording at a word that she pointed to" {
   set_time_limit(120s)
   tab = after_walking("")
-  follow(tab, "backwash")
+  follow(tab, "tide", "backwash", "resaca")
   accept(tab)
   keys(tab, "right ctrl+z")
   expect offer(tab) == ["1", "2", "Tide", "Undertow"]
@@ -201,7 +188,7 @@ test "undoing a rewording leaves no offer of the new wording at a word that she 
 test "her yes doesn't count for work that another tab has changed while she was being asked" {
   set_time_limit(120s)
   tab = after_walking("c")
-  follow(tab, "backwash")
+  follow(tab, "tide", "backwash", "resaca")
   other = open_tab("/")
   press_button(other, "Open the run for resaca")
   keys(other, "c")
@@ -210,38 +197,30 @@ test "her yes doesn't count for work that another tab has changed while she was 
   expect tab.is_visible("Your work has changed in another tab, so follow this correction again.")
 }
 
-// Rewords the correction to line 1's `phrase`, and follows it.
-fn follow_again(tab: BrowserTab, phrase: Str, wording: Str) {
-  keys(tab, "escape")
-  correct(tab, "1 {phrase}", wording)
-  keys(tab, "ctrl+e")
-  pick(tab, "resaca")
-}
-
 test "a run is reworded with its article and without it, whether or not the article changes" {
   set_time_limit(120s)
-  tab = open_tab("/")
-  paste_in(
-    tab,
+  tab = open_with(
     "Una resaca subió.\n\nLa resaca bajó.\n\nTemía una resaca.",
     "[1]\nA tide rose.\n\nThe tide fell.\n\nShe feared a tide.",
   )
 
-  follow_again(tab, "a tide", "An undertow")
-  keys(tab, "c c")
-  follow_again(tab, "a tide", "A backwash")
+  follow(tab, "1 a tide", "An undertow", "resaca")
+  keys(tab, "c c escape")
+  follow(tab, "1 a tide", "A backwash", "resaca")
   expect question(tab) == "“An undertow” will become “A backwash” in 2 changes and 0 queries."
   accept(tab)
-  expect entered(tab)[1..].map(row => "{row.cut_text(" may add ").0}")
+  expect entered(tab)[1..].map(without_warning)
     == ["1 | 2 | tide | backwash", "1 | 3 | a tide | a backwash"]
 
   // The same wording goes back to its run.
-  follow_again(tab, "a tide", "A backwash")
+  keys(tab, "escape")
+  follow(tab, "1 a tide", "A backwash", "resaca")
   expect question(tab) == ""
   keys(tab, "escape")
   expect runs(tab) == ["resaca: A tide A backwash", "2 changed"]
 
-  follow_again(tab, "a tide", "An ebb")
+  keys(tab, "escape")
+  follow(tab, "1 a tide", "An ebb", "resaca")
   accept(tab)
   keys(tab, "escape")
   expect wordings(tab) == ["1 An ebb", "2 ebb", "3 an ebb"]
@@ -250,17 +229,12 @@ test "a run is reworded with its article and without it, whether or not the arti
 
 test "an echo that has the new wording already stays, and isn't counted" {
   set_time_limit(120s)
-  tab = open_tab("/")
-  paste_in(
-    tab,
-    "La resaca subió.\n\nResaca y viento.\n\nLa resaca bajó.",
-    "[1]\nThe tide rose.\n\nTide and wind.\n\nThe tide fell.",
-  )
-
-  follow(tab, "undertow")
+  tab = open_with(small_original, small_proofs)
+  follow(tab, "tide", "undertow", "resaca")
   keys(tab, "c e")
   pick(tab, "cold undertow")
-  follow_again(tab, "tide", "cold undertow")
+  keys(tab, "escape")
+  follow(tab, "1 tide", "cold undertow", "resaca")
   expect question(tab) == "“undertow” will become “cold undertow” in 1 change and 0 queries."
   accept(tab)
   expect wordings(tab) == ["1 cold undertow", "2 Cold undertow", "3 cold undertow"]

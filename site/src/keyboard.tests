@@ -1,5 +1,5 @@
 // What the page's tests share. They type only where the focus is, as someone with no mouse would.
-import test_tabs { BrowserTab, css, role }
+import test_tabs { BrowserTab, css, open_tab, role }
 import ./rules/pdf_cases { pdf }
 
 pub fn write(tab: BrowserTab, text: Str) { tab.type(css(":focus"), text) }
@@ -40,6 +40,13 @@ pub fn paste_in(tab: BrowserTab, original: Str, proofs: Str) {
   keys(tab, "ctrl+enter")
 }
 
+// A new tab, with her own book pasted in.
+pub fn open_with(original: Str, proofs: Str) -> BrowserTab {
+  tab = open_tab("/")
+  paste_in(tab, original, proofs)
+  tab
+}
+
 // Pastes proofs as the ticket writes them, and gives the answers that their pages need.
 pub fn paste_pdf(
   tab: BrowserTab,
@@ -62,10 +69,18 @@ pub fn pick(tab: BrowserTab, search: Str) {
   tab.press("enter")
 }
 
-pub fn correct(tab: BrowserTab, search: Str, wording: Str) {
-  pick(tab, search)
-  write(tab, wording)
-  tab.press("enter")
+// Corrects the first phrase that the search finds, or the one that's `skip` further down.
+pub fn correct(tab: BrowserTab, search: Str, wording: Str, skip: Int = 0) {
+  write(tab, search)
+  keys(tab, "{"down ".repeat(skip)} enter")
+  pick(tab, wording)
+}
+
+// Makes or retypes a correction, and marks the author's `word` behind it.
+pub fn follow(tab: BrowserTab, search: Str, wording: Str, word: Str, skip: Int = 0) {
+  correct(tab, search, wording, skip: skip)
+  keys(tab, "ctrl+e")
+  pick(tab, word)
 }
 
 pub fn notice(tab: BrowserTab) -> Text { tab.texts(css(".notice")).join("") }
@@ -78,11 +93,14 @@ pub fn rows(tab: BrowserTab, table: Str, width: Size = 4) -> List<Text> {
 
 pub fn entered(tab: BrowserTab) -> List<Text> { rows(tab, "#entries") }
 
+// A row without its warning that lines may be added.
+pub fn without_warning(row: Text) -> Text { "{row.cut_text(" may add ").0}" }
+
 // Each entry's line and wording.
 pub fn wordings(tab: BrowserTab) -> List<Text> {
   entered(tab).map(row => {
     cells = row.split_text(" | ").list()
-    "{cells[1]} {cells[3].cut_text(" may add ").0}"
+    "{cells[1]} {without_warning(cells[3])}"
   })
 }
 

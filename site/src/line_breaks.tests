@@ -1,6 +1,6 @@
 // A phrase is quoted with a bar wherever a line ends in a hyphen or a dash that's closed up.
 import test_tabs { BrowserTab, css, open_tab }
-import ./keyboard { correct, entered, keys, notice, paste_in, pick, rows, write }
+import ./keyboard { correct, entered, follow, keys, notice, open_with, pick, rows, write }
 
 with test_tabs
 
@@ -14,13 +14,8 @@ const at_the_rail = """
   and left with the tide.
   """
 
+const two_paragraphs = "Uno.\n\nDos."
 const about_the_bar = "A bar (|) marks the end of a line in the proofs, and isn’t to be set."
-
-fn open_on(proofs: Str, original: Str = "Uno.\n\nDos.") -> BrowserTab {
-  tab = open_tab("/")
-  paste_in(tab, original, proofs)
-  tab
-}
 
 // The sheet's lines, below its title.
 fn copied_sheet(tab: BrowserTab) -> List<Text> {
@@ -29,7 +24,7 @@ fn copied_sheet(tab: BrowserTab) -> List<Text> {
 }
 
 test "a broken compound is found with or without its hyphen, and quoted as it was set" {
-  tab = open_on(at_the_rail)
+  tab = open_with(two_paragraphs, at_the_rail)
   write(tab, each("1 white-haired man", "1 whitehaired man"))
   expect tab.texts(css(".offer mark")) == ["white-|haired man"]
   keys(tab, "enter")
@@ -45,7 +40,7 @@ test "a broken compound is found with or without its hyphen, and quoted as it wa
 }
 
 test "a broken word and a dash keep their marks, and her wordings print as she typed them" {
-  tab = open_on(at_the_rail)
+  tab = open_with(two_paragraphs, at_the_rail)
   correct(tab, "1 morning", "evening")
   correct(tab, "1 said—and", "said, and")
   keys(tab, "f4")
@@ -54,7 +49,7 @@ test "a broken word and a dash keep their marks, and her wordings print as she t
 }
 
 test "the sheet only explains the bar once it quotes a break, as a query may" {
-  tab = open_on(at_the_rail)
+  tab = open_with(two_paragraphs, at_the_rail)
   correct(tab, "1 rail", "a|b")
   expect copied_sheet(tab) == ["p. 1, line 1: “rail” should read “a|b”"]
   expect not tab.screen().contains(about_the_bar)
@@ -71,7 +66,7 @@ test "the sheet only explains the bar once it quotes a break, as a query may" {
 }
 
 test "stretching and merging bring in the proofs' words with their breaks" {
-  tab = open_on(at_the_rail)
+  tab = open_with(two_paragraphs, at_the_rail)
   correct(tab, "1 man who watched the morning", "man who watched the morn-|ing’s")
   pick(tab, "1 man")
   write(tab, "boy")
@@ -84,13 +79,11 @@ test "stretching and merging bring in the proofs' words with their breaks" {
 }
 
 test "a run doesn't carry a break to another passage" {
-  tab = open_on(
+  tab = open_with(
+    "El farol ardía.\n\nEl farol cayó.",
     "[1]\nThe old brass lan-\ntern burned.\n\nThe lantern fell.",
-    original: "El farol ardía.\n\nEl farol cayó.",
   )
-  correct(tab, "1 lantern", "lan-|terns")
-  keys(tab, "ctrl+e")
-  pick(tab, "farol")
+  follow(tab, "1 lantern", "lan-|terns", "farol")
   keys(tab, "c")
   expect entered(tab) == ["1 | 1–2 | lan-|tern | lan-|terns", "1 | 3 | lantern | lanterns"]
 }
@@ -117,13 +110,11 @@ test "work that was saved before opens on the same words, with the same wordings
 }
 
 test "a run offers a broken word whole, and doesn't take its break alone for a change" {
-  tab = open_on(
+  tab = open_with(
+    "La resaca subió.\n\nLa gran negra resaca bajó.\n\nLa resaca ganó.",
     "[1]\nThe tide rose.\n\nThe great black ti-\nde fell.\n\nThe under-\ntow won.",
-    original: "La resaca subió.\n\nLa gran negra resaca bajó.\n\nLa resaca ganó.",
   )
-  correct(tab, "1 tide", "undertow")
-  keys(tab, "ctrl+e")
-  pick(tab, "resaca")
+  follow(tab, "1 tide", "undertow", "resaca")
   keys(tab, "c right c")
   expect tab.texts(css(".ruled .cell"))[2..] == ["under-|tow", "undertow"]
   expect notice(tab) == "That’s how it reads already."

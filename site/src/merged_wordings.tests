@@ -1,6 +1,9 @@
 // What she adds while merging is in none of the merged corrections, so nothing may drop it unseen.
 import test_tabs { BrowserTab, css, open_tab }
-import ./keyboard { correct, entered, keys, paste_in, pick, press_button, question, rows, wordings }
+import ./keyboard {
+  correct, entered, follow, keys, open_with, paste_in, pick, press_button, question, rows,
+  without_warning, wordings,
+}
 
 with test_tabs
 
@@ -8,8 +11,7 @@ fn after_merging(
   wording: Str = "icy black undertow",
   proofs: Str = "[1]\nThe cold tide fell slowly.",
 ) -> BrowserTab {
-  tab = open_tab("/")
-  paste_in(tab, "Uno.", proofs)
+  tab = open_with("Uno.", proofs)
   correct(tab, "1 cold tide", "icy tide")
   correct(tab, "1 tide", "undertow")
   keys(tab, "ctrl+g")
@@ -19,7 +21,7 @@ fn after_merging(
 
 fn sheet_rows(tab: BrowserTab) -> List<Text> {
   keys(tab, "f4")
-  found = rows(tab, "#sheet-corrections").map(row => "{row.trim_suffix(" may add a line")}")
+  found = rows(tab, "#sheet-corrections").map(without_warning)
   keys(tab, "escape")
   found
 }
@@ -125,16 +127,12 @@ test "rewording a part asks first, and canceling or one Ctrl+Z keeps the merged 
 // Line 2's "cold tide" is her own correction, merged with an echo. A third correction may overlap
 // them, and then the list doesn't show the merged wording.
 fn with_merged_echo(is_overlapped: Bool) -> BrowserTab {
-  tab = open_tab("/")
-  paste_in(
-    tab,
+  tab = open_with(
     "La resaca subió.\n\nLa fría resaca bajó.",
     "[1]\nThe tide rose.\n\nThe cold tide fell.",
   )
   correct(tab, "1 cold tide", "icy tide")
-  correct(tab, "1 tide", "undertow")
-  keys(tab, "ctrl+e")
-  pick(tab, "resaca")
+  follow(tab, "1 tide", "undertow", "resaca")
   keys(tab, "c ctrl+g")
   pick(tab, "icy black undertow")
   keys(tab, "escape")
@@ -188,6 +186,32 @@ test "removing a part from the list asks first, but removing the later correctio
   keys(tab, "ctrl+z")
   expect_question(tab, "x", "Remove it")
   expect tab.is_focused(css("#entries"))
+}
+
+test "she's asked before undoing a run takes the words that she added while merging" {
+  set_time_limit(120s)
+  tab = with_merged_echo(is_overlapped: false)
+  merged = entered(tab)
+
+  is_from_list = each(false, true)
+  if not is_from_list { press_button(tab, "Open the run for resaca") }
+  if is_from_list { press_button(tab, "Undo the run for resaca") } else { keys(tab, "u") }
+  expect tab.texts(css("dialog p")) == [
+    "1 merged wording will go with it. Page 1, line 2: “cold tide” should read “icy black undertow”. "
+      + "In its place: “cold tide” should read “icy tide”.",
+  ]
+
+  // The page's own keys do nothing while she's being asked.
+  keys(tab, "ctrl+z p k escape")
+  expect entered(tab) == merged
+  keys(tab, if is_from_list { "enter" } else { "u" })
+  press_button(tab, "Undo it")
+  expect tab.is_focused(css("#finder"))
+  keys(tab, "f4")
+  expect rows(tab, "#sheet-corrections")
+    == ["1 | 1 | tide | undertow may add a line", "1 | 2 | cold tide | icy tide"]
+  keys(tab, "escape ctrl+z")
+  expect entered(tab) == merged
 }
 
 test "her yes doesn't cost a wording that another tab has merged while she was being asked" {

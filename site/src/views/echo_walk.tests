@@ -1,6 +1,6 @@
 import test_tabs { css, open_tab, role }
 import ../keyboard {
-  correct, entered, follow_the_tide, keys, notice, paste_in, pick, runs, small_original,
+  correct, entered, follow_the_tide, keys, notice, open_with, pick, runs, small_original,
   small_proofs, wordings, write,
 }
 
@@ -89,8 +89,7 @@ test "a short word can be marked, though many longer ones have its letters" {
 
 test "a word that the paragraph lacks begins no run, and one that stands alone has no stops" {
   set_time_limit(120s)
-  tab = open_tab("/")
-  paste_in(tab, small_original, small_proofs)
+  tab = open_with(small_original, small_proofs)
   correct(tab, "1 wind", "gale")
   keys(tab, "ctrl+e")
   write(tab, "resacas")

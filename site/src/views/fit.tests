@@ -1,5 +1,7 @@
 import test_tabs { css, open_tab }
-import ../keyboard { correct, entered, keys, pick, write }
+import ../keyboard {
+  correct, entered, keys, open_with, pick, rows, small_original, small_proofs, write,
+}
 
 with test_tabs
 
@@ -22,4 +24,13 @@ test "lines that are gained or saved don't move the references below them" {
   correct(tab, "11 nobody", "no one")
   expect entered(tab)
     == ["11 | 9 | foreign | [delete] may save a line", "11 | 16 | nobody | no one"]
+}
+
+test "the sheet says how many lines a correction may add" {
+  tab = open_with(small_original, small_proofs.replace("The tide fell", "THE TIDE FELL"))
+  correct(tab, "1 tide", "backwash")
+  correct(tab, "1 tide", "UNDERTOW", skip: 2)
+  keys(tab, "f4")
+  expect rows(tab, "#sheet-corrections")
+    == ["1 | 1 | tide | backwash may add a line", "1 | 3 | TIDE | UNDERTOW may add 2 lines"]
 }

@@ -1,8 +1,8 @@
 import random
 import test_tabs { BrowserTab, css, open_tab }
 import ../keyboard {
-  correct, entered, fill_in, keys, paste_in, paste_pdf, pick, press_button, question, rows, tab_to,
-  write,
+  correct, entered, fill_in, follow, keys, paste_in, paste_pdf, press_button, question, rows,
+  tab_to, without_warning, write,
 }
 import ../rules/pdf_cases { chapter, counted, ferry, note, pdf, tides, yeses }
 
@@ -15,7 +15,7 @@ fn pages(tab: BrowserTab) -> List<Text> {
 fn groups(tab: BrowserTab) -> List<Text> { rows(tab, "#set-aside", width: 2) }
 
 // The entries, without their warnings about lines.
-fn cited(tab: BrowserTab) -> List<Text> { entered(tab).map(row => "{row.cut_text(" may ").0}") }
+fn cited(tab: BrowserTab) -> List<Text> { entered(tab).map(without_warning) }
 
 // The page that's open, and the line of it that she's on.
 fn cursor(tab: BrowserTab) -> Text {
@@ -184,9 +184,7 @@ test "she's asked before setting aside a head loses its correction, and the run 
   paste_pdf(tab, tides, 1, "foot", original: "La resaca subió.\n\nLa fría resaca bajó.")
   keys(tab, "ctrl+enter")
   correct(tab, "2 AMALIA", "AMELIA")
-  correct(tab, "1 tide", "undertow")
-  keys(tab, "ctrl+e")
-  pick(tab, "resaca")
+  follow(tab, "1 tide", "undertow", "resaca")
   keys(tab, "c escape")
   before = cited(tab)
   expect before == ["1 | 2 | tide | undertow", "2 | 1 | AMALIA | AMELIA", "2 | 2 | tide | undertow"]

@@ -1,5 +1,5 @@
 import test_tabs { BrowserTab, css, open_tab }
-import ../keyboard { entered, follow_the_tide, keys, paste_in }
+import ../keyboard { entered, follow_the_tide, keys, open_with }
 
 with test_tabs
 
@@ -38,8 +38,7 @@ test "a walk follows a repair, and still stops at a passage that has no translat
 }
 
 test "a pair can't take a paragraph that isn't there" {
-  tab = open_tab("/")
-  paste_in(tab, "Uno.", "[1]\nOne.")
+  tab = open_with("Uno.", "[1]\nOne.")
   keys(tab, "f3 o")
   expect tab.is_visible("There’s no paragraph that can move that way.")
   expect tab.is_visible("1 pair, 0 worth a look")

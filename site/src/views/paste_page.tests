@@ -1,7 +1,7 @@
 import test_tabs { BrowserTab, becomes_true, css, open_tab, role }
 import ../keyboard {
-  correct, entered, fill_in, keys, paste_in, paste_pdf, pick, press_button, question, rows, runs,
-  small_original, small_proofs, wordings, write,
+  correct, entered, fill_in, follow, keys, open_with, paste_in, paste_pdf, pick, press_button,
+  question, rows, runs, small_original, small_proofs, wordings, write,
 }
 
 with test_tabs
@@ -23,8 +23,7 @@ test "her own book is pasted in, corrected and still there after a reload" {
 }
 
 test "a run stops at a word that her original breaks at the end of a line" {
-  tab = open_tab("/")
-  paste_in(tab, "Die Asche war aus.\nDoch die A-\nsche blieb.", english)
+  tab = open_with("Die Asche war aus.\nDoch die A-\nsche blieb.", english)
   correct(tab, "5 glo", "ash")
   keys(tab, "ctrl+e")
   write(tab, "asche")
@@ -37,8 +36,7 @@ test "a run stops at a word that her original breaks at the end of a line" {
 }
 
 test "a word that her original breaks can be marked whole" {
-  tab = open_tab("/")
-  paste_in(tab, "Die A\u{ad}sche war aus.\nDoch die Asche blieb.", english)
+  tab = open_with("Die A\u{ad}sche war aus.\nDoch die Asche blieb.", english)
   correct(tab, "5 glo", "ash")
   keys(tab, "ctrl+e")
   write(tab, "asche")
@@ -48,8 +46,7 @@ test "a word that her original breaks can be marked whole" {
 }
 
 test "texts that can't be used are explained, and are still there when she comes back" {
-  tab = open_tab("/")
-  paste_in(tab, "", english)
+  tab = open_with("", english)
   expect tab.texts(css(".aside")) == ["Paste the original first."]
   paste_in(tab, german, "[5]\nOne\n[4]\nTwo")
   expect tab.texts(css(".aside")) == ["Page 4 comes after page 5. The page numbers have to go up."]
@@ -58,16 +55,14 @@ test "texts that can't be used are explained, and are still there when she comes
 }
 
 test "a page marker that she had missed moves the references, and loses nothing" {
-  tab = open_tab("/")
-  paste_in(tab, german, english)
+  tab = open_with(german, english)
   correct(tab, "5 heat", "fire")
   paste_in(tab, german, "[5]\n  One\n  The glow was gone.\n[6]\n  Yet the heat stayed.")
   expect entered(tab) == ["6 | 1 | heat | fire"]
 }
 
 test "a page that she had missed doesn't take a correction from the next, though they begin alike" {
-  tab = open_tab("/")
-  paste_in(tab, german, english)
+  tab = open_with(german, english)
   correct(tab, "5 the", "A")
   paste_in(tab, german, "[4]\n  The night was long and cold.\n{english}")
   expect entered(tab) == ["5 | 1 | The | A"]
@@ -114,8 +109,7 @@ test "her texts can come from files, and she's asked before the sample replaces 
 }
 
 test "work whose texts the browser has lost isn't cited against others, and comes back with them" {
-  tab = open_tab("/")
-  paste_in(tab, german, english)
+  tab = open_with(german, english)
   correct(tab, "5 heat", "fire")
   tab.store(:unsent, "texts", none)
   expect tab.texts(css(".folio")) == ["11"] and entered(tab).is_empty()
@@ -132,8 +126,7 @@ fn leave_room(tab: BrowserTab, room: Int) {
 const another_page = "\n[6]\n" + "And it was a long night.\n".repeat(40)
 
 test "longer proofs that the browser has no room for don't cost her the corrections so far" {
-  tab = open_tab("/")
-  paste_in(tab, german, english)
+  tab = open_with(german, english)
   correct(tab, "5 heat", "fire")
   leave_room(tab, 0)
   paste_in(tab, german, english + another_page)
@@ -143,8 +136,7 @@ test "longer proofs that the browser has no room for don't cost her the correcti
 }
 
 test "nor do they cost her the repairs to their pages" {
-  tab = open_tab("/")
-  paste_in(tab, german, english)
+  tab = open_with(german, english)
   leave_room(tab, 300)
   paste_pdf(
     tab,
@@ -171,8 +163,7 @@ test "a browser that saves nothing still lets her paste her book, and mend it" {
 
 test "whatever she pastes, and whether or not it fits, what's listed is there after a reload" {
   set_time_limit(120s)
-  tab = open_tab("/")
-  paste_in(tab, german, english)
+  tab = open_with(german, english)
   correct(tab, "5 heat", "fire")
   leave_room(tab, each(500, 5000))
   (original, proofs) =
@@ -186,8 +177,7 @@ test "whatever she pastes, and whether or not it fits, what's listed is there af
 }
 
 test "she's told of work whose texts are lost, and asked before other texts erase it" {
-  tab = open_tab("/")
-  paste_in(tab, german, english)
+  tab = open_with(german, english)
   correct(tab, "5 heat", "fire")
   tab.store(:unsent, "texts", none)
   paste_in(tab, german, "{english}\n")
@@ -217,16 +207,14 @@ const three_pages =
   "[1]\nThe ferry left.\n" + missed_page + "[3]\nShe said nothing.\nThe tide rose."
 
 test "a missed page doesn't take a correction from the next, though their first lines are the same" {
-  tab = open_tab("/")
-  paste_in(tab, german, three_pages.replace(missed_page, ""))
+  tab = open_with(german, three_pages.replace(missed_page, ""))
   correct(tab, "3 nothing", "little")
   paste_in(tab, german, three_pages)
   expect tab.count(css("dialog")) == 0 and entered(tab) == ["3 | 1 | nothing | little"]
 }
 
 test "nor does the next page take one from a page that's left out" {
-  tab = open_tab("/")
-  paste_in(tab, german, three_pages)
+  tab = open_with(german, three_pages)
   correct(tab, "2 nothing", "little")
   paste_in(tab, german, three_pages.replace(missed_page, ""))
   expect question(tab).ends_with("removed. Page 2, line 1: “nothing” should read “little”")
@@ -249,11 +237,8 @@ test "a correction to half of a compound stays, whatever another page suggests a
 
 test "another original closes the runs and pairs afresh once she agrees, and their changes stay" {
   set_time_limit(120s)
-  tab = open_tab("/")
-  paste_in(tab, small_original, small_proofs)
-  correct(tab, "1 tide", "undertow")
-  keys(tab, "ctrl+e")
-  pick(tab, "resaca")
+  tab = open_with(small_original, small_proofs)
+  follow(tab, "1 tide", "undertow", "resaca")
   keys(tab, "c k escape f3 up up enter")
   paste_in(tab, small_original.replace("bajó", "cayó"), small_proofs)
   expect question(tab)

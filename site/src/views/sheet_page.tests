@@ -1,5 +1,5 @@
 import test_tabs { BoundingBox, BrowserTab, css, open_tab, role }
-import ../keyboard { correct, follow_the_tide, keys, paste_in, paste_pdf, pick, rows, write }
+import ../keyboard { correct, follow_the_tide, keys, open_with, paste_pdf, pick, rows, write }
 
 with test_tabs
 
@@ -34,9 +34,7 @@ const how_it_counts =
 
 test "a note counts whole words, and a sheet that has one says how, printed or copied" {
   set_time_limit(120s)
-  tab = open_tab("/")
-  paste_in(
-    tab,
+  tab = open_with(
     "Uno.",
     "[1]\nI can’t, but she can, and he can too.\n\nI can’t, but she can.\n\n"
       + "The wind and the rain and the sea came in.",
@@ -46,9 +44,7 @@ test "a note counts whole words, and a sheet that has one says how, printed or c
     keys(tab, "f4")
     expect tab.screen().contains(how_it_counts) == (search == "1 the")
     keys(tab, "escape")
-    write(tab, search)
-    keys(tab, "{"down ".repeat(skip)} enter")
-    pick(tab, wording)
+    correct(tab, search, wording, skip: skip)
   }
 
   keys(tab, "f4 c")
@@ -77,9 +73,7 @@ test "the notes on running heads, the bar and counting come in that order, print
 
   keys(tab, "ctrl+enter")
   correct(tab, "1 unconvincing", "pale")
-  write(tab, "1 the")
-  keys(tab, "down enter")
-  pick(tab, "a")
+  correct(tab, "1 the", "a", skip: 1)
   notes: List<Text> = [
     "Running heads and folios aren’t counted as lines.",
     "A bar (|) marks the end of a line in the proofs, and isn’t to be set.",
