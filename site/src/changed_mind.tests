@@ -25,14 +25,15 @@ fn accept(tab: BrowserTab) { press_button(tab, "Reword it") }
 
 const about_backwash = "The original has “resaca”. Should this echo “backwash”?"
 
-fn after_case_1() -> BrowserTab {
+// A run that has gone from "undertow" to "backwash", with its last stop undecided.
+fn after_rewording() -> BrowserTab {
   tab = after_walking("c c k q")
   follow(tab, "tide", "backwash", "resaca")
   accept(tab)
   tab
 }
 
-test "case 1: the run's changes and queries are reworded, and that outlasts a reload" {
+test "the run's changes and queries are reworded, and that outlasts a reload" {
   set_time_limit(120s)
   tab = after_walking("c c k q")
   follow(tab, "tide", "backwash", "resaca")
@@ -55,7 +56,7 @@ test "case 1: the run's changes and queries are reworded, and that outlasts a re
   expect offer(tab) == ["1", "6", "tide", "backwash"]
 }
 
-test "case 2: canceling, or one Ctrl+Z, leaves her correction and the run as it was" {
+test "canceling, or one Ctrl+Z, leaves her correction and the run as it was" {
   set_time_limit(120s)
   tab = after_walking("c c k q")
   follow(tab, "tide", "backwash", "resaca")
@@ -76,7 +77,7 @@ test "case 2: canceling, or one Ctrl+Z, leaves her correction and the run as it 
   expect runs(tab) == ["resaca: tide undertow", "2 changed, 1 kept, 1 queried, 1 undecided"]
 }
 
-test "case 3: the rest of a change's text stays, and those without the old wording are named" {
+test "the rest of a change's text stays, and those without the old wording are named" {
   set_time_limit(120s)
   tab = after_walking("c")
   press_button(tab, "Open the run for resaca")
@@ -96,7 +97,7 @@ test "case 3: the rest of a change's text stays, and those without the old wordi
   expect wordings(tab) == ["1 backwash", "2 Backwash", "3 cold backwash", "5 undertows", "6 sea"]
 }
 
-test "case 4: a change that would read as the proofs do becomes a Keep" {
+test "a change that would read as the proofs do becomes a Keep" {
   set_time_limit(120s)
   tab = after_walking("c c right c")
   expect entered(tab)[3].starts_with("1 | 4 | swell | undertow")
@@ -107,9 +108,9 @@ test "case 4: a change that would read as the proofs do becomes a Keep" {
   expect runs(tab) == ["resaca: tide swell", "2 changed, 1 kept, 2 undecided"]
 }
 
-test "case 5: a run can be reworded again, and the same wording goes back to it" {
+test "a run can be reworded again, and the same wording goes back to it" {
   set_time_limit(120s)
-  tab = after_case_1()
+  tab = after_rewording()
   tab.reload()
   follow(tab, "tide", "rip current", "resaca")
   accept(tab)
@@ -121,7 +122,7 @@ test "case 5: a run can be reworded again, and the same wording goes back to it"
   expect runs(tab) == ["resaca: tide rip current", "2 changed, 1 kept, 1 queried, 1 undecided"]
 }
 
-test "case 6: the capital of the sentence that she began at isn't passed on" {
+test "the capital of the sentence that she began at isn't passed on" {
   set_time_limit(120s)
   tab = open_with(original, proofs)
   follow(tab, "tide", "Undertow", "resaca", skip: 1)
@@ -131,9 +132,9 @@ test "case 6: the capital of the sentence that she began at isn't passed on" {
   expect wordings(tab) == ["1 backwash", "2 Backwash", "3 backwash"]
 }
 
-test "case 7: following from another appearance begins another run" {
+test "following from another appearance begins another run" {
   set_time_limit(120s)
-  tab = after_case_1()
+  tab = after_rewording()
   keys(tab, "escape")
   follow(tab, "tide", "sea", "resaca", skip: 4)
   expect question(tab) == ""

@@ -47,7 +47,7 @@ pub fn open_with(original: Str, proofs: Str) -> BrowserTab {
   tab
 }
 
-// Pastes proofs as the ticket writes them, and gives the answers that their pages need.
+// Pastes a text that's written as `pdf` reads it, and gives the answers that its pages need.
 pub fn paste_pdf(
   tab: BrowserTab,
   lines: Str,

@@ -1,4 +1,4 @@
-// Cuts drawn texts, and compares them with a slow reading of the ticket.
+// Cuts drawn texts, and compares them with a slow reading of README.md's rules for cutting.
 import ./cut_proofs { CutProofs }
 import ./cuts { Cuts, End, Start, Step }
 import ./cutting { Cutting }
@@ -120,7 +120,11 @@ fn is_running_head(pieces: [Piece], pages: [ModelPage], line: Int) -> Bool {
   having >= 3 and pages.any(page => is_at_edge(page, line))
 }
 
-test "a drawn text is cut as the ticket says" (drawn: [Piece; 24], has_feeds: Bool, end: End) {
+test "a drawn text is cut as the rules for cutting say" (
+  drawn: [Piece; 24],
+  has_feeds: Bool,
+  end: End,
+) {
   pieces = drawn.filter(piece => has_feeds or piece != :feed)
   first = each(1, 3)
   model = if pieces.has(:feed) {

@@ -1,6 +1,6 @@
-// The ticket's proofs, which the rules' tests and the page's share.
+// Texts from PDFs, which the rules' tests and the page's share.
 
-// As in the ticket, " / " starts a new line, " // " leaves a blank one, and <FF> is a form feed.
+// In `lines`, " / " starts a new line, " // " leaves a blank one, and <FF> is a form feed.
 pub fn pdf(lines: Str) -> Text {
   lines.replace(" // ", "\n\n").replace(" / ", "\n").replace("<FF>", "\u{c}")
 }
