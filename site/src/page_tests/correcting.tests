@@ -1,5 +1,5 @@
 import test_tabs { css, open_tab, role }
-import ../keyboard { correct, keys, notice, pick, write }
+import ./keyboard { correct, keys, notice, pick, write }
 
 with test_tabs
 

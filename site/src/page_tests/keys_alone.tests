@@ -1,10 +1,10 @@
 import random
 import test_tabs { css, open_tab }
+import ../rules/pdf_cases { chapter }
+import ../sample/story
 import ./keyboard {
   correct, entered, follow_the_tide, keys, most_tabs, paste_pdf, pick, press_button,
 }
-import ./rules/pdf_cases { chapter }
-import ./sample/story
 
 with test_tabs
 

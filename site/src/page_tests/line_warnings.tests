@@ -1,5 +1,5 @@
 import test_tabs { css, open_tab }
-import ../keyboard {
+import ./keyboard {
   correct, entered, keys, open_with, pick, rows, small_original, small_proofs, write,
 }
 

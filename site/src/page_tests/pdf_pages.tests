@@ -1,10 +1,10 @@
 import random
 import test_tabs { BrowserTab, css, open_tab }
-import ../keyboard {
+import ../rules/pdf_cases { chapter, counted, ferry, note, pdf, tides, yeses }
+import ./keyboard {
   correct, entered, fill_in, follow, keys, paste_in, paste_pdf, press_button, question, rows,
   tab_to, without_warning, write,
 }
-import ../rules/pdf_cases { chapter, counted, ferry, note, pdf, tides, yeses }
 
 with test_tabs
 

@@ -1,5 +1,5 @@
 import test_tabs { BrowserTab, css, open_tab }
-import ../keyboard { correct, entered, keys, pick, write }
+import ./keyboard { correct, entered, keys, pick, write }
 
 with test_tabs
 

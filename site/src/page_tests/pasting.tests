@@ -1,5 +1,5 @@
 import test_tabs { BrowserTab, becomes_true, css, open_tab, role }
-import ../keyboard {
+import ./keyboard {
   correct, entered, fill_in, follow, keys, open_with, paste_in, paste_pdf, pick, press_button,
   question, rows, runs, small_original, small_proofs, wordings, write,
 }

@@ -1,5 +1,5 @@
 import test_tabs { BrowserTab, css, open_tab }
-import ../keyboard { entered, follow_the_tide, keys, open_with }
+import ./keyboard { entered, follow_the_tide, keys, open_with }
 
 with test_tabs
 

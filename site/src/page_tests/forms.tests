@@ -1,5 +1,5 @@
 import test_tabs { css, open_tab }
-import ../keyboard { entered, follow_the_tide, keys, pick }
+import ./keyboard { entered, follow_the_tide, keys, pick }
 
 with test_tabs
 

@@ -1,5 +1,5 @@
 import test_tabs { css, open_tab, role }
-import ../keyboard {
+import ./keyboard {
   correct, entered, follow_the_tide, keys, notice, open_with, pick, runs, small_original,
   small_proofs, wordings, write,
 }

@@ -1,5 +1,5 @@
 import test_tabs { BoundingBox, BrowserTab, css, open_tab, role }
-import ../keyboard { correct, follow_the_tide, keys, open_with, paste_pdf, pick, rows, write }
+import ./keyboard { correct, follow_the_tide, keys, open_with, paste_pdf, pick, rows, write }
 
 with test_tabs
 

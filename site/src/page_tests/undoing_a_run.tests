@@ -1,10 +1,11 @@
 import json
 import test_tabs { css, open_tab }
-import ../keyboard { correct, entered, follow_the_tide, keys, notice, pick, press_button, tab_to }
 import ../rules/ledger { Echo, Ledger }
 import ../rules/span { Span }
 import ../rules/swap { Swap }
 import ../rules/texts { Work }
+import ../state/job
+import ./keyboard { correct, entered, follow_the_tide, keys, notice, pick, press_button, tab_to }
 
 with test_tabs
 

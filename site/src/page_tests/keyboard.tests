@@ -1,6 +1,6 @@
 // What the page's tests share. They type only where the focus is, as someone with no mouse would.
 import test_tabs { BrowserTab, css, open_tab, role }
-import ./rules/pdf_cases { pdf }
+import ../rules/pdf_cases { pdf }
 
 pub fn write(tab: BrowserTab, text: Str) { tab.type(css(":focus"), text) }
 

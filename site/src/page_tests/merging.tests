@@ -1,5 +1,5 @@
 import test_tabs { BrowserTab, css, open_tab }
-import ../keyboard { correct, entered, follow_the_tide, keys, pick, press_button }
+import ./keyboard { correct, entered, follow_the_tide, keys, pick, press_button }
 
 with test_tabs
 
