@@ -1,3 +1,4 @@
+// A page and a few letters find a phrase, and she types what it should read.
 import test_tabs { css, open_tab, role }
 import ./keyboard { correct, keys, notice, pick, write }
 

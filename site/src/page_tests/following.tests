@@ -1,8 +1,9 @@
+// A run stops at every other appearance of the author's word, where one key decides.
 import test_tabs { css, open_tab, role }
 import ./keyboard {
-  correct, entered, follow_the_tide, keys, notice, open_with, pick, runs, small_original,
-  small_proofs, wordings, write,
+  correct, entered, follow_the_tide, keys, notice, open_with, pick, runs, tab_to, wordings, write,
 }
+import ./scenes { english, small_original, small_proofs }
 
 with test_tabs
 
@@ -103,4 +104,45 @@ test "a word that the paragraph lacks begins no run, and one that stands alone h
   expect tab.texts(css(".summary")) == ["That’s the end of the run: no other passages."]
   keys(tab, "enter")
   expect runs(tab) == ["viento: wind gale", "no other passages"]
+}
+
+test "a run stops at a word that her original breaks at the end of a line" {
+  tab = open_with("Die Asche war aus.\nDoch die A-\nsche blieb.", english)
+  correct(tab, "5 glo", "ash")
+  keys(tab, "ctrl+e")
+  write(tab, "asche")
+  expect tab.texts(role(:option))
+    == ["Die Asche war aus 1 elsewhere", "Doch die A- sche 1 elsewhere"]
+  keys(tab, "enter")
+  expect tab.texts(css(".quoted.authors mark")) == ["A- sche"]
+  keys(tab, "q")
+  expect tab.texts(css(".summary")) == ["That’s the end of the run: 1 queried."]
+}
+
+test "a word that her original breaks can be marked whole" {
+  tab = open_with("Die A\u{ad}sche war aus.\nDoch die Asche blieb.", english)
+  correct(tab, "5 glo", "ash")
+  keys(tab, "ctrl+e")
+  write(tab, "asche")
+  expect tab.texts(css("[role=option] small")) == ["1 elsewhere", "1 elsewhere"]
+  keys(tab, "enter")
+  expect tab.texts(css(".quoted.authors mark")) == ["Asche"]
+}
+
+test "following another entry in the middle of a walk leaves that walk" {
+  tab = open_tab("/")
+  correct(tab, "13 lantern", "lamp")
+  follow_the_tide(tab)
+  tab_to(tab, css("#entries"))
+  keys(tab, "down ctrl+e")
+  expect tab.texts(css(".paper .lit")) == ["lantern"] and tab.is_focused(css("#finder"))
+}
+
+test "following an echo leads to its run, even while she's marking another word" {
+  tab = open_tab("/")
+  follow_the_tide(tab)
+  keys(tab, "c escape ctrl+e")
+  tab_to(tab, css("#entries"))
+  keys(tab, "down ctrl+e")
+  expect tab.texts(css(".progress")) == ["Passage 1 of 5, changed"]
 }

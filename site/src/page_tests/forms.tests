@@ -1,3 +1,4 @@
+// A run follows each form of the author's word that she adds.
 import test_tabs { css, open_tab }
 import ./keyboard { entered, follow_the_tide, keys, pick }
 

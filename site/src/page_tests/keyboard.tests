@@ -114,5 +114,21 @@ pub fn follow_the_tide(tab: BrowserTab) {
   keys(tab, "ctrl+e enter")
 }
 
-pub const small_original = "La resaca subió.\n\nResaca y viento.\n\nLa resaca bajó."
-pub const small_proofs = "[1]\nThe tide rose.\n\nTide and wind.\n\nThe tide fell."
+pub fn sheet_rows(tab: BrowserTab) -> List<Text> {
+  keys(tab, "f4")
+  found = rows(tab, "#sheet-corrections").map(without_warning)
+  keys(tab, "escape")
+  found
+}
+
+// The sheet's lines, below its title.
+pub fn copied_sheet(tab: BrowserTab) -> List<Text> {
+  keys(tab, "f4 c")
+  (tab.copied() else "").lines()[1..].map(line => "{line}")
+}
+
+pub fn pages(tab: BrowserTab) -> List<Text> {
+  rows(tab, "#cut-pages", width: 3).map(row => "{row.trim_suffix(" | ")}")
+}
+
+pub fn groups(tab: BrowserTab) -> List<Text> { rows(tab, "#set-aside", width: 2) }

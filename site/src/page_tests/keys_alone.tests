@@ -1,42 +1,13 @@
+// Nothing needs a mouse.
 import random
 import test_tabs { css, open_tab }
 import ../rules/pdf_cases { chapter }
-import ../sample/story
 import ./keyboard {
-  correct, entered, follow_the_tide, keys, most_tabs, paste_pdf, pick, press_button,
+  follow_the_tide, keys, most_tabs, paste_pdf, pick, press_button, question, tab_to,
 }
+import ./scenes { saved_work }
 
 with test_tabs
-
-test "the proofs are shown line for line as they were pasted" {
-  tab = open_tab("/")
-  var shown = List<Text>()
-  for _ in 0..3 {
-    shown.push("[{tab.texts(css(".folio"))[0]}]")
-    shown.append(tab.texts(css(".paper .type")))
-    tab.press("pagedown")
-  }
-
-  expect shown.join("\n") == story.proofs.replace("\n\n", "\n").replace("  ", "").trim()
-}
-
-test "the original has the page's paragraphs, including one that began on the page before" {
-  tab = open_tab("/")
-  tab.press("pagedown")
-  tab.press("pagedown")
-  openings = tab.texts(css(".source p")).map(text => "{text.first_chars(7)}")
-  expect openings == ["Así que", "Cruzaro", "La isla", "—¿Qué t", "—La res"]
-}
-
-test "each penciled note leads to its phrase, and is ticked off when that's corrected" {
-  tab = open_tab("/")
-  searches = tab.texts(css(".slip code"))
-  expect searches.size == 4
-  for index, search in searches {
-    correct(tab, search, "other")
-    expect tab.texts(css(".slip .done code")) == searches[..index + 1]
-  }
-}
 
 test "the palette reaches a screen without a function key, and the help lists its keys" {
   tab = open_tab("/")
@@ -46,61 +17,6 @@ test "the palette reaches a screen without a function key, and the help lists it
   expect tab.has_text(css("dialog"), "More original")
   keys(tab, "escape escape")
   expect tab.is_focused(css("#finder"))
-}
-
-// The first version of the page saved this. If it no longer fits, people's saved work won't either.
-const saved_work = `{"fingerprint":131445823,"ledger":{"marks":[`
-  + `{"id":1,"span":{"from":75,"to":78},"kind":"change","text":"tide never does","is_reworded":false},`
-  + `{"id":2,"span":{"from":49,"to":50},"kind":"change","text":"undertow","is_reworded":false},`
-  + `{"id":4,"span":{"from":75,"to":76},"kind":"change","text":"undertow",`
-  + `"echo":{"run":3,"passage":69},"is_reworded":false},`
-  + `{"id":5,"span":{"from":116,"to":134},"kind":"keep","text":"",`
-  + `"echo":{"run":3,"passage":129},"is_reworded":false}],`
-  + `"merges":[{"parts":[1,4],"wording":"undertow never does"}],`
-  + `"runs":[{"id":3,"source":{"from":46,"to":47},"forms":["resaca"],"was":"tide","now":"undertow"}],`
-  + `"next_id":6}}`
-
-test "work that an earlier version saved is read, and points to the same words" {
-  tab = open_tab("/")
-  tab.store(:unsent, "work", saved_work)
-  tab.reload()
-  expect entered(tab)
-    == ["11 | 5 | tide | undertow", "11 | 8 | tide does not | undertow never does merged"]
-  expect tab.texts(css(".runs small")) == ["1 changed, 1 kept, 3 undecided"]
-}
-
-test "a run that an earlier version saved can be reworded" {
-  tab = open_tab("/")
-  tab.store(:unsent, "work", saved_work)
-  correct(tab, "11 tide", "backwash")
-  keys(tab, "ctrl+e enter")
-  press_button(tab, "Reword it")
-  expect entered(tab).map(row => "{row.trim_suffix(" overlaps")}") == [
-    "11 | 5 | tide | backwash",
-    "11 | 8 | tide does not | tide never does",
-    "11 | 8 | tide | backwash",
-  ]
-}
-
-test "a saved pairing that counted other paragraphs gives way to a guess, and the work is kept" {
-  tab = open_tab("/")
-  pairing = `"pairing":{"cuts":[{},{"original":1,"proof":14,"is_pinned":true}]},`
-  tab.store(:unsent, "work", saved_work.replace(`"ledger"`, pairing + `"ledger"`))
-  expect entered(tab).size == 2
-  keys(tab, "f3")
-  expect tab.is_visible("13 pairs, 1 worth a look")
-}
-
-test "every screen fits a narrow window" {
-  tab = open_tab("/")
-  tab.resize(390, 800)
-  follow_the_tide(tab)
-  expect not tab.overflows_horizontally(css(".form")) and tab.bounding_box(css(".paper")).x < 100.0
-  paste_pdf(tab, chapter, 20, "head")
-  for key in ["f3", "f4", "ctrl+o", "f8", "f2"] {
-    tab.press(key)
-    expect not tab.overflows_horizontally(css("html"))
-  }
 }
 
 // This leaves out the buttons that show a key of their own, and two kinds that other tests reach
@@ -176,4 +92,16 @@ test "whatever keys she presses, the page carries on and something has the focus
     tab.press(names[dice.below(names.size)])
     expect tab.count(css(":focus")) == 1
   }
+}
+
+test "Tab reaches each of the screen's controls, and Enter presses its buttons" {
+  tab = open_tab("/")
+  paste_pdf(tab, chapter, 20, "head")
+  keys(tab, "n")
+  for label in ["First page", "Folios are at the", css("#sought-page"), "Discard changes"] {
+    tab_to(tab, label)
+  }
+
+  press_button(tab, "Use these texts")
+  expect question(tab) == "Page 22 is doubtful: it has no folio or no lines."
 }

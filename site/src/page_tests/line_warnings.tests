@@ -1,7 +1,7 @@
+// She's warned when a correction may add a line or save one.
 import test_tabs { css, open_tab }
-import ./keyboard {
-  correct, entered, keys, open_with, pick, rows, small_original, small_proofs, write,
-}
+import ./keyboard { correct, entered, keys, open_with, pick, rows, write }
+import ./scenes { small_original, small_proofs }
 
 with test_tabs
 

@@ -1,3 +1,4 @@
+// The list has every entry, to reword or remove.
 import test_tabs { BrowserTab, css, open_tab }
 import ./keyboard { correct, entered, keys, pick, write }
 
@@ -48,14 +49,6 @@ test "removing the last entry goes back to the search" {
   expect entered(tab).is_empty() and tab.is_focused(css("#finder"))
 }
 
-test "undo in one tab doesn't erase what was entered in another" {
-  (first, second) = (open_tab("/"), open_tab("/"))
-  correct(first, "11 hat", "cap")
-  correct(second, "12 patei", "patience")
-  keys(first, "ctrl+z")
-  expect entered(first) == ["11 | 11 | hat | cap", "12 | 3 | pateince | patience"]
-}
-
 test "the palette has the list's commands while she's in the list" {
   tab = three_entries()
   keys(tab, "down down ctrl+k")
@@ -71,12 +64,4 @@ test "the list gives up its keys when the palette takes her out of it" {
   pick(tab, command)
   keys(tab, "{way_back} x")
   expect entered(tab) == listed and tab.value(css(":focus")) == "x"
-}
-
-test "she's told when there's nothing to undo or redo" {
-  tab = open_tab("/")
-  keys(tab, "ctrl+z")
-  expect tab.is_visible("There’s nothing to undo.")
-  keys(tab, "ctrl+shift+z")
-  expect tab.is_visible("There’s nothing to redo.")
 }

@@ -1,66 +1,18 @@
 // What she adds while merging is in none of the merged corrections, so nothing may drop it unseen.
+import json
 import test_tabs { BrowserTab, css, open_tab }
+import ../rules/ledger { Echo, Ledger }
+import ../rules/span { Span }
+import ../rules/swap { Swap }
+import ../rules/texts { Work }
+import ../state/job
 import ./keyboard {
   correct, entered, follow, keys, open_with, paste_in, pick, press_button, question, rows,
-  without_warning, wordings,
+  sheet_rows, wordings,
 }
+import ./scenes { after_merging, after_walking }
 
 with test_tabs
-
-fn after_merging(
-  wording: Str = "icy black undertow",
-  proofs: Str = "[1]\nThe cold tide fell slowly.",
-) -> BrowserTab {
-  tab = open_with("Uno.", proofs)
-  correct(tab, "1 cold tide", "icy tide")
-  correct(tab, "1 tide", "undertow")
-  keys(tab, "ctrl+g")
-  pick(tab, wording)
-  tab
-}
-
-fn sheet_rows(tab: BrowserTab) -> List<Text> {
-  keys(tab, "f4")
-  found = rows(tab, "#sheet-corrections").map(without_warning)
-  keys(tab, "escape")
-  found
-}
-
-test "a later merge shows her merged wording, and starts from it" {
-  set_time_limit(120s)
-  tab = after_merging()
-  correct(tab, "1 tide fell", "tide sank")
-  keys(tab, "ctrl+g")
-  expect tab.value(css(":focus")) == "icy black undertow sank"
-  expect question(tab)
-    == "You’ve already merged “cold tide” as “icy black undertow”, so this starts from that."
-  keys(tab, "enter")
-  expect sheet_rows(tab) == ["1 | 1 | cold tide fell | icy black undertow sank"]
-}
-
-test "a later merge starts from a merged deletion too" {
-  set_time_limit(120s)
-  tab = after_merging(wording: "")
-  correct(tab, "1 tide fell", "tide sank")
-  keys(tab, "ctrl+g")
-  expect question(tab)
-    == "You’ve already merged “cold tide” as a deletion, so this starts from that."
-  expect tab.value(css(":focus")) == "sank"
-  keys(tab, "enter")
-  expect sheet_rows(tab) == ["1 | 1 | cold tide fell | sank"]
-}
-
-test "taking a later merge apart asks nothing, and the earlier wording is there to start from" {
-  set_time_limit(120s)
-  tab = after_merging()
-  correct(tab, "1 tide fell", "tide sank")
-  keys(tab, "ctrl+g enter down enter")
-  press_button(tab, "Take apart")
-  expect tab.count(css("dialog")) == 0
-  expect wordings(tab) == ["1 icy tide overlaps", "1 undertow overlaps", "1 tide sank overlaps"]
-  keys(tab, "ctrl+g")
-  expect tab.value(css(":focus")) == "icy black undertow sank"
-}
 
 test "removing a whole merged entry asks nothing, and one Ctrl+Z brings it back" {
   set_time_limit(120s)
@@ -224,4 +176,72 @@ test "her yes doesn't cost a wording that another tab has merged while she was b
   press_button(tab, "Replace it")
   expect tab.is_visible("Your work has changed in another tab, so try that again.")
   expect sheet_rows(tab) == ["1 | 1 | cold tide | icy green undertow"]
+}
+
+test "a merge with a reworded echo is asked about and holds the sheet, and Ctrl+Z brings it back" {
+  set_time_limit(120s)
+  tab = after_walking("n c")
+  correct(tab, "1 tide fell", "tide sank")
+  keys(tab, "ctrl+g enter")
+  follow(tab, "tide", "backwash", "resaca")
+  before = wordings(tab)
+  expect question(tab)
+    .contains("1 merged wording will go. Page 1, line 3: “tide fell” should read “undertow sank”.")
+
+  press_button(tab, "Reword it")
+  expect tab.is_visible(css(".overlap-warning"))
+  keys(tab, "ctrl+z")
+  expect wordings(tab) == before and not tab.is_visible(css(".overlap-warning"))
+  keys(tab, "ctrl+shift+z ctrl+g")
+  expect tab.value(css(":focus")) == "backwash sank"
+}
+
+type Owner = hers | this_run | other_run | made_her_own
+
+// A ledger with a change for each owner. They overlap, and are merged one at a time.
+fn merged_by(owners: [Owner]) -> Ledger {
+  var ledger = Ledger()
+  this = ledger.start_run(Span.at(46), "resaca", Swap { was: "tide", now: "undertow" })
+  other = ledger.start_run(Span.at(1), "noche", Swap { was: "night", now: "eve" })
+  for index, owner in owners {
+    echo = Echo { run: if owner == :other_run { other } else { this }, passage: index }
+    span = Span { from: index, to: index + 2 }
+    id = ledger.add(span, :change, "part {index}", echo: if owner == :hers { none } else { echo })
+    if owner == :made_her_own { ledger.make_own(id) }
+    if index > 0 {
+      ledger.merge(ledger.marks.map(mark => mark.id), "merge {index}")
+    }
+  }
+
+  ledger
+}
+
+test "undoing a run asks just when other wordings would take a merged one's place, and names them" {
+  set_time_limit(120s)
+  merges: List<List<Owner>> = [
+    [:this_run, :hers],
+    [:other_run, :this_run],
+    [:this_run, :made_her_own],
+    [:hers, :hers, :this_run],
+    [:this_run, :hers, :hers],
+    [:hers, :this_run, :hers],
+    [:this_run, :this_run],
+    [:hers, :made_her_own],
+    [:hers, :other_run],
+  ]
+
+  tab = open_tab("/")
+  ledger = merged_by(merges[each(0..merges.size)])
+  work = Work { fingerprint: job.sample.edition().fingerprint, ledger }
+  tab.store(:unsent, "work", json.encode(work))
+  merged = tab.texts(css("#entries .penciled"))
+  press_button(tab, "Undo the run for resaca")
+  question = tab.texts(css("dialog p")).join("")
+  if not question.is_empty() { press_button(tab, "Undo it") }
+
+  left = tab.texts(css("#entries .penciled"))
+  expect tab.count(css(".runs li")) == 1
+  expect question.is_empty() == (left == merged or left.is_empty())
+  expect question.is_empty() or (merged + left).all(wording => question.contains("“{wording}”"))
+  expect question.contains("would need merging") == tab.is_visible(css(".overlap-warning"))
 }

@@ -1,6 +1,7 @@
 // One key enters what a run offers, so it has to be the right words, with the right capitals.
 import test_tabs { BrowserTab, css }
-import ./keyboard { follow, keys, offer, open_with, press_button, small_original, wordings }
+import ./keyboard { follow, keys, offer, open_with, press_button, wordings }
+import ./scenes { small_original }
 
 with test_tabs
 

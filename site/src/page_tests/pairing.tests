@@ -1,3 +1,4 @@
+// The paragraphs are paired, and she can repair that.
 import test_tabs { BrowserTab, css, open_tab }
 import ./keyboard { entered, follow_the_tide, keys, open_with }
 

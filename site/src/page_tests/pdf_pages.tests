@@ -1,21 +1,12 @@
+// A PDF's text is cut into pages, which she checks before she uses them.
 import random
 import test_tabs { BrowserTab, css, open_tab }
-import ../rules/pdf_cases { chapter, counted, ferry, note, pdf, tides, yeses }
+import ../rules/pdf_cases { chapter, counted, ferry, note, pdf }
 import ./keyboard {
-  correct, entered, fill_in, follow, keys, paste_in, paste_pdf, press_button, question, rows,
-  tab_to, without_warning, write,
+  correct, entered, groups, keys, pages, paste_in, paste_pdf, press_button, question, write,
 }
 
 with test_tabs
-
-fn pages(tab: BrowserTab) -> List<Text> {
-  rows(tab, "#cut-pages", width: 3).map(row => "{row.trim_suffix(" | ")}")
-}
-
-fn groups(tab: BrowserTab) -> List<Text> { rows(tab, "#set-aside", width: 2) }
-
-// The entries, without their warnings about lines.
-fn cited(tab: BrowserTab) -> List<Text> { entered(tab).map(without_warning) }
 
 // The page that's open, and the line of it that she's on.
 fn cursor(tab: BrowserTab) -> Text {
@@ -42,19 +33,6 @@ test "a PDF's text is cut into pages, which she checks and then corrects" {
   tab.reload()
   expect entered(tab)
     == ["11 | 2–p. 12, 1 | uncon-|vincing | unpersuasive", "12 | 2 | nothing | no more"]
-}
-
-test "a correction to pages that had markers stays when they come from the PDF" {
-  tab = open_tab("/")
-  marked = "[11] / The ferry left at six and the / tide rose behind it, uncon- / [12]"
-    + " / vincing as a stage sea. / She said nothing. / [13] / Night came over the water."
-  paste_in(tab, "Uno.", pdf(marked))
-  correct(tab, "12 nothing", "little")
-  expect not tab.has_text(css(".masthead"), "Pages")
-  paste_pdf(tab, ferry, 11, "foot")
-  expect tab.has_text(css(".masthead"), "Pages")
-  keys(tab, "ctrl+enter")
-  expect tab.count(css("dialog")) == 0 and entered(tab) == ["12 | 2 | nothing | little"]
 }
 
 test "form feeds end the pages, and she's asked before a doubtful one is used" {
@@ -157,104 +135,6 @@ test "a false folio is put back, which can be undone even after a reload" {
   expect pages(tab) == ["11 | 2", "12 | 1"]
 }
 
-test "putting back a group moves the references, and asks nothing" {
-  set_time_limit(120s)
-  tab = open_tab("/")
-  paste_pdf(tab, yeses, 1, "foot")
-  expect groups(tab)[0] == "“Yes.” | 3"
-  keys(tab, "ctrl+enter")
-  correct(tab, "1 rowed", "sculled")
-  correct(tab, "2 steered", "slept")
-  on_line = cited(tab)
-  expect on_line == ["1 | 1 | rowed | sculled", "2 | 1 | steered | slept"]
-  tab.reload()
-  keys(tab, "f8 shift+x f2")
-  expect cited(tab) == on_line
-  keys(tab, "f8 ctrl+enter")
-  expect tab.count(css("dialog")) == 0
-  for _ in 0..2 {
-    expect cited(tab) == ["1 | 2 | rowed | sculled", "2 | 2 | steered | slept"]
-    tab.reload()
-  }
-}
-
-test "she's asked before setting aside a head loses its correction, and the run goes on" {
-  set_time_limit(120s)
-  tab = open_tab("/")
-  paste_pdf(tab, tides, 1, "foot", original: "La resaca subió.\n\nLa fría resaca bajó.")
-  keys(tab, "ctrl+enter")
-  correct(tab, "2 AMALIA", "AMELIA")
-  follow(tab, "1 tide", "undertow", "resaca")
-  keys(tab, "c escape")
-  before = cited(tab)
-  expect before == ["1 | 2 | tide | undertow", "2 | 1 | AMALIA | AMELIA", "2 | 2 | tide | undertow"]
-
-  keys(tab, "f8 shift+x ctrl+enter")
-  expect question(tab)
-    == "1 entry whose words are set aside or no longer together will be removed. "
-      + "Page 2, line 1: “AMALIA” should read “AMELIA”"
-  keys(tab, "escape f2")
-  expect cited(tab) == before
-
-  keys(tab, "f8 ctrl+enter")
-  press_button(tab, "Replace")
-  expect cited(tab) == ["1 | 1 | tide | undertow", "2 | 1 | tide | undertow"]
-  keys(tab, "down down ctrl+e u")
-  expect cited(tab) == ["1 | 1 | tide | undertow"]
-}
-
-// The text is in use, with its false folio put back.
-fn with_a_repair() -> BrowserTab {
-  tab = open_tab("/")
-  paste_pdf(tab, counted, 11, "foot")
-  keys(tab, "x ctrl+enter")
-  correct(tab, "12 tide", "sea")
-  tab
-}
-
-test "a new title or original leaves the cuts alone" {
-  tab = with_a_repair()
-  keys(tab, "ctrl+o")
-  fill_in(tab, "Title", "Tides")
-  paste_in(tab, "Otro.", pdf(counted))
-  expect pages(tab) == ["11 | 2", "12 | 1"]
-  keys(tab, "ctrl+enter")
-  expect tab.texts(css(".masthead p")) == ["Tides"] and cited(tab) == ["12 | 1 | tide | sea"]
-}
-
-test "other proofs are cut afresh once she agrees, and an unchanged page keeps its entry" {
-  tab = with_a_repair()
-  paste_in(tab, "Uno.", pdf(counted.replace("got to 11", "got to ten")))
-  expect question(tab) == "1 repair to the pages will be lost."
-  keys(tab, "escape escape f8")
-  expect tab.is_visible("These pages are in use.")
-  keys(tab, "ctrl+o ctrl+enter")
-  press_button(tab, "Cut afresh")
-  keys(tab, "enter ctrl+z")
-  expect tab.is_visible("There’s nothing to undo.")
-  keys(tab, "ctrl+enter")
-  expect tab.count(css("dialog")) == 0 and cited(tab) == ["12 | 1 | tide | sea"]
-}
-
-test "she's also asked before proofs with markers replace her repairs" {
-  tab = with_a_repair()
-  paste_in(tab, "Uno.", "[12]\nThe tide rose.")
-  expect question(tab) == "1 repair to the pages will be lost."
-  press_button(tab, "Replace")
-  expect cited(tab) == ["12 | 1 | tide | sea"] and not tab.has_text(css(".masthead"), "Pages")
-}
-
-test "discarding what she hasn't used brings back the texts and the repairs that are in use" {
-  tab = with_a_repair()
-  paste_in(tab, "Uno.", pdf(chapter))
-  press_button(tab, "Cut afresh")
-  press_button(tab, "Discard changes")
-  press_button(tab, "Discard")
-  expect pages(tab) == ["11 | 2", "12 | 1"] and tab.is_focused(css("#cut-page"))
-  keys(tab, "ctrl+o")
-  expect tab.value("The proofs") == pdf(counted)
-}
-
 test "two tabs repair the same pages, and one's use of them reaches the other" {
   (tab, other) = (open_tab("/"), open_tab("/"))
   paste_pdf(tab, counted, 11, "foot")
@@ -266,42 +146,6 @@ test "two tabs repair the same pages, and one's use of them reaches the other" {
   paste_in(tab, "Uno.", "[1]\nOne.")
   press_button(tab, "Replace")
   expect other.is_visible("These proofs have markers of their own.")
-}
-
-test "a browser that saves nothing still lets her check the pages, and asks before she leaves" {
-  tab = open_tab("/")
-  tab.set_storage_full(true)
-  paste_pdf(tab, counted, 11, "foot")
-  keys(tab, "x")
-  expect pages(tab) == ["11 | 2", "12 | 1"]
-  tab.reload()
-  expect tab.browser_messages() == ["Leave site?"]
-}
-
-test "the sheet says that running heads aren't counted, on paper and when it's copied" {
-  said = "Running heads and folios aren’t counted as lines."
-  tab = open_tab("/")
-  paste_pdf(tab, ferry, 11, "foot")
-  keys(tab, "f4")
-  expect not tab.has_text(css(".preamble"), said)
-  keys(tab, "f8 ctrl+enter")
-  correct(tab, "12 nothing", "little")
-  keys(tab, "f4 c")
-  expect tab.has_text(css(".preamble"), said)
-  expect tab.copied()
-    == "Corrections to the proofs\n{said}\np. 12, line 2: “nothing” should read “little”"
-}
-
-test "Tab reaches each of the screen's controls, and Enter presses its buttons" {
-  tab = open_tab("/")
-  paste_pdf(tab, chapter, 20, "head")
-  keys(tab, "n")
-  for label in ["First page", "Folios are at the", css("#sought-page"), "Discard changes"] {
-    tab_to(tab, label)
-  }
-
-  press_button(tab, "Use these texts")
-  expect question(tab) == "Page 22 is doubtful: it has no folio or no lines."
 }
 
 test "what isn't a page number leaves the last one that was" {

@@ -1,25 +1,12 @@
 // Following the same appearance with another wording rewords the run that's there.
 import test_tabs { BrowserTab, css, open_tab }
 import ./keyboard {
-  correct, entered, follow, keys, offer, open_with, pick, press_button, question, rows, runs,
-  small_original, small_proofs, without_warning, wordings,
+  entered, follow, keys, offer, open_with, pick, press_button, question, rows, runs,
+  without_warning, wordings,
 }
+import ./scenes { after_walking, six_resacas, six_tides, small_original, small_proofs }
 
 with test_tabs
-
-const original = "La resaca subió.\n\nResaca y viento.\n\nLa resaca bajó.\n\n"
-  + "Oyó la resaca.\n\nTemía la resaca.\n\nVolvió la resaca."
-
-const proofs = "[1]\nThe tide rose.\n\nTide and wind.\n\nThe tide fell.\n\n"
-  + "He heard the swell.\n\nShe feared the tide.\n\nThe tide returned."
-
-// She follows "undertow" from line 1, presses these keys and leaves.
-fn after_walking(decisions: Str) -> BrowserTab {
-  tab = open_with(original, proofs)
-  follow(tab, "tide", "undertow", "resaca")
-  keys(tab, "{decisions} escape")
-  tab
-}
 
 fn accept(tab: BrowserTab) { press_button(tab, "Reword it") }
 
@@ -124,7 +111,7 @@ test "a run can be reworded again, and the same wording goes back to it" {
 
 test "the capital of the sentence that she began at isn't passed on" {
   set_time_limit(120s)
-  tab = open_with(original, proofs)
+  tab = open_with(six_resacas, six_tides)
   follow(tab, "tide", "Undertow", "resaca", skip: 1)
   keys(tab, "c c escape")
   follow(tab, "tide", "Backwash", "resaca", skip: 1)
@@ -149,7 +136,7 @@ test "following from another appearance begins another run" {
 
 test "a deletion begins another run, and so does a wording that follows one" {
   set_time_limit(120s)
-  tab = open_with(original, proofs)
+  tab = open_with(six_resacas, six_tides)
   for wording in each(["undertow", ""], ["", "undertow"]) {
     follow(tab, "tide", wording, "resaca")
     expect question(tab) == ""
@@ -157,24 +144,6 @@ test "a deletion begins another run, and so does a wording that follows one" {
   }
 
   expect tab.count(css(".runs li")) == 2
-}
-
-test "a merge with a reworded echo is asked about and holds the sheet, and Ctrl+Z brings it back" {
-  set_time_limit(120s)
-  tab = after_walking("n c")
-  correct(tab, "1 tide fell", "tide sank")
-  keys(tab, "ctrl+g enter")
-  follow(tab, "tide", "backwash", "resaca")
-  before = wordings(tab)
-  expect question(tab)
-    .contains("1 merged wording will go. Page 1, line 3: “tide fell” should read “undertow sank”.")
-
-  accept(tab)
-  expect tab.is_visible(css(".overlap-warning"))
-  keys(tab, "ctrl+z")
-  expect wordings(tab) == before and not tab.is_visible(css(".overlap-warning"))
-  keys(tab, "ctrl+shift+z ctrl+g")
-  expect tab.value(css(":focus")) == "backwash sank"
 }
 
 test "undoing a rewording leaves no offer of the new wording at a word that she pointed to" {

@@ -1,5 +1,10 @@
+// The typesetter's sheet has its notes and rows, printed or copied, once it's ready.
 import test_tabs { BoundingBox, BrowserTab, css, open_tab, role }
-import ./keyboard { correct, follow_the_tide, keys, open_with, paste_pdf, pick, rows, write }
+import ../rules/pdf_cases { ferry }
+import ./keyboard {
+  copied_sheet, correct, follow_the_tide, keys, open_with, paste_pdf, pick, rows, write,
+}
+import ./scenes { about_the_bar, at_the_rail, two_paragraphs }
 
 with test_tabs
 
@@ -91,6 +96,37 @@ test "the notes on running heads, the bar and counting come in that order, print
   expect tab.texts(css(".preamble"))[0].ends_with("leaving out blank ones. {notes.join(" ")}")
   expect rows(tab, "#sheet-corrections")
     == ["1 | 1 | the (2nd of 2 on the line) | a", "1 | 1–p. 2, 1 | uncon-|vincing | pale"]
+}
+
+test "the sheet says that running heads aren't counted, on paper and when it's copied" {
+  said = "Running heads and folios aren’t counted as lines."
+  tab = open_tab("/")
+  paste_pdf(tab, ferry, 11, "foot")
+  keys(tab, "f4")
+  expect not tab.has_text(css(".preamble"), said)
+  keys(tab, "f8 ctrl+enter")
+  correct(tab, "12 nothing", "little")
+  keys(tab, "f4 c")
+  expect tab.has_text(css(".preamble"), said)
+  expect tab.copied()
+    == "Corrections to the proofs\n{said}\np. 12, line 2: “nothing” should read “little”"
+}
+
+test "the sheet only explains the bar once it quotes a break, as a query may" {
+  tab = open_with(two_paragraphs, at_the_rail)
+  correct(tab, "1 rail", "a|b")
+  expect copied_sheet(tab) == ["p. 1, line 1: “rail” should read “a|b”"]
+  expect not tab.screen().contains(about_the_bar)
+  keys(tab, "escape")
+  pick(tab, "1 morning")
+  keys(tab, "ctrl+i")
+  pick(tab, "Dawn?")
+  expect copied_sheet(tab) == [
+    about_the_bar,
+    "p. 1, line 1: “rail” should read “a|b”",
+    "Query on p. 1, line 2–3: “morn-|ing”: Dawn?",
+  ]
+  expect tab.screen().contains(about_the_bar)
 }
 
 test "nothing is printed or copied until overlaps are merged, even from the browser's menu" {
