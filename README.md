@@ -20,7 +20,7 @@ Ctrl+O takes your own book. Paste the proofs as they come from the PDF, and chec
 
 ## What a run offers
 
-A run offers only the whole of what you replaced, and its plural or singular. It learns in the same way from each change that you make along it. If the old and the new words both begin with "a", "an" or "the" and go on, it also offers what follows the article. So "the sea" to "an ocean" offers "ocean" for "sea", but "high tide" to "full flood" offers nothing for "tide".
+A run offers only the whole of what you replaced, and its plural or singular, which it makes by adding or dropping an "s". It learns in the same way from each change that you make along it. If the old and the new words both begin with "a", "an" or "the" and go on, it also offers what follows the article. So "the sea" to "an ocean" offers "ocean" for "sea", but "high tide" to "full flood" offers nothing for "tide".
 
 It goes by whole words. A word counts whatever its capitals, before "’s" and in a hyphenated compound, but not in any other contraction. So a run for "haven" passes over "haven’t".
 
@@ -44,7 +44,7 @@ Reword the correction that began the run, and follow it again. If you mark the s
 - The run's queries ask about the new wording, and its Keeps and forms stay.
 - The run shows the new wording and offers it from then on. The walk opens at the first undecided stop, or at its end.
 
-Rewording a run never begins another, or moves an entry to other words, and one Ctrl+Z takes it all back. Following with the same wording goes back to its run, with no question. Following from another appearance, or when either wording is a deletion, begins another run.
+Rewording a run never begins another, or moves an entry to other words, and one Ctrl+Z takes it all back. Following with the same wording goes back to its run, with no question. Following from another appearance that isn't a run's echo, or when either wording is a deletion, begins another run.
 
 Where that leaves a choice:
 - The words that you replace are those that the run shows struck out, which leaves out any that your correction doesn't alter. If it only adds or cuts, as in "a tide" to "an icy tide", they're its whole phrase. A run that has an article keeps one, so it shows "a tide" to "a backwash".
@@ -52,7 +52,7 @@ Where that leaves a choice:
 - An echo that you've made your own on the form isn't the run's, so it's neither reworded nor named.
 - A merged wording goes if one of its echoes is reworded. The question names each, with what would stand in its place.
 - The old wording is found whatever its case, in "undertow’s" and across a bar, but not in "won’t" if it's "won". Capitals that you gave it yourself are carried over.
-- Where a plural or an echo of your own would lead the run to offer a wording that it has given up, it offers the new one.
+- Where a plural or an echo of your own would lead the run to offer exactly a wording that it has given up, it offers the new one. A longer wording, or a plural that isn't made with just an "s", can still be offered.
 
 ## Proofs from a PDF
 
@@ -82,7 +82,7 @@ Proofs that don't begin with a marker lead to the Pages screen, and F8 goes back
 
 ## The rules, and how they're checked
 
-The proofs are about the code in site/src/rules, and about the calls that return. For every rule below, it's only tested that the keys call that code with the right values, that the page draws its answers, and that it asks you when it should, in the right words. REVIEWS.md has the bugs that are known.
+The proofs are about the code in site/src/rules, and about the calls that return. For every rule below, it's only tested that the keys call that code with the right values, that the page draws its answers, and that it asks you when it should, in the right words. Limits has the bugs that are known.
 
 **References point to the untouched proofs.** A correction only names some words of the proofs, and never edits them.
 - *Proved:* each row of the sheet quotes its words of the proofs, and gives the page and line on which they begin and those on which they end, even if the last word is broken over two lines. No other correction affects that. Pages go up, and each one's lines count from 1.
@@ -92,7 +92,7 @@ The proofs are about the code in site/src/rules, and about the calls that return
 **Counting as the sheet says leads the typesetter to your words.** A note such as "2nd of 3 on the line" counts whole words, as a run does, and a sheet that has one says how, printed or copied. Half of a word that's broken at a line's end counts too, since he can't tell it from half of a compound. If saved work corrects just the "haven" of "haven’t", the note names that contraction.
 - *Only tested:* all of it. Drawn lines with contractions, compounds, ligatures and broken words are counted as he would.
 
-**A line's break is quoted as it's set.** Where a line inside a phrase ends in a hyphen or a dash with no space before it, the mark is kept, and a bar follows it: "white-|haired", "morn-|ing", "said—|and". Any other line's end is a space. Words that are put into a wording for you come the same way, and what you enter prints as it stands. A sheet that has such a bar says what it means. The search needs no bar, and a hyphen that ends a line may be typed or not. A run never carries a break to another passage.
+**A line's break is quoted as it's set.** Where a line inside a phrase ends in a hyphen or a dash with no space before it, the mark is kept, and a bar follows it: "white-|haired", "morn-|ing", "said—|and". Any other line's end is a space. Words that are put into a wording for you come the same way, and what you enter prints as it stands, except that any spacing becomes one plain space. A sheet that has such a bar says what it means. The search needs no bar, and a hyphen that ends a line may be typed or not. A run never carries a break to another passage.
 - *Proved:* for each break that was noted when the proofs were read, Reads keeps the hyphen or dash. Away from those breaks, it has the phrase's words and spaces as they were set.
 - *Only tested:* noting those breaks, and all the rest of this rule. Drawn paragraphs with every kind of line end are quoted and searched, and compared with what was pasted.
 
@@ -106,7 +106,7 @@ The proofs are about the code in site/src/rules, and about the calls that return
 - *Checked on every change but a paste, an undo or a redo:* the step is refused unless each of those was in its question, or in the merge dialog.
 - *Only tested:* that a paste names them, and that a later merge keeps the words that you added.
 
-**A run stops at every other appearance of the author's word.**
+**A run stops at every other appearance of the author's word,** but for the few that Limits gives.
 - *Proved:* it has a stop at each other place where one of its forms stands within a paragraph of the original, in order, however that passage was translated or paired. Forms that share a word there, such as *ola* and *la ola*, share a stop. A stop is only undecided if the run has no decision about its words, and a second decision replaces the first, unless you've made that your own on the form.
 - *Only tested:* that its forms are those that you marked and added, that it stops nowhere else, and walking from one stop to the next. So is reading the original: cutting it into words and paragraphs, ignoring case, and seeing through a hyphen's break, a ligature or a footnote's number. A wrong guess at the paragraphs can cost a stop, as Limits says.
 
@@ -148,35 +148,71 @@ The proofs are about the code in site/src/rules, and about the calls that return
 - The correction that began a run isn't part of it, and nor is an echo that you later reword or enter again on the form. Both outlast Undo.
 - A passage keeps its decision when you add or remove a longer form, such as *la resaca*.
 - A wording that you're still typing, and texts that you've pasted but not yet used or taken to the Pages screen, aren't saved. The page asks before you leave them.
-- A phrase takes a correction or a query. Picking corrected words opens their correction, and Ctrl+I turns that into the query.
+- Picking corrected words opens their correction, and Ctrl+I turns that into the query.
 - Only the sheet prints, whatever screen or dialog is open.
 - A query changes nothing, so it needs no merge. Queries are listed after the corrections.
 - A correction covers whole words or punctuation marks, within one paragraph, though a run may offer just the *tide* of *tide’s*. Blank lines aren't counted.
 
 ## Limits
 
-The text can't always settle a PDF's cuts:
-- A line of the story that begins or ends with one of the next five numbers is taken for a folio. That doesn't always make a page doubtful, so read the list of what's set aside. So too for a line such as “Yes.” that's at the edge of three pages.
+These are the known bugs, and the choices that could surprise you. Each has the way round it, if there is one.
+
+### Pasting
+
+- The page holds one book at a time, in the browser's 5 MB or so, and texts that you're still checking take room of their own. Texts that don't fit can't replace a book that's saved. A first book that doesn't fit can be used, but after a reload its corrections only come back with exactly the same texts and pages, and not at all if a second paste had to keep a broken word in halves.
+- Only LF and CRLF end a line. A file with bare CRs is read as one line, and may be set aside as a folio. A U+2028 makes the lines below it count one too few, with no question. Convert the line endings first.
+- A line such as "— 12 —" or "1984—" looks like a marker. If it's the first line of a PDF's text, that's read as having markers, so type any word on a line above it, and see that it's set aside. In proofs that do have markers, it begins a page, so the references below it are wrong or the proofs are refused. Add a mark such as a full stop to that line.
+- Any line that's indented beyond the book's narrowest margin begins a paragraph. So on a page with a wider margin, no phrase or broken word can be found or corrected across two lines. Take out the extra spaces.
+- The original is taken to have a paragraph on each line if it has no blank lines, or if most of its lines end a sentence. A run then misses a phrase, or a Japanese word, that's wrapped over two lines. Put blank lines between the paragraphs of a wrapped original before you begin any run.
+- Paragraphs are paired by length, so paste the same stretch of both texts. Even then, half of a novel can be paired wrongly if you split many more paragraphs in one half than in the other. A run then shows the wrong paragraph with no offer, and Q puts its query there. If F3 has many pairs that are worth a look, repair them first.
+- Mending even one word of the original closes every run. If you follow the word again, every stop is undecided, and C overlaps the earlier change, which then has to be merged. Press K at the passages that you've already changed.
+- If you add a missed page and also change the next one, and their whole first lines are the same, that line's corrections can move to the new page with no question. Paste the two changes one at a time.
+
+### A PDF's pages
+
+- A line of the story that begins or ends with one of the next five page numbers is taken for a folio, and a line such as “Yes.” at the edge of three pages is taken for a running head. The references near it are then wrong, and the page may not be doubtful. Read the list of what's set aside, and put such a line back.
 - A running head that's on only two pages, or is more than two lines in, stays until you set it aside.
 - Without form feeds, a page with no folio is left empty, and its lines go to a neighbor. After five such pages in a row, no folio is found until you start a page there. A chapter's first page, with its folio at the other end, may be cut in the wrong place.
 - With form feeds, a folio that isn't its page's first or last line stays text, and the page is doubtful.
 - Folios have to be in the digits 0 to 9, so leave out pages with Roman numerals. A hyphen inside a word doesn't part it, so "12-year-old" has no number.
-- A text whose first line looks like a marker, such as "— 12 —", is read as having markers. Type any word on a line above it, and see that it's set aside.
-- If a repair takes words from a passage that a run kept with **K**, that stop is undecided again. It isn't an entry, so you aren't asked.
+- If a repair takes words from a passage that you kept with K, that stop is undecided again. A Keep isn't an entry, so you aren't asked.
 
-The others are these:
-- "May add a line" is an estimate, from Times's widths and the fuller lines of your proofs.
+### Corrections
+
+- "May add a line" is an estimate, from Times's widths and the fuller lines of your proofs. It fails for Japanese proofs, which get no warning even when a line is added, so count those characters yourself.
+- In Japanese proofs, a word that runs over a line's end is only found if you type a space at the break.
+- A no-break space is taken for a plain one, so adding one is refused with "That’s how it reads already". Ask for it in a query.
+- Picking words that have a query doesn't open it, so you can correct them too, and both are printed. Open or remove the query from the list.
+- The proofs and the sheet run from left to right, so a Hebrew word's comma is printed on the wrong side of it.
+- C, K, Q and the other letter keys do nothing on a keyboard layout that doesn't type those letters, such as the Russian one. Switch layouts for the walk.
+
+### Stops
+
+- A run doesn't know that a Turkish "I" is the capital of "ı", or "İ" of "i", so it passes over such words. Add the word with its capital as a form. It also offers "Izledi" for "İzledi", which needs E.
+- A run misses a word that a scan breaks with "¬", or that's broken with the hyphen U+2011. Replace those with plain hyphens before you paste.
+- Digits after three or more letters of the original are taken for a footnote's number, and the pieces of a word that a hyphen breaks count as words too. Either may give a run a stop too many.
+- A form that you type in full may be listed below another that differs by an accent, as *llamó* is below *llamo*. Enter adds the first, so press ↓ to reach yours.
+- You can't begin a run from an echo while its own run is there, even after rewording it on the form, since Ctrl+E goes back to that run. Remove the entry, type it afresh and follow that.
+- The query for a run that deletes a word only asks "Should this echo “”?". Open it from the list, and type your question.
+
+### Offers and rewording
+
+Read each offer before you press C, and use E where it's wrong.
+
+- A plural is only ever made by adding or dropping an "s". So a run offers "backwashs", even after you've typed "backwashes", and may then offer "backwashe" as a singular.
+- A reworded run can still offer a wording that it has given up, if it learned that from a change such as "backwashes" or your own "cold undertow".
 - The only articles that a run knows are the English "a", "an" and "the".
 - A contraction is known by an apostrophe between two letters. The "cause" of "’cause" counts as a word, since that mark may be a quotation's.
-- A run's offer for words in capitals is in capitals even if you only changed their case, so a run from "NATO" to "Nato" needs E.
-- A name that replaces a sentence's first word loses its capital elsewhere: "Tide" to "Charybdis" offers "charybdis" for "tide". One with a second capital, such as "UFO", keeps both. Begin such a run at a lower-case word, or use E.
-- Rewording a run never alters an article outside a change, nor looks at any other word there. So if just the "tide" of "a tide" was changed, going to "ebb" makes it "a ebb". An "a" or "an" inside a change also stays, unless it's the article of the run's old wording.
-- For runs, and for the warnings about lines, whether a hyphen at the end of a line is yours or the typesetter's is guessed from the rest of the book. So read what's offered if a run began at a broken compound.
-- Digits after three or more letters of the original are taken for a footnote's number. The pieces of a word that a hyphen breaks count as words too. Both may give a run a stop too many.
-- The original is taken to have a paragraph on each line if it has no blank lines, or if most of its lines end a sentence. A run then misses a phrase, or a Japanese word, that's wrapped over two lines. So put blank lines between the paragraphs of a wrapped original.
-- If you add a missed page and also change the next one, and their whole first lines are the same, that line's corrections can move to the new page. Paste the two changes one at a time.
-- Paragraphs are paired by length, so paste the same stretch of both texts.
-- It holds one book at a time, in the browser's 5 MB or so. A novel of 100,000 words took about a second to open, and under two to use from the Pages screen, where a repair took a twentieth of a second. Rewording a run of 600 decisions took a third of a second. Texts that are being checked take room of their own until they're used. Texts that don't fit can't replace a book that's saved. A first book that doesn't fit can be used, but after a reload its corrections only come back with exactly the same texts and pages, and not at all if a second paste had to keep a broken word in halves.
+- An offer for words in capitals is in capitals even if you only changed their case, as from "NATO" to "Nato".
+- A name that replaces a sentence's first word loses its capital elsewhere, so "Tide" to "Charybdis" offers "charybdis" for "tide". One with a second capital, such as "UFO", keeps both. Begin such a run at a lower-case word.
+- For runs, and for the warnings about lines, the rest of the book is used to guess whether a hyphen at a line's end is yours or the typesetter's. So a run from "white-|haired" to "grey-|haired" may offer "greyhaired".
+- Rewording a run never alters an article outside a change, nor looks at any other word there. If just the "tide" of "a tide" was changed, going to "ebb" makes it "a ebb". An "a" or "an" inside a change also stays, unless it's the article of the run's old wording. Read the list afterwards.
+- If you change your mind in a merged wording and follow that, it can begin a second run, and the first one's changes stay on the sheet. Reword the correction itself, follow it, and then merge again.
+
+### Speed
+
+- A novel of 100,000 words took about a second to open, and under two to use from the Pages screen, where a repair took a twentieth of a second. Rewording a run of 600 decisions took a third of a second.
+- A novel that's all one paragraph is slow. With 50,000 words, each decision took longer than the last, up to 10 seconds, and a run of 99 stops took 7 minutes. Put blank lines at matching places in both texts, every 5,000 words or so. They aren't counted as lines.
 
 ## The code
 
