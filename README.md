@@ -1,157 +1,178 @@
 # Should Read
 
-A keyboard-only corrections form for a translator whose proofs are due tonight. It follows each changed word back to the original and on to its other appearances, so that the author's echoes survive, and then prints the typesetter's sheet.
-
-It's a web page with no server, written in Stet, whose pages are experimental. It has only been tried in Chromium. Your texts and corrections stay in your browser.
-
-    stet run    # serves it at http://127.0.0.1:8080
-    stet prove --thorough && stet test --thorough --scripts
+This page is for a translator whose proofs are due back tonight. You type up your penciled corrections without a mouse, and it prints a sheet that tells the typesetter what each place reads and should read. When you change how you translated one of the author's words, it takes you to every other passage that has that word, so that a deliberate echo survives.
 
 ## Using it
 
-It opens on *The Last Ferry*, an invented story in Spanish and English.
+It's a web page with no server, so your texts and corrections stay in your browser. It's written in Stet, whose pages are experimental, and has only been tried in Chromium. Run this command, and open http://127.0.0.1:8080.
 
-1. Type a page and a few letters, such as `11 tide`, and press Enter. Type `undertow`, and Enter again. The up and down arrows take in more words, and Ctrl+I makes it a query.
-2. Press Ctrl+E and pick the author's word, *resaca*. At each other passage that has it, **C** changes, **K** keeps and **Q** queries. Where you translated it differently, point to your word with ← and → before you change it. **F** adds a form such as *resacas*, and **U** undoes the run.
-3. F3 shows how the paragraphs are paired, and repairs that.
-4. Ctrl+G merges corrections that overlap, and Ctrl+P prints the sheet.
+    stet run
 
-Ctrl+O takes your own book. Paste the proofs as they come from the PDF, and check the pages that they're cut into. Or put a marker such as `[11]` above each page, keep their lines, and leave out running heads. The keys for each step are along the foot of the window, F1 lists them, and Ctrl+K finds one by name. On a Mac, use ⌘ for Ctrl.
+The keys for each step are along the foot of the window. F1 lists them, and Ctrl+K finds one by name. On a Mac, use ⌘ for Ctrl. Ctrl+O takes your own book, but the page first opens on *The Last Ferry*, an invented story in Spanish and English. Try this on it:
 
-## What a run offers
+1. Type `11 tide` and press Enter. That picks the first "tide" on page 11.
+2. Type `undertow` and press Enter. That makes an **entry** in the list. An entry is either a correction or a query, which is a question for the typesetter.
+3. Press Ctrl+E, and then Enter to mark *resaca* as the author's word behind your correction. That begins a **run**, which is a walk through the other passages that have the word. Each of those is a **stop**, and this run has five.
+4. Press C to change the first stop's "tide" to "undertow", as the run offers. An entry that you make at a stop is an **echo**.
+5. Press K, since the second *resaca* is a hangover. A decision to leave a passage alone is a **Keep**, which isn't an entry and is never printed.
+6. Press C to change the third stop, and Q to query the fourth.
+7. The last stop was translated as "current", so nothing is offered. Press → to point to that word, and C to change it.
+8. Press Enter to leave the run, and F4 to see the sheet. Ctrl+P would print it.
 
-A run offers only the whole of what you replaced, and its plural or singular, which it makes by adding or dropping an "s". It learns in the same way from each change that you make along it. If the old and the new words both begin with "a", "an" or "the" and go on, it also offers what follows the article. So "the sea" to "an ocean" offers "ocean" for "sea", but "high tide" to "full flood" offers nothing for "tide".
+The sheet has four corrections, and then the query:
 
-It goes by whole words. A word counts whatever its capitals, before "’s" and in a hyphenated compound, but not in any other contraction. So a run for "haven" passes over "haven’t".
+| Page | Line | Reads | Should read |
+|-|-|-|-|
+| 11 | 5 | tide | undertow |
+| 11 | 8 | tide | undertow |
+| 12 | 4 | tide | undertow |
+| 13 | 14 | current | undertow |
 
-Words are in capitals if they have two or more letters, all of them capital, and an offer for such words is in capitals too. Where you replaced such words with a wording in capitals, other passages take it as if both had been in lower case. A capital that you add to a lower-case word is carried everywhere.
+| Page | Line | Reads | Query |
+|-|-|-|-|
+| 12 | 8–10 | What stayed was the ache, which tugged at her ankles every evening at the hour of the last boat. | The original has “resaca”. Should this echo “undertow”? |
 
-## Merging
+## What's proved, and what's only tested
 
-A merged wording stands for just the corrections that it merged. If a later correction overlaps them, the next merge shows your wording and starts from it. The later correction's word takes the place of one that came from the merged corrections, but not of one that you wrote while merging. You're warned if they clash, unless it only repeats one of them.
+What's proved is about the code in site/src/rules, and holds for every call that returns. It's only tested that the keys call that code with the right values, and that the page shows, prints and asks what it should.
 
-If one of the merged corrections is reworded or removed, the wording goes. The others go back to how they were typed, or to an earlier merge of just them. So you're asked first, on the form, in the list and in a walk, and shown the wording and what would stand in its place. Canceling changes nothing, and what you were typing is still there. The same goes for a wording that's waiting to be merged with a later correction. Only Ctrl+Z, and removing a whole merged entry, don't ask.
+- **The sheet** is proved to have every correction and query and nothing else, to cite each at its place in the untouched proofs, and to be held back just while an overlap is unmerged. Its quotations keep the hyphen or dash of each break that was noted. Reading the proofs into pages, lines, words and breaks is only tested, and so is the count in "2nd of 3".
+- **A run** is proved to stop at every other place where one of its forms stands within a paragraph of the original, and to replace a stop's earlier decision with a later one. Reading the original, the forms that the run is given, and that it stops nowhere else are only tested.
+- **Undoing a run** is proved to leave every other entry and run exactly as it was. **Rewording one** is proved to choose the right run, to alter only that run's echoes and to move none. Working out which words your correction replaces, their articles and all of the new text is only tested.
+- **A merged wording** that a step would take from a correction that stays is proved to be found. Undoing or rewording a run is proved to find just those that it costs, including each merged entry in the list. On every change but a paste, an undo or a redo, the page checks that you were shown them. That a paste names them is only tested.
+- **Pasting again or repairing the pages** is proved to keep the entries that the rules below say it must, with their wordings and overlaps, and to have a warning if any goes. Those that are kept are proved to be on words that read the same, and a paste never to move one onto or off an unchanged page. It's only tested that the unchanged pages and the pasted lines are told correctly, that the new pages do have the same phrases, and that entries beside a mended slip are kept. On a changed page, it isn't proved that an entry stays at the same place, and not at another that reads alike.
+- **A PDF's lines** are proved to be each on one page, in order, and kept or listed as set aside, with your repairs obeyed. Finding the lines, the folios, the running heads, the starts of the other pages and the doubtful ones is only tested. So are which lines a group's repair takes, and that the kept lines reach the proofs unaltered.
+- **A pairing** is proved to take in every paragraph of both texts, in order, and a repair to end its pair where you asked whenever it can. The guesses are only tested, and so is keeping a pair that you checked further down.
 
-## Changing your mind about a run's word
+All the other rules are only tested. They include the search, the offers, the suggested merges, the warnings about lines, saving, and that nothing needs a mouse.
 
-Reword the correction that began the run, and follow it again. If you mark the same appearance of the author's word, and replace the same words with different ones, leaving a leading article out of account, you're asked whether to reword the run that's there, or the latest if there are several. The question gives both wordings, and counts the changes and queries that will differ. If you cancel, your correction stands, the run is as it was, and no other begins. If you accept:
+## The rules
 
-- In each of the run's changes, the new wording takes the old one's place wherever that stands as whole words, and the rest of the text stays. Capitals are as if you had chosen it from the start.
-- That's done both with the article and without it. Going from "An undertow" to "An ebb" also makes a bare "undertow" into "ebb".
-- Where the old wording already stands within the whole of the new one, those words stay. Going from "undertow" to "cold undertow" leaves an echo's "cold undertow" alone.
-- A change without the old wording, such as a plural, stays. The question names up to ten of those, and counts the rest.
-- A change that would read just as the proofs do becomes a Keep.
-- The run's queries ask about the new wording, and its Keeps and forms stay.
-- The run shows the new wording and offers it from then on. The walk opens at the first undecided stop, or at its end.
+### Pasting your book
 
-Rewording a run never begins another, or moves an entry to other words, and one Ctrl+Z takes it all back. Following with the same wording goes back to its run, with no question. Following from another appearance that isn't a run's echo, or when either wording is a deletion, begins another run.
+Paste the original and the proofs, which are the typeset pages of your translation. You can put a marker such as `[11]` above each page, keep its lines as they were set, and leave out the running heads. The page numbers have to go up. Proofs that don't begin with a marker are taken to be a PDF's text.
 
-Where that leaves a choice:
-- The words that you replace are those that the run shows struck out, which leaves out any that your correction doesn't alter. If it only adds or cuts, as in "a tide" to "an icy tide", they're its whole phrase. A run that has an article keeps one, so it shows "a tide" to "a backwash".
-- A run for a deletion is passed over, so it's the latest of the others that's reworded.
-- An echo that you've made your own on the form isn't the run's, so it's neither reworded nor named.
-- A merged wording goes if one of its echoes is reworded. The question names each, with what would stand in its place.
-- The old wording is found whatever its case, in "undertow’s" and across a bar, but not in "won’t" if it's "won". Capitals that you gave it yourself are carried over.
-- Where a plural or an echo of your own would lead the run to offer exactly a wording that it has given up, it offers the new one. A longer wording, or a plural that isn't made with just an "s", can still be offered.
+### Cutting a PDF's text into pages
 
-## Proofs from a PDF
+A PDF's text leads to the Pages screen, and F8 goes back to it. Give the first page's number, and say whether the folios, which are the printed page numbers, are at the head or the foot. Every line is then on exactly one page, unaltered and in order, or is shown as set aside. The pages count up from your number.
 
-Proofs that don't begin with a marker lead to the Pages screen, and F8 goes back to it. Give the first page's number, and say whether the folios are at the head or the foot. Enter then takes you to the page, where ↑ and ↓ go by lines, Page Up and Page Down by pages, and **P** to a page by its number.
-
-- **N** goes to the next doubtful page, and **A** approves it.
-- **S** starts this page at the line you're on, **Shift+S** the next page, and **B** the page before. Press Shift+S or B again to pass over a blank page.
-- **X** sets the line aside or puts it back, and **Shift+X** does that to its group. **G** goes to the next group that's set aside, and → to the next line of this one.
-- Ctrl+Z undoes, and Ctrl+Enter uses the texts.
-
-**Cutting**
 - A line has a number if that's its first or last word, ignoring dashes and brackets. Blank lines don't count.
-- If there are form feeds, each ends a page, and pages count up from yours. A page's first or last line is its folio if it has that page's number. If both do, it's the end that you named.
+- If there are form feeds, each ends a page. A page's first or last line is its folio if it has that page's number. If both do, it's the end that you named.
 - Otherwise the next folio is the first line that has one of the next five page numbers, starting with yours, and the lower if it has two. It begins or ends its page, as you said. A skipped number is an empty page.
 - Lines above the first head folio belong to the first page, but are set aside if that folio is its own. Lines after the last foot folio make one more page.
-- A folio's whole line is set aside. So is one of a page's first two and last two remaining lines, if it has letters and, ignoring digits, is among those of three or more pages.
+- A folio's whole line is set aside. So is one of a page's first two and last two remaining lines, if it has letters and, ignoring digits, is among those of three or more pages. Lines that are set aside with the same wording are a group.
 
-**Checking.** A page with no folio or no lines is doubtful until you approve it, and using the texts with any such pages asks first, naming up to ten. You can start a page at another line, and set aside or put back a line or its group. The rules then apply afresh, but never overrule you. Each repair and approval can be undone, even after a reload.
-- If two of your starts can't both stand, the later one wins. Without form feeds, a folio stays its page's when you move a start past it.
+### Checking the pages
+
+Enter takes you from your answers to the page. There ↑ and ↓ go by lines, Page Up and Page Down go by pages, and P goes to a page by its number.
+
+- A page with no folio or no lines is doubtful until you approve it. N goes to the next doubtful page, and A approves it.
+- S starts this page at the line you're on, Shift+S starts the next page there, and B the page before. Press Shift+S or B again to pass over a blank page.
+- X sets the line aside or puts it back, and Shift+X does that to its group. G goes to the next group, and → to the next line of this one.
+- Ctrl+Z undoes a repair or an approval, even after a reload.
+
+After each repair the rules for cutting apply afresh, but they never overrule you.
+
+- If two of your starts can't both stand, the later one wins. A start has no effect while its number is below the first page's, or too high for a text of that length. The first page also holds what's above its start.
+- Without form feeds, a folio stays its page's when you move a start past it.
 - With form feeds, moving a start a few lines leaves the later pages alone. They count up from it instead if you start it below the form feed that ended it, or above the one that began it with its own folio in between. So one repair makes up for a form feed too many or too few.
 - A folio that's put back is text, and the search goes on below it. It also goes on from the number of any page that you start.
 - Putting back a group keeps every line with that wording. Setting one aside takes that wording from the first two and last two lines of each page, or from everywhere if the line you're on is in the middle of its page.
 - A line that you set aside isn't one of its page's first or last lines, though it still counts toward the three pages.
 - Starts and approvals go by page number, so they stay with their numbers if you change the first page's.
 
-**Afterwards** it's as if you had typed the markers and cut the lines yourself, except that a kept line such as "Page 9" stays text, and the sheet says that running heads aren't counted. What you do on the screen is saved at once, but only counts when you use the texts, and Discard changes goes back to what's in use. Pasting different proofs cuts afresh, and asks first if repairs would be lost. A new title or original leaves the cuts alone.
+What you do on this screen is saved at once, but only counts when you use the texts, with Ctrl+Enter. That asks first if any pages are doubtful, and names up to ten. It's then as if you had typed the markers and cut the lines yourself, except that a kept line such as "Page 9" stays text. Discard changes goes back to what's in use.
 
-## The rules, and how they're checked
+### Pairing the paragraphs
 
-The proofs are about the code in site/src/rules, and about the calls that return. For every rule below, it's only tested that the keys call that code with the right values, that the page draws its answers, and that it asks you when it should, in the right words. Limits has the bugs that are known.
+The page guesses which paragraphs go together, and F3 shows the pairs and repairs them. They run in order from the start of both texts to their ends, so no paragraph is lost. A repair ends its pair where you asked, and is only refused if the pair can't end there. It leaves the pairs above it alone, and a pair that you checked further down keeps its end.
 
-**References point to the untouched proofs.** A correction only names some words of the proofs, and never edits them.
-- *Proved:* each row of the sheet quotes its words of the proofs, and gives the page and line on which they begin and those on which they end, even if the last word is broken over two lines. No other correction affects that. Pages go up, and each one's lines count from 1.
-- *Checked whenever proofs are read:* the lines take up all of the text, in order.
-- *Only tested:* cutting what you pasted into pages, lines and words.
+### Entering corrections and queries
 
-**Counting as the sheet says leads the typesetter to your words.** A note such as "2nd of 3 on the line" counts whole words, as a run does, and a sheet that has one says how, printed or copied. Half of a word that's broken at a line's end counts too, since he can't tell it from half of a compound. If saved work corrects just the "haven" of "haven’t", the note names that contraction.
-- *Only tested:* all of it. Drawn lines with contractions, compounds, ligatures and broken words are counted as he would.
+Type a page and a few letters, pick the phrase, and type what it should read. The up and down arrows take in more words, and Ctrl+I makes it a query. Picking corrected words opens their correction, and Ctrl+I turns that into a query. The page warns you if a correction may add a line to its paragraph, or save one.
 
-**A line's break is quoted as it's set.** Where a line inside a phrase ends in a hyphen or a dash with no space before it, the mark is kept, and a bar follows it: "white-|haired", "morn-|ing", "said—|and". Any other line's end is a space. Words that are put into a wording for you come the same way, and what you enter prints as it stands, except that any spacing becomes one plain space. A sheet that has such a bar says what it means. The search needs no bar, and a hyphen that ends a line may be typed or not. A run never carries a break to another passage.
-- *Proved:* for each break that was noted when the proofs were read, Reads keeps the hyphen or dash. Away from those breaks, it has the phrase's words and spaces as they were set.
-- *Only tested:* noting those breaks, and all the rest of this rule. Drawn paragraphs with every kind of line end are quoted and searched, and compared with what was pasted.
+- A correction covers whole words or punctuation marks, within one paragraph, though a run may offer just the *tide* of *tide’s*.
+- A correction never edits the proofs, so no other correction affects its page and line. Each page's lines count from 1, and blank lines aren't counted.
+- Where a line inside a phrase ends in a hyphen or a dash with no space before it, the mark is kept and a bar follows it, as in "white-|haired", "morn-|ing" and "said—|and". Any other line's end is a space. Words that are put into a wording for you come the same way.
+- The search needs no bar, and a hyphen that ends a line may be typed or not.
+- What you enter prints as it stands, except that any spacing becomes one plain space.
 
-**Overlapping corrections have to be merged before printing.**
-- *Proved:* there's no sheet unless every two corrections that share a word have been merged. It's only held back while some overlap has no merged wording.
-- *Proved:* the sheet is in the book's order and never corrects a word twice. It has every correction, as typed or in its merged wording, and every query, and nothing else. A merged row covers just the words of its corrections, and only prints while all those that it was worded for remain.
-- *Only tested:* the wording that's suggested for a merge, and that what's printed or copied is those rows, even from the browser's own Print.
+### Following the author's word
 
-**A merged wording never goes unseen while a correction that it covers stays.** That's each one whose corrections all remain, unless a larger merge has taken them in.
-- *Proved:* comparing your work before and after a step finds just those wordings that the step takes from a correction that stays. Every merged entry in the list is such a wording.
-- *Checked on every change but a paste, an undo or a redo:* the step is refused unless each of those was in its question, or in the merge dialog.
-- *Only tested:* that a paste names them, and that a later merge keeps the words that you added.
+Ctrl+E asks for the author's word behind a correction, and begins a run. The run stops at every other appearance of that word, in order, however the passage was translated or paired. It ignores case, and sees through a hyphen's break, a ligature or a footnote's number. Limits gives the few cases where it has a stop too few or too many.
 
-**A run stops at every other appearance of the author's word,** but for the few that Limits gives.
-- *Proved:* it has a stop at each other place where one of its forms stands within a paragraph of the original, in order, however that passage was translated or paired. Forms that share a word there, such as *ola* and *la ola*, share a stop. A stop is only undecided if the run has no decision about its words, and a second decision replaces the first, unless you've made that your own on the form.
-- *Only tested:* that its forms are those that you marked and added, that it stops nowhere else, and walking from one stop to the next. So is reading the original: cutting it into words and paragraphs, ignoring case, and seeing through a hyphen's break, a ligature or a footnote's number. A wrong guess at the paragraphs can cost a stop, as Limits says.
+- At each stop, C changes, K keeps and Q queries, and E lets you edit the wording first. Where you translated the word differently, point to yours with ← and → before you change it.
+- A stop is undecided until you do one of those. A second decision replaces the first.
+- F adds another form of the word, such as *resacas*. Forms that share a word in a passage, such as *ola* and *la ola*, share a stop. The passage keeps its decision when you add or remove the longer form.
+- The correction that began a run isn't part of it. Nor is an echo that you've made your own, by rewording it on the form or entering it again unchanged, unless you only opened it from the list. The run can't replace, reword or undo those.
 
-**Undoing a run of echoes leaves the other corrections alone.** A wording that was merged with one of its echoes goes too. If that also covers a correction that stays, you're asked first, and shown its page, its line and what would stand in its place. Any other run is undone at once.
-- *Proved:* the run's own decisions go, and every other correction, query and run stays exactly as it was. A wording that was merged with an undone echo can't print. An echo that you reword on the form says what you typed, outlasts its run and its later decisions, and is no longer in any merge. One that you enter again unchanged outlasts its run too, unless you only opened it from the list. The question is about just those merged wordings that have both an echo of the run and some other correction.
-- *Checked as it runs:* a merge only names corrections that exist, and saved work never gives two corrections the same id.
-- *Only tested:* that the keys undo the right run.
+### What a run offers
 
-**Rewording a run never begins another, or moves an entry to other words.**
-- *Proved, of which run it is:* it's the latest that has the same appearance and replaces the same words but for a leading article, passing over runs for a deletion. If there's such a run it's always found, unless your wording is a deletion or already has its run.
-- *Proved, of what changes:* no run is begun or ended, no forms change, and only this run's old and new words do. Every decision stays on the same words of the proofs and the same passage, and only the run's own changes and queries are reworded. No change is reworded to just what the proofs have. A merged wording goes if one of its echoes is reworded, and otherwise stays. The merged wordings in the question are just those that go.
-- *Only tested:* working out which words your correction replaces, finding their article, whether a run that differs by an article already has your wording, and all of the new text: finding the old wording in a change, the capitals, which changes become Keeps, and the queries. Drawn runs are compared with the same choices made with the new wording from the start. It's also only tested what's offered afterwards, and that one Ctrl+Z takes it all back.
+A run offers only the whole of what you replaced, and its plural or singular, which it makes by adding or dropping an "s". It learns in the same way from each change that you make along it. If the old and the new words both begin with "a", "an" or "the" and go on, it also offers what follows the article. So "the sea" to "an ocean" offers "ocean" for "sea", but "high tide" to "full flood" offers nothing for "tide". It never carries a line's break to another passage.
 
-**Pasting the proofs again never moves an entry to other words, or onto or off an unchanged page.** A PDF's pages are compared as they're cut. A page is unchanged if it has the same number and the same lines, whatever their indents and spacing. An entry that's wholly on such pages stays at its page and line, so long as its words are still together in one paragraph. Any other is kept if it's on the lines before the first difference in the book or after the last, or on the rest of the only line that you mended. You're asked before any are dropped, with the page, line, words and wording of up to ten, and a count of the rest. Every merged wording that would leave a correction behind is named too.
-- *Proved, of an entry that's kept:* it has the same wording and run, and points to words that read the same. It never moves onto, off or along an unchanged page. No overlap is made, broken or reordered.
-- *Proved, of which are kept:* an entry that's wholly on unchanged pages is, if the new proofs have the same phrase at its place, within one paragraph. So is one on the lines before the first difference or after the last, if those lines break as they did, the phrase is still within one paragraph and it needn't move onto or off an unchanged page. If a correction or a query is dropped, there's always a warning for the page to show.
-- *Checked on every paste:* a phrase that stays by its place on the page is quoted as it was before.
-- *Only tested:* telling which pages are unchanged, and that such a page does have the same phrases, even where other pages alter the guess about a hyphen. So is keeping the corrections beside one mended slip. On a changed page, it isn't proved that an entry stays at the same place in the book, and not another that reads alike. Limits gives a case where it doesn't.
+It goes by whole words. A word counts whatever its capitals, before "’s" and in a hyphenated compound, but not in any other contraction. So a run for "haven" passes over "haven’t".
 
-**Every line of a PDF's text is on exactly one page, unaltered and in order, or is shown as set aside.**
-- *Proved:* the pages count up from your number, and take up all of the lines in order. Every line that's set aside is in a group with its wording, and the groups have no others. A line is kept or set aside as you last said. A page that you started begins at your line, unless a later start contradicts it, or its number is below the first page's or too high for a text of that length. The first page also holds what's above its start.
-- *Checked whenever a PDF's text is used:* the proofs have as many lines as were kept.
-- *Only tested:* splitting what you pasted into lines, which of them are folios and running heads, where the other pages begin, and which are doubtful. Drawn texts are compared with a slow reading of the rules, and with the same pages typed with markers. Nor is it proved that the lines which are kept reach the proofs unaltered, or that a group's repair takes the right lines.
+Words are in capitals if they have two or more letters, all of them capital, and an offer for such words is in capitals too. Where you replaced such words with a wording in capitals, other passages take it as if both had been in lower case. A capital that you add to a lower-case word is carried everywhere.
 
-**Repairing the pages never moves an entry to other words, or loses one unasked.** Each stays on its own words, with its run and merge. It only goes if some of them are set aside, or they're no longer together in one paragraph.
-- *Proved:* each entry that's kept has the same wording and run, and the same stretch of the same pasted lines. It's kept whenever the new pages have that stretch as a phrase, quoted the same and within one paragraph. No overlap is made, broken or reordered among them. If a correction or a query is dropped, there's always a warning for the page to show.
-- *Only tested:* that the new pages do have such a phrase, even if it's half of a broken word, and tracing a line of the proofs to the one that you pasted.
+### Rewording a run
 
-**Repairing a pairing loses no paragraph.**
-- *Proved:* the pairs run in order from the start of both texts to their ends. A repair ends its pair where you asked and leaves the pairs above it alone, and it's only refused if the pair can't end there.
-- *Only tested:* that the guesses are good, and that a pair which you checked further down keeps its end.
+To change your mind, reword the correction that began the run, and follow it again. If you mark the same appearance of the author's word, and replace the same words with different ones, you're asked whether to reword the run that's there.
 
-**Nothing needs a mouse.** This is only tested. The page's tests get to each control by keys alone, though they hand a file straight to the browser's chooser. One goes round each step with Tab, and fails if that misses a control which has no other key. After every event, they all test that no key means two things.
+- The words that you replace are those that the run shows struck out, which leaves out any that your correction doesn't alter. If it only adds or cuts, as in "a tide" to "an icy tide", they're its whole phrase. A leading article is left out of account, but a run that has one keeps one, so it shows "a tide" to "a backwash".
+- If several runs fit, it's the latest, passing over any for a deletion.
+- Following with the same wording goes back to its run, with no question. Following from another appearance that isn't a run's echo, or when either wording is a deletion, begins another run.
 
-**The rest is only tested too:** the search, what's offered at each stop, the words that you can mark, the warnings about lines, saving, and asking before unsaved work is lost.
+The question gives both wordings, and counts the changes and queries that will differ. If you cancel, your correction stands, the run is as it was, and no other begins. If you accept, no run is begun or ended, every decision stays on its words, and one Ctrl+Z takes it all back.
 
-## What the brief left open
+- In each of the run's changes, the new wording takes the old one's place wherever that stands as whole words, even across a bar, and the rest of the text stays. Capitals are as if you had chosen it from the start, and any that you gave the old wording yourself are carried over.
+- That's done both with the article and without it. Going from "An undertow" to "An ebb" also makes a bare "undertow" into "ebb".
+- Where the old wording already stands within the whole of the new one, those words stay. Going from "undertow" to "cold undertow" leaves an echo's "cold undertow" alone.
+- A change without the old wording, such as a plural, stays. The question names up to ten of those, and counts the rest, leaving out the echoes that you've made your own.
+- A change that would read just as the proofs do becomes a Keep.
+- The run's queries ask about the new wording, and its Keeps and forms stay.
+- The run shows the new wording and offers it from then on. The walk opens at the first undecided stop, or at its end.
+- Where a plural or an echo of your own would lead the run to offer exactly a wording that it has given up, it offers the new one. A longer wording, or a plural that isn't made with just an "s", can still be offered.
 
-- The correction that began a run isn't part of it, and nor is an echo that you later reword or enter again on the form. Both outlast Undo.
-- A passage keeps its decision when you add or remove a longer form, such as *la resaca*.
-- A wording that you're still typing, and texts that you've pasted but not yet used or taken to the Pages screen, aren't saved. The page asks before you leave them.
-- Picking corrected words opens their correction, and Ctrl+I turns that into the query.
-- Only the sheet prints, whatever screen or dialog is open.
-- A query changes nothing, so it needs no merge. Queries are listed after the corrections.
-- A correction covers whole words or punctuation marks, within one paragraph, though a run may offer just the *tide* of *tide’s*. Blank lines aren't counted.
+### Undoing a run
+
+U undoes the run that you're in. Its own decisions go, and every other correction, query and run stays exactly as it was. You're only asked first if that would cost a merged wording.
+
+### Merging
+
+Corrections that share a word have to be merged, and Ctrl+G suggests one wording for them. A query changes nothing, so it needs no merge.
+
+A merged wording stands for just the corrections that it merged, and covers just their words. If a later correction overlaps them, the next merge shows your wording and starts from it. The later correction's word takes the place of one that came from the merged corrections, but not of one that you wrote while merging. You're warned if they clash, unless it only repeats one of them.
+
+If one of the merged corrections is reworded or removed, the wording goes. The others go back to how they were typed, or to an earlier merge of just them. That can happen on the form, in the list, in a walk, and when you reword or undo a run or paste again.
+
+A merged wording never goes unseen while a correction that it covers stays, even if it's waiting to be merged with a later correction. So you're asked first, and shown the page, line and wording of every one, with what would stand in its place. Canceling changes nothing, and what you were typing is still there. Ctrl+Z and removing a whole merged entry don't ask, and nor does the merge dialog, which shows the wording already.
+
+### Pasting again, or repairing pages that are in use
+
+Neither of these moves an entry to words that read differently. One that's kept has the same wording and run, and no overlap is made, broken or reordered. You're asked before any are dropped, and shown the page, line, words and wording of up to ten, with a count of the rest.
+
+When you paste the proofs again, a page is unchanged if it has the same number and the same lines, whatever their indents and spacing. A PDF's pages are compared as they're cut.
+
+- An entry never moves onto, off or along an unchanged page. One that's wholly on such pages stays at its page and line.
+- Any other is kept if it's on the lines before the first difference in the book or after the last, and those break as they did. So is one on the rest of the only line that you mended.
+- Either way, its words have to be still together in one paragraph.
+- Different proofs from a PDF are cut afresh, and you're asked first if repairs would be lost. A new title or original leaves the cuts alone.
+
+When you repair a PDF's pages, each entry stays on its own words, with its merge. It only goes if some of them are set aside, or they're no longer together in one paragraph.
+
+### The typesetter's sheet
+
+F4 shows the sheet, and Ctrl+P prints it. Only the sheet prints, whatever screen or dialog is open. While any overlap is unmerged there's no sheet to print or copy, even from the browser's own Print.
+
+The sheet is in the book's order, and never corrects a word twice. It has every correction, as typed or in its merged wording, and then every query. Each row quotes its words of the proofs, and gives the page and line on which they begin and those on which they end, even if the last word is broken over two lines.
+
+A note such as "2nd of 3 on the line" counts whole words, as a run does. Half of a word that's broken at a line's end counts too, since the typesetter can't tell it from half of a compound. If saved work corrects just the "haven" of "haven’t", the note names that contraction.
+
+Printed or copied, the sheet says that running heads aren't counted if the proofs came from a PDF, what a bar means if it has one, and how it counts if it has such a note.
+
+### Saving
+
+Your work is saved as you go. A wording that you're still typing isn't, and nor are texts that you've pasted but not yet used or taken to the Pages screen. The page asks before you leave them.
 
 ## Limits
 
@@ -216,6 +237,18 @@ Read each offer before you press C, and use E where it's wrong.
 
 ## The code
 
-site/src/rules has the rules and their claims, with no vars or views. site/src/state has the page's state and keys, and site/src/views draws it. Saved corrections count tokens, so a change to how text is cut into tokens needs a migration. That's why a line's break is noted beside the tokens, and why the saved texts name any broken word that has to stay in halves for a correction's sake. A PDF's text is saved as it was pasted and is cut again on each load, so a change to the rules for cutting needs a migration too.
+site/src/rules has the rules and their claims, with no vars or views. site/src/state has the page's state and keys, and site/src/views draws it. In the code, each correction, query or Keep is a `Mark` in the `Ledger`. These commands check it all:
+
+    stet prove --thorough && stet test --thorough --scripts
+
+The rules' own tests are beside them, and many compare drawn texts with a slow model. The page's tests are in site/src/page_tests, in a file for each rule. They get to each control by keys alone, though they hand a file straight to the browser's chooser. One goes round each step with Tab, and fails if that misses a control which has no other key. After every event, they all test that no key means two things.
+
+A few things are checked as the page runs:
+
+- The lines of the proofs take up all of their text, in order, and a PDF's proofs have as many lines as were kept.
+- A phrase that stays by its place on the page is quoted as it was before the paste.
+- A merge only names corrections that exist, and saved work never gives two corrections the same id.
+
+Saved corrections count tokens, so a change to how text is cut into tokens needs a migration. That's why a line's break is noted beside the tokens, and why the saved texts name any broken word that has to stay in halves for a correction's sake. A PDF's text is saved as it was pasted and is cut again on each load, so a change to the rules for cutting needs a migration too.
 
 Of Stet's parts, it uses the look, data_table, panes, undo, uploads, combobox, dialog, shortcuts, tabs and toasts. It leaves diff_view, which compares whole documents, since the sheet needs "reads" and "should read" in separate cells, and tooltips, since the keys are always on show. The line that's being typed, the pairings and a page that's being checked look like tables, but are a form and lists of text, so they don't use data_table.
