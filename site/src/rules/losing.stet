@@ -83,6 +83,9 @@ pub proof fn undoing_costs(ledger: Ledger, run: Int, undone: Ledger) {
   ids_rise(ledger.marks)
   lists_merged_wordings(ledger)
   prove every mark in ledger.marks { (undone.mark(mark.id) is none) == mark.belongs_to(run) }
+  prove every entry in merged_wordings(ledger) {
+    is_taken_from_a_part(entry.as_merge(), undone) == is_partly_of(entry, run)
+  }
 }
 
 spec fn is_partly_of(entry: Entry, run: Int) -> Bool {
