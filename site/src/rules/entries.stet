@@ -158,11 +158,13 @@ proof fn is_among_merged_wordings(entry: Entry, ledger: Ledger) {
   ids_rise(ledger.marks)
   merge = entry.as_merge()
   prove every mark in ledger.marks { merge.parts.has(mark.id) == entry.marks.has(mark) }
+
+  // A change that overlapped it would be in its cluster, so no larger merge has taken it in.
   prove not ledger.is_overlapped(merge)
   prove ledger.holds(merge)
-  prove ledger.counts_on(merge)
+
+  // The entry that's made from its merge has the same marks, and so the same span.
   same = merged_wordings(ledger).first_where(other => other.as_merge() == merge) else return
-  prove every index, mark in entry.marks { same.marks[index] == mark }
   prove same.marks == entry.marks
   prove is_made_of(entry.span, entry.marks)
   prove entry.span.has(entry.span.from) and entry.span.has(entry.span.to - 1)

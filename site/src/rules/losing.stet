@@ -134,7 +134,6 @@ proof fn goes_if_altered(entry: Entry, ledger: Ledger, next: Ledger) {
 
   ids_rise(ledger.marks)
   prove every mark in ledger.marks { merge.parts.has(mark.id) == entry.marks.has(mark) }
-  prove every mark in ledger.marks { next.mark(mark.id) is not none }
   prove merge.parts.all(id => next.mark(id) is not none)
   prove every index, was in ledger.marks { next.marks.has(was) == (next.marks[index] == was) }
 }
