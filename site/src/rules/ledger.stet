@@ -114,23 +114,35 @@ pub fn Ledger.holds(self, merge: Merge) -> Bool {
 
 // Its wording is on the sheet, or else it's waiting to be merged with a later correction. Once
 // that's done, she counts on the larger merge instead.
-pub fn Ledger.counts_on(self, merge: Merge) -> Bool { @holds(merge) and not @is_taken_in(merge) }
+pub fn Ledger.counts_on(self, merge: Merge) -> Bool {
+  claim if @holds(merge) and not @is_overlapped(merge) { result }
 
-// She only merges changes that overlap, so the second test never decides. But no type says that,
-// and with it a wording that's on the sheet is proved not to be taken in.
-fn Ledger.is_taken_in(self, merge: Merge) -> Bool {
-  @merges.any(other => other.takes_in(merge) and @holds(other)) and @is_overlapped(merge)
+  @holds(merge) and not @merges.any(other => other.takes_in(merge) and @extends(other, merge))
 }
 
-// Some other change overlaps one that it was worded for.
-pub fn Ledger.is_overlapped(self, merge: Merge) -> Bool {
-  parts = @marks.filter(mark => merge.parts.has(mark.id))
-  @marks.any(other => {
-    parts.any(part => part.span.overlaps(other.span))
-      and other.kind == :change
+// All of the larger merge's corrections remain, and one that it adds overlaps one of the smaller's.
+// She only merges changes that overlap, so the second always holds. But no type says so, and it's
+// what proves that she counts on each merged entry in the list.
+fn Ledger.extends(self, larger: Merge, smaller: Merge) -> Bool {
+  claim if result { @is_overlapped(smaller) }
+
+  marks = larger.parts.filter_map(id => @mark(id))
+  marks.size == larger.parts.size and has_overlap_with(smaller, marks)
+}
+
+// One of these marks is a change that overlaps one of the merge's, and isn't one of them.
+fn has_overlap_with(merge: Merge, marks: [Mark]) -> Bool {
+  marks.any(other => {
+    other.kind == :change
       and not merge.parts.has(other.id)
+      and marks.any(part => merge.parts.has(part.id) and part.span.overlaps(other.span))
   })
 }
+
+pub spec fn Ledger.is_overlapped(self, merge: Merge) -> Bool { has_overlap_with(merge, @marks) }
+
+// The id was only given later, by a ledger that was made from this one.
+pub fn Ledger.predates(self, id: Int) -> Bool { id >= @next_id }
 
 pub spec fn Ledger.is_unused(self, id: Int) -> Bool {
   @marks.all(mark => mark.id != id) and @merges.all(merge => not merge.parts.has(id))

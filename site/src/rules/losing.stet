@@ -18,7 +18,7 @@ fn losses_of(going: [Entry], ledger: Ledger, next: Ledger) -> List<Loss> {
   staying = entries_of(next)
   going.map(entry => Loss {
     entry,
-    left: staying.filter(other => entry.has(other.id()) or ledger.mark(other.id()) is none),
+    left: staying.filter(other => entry.has(other.id()) or ledger.predates(other.id())),
   })
 }
 
@@ -138,6 +138,7 @@ proof fn goes_if_altered(entry: Entry, ledger: Ledger, next: Ledger) {
   prove every index, was in ledger.marks { next.marks.has(was) == (next.marks[index] == was) }
 }
 
+// It's only for rewording_costs, since a spec function can't rely on an edit.
 fn reworded(take ledger: Ledger, rewording: RunRewording) -> Ledger {
   ledger.reword_run(rewording)
   ledger
