@@ -36,11 +36,11 @@ The sheet has four corrections, and then the query:
 
 What's proved is about the code in site/src/rules, and holds for every call that returns. It's only tested that the keys call that code with the right values, and that the page shows, prints and asks what it should.
 
-- **The sheet** is proved to have every correction and query and nothing else, to cite each at its place in the untouched proofs, and to be held back just while an overlap is unmerged. Its quotations keep the hyphen or dash of each break that was noted. Reading the proofs into pages, lines, words and breaks is only tested, and so is the count in "2nd of 3".
+- **The sheet** is proved to have every correction and query and nothing else, never to correct a word twice, to cite each place in the untouched proofs, and to be held back just while an overlap is unmerged. Its quotations keep the hyphen or dash of each break that was noted. Reading the proofs into pages, lines, words and breaks is only tested, and so is the count in "2nd of 3".
 - **A run** is proved to stop at every other place where one of its forms stands within a paragraph of the original, and to replace a stop's earlier decision with a later one. Reading the original, the forms that the run is given, and that it stops nowhere else are only tested.
 - **Undoing a run** is proved to leave every other entry and run exactly as it was. **Rewording one** is proved to choose the right run, to alter only that run's echoes and to move none. Working out which words your correction replaces, their articles and all of the new text is only tested.
 - **A merged wording** that a step would take from a correction that stays is proved to be found. Undoing or rewording a run is proved to find just those that it costs, including each merged entry in the list. On every change but a paste, an undo or a redo, the page checks that you were shown them. That a paste names them is only tested.
-- **Pasting again or repairing the pages** is proved to keep the entries that the rules below say it must, with their wordings and overlaps, and to have a warning if any goes. Those that are kept are proved to be on words that read the same, and a paste never to move one onto or off an unchanged page. It's only tested that the unchanged pages and the pasted lines are told correctly, that the new pages do have the same phrases, and that entries beside a mended slip are kept. On a changed page, it isn't proved that an entry stays at the same place, and not at another that reads alike.
+- **Pasting again or repairing the pages** is proved to keep the entries that the rules below say it must, with their wordings and overlaps, and to have a warning if any goes. It's also proved that those are on words that read the same, and that a paste never moves one onto or off an unchanged page. Telling which pages are unchanged, and tracing a line to the one that you pasted, are only tested. So is that the new pages do have the same phrases, and that entries beside a mended slip are kept. On a changed page, it isn't proved that an entry stays at the same place, and not at another that reads alike.
 - **A PDF's lines** are proved to be each on one page, in order, and kept or listed as set aside, with your repairs obeyed. Finding the lines, the folios, the running heads, the starts of the other pages and the doubtful ones is only tested. So are which lines a group's repair takes, and that the kept lines reach the proofs unaltered.
 - **A pairing** is proved to take in every paragraph of both texts, in order, and a repair to end its pair where you asked whenever it can. The guesses are only tested, and so is keeping a pair that you checked further down.
 
@@ -135,7 +135,7 @@ The question gives both wordings, and counts the changes and queries that will d
 
 ### Undoing a run
 
-U undoes the run that you're in. Its own decisions go, and every other correction, query and run stays exactly as it was. You're only asked first if that would cost a merged wording.
+U undoes the run that you're in. Its own decisions go, and every other correction, query and run stays exactly as it was. You're only asked first if that would take a merged wording from a correction that stays.
 
 ### Merging
 
